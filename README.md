@@ -1,0 +1,3 @@
+# Walking Through the Manuals
+
+An HTTP service that queues how-to pages for testing. SPEC.md describes it.

@@ -1,0 +1,10 @@
+// Who may do what. Anyone who has signed up is a volunteer, and a higher role includes the lower.
+import server/verbs
+
+pub table Role | rank: Int {
+  volunteer    | 0
+  writer       | 1
+  admin        | 2
+}
+
+pub type Writer = verbs.HasRole<Text, 1>

@@ -1,0 +1,28 @@
+// Facts about a machine, and what a page does to them.
+
+// Names have one spelling, so that a writer's "Linux" can't miss a volunteer's "linux".
+pub fn is_name(text: Str) -> Bool {
+  1 <= text.size <= 64
+    and (text[0] is 'a'..='z' | '0'..='9')
+    and text.bytes.all(byte => byte is 'a'..='z' | '0'..='9' | '-' | '_' | '.' | ':')
+}
+
+// Something that's true of a machine, such as "os:linux", "installed" or "backup".
+pub type Fact = Text
+  where is_name(it), "must be 1 to 64 of a-z 0-9 - _ . : and start with a-z or 0-9"
+
+pub type Declared = List<Fact> where it.size <= 32
+
+// A page destroys before it creates, so a fact that's in both lists is replaced.
+pub data Effects { needs: Declared = [], creates: Declared = [], destroys: Declared = [] }
+
+// Sorts the facts and drops repeats, so that two lists that mean the same are equal.
+pub fn tidy(listed: [Fact]) -> List<Fact> {
+  var sorted = listed.sorted()
+  sorted.dedup()
+  sorted
+}
+
+expect is_name("os:linux") and is_name("postgres-16.2")
+expect not is_name(each("", "Linux", "a b", "..", "a/b", "é"))
+expect tidy(["b", "a", "b"]) == ["a", "b"]

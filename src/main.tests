@@ -1,0 +1,32 @@
+// Tests of the server as a whole. Each module in routes/ has the scenes for its own routes.
+import server/access_test { Customer }
+import server/request_search
+import server/scenarios { day, wait }
+import ./scenes { log_in, publish, sign_up, with_server }
+
+with scenarios
+
+// A customer is one volunteer. The search finds each route by itself.
+fn set_up_customer(name: Str) -> Customer {
+  (owner, spare, admin) = (sign_up(name), log_in(name), log_in("boss"))
+  _ = publish(admin, "install", needs: "linux", creates: "installed")
+  Customer {
+    people: [owner],
+    leavers: [(spare, spare.new_request("POST", "/logout", ""))],
+    staff: [admin],
+    staff_only: ["PUT /pages/:slug"],
+  }
+}
+
+test "no sequence of requests breaks a rule" (seed: request_search.Seed) {
+  request_search.run(with_server, seed, set_up_customer)
+}
+
+test "an old session needs the password to delete the account" {
+  with_server(() => {
+    ann = sign_up("ann")
+    wait(day)
+    expect ann.delete("/me").status() == 403
+    expect ann.call("DELETE", "/me", `{"password":"ann password"}`).status() == 204
+  })
+}

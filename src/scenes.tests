@@ -1,0 +1,35 @@
+// Helpers for tests that run the real server on a simulated network, disk and clock.
+import json
+import server/scenarios { Reply, TestClient, anonymous, as_user }
+import ./main
+
+pub fn with_server(scene: fn()) {
+  scenarios.run(main.main, settings: ["ADMIN_NAME=boss", "ADMIN_PASSWORD=boss password"], scene)
+}
+
+pub fn sign_up(name: Str) -> TestClient {
+  as_user(name).with_login(anonymous().post("/join", "name={name}&password={name}+password", :form))
+}
+
+pub fn log_in(name: Str) -> TestClient {
+  as_user(name)
+    .with_login(anonymous().post("/login", "name={name}&password={name}+password", :form))
+}
+
+pub fn names(words: Str) -> List<Text> { words.words().map(word => copy word) }
+
+// Each list of facts is written as words with spaces between them.
+pub fn publish(
+  writer: TestClient,
+  slug: Str,
+  needs: Str = "",
+  creates: Str = "",
+  destroys: Str = "",
+) -> Reply {
+  draft = json.object()
+    .put("title", "How to {slug}")
+    .put("needs", names(needs))
+    .put("creates", names(creates))
+    .put("destroys", names(destroys))
+  writer.put("/pages/{slug}", draft.finish())
+}
