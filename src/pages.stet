@@ -4,23 +4,31 @@ import ./facts { Effects, is_name }
 
 pub type Slug = Text where is_name(it)
 pub type Title = Text where 1 <= it.size <= 200
+pub type Instructions = Text where 1 <= it.size <= 100_000
+pub type Views = Int where 0 <= it <= 1_000_000_000_000
 
+// A page as one edit left it. A revision never changes, so a tester and the writer who reads their
+// result are looking at the same words.
+pub data Revision { title: Title, text: Instructions, effects: Effects }
+
+// The text is left in the Revision, since this row is read for every plan.
 pub type Page {
   pub readonly revision: Int,
   pub readonly title: Title,
   pub readonly effects: Effects,
   pub readonly edited_at: Moment,
+  pub views: Views = 0,
 }
 
 pub Page is store.Row
 
-pub fn Page.new(revision: Int, take title: Title, take effects: Effects, now: Moment) -> Page {
-  Page { revision, title, effects, edited_at: now }
+pub fn Page.new(revision: Int, content: Revision, now: Moment) -> Page {
+  Page { revision, title: content.title, effects: content.effects, edited_at: now }
 }
 
-pub fn Page.revise(edit self, take title: Title, take effects: Effects, now: Moment) {
+pub fn Page.revise(edit self, content: Revision, now: Moment) {
   @revision += 1
-  @title = title
-  @effects = effects
+  @title = content.title
+  @effects = content.effects
   @edited_at = now
 }

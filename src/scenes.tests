@@ -25,9 +25,11 @@ pub fn publish(
   needs: Str = "",
   creates: Str = "",
   destroys: Str = "",
+  text: Str = "Follow these steps.",
 ) -> Reply {
   draft = json.object()
     .put("title", "How to {slug}")
+    .put("text", text)
     .put("needs", names(needs))
     .put("creates", names(creates))
     .put("destroys", names(destroys))

@@ -3,10 +3,12 @@
 import ./facts { Effects }
 
 const now = Moment.epoch()
+const content = Revision { title: "Install", text: "Run it.", effects: Effects {} }
 
-// Returns whether the rules let Ann, who has this role, make the edit.
+// Returns whether the rules let Ann, who has this role, make the edit. There's one page.
 fn is_allowed(role: Role, make_edit: fn(edit State)) -> Bool {
-  before = State {}
+  var before = State {}
+  before.publish("install", content, now)
   var after = copy before, tx = saved_state.fake_tx("ann", now, role: role.rank)
   make_edit(edit after)
   saved_state.run_rules(before, after, edit tx)
@@ -15,6 +17,19 @@ fn is_allowed(role: Role, make_edit: fn(edit State)) -> Bool {
 
 test "only a writer changes a page" {
   role = each(Role.all)
-  page = Page(1, "Install", Effects {}, now)
-  expect is_allowed(role, state => state.pages.put("install", page)) == (role is not :volunteer)
+  expect is_allowed(role, state => state.publish("backup", content, now))
+    == (role is not :volunteer)
+  expect is_allowed(role, state => state.pages.remove("install")) == (role is not :volunteer)
+}
+
+test "a revision never changes" {
+  reworded = Revision { ..content, text: "Walk it." }
+  expect is_allowed(:writer, state => state.publish("install", reworded, now))
+  expect not is_allowed(:writer, state => state.revisions.put(("install", 1), reworded))
+  expect not is_allowed(:writer, state => state.revisions.remove(("install", 1)))
+}
+
+test "there are at most 5,000 pages" {
+  expect is_allowed(:writer, state => for i in 1..5_000 { state.publish("p{i}", content, now) })
+  expect not is_allowed(:writer, state => for i in 0..5_000 { state.publish("p{i}", content, now) })
 }

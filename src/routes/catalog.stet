@@ -1,13 +1,27 @@
-// The routes by which writers keep their pages.
+// The routes by which writers keep their pages, and anyone who's signed in reads them.
+import error
 import json { Json }
-import server/http { Request, Response }
+import server/http { Request, Response, SignedIn }
 import server/verbs { Verbs }
 import /src/access { Writer }
 import /src/facts { Declared, Effects, tidy }
-import /src/pages { Page, Slug, Title }
-import /src/state { database }
+import /src/pages { Instructions, Page, Revision, Slug, Title, Views }
+import /src/state { database, State }
+import ./paging { Listing, Wanted, listing }
 
-pub fn add_routes(edit router: http.Router<Text>) { router.write("PUT /pages/:slug", put_page) }
+pub fn add_routes(edit router: http.Router<Text>) {
+  router.read("GET /pages", list_pages)
+  router.read("GET /pages/:slug", show_page)
+  router.read("GET /pages/:slug/revisions/:number", show_revision)
+  router.write("PUT /pages/:slug/views", set_views)
+  router.write("DELETE /pages/:slug", delete_page)
+
+  // This has room for the longest text, even if JSON escapes every byte of it.
+  router.with(
+    http.Options { max_body: 1 << 20 },
+    group => group.write("PUT /pages/:slug", put_page),
+  )
+}
 
 data PageReply is Json {
   slug: Text,
@@ -17,6 +31,7 @@ data PageReply is Json {
   creates: List<Text>,
   destroys: List<Text>,
   edited_at: Moment,
+  views: Int,
 }
 
 fn page_reply(slug: Str, page: Page) -> PageReply {
@@ -28,14 +43,39 @@ fn page_reply(slug: Str, page: Page) -> PageReply {
     creates: page.effects.creates,
     destroys: page.effects.destroys,
     edited_at: page.edited_at,
+    views: page.views,
   }
 }
 
+fn find_page(state: State, slug: Str) -> PageReply {
+  page_reply(slug, error.found(state.pages.get(slug)))
+}
+
+fn list_pages(_: SignedIn<Text>, request: Request, wanted: Wanted) -> Listing<PageReply> {
+  database.read(request, state => {
+    listing(
+      state.pages.all().page(wanted.from, wanted.limit, (slug, page) => page_reply(slug, page))
+    )
+  })
+}
+
+fn show_page(_: SignedIn<Text>, request: Request, slug: Slug) -> PageReply {
+  database.read(request, state => find_page(state, slug))
+}
+
+// What a writer sends, which is also how a revision is read back.
 data Draft is Json {
   title: Title,
+  text: Instructions,
   needs: Declared = [],
   creates: Declared = [],
   destroys: Declared = [],
+}
+
+fn show_revision(_: SignedIn<Text>, request: Request, slug: Slug, number: Int) -> Draft {
+  Revision { title, text, effects } =
+    database.read(request, state => error.found(state.revisions.get((slug, number))))
+  Draft { title, text, needs: effects.needs, creates: effects.creates, destroys: effects.destroys }
 }
 
 fn put_page(writer: Writer, request: Request, slug: Slug, draft: Draft) -> Response {
@@ -46,12 +86,29 @@ fn put_page(writer: Writer, request: Request, slug: Slug, draft: Draft) -> Respo
   }
 
   database.write(request, writer.caller, (state, tx) => {
-    is_new = not state.pages.update(slug, page => page.revise(draft.title, effects, tx.now))
-    if is_new {
-      state.pages.insert(slug, Page(1, draft.title, effects, tx.now))
+    status: u16 = if state.pages.has(slug) { 200 } else { 201 }
+    state.publish(slug, Revision { title: draft.title, text: draft.text, effects }, tx.now)
+    http.json_of(status, find_page(state, slug))
+  })
+}
+
+data Popularity is Json { views: Views }
+
+// This isn't an edit, so that a nightly import of view counts doesn't outdate any pass.
+fn set_views(writer: Writer, request: Request, slug: Slug, popularity: Popularity) -> Response {
+  database.write(request, writer.caller, (state, _) => {
+    if not state.pages.update(slug, page => page.views = popularity.views) {
+      fail error.not_found()
     }
 
-    page = state.pages.get(slug) else panic("the page was just saved")
-    http.json_of(if is_new { 201 } else { 200 }, page_reply(slug, page))
+    http.json_of(200, find_page(state, slug))
+  })
+}
+
+fn delete_page(writer: Writer, request: Request, slug: Slug) -> Response {
+  database.write(request, writer.caller, (state, _) => {
+    if not state.pages.has(slug) { fail error.not_found() }
+    state.pages.remove(slug)
+    http.empty(204)
   })
 }

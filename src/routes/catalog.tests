@@ -31,3 +31,36 @@ test "a misspelled fact or slug is refused" {
     expect publish(writer, "Install").status() == 404
   })
 }
+
+test "old revisions stay readable, and neither a repeat nor a view count is an edit" {
+  with_server(() => {
+    (writer, ann) = (log_in("boss"), sign_up("ann"))
+    for text in ["one", "two", "two"] { _ = publish(writer, "install", text: text) }
+    expect writer.put("/pages/install/views", `{"views":70}`).int_at("views") == 70
+    expect ann.get("/pages/install").int_at("revision") == 2
+    expect ann.get("/pages/install/revisions/1").text_at("text") == "one"
+    expect ann.get("/pages/install/revisions/3").status() == 404
+    expect publish(writer, "install", text: "three").int_at("views") == 70
+  })
+}
+
+test "a deleted page that comes back doesn't reuse a revision's number" {
+  with_server(() => {
+    writer = log_in("boss")
+    _ = publish(writer, "install")
+    expect writer.delete("/pages/install").status() == 204
+    expect writer.get("/pages/install").status() == 404
+    expect writer.delete("/pages/install").status() == 404
+    expect publish(writer, "install").int_at("revision") == 2
+  })
+}
+
+test "pages are listed in batches" {
+  with_server(() => {
+    writer = log_in("boss")
+    for slug in ["c", "a", "b"] { _ = publish(writer, slug) }
+    first = writer.get("/pages?limit=2")
+    expect first.int_at("items.size") == 2 and first.text_at("items.0.slug") == "a"
+    expect writer.get("/pages?from={first.text_at("next")}").text_at("items.0.slug") == "c"
+  })
+}
