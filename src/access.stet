@@ -1,4 +1,5 @@
 // Who may do what. Anyone who has signed up is a volunteer, and a higher role includes the lower.
+import server/http
 import server/verbs
 
 pub table Role | rank: Int {
@@ -8,3 +9,6 @@ pub table Role | rank: Int {
 }
 
 pub type Writer = verbs.HasRole<Text, 1>
+
+// main.stet makes admins the staff.
+pub type Admin = http.Staff<Text>

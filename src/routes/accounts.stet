@@ -1,12 +1,17 @@
-// Signing up, logging in and leaving.
+// Signing up, logging in and leaving, and the admin's routes for other members.
+import error
+import json { Json }
 import server/account
 import server/http { Anyone, NoLimit, Request, Response, SignedIn }
 import server/members
 import server/verbs { Verbs }
+import /src/access { Admin, Role }
 import /src/state { database }
 
 pub fn add_routes(edit router: http.Router<Text>) {
   router.write("POST /logout", log_out)
+  router.write("PUT /members/:name/role", set_role)
+  router.write("DELETE /members/:name", remove_member)
 
   // These hash a password, so they get a longer time limit.
   router.with(members.slow, group => {
@@ -16,8 +21,7 @@ pub fn add_routes(edit router: http.Router<Text>) {
   })
 }
 
-// server/members limits these two itself. Give any other route that lets anyone write a rate limit
-// (`stet doc http.Limit`).
+// server/members limits these two itself.
 fn join(_: Anyone<NoLimit>, request: Request) -> Response {
   members.sign_up_by_name(request, database)
 }
@@ -34,4 +38,22 @@ fn log_out(caller: SignedIn<Text>, request: Request) -> Response {
 fn leave(caller: SignedIn<Text>, request: Request) -> Response {
   password = account.password_if_sent(request)
   members.delete_account(request, caller, password, database, password_grace: 600s)
+}
+
+data Appointment is Json { role: Role }
+
+fn set_role(admin: Admin, request: Request, name: Str, appointment: Appointment) -> Response {
+  database.write(request, admin, (_, tx) => {
+    member = error.found(tx.members.by_name(name))
+    members.set_role(edit tx, member.id, appointment.role.rank, members.as_staff(admin), database)
+    http.empty(204)
+  })
+}
+
+fn remove_member(admin: Admin, request: Request, name: Str) -> Response {
+  database.write(request, admin, (_, tx) => {
+    member = error.found(tx.members.by_name(name))
+    members.remove_account(edit tx, member.id, members.as_staff(admin), database)
+    http.empty(204)
+  })
 }
