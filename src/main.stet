@@ -12,11 +12,13 @@ import server/saved_state
 import ./access { Role }
 import ./routes/accounts
 import ./routes/catalog
+import ./routes/testing
 import ./state { database }
 
 fn add_routes(edit router: http.Router<Text>) {
   accounts.add_routes(edit router)
   catalog.add_routes(edit router)
+  testing.add_routes(edit router)
   router.health("/healthz", () => true)
 }
 
@@ -32,7 +34,7 @@ fn main() {
   http_config = http.Config {
     max_body: 65_536,
     staff_role: Role.admin.rank,
-    logged_params: ["slug"],
+    logged_params: ["slug", "id"],
   }
 
   // Check the settings first, since opening the data may upgrade it, and that can't be undone.

@@ -2,20 +2,26 @@
 import server/access_test { Customer }
 import server/request_search
 import server/scenarios { day, wait }
-import ./scenes { log_in, publish, sign_up, with_server }
+import ./scenes { log_in, new_machine, publish, sign_up, with_server }
 
 with scenarios
 
-// A customer is one volunteer. The search finds each route by itself.
+// A customer is one volunteer. The next two tests find each route by themselves.
 fn set_up_customer(name: Str) -> Customer {
   (owner, spare, admin) = (sign_up(name), log_in(name), log_in("boss"))
   _ = publish(admin, "install", needs: "linux", creates: "installed")
+  _ = new_machine(owner, "linux")
   Customer {
     people: [owner],
     leavers: [(spare, spare.new_request("POST", "/logout", ""))],
     staff: [admin],
-    staff_only: ["PUT /pages/:slug"],
+    staff_only: ["PUT DELETE /pages/*", "/members/*"],
   }
+}
+
+test "each route keeps volunteers apart" {
+  set_time_limit(5m)
+  access_test.run(with_server, set_up_customer, [:shared("GET /pages/*")])
 }
 
 test "no sequence of requests breaks a rule" (seed: request_search.Seed) {

@@ -35,3 +35,9 @@ pub fn publish(
     .put("destroys", names(destroys))
   writer.put("/pages/{slug}", draft.finish())
 }
+
+// Returns the machine's path.
+pub fn new_machine(volunteer: TestClient, has: Str) -> Text {
+  form = json.object().put("name", "{volunteer.name}'s laptop").put("facts", names(has))
+  "/machines/{volunteer.post("/machines", form.finish()).text_at("id")}"
+}

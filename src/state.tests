@@ -33,3 +33,24 @@ test "there are at most 5,000 pages" {
   expect is_allowed(:writer, state => for i in 1..5_000 { state.publish("p{i}", content, now) })
   expect not is_allowed(:writer, state => for i in 0..5_000 { state.publish("p{i}", content, now) })
 }
+
+fn add_machine(edit state: State, owner: Str, number: Int) {
+  state.machines.put((owner, "{number}"), Machine("laptop", [], now))
+}
+
+test "only its owner changes a machine" {
+  expect is_allowed(:volunteer, state => add_machine(edit state, "ann", 1))
+  expect not is_allowed(:admin, state => add_machine(edit state, "bo", 1))
+}
+
+test "a member has at most 50 machines" {
+  expect is_allowed(:volunteer, state => for i in 0..50 { add_machine(edit state, "ann", i) })
+  expect not is_allowed(:volunteer, state => for i in 0..51 { add_machine(edit state, "ann", i) })
+}
+
+test "a removed member's machines are deleted, and nobody else's are" {
+  var state = State {}, tx = saved_state.fake_tx("ann", now)
+  for owner in ["ann", "bo"] { add_machine(edit state, owner, 0) }
+  state.remove_member(edit tx, "ann")
+  expect state.machines.all().keys() == [("bo", "0")]
+}

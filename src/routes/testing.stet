@@ -1,0 +1,67 @@
+// The routes by which volunteers describe their machines.
+import json { Json }
+import server/http { Created, Reply, Request, Response, SignedIn }
+import server/verbs { Verbs }
+import /src/access
+import /src/facts { tidy }
+import /src/machines { Description, Machine, Name }
+import /src/state { database }
+
+pub fn add_routes(edit router: http.Router<Text>) {
+  router.read("GET /machines", list_machines)
+  router.read("GET /machines/:id", show_machine)
+  router.write("POST /machines", add_machine)
+  router.write("PUT /machines/:id", describe_machine)
+  router.write("DELETE /machines/:id", delete_machine)
+}
+
+data MachineReply is Json { id: Text, name: Text, facts: List<Text> }
+
+fn machine_reply(id: Str, machine: Machine) -> MachineReply {
+  MachineReply { id, name: machine.name, facts: machine.facts.keys().sorted() }
+}
+
+data MachinesReply is Json { items: List<MachineReply> }
+
+fn list_machines(caller: SignedIn<Text>, request: Request) -> MachinesReply {
+  database.read(request, state => {
+    owned = access.own_machines(state, caller.id)
+    MachinesReply { items: owned.map(((id, machine)) => machine_reply(id, machine)) }
+  })
+}
+
+fn show_machine(caller: SignedIn<Text>, request: Request, id: Str) -> MachineReply {
+  database.read(request, state => machine_reply(id, access.own_machine(state, caller.id, id)))
+}
+
+data MachineForm is Json { name: Name, facts: Description }
+
+fn add_machine(caller: SignedIn<Text>, request: Request, form: MachineForm) -> Response {
+  database.write(request, caller, (state, tx) => {
+    (id, machine) = (tx.new_id(), Machine(form.name, tidy(form.facts), tx.now))
+    state.machines.insert((tx.user_id, id), machine)
+    Created(machine_reply(id, machine)).respond()
+  })
+}
+
+fn describe_machine(
+  caller: SignedIn<Text>,
+  request: Request,
+  id: Str,
+  form: MachineForm,
+) -> Response {
+  database.write(request, caller, (state, tx) => {
+    var machine = access.own_machine(state, tx.user_id, id)
+    machine.describe(form.name, tidy(form.facts), tx.now)
+    state.machines.put((tx.user_id, id), machine)
+    http.json_of(200, machine_reply(id, machine))
+  })
+}
+
+fn delete_machine(caller: SignedIn<Text>, request: Request, id: Str) -> Response {
+  database.write(request, caller, (state, tx) => {
+    _ = access.own_machine(state, tx.user_id, id)
+    state.machines.remove((tx.user_id, id))
+    http.empty(204)
+  })
+}
