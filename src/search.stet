@@ -1,0 +1,147 @@
+// Finds a run of pages that gets a machine ready for a given page. Pages are known here by their
+// positions in a list.
+//
+// Pages destroy facts as well as creating them, so this is a planning problem, and it can take
+// exponential time. The search works back from the goal's needs. It's guided by how soon each fact
+// could be had if nothing were ever destroyed, and it gives up once it has spent its effort.
+import ./facts { Effects }
+
+// Facts are numbered, and each of these lists is sorted.
+data Node { needs: List<Int>, creates: List<Int>, destroys: List<Int> }
+
+pub type Graph {
+  numbers: Map<Text, Int> = Map(),
+  nodes: List<Node> = [],
+  creators: List<List<Int>> = [],  // For each fact, the pages that create it.
+  needers: List<List<Int>> = [],   // For each fact, the pages that need it.
+}
+
+// Of two pages that serve equally well, the search prefers the one that was added first.
+pub fn Graph.add(edit self, effects: Effects) {
+  node = Node {
+    needs: @number_all(effects.needs),
+    creates: @number_all(effects.creates),
+    destroys: @number_all(effects.destroys),
+  }
+
+  for fact in node.needs { @needers[fact].push(@nodes.size) }
+  for fact in node.creates { @creators[fact].push(@nodes.size) }
+  @nodes.push(node)
+}
+
+fn Graph.number_all(edit self, listed: [Text]) -> List<Int> {
+  numbers = listed.map(fact => @numbers.get_or_insert(fact, @numbers.size))
+  @creators.grow_to(@numbers.size, [])
+  @needers.grow_to(@numbers.size, [])
+  as_set(numbers)
+}
+
+fn as_set(take numbers: List<Int>) -> List<Int> {
+  numbers.sort()
+  numbers.dedup()
+  numbers
+}
+
+// A machine's facts, without those that no page mentions.
+pub fn Graph.start(self, held: [Text]) -> List<Int> {
+  as_set(held.filter_map(fact => @numbers.get(fact)))
+}
+
+const out_of_reach = 1 << 40
+
+// Lower bounds on how many pages a machine has to go through to have each fact, and to be ready for
+// each page. A page that it may not use is out of reach.
+pub type Reach { to_fact: List<Int>, to_page: List<Int> }
+
+pub fn Graph.reach(self, start: [Int], is_usable: [Bool]) -> Reach {
+  var to_fact = List.filled(@creators.size, out_of_reach)
+  var to_page = List.filled(@nodes.size, out_of_reach)
+  var unmet = @nodes.map(node => Int(node.needs.size))
+  var ready = List<Int>(), gained = copy start, distance = 0
+  for page, count in unmet {
+    if count == 0 and is_usable[page] { ready.push(page) }
+  }
+
+  for fact in start { to_fact[fact] = 0 }
+  loop {
+    for fact in gained {
+      for page in @needers[fact] {
+        unmet[page] -= 1
+        if unmet[page] == 0 and is_usable[page] { ready.push(page) }
+      }
+    }
+
+    if ready.is_empty() { return Reach { to_fact, to_page } }
+    gained.clear()
+    for page in ready {
+      to_page[page] = distance
+      for fact in @nodes[page].creates {
+        if to_fact[fact] == out_of_reach {
+          to_fact[fact] = distance + 1
+          gained.push(fact)
+        }
+      }
+    }
+
+    ready.clear()
+    distance += 1
+  }
+}
+
+// A route that's found ends with its goal. `impossible` means that none is short enough.
+pub type Route = found(List<Int>) | impossible | gave_up
+
+// The end of a route: its first page, what has to be true before that, and where it goes on.
+data Tail { page: Int, needs: List<Int>, size: Int, rest: Int? }
+
+// Looks for a route of at most `max_size` pages. `effort` goes down by about one for each fact that
+// it handles, and it gives up if that falls below 0.
+pub fn Graph.route(self, reach: Reach, goal: Int, max_size: Int, edit effort: Int) -> Route {
+  if reach.to_page[goal] >= max_size { return :impossible }
+  if reach.to_page[goal] == 0 { return :found([goal]) }
+
+  var tails: List<Tail> = [Tail { page: goal, needs: @nodes[goal].needs, size: 1, rest: none }]
+  var shortest = Map<List<Int>, Int>()  // The size of the shortest tail that has these needs.
+  var open = Heap.of([(0, 0, 0)], (a, b) => a < b)  // A route's likely size, what's left, its tail.
+  while open.pop((a, b) => a < b) is some((_, _, at)) {
+    Tail { needs: wanted, size, .. } = copy tails[at]
+    effort -= wanted.sum(fact => Int(@creators[fact].size))
+    if effort < 0 { return :gave_up }
+
+    for page in as_set(wanted.flat_map(fact => @creators[fact])) {
+      if page == goal or reach.to_page[page] + size >= max_size { continue }
+      effort -= wanted.size + @nodes[page].needs.size
+      if effort < 0 { return :gave_up }
+
+      needs = @nodes[page].needs_before(wanted) else continue
+      if needs.any(fact => reach.to_fact[fact] + size >= max_size) { continue }
+      if shortest.get(needs) is some(known) and known <= size + 1 { continue }
+      shortest[needs] = size + 1
+
+      left = needs.sum(fact => reach.to_fact[fact])
+      tails.push(Tail { page, needs, size: size + 1, rest: at })
+      if left == 0 { return :found(pages_of_last(tails)) }
+      open.push((size + left, left, tails.size - 1), (a, b) => a < b)
+    }
+  }
+
+  :impossible
+}
+
+// Returns what has to be true before this page for `wanted` to be true after it, or none if the
+// page leaves one of those destroyed.
+fn Node.needs_before(self, wanted: [Int]) -> List<Int>? {
+  kept = wanted.filter(fact => not @creates.has(fact))
+  if kept.any(fact => @destroys.has(fact)) { return none }
+  as_set(kept + @needs)
+}
+
+fn pages_of_last(tails: [Tail]) -> List<Int> {
+  var route = List<Int>(), next: Int? = tails.size - 1
+  while next is some(at) {
+    route.push(tails[at].page)
+    next = tails[at].rest
+  }
+
+  route
+}

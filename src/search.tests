@@ -1,0 +1,53 @@
+import random
+import ./worlds { World, facts_in }
+
+fn route_to_last(manual: [Effects], held: [Text], effort: Int = 100_000) -> Route {
+  var graph = Graph {}, left = effort
+  for effects in manual { graph.add(effects) }
+  reach = graph.reach(graph.start(held), manual.map(_ => true))
+  graph.route(reach, manual.size - 1, 12, edit left)
+}
+
+const restoring: List<Effects> = [
+  Effects { needs: ["data"], destroys: ["data"], creates: ["empty"] },
+  Effects { needs: ["installed", "data"], creates: ["backup"] },
+  Effects { needs: ["installed"], creates: ["data"], destroys: ["empty"] },
+  Effects { needs: ["linux"], creates: ["installed"] },
+  Effects { needs: ["backup", "empty"], creates: ["data"] },
+]
+
+test "the backup is made before the data is wiped" {
+  expect route_to_last(restoring, ["linux"]) == :found([3, 2, 1, 0, 4])
+  expect route_to_last(restoring, ["installed", "data"]) == :found([1, 0, 4])
+  expect route_to_last(restoring, ["mac"]) == :impossible
+}
+
+test "running out of effort isn't mistaken for there being no route" {
+  expect route_to_last(restoring, ["linux"], effort: 3) == :gave_up
+}
+
+test "a route that works is found whenever one is short enough" (seed: u32) {
+  var rng = random.new(seed)
+  for _ in 0..30 {
+    world = World(edit rng)
+    (is_usable, max_size) = (world.pages.map(_ => rng.below(6) > 0), 1 + rng.below(8))
+    var graph = Graph {}
+    for page in world.pages { graph.add(page.effects()) }
+    reach = graph.reach(graph.start(facts_in(world.start)), is_usable)
+
+    for goal in 0..world.pages.size {
+      var effort = 1_000_000, held = world.start
+      match graph.route(reach, goal, max_size, edit effort) {
+        :found(route) => {
+          expect route.size <= max_size and route.last() == goal
+          for page in route {
+            expect is_usable[page]
+            held = world.pages[page].run(held) else panic("a need isn't met")
+          }
+        }
+        :impossible => expect (world.shortest(held, goal, is_usable) else 99) > max_size
+        :gave_up => panic("a small world is easy")
+      }
+    }
+  }
+}
