@@ -32,3 +32,16 @@ pub fn Page.revise(edit self, content: Revision, now: Moment) {
   @effects = content.effects
   @edited_at = now
 }
+
+// How much the page deserves a test. Each doubling of its views is worth 3 points, and an edit is
+// worth 30, which fade by one a day. So a new edit ranks with about a thousand times the readers.
+pub fn Page.priority(self, now: Moment) -> Int {
+  days_since_edit = max((now - @edited_at).seconds() / 86_400, 0)
+  3 * @views.bit_width() + max(30 - days_since_edit, 0)
+}
+
+pub proof fn popular_and_fresh_rank_higher(a: Page, b: Page, now: Moment) {
+  require a.views >= b.views and a.edited_at >= b.edited_at
+
+  claim a.priority(now) >= b.priority(now)
+}

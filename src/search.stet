@@ -16,6 +16,8 @@ pub type Graph {
   needers: List<List<Int>> = [],   // For each fact, the pages that need it.
 }
 
+pub fn Graph.new() -> Graph { Graph {} }
+
 // Of two pages that serve equally well, the search prefers the one that was added first.
 pub fn Graph.add(edit self, effects: Effects) {
   node = Node {

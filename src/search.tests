@@ -2,7 +2,7 @@ import random
 import ./worlds { World, facts_in }
 
 fn route_to_last(manual: [Effects], held: [Text], effort: Int = 100_000) -> Route {
-  var graph = Graph {}, left = effort
+  var graph = Graph(), left = effort
   for effects in manual { graph.add(effects) }
   reach = graph.reach(graph.start(held), manual.map(_ => true))
   graph.route(reach, manual.size - 1, 12, edit left)
@@ -31,7 +31,7 @@ test "a route that works is found whenever one is short enough" (seed: u32) {
   for _ in 0..30 {
     world = World(edit rng)
     (is_usable, max_size) = (world.pages.map(_ => rng.below(6) > 0), 1 + rng.below(8))
-    var graph = Graph {}
+    var graph = Graph()
     for page in world.pages { graph.add(page.effects()) }
     reach = graph.reach(graph.start(facts_in(world.start)), is_usable)
 

@@ -1,0 +1,55 @@
+// Strings routes together into a chain for one machine. A chain from here is only a proposal, which
+// `Machine.assign` checks.
+import ./chains { Step }
+import ./machines { Machine }
+import ./manuals { Entry, Manual, max_chain }
+
+// A chain is only longer than this if its first goal takes more setting up.
+const usual_chain = 5
+
+// Other writes wait for a plan, so its searches share a fixed effort. Each still gets a little once
+// that's gone, so that a few hard pages can't keep the easy ones from being tested.
+const plan_effort = 2_000_000
+const least_effort = 300
+
+// Returns an empty chain if the machine can't get to any page.
+pub fn new_chain(manual: Manual, machine: Machine) -> List<Step> {
+  chain_to(manual, machine, manual.positions(_ => true), usual_chain)
+}
+
+// Adds a route to each goal in turn, leaving out any that can't be reached or would take the chain
+// past `room` pages. The first route may be as long as any chain.
+fn chain_to(manual: Manual, machine: Machine, goals: [Int], room: Int) -> List<Step> {
+  graph = manual.graph
+  is_usable = manual.entries.map(_ => true)
+  var held = copy machine.facts, chain = List<Step>(), effort = plan_effort
+  var reach = graph.reach(graph.start(held.keys()), is_usable)
+
+  for goal in goals {
+    if chain.size >= room { break }
+    if chain.any(step => step.page == manual.entries[goal].slug) { continue }
+
+    share = max(effort / 8, least_effort)
+    var unspent = share
+    max_size = if chain.is_empty() { max_chain } else { room - chain.size }
+    outcome = graph.route(reach, goal, max_size, edit unspent)
+    effort -= share - unspent
+    :found(route) = outcome else continue
+
+    for at in route {
+      Entry { slug, page } = manual.entries[at]
+      chain.push(Step {
+        page: slug,
+        revision: page.revision,
+        effects: page.effects,
+        is_goal: at == goal,
+      })
+
+      page.effects.apply(edit held)
+    }
+
+    reach = graph.reach(graph.start(held.keys()), is_usable)
+  }
+
+  chain
+}

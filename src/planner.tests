@@ -1,0 +1,57 @@
+import ./facts { Effects, Fact }
+import ./pages { Page, Revision }
+
+const now = Moment.epoch() + 1000h * 24
+
+fn page(
+  slug: Str,
+  take effects: Effects,
+  views: Int = 0,
+  age: Duration = 100h * 24,
+) -> (Text, Page) {
+  var made = Page(1, Revision { title: slug, text: "text", effects }, now - age)
+  made.views = views
+  (slug, made)
+}
+
+fn planned(take listed: List<(Text, Page)>, held: List<Fact> = []) -> Text {
+  new_chain(Manual(listed, now), Machine("laptop", held, now)).map(step => step.page).join(" ")
+}
+
+test "popular and recently edited pages come first, and a chain is short" {
+  var listed = List.filled_by(9, i => page("quiet-{i}", Effects {}))
+  listed.push(page("read", Effects {}, views: 20))
+  listed.push(page("popular", Effects {}, views: 50_000))
+  listed.push(page("fresh", Effects {}, age: 2h))
+  expect planned(listed) == "popular fresh read quiet-0 quiet-1"
+}
+
+test "what one page destroys is made again for the next" {
+  expect planned([
+    page("install", Effects { creates: ["installed"] }),
+    page("uninstall", Effects { needs: ["installed"], destroys: ["installed"] }, views: 900),
+    page("use", Effects { needs: ["installed"] }, views: 30),
+    page("mac-only", Effects { needs: ["mac"] }, views: 9_000),
+  ]) == "install uninstall install use"
+}
+
+test "a goal may take up to twelve pages, and no more" {
+  ladder = List.filled_by(13, i => {
+    page("p{i + 1}", Effects { needs: ["f{i}"], creates: ["f{i + 1}"] }, views: i)
+  })
+
+  expect planned(ladder, ["f0"]) == "p1 p2 p3 p4 p5 p6 p7 p8 p9 p10 p11 p12"
+  expect planned(ladder, ["f1"]).ends_with("p12 p13")
+  expect planned(ladder) == "" and planned([]) == ""
+}
+
+test "pages that are too hard to search don't hold up an easy one" {
+  parts: List<Fact> = List.filled_by(20, i => "part-{i}")
+  var listed = parts.map(part => page(part, Effects { creates: [part] }))
+  for i in 0..60 {
+    listed.push(page("hard-{i}", Effects { needs: parts }, views: 1_000))
+  }
+
+  listed.push(page("easy", Effects { needs: ["part-7"] }, views: 50))
+  expect planned(listed).starts_with("part-7 easy")
+}
