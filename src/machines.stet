@@ -6,6 +6,9 @@ import ./facts { Fact }
 pub type Name = Text where 1 <= it.size <= 200
 pub type Description = List<Fact> where it.size <= 200
 
+// For this long after a volunteer was last heard from, they're expected to finish their chain.
+pub const active_for = 24h
+
 pub type Machine {
   pub readonly name: Name,
   pub readonly described: Description,  // What its owner last said it had.
@@ -36,3 +39,5 @@ pub fn Machine.assign(edit self, take steps: List<Step>, now: Moment) {
   @chain = steps
   @active_at = now
 }
+
+pub fn Machine.mark_active(edit self, now: Moment) { @active_at = now }

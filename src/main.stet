@@ -33,6 +33,7 @@ fn main() {
 
   http_config = http.Config {
     max_body: 65_536,
+    calls_per_tenant: 16,
     staff_role: Role.admin.rank,
     logged_params: ["slug", "id"],
   }

@@ -12,9 +12,12 @@ const usual_chain = 5
 const plan_effort = 2_000_000
 const least_effort = 300
 
-// Returns an empty chain if the machine can't get to any page.
-pub fn new_chain(manual: Manual, machine: Machine) -> List<Step> {
-  chain_to(manual, machine, manual.positions(_ => true), usual_chain)
+// Returns an empty chain if the machine can't get to any page. A page that's taken by another
+// volunteer is only a goal if nothing else can be, so sitting on a chain keeps nobody from working.
+pub fn new_chain(manual: Manual, machine: Machine, is_taken: fn(Entry) -> Bool) -> List<Step> {
+  fresh = chain_to(manual, machine, manual.positions(entry => not is_taken(entry)), usual_chain)
+  if not fresh.is_empty() { return fresh }
+  chain_to(manual, machine, manual.positions(is_taken), usual_chain)
 }
 
 // Adds a route to each goal in turn, leaving out any that can't be reached or would take the chain

@@ -15,7 +15,9 @@ fn page(
 }
 
 fn planned(take listed: List<(Text, Page)>, held: List<Fact> = []) -> Text {
-  new_chain(Manual(listed, now), Machine("laptop", held, now)).map(step => step.page).join(" ")
+  new_chain(Manual(listed, now), Machine("laptop", held, now), _ => false)
+    .map(step => step.page)
+    .join(" ")
 }
 
 test "popular and recently edited pages come first, and a chain is short" {

@@ -41,3 +41,34 @@ pub fn new_machine(volunteer: TestClient, has: Str) -> Text {
   form = json.object().put("name", "{volunteer.name}'s laptop").put("facts", names(has))
   "/machines/{volunteer.post("/machines", form.finish()).text_at("id")}"
 }
+
+// Publishes a manual in which restoring needs everything else, and returns its writer.
+pub fn publish_backup_manual() -> TestClient {
+  writer = log_in("boss")
+  _ = publish(writer, "install", needs: "linux", creates: "installed")
+  _ = publish(writer, "load", needs: "installed", creates: "data")
+  _ = publish(writer, "backup", needs: "installed data", creates: "backup")
+  _ = publish(writer, "restore", needs: "installed backup", creates: "data", destroys: "data")
+  _ = writer.put("/pages/restore/views", `{"views":900}`)
+  writer
+}
+
+// The pages of the chain in a reply that shows a machine.
+pub fn chain_in(reply: Reply) -> Text {
+  List.filled_by(reply.int_at("chain.size"), at => reply.text_at("chain.{at}.page")).join(" ")
+}
+
+pub data Tester { client: TestClient, path: Text }
+
+pub fn Tester.new(name: Str, has: Str = "linux") -> Tester {
+  client = sign_up(name)
+  Tester { path: new_machine(client, has), client }
+}
+
+pub fn Tester.ask(self) -> Text { chain_in(@client.post("{@path}/work", "")) }
+pub fn Tester.machine(self) -> Reply { @client.get(@path) }
+
+pub fn Tester.describe(self, has: Str) {
+  form = json.object().put("name", "laptop").put("facts", names(has))
+  expect @client.put(@path, form.finish()).status() == 200
+}

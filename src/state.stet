@@ -2,17 +2,29 @@
 import server/saved_state { Tx }
 import server/store
 import ./access { Role }
-import ./machines { Machine }
+import ./machines { Machine, active_for }
+import ./manuals { Manual }
 import ./pages { Page, Revision }
+import ./planner
 
 pub const max_pages = 5_000
 const max_machines_each = 50
+
+// Machines by each page and revision in their chains, and then by when they were last active.
+pub data MachineIndexes { pending: store.Index<(Text, Int, Moment)> }
+
+pub MachineIndexes is store.Indexes<(Text, Text), Machine> {
+  fn add_keys(edit self, _key: (Text, Text), machine: Machine) {
+    for step in machine.chain { @pending.add((step.page, step.revision, machine.active_at)) }
+  }
+}
 
 pub type State {
   pub pages: store.Table<Text, Page> = store.Table(),  // by slug
   // By slug and number, from 1. They outlast a deleted page, so that no number is used twice.
   pub revisions: store.Table<(Text, Int), Revision> = store.Table(),
-  pub machines: store.Table<(Text, Text), Machine> = store.Table(),  // by owner and id
+  // By owner and id.
+  pub machines: store.Table<(Text, Text), Machine, store.InMemory, MachineIndexes> = store.Table(),
 }
 
 pub State is store.Tables
@@ -32,6 +44,24 @@ pub fn State.publish(edit self, slug: Str, content: Revision, now: Moment) {
   page.revise(content, now)
   @revisions.insert((slug, page.revision), content)
   @pages.put(slug, page)
+}
+
+pub fn State.manual(self, now: Moment) -> Manual { Manual(@pages.all().to_list(), now) }
+
+// Gives the machine a chain, unless it already has one, which its owner may be partway through.
+pub fn State.find_work(self, edit machine: Machine, now: Moment) {
+  if not machine.chain.is_empty() { return machine.mark_active(now) }
+  chain = planner.new_chain(
+    @manual(now),
+    machine,
+    entry => @is_taken(entry.slug, entry.page.revision, now),
+  )
+  machine.assign(chain, now)
+}
+
+fn State.is_taken(self, slug: Str, revision: Int, now: Moment) -> Bool {
+  holders = @machines.all_by(it => it.pending).under((slug, revision))
+  holders.after((slug, revision, now - active_for)).limit(1).count() > 0
 }
 
 // Deletes a removed member's machines. The library calls it as that member.

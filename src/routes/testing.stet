@@ -1,11 +1,12 @@
-// The routes by which volunteers describe their machines.
+// The routes by which volunteers describe their machines and ask for work.
 import json { Json }
 import server/http { Created, Reply, Request, Response, SignedIn }
 import server/verbs { Verbs }
 import /src/access
+import /src/chains { Step }
 import /src/facts { tidy }
 import /src/machines { Description, Machine, Name }
-import /src/state { database }
+import /src/state { database, State }
 
 pub fn add_routes(edit router: http.Router<Text>) {
   router.read("GET /machines", list_machines)
@@ -13,12 +14,34 @@ pub fn add_routes(edit router: http.Router<Text>) {
   router.write("POST /machines", add_machine)
   router.write("PUT /machines/:id", describe_machine)
   router.write("DELETE /machines/:id", delete_machine)
+
+  // Planning reads every page.
+  router.with(http.Options { cpu: 1s }, group => {
+    group.write("POST /machines/:id/work", ask_for_work)
+  })
 }
 
-data MachineReply is Json { id: Text, name: Text, facts: List<Text> }
+data StepReply is Json {
+  step: Int,
+  page: Text,
+  revision: Int,
+  title: Text,
+  link: Text,  // Where to read the words that are to be tested.
+  is_goal: Bool,
+}
 
-fn machine_reply(id: Str, machine: Machine) -> MachineReply {
-  MachineReply { id, name: machine.name, facts: machine.facts.keys().sorted() }
+data MachineReply is Json { id: Text, name: Text, facts: List<Text>, chain: List<StepReply> }
+
+fn machine_reply(state: State, id: Str, machine: Machine) -> MachineReply {
+  var chain = List<StepReply>()
+  for at, Step { page, revision, is_goal, .. } in machine.chain {
+    title = state.revisions.read((page, revision), content => content.title)
+      else panic("revisions are kept for good")
+    link = "/pages/{page}/revisions/{revision}"
+    chain.push(StepReply { step: machine.next_step + at, page, revision, title, link, is_goal })
+  }
+
+  MachineReply { id, name: machine.name, facts: machine.facts.keys().sorted(), chain }
 }
 
 data MachinesReply is Json { items: List<MachineReply> }
@@ -26,12 +49,15 @@ data MachinesReply is Json { items: List<MachineReply> }
 fn list_machines(caller: SignedIn<Text>, request: Request) -> MachinesReply {
   database.read(request, state => {
     owned = access.own_machines(state, caller.id)
-    MachinesReply { items: owned.map(((id, machine)) => machine_reply(id, machine)) }
+    MachinesReply { items: owned.map(((id, machine)) => machine_reply(state, id, machine)) }
   })
 }
 
 fn show_machine(caller: SignedIn<Text>, request: Request, id: Str) -> MachineReply {
-  database.read(request, state => machine_reply(id, access.own_machine(state, caller.id, id)))
+  database.read(
+    request,
+    state => machine_reply(state, id, access.own_machine(state, caller.id, id)),
+  )
 }
 
 data MachineForm is Json { name: Name, facts: Description }
@@ -40,7 +66,7 @@ fn add_machine(caller: SignedIn<Text>, request: Request, form: MachineForm) -> R
   database.write(request, caller, (state, tx) => {
     (id, machine) = (tx.new_id(), Machine(form.name, tidy(form.facts), tx.now))
     state.machines.insert((tx.user_id, id), machine)
-    Created(machine_reply(id, machine)).respond()
+    Created(machine_reply(state, id, machine)).respond()
   })
 }
 
@@ -54,7 +80,7 @@ fn describe_machine(
     var machine = access.own_machine(state, tx.user_id, id)
     machine.describe(form.name, tidy(form.facts), tx.now)
     state.machines.put((tx.user_id, id), machine)
-    http.json_of(200, machine_reply(id, machine))
+    http.json_of(200, machine_reply(state, id, machine))
   })
 }
 
@@ -63,5 +89,14 @@ fn delete_machine(caller: SignedIn<Text>, request: Request, id: Str) -> Response
     _ = access.own_machine(state, tx.user_id, id)
     state.machines.remove((tx.user_id, id))
     http.empty(204)
+  })
+}
+
+fn ask_for_work(caller: SignedIn<Text>, request: Request, id: Str) -> Response {
+  database.write(request, caller, (state, tx) => {
+    var machine = access.own_machine(state, tx.user_id, id)
+    state.find_work(edit machine, tx.now)
+    state.machines.put((tx.user_id, id), machine)
+    http.json_of(200, machine_reply(state, id, machine))
   })
 }

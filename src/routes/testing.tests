@@ -1,5 +1,8 @@
-import server/scenarios
-import /src/scenes { new_machine, sign_up, with_server }
+import tasks
+import server/scenarios { wait }
+import /src/scenes {
+  Tester, chain_in, log_in, new_machine, publish, publish_backup_manual, sign_up, with_server,
+}
 
 with scenarios
 
@@ -20,5 +23,58 @@ test "someone else's machine looks as if it didn't exist" {
     (path, bo) = (new_machine(sign_up("ann"), "linux"), sign_up("bo"))
     expect bo.get(path).status() == 404 and bo.delete(path).status() == 404
     expect bo.get("/machines").int_at("items.size") == 0
+  })
+}
+
+test "a chain starts from what the machine has" {
+  with_server(() => {
+    _ = publish_backup_manual()
+    ann = Tester("ann")
+    expect ann.ask() == "install load backup restore"
+    expect ann.client.get(ann.machine().text_at("chain.0.link")).text_at("title")
+      == "How to install"
+    expect Tester("bo", "windows").ask() == ""
+
+    ann.describe("installed backup")
+    expect chain_in(ann.machine()) == ""
+    expect ann.ask() == "restore backup load"
+  })
+}
+
+test "asking again gives the same chain" {
+  with_server(() => {
+    writer = publish_backup_manual()
+    ann = Tester("ann")
+    first = ann.client.post("{ann.path}/work", "")
+    _ = publish(writer, "about")
+    expect ann.client.post("{ann.path}/work", "").body == first.body
+  })
+}
+
+fn publish_ten_pages() {
+  writer = log_in("boss")
+  for digit in 0..10 { _ = publish(writer, "p{digit}") }
+}
+
+test "volunteers who ask at once get different pages, until there are none to spare" {
+  with_server(() => {
+    publish_ten_pages()
+    testers = [Tester("ann"), Tester("bo")]
+    chains = simulate(only: [], () => tasks.map_index(2, at => testers[at].ask()))
+    expect chains.sorted() == ["p0 p1 p2 p3 p4", "p5 p6 p7 p8 p9"]
+    expect Tester("cy").ask() == "p0 p1 p2 p3 p4"
+  })
+}
+
+test "a chain that's left for a day no longer holds its pages" {
+  with_server(() => {
+    publish_ten_pages()
+    (ann, bo) = (Tester("ann"), Tester("bo"))
+    expect ann.ask() == "p0 p1 p2 p3 p4"
+    wait(23h)
+    expect bo.ask() == "p5 p6 p7 p8 p9"
+    wait(2h)
+    bo.describe("linux")
+    expect bo.ask() == "p0 p1 p2 p3 p4"
   })
 }
