@@ -1,5 +1,5 @@
 // A chain of pages, and what it takes for a machine to be able to follow one.
-import ./facts { Effects }
+import ./facts { Effects, Fact }
 
 // A page as it was when it was handed out. One that isn't a goal is there to set up for a later
 // one.
@@ -7,13 +7,13 @@ pub data Step { page: Text, revision: Int, effects: Effects, is_goal: Bool }
 
 // Whether a machine that starts with `start` has the fact once these steps have passed. The last
 // step that creates or destroys it decides.
-pub fn holds_after(start: Set<Text>, steps: [Step], fact: Str) -> Bool {
+pub fn holds_after(start: Set<Fact>, steps: [Step], fact: Fact) -> Bool {
   last = steps.find_last_where(step => step.effects.touches(fact)) else return start.has(fact)
   steps[last].effects.creates.has(fact)
 }
 
 // Whether every step has its needs met by the starting machine and the steps before it.
-pub fn can_follow(start: Set<Text>, steps: [Step]) -> Bool {
+pub fn can_follow(start: Set<Fact>, steps: [Step]) -> Bool {
   every at in 0..steps.size {
     steps[at].effects.needs.all(need => holds_after(start, steps[..at], need))
   }

@@ -4,7 +4,7 @@ test "a need is met by the machine or an earlier page, until something destroys 
   install = step(Effects { needs: ["linux"], creates: ["installed"] })
   reinstall = step(Effects { creates: ["installed"], destroys: ["installed"] })
   uninstall = step(Effects { needs: ["installed"], destroys: ["installed"] })
-  (linux, bare) = (Set<Text>.of(["linux"]), Set<Text>())
+  (linux, bare) = (Set<Fact>.of(["linux"]), Set<Fact>())
 
   expect can_follow(bare, []) and can_follow(linux, [install, uninstall, install, uninstall])
   expect can_follow(bare, [reinstall, uninstall])

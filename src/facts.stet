@@ -16,16 +16,26 @@ pub type Declared = List<Fact> where it.size <= 32
 // A page destroys before it creates, so a fact that's in both lists is replaced.
 pub data Effects { needs: Declared = [], creates: Declared = [], destroys: Declared = [] }
 
-pub fn Effects.touches(self, fact: Str) -> Bool { @creates.has(fact) or @destroys.has(fact) }
+pub fn Effects.touches(self, fact: Fact) -> Bool { @creates.has(fact) or @destroys.has(fact) }
 
 // Changes a machine's facts as the page does when it works.
-pub fn Effects.apply(self, edit held: Set<Text>) {
-  claim every fact: Text {
+pub fn Effects.apply(self, edit held: Set<Fact>) {
+  claim every fact: Fact {
     held.has(fact) == (@creates.has(fact) or ((old held).has(fact) and not @destroys.has(fact)))
   }
 
   for fact in @destroys { held.swap_remove(fact) }
   for fact in @creates { held.add(fact) }
+}
+
+// Changes them for a page that stopped partway, so that nothing it creates or destroys is relied
+// on.
+pub fn Effects.spoil(self, edit held: Set<Fact>) {
+  claim every fact: Fact {
+    held.has(fact) == ((old held).has(fact) and not @touches(fact))
+  }
+
+  held.retain(fact => not @touches(fact))
 }
 
 // Sorts the facts and drops repeats, so that two lists that mean the same are equal.

@@ -1,7 +1,8 @@
 // A volunteer's machine, and what's known to be true of it.
 import server/store
-import ./chains { Step, can_follow }
+import ./chains { Step, can_follow, holds_after }
 import ./facts { Fact }
+import ./pages { Verdict }
 
 pub type Name = Text where 1 <= it.size <= 200
 pub type Description = List<Fact> where it.size <= 200
@@ -12,14 +13,22 @@ pub const active_for = 24h
 pub type Machine {
   pub readonly name: Name,
   pub readonly described: Description,  // What its owner last said it had.
-  pub readonly facts: Set<Text>,        // What it has now.
+  pub readonly facts: Set<Fact>,        // What it has now.
   pub readonly active_at: Moment,
   pub readonly chain: List<Step> = [],  // The steps that are still to do.
   // The number of the chain's first step. No two steps get the same one, so a result that's late or
   // repeated can't be taken for another page's.
   pub readonly next_step: Int = 1,
+  // The first page to have failed here since the machine was described.
+  pub readonly first_failure: Text? = none,
+  // The revision of each page that has failed or been skipped here since then.
+  pub readonly set_aside: Map<Text, Int> = Map(),
 }
   claim can_follow(@facts, @chain)
+  claim every method { @next_step >= old @next_step }
+  claim every method except [describe] {
+    if (old @first_failure) is not none { @first_failure is not none }
+  }
 
 pub Machine is store.Row
 
@@ -41,3 +50,58 @@ pub fn Machine.assign(edit self, take steps: List<Step>, now: Moment) {
 }
 
 pub fn Machine.mark_active(edit self, now: Moment) { @active_at = now }
+
+// What a volunteer says about a step. `skipped` means that they didn't start it.
+pub type Outcome = passed | failed | skipped
+
+pub data NotTheNextStep {}
+
+// Takes in the outcome of the chain's first step, and returns what it shows about that page. The
+// rest of the chain is kept only after a pass, since it counted on one.
+pub fn Machine.finish_step(edit self, number: Int, outcome: Outcome, now: Moment) -> Verdict? {
+  claim fails == ((old @chain).is_empty() or number != old @next_step)
+  claim if fails { identical(self, old self) } else { @next_step > number }
+
+  // A page is blamed only for its own failure, when its needs were met and nothing had failed
+  // before.
+  claim if succeeds {
+    (result is some(:failed)) == (outcome is :failed and (old @first_failure) is none)
+      and (result is some(:passed)) == (outcome is :passed)
+  }
+
+  claim if succeeds {
+    every need in (old @chain)[0].effects.needs { (old @facts).has(need) }
+  }
+
+  claim if succeeds and outcome is :failed { @first_failure is not none }
+
+  // The machine's facts follow the outcome.
+  claim if succeeds {
+    every fact: Fact {
+      @facts.has(fact) == match outcome {
+        :passed => holds_after(old @facts, (old @chain)[..1], fact)
+        :failed => (old @facts).has(fact) and not (old @chain)[0].effects.touches(fact)
+        :skipped => (old @facts).has(fact)
+      }
+    }
+  }
+
+  if @chain.is_empty() or number != @next_step { fail NotTheNextStep {} }
+  @active_at = now
+  @next_step += 1
+  step = @chain.remove(0)
+  if outcome is :passed {
+    step.effects.apply(edit @facts)
+    return :passed
+  }
+
+  @next_step += @chain.size
+  @chain.clear()
+  @set_aside[step.page] = step.revision
+  if outcome is :skipped { return none }
+
+  step.effects.spoil(edit @facts)
+  if @first_failure is not none { return :inconclusive }
+  @first_failure = step.page
+  :failed
+}

@@ -11,6 +11,13 @@ pub type Views = Int where 0 <= it <= 1_000_000_000_000
 // result are looking at the same words.
 pub data Revision { title: Title, text: Instructions, effects: Effects }
 
+// What one attempt at a page showed. A failure is inconclusive if an earlier page had already
+// failed on that machine, and may have left it in a mess.
+pub type Verdict = passed | failed | inconclusive
+
+// `outdated` means that only an earlier revision has passed.
+pub type Status = untested | outdated | inconclusive | passed | failed
+
 // The text is left in the Revision, since this row is read for every plan.
 pub type Page {
   pub readonly revision: Int,
@@ -18,19 +25,60 @@ pub type Page {
   pub readonly effects: Effects,
   pub readonly edited_at: Moment,
   pub views: Views = 0,
+  pub readonly last_pass: Int? = none,  // The newest revision that has passed.
+  has_failed: Bool = false,             // These two are about the current revision.
+  is_in_doubt: Bool = false,
 }
+  claim if @last_pass is some(passed) { passed <= @revision }
 
 pub Page is store.Row
 
 pub fn Page.new(revision: Int, content: Revision, now: Moment) -> Page {
+  claim result.status() is :untested
+
   Page { revision, title: content.title, effects: content.effects, edited_at: now }
 }
 
 pub fn Page.revise(edit self, content: Revision, now: Moment) {
+  claim @revision > old @revision
+  claim @status() == if (old @last_pass) is none { :untested } else { :outdated }
+
   @revision += 1
+  @has_failed = false
+  @is_in_doubt = false
   @title = content.title
   @effects = content.effects
   @edited_at = now
+}
+
+pub fn Page.status(self) -> Status {
+  if @has_failed { return :failed }
+  if @last_pass == @revision { return :passed }
+  if @is_in_doubt { return :inconclusive }
+  if @last_pass is none { :untested } else { :outdated }
+}
+
+pub fn Page.is_broken(self) -> Bool { @status() is :failed }
+pub fn Page.awaits_test(self) -> Bool { @status() is not :passed | :failed }
+
+// Takes in a result for `revision`, which may have been edited since it was handed out.
+pub fn Page.record(edit self, revision: Int, verdict: Verdict) {
+  require revision <= @revision
+
+  claim (@status() is :failed)
+    == ((old self).status() is :failed or (verdict is :failed and revision == @revision))
+  claim (@status() is :passed)
+    == (@status() is not :failed
+      and ((old self).status() is :passed or (verdict is :passed and revision == @revision)))
+  claim if verdict is :passed { @last_pass is not none }
+  claim @revision == old @revision
+
+  is_current = revision == @revision
+  match verdict {
+    :passed => @last_pass = max(revision, @last_pass else revision)
+    :failed => if is_current { @has_failed = true }
+    :inconclusive => if is_current { @is_in_doubt = true }
+  }
 }
 
 // How much the page deserves a test. Each doubling of its views is worth 3 points, and an edit is

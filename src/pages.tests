@@ -1,0 +1,29 @@
+const now = Moment.epoch()
+const content = Revision { title: "Install", text: "Run it.", effects: Effects {} }
+
+test "an edit outdates a pass, and so does one that was made before the pass came in" {
+  var page = Page(1, content, now)
+  page.record(1, :passed)
+  expect page.status() == :passed and not page.awaits_test()
+  page.revise(content, now)
+  expect page.status() == :outdated and page.awaits_test()
+  page.record(1, each(Verdict.all))
+  expect page.status() == :outdated
+}
+
+test "a failure stands until the page is edited, whatever else comes in" {
+  var page = Page(1, content, now)
+  page.record(1, :inconclusive)
+  expect page.status() == :inconclusive and page.awaits_test()
+  page.record(1, :failed)
+  page.record(1, each(Verdict.all))
+  expect page.is_broken()
+  page.revise(content, now)
+  expect page.awaits_test()
+}
+
+test "an edit fades over a month, and one that's dated in the future counts as today's" {
+  page = Page(1, content, now + 24h * 100)
+  expect [0, 100, 101, 129, 130, 90_000].map(day => page.priority(now + 24h * day))
+    == [30, 30, 29, 1, 0, 0]
+}
