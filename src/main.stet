@@ -12,12 +12,14 @@ import server/saved_state
 import ./access { Role }
 import ./routes/accounts
 import ./routes/catalog
+import ./routes/findings
 import ./routes/testing
 import ./state { database }
 
 fn add_routes(edit router: http.Router<Text>) {
   accounts.add_routes(edit router)
   catalog.add_routes(edit router)
+  findings.add_routes(edit router)
   testing.add_routes(edit router)
   router.health("/healthz", () => true)
 }

@@ -2,7 +2,7 @@
 import server/access_test { Customer }
 import server/request_search
 import server/scenarios { day, wait }
-import ./scenes { log_in, new_machine, publish, sign_up, with_server }
+import ./scenes { Tester, log_in, new_machine, publish, sign_up, with_server }
 
 with scenarios
 
@@ -10,18 +10,25 @@ with scenarios
 fn set_up_customer(name: Str) -> Customer {
   (owner, spare, admin) = (sign_up(name), log_in(name), log_in("boss"))
   _ = publish(admin, "install", needs: "linux", creates: "installed")
-  _ = new_machine(owner, "linux")
+  _ = publish(admin, "use", needs: "installed")
+  tester = Tester { client: owner, path: new_machine(owner, "linux") }
+  _ = tester.ask()
+  _ = tester.report("passed", "{name} was here")
   Customer {
     people: [owner],
     leavers: [(spare, spare.new_request("POST", "/logout", ""))],
     staff: [admin],
-    staff_only: ["PUT DELETE /pages/*", "/members/*"],
+    staff_only: ["PUT DELETE /pages/*", "GET /pages/:slug/results", "/members/*"],
   }
 }
 
 test "each route keeps volunteers apart" {
   set_time_limit(5m)
-  access_test.run(with_server, set_up_customer, [:shared("GET /pages/*")])
+  access_test.run(with_server, set_up_customer, [
+    :shared("GET /pages"),
+    :shared("GET /pages/:slug"),
+    :shared("GET /pages/:slug/revisions/*"),
+  ])
 }
 
 test "no sequence of requests breaks a rule" (seed: request_search.Seed) {

@@ -81,6 +81,11 @@ pub fn Page.record(edit self, revision: Int, verdict: Verdict) {
   }
 }
 
+pub fn Page.differs_only_in_results(self, other: Page) -> Bool {
+  self
+    == Page { ..other, last_pass: @last_pass, has_failed: @has_failed, is_in_doubt: @is_in_doubt }
+}
+
 // How much the page deserves a test. Each doubling of its views is worth 3 points, and an edit is
 // worth 30, which fade by one a day. So a new edit ranks with about a thousand times the readers.
 pub fn Page.priority(self, now: Moment) -> Int {

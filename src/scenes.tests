@@ -72,3 +72,19 @@ pub fn Tester.describe(self, has: Str) {
   form = json.object().put("name", "laptop").put("facts", names(has))
   expect @client.put(@path, form.finish()).status() == 200
 }
+
+pub fn Tester.send(self, step: Int, outcome: Str, note: Str = "") -> Reply {
+  form = json.object().put("step", step).put("outcome", outcome).put("note", note)
+  @client.post("{@path}/results", form.finish())
+}
+
+// Reports on the next step.
+pub fn Tester.report(self, outcome: Str, note: Str = "") -> Reply {
+  reply = @send(@machine().int_at("chain.0.step"), outcome, note)
+  expect reply.status() == 200
+  reply
+}
+
+pub fn status_of(member: TestClient, slug: Str) -> Text {
+  member.get("/pages/{slug}").text_at("status")
+}

@@ -2,13 +2,15 @@
 import server/saved_state { Tx }
 import server/store
 import ./access { Role }
-import ./machines { Machine, active_for }
+import ./machines { Machine, Outcome, active_for }
 import ./manuals { Manual }
-import ./pages { Page, Revision }
+import ./pages { Page, Revision, Verdict }
 import ./planner
+import ./results { Note, TestResult }
 
 pub const max_pages = 5_000
 const max_machines_each = 50
+const max_daily_results_each = 2_000
 
 // Machines by each page and revision in their chains, and then by when they were last active.
 pub data MachineIndexes { pending: store.Index<(Text, Int, Moment)> }
@@ -19,12 +21,22 @@ pub MachineIndexes is store.Indexes<(Text, Text), Machine> {
   }
 }
 
+pub data ResultIndexes { tester: store.Index<(Text, Moment)> }
+
+pub ResultIndexes is store.Indexes<(Text, Text), TestResult> {
+  fn add_keys(edit self, _key: (Text, Text), found: TestResult) {
+    @tester.add((found.tester, found.at))
+  }
+}
+
 pub type State {
   pub pages: store.Table<Text, Page> = store.Table(),  // by slug
   // By slug and number, from 1. They outlast a deleted page, so that no number is used twice.
   pub revisions: store.Table<(Text, Int), Revision> = store.Table(),
   // By owner and id.
   pub machines: store.Table<(Text, Text), Machine, store.InMemory, MachineIndexes> = store.Table(),
+  // By slug and id.
+  pub results: store.Table<(Text, Text), TestResult, store.InMemory, ResultIndexes> = store.Table(),
 }
 
 pub State is store.Tables
@@ -64,6 +76,34 @@ fn State.is_taken(self, slug: Str, revision: Int, now: Moment) -> Bool {
   holders.after((slug, revision, now - active_for)).limit(1).count() > 0
 }
 
+// Takes in the outcome of the machine's next step. A step that's skipped has no verdict.
+pub fn State.take_outcome(
+  edit self,
+  edit tx: Tx,
+  edit machine: Machine,
+  number: Int,
+  outcome: Outcome,
+  take note: Note,
+) -> Verdict? {
+  before = copy machine
+  verdict = try machine.finish_step(number, outcome, tx.now)
+  step = before.chain[0]
+
+  // If the page has been deleted, only the result is left to save.
+  _ = @pages.update(step.page, page => page.record(step.revision, verdict))
+  @results.insert((step.page, tx.new_id()), TestResult {
+    revision: step.revision,
+    verdict,
+    note,
+    tester: tx.user_id,
+    described: before.described,
+    earlier_failure: before.first_failure,
+    at: tx.now,
+  })
+
+  verdict
+}
+
 // Deletes a removed member's machines. The library calls it as that member.
 pub fn State.remove_member(edit self, edit tx: Tx, _member_id: Str) {
   _ = @machines.remove_range(:under(tx.user_id))
@@ -75,11 +115,46 @@ pub State is saved_state.Stored {
   // This runs after every change, whichever route made it. If a rule is broken, nothing is saved.
   fn rules(before: State, after: State, edit tx: Tx) {
     // A new table won't compile until it's listed here.
-    State { pages, revisions, machines } = after
+    State { pages, revisions, machines, results } = after
 
     is_writer = tx.role >= Role.writer.rank
-    only_writers = is_writer or pages.all_changes(before.pages, (_, _, _) => false)
-    tx.guard_rule("only a writer changes a page", only_writers)
+    only_writers = is_writer or pages.all_changes(before.pages, (_, was, now) => {
+      (was, now) is (some(old_page), some(page)) and page.differs_only_in_results(old_page)
+    })
+
+    tx.guard_rule("only a writer edits a page", only_writers)
+
+    is_fair = pages.all_changes(before.pages, (slug, was, now) => {
+      page = now else return true
+      if not page.is_broken() or was?.is_broken() == true { return true }
+      before.machines.all().under(tx.user_id).values().any(machine => {
+        machine.first_failure is none
+          and machine.chain.first() is some(step)
+          and (step.page, step.revision) == (slug, page.revision)
+      })
+    })
+
+    tx.guard_rule(
+      "a page is blamed only by its tester, on a machine where nothing had failed",
+      is_fair,
+    )
+
+    are_kept = results.all_old_rows(before.results, _ => false)
+    tx.guard_rule("a result never changes", are_kept)
+
+    few_results = results.all_new_values(
+      before.results,
+      found => found.tester,
+      tester => {
+        recent = results.all_by(it => it.tester).under(tester).after((tester, tx.now - 24h))
+        recent.count() <= max_daily_results_each
+      },
+    )
+    tx.guard_rule(
+      "a member sends at most 2,000 results a day",
+      few_results,
+      message: "You have sent too many results today.",
+    )
 
     are_fixed = revisions.all_old_rows(before.revisions, _ => false)
     tx.guard_rule("a revision never changes", are_fixed)

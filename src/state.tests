@@ -1,5 +1,6 @@
 // These tests break each rule in `State.rules` on purpose. The routes never do, so nothing else
 // would notice if a rule were weakened or removed.
+import ./chains { Step }
 import ./facts { Effects }
 
 const now = Moment.epoch()
@@ -7,17 +8,27 @@ const content = Revision { title: "Install", text: "Run it.", effects: Effects {
 
 // Returns whether the rules let Ann, who has this role, make the edit. There's one page.
 fn is_allowed(role: Role, make_edit: fn(edit State)) -> Bool {
-  var before = State {}
-  before.publish("install", content, now)
+  is_allowed_after(one_page(), role, make_edit)
+}
+
+fn one_page() -> State {
+  var state = State {}
+  state.publish("install", content, now)
+  state
+}
+
+fn is_allowed_after(before: State, role: Role, make_edit: fn(edit State)) -> Bool {
   var after = copy before, tx = saved_state.fake_tx("ann", now, role: role.rank)
   make_edit(edit after)
   saved_state.run_rules(before, after, edit tx)
   tx.broken_rule is none
 }
 
-test "only a writer changes a page" {
+test "only a writer edits a page" {
   role = each(Role.all)
   expect is_allowed(role, state => state.publish("backup", content, now))
+    == (role is not :volunteer)
+  expect is_allowed(role, state => _ = state.pages.update("install", page => page.views = 9))
     == (role is not :volunteer)
   expect is_allowed(role, state => state.pages.remove("install")) == (role is not :volunteer)
 }
@@ -53,4 +64,43 @@ test "a removed member's machines are deleted, and nobody else's are" {
   for owner in ["ann", "bo"] { add_machine(edit state, owner, 0) }
   state.remove_member(edit tx, "ann")
   expect state.machines.all().keys() == [("bo", "0")]
+}
+
+test "a page is blamed only by its tester, on a machine where nothing had failed" {
+  (owner, has_failed) = (each("ann", "bo"), each(false, true))
+  var before = one_page(), machine = Machine("laptop", [], now)
+  if has_failed {
+    machine.assign([Step { page: "other", revision: 1, effects: Effects {}, is_goal: true }], now)
+    _ = machine.finish_step(1, :failed, now)
+  }
+
+  before.find_work(edit machine, now)
+  before.machines.put((owner, "1"), machine)
+  may_blame = is_allowed_after(before, :volunteer, state => {
+    _ = state.pages.update("install", page => page.record(1, :failed))
+  })
+
+  expect may_blame == (owner == "ann" and not has_failed)
+}
+
+fn add_results(edit state: State, count: Int, at: Moment) {
+  found = TestResult {
+    revision: 1,
+    verdict: :passed,
+    note: "",
+    tester: "ann",
+    described: [],
+    earlier_failure: none,
+    at,
+  }
+
+  for i in 0..count { state.results.put(("install", "{at} {i}"), found) }
+}
+
+test "results never change, and a member sends at most 2,000 a day" {
+  var before = one_page()
+  add_results(edit before, 5, now - 25h)
+  expect not is_allowed_after(before, :admin, state => state.results.clear())
+  expect is_allowed_after(before, :volunteer, state => add_results(edit state, 2_000, now))
+  expect not is_allowed_after(before, :volunteer, state => add_results(edit state, 2_001, now))
 }

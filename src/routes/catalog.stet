@@ -5,7 +5,7 @@ import server/http { Request, Response, SignedIn }
 import server/verbs { Verbs }
 import /src/access { Writer }
 import /src/facts { Declared, Effects, tidy }
-import /src/pages { Instructions, Page, Revision, Slug, Title, Views }
+import /src/pages { Instructions, Page, Revision, Slug, Status, Title, Views }
 import /src/state { database, State }
 import ./paging { Listing, Wanted, listing }
 
@@ -32,6 +32,8 @@ data PageReply is Json {
   destroys: List<Text>,
   edited_at: Moment,
   views: Int,
+  status: Status,
+  last_passed_revision: Int?,
 }
 
 fn page_reply(slug: Str, page: Page) -> PageReply {
@@ -44,6 +46,8 @@ fn page_reply(slug: Str, page: Page) -> PageReply {
     destroys: page.effects.destroys,
     edited_at: page.edited_at,
     views: page.views,
+    status: page.status(),
+    last_passed_revision: page.last_pass,
   }
 }
 

@@ -1,11 +1,15 @@
-// The routes by which volunteers describe their machines and ask for work.
+// The routes by which volunteers describe their machines, ask for work and say how it went.
+import error
+import format
 import json { Json }
 import server/http { Created, Reply, Request, Response, SignedIn }
 import server/verbs { Verbs }
 import /src/access
 import /src/chains { Step }
 import /src/facts { tidy }
-import /src/machines { Description, Machine, Name }
+import /src/machines { Description, Machine, Name, NotTheNextStep, Outcome }
+import /src/pages { Verdict }
+import /src/results { Note }
 import /src/state { database, State }
 
 pub fn add_routes(edit router: http.Router<Text>) {
@@ -18,6 +22,7 @@ pub fn add_routes(edit router: http.Router<Text>) {
   // Planning reads every page.
   router.with(http.Options { cpu: 1s }, group => {
     group.write("POST /machines/:id/work", ask_for_work)
+    group.write("POST /machines/:id/results", send_result)
   })
 }
 
@@ -30,7 +35,13 @@ data StepReply is Json {
   is_goal: Bool,
 }
 
-data MachineReply is Json { id: Text, name: Text, facts: List<Text>, chain: List<StepReply> }
+data MachineReply is Json {
+  id: Text,
+  name: Text,
+  facts: List<Text>,
+  first_failure: Text?,
+  chain: List<StepReply>,
+}
 
 fn machine_reply(state: State, id: Str, machine: Machine) -> MachineReply {
   var chain = List<StepReply>()
@@ -41,7 +52,13 @@ fn machine_reply(state: State, id: Str, machine: Machine) -> MachineReply {
     chain.push(StepReply { step: machine.next_step + at, page, revision, title, link, is_goal })
   }
 
-  MachineReply { id, name: machine.name, facts: machine.facts.keys().sorted(), chain }
+  MachineReply {
+    id,
+    name: machine.name,
+    facts: machine.facts.keys().sorted(),
+    first_failure: machine.first_failure,
+    chain,
+  }
 }
 
 data MachinesReply is Json { items: List<MachineReply> }
@@ -98,5 +115,29 @@ fn ask_for_work(caller: SignedIn<Text>, request: Request, id: Str) -> Response {
     state.find_work(edit machine, tx.now)
     state.machines.put((tx.user_id, id), machine)
     http.json_of(200, machine_reply(state, id, machine))
+  })
+}
+
+data ResultForm is Json { step: Int, outcome: Outcome, note: Note = "" }
+data ResultReply is Json { verdict: Verdict?, machine: format.Flat<MachineReply> }
+
+fn send_result(caller: SignedIn<Text>, request: Request, id: Str, form: ResultForm) -> Response {
+  database.write(request, caller, (state, tx) => {
+    var machine = access.own_machine(state, tx.user_id, id)
+    verdict = state.take_outcome(
+      edit tx,
+      edit machine,
+      form.step,
+      form.outcome,
+      form.note,
+    ) catch NotTheNextStep(_) {
+      fail error.conflict("that isn't this machine's next step", code: "not_next_step")
+    }
+
+    state.machines.put((tx.user_id, id), machine)
+    http.json_of(200, ResultReply {
+      verdict,
+      machine: format.Flat { value: machine_reply(state, id, machine) },
+    })
   })
 }

@@ -1,7 +1,8 @@
 import tasks
 import server/scenarios { wait }
 import /src/scenes {
-  Tester, chain_in, log_in, new_machine, publish, publish_backup_manual, sign_up, with_server,
+  Tester, chain_in, log_in, new_machine, publish, publish_backup_manual, sign_up, status_of,
+  with_server,
 }
 
 with scenarios
@@ -76,5 +77,61 @@ test "a chain that's left for a day no longer holds its pages" {
     wait(2h)
     bo.describe("linux")
     expect bo.ask() == "p0 p1 p2 p3 p4"
+  })
+}
+
+test "results move the machine along, and the writer can read them" {
+  with_server(() => {
+    (writer, ann) = (publish_backup_manual(), Tester("ann"))
+    _ = ann.ask()
+    passed = ann.report("passed")
+    expect passed.json_at("facts") == `["installed","linux"]`
+      and chain_in(passed) == "load backup restore"
+    expect ann.report("failed", "No such file.").text_at("verdict") == "failed"
+    expect ["install", "load", "backup"].map(slug => status_of(writer, slug))
+      == ["passed", "failed", "untested"]
+
+    results = writer.get("/pages/load/results")
+    expect results.text_at("items.0.note") == "No such file."
+      and results.text_at("items.0.tester") == "ann"
+    expect ann.client.get("/pages/load/results").status() == 403
+  })
+}
+
+test "a result for a page that was edited meanwhile doesn't count for the new words" {
+  with_server(() => {
+    (writer, ann) = (log_in("boss"), Tester("ann"))
+    _ = publish(writer, "install", creates: "installed")
+    _ = ann.ask()
+    _ = publish(writer, "install", creates: "other")
+    (outcome, status, facts) =
+      each(("passed", "outdated", `["installed","linux"]`), ("failed", "untested", `["linux"]`))
+    expect ann.report(outcome).json_at("facts") == facts
+    expect status_of(writer, "install") == status
+  })
+}
+
+test "of two results that are sent at once for a step, only one counts" {
+  with_server(() => {
+    (writer, ann) = (publish_backup_manual(), Tester("ann"))
+    _ = ann.ask()
+    statuses = simulate(only: [], () => tasks.map_index(2, _ => ann.send(1, "passed").status()))
+    expect statuses.sorted() == [200, 409]
+    expect writer.get("/pages/install/results").int_at("items.size") == 1
+    expect status_of(writer, "load") == "untested"
+  })
+}
+
+test "whatever fails, an acknowledged result is kept and a retry doesn't count twice" {
+  with_server(() => {
+    (writer, ann) = (publish_backup_manual(), Tester("ann"))
+    _ = ann.ask()
+    reply = simulate(() => ann.send(1, "passed"))
+    was_saved = status_of(writer, "install") == "passed"
+    if reply.end is :status(200) { expect was_saved }
+
+    expect ann.send(1, "passed").status() == if was_saved { 409 } else { 200 }
+    expect writer.get("/pages/install/results").int_at("items.size") == 1
+    expect chain_in(ann.machine()) == "load backup restore"
   })
 }

@@ -1,0 +1,15 @@
+// The record of one attempt at a page, for its writers to read.
+import ./machines { Description }
+import ./pages { Verdict }
+
+pub type Note = Text where it.size <= 4_000
+
+pub data TestResult {
+  revision: Int,
+  verdict: Verdict,
+  note: Note,
+  tester: Text,            // A member's id.
+  described: Description,  // The machine, before any page had changed it.
+  earlier_failure: Text?,  // A page that had already failed on it.
+  at: Moment,
+}
