@@ -81,6 +81,9 @@ pub fn Page.record(edit self, revision: Int, verdict: Verdict) {
   }
 }
 
+// Puts the page back in use as it is, for when the fault was the tester's.
+pub fn Page.dismiss_failure(edit self) { @has_failed = false }
+
 pub fn Page.differs_only_in_results(self, other: Page) -> Bool {
   self
     == Page { ..other, last_pass: @last_pass, has_failed: @has_failed, is_in_doubt: @is_in_doubt }

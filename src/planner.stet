@@ -15,16 +15,32 @@ const least_effort = 300
 // Returns an empty chain if the machine can't get to any page. A page that's taken by another
 // volunteer is only a goal if nothing else can be, so sitting on a chain keeps nobody from working.
 pub fn new_chain(manual: Manual, machine: Machine, is_taken: fn(Entry) -> Bool) -> List<Step> {
-  fresh = chain_to(manual, machine, manual.positions(entry => not is_taken(entry)), usual_chain)
-  if not fresh.is_empty() { return fresh }
-  chain_to(manual, machine, manual.positions(is_taken), usual_chain)
+  untaken = manual.positions(entry => entry.page.awaits_test() and not is_taken(entry))
+  chain = chain_to(manual, machine, untaken, usual_chain)
+  if not chain.is_empty() { return chain }
+  taken = manual.positions(entry => entry.page.awaits_test() and is_taken(entry))
+  chain_to(manual, machine, taken, usual_chain)
+}
+
+// Finds another way to the goals among `unfinished`, from where the machine is now. It takes on no
+// new ones, so that a chain comes to an end, but it has more room for a detour.
+pub fn reroute(manual: Manual, machine: Machine, unfinished: [Step]) -> List<Step> {
+  goals = unfinished.filter(step => step.is_goal).flat_map(step => {
+    manual.positions(entry => entry.slug == step.page and entry.page.awaits_test())
+  })
+
+  chain_to(manual, machine, goals, max_chain)
+}
+
+fn may_use(machine: Machine, entry: Entry) -> Bool {
+  not entry.page.is_broken() and machine.set_aside.get(entry.slug) != entry.page.revision
 }
 
 // Adds a route to each goal in turn, leaving out any that can't be reached or would take the chain
 // past `room` pages. The first route may be as long as any chain.
 fn chain_to(manual: Manual, machine: Machine, goals: [Int], room: Int) -> List<Step> {
   graph = manual.graph
-  is_usable = manual.entries.map(_ => true)
+  is_usable = manual.entries.map(entry => may_use(machine, entry))
   var held = copy machine.facts, chain = List<Step>(), effort = plan_effort
   var reach = graph.reach(graph.start(held.keys()), is_usable)
 

@@ -2,6 +2,7 @@
 import server/saved_state { Tx }
 import server/store
 import ./access { Role }
+import ./chains { Step }
 import ./machines { Machine, Outcome, active_for }
 import ./manuals { Manual }
 import ./pages { Page, Revision, Verdict }
@@ -76,7 +77,8 @@ fn State.is_taken(self, slug: Str, revision: Int, now: Moment) -> Bool {
   holders.after((slug, revision, now - active_for)).limit(1).count() > 0
 }
 
-// Takes in the outcome of the machine's next step. A step that's skipped has no verdict.
+// Takes in the outcome of the machine's next step, and reroutes the rest of its chain if that's
+// no longer good. A step that's skipped has no verdict.
 pub fn State.take_outcome(
   edit self,
   edit tx: Tx,
@@ -86,8 +88,27 @@ pub fn State.take_outcome(
   take note: Note,
 ) -> Verdict? {
   before = copy machine
-  verdict = try machine.finish_step(number, outcome, tx.now)
-  step = before.chain[0]
+  verdict = machine.finish_step(number, outcome, tx.now)
+  if verdict is some(found) { @save_result(edit tx, before, found, note) }
+
+  unfinished = before.chain[1..]
+  is_off_course = outcome is not :passed or unfinished.any(step => @is_stale(step))
+  if is_off_course and not unfinished.is_empty() {
+    machine.assign(planner.reroute(@manual(tx.now), machine, unfinished), tx.now)
+  }
+
+  verdict
+}
+
+// Whether the step's page has been edited, deleted or found broken since it was handed out.
+pub fn State.is_stale(self, step: Step) -> Bool {
+  page = @pages.get(step.page) else return true
+  page.revision != step.revision or page.is_broken()
+}
+
+// `machine` is as it was when the step began.
+fn State.save_result(edit self, edit tx: Tx, machine: Machine, verdict: Verdict, take note: Note) {
+  step = machine.chain[0]
 
   // If the page has been deleted, only the result is left to save.
   _ = @pages.update(step.page, page => page.record(step.revision, verdict))
@@ -96,12 +117,10 @@ pub fn State.take_outcome(
     verdict,
     note,
     tester: tx.user_id,
-    described: before.described,
-    earlier_failure: before.first_failure,
+    described: machine.described,
+    earlier_failure: machine.first_failure,
     at: tx.now,
   })
-
-  verdict
 }
 
 // Deletes a removed member's machines. The library calls it as that member.

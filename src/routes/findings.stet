@@ -1,7 +1,7 @@
 // The routes by which writers learn how their pages did.
 import error
 import json { Json }
-import server/http { Request }
+import server/http { Request, Response }
 import server/verbs { Verbs }
 import /src/access { Writer }
 import /src/pages { Slug, Verdict }
@@ -10,6 +10,7 @@ import ./paging { Listing, Wanted, listing }
 
 pub fn add_routes(edit router: http.Router<Text>) {
   router.read("GET /pages/:slug/results", list_results)
+  router.write("DELETE /pages/:slug/failure", dismiss_failure)
 }
 
 data ResultReply is Json {
@@ -37,5 +38,12 @@ fn list_results(_: Writer, request: Request, slug: Slug, wanted: Wanted) -> List
       earlier_failure: found.earlier_failure,
       at: found.at,
     }))
+  })
+}
+
+fn dismiss_failure(writer: Writer, request: Request, slug: Slug) -> Response {
+  database.write(request, writer.caller, (state, _) => {
+    if not state.pages.update(slug, page => page.dismiss_failure()) { fail error.not_found() }
+    http.empty(204)
   })
 }

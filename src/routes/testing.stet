@@ -33,6 +33,7 @@ data StepReply is Json {
   title: Text,
   link: Text,  // Where to read the words that are to be tested.
   is_goal: Bool,
+  is_stale: Bool,
 }
 
 data MachineReply is Json {
@@ -45,11 +46,20 @@ data MachineReply is Json {
 
 fn machine_reply(state: State, id: Str, machine: Machine) -> MachineReply {
   var chain = List<StepReply>()
-  for at, Step { page, revision, is_goal, .. } in machine.chain {
+  for at, step in machine.chain {
+    Step { page, revision, is_goal, .. } = step
     title = state.revisions.read((page, revision), content => content.title)
       else panic("revisions are kept for good")
     link = "/pages/{page}/revisions/{revision}"
-    chain.push(StepReply { step: machine.next_step + at, page, revision, title, link, is_goal })
+    chain.push(StepReply {
+      step: machine.next_step + at,
+      page,
+      revision,
+      title,
+      link,
+      is_goal,
+      is_stale: state.is_stale(step),
+    })
   }
 
   MachineReply {

@@ -135,3 +135,72 @@ test "whatever fails, an acknowledged result is kept and a retry doesn't count t
     expect chain_in(ann.machine()) == "load backup restore"
   })
 }
+
+test "a chain is rerouted around a failure, and so is everyone else's" {
+  with_server(() => {
+    (writer, ann, bo) = (publish_backup_manual(), Tester("ann"), Tester("bo"))
+    _ = (ann.ask(), bo.ask(), ann.report("passed"))
+    _ = publish(writer, "type-in", needs: "installed", creates: "data")
+    expect chain_in(ann.report("failed")) == "type-in backup restore"
+    expect bo.machine().json_at("chain.1.is_stale") == "true"
+    expect chain_in(bo.report("passed")) == "type-in backup restore"
+    expect Tester("cy").ask() == "install type-in backup restore"
+  })
+}
+
+test "a detour isn't blamed for the mess that a failure left, and is tried again once that's cleared" {
+  with_server(() => {
+    (writer, ann) = (publish_backup_manual(), Tester("ann"))
+    _ = publish(writer, "unpack", needs: "linux", creates: "installed")
+    _ = ann.ask()
+    expect chain_in(ann.report("failed")) == "unpack load backup restore"
+    expect ann.report("failed").text_at("verdict") == "inconclusive"
+    expect status_of(writer, "install") == "failed"
+      and status_of(writer, "unpack") == "inconclusive"
+    expect writer.get("/pages/unpack/results").text_at("items.0.earlier_failure") == "install"
+    expect ann.ask() == ""
+
+    ann.describe("linux")
+    expect ann.ask() == "unpack load backup restore"
+  })
+}
+
+test "a skipped page is left for someone else" {
+  with_server(() => {
+    (writer, ann) = (publish_backup_manual(), Tester("ann"))
+    _ = ann.ask()
+    expect chain_in(ann.report("skipped")) == "" and ann.ask() == ""
+    expect status_of(writer, "install") == "untested"
+    expect Tester("bo").ask() == "install load backup restore"
+  })
+}
+
+test "a chain picks up an edit or a deletion of a page that's still to come" {
+  with_server(() => {
+    (writer, ann) = (publish_backup_manual(), Tester("ann"))
+    _ = ann.ask()
+    _ = publish(writer, "load", needs: "installed", creates: "data", text: "Better.")
+    expect ann.report("passed").int_at("chain.0.revision") == 2
+    expect ann.send(2, "passed").status() == 409
+
+    _ = (writer.delete("/pages/load"), writer.delete("/pages/backup"))
+    expect chain_in(ann.report("passed")) == ""
+  })
+}
+
+test "a page is queued again after an edit or a dismissed failure, and not after a pass" {
+  with_server(() => {
+    (writer, ann) = (publish_backup_manual(), Tester("ann"))
+    _ = ann.ask()
+    for _ in 0..4 { _ = ann.report("passed") }
+    expect ann.ask() == ""
+
+    _ = publish(writer, "backup", needs: "installed data", creates: "backup", text: "Better.")
+    expect status_of(writer, "backup") == "outdated" and ann.ask() == "backup"
+    _ = ann.report("failed")
+    bo = Tester("bo")
+    expect bo.ask() == ""
+    expect writer.delete("/pages/backup/failure").status() == 204
+    expect bo.ask() == "install load backup"
+  })
+}
