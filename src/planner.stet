@@ -7,10 +7,8 @@ import ./manuals { Entry, Manual, max_chain }
 // A chain is only longer than this if its first goal takes more setting up.
 const usual_chain = 5
 
-// Other writes wait for a plan, so its searches share a fixed effort. Each still gets a little once
-// that's gone, so that a few hard pages can't keep the easy ones from being tested.
+// Other writes wait for a plan, so its searches share a fixed effort.
 const plan_effort = 2_000_000
-const least_effort = 300
 
 // Returns an empty chain if the machine can't get to any page. A page that's taken by another
 // volunteer is only a goal if nothing else can be, so sitting on a chain keeps nobody from working.
@@ -48,12 +46,8 @@ fn chain_to(manual: Manual, machine: Machine, goals: [Int], room: Int) -> List<S
     if chain.size >= room { break }
     if chain.any(step => step.page == manual.entries[goal].slug) { continue }
 
-    share = max(effort / 8, least_effort)
-    var unspent = share
     max_size = if chain.is_empty() { max_chain } else { room - chain.size }
-    outcome = graph.route(reach, goal, max_size, edit unspent)
-    effort -= share - unspent
-    :found(route) = outcome else continue
+    :found(route) = graph.route(reach, goal, max_size, edit effort) else continue
 
     for at in route {
       Entry { slug, page } = manual.entries[at]

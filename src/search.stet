@@ -53,13 +53,21 @@ const out_of_reach = 1 << 40
 
 // Lower bounds on how many pages a machine has to go through to have each fact, and to be ready for
 // each page. A page that it may not use is out of reach.
-pub type Reach { to_fact: List<Int>, to_page: List<Int> }
+pub type Reach {
+  to_fact: List<Int>,
+  to_page: List<Int>,
+  pub readonly work: Int,  // The effort that it took to work these out.
+}
+
+// If this is false, no route to the page is short enough.
+pub fn Reach.may_lead_to(self, page: Int, max_size: Int) -> Bool { @to_page[page] < max_size }
 
 pub fn Graph.reach(self, start: [Int], is_usable: [Bool]) -> Reach {
   var to_fact = List.filled(@creators.size, out_of_reach)
   var to_page = List.filled(@nodes.size, out_of_reach)
   var unmet = @nodes.map(node => Int(node.needs.size))
   var ready = List<Int>(), gained = copy start, distance = 0
+  var touched = to_fact.size + to_page.size
   for page, count in unmet {
     if count == 0 and is_usable[page] { ready.push(page) }
   }
@@ -67,16 +75,19 @@ pub fn Graph.reach(self, start: [Int], is_usable: [Bool]) -> Reach {
   for fact in start { to_fact[fact] = 0 }
   loop {
     for fact in gained {
+      touched += @needers[fact].size
       for page in @needers[fact] {
         unmet[page] -= 1
         if unmet[page] == 0 and is_usable[page] { ready.push(page) }
       }
     }
 
-    if ready.is_empty() { return Reach { to_fact, to_page } }
+    // A fact costs about a sixteenth as much here as it does in a search.
+    if ready.is_empty() { return Reach { to_fact, to_page, work: touched / 16 } }
     gained.clear()
     for page in ready {
       to_page[page] = distance
+      touched += @nodes[page].creates.size
       for fact in @nodes[page].creates {
         if to_fact[fact] == out_of_reach {
           to_fact[fact] = distance + 1
@@ -96,10 +107,22 @@ pub type Route = found(List<Int>) | impossible | gave_up
 // The end of a route: its first page, what has to be true before that, and where it goes on.
 data Tail { page: Int, needs: List<Int>, size: Int, rest: Int? }
 
-// Looks for a route of at most `max_size` pages. `effort` goes down by about one for each fact that
-// it handles, and it gives up if that falls below 0.
+const least_share = 300
+const greatest_share = 250_000
+
+// Looks for a route of at most `max_size` pages, on a share of the effort that's left for a whole
+// job. It still gets a little once that's gone, so that a few hard pages can't hide the easy ones.
 pub fn Graph.route(self, reach: Reach, goal: Int, max_size: Int, edit effort: Int) -> Route {
-  if reach.to_page[goal] >= max_size { return :impossible }
+  share = (effort / 8).clamp(least_share, greatest_share)
+  var unspent = share
+  outcome = @search(reach, goal, max_size, edit unspent)
+  effort -= share - max(unspent, 0)
+  outcome
+}
+
+// `effort` goes down by about one for each fact that's handled, and this gives up if it runs out.
+fn Graph.search(self, reach: Reach, goal: Int, max_size: Int, edit effort: Int) -> Route {
+  if not reach.may_lead_to(goal, max_size) { return :impossible }
   if reach.to_page[goal] == 0 { return :found([goal]) }
 
   var tails: List<Tail> = [Tail { page: goal, needs: @nodes[goal].needs, size: 1, rest: none }]

@@ -5,7 +5,7 @@ fn route_to_last(manual: [Effects], held: [Text], effort: Int = 100_000) -> Rout
   var graph = Graph(), left = effort
   for effects in manual { graph.add(effects) }
   reach = graph.reach(graph.start(held), manual.map(_ => true))
-  graph.route(reach, manual.size - 1, 12, edit left)
+  graph.search(reach, manual.size - 1, 12, edit left)
 }
 
 const restoring: List<Effects> = [
