@@ -61,6 +61,19 @@ pub fn State.publish(edit self, slug: Str, content: Revision, now: Moment) {
 
 pub fn State.manual(self, now: Moment) -> Manual { Manual(@pages.all().to_list(), now) }
 
+// The facts that a chain could start from. Each machine counts as it was described, since its owner
+// can set it up that way again, and also as it is now if they're still at work on it.
+pub fn State.starting_points(self, now: Moment) -> List<List<Text>> {
+  var points = List<List<Text>>()
+  for row in @machines.all() {
+    machine = row.value()
+    points.push(machine.described.map(fact => Text(fact)))
+    if machine.active_at > now - active_for { points.push(machine.facts.map(fact => Text(fact))) }
+  }
+
+  points
+}
+
 // Gives the machine a chain, unless it already has one, which its owner may be partway through.
 pub fn State.find_work(self, edit machine: Machine, now: Moment) {
   if not machine.chain.is_empty() { return machine.mark_active(now) }
