@@ -40,7 +40,7 @@ fn chain_to(manual: Manual, machine: Machine, goals: [Int], room: Int) -> List<S
   graph = manual.graph
   is_usable = manual.entries.map(entry => may_use(machine, entry))
   var held = copy machine.facts, chain = List<Step>(), effort = plan_effort
-  var reach = graph.reach(graph.start(held.keys()), is_usable)
+  var reach = graph.reach(graph.numbers_of(held.keys()), is_usable)
 
   for goal in goals {
     if chain.size >= room { break }
@@ -61,7 +61,7 @@ fn chain_to(manual: Manual, machine: Machine, goals: [Int], room: Int) -> List<S
       page.effects.apply(edit held)
     }
 
-    reach = graph.reach(graph.start(held.keys()), is_usable)
+    reach = graph.reach(graph.numbers_of(held.keys()), is_usable)
   }
 
   chain

@@ -10,13 +10,14 @@ pub type Prospect =
   | unreachable(missing: List<Text>)
   | undecided  // The search gave up.
 
-// Each of the three stages has this much effort, which takes a second or two to spend.
-const stage_effort = 50_000_000
+// Each of the three stages has this much effort, which takes about a second to spend.
+const stage_effort = 200_000_000
 
-// `machines` has each machine's facts. The result is by position in the manual.
-pub fn survey(manual: Manual, machines: [List<Text>]) -> Map<Int, Prospect> {
+// `machines` has each machine's facts, from `Graph.numbers_of`. The result is by position in the
+// manual.
+pub fn survey(manual: Manual, take machines: Set<List<Int>>) -> Map<Int, Prospect> {
   graph = manual.graph
-  starts = distinct_starts(graph, machines)
+  starts = in_search_order(machines)
   is_working = manual.entries.map(entry => not entry.page.is_broken())
   goals = manual.positions(entry => entry.page.awaits_test())
 
@@ -29,10 +30,8 @@ pub fn survey(manual: Manual, machines: [List<Text>]) -> Map<Int, Prospect> {
     }
   }
 
-  var on_offer = Set<Text>(), effort = stage_effort
-  for held in machines { on_offer.extend(held) }
-  for entry in manual.entries { on_offer.extend(entry.page.effects.creates) }
-
+  held_anywhere = pool(starts)
+  var effort = stage_effort
   for goal, attempt in try_each(graph, starts, cut_off, is_working.map(_ => true)) {
     prospects[goal] = match attempt.route {
       :found(route) => {
@@ -40,10 +39,7 @@ pub fn survey(manual: Manual, machines: [List<Text>]) -> Map<Int, Prospect> {
         :blocked(failures.map(at => manual.entries[at].slug).sorted())
       }
       :gave_up => :undecided
-      :impossible => {
-        needs: [Text] = manual.entries[goal].page.effects.needs
-        :unreachable(needs.filter(need => not on_offer.has(need)))
-      }
+      :impossible => :unreachable(graph.needs_without_source(goal, held_anywhere))
     }
   }
 
@@ -52,10 +48,15 @@ pub fn survey(manual: Manual, machines: [List<Text>]) -> Map<Int, Prospect> {
 
 // The best equipped come first, since they settle the most pages. A bare machine is always among
 // them, so that a page which needs nothing is reachable before anyone has volunteered.
-fn distinct_starts(graph: Graph, machines: [List<Text>]) -> List<List<Int>> {
-  var starts = Set.of(machines.map(held => graph.start(held)))
+fn in_search_order(take starts: Set<List<Int>>) -> List<List<Int>> {
   starts.put([])
   starts.keys().sorted_by(start => -start.size)
+}
+
+fn pool(starts: [List<Int>]) -> Set<Int> {
+  var pooled = Set<Int>()
+  for start in starts { pooled.extend(start) }
+  pooled
 }
 
 // If a route was found, `start` says which machine it's for.
@@ -72,7 +73,7 @@ fn try_each(
   var effort = stage_effort
 
   // What can't be reached with all the machines' facts together needn't be tried on each.
-  pooled = graph.reach(Set.of(starts.flat_map(start => start)).keys(), is_usable)
+  pooled = graph.reach(pool(starts).keys(), is_usable)
   var pending = goals.filter(goal => pooled.may_lead_to(goal, max_chain))
 
   for at, start in starts {

@@ -13,7 +13,8 @@ fn page(slug: Str, take effects: Effects, has_failed: Bool = false) -> (Text, Pa
 
 fn prospects(take listed: List<(Text, Page)>, machines: [List<Text>]) -> Map<Text, Prospect> {
   manual = Manual(listed, now)
-  Map.of_pairs(survey(manual, machines).map((at, prospect) => (manual.entries[at].slug, prospect)))
+  starts = Set.of(machines.map(held => manual.graph.numbers_of(held)))
+  Map.of_pairs(survey(manual, starts).map((at, prospect) => (manual.entries[at].slug, prospect)))
 }
 
 test "two machines' facts aren't pooled, and a need that nothing meets is named" {

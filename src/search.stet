@@ -10,7 +10,7 @@ import ./facts { Effects }
 data Node { needs: List<Int>, creates: List<Int>, destroys: List<Int> }
 
 pub type Graph {
-  numbers: Map<Text, Int> = Map(),
+  numbers: Set<Text> = Set(),  // A fact's number is its position here.
   nodes: List<Node> = [],
   creators: List<List<Int>> = [],  // For each fact, the pages that create it.
   needers: List<List<Int>> = [],   // For each fact, the pages that need it.
@@ -21,9 +21,9 @@ pub fn Graph.new() -> Graph { Graph {} }
 // Of two pages that serve equally well, the search prefers the one that was added first.
 pub fn Graph.add(edit self, effects: Effects) {
   node = Node {
-    needs: @number_all(effects.needs),
-    creates: @number_all(effects.creates),
-    destroys: @number_all(effects.destroys),
+    needs: @add_facts(effects.needs),
+    creates: @add_facts(effects.creates),
+    destroys: @add_facts(effects.destroys),
   }
 
   for fact in node.needs { @needers[fact].push(@nodes.size) }
@@ -31,11 +31,11 @@ pub fn Graph.add(edit self, effects: Effects) {
   @nodes.push(node)
 }
 
-fn Graph.number_all(edit self, listed: [Text]) -> List<Int> {
-  numbers = listed.map(fact => @numbers.get_or_insert(fact, @numbers.size))
+fn Graph.add_facts(edit self, listed: [Text]) -> List<Int> {
+  @numbers.extend(listed)
   @creators.grow_to(@numbers.size, [])
   @needers.grow_to(@numbers.size, [])
-  as_set(numbers)
+  @numbers_of(listed)
 }
 
 fn as_set(take numbers: List<Int>) -> List<Int> {
@@ -44,9 +44,15 @@ fn as_set(take numbers: List<Int>) -> List<Int> {
   numbers
 }
 
-// A machine's facts, without those that no page mentions.
-pub fn Graph.start(self, held: [Text]) -> List<Int> {
-  as_set(held.filter_map(fact => @numbers.get(fact)))
+// Leaves out any fact that no page mentions.
+pub fn Graph.numbers_of(self, held: [Text]) -> List<Int> {
+  as_set(held.filter_map(fact => @numbers.position(fact)))
+}
+
+// The names of the page's needs that no page creates and that aren't among `held`.
+pub fn Graph.needs_without_source(self, page: Int, held: Set<Int>) -> List<Text> {
+  lacking = @nodes[page].needs.filter(fact => @creators[fact].is_empty() and not held.has(fact))
+  lacking.map(fact => copy @numbers.key_at(fact)).sorted()
 }
 
 const out_of_reach = 1 << 40
@@ -107,7 +113,7 @@ pub type Route = found(List<Int>) | impossible | gave_up
 // The end of a route: its first page, what has to be true before that, and where it goes on.
 data Tail { page: Int, needs: List<Int>, size: Int, rest: Int? }
 
-const least_share = 300
+const least_share = 2_000
 const greatest_share = 250_000
 
 // Looks for a route of at most `max_size` pages, on a share of the effort that's left for a whole

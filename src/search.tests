@@ -4,7 +4,7 @@ import ./worlds { World, facts_in }
 fn route_to_last(manual: [Effects], held: [Text], effort: Int = 100_000) -> Route {
   var graph = Graph(), left = effort
   for effects in manual { graph.add(effects) }
-  reach = graph.reach(graph.start(held), manual.map(_ => true))
+  reach = graph.reach(graph.numbers_of(held), manual.map(_ => true))
   graph.search(reach, manual.size - 1, 12, edit left)
 }
 
@@ -33,7 +33,7 @@ test "a route that works is found whenever one is short enough" (seed: u32) {
     (is_usable, max_size) = (world.pages.map(_ => rng.below(6) > 0), 1 + rng.below(8))
     var graph = Graph()
     for page in world.pages { graph.add(page.effects()) }
-    reach = graph.reach(graph.start(facts_in(world.start)), is_usable)
+    reach = graph.reach(graph.numbers_of(facts_in(world.start)), is_usable)
 
     for goal in 0..world.pages.size {
       var effort = 1_000_000, held = world.start

@@ -8,6 +8,7 @@ import ./manuals { Manual }
 import ./pages { Page, Revision, Verdict }
 import ./planner
 import ./results { Note, TestResult }
+import ./search { Graph }
 
 pub const max_pages = 5_000
 const max_machines_each = 50
@@ -63,12 +64,12 @@ pub fn State.manual(self, now: Moment) -> Manual { Manual(@pages.all().to_list()
 
 // The facts that a chain could start from. Each machine counts as it was described, since its owner
 // can set it up that way again, and also as it is now if they're still at work on it.
-pub fn State.starting_points(self, now: Moment) -> List<List<Text>> {
-  var points = List<List<Text>>()
+pub fn State.starting_points(self, graph: Graph, now: Moment) -> Set<List<Int>> {
+  var points = Set<List<Int>>()
   for row in @machines.all() {
     machine = row.value()
-    points.push(machine.described.map(fact => Text(fact)))
-    if machine.active_at > now - active_for { points.push(machine.facts.map(fact => Text(fact))) }
+    points.put(graph.numbers_of(machine.described))
+    if machine.active_at > now - active_for { points.put(graph.numbers_of(machine.facts.keys())) }
   }
 
   points

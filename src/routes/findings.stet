@@ -11,9 +11,11 @@ import /src/state { database, State }
 import ./paging { Listing, Wanted, listing }
 
 pub fn add_routes(edit router: http.Router<Text>) {
-  router.read("GET /report", show_report)
   router.read("GET /pages/:slug/results", list_results)
   router.write("DELETE /pages/:slug/failure", dismiss_failure)
+
+  // On a large and tangled manual, this can take a few seconds.
+  router.with(http.Options { slow: :finish }, group => group.read("GET /report", show_report))
 }
 
 data FailedLine { page: Text, blocks: List<Text> }
@@ -38,7 +40,7 @@ fn show_report(_: Writer, request: Request) -> Report {
 
 fn report_on(state: State, now: Moment) -> Report {
   manual = state.manual(now)
-  prospects = reachability.survey(manual, state.starting_points(now))
+  prospects = reachability.survey(manual, state.starting_points(manual.graph, now))
   var report = Report {}, blocks = Map<Text, List<Text>>()
   for at, Entry { slug: page, page: current } in manual.entries {
     status = current.status()

@@ -1,0 +1,86 @@
+// Runs the built server on the largest manual that it allows: 5,000 pages, each with 32 of the
+// longest facts in every list. They form ladders as tall as the longest chain, on one shared root.
+import exec
+import json { Json }
+import settings
+import tasks
+import unix
+import web
+
+data Login is Json { name: Text, password: Text }
+data Session is Json { token: Text }
+data Step is Json { step: Int, page: Text }
+data Machine is Json { id: Text, chain: List<Step> }
+data Failure is Json { page: Text, blocks: List<Text> }
+data Report is Json { failed: List<Failure> }
+
+const page_count = 5_000
+const password = "a long password"
+
+// Starts the server, and waits until it says that it's ready.
+fn start() -> exec.Child {
+  program = settings.program("PROGRAM") else panic("PROGRAM isn't set")
+  options = exec.Start {
+    output: :pipe,
+    env: [
+      exec.Variable { name: "ADMIN_NAME", value: "boss" },
+      exec.Variable { name: "ADMIN_PASSWORD", value: password },
+    ],
+    overrides: exec.any_environment(),
+  }
+
+  :started(server) = exec.start(program, options) else panic("the server didn't start")
+  if Exec.stream(server, :output)?.next() is none { panic("the server didn't start") }
+  server
+}
+
+fn sign_in(path: Url, name: Str) -> web.Client {
+  url = settings.url("URL") else panic("URL isn't set")
+  var api = web.Client { site: web.site(url) }
+  token = api.post_json<Session>(path, json.encode(Login { name, password })).token
+  api.auth = web.bearer_from_secret(copy token, url)
+  api
+}
+
+fn long_facts(prefix: Str, count: Size = 32) -> List<Text> {
+  List.filled_by(count, i => "{prefix}-{i}-".pad_end(64, 'x'))
+}
+
+fn publish(writer: web.Client, number: Int) {
+  below = if number % 11 == 1 { 0 } else { number - 1 }
+  draft = json.object()
+    .put("title", "t".repeat(200))
+    .put("text", if number == 0 { "\u{1}".repeat(100_000) } else { "Follow these steps." })
+    .put("needs", long_facts(if number == 0 { "base" } else { "made-{below}" }))
+    .put("creates", long_facts("made-{number}"))
+    .put("destroys", long_facts("gone-{number}"))
+  _ = writer.request("/pages/p{number}", web.Request { method: "PUT", body: :json(draft.finish()) })
+}
+
+fn main() {
+  var server = start()
+  (writer, ann) = (sign_in("/login", "boss"), sign_in("/join", "ann"))
+  _ = tasks.map_index(8, first => for number in first..page_count by 8 { publish(writer, number) })
+  _ = writer.request("/pages/p11/views", web.Request { method: "PUT", body: :json(`{"views":9}`) })
+
+  form = json.object().put("name", "laptop").put("facts", long_facts("base", 200))
+  id = ann.post_json<Machine>("/machines", form.finish()).id
+  chain = ann.post_json<Machine>("/machines/{id}/work", `{}`).chain
+  if chain.map(step => step.page) != List.filled_by(12, i => "p{i}") { panic("the chain is wrong") }
+
+  failure = json.object().put("step", 1).put("outcome", "failed").put("note", "n".repeat(4_000))
+  rerouted = ann.post_json<Machine>("/machines/{id}/results", failure.finish()).chain
+  if not rerouted.is_empty() { panic("there's no way around the root") }
+
+  // It's all really on the disk.
+  _ = exec.stop(server, :kill, 0s)
+  server = start()
+  [root] = writer.get_json<Report>("/report").failed else panic("one page should have failed")
+  if root.page != "p0" or root.blocks.size != page_count - 1 { panic("the rest should be blocked") }
+
+  // On Windows, :term is a kill.
+  stopped = exec.stop(server, :term, 10s)
+  if stopped is not :exited(0) and Process.system() is not :windows {
+    panic("the server didn't stop cleanly")
+  }
+}
