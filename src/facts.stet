@@ -32,7 +32,7 @@ pub fn Effects.apply(self, edit held: Set<Fact>) {
 // on.
 pub fn Effects.spoil(self, edit held: Set<Fact>) {
   claim every fact: Fact {
-    held.has(fact) == ((old held).has(fact) and not @touches(fact))
+    held.has(fact) == ((old held).has(fact) and not @creates.has(fact) and not @destroys.has(fact))
   }
 
   held.retain(fact => not @touches(fact))

@@ -38,11 +38,17 @@ pub fn Machine.new(take name: Name, described: Description, now: Moment) -> Mach
 
 // Starts afresh from its owner's word, as after they've reset or repaired it.
 pub fn Machine.describe(edit self, take name: Name, described: Description, now: Moment) {
+  claim @facts == Set.of(described) and @chain.is_empty() and @first_failure is none
+  claim @next_step >= old @next_step + (old @chain).size
+
   self = Machine { ..Machine(name, described, now), next_step: @next_step + @chain.size }
 }
 
 // Replaces what's left of the chain.
 pub fn Machine.assign(edit self, take steps: List<Step>, now: Moment) {
+  claim @chain == old steps and @facts == old @facts
+  claim @next_step >= old @next_step + (old @chain).size
+
   if not can_follow(@facts, steps) { panic("the planner made a chain that can't be followed") }
   @next_step += @chain.size
   @chain = steps
@@ -61,6 +67,15 @@ pub data NotTheNextStep {}
 pub fn Machine.finish_step(edit self, number: Int, outcome: Outcome, now: Moment) -> Verdict? {
   claim fails == ((old @chain).is_empty() or number != old @next_step)
   claim if fails { identical(self, old self) } else { @next_step > number }
+
+  // A step that's kept keeps its number, and the number of one that's dropped isn't used again.
+  claim if succeeds {
+    if outcome is :passed {
+      @chain == (old @chain)[1..] and @next_step == number + 1
+    } else {
+      @chain.is_empty() and @next_step >= number + (old @chain).size
+    }
+  }
 
   // A page is blamed only for its own failure, when its needs were met and nothing had failed
   // before.

@@ -85,8 +85,11 @@ pub fn Page.record(edit self, revision: Int, verdict: Verdict) {
 pub fn Page.dismiss_failure(edit self) { @has_failed = false }
 
 pub fn Page.differs_only_in_results(self, other: Page) -> Bool {
-  self
-    == Page { ..other, last_pass: @last_pass, has_failed: @has_failed, is_in_doubt: @is_in_doubt }
+  Page { revision, title, effects, edited_at, views, last_pass: _, has_failed: _, is_in_doubt: _ } =
+    other
+  (@revision, @edited_at, @views) == (revision, edited_at, views)
+    and @title == title
+    and @effects == effects
 }
 
 // How much the page deserves a test. Each doubling of its views is worth 3 points, and an edit is

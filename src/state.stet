@@ -10,7 +10,7 @@ import ./planner
 import ./results { Note, TestResult }
 import ./search { Graph }
 
-pub const max_pages = 5_000
+const max_pages = 5_000
 const max_machines_each = 50
 const max_daily_results_each = 2_000
 
