@@ -55,7 +55,11 @@ pub fn Machine.assign(edit self, take steps: List<Step>, now: Moment) {
   @active_at = now
 }
 
-pub fn Machine.mark_active(edit self, now: Moment) { @active_at = now }
+pub fn Machine.mark_active(edit self, now: Moment) {
+  claim identical(self, Machine { ..old self, active_at: now })
+
+  @active_at = now
+}
 
 // What a volunteer says about a step. `skipped` means that they didn't start it.
 pub type Outcome = passed | failed | skipped
