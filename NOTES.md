@@ -20,3 +20,29 @@
 5. A page that's only stuck behind a failure is reported as that, and not as failed.
 6. A result counts once, for the page that I was shown, and isn't lost once it's acknowledged.
 7. Only writers change pages, and only I can see or use my machines.
+
+## Other rules
+- A chain has up to 5 pages, or up to 12 if its first goal takes that many or it has been rerouted. A
+  page that would take more than 12 from every machine is reported as `unreachable`.
+- A page's priority is 3 points for each doubling of its views, plus 30 for an edit, less one a day.
+  Ties go to more views, and then by slug.
+- Pages that have passed are used to set up for others, and may appear twice in a chain.
+- A page destroys before it creates, so a fact that's in both lists is there afterward.
+- A page that's in someone's chain is another's goal only if there's nothing else for them, or if the
+  first volunteer hasn't asked for work or sent a result for that machine in 24 hours.
+- Asking for work again returns the same chain. It changes only when a result arrives, so the page
+  that someone is partway through is never swapped. A step whose page has since been edited, deleted or
+  found broken is marked `is_stale`, and can be skipped.
+- Rerouting keeps the goals that can still be reached and adds none. Its steps get new numbers, and a
+  result for any step but the next gets 409.
+- A revision that failed or was skipped on a machine isn't offered to it until it's described again.
+- Publishing exactly what a page already says isn't an edit, and nor is setting its views.
+- A deleted page's revisions and results are kept. If it's published again, it starts as `untested`.
+- The report counts each machine as it was described, and as it is now if it was used in the last 24
+  hours. A bare machine always counts.
+- `behind` names one set of failed pages that would be enough to mend, so it may leave out a failed
+  alternative.
+- A member who leaves takes their machines with them. Their results stay, without their name.
+- The limits are 5,000 pages, 100,000 bytes of text and 32 facts in each of a page's lists, 200 facts
+  in a machine's description, and 4,000 bytes in a note. Each member may have 50 machines and 16
+  requests at once, and send 2,000 results a day.

@@ -1,3 +1,92 @@
 # Walking Through the Manuals
 
-An HTTP service that queues how-to pages for testing. SPEC.md describes it.
+An HTTP service that queues how-to pages for testing. Writers say what each page **needs**,
+**creates** and **destroys**. Volunteers describe a machine and ask for work, and get a short chain of
+pages in which each leaves the machine ready for the next. When a page fails, the chain is rerouted,
+and the writers' report tells the failed pages from those that are only stuck behind them.
+
+## Run it
+
+    stet build
+    ADMIN_NAME=boss ADMIN_PASSWORD='a long password' tmp/main
+
+It listens on `HOST` (127.0.0.1) and `PORT` (8080), and keeps its data in the folder `DATA` (data).
+Then, in another shell:
+
+    api() { curl -s -X "$2" "127.0.0.1:8080$3" -H "Authorization: Bearer $1" ${4:+--json "$4"}; echo; }
+    field() { sed "s/.*\"$1\":\"\([^\"]*\)\".*/\1/"; }
+    boss=$(curl -s 127.0.0.1:8080/login --json '{"name":"boss","password":"a long password"}' | field token)
+    ann=$(curl -s 127.0.0.1:8080/join --json '{"name":"ann","password":"another password"}' | field token)
+
+    api $boss PUT /pages/install '{"title":"Install","text":"...","needs":["linux"],"creates":["app"]}'
+    api $boss PUT /pages/backup '{"title":"Back up","text":"...","needs":["app"],"creates":["backup"]}'
+    api $boss PUT /pages/restore '{"title":"Restore","text":"...","needs":["app","backup"]}'
+
+    id=$(api $ann POST /machines '{"name":"laptop","facts":["linux"]}' | field id)
+    api $ann POST /machines/$id/work     # The chain is install, backup, restore.
+    api $ann POST /machines/$id/results '{"step":1,"outcome":"passed"}'
+    api $ann POST /machines/$id/results '{"step":2,"outcome":"failed","note":"No such flag."}'
+    api $boss GET /report                # backup failed, and restore is blocked behind it.
+
+## Routes
+| Who | Route | What it does |
+|-|-|-|
+| Anyone | `POST /join`, `POST /login` | Take `name` and `password`, and return a bearer `token` |
+| Anyone | `GET /healthz` | Says that the server is ready |
+| Member | `POST /logout`, `DELETE /me` | End the session, or the account, which may need `password` |
+| Member | `GET /pages`, `GET /pages/:slug` | Show what pages declare, and their `status` |
+| Member | `GET /pages/:slug/revisions/:number` | Shows a revision's text |
+| Member | `POST /machines`, `PUT /machines/:id` | Describe a machine by `name` and `facts`. PUT also drops its chain |
+| Member | `GET /machines`, `GET` or `DELETE /machines/:id` | Show or remove their own machines |
+| Member | `POST /machines/:id/work` | Returns the machine with a `chain`, which is empty if there's nothing for it |
+| Member | `POST /machines/:id/results` | Takes the next `step`'s `outcome` and an optional `note`, and returns the `verdict` and the machine. **Its chain may have changed** |
+| Writer | `PUT /pages/:slug` | Publishes or edits a page: `title`, `text`, `needs`, `creates`, `destroys` |
+| Writer | `PUT /pages/:slug/views` | Sets its popularity, as `views` |
+| Writer | `DELETE /pages/:slug` | Takes it out of the queue |
+| Writer | `GET /pages/:slug/results` | Lists its results and notes, newest first |
+| Writer | `DELETE /pages/:slug/failure` | Dismisses a failure that wasn't the page's fault |
+| Writer | `GET /report` | Sorts every page into one of the lists below |
+| Admin | `PUT /members/:name/role` | Sets `role` to `volunteer`, `writer` or `admin` |
+| Admin | `DELETE /members/:name` | Removes a member |
+
+Slugs and facts are 1 to 64 of `a-z 0-9 - _ . :`, and start with a letter or digit. The lists of pages
+and results take `?limit=` and `?from=`, which is the last reply's `next`. A write may have an
+`Idempotency-Key` header.
+
+An outcome is `passed`, `failed`, or `skipped` if you didn't start the page. After a failure, clean up
+the machine and describe it again when you can. Until then its further failures are `inconclusive`.
+
+A page's status is `untested`, `passed`, `failed`, `inconclusive`, or `outdated` if it has been edited
+since it passed. The report has these lists:
+- `failed`, each with the pages that it `blocks`, and `passed`.
+- `waiting`: some volunteer's machine can get to it.
+- `blocked`: none can, but one could if the failed pages that it's `behind` worked.
+- `unreachable`: none could even then. `missing` has its needs that no machine has and no page creates.
+- `undecided`: the declarations are so tangled that the search gave up.
+
+## What's proved, checked and tested
+**Proved**
+- Every page in a machine's chain has its needs met by the machine's facts and the pages before it,
+  and that stays true as results arrive. For a new chain, this holds because it's checked on every
+  call. That the planner finds chains which pass the check is only tested.
+- A machine's facts change as the page declared after a pass, lose all that the page creates or
+  destroys after a failure, and stay the same after a skip.
+- A step's verdict is `failed` just when it failed and nothing had failed on that machine since it was
+  described. Recording a verdict turns a page to `failed` or `passed` only if it's that verdict, for
+  the current revision. Passing the verdict to the right page is only tested.
+- Revising a page makes it `outdated` if it had ever passed, and otherwise `untested`. Noticing that
+  a PUT is an edit is only tested.
+- A machine takes an outcome only for its next step, and never uses a step's number twice.
+- More views or a later edit never lowers a page's priority.
+
+**Checked on every write:** only writers edit pages, only its owner changes a machine, revisions and
+results never change, and a page is marked failed only by someone who had it as the next step on a
+machine where nothing had failed.
+
+**Only tested**
+- Finding routes, going around broken pages and the report's lists, against a brute-force model on
+  small random manuals. The searches have a limited effort, so a very tangled manual can hide a route.
+- The order of the queue, who may read what, simultaneous requests, and crashes and disk faults while
+  a result is saved.
+- The largest manual, of 5,000 pages, through the built server. By hand, with 10,000 machines and the
+  worst such manuals that we could make, a plan took up to 0.25 s and the report 1.3 s.
