@@ -1,6 +1,7 @@
 // Who may do what. Anyone who has signed up is a volunteer, and a higher role includes the lower.
 import error
 import server/http
+import server/saved_state { Tx }
 import server/verbs
 import ./machines { Machine }
 import ./state { State }
@@ -12,6 +13,12 @@ pub table Role | rank: Int {
 }
 
 pub type Writer = verbs.HasRole<Text, 1>
+
+// A writer's change begins with this. It tests the role that the change is made with, which is the
+// one that the rules and their proofs see.
+pub fn confirm_writer(tx: Tx) {
+  if tx.role < Role.writer.rank { fail error.forbidden() }
+}
 
 // main.stet makes admins the staff.
 pub type Admin = http.Staff<Text>

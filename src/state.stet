@@ -155,7 +155,8 @@ pub State is saved_state.Stored {
       (was, now) is (some(old_page), some(page)) and page.differs_only_in_results(old_page)
     })
 
-    tx.guard_rule("only a writer edits a page", only_writers)
+    kept_only_writers = tx.keeps_rule("only a writer edits a page", only_writers)
+    proved require kept_only_writers
 
     is_fair = pages.all_changes(before.pages, (slug, was, now) => {
       page = now else return true
@@ -167,13 +168,15 @@ pub State is saved_state.Stored {
       })
     })
 
-    tx.guard_rule(
+    kept_is_fair = tx.keeps_rule(
       "a page is blamed only by its tester, on a machine where nothing had failed",
       is_fair,
     )
+    proved require kept_is_fair
 
     are_kept = results.all_old_rows(before.results, _ => false)
-    tx.guard_rule("a result never changes", are_kept)
+    kept_are_kept = tx.keeps_rule("a result never changes", are_kept)
+    proved require kept_are_kept
 
     few_results = results.all_new_values(
       before.results,
@@ -190,10 +193,12 @@ pub State is saved_state.Stored {
     )
 
     are_fixed = revisions.all_old_rows(before.revisions, _ => false)
-    tx.guard_rule("a revision never changes", are_fixed)
+    kept_are_fixed = tx.keeps_rule("a revision never changes", are_fixed)
+    proved require kept_are_fixed
 
     only_own = machines.all_changes(before.machines, ((owner, _), _, _) => owner == tx.user_id)
-    tx.guard_rule("only its owner changes a machine", only_own)
+    kept_only_own = tx.keeps_rule("only its owner changes a machine", only_own)
+    proved require kept_only_own
 
     few_machines = machines.count_under(tx.user_id) <= max_machines_each
     tx.guard_rule(

@@ -90,6 +90,7 @@ fn put_page(writer: Writer, request: Request, slug: Slug, draft: Draft) -> Respo
   }
 
   database.write(request, writer.caller, (state, tx) => {
+    access.confirm_writer(tx)
     status: u16 = if state.pages.has(slug) { 200 } else { 201 }
     state.publish(slug, Revision { title: draft.title, text: draft.text, effects }, tx.now)
     http.json_of(status, find_page(state, slug))
@@ -100,7 +101,8 @@ data Popularity is Json { views: Views }
 
 // This isn't an edit, so that a nightly import of view counts doesn't outdate any pass.
 fn set_views(writer: Writer, request: Request, slug: Slug, popularity: Popularity) -> Response {
-  database.write(request, writer.caller, (state, _) => {
+  database.write(request, writer.caller, (state, tx) => {
+    access.confirm_writer(tx)
     if not state.pages.update(slug, page => page.views = popularity.views) {
       fail error.not_found()
     }
@@ -110,7 +112,8 @@ fn set_views(writer: Writer, request: Request, slug: Slug, popularity: Popularit
 }
 
 fn delete_page(writer: Writer, request: Request, slug: Slug) -> Response {
-  database.write(request, writer.caller, (state, _) => {
+  database.write(request, writer.caller, (state, tx) => {
+    access.confirm_writer(tx)
     if not state.pages.has(slug) { fail error.not_found() }
     state.pages.remove(slug)
     http.empty(204)

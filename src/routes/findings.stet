@@ -93,7 +93,8 @@ fn list_results(_: Writer, request: Request, slug: Slug, wanted: Wanted) -> List
 }
 
 fn dismiss_failure(writer: Writer, request: Request, slug: Slug) -> Response {
-  database.write(request, writer.caller, (state, _) => {
+  database.write(request, writer.caller, (state, tx) => {
+    access.confirm_writer(tx)
     if not state.pages.update(slug, page => page.dismiss_failure()) { fail error.not_found() }
     http.empty(204)
   })
