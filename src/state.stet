@@ -1,4 +1,6 @@
-// The stored data, and the rules that every change to it follows.
+// The stored data, and the changes that the routes make to it.
+part rules
+
 import server/saved_state { Tx }
 import server/store
 import ./access { Role }
@@ -9,10 +11,6 @@ import ./pages { Page, Revision, Verdict }
 import ./planner
 import ./results { Note, TestResult }
 import ./search { Graph }
-
-const max_pages = 5_000
-const max_machines_each = 50
-const max_daily_results_each = 2_000
 
 // Machines by each page and revision in their chains, and then by when they were last active.
 pub data MachineIndexes { pending: store.Index<(Text, Int, Moment)> }
@@ -140,78 +138,4 @@ fn State.save_result(edit self, edit tx: Tx, machine: Machine, verdict: Verdict,
 // Deletes a removed member's machines. The library calls it as that member.
 pub fn State.remove_member(edit self, edit tx: Tx, _member_id: Str) {
   _ = @machines.remove_range(:under(tx.user_id))
-}
-
-pub State is saved_state.Stored {
-  keeps_members = true
-
-  // This runs after every change, whichever route made it. If a rule is broken, nothing is saved.
-  fn rules(before: State, after: State, edit tx: Tx) {
-    // A new table won't compile until it's listed here.
-    State { pages, revisions, machines, results } = after
-
-    is_writer = tx.role >= Role.writer.rank
-    only_writers = is_writer or pages.all_changes(before.pages, (_, was, now) => {
-      (was, now) is (some(old_page), some(page)) and page.differs_only_in_results(old_page)
-    })
-
-    kept_only_writers = tx.keeps_rule("only a writer edits a page", only_writers)
-    proved require kept_only_writers
-
-    is_fair = pages.all_changes(before.pages, (slug, was, now) => {
-      page = now else return true
-      if not page.is_broken() or was?.is_broken() == true { return true }
-      before.machines.all().under(tx.user_id).values().any(machine => {
-        machine.first_failure is none
-          and machine.chain.first() is some(step)
-          and (step.page, step.revision) == (slug, page.revision)
-      })
-    })
-
-    kept_is_fair = tx.keeps_rule(
-      "a page is blamed only by its tester, on a machine where nothing had failed",
-      is_fair,
-    )
-    proved require kept_is_fair
-
-    are_kept = results.all_old_rows(before.results, _ => false)
-    kept_are_kept = tx.keeps_rule("a result never changes", are_kept)
-    proved require kept_are_kept
-
-    few_results = results.all_new_values(
-      before.results,
-      found => found.tester,
-      tester => {
-        recent = results.all_by(it => it.tester).under(tester).after((tester, tx.now - 24h))
-        recent.count() <= max_daily_results_each
-      },
-    )
-    tx.guard_rule(
-      "a member sends at most 2,000 results a day",
-      few_results,
-      message: "You have sent too many results today.",
-    )
-
-    are_fixed = revisions.all_old_rows(before.revisions, _ => false)
-    kept_are_fixed = tx.keeps_rule("a revision never changes", are_fixed)
-    proved require kept_are_fixed
-
-    only_own = machines.all_changes(before.machines, ((owner, _), _, _) => owner == tx.user_id)
-    kept_only_own = tx.keeps_rule("only its owner changes a machine", only_own)
-    proved require kept_only_own
-
-    few_machines = machines.count_under(tx.user_id) <= max_machines_each
-    tx.guard_rule(
-      "a member has at most 50 machines",
-      few_machines,
-      message: "You have too many machines.",
-    )
-
-    within_limit = pages.size() <= max_pages
-    tx.guard_rule(
-      "there are at most 5,000 pages",
-      within_limit,
-      message: "There are too many pages.",
-    )
-  }
 }

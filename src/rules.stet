@@ -1,0 +1,81 @@
+// The rules that every change to the stored data follows. Each is checked on every write, and one
+// with a `proved require` is also proved for every route.
+part of state
+
+const max_pages = 5_000
+const max_machines_each = 50
+const max_daily_results_each = 2_000
+
+pub State is saved_state.Stored {
+  keeps_members = true
+
+  // This runs after every change, whichever route made it. If a rule is broken, nothing is saved.
+  fn rules(before: State, after: State, edit tx: Tx) {
+    // A new table won't compile until it's listed here.
+    State { pages, revisions, machines, results } = after
+
+    is_writer = tx.role >= Role.writer.rank
+    only_writers = is_writer or pages.all_changes(before.pages, (_, was, now) => {
+      (was, now) is (some(old_page), some(page)) and page.differs_only_in_results(old_page)
+    })
+
+    kept_only_writers = tx.keeps_rule("only a writer edits a page", only_writers)
+    proved require kept_only_writers
+
+    is_fair = pages.all_changes(before.pages, (slug, was, now) => {
+      page = now else return true
+      if not page.is_broken() or was?.is_broken() == true { return true }
+      before.machines.all().under(tx.user_id).values().any(machine => {
+        machine.first_failure is none
+          and machine.chain.first() is some(step)
+          and (step.page, step.revision) == (slug, page.revision)
+      })
+    })
+
+    kept_is_fair = tx.keeps_rule(
+      "a page is blamed only by its tester, on a machine where nothing had failed",
+      is_fair,
+    )
+    proved require kept_is_fair
+
+    are_kept = results.all_old_rows(before.results, _ => false)
+    kept_are_kept = tx.keeps_rule("a result never changes", are_kept)
+    proved require kept_are_kept
+
+    few_results = results.all_new_values(
+      before.results,
+      found => found.tester,
+      tester => {
+        recent = results.all_by(it => it.tester).under(tester).after((tester, tx.now - 24h))
+        recent.count() <= max_daily_results_each
+      },
+    )
+    tx.guard_rule(
+      "a member sends at most 2,000 results a day",
+      few_results,
+      message: "You have sent too many results today.",
+    )
+
+    are_fixed = revisions.all_old_rows(before.revisions, _ => false)
+    kept_are_fixed = tx.keeps_rule("a revision never changes", are_fixed)
+    proved require kept_are_fixed
+
+    only_own = machines.all_changes(before.machines, ((owner, _), _, _) => owner == tx.user_id)
+    kept_only_own = tx.keeps_rule("only its owner changes a machine", only_own)
+    proved require kept_only_own
+
+    few_machines = machines.count_under(tx.user_id) <= max_machines_each
+    tx.guard_rule(
+      "a member has at most 50 machines",
+      few_machines,
+      message: "You have too many machines.",
+    )
+
+    within_limit = pages.size() <= max_pages
+    tx.guard_rule(
+      "there are at most 5,000 pages",
+      within_limit,
+      message: "There are too many pages.",
+    )
+  }
+}
