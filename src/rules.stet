@@ -22,6 +22,10 @@ pub State is saved_state.Stored {
     kept_only_writers = tx.keeps_rule("only a writer edits a page", only_writers)
     proved require kept_only_writers
 
+    outdates_passes = edits_outdate_passes(before, after)
+    kept_outdates_passes = tx.keeps_rule("an edit outdates a page's passes", outdates_passes)
+    proved require kept_outdates_passes
+
     is_fair = pages.all_changes(before.pages, (slug, was, now) => {
       page = now else return true
       if not page.is_broken() or was?.is_broken() == true { return true }
@@ -78,4 +82,27 @@ pub State is saved_state.Stored {
       message: "There are too many pages.",
     )
   }
+}
+
+// A page's words and declarations change only by a new revision, which nobody has passed or failed.
+fn edits_outdate_passes(before: State, after: State) -> Bool {
+  are_in_use = after.revisions.all_changes(before.revisions, ((slug, number), _, _) => {
+    after.pages.read(slug, page => page.revision) == number
+  })
+
+  are_in_use and after.pages.all_changes(before.pages, (slug, was, now) => {
+    page = now else return true
+    if was is some(old_page) and old_page.revision >= page.revision {
+      return old_page.revision == page.revision
+        and old_page.title == page.title
+        and old_page.effects == page.effects
+    }
+
+    key = (slug, page.revision)
+    not before.revisions.has(key)
+      and after.revisions.read(key, it => it.title == page.title and it.effects == page.effects)
+        == true
+      and page.last_pass == was?.last_pass
+      and page.status() == if page.last_pass is none { :untested } else { :outdated }
+  })
 }

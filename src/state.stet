@@ -45,6 +45,19 @@ pub const database = saved_state.Database<State>.new()
 
 // Saves `content` as the page's next revision, unless it's what the page already says.
 pub fn State.publish(edit self, slug: Str, content: Revision, now: Moment) {
+  // The page then says just what was published.
+  claim @pages.row(slug) is some(current) and @revisions.row((slug, current.revision)) == content
+  claim @pages.differs_only_at(old @pages, slug)
+
+  // Any change to its title, words or declarations outdates its passes, and a repeat does nothing.
+  claim match (old @pages).row(slug) {
+    none => @pages.row(slug)?.status() == :untested
+    some(was) if (old @revisions).row((slug, was.revision)) == content => identical(self, old self)
+    some(was) => @pages.row(slug) is some(current)
+      and current.revision > was.revision
+      and current.status() == if was.last_pass is none { :untested } else { :outdated }
+  }
+
   var page = @pages.get(slug) else {
     first = @revisions.count_under(slug) + 1
     @revisions.insert((slug, first), content)

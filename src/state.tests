@@ -40,6 +40,50 @@ test "a revision never changes" {
   expect not is_allowed(:writer, state => state.revisions.remove(("install", 1)))
 }
 
+type BadEdit =
+  | words_only
+  | page_only
+  | same_number
+  | other_declarations
+  | carried_pass
+  | forgotten_pass
+
+test "an edit outdates a page's passes" {
+  var before = one_page()
+  _ = before.pages.update("install", page => page.record(1, :passed))
+  edited = Revision { ..content, effects: Effects { needs: ["linux"] } }
+  expect is_allowed_after(before, :writer, state => state.publish("install", edited, now))
+
+  expect not is_allowed_after(before, :writer, state => match each(BadEdit.all) {
+    :words_only => state.revisions.put(("install", 2), edited)
+    :page_only => _ = state.pages.update("install", page => page.revise(edited, now))
+    :same_number => state.pages.put("install", Page(1, edited, now))
+    :other_declarations => {
+      state.revisions.put(("install", 2), edited)
+      _ = state.pages.update("install", page => page.revise(content, now))
+    }
+    :carried_pass => {
+      state.publish("install", edited, now)
+      _ = state.pages.update("install", page => page.record(2, :passed))
+    }
+    :forgotten_pass => {
+      state.pages.remove("install")
+      state.publish("install", edited, now)
+    }
+  })
+}
+
+test "a page can't go back to an earlier revision, even after it's deleted" {
+  var before = one_page()
+  before.publish("install", Revision { ..content, text: "Walk it." }, now)
+  if each(false, true) { before.pages.remove("install") }
+  expect not is_allowed_after(
+    before,
+    :writer,
+    state => state.pages.put("install", Page(1, content, now)),
+  )
+}
+
 test "there are at most 5,000 pages" {
   expect is_allowed(:writer, state => for i in 1..5_000 { state.publish("p{i}", content, now) })
   expect not is_allowed(:writer, state => for i in 0..5_000 { state.publish("p{i}", content, now) })

@@ -1,5 +1,5 @@
 import server/scenarios { anonymous, kill, start }
-import /src/scenes { log_in, publish, sign_up, with_server }
+import /src/scenes { Tester, log_in, publish, sign_up, with_server }
 
 with scenarios
 
@@ -41,6 +41,23 @@ test "old revisions stay readable, and neither a repeat nor a view count is an e
     expect ann.get("/pages/install/revisions/1").text_at("text") == "one"
     expect ann.get("/pages/install/revisions/3").status() == 404
     expect publish(writer, "install", text: "three").int_at("views") == 70
+  })
+}
+
+test "a change to any part of a page outdates its pass, and a repeat in another order doesn't" {
+  with_server(() => {
+    (writer, ann) = (log_in("boss"), Tester("ann", "a b"))
+    draft = `{"title":"T","text":"X","needs":["a","b"],"creates":["c"],"destroys":["d"]}`
+    _ = (writer.put("/pages/p", draft), ann.ask(), ann.report("passed"))
+    expect writer.put("/pages/p", draft.replace(`"a","b"`, `"b","a","b"`)).text_at("status")
+      == "passed"
+
+    edited = draft.replace(each(`"T"`, `"X"`, `"b"`, `"c"`, `"d"`), `"new"`)
+    expect writer.put("/pages/p", edited).text_at("status") == "outdated"
+    expect writer.get("/pages/p/revisions/2").body == edited
+
+    // Going back to the words that passed is an edit too.
+    expect writer.put("/pages/p", draft).text_at("status") == "outdated"
   })
 }
 
