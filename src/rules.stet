@@ -42,6 +42,22 @@ pub State is saved_state.Stored {
     )
     proved require kept_is_fair
 
+    has_evidence = standings_follow_results(before, after)
+    kept_has_evidence = tx.keeps_rule("a page passes or fails only by a new result", has_evidence)
+    proved require kept_has_evidence
+
+    failures_stand = is_writer or pages.all_changes(before.pages, (_, was, now) => {
+      was?.is_broken() != true or now?.is_broken() == true
+    })
+
+    kept_failures_stand = tx.keeps_rule("only a writer clears a failure", failures_stand)
+    proved require kept_failures_stand
+
+    were_tried = results_finish_steps(before, after, tx.user_id)
+    kept_were_tried =
+      tx.keeps_rule("a result is for its tester's next step, and uses it up", were_tried)
+    proved require kept_were_tried
+
     are_kept = results.all_old_rows(before.results, _ => false)
     kept_are_kept = tx.keeps_rule("a result never changes", are_kept)
     proved require kept_are_kept
@@ -105,4 +121,47 @@ fn edits_outdate_passes(before: State, after: State) -> Bool {
       and page.last_pass == was?.last_pass
       and page.status() == if page.last_pass is none { :untested } else { :outdated }
   })
+}
+
+// This tests `last_pass`, since a pass also has to be earned while a failure or an edit hides it.
+fn standings_follow_results(before: State, after: State) -> Bool {
+  after.pages.all_changes(before.pages, (slug, was, now) => {
+    page = now else return true
+    is_pass_earned = page.last_pass == was?.last_pass
+      or (page.last_pass is some(passed) and adds_result(before, after, slug, passed, :passed))
+    is_failure_earned = not page.is_broken()
+      or was?.is_broken() == true
+      or adds_result(before, after, slug, page.revision, :failed)
+    is_pass_earned and is_failure_earned
+  })
+}
+
+fn adds_result(before: State, after: State, slug: Str, revision: Int, verdict: Verdict) -> Bool {
+  not after.results.all_changes(before.results, ((page, _), _, now) => {
+    not (page == slug and now?.revision == revision and now?.verdict == verdict)
+  })
+}
+
+// A change saves at most one result, and moves one of the tester's machines past that step.
+fn results_finish_steps(before: State, after: State, tester: Str) -> Bool {
+  after.results.size() <= before.results.size() + 1
+    and after.results.all_changes(before.results, ((slug, _), _, now) => {
+      found = now else return true
+      found.tester == tester
+        and not after.machines.all_changes(before.machines, (_, was, moved) => {
+          not ((was, moved) is (some(old_machine), some(machine))
+            and is_outcome_of_step(slug, found, old_machine, machine))
+        })
+    })
+}
+
+fn is_outcome_of_step(slug: Str, found: TestResult, was: Machine, now: Machine) -> Bool {
+  step = was.chain.first() else return false
+  (step.page, step.revision) == (slug, found.revision)
+    and now.next_step > was.next_step
+    and match found.verdict {
+      :passed => true
+      :failed => was.first_failure is none and now.first_failure is not none
+      :inconclusive => was.first_failure is not none
+    }
 }

@@ -112,6 +112,37 @@ pub fn State.take_outcome(
   outcome: Outcome,
   take note: Note,
 ) -> Verdict? {
+  // The next step's outcome is always taken, and no other's is.
+  claim fails == ((old machine).chain.is_empty() or number != (old machine).next_step)
+  claim if fails {
+    identical(self, old self) and identical(machine, old machine)
+  } else {
+    machine.next_step > number
+  }
+
+  // Only a machine's first failure is blamed on its page.
+  claim if succeeds {
+    result == match outcome {
+      :passed => some(Verdict.passed)
+      :failed =>
+        some(if (old machine).first_failure is none { Verdict.failed } else { :inconclusive })
+      :skipped => none
+    }
+  }
+
+  claim if succeeds {
+    (machine.first_failure is none)
+      == ((old machine).first_failure is none and outcome is not :failed)
+  }
+
+  // The verdict goes to the page and the revision that were tried, and to no other.
+  claim if succeeds {
+    match result {
+      some(found) => @records(old self, (old machine).chain[0], found)
+      none => identical(self, old self)
+    }
+  }
+
   before = copy machine
   verdict = machine.finish_step(number, outcome, tx.now)
   if verdict is some(found) { @save_result(edit tx, before, found, note) }
@@ -123,6 +154,32 @@ pub fn State.take_outcome(
   }
 
   verdict
+}
+
+// Whether this is `was` with one more result, which gives this verdict on the step.
+spec fn State.records(self, was: State, step: Step, verdict: Verdict) -> Bool {
+  is_saved = any id: Text {
+    was.results.row((step.page, id)) is none
+      and @results.differs_only_at(was.results, (step.page, id))
+      and @results.row((step.page, id)) is some(found)
+      and (found.revision, found.verdict) == (step.revision, verdict)
+  }
+
+  is_shown = match (was.pages.row(step.page), @pages.row(step.page)) {
+    (some(old_page), some(page)) => {
+      is_current = step.revision == page.revision
+      has_failed = old_page.status() is :failed or (is_current and verdict is :failed)
+      has_passed = old_page.status() is :passed or (is_current and verdict is :passed)
+      page.revision == old_page.revision
+        and (page.status() is :failed) == has_failed
+        and (page.status() is :passed) == (has_passed and not has_failed)
+        and (verdict is not :passed or page.last_pass is not none)
+    }
+    (none, none) => true
+    else => false
+  }
+
+  is_saved and is_shown and @pages.differs_only_at(was.pages, step.page)
 }
 
 // Whether the step's page has been edited, deleted or found broken since it was handed out.

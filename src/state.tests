@@ -18,10 +18,15 @@ fn one_page() -> State {
 }
 
 fn is_allowed_after(before: State, role: Role, make_edit: fn(edit State)) -> Bool {
+  refusal(before, role, make_edit) is none
+}
+
+// The first rule that the edit breaks. Where rules overlap, a test names the one that it's about.
+fn refusal(before: State, role: Role, make_edit: fn(edit State)) -> Text? {
   var after = copy before, tx = saved_state.fake_tx("ann", now, role: role.rank)
   make_edit(edit after)
   saved_state.run_rules(before, after, edit tx)
-  tx.broken_rule is none
+  tx.broken_rule.map(broken => "{broken.text()}")
 }
 
 test "only a writer edits a page" {
@@ -54,7 +59,7 @@ test "an edit outdates a page's passes" {
   edited = Revision { ..content, effects: Effects { needs: ["linux"] } }
   expect is_allowed_after(before, :writer, state => state.publish("install", edited, now))
 
-  expect not is_allowed_after(before, :writer, state => match each(BadEdit.all) {
+  broken = refusal(before, :writer, state => match each(BadEdit.all) {
     :words_only => state.revisions.put(("install", 2), edited)
     :page_only => _ = state.pages.update("install", page => page.revise(edited, now))
     :same_number => state.pages.put("install", Page(1, edited, now))
@@ -71,6 +76,8 @@ test "an edit outdates a page's passes" {
       state.publish("install", edited, now)
     }
   })
+
+  expect broken == "an edit outdates a page's passes"
 }
 
 test "a page can't go back to an earlier revision, even after it's deleted" {
@@ -110,41 +117,145 @@ test "a removed member's machines are deleted, and nobody else's are" {
   expect state.machines.all().keys() == [("bo", "0")]
 }
 
-test "a page is blamed only by its tester, on a machine where nothing had failed" {
-  (owner, has_failed) = (each("ann", "bo"), each(false, true))
-  var before = one_page(), machine = Machine("laptop", [], now)
+// There's one page, and it's the next step on one machine, whose id is "1".
+fn handed_out(owner: Str = "ann", has_failed: Bool = false) -> State {
+  var state = one_page(), machine = Machine("laptop", [], now)
   if has_failed {
     machine.assign([Step { page: "other", revision: 1, effects: Effects {}, is_goal: true }], now)
     _ = machine.finish_step(1, :failed, now)
   }
 
-  before.find_work(edit machine, now)
-  before.machines.put((owner, "1"), machine)
-  may_blame = is_allowed_after(before, :volunteer, state => {
-    _ = state.pages.update("install", page => page.record(1, :failed))
+  state.find_work(edit machine, now)
+  state.machines.put((owner, "1"), machine)
+  state
+}
+
+// Does what the route does with Ann's outcome.
+fn report(edit state: State, outcome: Outcome) {
+  var tx = saved_state.fake_tx("ann", now)
+  var machine = state.machines.get(("ann", "1")) else panic("Ann has no machine")
+  _ = state.take_outcome(edit tx, edit machine, machine.next_step, outcome, "")
+  state.machines.put(("ann", "1"), machine)
+}
+
+fn mark(edit state: State, verdict: Verdict) {
+  _ = state.pages.update("install", page => page.record(1, verdict))
+}
+
+test "a tester may report any outcome" {
+  before = handed_out(has_failed: each(false, true))
+  expect is_allowed_after(before, :volunteer, state => report(edit state, each(Outcome.all)))
+}
+
+test "a page is blamed only by its tester, on a machine where nothing had failed" {
+  (owner, has_failed) = (each("ann", "bo"), each(false, true))
+  broken = refusal(handed_out(owner, has_failed), :volunteer, state => {
+    if owner == "ann" { report(edit state, :failed) }
+    mark(edit state, :failed)
   })
 
-  expect may_blame == (owner == "ann" and not has_failed)
+  if owner == "ann" and not has_failed {
+    expect broken is none
+  } else {
+    expect broken == "a page is blamed only by its tester, on a machine where nothing had failed"
+  }
+}
+
+test "a page passes or fails only by a new result" {
+  (verdict, other_outcome) =
+    each((Verdict.passed, Outcome.failed), (Verdict.failed, Outcome.passed))
+  broken = refusal(handed_out(), each(Role.all), state => {
+    report(edit state, each(Outcome.skipped, other_outcome))
+    mark(edit state, verdict)
+  })
+
+  expect broken == "a page passes or fails only by a new result"
+}
+
+test "a pass of an earlier revision or another page doesn't count for this one" {
+  var before = handed_out()
+  (slug, revision) = each(("install", 2), ("backup", 1))
+  before.publish(slug, Revision { ..content, text: "Walk it." }, now)
+  broken = refusal(before, :volunteer, state => {
+    report(edit state, :passed)
+    _ = state.pages.update(slug, page => page.record(revision, :passed))
+  })
+
+  expect broken == "a page passes or fails only by a new result"
+}
+
+test "only a writer clears a failure" {
+  var before = one_page()
+  mark(edit before, :failed)
+  role = each(Role.all)
+  broken = refusal(before, role, state => {
+    _ = state.pages.update("install", page => page.dismiss_failure())
+  })
+
+  expect broken == if role is :volunteer { some("only a writer clears a failure") } else { none }
+}
+
+const a_pass = TestResult {
+  revision: 1,
+  verdict: :passed,
+  note: "",
+  tester: "ann",
+  described: [],
+  earlier_failure: none,
+  at: now,
+}
+
+const result_rule = "a result is for its tester's next step, and uses it up"
+
+// Moves Ann's machine past its step, and saves these results for it.
+fn finish_with(edit state: State, outcome: Outcome, saved: [(Text, TestResult)]) {
+  _ = state.machines.update(("ann", "1"), it => _ = it.finish_step(it.next_step, outcome, now))
+  for at, (slug, found) in saved { state.results.put((slug, "{at}"), found) }
+}
+
+test "a result is for its tester's next step, and uses it up" {
+  before = handed_out()
+  good: (Text, TestResult) = ("install", a_pass)
+  expect is_allowed_after(before, :volunteer, state => finish_with(edit state, :passed, [good]))
+  expect refusal(before, :admin, state => state.results.put(("install", "0"), a_pass))
+    == result_rule
+
+  saved = each<List<(Text, TestResult)>>(
+    [good, good],
+    [("backup", a_pass)],
+    [("install", TestResult { ..a_pass, revision: 2 })],
+    [("install", TestResult { ..a_pass, tester: "bo" })],
+  )
+  expect refusal(before, :admin, state => finish_with(edit state, :passed, saved)) == result_rule
+}
+
+test "a result is a failure only if it's the machine's first, and the machine remembers it" {
+  (has_failed, outcome, verdict) = each(
+    (true, Outcome.failed, Verdict.failed),
+    (false, Outcome.failed, Verdict.inconclusive),
+    (false, Outcome.skipped, Verdict.failed),
+  )
+
+  broken = refusal(handed_out(has_failed: has_failed), :volunteer, state => {
+    finish_with(edit state, outcome, [("install", TestResult { ..a_pass, verdict })])
+  })
+
+  expect broken == result_rule
 }
 
 fn add_results(edit state: State, count: Int, at: Moment) {
-  found = TestResult {
-    revision: 1,
-    verdict: :passed,
-    note: "",
-    tester: "ann",
-    described: [],
-    earlier_failure: none,
-    at,
+  for i in 0..count {
+    state.results.put(("install", "{at} {i}"), TestResult { ..a_pass, at })
   }
-
-  for i in 0..count { state.results.put(("install", "{at} {i}"), found) }
 }
 
 test "results never change, and a member sends at most 2,000 a day" {
-  var before = one_page()
+  var before = handed_out()
   add_results(edit before, 5, now - 25h)
-  expect not is_allowed_after(before, :admin, state => state.results.clear())
-  expect is_allowed_after(before, :volunteer, state => add_results(edit state, 2_000, now))
-  expect not is_allowed_after(before, :volunteer, state => add_results(edit state, 2_001, now))
+  expect refusal(before, :admin, state => state.results.clear()) == "a result never changes"
+  add_results(edit before, 1_999, now)
+  expect is_allowed_after(before, :volunteer, state => report(edit state, :passed))
+  add_results(edit before, 2_000, now)
+  expect refusal(before, :volunteer, state => report(edit state, :passed))
+    == "You have sent too many results today."
 }
