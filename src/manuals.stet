@@ -11,6 +11,15 @@ pub data Entry { slug: Text, page: Page }
 pub type Manual { pub readonly entries: List<Entry>, pub readonly graph: Graph }
 
 pub fn Manual.new(take listed: List<(Text, Page)>, now: Moment) -> Manual {
+  // It has just the pages that were listed.
+  claim every entry in result.entries {
+    any item in old listed { item.0 == entry.slug and item.1 == entry.page }
+  }
+
+  claim every item in old listed {
+    any entry in result.entries { item.0 == entry.slug and item.1 == entry.page }
+  }
+
   var entries = List<Entry>(), graph = Graph()
   for (slug, page) in take listed { entries.push(Entry { slug, page }) }
   entries.sort_by(entry => (-entry.page.priority(now), -entry.page.views, entry.slug[..]))

@@ -10,9 +10,22 @@ const usual_chain = 5
 // Other writes wait for a plan, so its searches share a fixed effort.
 const plan_effort = 2_000_000
 
+// Whether the step is a true copy of a page that hasn't failed, and that this machine hasn't set
+// aside.
+pub spec fn is_fit(manual: Manual, machine: Machine, step: Step) -> Bool {
+  any entry in manual.entries {
+    (entry.slug, entry.page.revision) == (step.page, step.revision)
+      and entry.page.effects == step.effects
+      and entry.page.status() is not :failed
+      and machine.set_aside.get(step.page) != step.revision
+  }
+}
+
 // Returns an empty chain if the machine can't get to any page. A page that's taken by another
 // volunteer is only a goal if nothing else can be, so sitting on a chain keeps nobody from working.
 pub fn new_chain(manual: Manual, machine: Machine, is_taken: fn(Entry) -> Bool) -> List<Step> {
+  claim every step in result { is_fit(manual, machine, step) }
+
   untaken = manual.positions(entry => entry.page.awaits_test() and not is_taken(entry))
   chain = chain_to(manual, machine, untaken, usual_chain)
   if not chain.is_empty() { return chain }
@@ -23,6 +36,8 @@ pub fn new_chain(manual: Manual, machine: Machine, is_taken: fn(Entry) -> Bool) 
 // Finds another way to the goals among `unfinished`, from where the machine is now. It takes on no
 // new ones, so that a chain comes to an end, but it has more room for a detour.
 pub fn reroute(manual: Manual, machine: Machine, unfinished: [Step]) -> List<Step> {
+  claim every step in result { is_fit(manual, machine, step) }
+
   goals = unfinished.filter(step => step.is_goal).flat_map(step => {
     manual.positions(entry => entry.slug == step.page and entry.page.awaits_test())
   })
@@ -37,12 +52,19 @@ fn may_use(machine: Machine, entry: Entry) -> Bool {
 // Adds a route to each goal in turn, leaving out any that can't be reached or would take the chain
 // past `room` pages. The first route may be as long as any chain.
 fn chain_to(manual: Manual, machine: Machine, goals: [Int], room: Int) -> List<Step> {
+  claim every step in result { is_fit(manual, machine, step) }
+
   graph = manual.graph
   is_usable = manual.entries.map(entry => may_use(machine, entry))
   var held = copy machine.facts, chain = List<Step>(), effort = plan_effort
   var reach = graph.reach(graph.numbers_of(held.keys()), is_usable)
 
   for goal in goals {
+    invariant every step in chain { is_fit(manual, machine, step) }
+    invariant every page: Int {
+      if reach.allows(page) { is_usable.get(page) == true }
+    }
+
     if chain.size >= room { break }
     if chain.any(step => step.page == manual.entries[goal].slug) { continue }
 
@@ -50,6 +72,8 @@ fn chain_to(manual: Manual, machine: Machine, goals: [Int], room: Int) -> List<S
     :found(route) = graph.route(reach, goal, max_size, edit effort) else continue
 
     for at in route {
+      invariant every step in chain { is_fit(manual, machine, step) }
+
       Entry { slug, page } = manual.entries[at]
       chain.push(Step {
         page: slug,

@@ -68,21 +68,39 @@ pub type Reach {
 // If this is false, no route to the page is short enough.
 pub fn Reach.may_lead_to(self, page: Int, max_size: Int) -> Bool { @to_page[page] < max_size }
 
+// Whether a route may go through the page at all.
+pub spec fn Reach.allows(self, page: Int) -> Bool {
+  0 <= page < @to_page.size and @to_page[page] < out_of_reach
+}
+
 pub fn Graph.reach(self, start: [Int], is_usable: [Bool]) -> Reach {
+  claim every page: Int {
+    if result.allows(page) { is_usable.get(page) == true }
+  }
+
   var to_fact = List.filled(@creators.size, out_of_reach)
   var to_page = List.filled(@nodes.size, out_of_reach)
   var unmet = @nodes.map(node => Int(node.needs.size))
   var ready = List<Int>(), gained = copy start, distance = 0
   var touched = to_fact.size + to_page.size
   for page, count in unmet {
+    invariant every at in ready { is_usable.get(at) == true }
+
     if count == 0 and is_usable[page] { ready.push(page) }
   }
 
   for fact in start { to_fact[fact] = 0 }
   loop {
+    invariant every at in ready { is_usable.get(at) == true }
+    invariant every at, steps in to_page { steps >= out_of_reach or is_usable.get(at) == true }
+
     for fact in gained {
+      invariant every at in ready { is_usable.get(at) == true }
+
       touched += @needers[fact].size
       for page in @needers[fact] {
+        invariant every at in ready { is_usable.get(at) == true }
+
         unmet[page] -= 1
         if unmet[page] == 0 and is_usable[page] { ready.push(page) }
       }
@@ -92,6 +110,8 @@ pub fn Graph.reach(self, start: [Int], is_usable: [Bool]) -> Reach {
     if ready.is_empty() { return Reach { to_fact, to_page, work: touched / 16 } }
     gained.clear()
     for page in ready {
+      invariant every at, steps in to_page { steps >= out_of_reach or is_usable.get(at) == true }
+
       to_page[page] = distance
       touched += @nodes[page].creates.size
       for fact in @nodes[page].creates {
@@ -119,6 +139,12 @@ const greatest_share = 250_000
 // Looks for a route of at most `max_size` pages, on a share of the effort that's left for a whole
 // job. It still gets a little once that's gone, so that a few hard pages can't hide the easy ones.
 pub fn Graph.route(self, reach: Reach, goal: Int, max_size: Int, edit effort: Int) -> Route {
+  require max_size <= out_of_reach
+
+  claim if result is :found(route) {
+    every page in route { reach.allows(page) }
+  }
+
   share = (effort / 8).clamp(least_share, greatest_share)
   var unspent = share
   outcome = @search(reach, goal, max_size, edit unspent)
@@ -128,6 +154,12 @@ pub fn Graph.route(self, reach: Reach, goal: Int, max_size: Int, edit effort: In
 
 // `effort` goes down by about one for each fact that's handled, and this gives up if it runs out.
 fn Graph.search(self, reach: Reach, goal: Int, max_size: Int, edit effort: Int) -> Route {
+  require max_size <= out_of_reach
+
+  claim if result is :found(route) {
+    every page in route { reach.allows(page) }
+  }
+
   if not reach.may_lead_to(goal, max_size) { return :impossible }
   if reach.to_page[goal] == 0 { return :found([goal]) }
 
@@ -135,11 +167,15 @@ fn Graph.search(self, reach: Reach, goal: Int, max_size: Int, edit effort: Int) 
   var shortest = Map<List<Int>, Int>()  // The size of the shortest tail that has these needs.
   var open = Heap.of([(0, 0, 0)], (a, b) => a < b)  // A route's likely size, what's left, its tail.
   while open.pop((a, b) => a < b) is some((_, _, at)) {
+    invariant every tail in tails { tail.size >= 1 and reach.allows(tail.page) }
+
     Tail { needs: wanted, size, .. } = copy tails[at]
     effort -= wanted.sum(fact => Int(@creators[fact].size))
     if effort < 0 { return :gave_up }
 
     for page in as_set(wanted.flat_map(fact => @creators[fact])) {
+      invariant every tail in tails { tail.size >= 1 and reach.allows(tail.page) }
+
       if page == goal or reach.to_page[page] + size >= max_size { continue }
       effort -= wanted.size + @nodes[page].needs.size
       if effort < 0 { return :gave_up }
@@ -168,6 +204,10 @@ fn Node.needs_before(self, wanted: [Int]) -> List<Int>? {
 }
 
 fn pages_of_last(tails: [Tail]) -> List<Int> {
+  claim every page in result {
+    any tail in tails { tail.page == page }
+  }
+
   var route = List<Int>(), next: Int? = tails.size - 1
   while next is some(at) {
     route.push(tails[at].page)

@@ -71,7 +71,16 @@ pub fn State.publish(edit self, slug: Str, content: Revision, now: Moment) {
   @pages.put(slug, page)
 }
 
-pub fn State.manual(self, now: Moment) -> Manual { Manual(@pages.all().to_list(), now) }
+pub fn State.manual(self, now: Moment) -> Manual {
+  claim every entry in result.entries { @pages.row(entry.slug) == entry.page }
+  claim every slug: Text {
+    if @pages.row(slug) is not none {
+      any entry in result.entries { entry.slug == slug }
+    }
+  }
+
+  Manual(@pages.all().to_list(), now)
+}
 
 // The facts that a chain could start from. Each machine counts as it was described, since its owner
 // can set it up that way again, and also as it is now if they're still at work on it.
