@@ -84,6 +84,25 @@ pub State is saved_state.Stored {
     kept_only_own = tx.keeps_rule("only its owner changes a machine", only_own)
     proved require kept_only_own
 
+    are_working = chains_avoid_failures(before, after)
+    kept_are_working = tx.keeps_rule("a chain changes only to current, working pages", are_working)
+    proved require kept_are_working
+
+    are_numbered = machines.all_changes(before.machines, (_, was, now) => {
+      (old_machine, machine) = (was else return true, now else return true)
+      keeps_step_numbers(old_machine, machine)
+    })
+
+    kept_are_numbered = tx.keeps_rule("a step's number is never used for another", are_numbered)
+    proved require kept_are_numbered
+
+    are_true_copies = steps_match_revisions(before, after)
+    tx.guard_rule("a step declares what its revision does", are_true_copies)
+    if not tx.skips_proof {
+      proved require if before.is_consistent() { after.is_consistent() }
+      proved require if before.is_consistent() { are_true_copies }
+    }
+
     few_machines = machines.count_under(tx.user_id) <= max_machines_each
     tx.guard_rule(
       "a member has at most 50 machines",
@@ -165,3 +184,55 @@ fn is_outcome_of_step(slug: Str, found: TestResult, was: Machine, now: Machine) 
       :inconclusive => was.first_failure is not none
     }
 }
+
+// A chain may be left as it was, since its owner may be partway through a page.
+fn chains_avoid_failures(before: State, after: State) -> Bool {
+  after.machines.all_changes(before.machines, (_, was, now) => {
+    machine = now else return true
+    if was is some(old_machine)
+        and old_machine.next_step == machine.next_step
+        and old_machine.chain == machine.chain {
+      return true
+    }
+
+    machine.chain.all(step => {
+      after.pages.read(step.page, page => page.revision == step.revision and not page.is_broken())
+        == true
+    })
+  })
+}
+
+// Either the chain goes on with the numbers that it had, or all of those are used up.
+fn keeps_step_numbers(was: Machine, now: Machine) -> Bool {
+  done = i128(now.next_step) - i128(was.next_step)
+  done >= was.chain.size or (done >= 0 and now.chain == was.chain[Int(done)..])
+}
+
+fn steps_match_revisions(before: State, after: State) -> Bool {
+  after.machines.all_changes(before.machines, (_, _, now) => {
+    machine = now else return true
+    machine.chain.all(step => {
+      after.revisions.read((step.page, step.revision), it => it.effects == step.effects) == true
+    })
+  })
+}
+
+// Every page, and every step of every chain, has the needs, creates and destroys of the revision
+// that it names. So a chain that can be followed can be followed as the volunteer reads it.
+spec fn State.is_consistent(self) -> Bool {
+  pages_match = every slug: Text {
+    if @pages.row(slug) is some(page) { @declares(slug, page.revision, page.effects) }
+  }
+
+  pages_match and every key: (Text, Text) {
+    if @machines.row(key) is some(machine) {
+      every step in machine.chain { @declares(step.page, step.revision, step.effects) }
+    }
+  }
+}
+
+spec fn State.declares(self, slug: Text, revision: Int, effects: Effects) -> Bool {
+  @revisions.row((slug, revision))?.effects == effects
+}
+
+pub proof fn new_state_is_consistent() { claim State {}.is_consistent() }

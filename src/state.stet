@@ -5,6 +5,7 @@ import server/saved_state { Tx }
 import server/store
 import ./access { Role }
 import ./chains { Step }
+import ./facts { Effects, Fact }
 import ./machines { Machine, Outcome, active_for }
 import ./manuals { Manual }
 import ./pages { Page, Revision, Verdict }
@@ -95,8 +96,28 @@ pub fn State.starting_points(self, graph: Graph, now: Moment) -> Set<List<Int>> 
   points
 }
 
+// Whether the step is for its page's latest revision, and that hasn't failed.
+spec fn State.is_current(self, step: Step) -> Bool {
+  @pages.row(step.page) is some(page)
+    and page.revision == step.revision
+    and page.status() is not :failed
+}
+
+spec fn State.copies_page(self, step: Step) -> Bool {
+  @pages.row(step.page)?.effects == step.effects
+}
+
 // Gives the machine a chain, unless it already has one, which its owner may be partway through.
 pub fn State.find_work(self, edit machine: Machine, now: Moment) {
+  claim machine.facts == (old machine).facts
+    and machine.first_failure == (old machine).first_failure
+  claim machine.next_step == (old machine).next_step
+  claim if (old machine).chain.is_empty() {
+    every step in machine.chain { @is_current(step) and @copies_page(step) }
+  } else {
+    machine.chain == (old machine).chain
+  }
+
   if not machine.chain.is_empty() { return machine.mark_active(now) }
   chain = planner.new_chain(
     @manual(now),
@@ -150,6 +171,33 @@ pub fn State.take_outcome(
       some(found) => @records(old self, (old machine).chain[0], found)
       none => identical(self, old self)
     }
+  }
+
+  // The machine's facts follow the outcome, however it's rerouted.
+  claim if succeeds {
+    every fact: Fact {
+      Effects { creates, destroys, .. } = (old machine).chain[0].effects
+      had = (old machine).facts.has(fact)
+      machine.facts.has(fact) == match outcome {
+        :passed => creates.has(fact) or (had and not destroys.has(fact))
+        :failed => had and not creates.has(fact) and not destroys.has(fact)
+        :skipped => had
+      }
+    }
+  }
+
+  // No page that's left in the chain has been edited, deleted or found broken.
+  claim if succeeds {
+    every step in machine.chain {
+      @is_current(step) and (@copies_page(step) or (old machine).chain.has(step))
+    }
+  }
+
+  // After a pass, a chain that's still good goes on as it was.
+  claim if succeeds
+      and outcome is :passed
+      and every step in (old machine).chain[1..] { @is_current(step) } {
+    machine.chain == (old machine).chain[1..] and machine.next_step == number + 1
   }
 
   before = copy machine

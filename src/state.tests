@@ -259,3 +259,54 @@ test "results never change, and a member sends at most 2,000 a day" {
   expect refusal(before, :volunteer, state => report(edit state, :passed))
     == "You have sent too many results today."
 }
+
+const install = Step { page: "install", revision: 1, effects: Effects {}, is_goal: true }
+
+fn hand_out(edit state: State, take steps: List<Step>) {
+  var machine = state.machines.get(("ann", "1")) else Machine("laptop", [], now)
+  machine.assign(steps, now)
+  state.machines.put(("ann", "1"), machine)
+}
+
+type Mishap = broken | edited | deleted
+
+fn befall(edit state: State, mishap: Mishap) {
+  match mishap {
+    :broken => mark(edit state, :failed)
+    :edited => state.publish("install", Revision { ..content, text: "Walk it." }, now)
+    :deleted => state.pages.remove("install")
+  }
+}
+
+test "a chain changes only to current, working pages" {
+  var before = one_page()
+  expect is_allowed_after(before, :volunteer, state => hand_out(edit state, [install]))
+  hand_out(edit before, [install, install])
+  befall(edit before, each(Mishap.all))
+
+  rule = "a chain changes only to current, working pages"
+  expect refusal(before, :volunteer, state => hand_out(edit state, [install, install])) == rule
+  expect refusal(before, :volunteer, state => finish_with(edit state, :passed, [])) == rule
+  expect is_allowed_after(before, :volunteer, state => report(edit state, each(Outcome.all)))
+  expect is_allowed_after(before, :volunteer, state => {
+    _ = state.machines.update(("ann", "1"), machine => machine.mark_active(now + 1h))
+  })
+}
+
+test "a step's number is never used for another" {
+  var before = handed_out()
+  if each(false, true) { report(edit before, :passed) }
+  expect refusal(before, :volunteer, state => add_machine(edit state, "ann", 1))
+    == "a step's number is never used for another"
+}
+
+test "a step declares what its revision does" {
+  effects = each(Effects { creates: ["app"] }, Effects { destroys: ["app"] })
+  broken =
+    refusal(one_page(), :volunteer, state => hand_out(edit state, [Step { ..install, effects }]))
+  expect broken == "a step declares what its revision does"
+
+  var before = State {}
+  before.publish("install", Revision { ..content, effects: Effects { needs: ["linux"] } }, now)
+  expect refusal(before, :volunteer, state => hand_out(edit state, [install])) == broken
+}
