@@ -13,9 +13,19 @@ pub type Prospect =
 // Each of the three stages has this much effort, which takes about a second to spend.
 const stage_effort = 200_000_000
 
+pub spec fn names_only_failures(manual: Manual, prospect: Prospect) -> Bool {
+  if prospect is :blocked(behind) {
+    every slug in behind {
+      any entry in manual.entries { entry.slug == slug and entry.page.status() is :failed }
+    }
+  }
+}
+
 // `machines` has each machine's facts, from `Graph.numbers_of`. The result is by position in the
 // manual.
 pub fn survey(manual: Manual, take machines: Set<List<Int>>) -> Map<Int, Prospect> {
+  claim every _, prospect in result { names_only_failures(manual, prospect) }
+
   graph = manual.graph
   starts = in_search_order(machines)
   is_working = manual.entries.map(entry => not entry.page.is_broken())
@@ -23,6 +33,8 @@ pub fn survey(manual: Manual, take machines: Set<List<Int>>) -> Map<Int, Prospec
 
   var prospects = Map<Int, Prospect>(), cut_off = List<Int>()
   for goal, attempt in try_each(graph, starts, goals, is_working) {
+    invariant every _, prospect in prospects { names_only_failures(manual, prospect) }
+
     match attempt.route {
       :found(_) => prospects[goal] = :reachable
       :gave_up => prospects[goal] = :undecided
@@ -33,6 +45,8 @@ pub fn survey(manual: Manual, take machines: Set<List<Int>>) -> Map<Int, Prospec
   held_anywhere = pool(starts)
   var effort = stage_effort
   for goal, attempt in try_each(graph, starts, cut_off, is_working.map(_ => true)) {
+    invariant every _, prospect in prospects { names_only_failures(manual, prospect) }
+
     prospects[goal] = match attempt.route {
       :found(route) => {
         failures = needed_failures(graph, starts[attempt.start], route, is_working, edit effort)
@@ -103,10 +117,14 @@ fn needed_failures(
   is_working: [Bool],
   edit effort: Int,
 ) -> List<Int> {
+  claim every at in result { is_working.get(at) == false }
+
   goal = route[route.size - 1]
   suspects = Set.of(route.filter(at => not is_working[at])).keys()
   var needed = copy suspects
   for suspect in suspects {
+    invariant every at in needed { is_working.get(at) == false }
+
     // It's already known that there's no way around them all.
     if needed.size <= 1 or effort < 0 { break }
 

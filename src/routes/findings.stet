@@ -4,10 +4,9 @@ import json { Json }
 import server/http { Request, Response }
 import server/verbs { Verbs }
 import /src/access { Writer }
-import /src/manuals { Entry }
-import /src/pages { Slug, Status, Verdict }
-import /src/reachability
-import /src/state { database, State }
+import /src/pages { Slug, Verdict }
+import /src/reports { Report, report_on }
+import /src/state { database }
 import ./paging { Listing, Wanted, listing }
 
 pub fn add_routes(edit router: http.Router<Text>) {
@@ -18,50 +17,9 @@ pub fn add_routes(edit router: http.Router<Text>) {
   router.with(http.Options { slow: :finish }, group => group.read("GET /report", show_report))
 }
 
-data FailedLine { page: Text, blocks: List<Text> }
-data WaitingLine { page: Text, status: Status }
-data BlockedLine { page: Text, status: Status, behind: List<Text> }
-data UnreachableLine { page: Text, status: Status, missing: List<Text> }
-
-// Every page is in just one of these lists, and each list is in the queue's order.
-data Report is Json {
-  failed: List<FailedLine> = [],
-  blocked: List<BlockedLine> = [],
-  unreachable: List<UnreachableLine> = [],
-  undecided: List<WaitingLine> = [],
-  waiting: List<WaitingLine> = [],
-  passed: List<Text> = [],
-}
-
 fn show_report(_: Writer, request: Request) -> Report {
   now = Clock.now()
   database.read(request, state => report_on(state, now))
-}
-
-fn report_on(state: State, now: Moment) -> Report {
-  manual = state.manual(now)
-  prospects = reachability.survey(manual, state.starting_points(manual.graph, now))
-  var report = Report {}, blocks = Map<Text, List<Text>>()
-  for at, Entry { slug: page, page: current } in manual.entries {
-    status = current.status()
-    match status {
-      :passed => report.passed.push(page)
-      :failed => report.failed.push(FailedLine { page, blocks: [] })
-      :untested | :outdated | :inconclusive => match prospects.get(at)
-          else panic("it was surveyed") {
-        :reachable => report.waiting.push(WaitingLine { page, status })
-        :undecided => report.undecided.push(WaitingLine { page, status })
-        :unreachable(missing) => report.unreachable.push(UnreachableLine { page, status, missing })
-        :blocked(behind) => {
-          for failure in behind { blocks.get_or_insert(failure, []).push(page) }
-          report.blocked.push(BlockedLine { page, status, behind })
-        }
-      }
-    }
-  }
-
-  for edit line in report.failed { line.blocks = blocks.swap_remove(line.page) else [] }
-  report
 }
 
 data ResultReply is Json {

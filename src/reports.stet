@@ -1,0 +1,85 @@
+// The writers' report, which tells the pages that failed from those that are stuck behind them.
+import json { Json }
+import ./manuals { Entry }
+import ./pages { Status }
+import ./reachability
+import ./state { State }
+
+pub data FailedLine { page: Text, blocks: List<Text> }
+pub data WaitingLine { page: Text, status: Status }
+pub data BlockedLine { page: Text, status: Status, behind: List<Text> }
+pub data UnreachableLine { page: Text, status: Status, missing: List<Text> }
+
+// Every page is in just one of these lists, and each list is in the queue's order.
+pub data Report {
+  failed: List<FailedLine> = [],
+  blocked: List<BlockedLine> = [],
+  unreachable: List<UnreachableLine> = [],
+  undecided: List<WaitingLine> = [],
+  waiting: List<WaitingLine> = [],
+  passed: List<Text> = [],
+}
+
+pub Report is Json
+
+spec fn status_in(state: State, slug: Text) -> Status? { state.pages.row(slug)?.status() }
+
+spec fn is_stuck(state: State, line: BlockedLine) -> Bool {
+  status_in(state, line.page) == line.status
+    and line.status is not :failed | :passed
+    and every failure in line.behind { status_in(state, failure) == :failed }
+}
+
+spec fn Report.lists(self, slug: Text, status: Status) -> Bool {
+  match status {
+    :failed => any line in @failed { line.page == slug }
+    :passed => @passed.has(slug)
+    :untested | :outdated | :inconclusive => (any line in @blocked { line.page == slug })
+      or (any line in @unreachable { line.page == slug })
+      or (any line in @undecided { line.page == slug })
+      or (any line in @waiting { line.page == slug })
+  }
+}
+
+pub fn report_on(state: State, now: Moment) -> Report {
+  // A page is reported as failed or passed only if it has.
+  claim every line in result.failed { status_in(state, line.page) == :failed }
+  claim every slug in result.passed { status_in(state, slug) == :passed }
+
+  // A blocked page hasn't failed, and those that it's behind have.
+  claim every line in result.blocked { is_stuck(state, line) }
+
+  // No page is left out.
+  claim every slug: Text {
+    if status_in(state, slug) is some(status) { result.lists(slug, status) }
+  }
+
+  manual = state.manual(now)
+  prospects = reachability.survey(manual, state.starting_points(manual.graph, now))
+  var report = Report {}, blocks = Map<Text, List<Text>>()
+  for at, Entry { slug: page, page: current } in manual.entries {
+    invariant every line in report.failed { status_in(state, line.page) == :failed }
+    invariant every slug in report.passed { status_in(state, slug) == :passed }
+    invariant every line in report.blocked { is_stuck(state, line) }
+    invariant every entry in manual.entries[..at] { report.lists(entry.slug, entry.page.status()) }
+
+    status = current.status()
+    match status {
+      :passed => report.passed.push(page)
+      :failed => report.failed.push(FailedLine { page, blocks: [] })
+      :untested | :outdated | :inconclusive => match prospects.get(at)
+          else panic("it was surveyed") {
+        :reachable => report.waiting.push(WaitingLine { page, status })
+        :undecided => report.undecided.push(WaitingLine { page, status })
+        :unreachable(missing) => report.unreachable.push(UnreachableLine { page, status, missing })
+        :blocked(behind) => {
+          for failure in behind { blocks.get_or_insert(failure, []).push(page) }
+          report.blocked.push(BlockedLine { page, status, behind })
+        }
+      }
+    }
+  }
+
+  for edit line in report.failed { line.blocks = blocks.swap_remove(line.page) else [] }
+  report
+}
