@@ -4,6 +4,7 @@ import random
 import server/saved_state
 import ./machines { Machine, Outcome }
 import ./pages { Revision, Status }
+import ./reports { report_on }
 import ./state { State }
 import ./worlds { ModelPage, World, facts_in }
 
@@ -12,28 +13,42 @@ const now = Moment.epoch()
 data Attempt { page: Int, revision: Int, outcome: Outcome, was_first_failure: Bool }
 
 // `attempts` goes back to when the machine was last described.
-data Tester { machine: Machine, held: Int, attempts: List<Attempt> = [] }
+data Tester { machine: Machine, described: Int, held: Int, attempts: List<Attempt> = [] }
 
 data Game {
   state: State = State {},
   tx: saved_state.Tx,  // One serves the whole game, since each fake gives the same ids.
   world: World,        // Each page's latest revision.
   revisions: List<List<ModelPage>>,
-  attempts: List<Attempt> = [],
+  deleted: Set<Int> = Set(),
+  attempts: List<Attempt> = [],  // Those that still count for a page's status.
 }
 
 fn Game.edit_page(edit self, page: Int, content: ModelPage) {
+  if @deleted.has(page) { @attempts.retain(attempt => attempt.page != page) }
+  @deleted.swap_remove(page)
   @world.pages[page] = content
   @revisions[page].push(content)
   text = "edit {@revisions[page].size}"
   @state.publish("{page}", Revision { title: "Title", text, effects: content.effects() }, now)
 }
 
+fn Game.delete_page(edit self, page: Int) {
+  @deleted.add(page)
+  @state.pages.remove("{page}")
+}
+
+fn Game.dismiss_failure(edit self, page: Int) {
+  @attempts.retain(attempt => attempt.page != page or not attempt.was_first_failure)
+  _ = @state.pages.update("{page}", it => it.dismiss_failure())
+}
+
 fn Game.is_current(self, attempt: Attempt, page: Int) -> Bool {
   attempt.page == page and attempt.revision == @revisions[page].size
 }
 
-fn Game.status(self, page: Int) -> Status {
+fn Game.status(self, page: Int) -> Status? {
+  if @deleted.has(page) { return none }
   current = @attempts.filter(attempt => @is_current(attempt, page))
   if current.any(attempt => attempt.was_first_failure) { return :failed }
   if current.any(attempt => attempt.outcome is :passed) { return :passed }
@@ -42,16 +57,21 @@ fn Game.status(self, page: Int) -> Status {
   if has_passed { :outdated } else { :untested }
 }
 
+fn Game.is_working(self, page: Int) -> Bool { @status(page) is not none | some(:failed) }
+fn Game.awaits_test(self, page: Int) -> Bool { @is_working(page) and @status(page) != :passed }
+
 fn Game.is_usable(self, tester: Tester, page: Int) -> Bool {
-  @status(page) is not :failed
+  @is_working(page)
     and not tester.attempts.any(tried => @is_current(tried, page) and tried.outcome is not :passed)
 }
 
+fn Game.can_reach(self, held: Int, goal: Int, room: Int, may_use: fn(Int) -> Bool) -> Bool {
+  is_usable = List.filled_by(@revisions.size, page => may_use(page))
+  @world.shortest(held, goal, is_usable) is some(size) and size <= room
+}
+
 fn Game.is_worth_giving(self, tester: Tester, page: Int) -> Bool {
-  is_usable = List.filled_by(@revisions.size, other => @is_usable(tester, other))
-  @status(page) is not :passed
-    and @world.shortest(tester.held, page, is_usable) is some(size)
-    and size <= 12
+  @awaits_test(page) and @can_reach(tester.held, page, 12, other => @is_usable(tester, other))
 }
 
 fn number(slug: Str) -> Int { slug.to_int() else panic("a slug here is a number") }
@@ -97,6 +117,79 @@ fn Game.report(edit self, edit tester: Tester, outcome: Outcome) {
   if goals.first_where(goal => @is_worth_giving(tester, number(goal))) is some(goal) {
     expect tester.machine.chain.any(later => later.page == goal)
   }
+
+  is_on_course = outcome is :passed and chain[1..].all(later => {
+    @is_working(number(later.page)) and later.revision == @revisions[number(later.page)].size
+  })
+
+  if is_on_course {
+    expect tester.machine.chain == chain[1..]
+  } else {
+    @check_detour(tester, goals)
+  }
+}
+
+// The new chain gets to each of the old goals that it can after the ones before, and does no more.
+fn Game.check_detour(self, tester: Tester, goals: [Text]) {
+  chain = tester.machine.chain
+  var held = tester.held, done = 0
+  for goal in goals {
+    if not @awaits_test(number(goal)) or chain[..done].any(step => step.page == goal) { continue }
+    if not @can_reach(held, number(goal), 12 - done, page => @is_usable(tester, page)) { continue }
+    last = chain.find_where(step => step.page == goal) else panic("a goal was given up")
+    for step in chain[done..=last] {
+      held = @world.pages[number(step.page)].run(held) else panic("a need isn't met")
+    }
+
+    done = last + 1
+  }
+
+  expect done == chain.size
+  expect chain.all(step => not step.is_goal or goals.has(step.page))
+}
+
+// Each page is in the one list that the model says, and a blocked page's failures explain it.
+fn Game.check_report(self, testers: [Tester]) {
+  report = report_on(@state, now)
+  var starts: List<Int> = [0]
+  for tester in testers { starts.extend([tester.described, tester.held]) }
+
+  for page in 0..@revisions.size {
+    slug = "{page}"
+    is_reached = starts.any(held => @can_reach(held, page, 12, other => @is_working(other)))
+    could_be = starts.any(held => @can_reach(held, page, 12, other => not @deleted.has(other)))
+    counts = [
+      (report.failed.count(line => line.page == slug), @status(page) == :failed),
+      (report.passed.count(passed => passed == slug), @status(page) == :passed),
+      (report.waiting.count(line => line.page == slug), @awaits_test(page) and is_reached),
+      (
+        report.blocked.count(line => line.page == slug),
+        @awaits_test(page) and not is_reached and could_be,
+      ),
+      (report.unreachable.count(line => line.page == slug), @awaits_test(page) and not could_be),
+    ]
+
+    for (count, belongs) in counts {
+      expect count == if belongs { 1 } else { 0 }
+    }
+  }
+
+  expect report.undecided.is_empty()
+  for line in report.blocked {
+    expect starts.any(held => {
+      @can_reach(
+        held,
+        number(line.page),
+        12,
+        page => @is_working(page) or line.behind.has("{page}"),
+      )
+    })
+  }
+
+  for line in report.failed {
+    stuck = report.blocked.filter(blocked => blocked.behind.has(line.page))
+    expect line.blocks == stuck.map(blocked => blocked.page)
+  }
 }
 
 test "the queue agrees with a plain model" (seed: u32) {
@@ -111,22 +204,28 @@ test "the queue agrees with a plain model" (seed: u32) {
   for page, content in world.pages { game.edit_page(page, content) }
   var testers = List.filled(3, Tester {
     machine: Machine("laptop", facts_in(world.start), now),
+    described: world.start,
     held: world.start,
   })
 
-  for _ in 0..80 {
+  for at, tester in testers { game.state.machines.put(("ann", "{at}"), tester.machine) }
+
+  for turn in 1..=100 {
     at = rng.below(3)
     edit tester = testers[at]
-    match rng.below(12) {
+    match rng.below(14) {
       0 | 1 => {
         page = rng.below(world.pages.size)
         game.edit_page(page, World(edit rng).pages[0])
       }
       2 => {
-        tester.held = World(edit rng).start
+        tester.described = World(edit rng).start
+        tester.held = tester.described
         tester.machine.describe("laptop", facts_in(tester.held), now)
         tester.attempts.clear()
       }
+      12 => if rng.below(2) == 0 { game.delete_page(rng.below(world.pages.size)) }
+      13 => game.dismiss_failure(rng.below(world.pages.size))
       _ if tester.machine.chain.is_empty() => game.ask(edit tester)
       3 | 4 => game.report(edit tester, :failed)
       5 => game.report(edit tester, :skipped)
@@ -137,5 +236,7 @@ test "the queue agrees with a plain model" (seed: u32) {
     for page in 0..world.pages.size {
       expect game.state.pages.get("{page}")?.status() == game.status(page)
     }
+
+    if turn % 10 == 0 { game.check_report(testers) }
   }
 }
