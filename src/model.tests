@@ -146,6 +146,12 @@ fn Game.check_detour(self, tester: Tester, goals: [Text]) {
 
   expect done == chain.size
   expect chain.all(step => not step.is_goal or goals.has(step.page))
+
+  // A goal that now sets up for another is still a goal, or the next detour could drop it.
+  for goal in goals.filter(slug => @awaits_test(number(slug))) {
+    expect chain.count(step => step.page == goal and step.is_goal)
+      == min(chain.count(step => step.page == goal), 1)
+  }
 }
 
 // Each page is in the one list that the model says, and a blocked page's failures explain it.

@@ -165,6 +165,22 @@ test "a detour isn't blamed for the mess that a failure left, and is tried again
   })
 }
 
+test "a goal that one detour uses to set up isn't lost by the next" {
+  with_server(() => {
+    (writer, ann) = (log_in("boss"), Tester("ann"))
+    _ = publish(writer, "download", creates: "app")
+    _ = publish(writer, "get-tools", creates: "tools")
+    _ = publish(writer, "compile", needs: "tools", creates: "app")
+    _ = publish(writer, "launch", needs: "app")
+    _ = writer.put("/pages/launch/views", `{"views":900}`)
+    expect ann.ask() == "download launch get-tools compile"
+    expect chain_in(ann.report("skipped")) == "get-tools compile launch"
+
+    _ = writer.delete("/pages/launch")
+    expect chain_in(ann.report("passed")) == "compile"
+  })
+}
+
 test "a skipped page is left for someone else" {
   with_server(() => {
     (writer, ann) = (publish_backup_manual(), Tester("ann"))
