@@ -25,9 +25,16 @@ pub type Admin = http.Staff<Text>
 
 // Someone else's machine gets 404, as if it didn't exist.
 pub fn own_machine(state: State, member: Str, id: Str) -> Machine {
+  claim fails == (state.machines.row((member, id)) is none)
+  claim if succeeds { identical(state.machines.row((member, id)), some(result)) }
+
   error.found(state.machines.get((member, id)))
 }
 
 pub fn own_machines(state: State, member: Str) -> List<(Text, Machine)> {
+  claim every item in result {
+    identical(state.machines.row((member, item.0)), some(item.1))
+  }
+
   state.machines.all().under(member).to_list().map((((_, id), machine)) => (id, machine))
 }

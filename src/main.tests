@@ -1,8 +1,11 @@
 // Tests of the server as a whole. Each module in routes/ has the scenes for its own routes.
 import server/access_test { Customer }
 import server/request_search
-import server/scenarios { day, wait }
-import ./scenes { Tester, log_in, new_machine, publish, sign_up, with_server }
+import server/scenarios { anonymous, day, wait }
+import server/two_worlds
+import ./scenes {
+  Tester, log_in, new_machine, publish, publish_backup_manual, sign_up, with_server,
+}
 
 with scenarios
 
@@ -29,6 +32,20 @@ test "each route keeps volunteers apart" {
     :shared("GET /pages/:slug"),
     :shared("GET /pages/:slug/revisions/*"),
   ])
+}
+
+test "another volunteer can't tell that Ann has a machine" {
+  two_worlds.run(with_server, worlds => {
+    _ = publish_backup_manual()
+    (ann, bo) = (sign_up("ann"), Tester("bo"))
+    _ = worlds.secretly(
+      owner: ann,
+      outsiders: [bo.client, anonymous()],
+      () => ann.post("/machines", `{"name":"zebra","facts":["linux","installed"]}`),
+    )
+    _ = (bo.ask(), bo.report("failed"))
+    for outsider in [bo.client, anonymous()] { _ = outsider.delete("/members/ann") }
+  })
 }
 
 test "no sequence of requests breaks a rule" (seed: request_search.Seed) {

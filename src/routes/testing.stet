@@ -44,7 +44,18 @@ data MachineReply is Json {
   chain: List<StepReply>,
 }
 
+spec fn shows_step(shown: StepReply, machine: Machine, at: Int) -> Bool {
+  machine.chain.get(at) is some(step)
+    and shown.step == machine.next_step + at
+    and (shown.page, shown.revision) == (step.page, step.revision)
+    and shown.link == "/pages/{step.page}/revisions/{step.revision}"
+}
+
 fn machine_reply(state: State, id: Str, machine: Machine) -> MachineReply {
+  // Each step is shown with the number, the page and the revision that its result will count for.
+  claim result.chain.size == machine.chain.size
+  claim every at, shown in result.chain { shows_step(shown, machine, at) }
+
   var chain = List<StepReply>()
   for at, step in machine.chain {
     Step { page, revision, is_goal, .. } = step
@@ -74,17 +85,44 @@ fn machine_reply(state: State, id: Str, machine: Machine) -> MachineReply {
 data MachinesReply is Json { items: List<MachineReply> }
 
 fn list_machines(caller: SignedIn<Text>, request: Request) -> MachinesReply {
-  database.read(request, state => {
-    owned = access.own_machines(state, caller.id)
-    MachinesReply { items: owned.map(((id, machine)) => machine_reply(state, id, machine)) }
-  })
+  database.read(request, state => machines_seen_by(state, caller.id))
+}
+
+fn machines_seen_by(state: State, member: Str) -> MachinesReply {
+  owned = access.own_machines(state, member)
+  MachinesReply { items: owned.map(((id, machine)) => machine_reply(state, id, machine)) }
 }
 
 fn show_machine(caller: SignedIn<Text>, request: Request, id: Str) -> MachineReply {
-  database.read(
-    request,
-    state => machine_reply(state, id, access.own_machine(state, caller.id, id)),
-  )
+  database.read(request, state => machine_seen_by(state, caller.id, id))
+}
+
+fn machine_seen_by(state: State, member: Str, id: Str) -> MachineReply {
+  machine_reply(state, id, access.own_machine(state, member, id))
+}
+
+type Seen = shown(MachineReply) | refused(error.Error)
+
+fn look_at(state: State, member: Str, id: Str) -> Seen {
+  :shown(machine_seen_by(state, member, id) catch refusal { return :refused(refusal) })
+}
+
+// Adding, changing or removing someone else's machine makes no difference to what a member is told
+// about any id, even in a refusal. Nothing calls this, since it's only here to be proved.
+pub fn others_machines_are_hidden(
+  edit state: State,
+  member: Str,
+  id: Str,
+  key: (Text, Text),
+  other: Machine?,
+) -> ProofOnly<Bool> fails nothing {
+  claim result
+
+  if key.0 == member { return proof_only(true) }
+  before = look_at(state, member, id)
+  if other is some(machine) { state.machines.put(key, machine) } else { state.machines.remove(key) }
+  after = look_at(state, member, id)
+  proof_only(identical(before, after))
 }
 
 data MachineForm is Json { name: Name, facts: Description }
