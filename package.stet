@@ -6,4 +6,6 @@ limits src/main.stet
   may read $BACKUP_SENT
   // `including` lets an operator link a subfolder to another disk, which they name in MORE_DATA.
   may edit ($DATA or data) including $MORE_DATA
+  // Taking an outcome anywhere but in `State.take_outcome` could lose its result.
+  only src/state may use src/machines.Machine.finish_step
   nobody may use saved_state.Tx.skip_proof

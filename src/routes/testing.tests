@@ -122,6 +122,72 @@ test "of two results that are sent at once for a step, only one counts" {
   })
 }
 
+test "a pass that's sent during an edit is outdated, whichever is saved first" {
+  with_server(() => {
+    (writer, ann) = (log_in("boss"), Tester("ann"))
+    _ = (publish(writer, "install"), ann.ask())
+    statuses = simulate(only: [], () => tasks.map_index(2, at => {
+      if at == 0 {
+        ann.send(1, "passed").status()
+      } else {
+        publish(writer, "install", text: "New.").status()
+      }
+    }))
+
+    expect statuses == [200, 200] and status_of(writer, "install") == "outdated"
+    expect writer.get("/pages/install/results").int_at("items.0.revision") == 1
+  })
+}
+
+test "a pass and a failure that are sent at once are both kept, and the failure stands" {
+  with_server(() => {
+    (writer, testers) = (log_in("boss"), [Tester("ann"), Tester("bo")])
+    _ = (publish(writer, "install"), testers[0].ask(), testers[1].ask())
+    outcomes = ["passed", "failed"]
+    verdicts = simulate(
+      only: [],
+      () => tasks.map_index(2, at => testers[at].send(1, outcomes[at]).text_at("verdict")),
+    )
+    expect verdicts == ["passed", "failed"] and status_of(writer, "install") == "failed"
+    expect writer.get("/pages/install/results").int_at("items.size") == 2
+
+    // Dismissing the failure leaves the pass.
+    _ = writer.delete("/pages/install/failure")
+    expect status_of(writer, "install") == "passed"
+  })
+}
+
+test "a late result doesn't count for a page that was deleted and published again" {
+  with_server(() => {
+    (writer, ann) = (log_in("boss"), Tester("ann"))
+    _ = (
+      publish(writer, "install"),
+      ann.ask(),
+      writer.delete("/pages/install"),
+      publish(writer, "install"),
+    )
+    (outcome, status) = each(("passed", "outdated"), ("failed", "untested"))
+    expect ann.report(outcome).text_at("verdict") == outcome
+    expect status_of(writer, "install") == status and ann.ask() == "install"
+  })
+}
+
+test "a result outlasts its page and its tester, and the newest is listed first" {
+  with_server(() => {
+    (writer, ann, bo) = (log_in("boss"), Tester("ann"), Tester("bo", "mac"))
+    expect writer.get("/pages/install/results").status() == 404
+    _ = (publish(writer, "install", creates: "app"), ann.ask(), bo.ask(), ann.report("passed"))
+    _ = (writer.delete("/pages/install"), bo.report("failed"), writer.delete("/members/ann"))
+
+    results = writer.get("/pages/install/results")
+    expect results.int_at("items.size") == 2 and not results.contains("ann")
+    expect results.text_at("items.0.tester") == "bo"
+      and results.text_at("items.0.verdict") == "failed"
+    expect results.json_at("items.1.described") == `["linux"]`
+      and results.text_at("items.1.verdict") == "passed"
+  })
+}
+
 test "whatever fails, an acknowledged result is kept and a retry doesn't count twice" {
   with_server(() => {
     (writer, ann) = (publish_backup_manual(), Tester("ann"))
