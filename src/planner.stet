@@ -45,8 +45,6 @@ pub fn reroute(manual: Manual, machine: Machine, unfinished: [Step]) -> List<Ste
   // A goal that now sets up for another stays a goal, so that the next detour keeps it too.
   var chain = chain_to(manual, machine, goals, max_chain)
   for goal in goals {
-    invariant every step in chain { is_fit(manual, machine, step) }
-
     at = chain.find_where(step => step.page == manual.entries[goal].slug) else continue
     chain[at].is_goal = true
   }

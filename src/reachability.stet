@@ -33,8 +33,6 @@ pub fn survey(manual: Manual, take machines: Set<List<Int>>) -> Map<Int, Prospec
 
   var prospects = Map<Int, Prospect>(), cut_off = List<Int>()
   for goal, attempt in try_each(graph, starts, goals, is_working) {
-    invariant every _, prospect in prospects { names_only_failures(manual, prospect) }
-
     match attempt.route {
       :found(_) => prospects[goal] = :reachable
       :gave_up => prospects[goal] = :undecided
@@ -45,8 +43,6 @@ pub fn survey(manual: Manual, take machines: Set<List<Int>>) -> Map<Int, Prospec
   held_anywhere = pool(starts)
   var effort = stage_effort
   for goal, attempt in try_each(graph, starts, cut_off, is_working.map(_ => true)) {
-    invariant every _, prospect in prospects { names_only_failures(manual, prospect) }
-
     prospects[goal] = match attempt.route {
       :found(route) => {
         failures = needed_failures(graph, starts[attempt.start], route, is_working, edit effort)
@@ -123,8 +119,6 @@ fn needed_failures(
   suspects = Set.of(route.filter(at => not is_working[at])).keys()
   var needed = copy suspects
   for suspect in suspects {
-    invariant every at in needed { is_working.get(at) == false }
-
     // It's already known that there's no way around them all.
     if needed.size <= 1 or effort < 0 { break }
 

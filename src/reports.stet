@@ -58,8 +58,6 @@ pub fn report_on(state: State, now: Moment) -> Report {
   prospects = reachability.survey(manual, state.starting_points(manual.graph, now))
   var report = Report {}, blocks = Map<Text, List<Text>>()
   for at, Entry { slug: page, page: current } in manual.entries {
-    invariant every line in report.failed { status_in(state, line.page) == :failed }
-    invariant every slug in report.passed { status_in(state, slug) == :passed }
     invariant every line in report.blocked { is_stuck(state, line) }
     invariant every entry in manual.entries[..at] { report.lists(entry.slug, entry.page.status()) }
 

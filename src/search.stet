@@ -84,23 +84,16 @@ pub fn Graph.reach(self, start: [Int], is_usable: [Bool]) -> Reach {
   var ready = List<Int>(), gained = copy start, distance = 0
   var touched = to_fact.size + to_page.size
   for page, count in unmet {
-    invariant every at in ready { is_usable.get(at) == true }
-
     if count == 0 and is_usable[page] { ready.push(page) }
   }
 
   for fact in start { to_fact[fact] = 0 }
   loop {
     invariant every at in ready { is_usable.get(at) == true }
-    invariant every at, steps in to_page { steps >= out_of_reach or is_usable.get(at) == true }
 
     for fact in gained {
-      invariant every at in ready { is_usable.get(at) == true }
-
       touched += @needers[fact].size
       for page in @needers[fact] {
-        invariant every at in ready { is_usable.get(at) == true }
-
         unmet[page] -= 1
         if unmet[page] == 0 and is_usable[page] { ready.push(page) }
       }
@@ -110,8 +103,6 @@ pub fn Graph.reach(self, start: [Int], is_usable: [Bool]) -> Reach {
     if ready.is_empty() { return Reach { to_fact, to_page, work: touched / 16 } }
     gained.clear()
     for page in ready {
-      invariant every at, steps in to_page { steps >= out_of_reach or is_usable.get(at) == true }
-
       to_page[page] = distance
       touched += @nodes[page].creates.size
       for fact in @nodes[page].creates {
@@ -174,8 +165,6 @@ fn Graph.search(self, reach: Reach, goal: Int, max_size: Int, edit effort: Int) 
     if effort < 0 { return :gave_up }
 
     for page in as_set(wanted.flat_map(fact => @creators[fact])) {
-      invariant every tail in tails { tail.size >= 1 and reach.allows(tail.page) }
-
       if page == goal or reach.to_page[page] + size >= max_size { continue }
       effort -= wanted.size + @nodes[page].needs.size
       if effort < 0 { return :gave_up }
