@@ -78,9 +78,10 @@ fn try_each(
   starts: [List<Int>],
   goals: [Int],
   is_usable: [Bool],
+  max_effort: Int = stage_effort,
 ) -> Map<Int, Attempt> {
   var attempts = Map.of(goals, goal => (goal, Attempt { route: :impossible }))
-  var effort = stage_effort
+  var effort = max_effort
 
   // What can't be reached with all the machines' facts together needn't be tried on each.
   pooled = graph.reach(pool(starts).keys(), is_usable)

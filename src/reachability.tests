@@ -39,6 +39,20 @@ test "a page that's too hard to search isn't called unreachable" {
   expect prospects(listed, []).get("hard") == :undecided
 }
 
+test "a search that gave up on one machine isn't settled by another that has no route" {
+  parts: List<Fact> = List.filled_by(20, i => "part-{i}")
+  var listed = parts.map(part => page(part, Effects { needs: ["linux"], creates: [part] }))
+  listed.push(page("hard", Effects { needs: parts }))
+  expect prospects(listed, [["linux"]]).get("hard") == :undecided
+}
+
+test "a page isn't called unreachable if the effort runs out before its machine is tried" {
+  manual = Manual([page("on-a-mac", Effects { needs: ["mac"] })], now)
+  starts: List<List<Int>> = [[], manual.graph.numbers_of(["mac"])]
+  expect try_each(manual.graph, starts, [0], [true]).get(0)?.route == :found([0])
+  expect try_each(manual.graph, starts, [0], [true], max_effort: 0).get(0)?.route == :gave_up
+}
+
 fn World.can_reach(self, starts: [Int], goal: Int, is_usable: [Bool]) -> Bool {
   starts.any(start => @shortest(start, goal, is_usable) is some(size) and size <= 12)
 }

@@ -97,7 +97,7 @@ pub fn State.starting_points(self, graph: Graph, now: Moment) -> Set<List<Int>> 
 }
 
 // Whether the step is for its page's latest revision, and that hasn't failed.
-spec fn State.is_current(self, step: Step) -> Bool {
+pub spec fn State.is_current(self, step: Step) -> Bool {
   @pages.row(step.page) is some(page)
     and page.revision == step.revision
     and page.status() is not :failed
@@ -111,7 +111,7 @@ spec fn State.copies_page(self, step: Step) -> Bool {
 pub fn State.find_work(self, edit machine: Machine, now: Moment) {
   claim machine.facts == (old machine).facts
     and machine.first_failure == (old machine).first_failure
-  claim machine.next_step == (old machine).next_step
+  claim machine.next_step == (old machine).next_step and machine.active_at == now
   claim if (old machine).chain.is_empty() {
     every step in machine.chain { @is_current(step) and @copies_page(step) }
   } else {
@@ -147,7 +147,7 @@ pub fn State.take_outcome(
   claim if fails {
     identical(self, old self) and identical(machine, old machine)
   } else {
-    machine.next_step > number
+    machine.next_step > number and machine.active_at == tx.now
   }
 
   // Only a machine's first failure is blamed on its page.

@@ -44,17 +44,19 @@ data MachineReply is Json {
   chain: List<StepReply>,
 }
 
-spec fn shows_step(shown: StepReply, machine: Machine, at: Int) -> Bool {
+spec fn shows_step(shown: StepReply, state: State, machine: Machine, at: Int) -> Bool {
   machine.chain.get(at) is some(step)
     and shown.step == machine.next_step + at
     and (shown.page, shown.revision) == (step.page, step.revision)
     and shown.link == "/pages/{step.page}/revisions/{step.revision}"
+    and shown.is_stale == not state.is_current(step)
 }
 
 fn machine_reply(state: State, id: Str, machine: Machine) -> MachineReply {
-  // Each step is shown with the number, the page and the revision that its result will count for.
+  // Each step is shown with the number, the page and the revision that its result will count for,
+  // and is marked if its page has since been edited, deleted or found broken.
   claim result.chain.size == machine.chain.size
-  claim every at, shown in result.chain { shows_step(shown, machine, at) }
+  claim every at, shown in result.chain { shows_step(shown, state, machine, at) }
 
   var chain = List<StepReply>()
   for at, step in machine.chain {
