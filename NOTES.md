@@ -10,6 +10,11 @@
 - **Do passes expire?** Here only an edit outdates them. When every page has passed, there's no work.
 - **Who is a writer?** Anyone may sign up and volunteer. An admin appoints the writers, and any
   writer may edit any page.
+- **How private is a machine?** Only its owner can look it up or use it. But writers see its described
+  facts beside each result, and the report shows what some machine can reach. Other volunteers are
+  steered away from the pages in its chain, so they can tell that someone has them.
+- **What if a detour can't keep every goal?** The way to one goal may destroy what another needs, or
+  leave no room for it. The earlier goal is kept, and the other stays in the queue for a later chain.
 
 ## Rules that must always hold
 1. I'm never handed a page that my machine isn't ready for: its needs are met by the starting
@@ -33,8 +38,8 @@
 - Asking for work again returns the same chain. It changes only when a result arrives, so the page
   that someone is partway through is never swapped. A step whose page has since been edited, deleted or
   found broken is marked `is_stale`, and can be skipped.
-- Rerouting keeps the goals that can still be reached and adds none. Its steps get new numbers, and a
-  result for any step but the next gets 409.
+- Rerouting keeps the goals that can still be reached and adds none. A goal stays one even if it now
+  sets up for another. The steps get new numbers, and a result for any step but the next gets 409.
 - A revision that failed or was skipped on a machine isn't offered to it until it's described again.
 - Publishing exactly what a page already says isn't an edit, and nor is setting its views.
 - A deleted page's revisions and results are kept. If it's published again, it starts as `untested`.

@@ -65,28 +65,56 @@ since it passed. The report has these lists:
 - `undecided`: the declarations are so tangled that the search gave up.
 
 ## What's proved, checked and tested
-**Proved**
+**Proved for every route,** including any that's added later, and also checked on every write
+(src/rules.stet):
+- A step has the needs, creates and destroys of the revision that it names. This proof starts from an
+  empty store, and shows that each change keeps it true.
+- When a chain is made or moves on, every page in it is at its latest revision and hasn't failed. A
+  chain that's waiting for its volunteer can still go stale.
+- A page's words and declarations change only by a new revision, which starts as `outdated` if the
+  page had passed, and otherwise as `untested`.
+- A page gains a pass or a failure only along with a result that says so, for that page and revision.
+  Only a writer clears a failure.
+- A result is for the next step on one of its sender's machines, and uses that step up. It's `failed`
+  only if nothing had failed on that machine. A machine never gives a step's number to another step.
+- Only writers edit pages, only its owner changes a machine, and revisions and results never change.
+
+**Proved of the functions that the routes call.** That a route passes them what was sent, and sends
+what they return, is only tested.
 - Every page in a machine's chain has its needs met by the machine's facts and the pages before it,
   and that stays true as results arrive. For a new chain, this holds because it's checked on every
   call. That the planner finds chains which pass the check is only tested.
-- A machine's facts change as the page declared after a pass, lose all that the page creates or
-  destroys after a failure, and stay the same after a skip.
+- Publishing saves just what it's given. It's an edit if the title, the words or any declaration
+  differs, and otherwise it changes nothing.
+- The next step's outcome is always taken, and no other step's is. A pass or a failure is saved as one
+  result, for the page and revision that were tried, and changes no other page. It makes that page
+  `passed` or `failed` only if that revision is still the latest.
 - A step's verdict is `failed` just when it failed and nothing had failed on that machine since it was
-  described. Recording a verdict turns a page to `failed` or `passed` only if it's that verdict, for
-  the current revision. Passing the verdict to the right page is only tested.
-- Revising a page makes it `outdated` if it had ever passed, and otherwise `untested`. Noticing that
-  a PUT is an edit is only tested.
-- A machine takes an outcome only for its next step, and never uses a step's number twice.
+  described.
+- A machine's facts change as the step declared after a pass, lose all that it creates or destroys
+  after a failure, and stay the same after a skip.
+- Asking again leaves a chain alone, and so does a pass if the rest of the chain isn't stale.
+- A reply shows each step with the number, page, revision and link that its result will count for,
+  and marks it as stale just when its page has been edited, deleted or found broken.
+- The report lists a page as `failed` or `passed` just when it is, and leaves no page out. A `blocked`
+  page is neither, and every page that it's `behind` has failed. Choosing among `waiting`, `blocked`,
+  `unreachable` and `undecided` is only tested.
+- `GET /machines` has only the caller's machines. Someone else's makes no difference to
+  `GET /machines/:id`, even to a refusal. NOTES.md says what others can learn in other ways.
 - More views or a later edit never lowers a page's priority.
 
-**Checked on every write:** only writers edit pages, only its owner changes a machine, revisions and
-results never change, and a page is marked failed only by someone who had it as the next step on a
-machine where nothing had failed.
+The proofs take the store's word for how its tables work. They cover calls that return, so they don't
+rule out a panic, which would fail that request and save nothing.
+
+**Only checked, on every write:** the limits on pages, machines and results a day.
 
 **Only tested**
-- Finding routes, going around broken pages and the report's lists, against a brute-force model on
-  small random manuals. The searches have a limited effort, so a very tangled manual can hide a route.
-- The order of the queue, who may read what, simultaneous requests, and crashes and disk faults while
-  a result is saved.
+- That work and ways around broken pages are found when they exist, that a detour keeps its goals, and
+  that a page which is stuck behind a failure is reported as `blocked`, with failures that explain it.
+  These are compared with a brute-force model on small random manuals. The searches have a limited
+  effort, so a very tangled manual can hide a route.
+- The order of the queue, who may read what, and that no reply to another volunteer gives away an idle
+  machine.
+- Simultaneous requests, and crashes and disk faults while a result is saved.
 - The largest manual, of 5,000 pages, through the built server. By hand, with 10,000 machines and the
   worst such manuals that we could make, a plan took up to 0.25 s and the report 1.3 s.

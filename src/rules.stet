@@ -96,6 +96,7 @@ pub State is saved_state.Stored {
     kept_are_numbered = tx.keeps_rule("a step's number is never used for another", are_numbered)
     proved require kept_are_numbered
 
+    // A step is copied from its page's row, so this proof needs that row to match its revision.
     are_true_copies = steps_match_revisions(before, after)
     tx.guard_rule("a step declares what its revision does", are_true_copies)
     if not tx.skips_proof {
@@ -155,6 +156,7 @@ fn standings_follow_results(before: State, after: State) -> Bool {
   })
 }
 
+// `not all_changes(… not …)` asks whether any changed row matches, without reading the others.
 fn adds_result(before: State, after: State, slug: Str, revision: Int, verdict: Verdict) -> Bool {
   not after.results.all_changes(before.results, ((page, _), _, now) => {
     not (page == slug and now?.revision == revision and now?.verdict == verdict)
