@@ -91,6 +91,8 @@ fn list_machines(caller: SignedIn<Text>, request: Request) -> MachinesReply {
 }
 
 fn machines_seen_by(state: State, member: Str) -> MachinesReply {
+  claim every item in result.items { state.machines.row((member, item.id))?.name == item.name }
+
   owned = access.own_machines(state, member)
   MachinesReply { items: owned.map(((id, machine)) => machine_reply(state, id, machine)) }
 }
