@@ -1,4 +1,5 @@
-import server/scenarios
+import json
+import server/scenarios { anonymous, as_user }
 import /src/scenes { publish, sign_up, with_server }
 
 with scenarios
@@ -23,5 +24,19 @@ test "an admin removes a member" {
     expect admin.delete("/members/ann").status() == 204
     expect ann.get("/pages").status() == 401
     expect admin.delete("/members/ann").status() == 404
+  })
+}
+
+test "an admin can appoint and remove a member, whatever name they joined with" {
+  with_server(() => {
+    name = each("ann@example.com", "Ann@Home", "@ann", "Ann O'Neil", "Zoë", "50%?")
+    form = json.object().put("name", name).put("password", "a long password")
+    ann = as_user("ann").with_login(anonymous().post("/join", form.finish()))
+    (admin, path) = (scenes.log_in("boss"), "/members/{name.percent_encode()}")
+
+    expect admin.put("{path}/role", `{"role":"writer"}`).status() == 204
+    expect publish(ann, "install").status() == 201
+    expect admin.delete(path).status() == 204
+    expect ann.get("/pages").status() == 401
   })
 }
