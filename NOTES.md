@@ -47,6 +47,7 @@
   hours. A bare machine always counts.
 - `behind` names one set of failed pages that would be enough to mend, so it may leave out a failed
   alternative.
+- A member's name may be an email address, but nothing checks that the address is theirs.
 - A member who leaves takes their machines with them. Their results stay, without their name.
 - The limits are 5,000 pages, 100,000 bytes of text and 32 facts in each of a page's lists, 200 facts
   in a machine's description, and 4,000 bytes in a note. Each member may have 50 machines and 16

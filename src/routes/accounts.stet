@@ -4,6 +4,7 @@ import json { Json }
 import server/account
 import server/http { Anyone, NoLimit, Request, Response, SignedIn }
 import server/members
+import server/saved_state { Tx }
 import server/verbs { Verbs }
 import /src/access { Admin, Role }
 import /src/state { database, State }
@@ -42,11 +43,14 @@ fn leave(caller: SignedIn<Text>, request: Request) -> Response {
   members.delete_account(request, caller, password, database, password_grace: 600s)
 }
 
+// `by_name` wouldn't find a member whose name looks like an email address, since none is confirmed.
+fn member_named(tx: Tx, name: Str) -> members.Member { error.found(tx.members.any_by_name(name)) }
+
 data Appointment is Json { role: Role }
 
 fn set_role(admin: Admin, request: Request, name: Str, appointment: Appointment) -> Response {
   database.write(request, admin, (_, tx) => {
-    member = error.found(tx.members.by_name(name))
+    member = member_named(tx, name)
     members.set_role(edit tx, member.id, appointment.role.rank, members.as_staff(admin), database)
     http.empty(204)
   })
@@ -54,7 +58,7 @@ fn set_role(admin: Admin, request: Request, name: Str, appointment: Appointment)
 
 fn remove_member(admin: Admin, request: Request, name: Str) -> Response {
   database.write(request, admin, (_, tx) => {
-    member = error.found(tx.members.by_name(name))
+    member = member_named(tx, name)
     members.remove_account(edit tx, member.id, members.as_staff(admin), database)
     http.empty(204)
   })
