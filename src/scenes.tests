@@ -53,6 +53,34 @@ pub fn publish_backup_manual() -> TestClient {
   writer
 }
 
+// Publishes the manual of a server that's stopped and started, upgraded and added to, and returns
+// its writer. From a fresh machine, `audit` takes twelve pages, and one of them is `upgrade`.
+pub fn publish_server_manual() -> TestClient {
+  writer = log_in("boss")
+  for (slug, needs, creates, destroys) in [
+    ("install", "fresh", "installed v2 stopped", "fresh"),
+    ("install-old", "fresh", "installed v1 stopped packaged", "fresh"),
+    ("upgrade", "installed v1 stopped backup", "v2", "v1"),
+    ("start", "installed stopped", "running", "stopped"),
+    ("stop", "running", "stopped", "running"),
+    ("load", "running", "data", ""),
+    ("backup", "running data", "backup", ""),
+    ("add-users", "installed running", "users", ""),
+    ("add-tls", "installed stopped packaged", "tls", ""),
+    ("add-search", "installed running v2", "search", ""),
+    ("add-logs", "installed packaged", "logs running", "stopped"),
+    ("add-sso", "installed stopped users v2", "sso", ""),
+    ("add-metrics", "installed v2", "metrics running", "stopped"),
+    ("add-ftp", "installed v1", "ftp running", "stopped"),
+    ("audit", "running sso tls ftp search data", "", ""),
+  ] {
+    _ = publish(writer, slug, needs, creates, destroys)
+  }
+
+  _ = writer.put("/pages/audit/views", `{"views":900}`)
+  writer
+}
+
 // The pages of the chain in a reply that shows a machine.
 pub fn chain_in(reply: Reply) -> Text {
   List.filled_by(reply.int_at("chain.size"), at => reply.text_at("chain.{at}.page")).join(" ")

@@ -1,5 +1,5 @@
 import server/scenarios { wait }
-import /src/scenes { Tester, publish, publish_backup_manual, with_server }
+import /src/scenes { Tester, publish, publish_backup_manual, publish_server_manual, with_server }
 
 with scenarios
 
@@ -31,5 +31,14 @@ test "a machine that's already past a failure counts only while it's in use" {
     expect writer.get("/report").int_at("blocked.size") == 0
     wait(25h)
     expect writer.get("/report").json_at("failed.0.blocks") == `["restore","backup","load"]`
+  })
+}
+
+test "a page that's far behind a failed upgrade is blocked, and not undecided" {
+  with_server(() => {
+    (writer, ann) = (publish_server_manual(), Tester("ann", "installed v1 stopped backup"))
+    _ = writer.put("/pages/upgrade/views", `{"views":90000}`)
+    _ = (ann.ask(), ann.report("failed"), ann.describe("fresh"))
+    expect writer.get("/report").json_at("failed") == `[{"page":"upgrade","blocks":["audit"]}]`
   })
 }

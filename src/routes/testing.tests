@@ -1,8 +1,8 @@
 import tasks
 import server/scenarios { wait }
 import /src/scenes {
-  Tester, chain_in, log_in, new_machine, publish, publish_backup_manual, sign_up, status_of,
-  with_server,
+  Tester, chain_in, log_in, new_machine, publish, publish_backup_manual, publish_server_manual,
+  sign_up, status_of, with_server,
 }
 
 with scenarios
@@ -39,6 +39,15 @@ test "a chain starts from what the machine has" {
     ann.describe("installed backup")
     expect chain_in(ann.machine()) == ""
     expect ann.ask() == "restore backup load"
+  })
+}
+
+test "a page is handed out even if the server has to be stopped, started and upgraded on the way" {
+  with_server(() => {
+    (writer, ann) = (publish_server_manual(), Tester("ann", "fresh"))
+    expect ann.ask().ends_with("audit")
+    for _ in 0..12 { _ = ann.report("passed") }
+    expect status_of(writer, "audit") == "passed"
   })
 }
 
