@@ -26,7 +26,7 @@ pub fn World.new(edit rng: random.Rng) -> World {
 
 pub fn facts_in(bits: Int) -> List<Fact> {
   var found = List<Fact>()
-  for bit in 0..fact_count {
+  for bit in 0..bits.bit_width() {
     if ((bits >> bit) & 1) == 1 { found.push("f{bit}") }
   }
 

@@ -1,0 +1,135 @@
+// Manuals that are shaped like a real product's, and large enough to use up a search's effort. The
+// product is installed in one of several ways, stopped, started and upgraded. Its features need
+// each other and a certain state, and each guide needs a few features.
+import random
+import ./machines { Machine }
+import ./manuals { Manual }
+import ./pages { Page, Revision }
+import ./planner
+import ./reachability
+import ./worlds { ModelPage, World, facts_in }
+
+const now = Moment.epoch()
+
+const fresh = 1 << 0
+const installed = 1 << 1
+const stopped = 1 << 2
+const running = 1 << 3
+const v1 = 1 << 4
+const v2 = 1 << 5
+const packaged = 1 << 6
+const compiled = 1 << 7
+const loaded = 1 << 8
+const backed_up = 1 << 9
+
+const feature_count = 40
+const guide_count = 100
+
+fn feature(number: Int) -> Int { 1 << (10 + number) }
+
+// Starting and stopping come first.
+const basics: List<ModelPage> = [
+  ModelPage { needs: installed | stopped, creates: running, destroys: stopped },
+  ModelPage { needs: running, creates: stopped, destroys: running },
+  ModelPage { needs: fresh, creates: installed | stopped | v1 | packaged, destroys: fresh },
+  ModelPage { needs: fresh, creates: installed | stopped | v2 | packaged, destroys: fresh },
+  ModelPage { needs: fresh, creates: installed | stopped | v2 | compiled, destroys: fresh },
+  ModelPage { needs: v1 | stopped | backed_up, creates: v2, destroys: v1 },
+  ModelPage { needs: running, creates: loaded, destroys: 0 },
+  ModelPage { needs: running | loaded, creates: backed_up, destroys: 0 },
+  ModelPage {
+    needs: installed | stopped,
+    creates: fresh,
+    destroys: installed | stopped | v1 | v2 | packaged | compiled | loaded,
+  },
+]
+
+fn one_of(edit rng: random.Rng, choices: [Int]) -> Int { choices[rng.below(choices.size)] }
+
+// The basics are followed by a page for each feature, and then by the guides.
+fn product(edit rng: random.Rng) -> World {
+  var pages = copy basics
+  for number in 0..feature_count {
+    other = if number > 0 and rng.below(5) < 2 { feature(rng.below(number)) } else { 0 }
+    needs = installed | other | one_of(edit rng, [0, 0, 0, v1, v2, v2, packaged, compiled])
+    pages.push(match rng.below(3) {
+      0 => ModelPage { needs: needs | running, creates: feature(number), destroys: 0 }
+      1 => ModelPage { needs: needs | stopped, creates: feature(number), destroys: 0 }
+      else => ModelPage { needs, creates: feature(number) | running, destroys: stopped }
+    })
+  }
+
+  for _ in 0..guide_count {
+    var needs = running | one_of(edit rng, [0, loaded, loaded, backed_up])
+    for _ in 0..=rng.below(4) { needs |= feature(rng.below(feature_count)) }
+    pages.push(ModelPage { needs, creates: 0, destroys: 0 })
+  }
+
+  World { start: fresh, pages }
+}
+
+// The size of the shortest route, if it fits in a chain. The model would take too long with every
+// feature, so it's given just those that lead to the goal. Another could only help by starting the
+// product, and the basics do that as well.
+fn distance(world: World, goal: Int, broken: Int? = none) -> Int? {
+  var wanted = world.pages[goal].needs
+  var is_usable = List.filled_by(world.pages.size, at => at < basics.size or at == goal)
+  for number in reverse 0..feature_count {
+    if (wanted & feature(number)) == 0 { continue }
+    is_usable[basics.size + number] = true
+    wanted |= world.pages[basics.size + number].needs
+  }
+
+  if broken is some(at) { is_usable[at] = false }
+  size = try world.shortest(world.start, goal, is_usable)
+  if size <= 12 { size } else { none }
+}
+
+fn listed(world: World, edit rng: random.Rng) -> List<(Text, Page)> {
+  List.filled_by(world.pages.size, at => {
+    var page = Page(1, Revision { title: "T", text: "T", effects: world.pages[at].effects() }, now)
+    page.views = rng.below(100_000)
+    ("{at}", page)
+  })
+}
+
+fn number(slug: Str) -> Int { slug.to_int() else panic("a slug here is a number") }
+
+// A search isn't promised to succeed on every manual, so these tests draw the same ones each time.
+test "the queue runs dry only when every page within reach of a chain has been tested" {
+  var rng = random.new(each(0..10))
+  world = product(edit rng)
+  var pages = listed(world, edit rng)
+  machine = Machine("laptop", facts_in(world.start), now)
+  loop {
+    chain = planner.new_chain(Manual(pages, now), machine, _ => false)
+    if chain.is_empty() { break }
+    for step in chain { pages[number(step.page)].1.record(1, :passed) }
+  }
+
+  for at, (_, page) in pages { expect page.awaits_test() == (distance(world, at) is none) }
+}
+
+test "after a failure, every page is found to be reachable, blocked or unreachable, as it is" {
+  var rng = random.new(each(0..10))
+  world = product(edit rng)
+  var pages = listed(world, edit rng)
+  broken = 2 + rng.below(basics.size + 3)
+  pages[broken].1.record(1, :failed)
+
+  manual = Manual(pages, now)
+  starts = Set.of([manual.graph.numbers_of(facts_in(world.start))])
+  prospects = reachability.survey(manual, starts)
+  expect prospects.size == pages.size - 1
+  for at, prospect in prospects {
+    goal = number(manual.entries[at].slug)
+    expect prospect
+      == if distance(world, goal, broken) is not none {
+        :reachable
+      } else if distance(world, goal) is not none {
+        :blocked(["{broken}"])
+      } else {
+        :unreachable([])
+      }
+  }
+}
