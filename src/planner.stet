@@ -8,7 +8,7 @@ import ./manuals { Entry, Manual, max_chain }
 const usual_chain = 5
 
 // Other writes wait for a plan, so its searches share a fixed effort.
-const plan_effort = 2_000_000
+const plan_effort = 20_000_000
 
 // Whether the step is a true copy of a page that hasn't failed, and that this machine hasn't set
 // aside.
@@ -26,11 +26,12 @@ pub spec fn is_fit(manual: Manual, machine: Machine, step: Step) -> Bool {
 pub fn new_chain(manual: Manual, machine: Machine, is_taken: fn(Entry) -> Bool) -> List<Step> {
   claim every step in result { is_fit(manual, machine, step) }
 
+  var effort = plan_effort
   untaken = manual.positions(entry => entry.page.awaits_test() and not is_taken(entry))
-  chain = chain_to(manual, machine, untaken, usual_chain)
+  chain = chain_to(manual, machine, untaken, usual_chain, edit effort)
   if not chain.is_empty() { return chain }
   taken = manual.positions(entry => entry.page.awaits_test() and is_taken(entry))
-  chain_to(manual, machine, taken, usual_chain)
+  chain_to(manual, machine, taken, usual_chain, edit effort)
 }
 
 // Finds another way to the goals among `unfinished`, from where the machine is now. It takes on no
@@ -43,7 +44,8 @@ pub fn reroute(manual: Manual, machine: Machine, unfinished: [Step]) -> List<Ste
   })
 
   // A goal that now sets up for another stays a goal, so that the next detour keeps it too.
-  var chain = chain_to(manual, machine, goals, max_chain)
+  var effort = plan_effort
+  var chain = chain_to(manual, machine, goals, max_chain, edit effort)
   for goal in goals {
     at = chain.find_where(step => step.page == manual.entries[goal].slug) else continue
     chain[at].is_goal = true
@@ -58,12 +60,18 @@ fn may_use(machine: Machine, entry: Entry) -> Bool {
 
 // Adds a route to each goal in turn, leaving out any that can't be reached or would take the chain
 // past `room` pages. The first route may be as long as any chain.
-fn chain_to(manual: Manual, machine: Machine, goals: [Int], room: Int) -> List<Step> {
+fn chain_to(
+  manual: Manual,
+  machine: Machine,
+  goals: [Int],
+  room: Int,
+  edit effort: Int,
+) -> List<Step> {
   claim every step in result { is_fit(manual, machine, step) }
 
   graph = manual.graph
   is_usable = manual.entries.map(entry => may_use(machine, entry))
-  var held = copy machine.facts, chain = List<Step>(), effort = plan_effort
+  var held = copy machine.facts, chain = List<Step>()
   var reach = graph.reach(graph.numbers_of(held.keys()), is_usable)
 
   for goal in goals {

@@ -57,3 +57,16 @@ test "pages that are too hard to search don't hold up an easy one" {
   listed.push(page("easy", Effects { needs: ["part-7"] }, views: 50))
   expect planned(listed).starts_with("part-7 easy")
 }
+
+test "forty pages that are too hard to search leave enough effort for one that takes a little" {
+  parts: List<Fact> = List.filled_by(20, i => "part-{i}")
+  var listed = parts.map(part => page(part, Effects { creates: [part] }))
+  for i in 0..40 {
+    listed.push(page("hard-{i}", Effects { needs: parts }, views: 1_000))
+  }
+
+  for i in 0..2_500 { listed.push(page("load-{i}", Effects { creates: ["data"] })) }
+
+  listed.push(page("backup", Effects { needs: ["data"] }, views: 50))
+  expect planned(listed).words().get(1) == "backup"
+}

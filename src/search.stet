@@ -4,6 +4,8 @@
 // Pages destroy facts as well as creating them, so this is a planning problem, and it can take
 // exponential time. The search works back from the goal's needs. It's guided by how soon each fact
 // could be had if nothing were ever destroyed, and it gives up once it has spent its effort.
+part focus
+
 import ./facts { Effects }
 
 // Facts are numbered, and each of these lists is sorted.
@@ -136,15 +138,44 @@ pub fn Graph.route(self, reach: Reach, goal: Int, max_size: Int, edit effort: In
     every page in route { reach.allows(page) }
   }
 
+  // Some goals are settled for less than it would cost to focus on them, and others only with a
+  // focus. There's no telling which, so the two take turns, with more effort each time.
   share = (effort / 8).clamp(least_share, greatest_share)
-  var unspent = share
-  outcome = @search(reach, goal, max_size, edit unspent)
-  effort -= share - max(unspent, 0)
+  var limit = least_share, focus: Focus? = none
+  loop {
+    outcome = spend(edit effort, limit, it => @search(reach, goal, max_size, focus, edit it))
+    if outcome is not :gave_up or limit >= share { return outcome }
+
+    limit = min(limit * 8, share)
+    if focus is none {
+      focus = spend(edit effort, limit / 2, it => @focus(reach, goal, max_size, edit it))
+    }
+
+    if focus is not none { limit = share }
+  }
+}
+
+// Lets `work` have up to `limit` of the effort.
+inline fn spend<T>(edit effort: Int, limit: Int, work: fn(edit Int) -> T) -> T {
+  var unspent = limit
+  outcome = work(edit unspent)
+  effort -= limit - max(unspent, 0)
   outcome
 }
 
+fn Graph.creators_of(self, fact: Int, focus: Focus?) -> [Int] {
+  if focus is some(narrowed) { narrowed.creators[narrowed.position(fact)] } else { @creators[fact] }
+}
+
 // `effort` goes down by about one for each fact that's handled, and this gives up if it runs out.
-fn Graph.search(self, reach: Reach, goal: Int, max_size: Int, edit effort: Int) -> Route {
+fn Graph.search(
+  self,
+  reach: Reach,
+  goal: Int,
+  max_size: Int,
+  focus: Focus?,
+  edit effort: Int,
+) -> Route {
   require max_size <= out_of_reach
 
   claim if result is :found(route) {
@@ -161,10 +192,10 @@ fn Graph.search(self, reach: Reach, goal: Int, max_size: Int, edit effort: Int) 
     invariant every tail in tails { tail.size >= 1 and reach.allows(tail.page) }
 
     Tail { needs: wanted, size, .. } = copy tails[at]
-    effort -= wanted.sum(fact => Int(@creators[fact].size))
+    effort -= wanted.sum(fact => Int(@creators_of(fact, focus).size))
     if effort < 0 { return :gave_up }
 
-    for page in as_set(wanted.flat_map(fact => @creators[fact])) {
+    for page in as_set(wanted.flat_map(fact => @creators_of(fact, focus))) {
       if page == goal or reach.to_page[page] + size >= max_size { continue }
       effort -= wanted.size + @nodes[page].needs.size
       if effort < 0 { return :gave_up }
@@ -173,6 +204,7 @@ fn Graph.search(self, reach: Reach, goal: Int, max_size: Int, edit effort: Int) 
       if needs.any(fact => reach.to_fact[fact] + size >= max_size) { continue }
       if shortest.get(needs) is some(known) and known <= size + 1 { continue }
       shortest[needs] = size + 1
+      if focus is some(narrowed) and not narrowed.may_hold(needs) { continue }
 
       left = needs.sum(fact => reach.to_fact[fact])
       tails.push(Tail { page, needs, size: size + 1, rest: at })

@@ -5,7 +5,7 @@ fn route_to_last(manual: [Effects], held: [Text], effort: Int = 100_000) -> Rout
   var graph = Graph(), left = effort
   for effects in manual { graph.add(effects) }
   reach = graph.reach(graph.numbers_of(held), manual.map(_ => true))
-  graph.search(reach, manual.size - 1, 12, edit left)
+  graph.search(reach, manual.size - 1, 12, none, edit left)
 }
 
 const restoring: List<Effects> = [
@@ -46,6 +46,30 @@ test "a route that works is found whenever one is short enough" (seed: u32) {
           }
         }
         :impossible => expect (world.shortest(held, goal, is_usable) else 99) > max_size
+        :gave_up => panic("a small world is easy")
+      }
+    }
+  }
+}
+
+// `route` seldom needs a focus in so small a world, so this asks for one.
+test "a focus loses no route, even when there's no room to spare" (seed: u32) {
+  var rng = random.new(seed)
+  for _ in 0..30 {
+    world = World(edit rng)
+    is_usable = world.pages.map(_ => rng.below(6) > 0)
+    var graph = Graph()
+    for page in world.pages { graph.add(page.effects()) }
+    reach = graph.reach(graph.numbers_of(facts_in(world.start)), is_usable)
+
+    for goal in 0..world.pages.size {
+      size = world.shortest(world.start, goal, is_usable)
+      max_size = size else 12
+      var effort = 1_000_000
+      focus = graph.focus(reach, goal, max_size, edit effort) else panic("a small world is easy")
+      match graph.search(reach, goal, max_size, focus, edit effort) {
+        :found(route) => expect route.size == size
+        :impossible => expect size is none
         :gave_up => panic("a small world is easy")
       }
     }
