@@ -70,3 +70,13 @@ test "forty pages that are too hard to search leave enough effort for one that t
   listed.push(page("backup", Effects { needs: ["data"] }, views: 50))
   expect planned(listed).words().get(1) == "backup"
 }
+
+test "a chain takes the quick start, and not seven pages that do the same" {
+  services: List<Fact> = ["db", "cache", "queue", "mail", "search", "proxy", "certs"]
+  tools: List<Fact> = ["docker", "compose", "git", "make", "curl", "jq", "openssl", "python"]
+  var listed = services.map(service => page(service, Effects { creates: [service] }))
+  listed.push(page("get-tools", Effects { creates: tools }))
+  listed.push(page("quick-start", Effects { needs: tools, creates: services }))
+  listed.push(page("deploy", Effects { needs: services }, views: 900))
+  expect planned(listed) == "get-tools quick-start deploy cache certs"
+}
