@@ -86,11 +86,29 @@ fn Game.check_chain(self, tester: Tester) {
   }
 }
 
+// No goal of the chain could be got to sooner, from where the one before it leaves the machine.
+fn Game.check_no_needless_steps(self, tester: Tester) {
+  var held = tester.held, start = tester.held, set_up = 0
+  for step in tester.machine.chain {
+    page = number(step.page)
+    held = @world.pages[page].run(held) else panic("a need isn't met")
+    if not step.is_goal {
+      set_up += 1
+      continue
+    }
+
+    expect not @can_reach(start, page, set_up, other => @is_usable(tester, other))
+    start = held
+    set_up = 0
+  }
+}
+
 fn Game.ask(self, edit tester: Tester) {
   @state.find_work(edit tester.machine, now)
   @check_chain(tester)
   has_work = @revisions.size.any_below(page => @is_worth_giving(tester, page))
   expect tester.machine.chain.any(step => step.is_goal) == has_work
+  @check_no_needless_steps(tester)
 }
 
 fn Game.report(edit self, edit tester: Tester, outcome: Outcome) {
@@ -137,6 +155,7 @@ fn Game.check_detour(self, tester: Tester, goals: [Text]) {
     if not @awaits_test(number(goal)) or chain[..done].any(step => step.page == goal) { continue }
     if not @can_reach(held, number(goal), 12 - done, page => @is_usable(tester, page)) { continue }
     last = chain.find_where(step => step.page == goal) else panic("a goal was given up")
+    expect not @can_reach(held, number(goal), last - done, page => @is_usable(tester, page))
     for step in chain[done..=last] {
       held = @world.pages[number(step.page)].run(held) else panic("a need isn't met")
     }

@@ -96,14 +96,16 @@ fn listed(world: World, edit rng: random.Rng) -> List<(Text, Page)> {
 fn number(slug: Str) -> Int { slug.to_int() else panic("a slug here is a number") }
 
 // A search isn't promised to succeed on every manual, so these tests draw the same ones each time.
-test "the queue runs dry only when every page within reach of a chain has been tested" {
+test "every page within reach of a chain is handed out, by a shortest route" {
   var rng = random.new(each(0..10))
   world = product(edit rng)
   var pages = listed(world, edit rng)
   machine = Machine("laptop", facts_in(world.start), now)
   loop {
     chain = planner.new_chain(Manual(pages, now), machine, _ => false)
-    if chain.is_empty() { break }
+    first = chain.find_where(step => step.is_goal) else break
+    expect distance(world, number(chain[first].page)) == first + 1
+    expect chain.size <= max(first + 1, 5)
     for step in chain { pages[number(step.page)].1.record(1, :passed) }
   }
 
