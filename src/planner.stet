@@ -84,7 +84,7 @@ fn chain_to(
     if chain.any(step => step.page == manual.entries[goal].slug) { continue }
 
     max_size = if chain.is_empty() { max_chain } else { room - chain.size }
-    :found(route) = graph.route(reach, goal, max_size, edit effort) else continue
+    :found(route) = graph.shortest_route(reach, goal, max_size, edit effort) else continue
 
     for at in route {
       invariant every step in chain { is_fit(manual, machine, step) }

@@ -155,6 +155,32 @@ pub fn Graph.route(self, reach: Reach, goal: Int, max_size: Int, edit effort: In
   }
 }
 
+// The search makes for a route quickly, and may pass a shorter one by. This goes on looking until
+// it's sure that there's none, or gives up on it.
+pub fn Graph.shortest_route(
+  self,
+  reach: Reach,
+  goal: Int,
+  max_size: Int,
+  edit effort: Int,
+) -> Route {
+  require max_size <= out_of_reach
+
+  claim if result is :found(route) {
+    every page in route { reach.allows(page) }
+  }
+
+  var best = @route(reach, goal, max_size, edit effort), room = max_size
+  while best is :found(route) {
+    room = min(room, route.size) - 1
+    shorter = @route(reach, goal, room, edit effort)
+    if shorter is not :found(_) { break }
+    best = shorter
+  }
+
+  best
+}
+
 // Lets `work` have up to `limit` of the effort.
 inline fn spend<T>(edit effort: Int, limit: Int, work: fn(edit Int) -> T) -> T {
   var unspent = limit
