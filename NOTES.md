@@ -4,7 +4,23 @@
 - **When is a failure the page's own?** A page that stops halfway can leave anything behind, whatever
   it declares. So only a machine's first failure is blamed on its page. Later ones are
   `inconclusive` until the volunteer describes the machine again. That can delay the news of a real
-  failure, which seemed better than blaming a good page.
+  failure, which seemed better than blaming a good page. If the page had passed before, it stays
+  `passed` and isn't queued again, so the news is only in its list of results.
+- **What if an earlier page's pass turns out to be wrong?** Here a volunteer's word stands. Say that
+  Ann passes `install`, which then fails for Bo, or is edited so that it no longer creates `app`. Her
+  machine still has `app`, and if `backup` fails there, it's blamed. It could be `inconclusive`
+  instead. Her word also stands if she describes the machine again only to rename it, which makes it
+  count as cleaned up.
+- **Should a stranger's results count?** Anyone may sign up, and then fail or pass 2,000 pages a day,
+  in seconds. Removing them undoes nothing: each failure has to be dismissed, and only an edit takes
+  back a pass. They can also read every revision, even of a deleted page, and on the largest manuals
+  hold up other writes by asking for work over and over. Volunteers could need approval instead.
+- **Is twelve pages enough for a chain?** A page that takes more from every machine is never handed
+  out. It's reported as `unreachable` with nothing `missing`, even if a failed page is on its way.
+- **What should happen when a search gives up?** The page is passed over, and the volunteer isn't told.
+  Pages that are out of reach stay in the queue and use up effort, so a few hundred can hide pages that
+  the report calls `waiting`. That happened to 111 pages of a drawn manual with 300 such, and to none
+  in three with up to 150. Planning outside the write, or remembering its answers, would allow more.
 - **Does a pass cancel a failure?** Here it doesn't, since a page may work on one machine and not on
   another. A failure stands until a writer edits the page or dismisses the failure.
 - **Do passes expire?** Here only an edit outdates them. When every page has passed, there's no work.
@@ -14,7 +30,11 @@
   facts beside each result, and the report shows what some machine can reach. Other volunteers are
   steered away from the pages in its chain, so they can tell that someone has them.
 - **What if a detour can't keep every goal?** The way to one goal may destroy what another needs, or
-  leave no room for it. The earlier goal is kept, and the other stays in the queue for a later chain.
+  leave no room for it. The earlier goal is kept, and the other stays in the queue for a later chain,
+  even if another way to the first would have kept both.
+- **Does an abandoned machine still count?** Here it does, as it was described. So a page stays
+  `waiting`, and not `blocked`, if anyone once described a machine that's past the failure.
+- **May the last admin leave?** Here they may. Starting with a new `ADMIN_NAME` adds another.
 
 ## Rules that must always hold
 1. I'm never handed a page that my machine isn't ready for: its needs are met by the starting
@@ -27,8 +47,8 @@
 7. Only writers change pages, and only I can see or use my machines.
 
 ## Other rules
-- A chain has up to 5 pages, or up to 12 if its first goal takes that many or it has been rerouted. A
-  page that would take more than 12 from every machine is reported as `unreachable`.
+- A chain has up to 5 pages, or up to 12 if its first goal takes that many or it has been rerouted. It
+  takes a shortest way to each goal in turn.
 - A page's priority is 3 points for each doubling of its views, plus 30 for an edit, less one a day.
   Ties go to more views, and then by slug.
 - Pages that have passed are used to set up for others, and may appear twice in a chain.
@@ -50,5 +70,5 @@
 - A member's name may be an email address, but nothing checks that the address is theirs.
 - A member who leaves takes their machines with them. Their results stay, without their name.
 - The limits are 5,000 pages, 100,000 bytes of text and 32 facts in each of a page's lists, 200 facts
-  in a machine's description, and 4,000 bytes in a note. Each member may have 50 machines and 16
-  requests at once, and send 2,000 results a day.
+  in a machine's description, 200 bytes in a title or a machine's name, and 4,000 bytes in a note. Each
+  member may have 50 machines and 16 requests at once, and send 2,000 results a day.

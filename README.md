@@ -38,7 +38,7 @@ Then, in another shell:
 | Member | `GET /pages/:slug/revisions/:number` | Shows a revision's text |
 | Member | `POST /machines`, `PUT /machines/:id` | Describe a machine by `name` and `facts`. PUT also drops its chain |
 | Member | `GET /machines`, `GET` or `DELETE /machines/:id` | Show or remove their own machines |
-| Member | `POST /machines/:id/work` | Returns the machine with a `chain`, which is empty if there's nothing for it |
+| Member | `POST /machines/:id/work` | Returns the machine with a `chain`, which is empty if nothing was found for it |
 | Member | `POST /machines/:id/results` | Takes the next `step`'s `outcome` and an optional `note`, and returns the `verdict` and the machine. **Its chain may have changed** |
 | Writer | `PUT /pages/:slug` | Publishes or edits a page: `title`, `text`, `needs`, `creates`, `destroys` |
 | Writer | `PUT /pages/:slug/views` | Sets its popularity, as `views` |
@@ -61,7 +61,8 @@ since it passed. The report has these lists:
 - `failed`, each with the pages that it `blocks`, and `passed`.
 - `waiting`: some volunteer's machine can get to it.
 - `blocked`: none can, but one could if the failed pages that it's `behind` worked.
-- `unreachable`: none could even then. `missing` has its needs that no machine has and no page creates.
+- `unreachable`: none could even then, in a chain of up to 12 pages. `missing` has its needs that no
+  machine has and no page creates.
 - `undecided`: the declarations are so tangled that the search gave up.
 
 ## What's proved, checked and tested
@@ -86,11 +87,11 @@ what they return, is only tested.
   call. That the planner finds chains which pass the check is only tested.
 - Publishing saves just what it's given. It's an edit if the title, the words or any declaration
   differs, and otherwise it changes nothing.
-- The next step's outcome is always taken, and no other step's is. A pass or a failure is saved as one
-  result, for the page and revision that were tried, and changes no other page. It makes that page
-  `passed` or `failed` only if that revision is still the latest.
+- The next step's outcome is always taken, up to the daily limit, and no other step's is. A pass or a
+  failure is saved as one result, for the page and revision that were tried, and changes no other page.
+  It makes that page `passed` or `failed` only if that revision is still the latest.
 - A step's verdict is `failed` just when it failed and nothing had failed on that machine since it was
-  described.
+  described. An earlier page's pass is trusted, even if that page has since failed elsewhere.
 - A machine's facts change as the step declared after a pass, lose all that it creates or destroys
   after a failure, and stay the same after a skip.
 - Asking again leaves a chain alone, and so does a pass if the rest of the chain isn't stale.
@@ -98,7 +99,7 @@ what they return, is only tested.
   and marks it as stale just when its page has been edited, deleted or found broken.
 - The report lists a page as `failed` or `passed` just when it is, and leaves no page out. A `blocked`
   page is neither, and every page that it's `behind` has failed. Choosing among `waiting`, `blocked`,
-  `unreachable` and `undecided` is only tested.
+  `unreachable` and `undecided` is only tested, and so is what a failed page `blocks`.
 - `GET /machines` has only the caller's machines. Someone else's makes no difference to
   `GET /machines/:id`, even to a refusal. NOTES.md says what others can learn in other ways.
 - More views or a later edit never lowers a page's priority.
@@ -109,12 +110,14 @@ rule out a panic, which would fail that request and save nothing.
 **Only checked, on every write:** the limits on pages, machines and results a day.
 
 **Only tested**
-- That work and ways around broken pages are found when they exist, that a detour keeps its goals, and
-  that a page which is stuck behind a failure is reported as `blocked`, with failures that explain it.
-  These are compared with a brute-force model on small random manuals. The searches have a limited
-  effort, so a very tangled manual can hide a route.
+- That work and ways around broken pages are found when they exist, that they're as short as they can
+  be, that a detour keeps its goals, and that a page which is stuck behind a failure is reported as
+  `blocked`, with failures that explain it. These are compared with a brute-force model on small random
+  manuals. New chains and the report are also compared on manuals of 149 pages that are shaped like a
+  real product's. The searches have a limited effort, so a tangled manual, or one of thousands of
+  pages, can hide a route (see NOTES.md).
 - The order of the queue, who may read what, and that no reply to another volunteer gives away an idle
   machine.
 - Simultaneous requests, and crashes and disk faults while a result is saved.
-- The largest manual, of 5,000 pages, through the built server. By hand, with 10,000 machines and the
-  worst such manuals that we could make, a plan took up to 0.25 s and the report 1.3 s.
+- The largest manual, of 5,000 pages, through the built server. By hand, with the worst such manuals
+  that we could make, a plan took up to 0.4 s and the report 2.6 s.

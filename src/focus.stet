@@ -1,7 +1,7 @@
 // Narrows the manual to what matters for one goal, for when a search of all of it is going nowhere.
 // Working back from a goal has two ways to waste its effort. It tries each of the many pages that
 // happen to create a common fact, and it pursues needs that can't hold together, such as a server
-// that's both running and stopped. A Focus rules out both, and loses no goal or shorter route.
+// that's both running and stopped. A Focus rules out both, and still leaves a shortest route.
 part of search
 
 import bitset { BitSet }

@@ -4,6 +4,7 @@
 // Pages destroy facts as well as creating them, so this is a planning problem, and it can take
 // exponential time. The search works back from the goal's needs. It's guided by how soon each fact
 // could be had if nothing were ever destroyed, and it gives up once it has spent its effort.
+// focus.stet narrows the search for a hard goal.
 part focus
 
 import ./facts { Effects }
