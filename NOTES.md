@@ -19,8 +19,9 @@
   out. It's reported as `unreachable` with nothing `missing`, even if a failed page is on its way.
 - **What should happen when a search gives up?** The page is passed over, and the volunteer isn't told.
   Pages that are out of reach stay in the queue and use up effort, so a few hundred can hide pages that
-  the report calls `waiting`. That happened to 111 pages of a drawn manual with 300 such, and to none
-  in three with up to 150. Planning outside the write, or remembering its answers, would allow more.
+  the report calls `waiting`. In a drawn manual with about 300 pages out of reach, 111 others were
+  hidden. In three with 50 to 150, none were. Planning outside the write, or remembering its answers,
+  would allow more effort.
 - **Does a pass cancel a failure?** Here it doesn't, since a page may work on one machine and not on
   another. A failure stands until a writer edits the page or dismisses the failure.
 - **Do passes expire?** Here only an edit outdates them. When every page has passed, there's no work.
