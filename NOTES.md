@@ -1,55 +1,30 @@
 # Notes
 
 ## Open questions about the spec
-- **When is a failure the page's own?** A page that stops halfway can leave anything behind, whatever
-  it declares. So only a machine's first failure is blamed on its page. Later ones are
-  `inconclusive` until the volunteer describes the machine again. That can delay the news of a real
-  failure, which seemed better than blaming a good page. If the page had passed before, it stays
-  `passed` and isn't queued again, so the news is only in its list of results.
-- **What if an earlier page's pass turns out to be wrong?** Here a volunteer's word stands. Say that
-  Ann passes `install`, which then fails for Bo, or is edited so that it no longer creates `app`. Her
-  machine still has `app`, and if `backup` fails there, it's blamed. It could be `inconclusive`
-  instead. Her word also stands if she describes the machine again only to rename it, which makes it
-  count as cleaned up.
-- **Should a stranger's results count?** Anyone may sign up, and then fail or pass 2,000 pages a day,
-  in seconds. Removing them undoes nothing: each failure has to be dismissed, and only an edit takes
-  back a pass. They can also read every revision, even of a deleted page, and on the largest manuals
-  hold up other writes by asking for work over and over. Volunteers could need approval instead.
-- **Is twelve pages enough for a chain?** A page that takes more from every machine is never handed
-  out. It's reported as `unreachable` with nothing `missing`, even if a failed page is on its way.
 - **What should happen when a search gives up?** The page is passed over, and the volunteer isn't told.
   Pages that are out of reach stay in the queue and use up effort, so a few hundred can hide pages that
   the report calls `waiting`. In a drawn manual with about 300 pages out of reach, 111 others were
   hidden. In three with 50 to 150, none were. Planning outside the write, or remembering its answers,
   would allow more effort.
-- **Does a pass cancel a failure?** Here it doesn't, since a page may work on one machine and not on
-  another. A failure stands until a writer edits the page or dismisses the failure.
-- **Do passes expire?** Here only an edit outdates them. When every page has passed, there's no work.
-- **Who is a writer?** Anyone may sign up and volunteer. An admin appoints the writers, and any
-  writer may edit any page.
-- **How private is a machine?** Only its owner can look it up or use it. But writers see its described
-  facts beside each result, and the report shows what some machine can reach. Other volunteers are
-  steered away from the pages in its chain, so they can tell that someone has them.
 - **What if a detour can't keep every goal?** The way to one goal may destroy what another needs, or
   leave no room for it. The earlier goal is kept, and the other stays in the queue for a later chain,
   even if another way to the first would have kept both.
-- **Does an abandoned machine still count?** Here it does, as it was described. So a page stays
-  `waiting`, and not `blocked`, if anyone once described a machine that's past the failure.
-- **May the last admin leave?** Here they may. Starting with a new `ADMIN_NAME` adds another.
 
 ## Rules that must always hold
 1. I'm never handed a page that my machine isn't ready for: its needs are met by the starting
    machine and the pages before it.
-2. My page is never blamed for an earlier page's failure.
+2. My page is never blamed for an earlier page's failure, or when a page that set it up is in doubt.
 3. Once I edit a page, its earlier passes count as outdated, even one that's reported after the edit.
 4. I'm not sent through a page that's known to be broken, and if there's a way around it, I get that.
 5. A page that's only stuck behind a failure is reported as that, and not as failed.
 6. A result counts once, for the page that I was shown, and isn't lost once it's acknowledged.
 7. Only writers change pages, and only I can see or use my machines.
+8. A withdrawn result counts for nothing in any page's status, and every other result counts as before.
 
 ## Other rules
-- A chain has up to 5 pages, or up to 12 if its first goal takes that many or it has been rerouted. It
-  takes a shortest way to each goal in turn.
+- A chain has up to 5 pages, or up to 24 if its first goal takes that many or it has been rerouted. It
+  takes a shortest way to each goal in turn. A page that takes more than 24 from every machine is never
+  handed out, and is `unreachable` even if a failed page is on its way.
 - A page's priority is 3 points for each doubling of its views, plus 30 for an edit, less one a day.
   Ties go to more views, and then by slug.
 - Pages that have passed are used to set up for others, and may appear twice in a chain.
@@ -61,13 +36,31 @@
   found broken is marked `is_stale`, and can be skipped.
 - Rerouting keeps the goals that can still be reached and adds none. A goal stays one even if it now
   sets up for another. The steps get new numbers, and a result for any step but the next gets 409.
+- Only a machine's first failure can be blamed on its page, since a page that stops halfway can leave
+  anything behind. Later ones are `inconclusive` until it's described again, even if only to rename it.
+- A page's *setup* on a machine is each passed step that last created one of its needs there, and the
+  setup of those steps in turn, since the machine was described. A failure is `inconclusive` if any of
+  those is stale when it arrives, and the machine is treated as after any failure. A verdict never
+  changes afterward.
+- A page that has passed stays `passed` after an `inconclusive` result, and isn't queued again.
+- A pass doesn't cancel a failure, which stands until the page is edited, or the failure is dismissed
+  or withdrawn. Passes don't expire, so when every page has passed, there's no work.
+- A withdrawal covers every result so far from one sender, and none that they send later. Each page
+  then has the status that it would have without them, and a dismissed failure stays dismissed.
+  Machines, chains and other people's verdicts don't change. Removing a member withdraws nothing.
 - A revision that failed or was skipped on a machine isn't offered to it until it's described again.
 - Publishing exactly what a page already says isn't an edit, and nor is setting its views.
 - A deleted page's revisions and results are kept. If it's published again, it starts as `untested`.
 - The report counts each machine as it was described, and as it is now if it was used in the last 24
-  hours. A bare machine always counts.
+  hours. A bare machine always counts, and so does an abandoned one.
 - `behind` names one set of failed pages that would be enough to mend, so it may leave out a failed
   alternative.
+- Anyone may sign up and volunteer, and read every revision, even of a deleted page. An admin appoints
+  the writers, and any writer may edit any page.
+- The last admin may leave. Starting with a new `ADMIN_NAME` adds another.
+- Writers see a machine's described facts beside each result, and the report shows what some machine
+  can reach. Other volunteers are steered away from the pages in its chain, so they can tell that
+  someone has them.
 - A member's name may be an email address, but nothing checks that the address is theirs.
 - A member who leaves takes their machines with them. Their results stay, without their name.
 - The limits are 5,000 pages, 100,000 bytes of text and 32 facts in each of a page's lists, 200 facts
