@@ -61,7 +61,7 @@ since it passed. The report has these lists:
 - `failed`, each with the pages that it `blocks`, and `passed`.
 - `waiting`: some volunteer's machine can get to it.
 - `blocked`: none can, but one could if the failed pages that it's `behind` worked.
-- `unreachable`: none could even then, in a chain of up to 12 pages. `missing` has its needs that no
+- `unreachable`: none could even then, in a chain of up to 24 pages. `missing` has its needs that no
   machine has and no page creates.
 - `undecided`: the declarations are so tangled that the search gave up.
 

@@ -3,7 +3,7 @@ import ./pages { Page }
 import ./search { Graph }
 
 // The longest chain that anyone is given.
-pub const max_chain = 12
+pub const max_chain = 24
 
 pub data Entry { slug: Text, page: Page }
 

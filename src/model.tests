@@ -71,14 +71,14 @@ fn Game.can_reach(self, held: Int, goal: Int, room: Int, may_use: fn(Int) -> Boo
 }
 
 fn Game.is_worth_giving(self, tester: Tester, page: Int) -> Bool {
-  @awaits_test(page) and @can_reach(tester.held, page, 12, other => @is_usable(tester, other))
+  @awaits_test(page) and @can_reach(tester.held, page, 24, other => @is_usable(tester, other))
 }
 
 fn number(slug: Str) -> Int { slug.to_int() else panic("a slug here is a number") }
 
 fn Game.check_chain(self, tester: Tester) {
   var held = tester.held
-  expect tester.machine.facts.keys().sorted() == facts_in(held) and tester.machine.chain.size <= 12
+  expect tester.machine.facts.keys().sorted() == facts_in(held) and tester.machine.chain.size <= 24
   for step in tester.machine.chain {
     page = number(step.page)
     expect step.revision == @revisions[page].size and @is_usable(tester, page)
@@ -153,7 +153,7 @@ fn Game.check_detour(self, tester: Tester, goals: [Text]) {
   var held = tester.held, done = 0
   for goal in goals {
     if not @awaits_test(number(goal)) or chain[..done].any(step => step.page == goal) { continue }
-    if not @can_reach(held, number(goal), 12 - done, page => @is_usable(tester, page)) { continue }
+    if not @can_reach(held, number(goal), 24 - done, page => @is_usable(tester, page)) { continue }
     last = chain.find_where(step => step.page == goal) else panic("a goal was given up")
     expect not @can_reach(held, number(goal), last - done, page => @is_usable(tester, page))
     for step in chain[done..=last] {
@@ -181,8 +181,8 @@ fn Game.check_report(self, testers: [Tester]) {
 
   for page in 0..@revisions.size {
     slug = "{page}"
-    is_reached = starts.any(held => @can_reach(held, page, 12, other => @is_working(other)))
-    could_be = starts.any(held => @can_reach(held, page, 12, other => not @deleted.has(other)))
+    is_reached = starts.any(held => @can_reach(held, page, 24, other => @is_working(other)))
+    could_be = starts.any(held => @can_reach(held, page, 24, other => not @deleted.has(other)))
     counts = [
       (report.failed.count(line => line.page == slug), @status(page) == :failed),
       (report.passed.count(passed => passed == slug), @status(page) == :passed),
@@ -205,7 +205,7 @@ fn Game.check_report(self, testers: [Tester]) {
       @can_reach(
         held,
         number(line.page),
-        12,
+        24,
         page => @is_working(page) or line.behind.has("{page}"),
       )
     })

@@ -37,18 +37,18 @@ test "what one page destroys is made again for the next" {
   ]) == "install uninstall install use"
 }
 
-test "a goal may take up to twelve pages, and no more" {
-  ladder = List.filled_by(13, i => {
+test "a goal may take up to 24 pages, and no more" {
+  ladder = List.filled_by(25, i => {
     page("p{i + 1}", Effects { needs: ["f{i}"], creates: ["f{i + 1}"] }, views: i)
   })
 
-  expect planned(ladder, ["f0"]) == "p1 p2 p3 p4 p5 p6 p7 p8 p9 p10 p11 p12"
-  expect planned(ladder, ["f1"]).ends_with("p12 p13")
+  expect planned(ladder, ["f0"]) == List.filled_by(24, i => "p{i + 1}").join(" ")
+  expect planned(ladder, ["f1"]).ends_with("p24 p25")
   expect planned(ladder) == "" and planned([]) == ""
 }
 
 test "pages that are too hard to search don't hold up an easy one" {
-  parts: List<Fact> = List.filled_by(20, i => "part-{i}")
+  parts: List<Fact> = List.filled_by(32, i => "part-{i}")
   var listed = parts.map(part => page(part, Effects { creates: [part] }))
   for i in 0..60 {
     listed.push(page("hard-{i}", Effects { needs: parts }, views: 1_000))
@@ -59,7 +59,7 @@ test "pages that are too hard to search don't hold up an easy one" {
 }
 
 test "forty pages that are too hard to search leave enough effort for one that takes a little" {
-  parts: List<Fact> = List.filled_by(20, i => "part-{i}")
+  parts: List<Fact> = List.filled_by(32, i => "part-{i}")
   var listed = parts.map(part => page(part, Effects { creates: [part] }))
   for i in 0..40 {
     listed.push(page("hard-{i}", Effects { needs: parts }, views: 1_000))

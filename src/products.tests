@@ -82,7 +82,7 @@ fn distance(world: World, goal: Int, broken: Int? = none) -> Int? {
 
   if broken is some(at) { is_usable[at] = false }
   size = try world.shortest(world.start, goal, is_usable)
-  if size <= 12 { size } else { none }
+  if size <= 24 { size } else { none }
 }
 
 fn listed(world: World, edit rng: random.Rng) -> List<(Text, Page)> {

@@ -33,14 +33,14 @@ test "two machines' facts aren't pooled, and a need that nothing meets is named"
 }
 
 test "a page that's too hard to search isn't called unreachable" {
-  parts: List<Fact> = List.filled_by(20, i => "part-{i}")
+  parts: List<Fact> = List.filled_by(32, i => "part-{i}")
   var listed = parts.map(part => page(part, Effects { creates: [part] }))
   listed.push(page("hard", Effects { needs: parts }))
   expect prospects(listed, []).get("hard") == :undecided
 }
 
 test "a search that gave up on one machine isn't settled by another that has no route" {
-  parts: List<Fact> = List.filled_by(20, i => "part-{i}")
+  parts: List<Fact> = List.filled_by(32, i => "part-{i}")
   var listed = parts.map(part => page(part, Effects { needs: ["linux"], creates: [part] }))
   listed.push(page("hard", Effects { needs: parts }))
   expect prospects(listed, [["linux"]]).get("hard") == :undecided
@@ -54,7 +54,7 @@ test "a page isn't called unreachable if the effort runs out before its machine 
 }
 
 fn World.can_reach(self, starts: [Int], goal: Int, is_usable: [Bool]) -> Bool {
-  starts.any(start => @shortest(start, goal, is_usable) is some(size) and size <= 12)
+  starts.any(start => @shortest(start, goal, is_usable) is some(size) and size <= 24)
 }
 
 test "every prospect agrees with the model" (seed: u32) {

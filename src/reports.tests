@@ -9,7 +9,7 @@ fn State.add(edit self, slug: Str, take effects: Effects) {
 
 test "a page that's too hard to search is undecided, even if it's behind a failure" {
   var state = State {}
-  parts: List<Fact> = List.filled_by(20, i => "part-{i}")
+  parts: List<Fact> = List.filled_by(32, i => "part-{i}")
   for part in parts { state.add(part, Effects { creates: [part] }) }
   state.add("hard", Effects { needs: parts })
   if each(false, true) {

@@ -5,7 +5,7 @@ fn route_to_last(manual: [Effects], held: [Text], effort: Int = 100_000) -> Rout
   var graph = Graph(), left = effort
   for effects in manual { graph.add(effects) }
   reach = graph.reach(graph.numbers_of(held), manual.map(_ => true))
-  graph.search(reach, manual.size - 1, 12, none, edit left)
+  graph.search(reach, manual.size - 1, 24, none, edit left)
 }
 
 const restoring: List<Effects> = [
@@ -64,7 +64,7 @@ test "a focus loses no route, even when there's no room to spare" (seed: u32) {
 
     for goal in 0..world.pages.size {
       size = world.shortest(world.start, goal, is_usable)
-      max_size = size else 12
+      max_size = size else 24
       var effort = 1_000_000
       focus = graph.focus(reach, goal, max_size, edit effort) else panic("a small world is easy")
       match graph.search(reach, goal, max_size, focus, edit effort) {

@@ -47,7 +47,7 @@ fn long_facts(prefix: Str, count: Size = 32) -> List<Text> {
 }
 
 fn publish(writer: web.Client, number: Int) {
-  below = if number % 11 == 1 { 0 } else { number - 1 }
+  below = if number % 23 == 1 { 0 } else { number - 1 }
   draft = json.object()
     .put("title", "t".repeat(200))
     .put("text", if number == 0 { "\u{1}".repeat(100_000) } else { "Follow these steps." })
@@ -61,12 +61,12 @@ fn main() {
   var server = start()
   (writer, ann) = (sign_in("/login", "boss"), sign_in("/join", "ann"))
   _ = tasks.map_index(8, first => for number in first..page_count by 8 { publish(writer, number) })
-  _ = writer.request("/pages/p11/views", web.Request { method: "PUT", body: :json(`{"views":9}`) })
+  _ = writer.request("/pages/p23/views", web.Request { method: "PUT", body: :json(`{"views":9}`) })
 
   form = json.object().put("name", "laptop").put("facts", long_facts("base", 200))
   id = ann.post_json<Machine>("/machines", form.finish()).id
   chain = ann.post_json<Machine>("/machines/{id}/work", `{}`).chain
-  if chain.map(step => step.page) != List.filled_by(12, i => "p{i}") { panic("the chain is wrong") }
+  if chain.map(step => step.page) != List.filled_by(24, i => "p{i}") { panic("the chain is wrong") }
 
   failure = json.object().put("step", 1).put("outcome", "failed").put("note", "n".repeat(4_000))
   rerouted = ann.post_json<Machine>("/machines/{id}/results", failure.finish()).chain

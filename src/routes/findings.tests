@@ -1,5 +1,7 @@
 import server/scenarios { wait }
-import /src/scenes { Tester, publish, publish_backup_manual, publish_server_manual, with_server }
+import /src/scenes {
+  Tester, log_in, publish, publish_backup_manual, publish_server_manual, with_server,
+}
 
 with scenarios
 
@@ -40,5 +42,27 @@ test "a page that's far behind a failed upgrade is blocked, and not undecided" {
     _ = writer.put("/pages/upgrade/views", `{"views":90000}`)
     _ = (ann.ask(), ann.report("failed"), ann.describe("fresh"))
     expect writer.get("/report").json_at("failed") == `[{"page":"upgrade","blocks":["audit"]}]`
+  })
+}
+
+test "the report and the queue both go 24 pages deep, and no further" {
+  with_server(() => {
+    (writer, ann) = (log_in("boss"), Tester("ann", ""))
+    for n in 1..=25 {
+      needs = if n == 1 { "" } else { "skill-{n - 1}" }
+      _ = publish(writer, "lesson-{n}", needs, creates: "skill-{n}")
+      if n <= 23 { _ = (ann.ask(), ann.report("passed")) }
+    }
+
+    ann.describe("")
+    report = writer.get("/report")
+    expect report.json_at("waiting") == `[{"page":"lesson-24","status":"untested"}]`
+    expect report.json_at("unreachable")
+      == `[{"page":"lesson-25","status":"untested","missing":[]}]`
+
+    expect ann.ask() == List.filled_by(24, i => "lesson-{i + 1}").join(" ")
+    _ = ann.report("failed")
+    expect writer.get("/report").json_at("blocked")
+      == `[{"page":"lesson-24","status":"untested","behind":["lesson-1"]}]`
   })
 }

@@ -295,3 +295,17 @@ test "a page is queued again after an edit or a dismissed failure, and not after
     expect bo.ask() == "install load backup"
   })
 }
+
+test "a detour may take 24 pages, and no more" {
+  with_server(() => {
+    (writer, ann) = (log_in("boss"), Tester("ann", "part-0"))
+    parts = each(23, 24)
+    _ = publish(writer, "download", creates: "part-{parts}")
+    _ = publish(writer, "launch", needs: "part-{parts}")
+    _ = writer.put("/pages/launch/views", `{"views":900}`)
+    expect ann.ask() == "download launch"
+
+    for n in 1..=parts { _ = publish(writer, "make-{n}", "part-{n - 1}", "part-{n}") }
+    expect ann.report("skipped").int_at("chain.size") == if parts == 23 { 24 } else { 0 }
+  })
+}
