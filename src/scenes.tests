@@ -53,27 +53,31 @@ pub fn publish_backup_manual() -> TestClient {
   writer
 }
 
-// Publishes the manual of a server that's stopped and started, upgraded and added to, and returns
-// its writer. From a fresh machine, `audit` takes twelve pages, and one of them is `upgrade`.
+// The manual of a server that's stopped and started, upgraded and added to. Each page has its slug,
+// needs, creates and destroys. From a fresh machine, `audit` takes twelve pages, and one of them is
+// `upgrade`.
+pub const server_manual: List<(Text, Text, Text, Text)> = [
+  ("install", "fresh", "installed v2 stopped", "fresh"),
+  ("install-old", "fresh", "installed v1 stopped packaged", "fresh"),
+  ("upgrade", "installed v1 stopped backup", "v2", "v1"),
+  ("start", "installed stopped", "running", "stopped"),
+  ("stop", "running", "stopped", "running"),
+  ("load", "running", "data", ""),
+  ("backup", "running data", "backup", ""),
+  ("add-users", "installed running", "users", ""),
+  ("add-tls", "installed stopped packaged", "tls", ""),
+  ("add-search", "installed running v2", "search", ""),
+  ("add-logs", "installed packaged", "logs running", "stopped"),
+  ("add-sso", "installed stopped users v2", "sso", ""),
+  ("add-metrics", "installed v2", "metrics running", "stopped"),
+  ("add-ftp", "installed v1", "ftp running", "stopped"),
+  ("audit", "running sso tls ftp search data", "", ""),
+]
+
+// Returns its writer.
 pub fn publish_server_manual() -> TestClient {
   writer = log_in("boss")
-  for (slug, needs, creates, destroys) in [
-    ("install", "fresh", "installed v2 stopped", "fresh"),
-    ("install-old", "fresh", "installed v1 stopped packaged", "fresh"),
-    ("upgrade", "installed v1 stopped backup", "v2", "v1"),
-    ("start", "installed stopped", "running", "stopped"),
-    ("stop", "running", "stopped", "running"),
-    ("load", "running", "data", ""),
-    ("backup", "running data", "backup", ""),
-    ("add-users", "installed running", "users", ""),
-    ("add-tls", "installed stopped packaged", "tls", ""),
-    ("add-search", "installed running v2", "search", ""),
-    ("add-logs", "installed packaged", "logs running", "stopped"),
-    ("add-sso", "installed stopped users v2", "sso", ""),
-    ("add-metrics", "installed v2", "metrics running", "stopped"),
-    ("add-ftp", "installed v1", "ftp running", "stopped"),
-    ("audit", "running sso tls ftp search data", "", ""),
-  ] {
+  for (slug, needs, creates, destroys) in server_manual {
     _ = publish(writer, slug, needs, creates, destroys)
   }
 
