@@ -8,7 +8,7 @@ import ./manuals { Entry, Manual, max_chain }
 const usual_chain = 5
 
 // Other writes wait for a plan, so its searches share a fixed effort.
-const plan_effort = 20_000_000
+pub const plan_effort = 20_000_000
 
 // Whether the step is a true copy of a page that hasn't failed, and that this machine hasn't set
 // aside.
@@ -23,10 +23,10 @@ pub spec fn is_fit(manual: Manual, machine: Machine, step: Step) -> Bool {
 
 // Returns an empty chain if the machine can't get to any page. A page that's taken by another
 // volunteer is only a goal if nothing else can be, so sitting on a chain keeps nobody from working.
-pub fn new_chain(manual: Manual, machine: Machine, is_taken: fn(Entry) -> Bool) -> List<Step> {
+pub fn new_chain(manual: Manual, machine: Machine, is_taken: fn(Entry) -> Bool, max_effort: Int = plan_effort) -> List<Step> {
   claim every step in result { is_fit(manual, machine, step) }
 
-  var effort = plan_effort
+  var effort = max_effort
   untaken = manual.positions(entry => entry.page.awaits_test() and not is_taken(entry))
   chain = chain_to(manual, machine, untaken, usual_chain, edit effort)
   if not chain.is_empty() { return chain }

@@ -2,11 +2,13 @@
 // product is installed in one of several ways, stopped, started and upgraded. Its features need
 // each other and a certain state, and each guide needs a few features.
 import random
+import ./facts { Effects, Fact }
 import ./machines { Machine }
 import ./manuals { Manual }
 import ./pages { Page, Revision }
 import ./planner
 import ./reachability
+import ./state { State }
 import ./worlds { ModelPage, World, facts_in }
 
 const now = Moment.epoch()
@@ -133,5 +135,76 @@ test "after a failure, every page is found to be reachable, blocked or unreachab
       } else {
         :unreachable([])
       }
+  }
+}
+
+fn State.add_page(edit self, slug: Str, take effects: Effects, views: Int, has_passed: Bool) {
+  var page = Page(1, Revision { title: "T", text: "T", effects }, now)
+  page.views = views
+  if has_passed { page.record(1, :passed) }
+  @pages.put(slug, page)
+}
+
+// Adds pages that each need more parts than fit in a chain, which a search can't tell.
+fn State.add_crowd(edit self, size: Int, edit rng: random.Rng) {
+  var parts: List<Fact> = List.filled_by(40, i => "part-{i}")
+  for part in parts {
+    @add_page(part, Effects { creates: [part] }, 0, has_passed: true)
+  }
+
+  for n in 0..size {
+    rng.shuffle(edit parts)
+    effects = Effects { needs: copy parts[..24 + rng.below(9)] }
+    @add_page("hard-{n}", effects, 50_000 + rng.below(1_000_000), has_passed: false)
+  }
+}
+
+// Asks this many times, and returns the first goal and the number of pages before it.
+fn State.first_goal(self, asks: Int, max_effort: Int) -> (Text, Int)? {
+  var machine = Machine("laptop", facts_in(fresh), now)
+  for _ in 0..asks { @find_work(edit machine, now, max_effort) }
+  at = try machine.chain.find_where(step => step.is_goal)
+  (machine.chain[at].page, at)
+}
+
+test "whoever keeps asking gets the goal that they would without the pages that are out of reach" {
+  set_time_limit(2m)
+  var rng = random.new(each(0..12)), state = State {}
+  world = product(edit rng)
+
+  // The nearer pages have passed, so that what's left takes some finding.
+  for at, page in world.pages {
+    has_passed = distance(world, at) is some(size) and size <= 11
+    state.add_page("{at}", page.effects(), rng.below(100_000), has_passed)
+  }
+
+  // Some of the pages may be in someone else's chain.
+  if rng.below(2) == 0 {
+    var other = Machine("laptop", facts_in(fresh), now)
+    state.find_work(edit other, now)
+    state.machines.put(("bo", "1"), other)
+  }
+
+  expected = state.first_goal(1, planner.plan_effort) else panic("there's work")
+  size = 1 + rng.below(4)
+  state.add_crowd(size, edit rng)
+  expect state.first_goal(asks: size + 1, max_effort: 1 << rng.below(20)) == expected
+}
+
+test "pages that are out of reach don't make the report give up on the others" {
+  set_time_limit(2m)
+  var rng = random.new(each(0..3)), state = State {}
+  world = product(edit rng)
+  for at, page in world.pages {
+    has_passed = at < world.pages.size - 10
+    state.add_page("{at}", page.effects(), rng.below(50_000), has_passed)
+  }
+
+  state.add_crowd(50, edit rng)
+  manual = state.manual(now)
+  starts = Set.of([manual.graph.numbers_of(facts_in(fresh))])
+  for at, prospect in reachability.survey(manual, starts, max_effort: 2_000_000) {
+    goal = manual.entries[at].slug.to_int() else continue
+    expect (prospect is :reachable) == (distance(world, goal) is not none)
   }
 }

@@ -23,7 +23,7 @@ pub spec fn names_only_failures(manual: Manual, prospect: Prospect) -> Bool {
 
 // `machines` has each machine's facts, from `Graph.numbers_of`. The result is by position in the
 // manual.
-pub fn survey(manual: Manual, take machines: Set<List<Int>>) -> Map<Int, Prospect> {
+pub fn survey(manual: Manual, take machines: Set<List<Int>>, max_effort: Int = stage_effort) -> Map<Int, Prospect> {
   claim every _, prospect in result { names_only_failures(manual, prospect) }
 
   graph = manual.graph
@@ -32,7 +32,7 @@ pub fn survey(manual: Manual, take machines: Set<List<Int>>) -> Map<Int, Prospec
   goals = manual.positions(entry => entry.page.awaits_test())
 
   var prospects = Map<Int, Prospect>(), cut_off = List<Int>()
-  for goal, attempt in try_each(graph, starts, goals, is_working) {
+  for goal, attempt in try_each(graph, starts, goals, is_working, max_effort) {
     match attempt.route {
       :found(_) => prospects[goal] = :reachable
       :gave_up => prospects[goal] = :undecided
@@ -41,8 +41,8 @@ pub fn survey(manual: Manual, take machines: Set<List<Int>>) -> Map<Int, Prospec
   }
 
   held_anywhere = pool(starts)
-  var effort = stage_effort
-  for goal, attempt in try_each(graph, starts, cut_off, is_working.map(_ => true)) {
+  var effort = max_effort
+  for goal, attempt in try_each(graph, starts, cut_off, is_working.map(_ => true), max_effort) {
     prospects[goal] = match attempt.route {
       :found(route) => {
         failures = needed_failures(graph, starts[attempt.start], route, is_working, edit effort)

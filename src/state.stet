@@ -108,7 +108,7 @@ spec fn State.copies_page(self, step: Step) -> Bool {
 }
 
 // Gives the machine a chain, unless it already has one, which its owner may be partway through.
-pub fn State.find_work(self, edit machine: Machine, now: Moment) {
+pub fn State.find_work(self, edit machine: Machine, now: Moment, max_effort: Int = planner.plan_effort) {
   claim machine.facts == (old machine).facts
     and machine.first_failure == (old machine).first_failure
   claim machine.next_step == (old machine).next_step and machine.active_at == now
@@ -123,6 +123,7 @@ pub fn State.find_work(self, edit machine: Machine, now: Moment) {
     @manual(now),
     machine,
     entry => @is_taken(entry.slug, entry.page.revision, now),
+    max_effort,
   )
   machine.assign(chain, now)
 }
