@@ -1,11 +1,6 @@
 # Notes
 
 ## Open questions about the spec
-- **What should happen when a search gives up?** The page is passed over, and the volunteer isn't told.
-  Pages that are out of reach stay in the queue and use up effort, so a few hundred can hide pages that
-  the report calls `waiting`. In a drawn manual with about 300 pages out of reach, 111 others were
-  hidden. In three with 50 to 150, none were. Planning outside the write, or remembering its answers,
-  would allow more effort.
 - **What if a detour can't keep every goal?** The way to one goal may destroy what another needs, or
   leave no room for it. The earlier goal is kept, and the other stays in the queue for a later chain,
   even if another way to the first would have kept both.
@@ -20,6 +15,7 @@
 6. A result counts once, for the page that I was shown, and isn't lost once it's acknowledged.
 7. Only writers change pages, and only I can see or use my machines.
 8. A withdrawn result counts for nothing in any page's status, and every other result counts as before.
+9. If I keep asking, pages that my machine can't get to never hide one that it can.
 
 ## Other rules
 - A chain has up to 5 pages, or up to 24 if its first goal takes that many or it has been rerouted. It
@@ -31,6 +27,9 @@
 - A page destroys before it creates, so a fact that's in both lists is there afterward.
 - A page that's in someone's chain is another's goal only if there's nothing else for them, or if the
   first volunteer hasn't asked for work or sent a result for that machine in 24 hours.
+- A search for work that takes several requests goes through the queue in order, and outlasts a
+  restart. If the pages that the machine could set up with change meanwhile, it goes on to the end, and
+  then looks again at those that it passed over. Describing the machine starts it afresh.
 - Asking for work again returns the same chain. It changes only when a result arrives, so the page
   that someone is partway through is never swapped. A step whose page has since been edited, deleted or
   found broken is marked `is_stale`, and can be skipped.

@@ -38,7 +38,7 @@ Then, in another shell:
 | Member | `GET /pages/:slug/revisions/:number` | Shows a revision's text |
 | Member | `POST /machines`, `PUT /machines/:id` | Describe a machine by `name` and `facts`. PUT also drops its chain |
 | Member | `GET /machines`, `GET` or `DELETE /machines/:id` | Show or remove their own machines |
-| Member | `POST /machines/:id/work` | Returns the machine with a `chain`, which is empty if nothing was found for it |
+| Member | `POST /machines/:id/work` | Returns the machine with a `chain`, which is empty if nothing was found for it. **Ask again while `is_searching` is true** |
 | Member | `POST /machines/:id/results` | Takes the next `step`'s `outcome` and an optional `note`, and returns the `verdict` and the machine. **Its chain may have changed** |
 | Writer | `PUT /pages/:slug` | Publishes or edits a page: `title`, `text`, `needs`, `creates`, `destroys` |
 | Writer | `PUT /pages/:slug/views` | Sets its popularity, as `views` |
@@ -53,6 +53,12 @@ Slugs and facts are 1 to 64 of `a-z 0-9 - _ . :`, and start with a letter or dig
 and results take `?limit=` and `?from=`, which is the last reply's `next`. A write may have an
 `Idempotency-Key` header.
 
+A request for work takes about a second at most. If the queue begins with many pages that the machine
+can't get to, the chain is empty and `is_searching` is true, and asking again gets further. Each page
+has a search of its own, with the same limited effort wherever it is in the queue. **A page whose own
+search gives up is passed over,** even if there's a way to it. That can happen if the declarations are
+tangled, or if it takes nearly 24 pages that could come in many orders.
+
 An outcome is `passed`, `failed`, or `skipped` if you didn't start the page. After a failure, clean up
 the machine and describe it again when you can. Until then its further failures are `inconclusive`.
 
@@ -63,7 +69,8 @@ since it passed. The report has these lists:
 - `blocked`: none can, but one could if the failed pages that it's `behind` worked.
 - `unreachable`: none could even then, in a chain of up to 24 pages. `missing` has its needs that no
   machine has and no page creates.
-- `undecided`: the declarations are so tangled that the search gave up.
+- `undecided`: the declarations are so tangled that the search gave up. The report is one request, so
+  if hundreds of pages are that hard, each of the others gets a smaller share of its effort.
 
 ## What's proved, checked and tested
 **Proved for every route,** including any that's added later, and also checked on every write

@@ -3,6 +3,7 @@
 import ./facts { Effects, Fact, tidy }
 import ./machines { Machine }
 import ./pages { Revision }
+import ./planner { sweep_effort }
 import ./scenes { server_manual }
 import ./state { State }
 
@@ -52,9 +53,14 @@ fn guide_needs() -> Text {
   "running sso tls ftp search data {List.filled_by(13, i => "plugin-{i + 1}").join(" ")}"
 }
 
-fn State.keep_asking(self, edit machine: Machine) -> List<Text> {
-  for _ in 0..3 { @find_work(edit machine, now) }
-  machine.chain.map(step => step.page)
+// With the least effort, each request looks at one page that's out of reach.
+fn State.keep_asking(self, edit machine: Machine, max_effort: Int = sweep_effort) -> List<Text> {
+  for _ in 0..20 {
+    @find_work(edit machine, now, max_effort)
+    if not machine.sweep.is_unfinished { return machine.chain.map(step => step.page) }
+  }
+
+  panic("the search never ended")
 }
 
 test "popular guides that are out of reach don't hide the page behind them" {
@@ -62,4 +68,67 @@ test "popular guides that are out of reach don't hide the page behind them" {
   for n in 0..each(30, 100, 1_000) { state.add("guide-{n}", guide_needs(), views: 1_000) }
   chain = state.keep_asking(edit machine)
   expect chain.size == 12 and chain.last() == "audit"
+}
+
+// The machine has `off`, and no run of pages gives it both `on` and `off`. So it can't get to the
+// three dead ends, but it takes a search to tell. Their views are 10, 20 and 30.
+fn with_dead_ends() -> State {
+  var state = State {}
+  state.add("switch-on", "off", "on a b c", "off")
+  state.mark_passed("switch-on")
+  for at, part in ["a", "b", "c"] {
+    state.add("end-{part}", "on off {part}", views: 30 - at * 10)
+  }
+
+  state
+}
+
+fn State.is_searching(self, edit machine: Machine) -> Bool {
+  @find_work(edit machine, now, max_effort: 1)
+  machine.sweep.is_unfinished
+}
+
+test "a search goes on for just as long as there are pages left to look at" {
+  var state = with_dead_ends(), machine = Machine("laptop", ["off"], now)
+  state.add("mac-only", "mac")
+  expect List.filled_by(4, _ => state.is_searching(edit machine)) == [true, true, false, false]
+
+  // What was ruled out for one description isn't for the next.
+  machine.describe("laptop", ["on", "off", "a"], now)
+  expect state.keep_asking(edit machine).first() == "end-a"
+}
+
+test "a page that jumps the queue partway through a search is still found" {
+  var state = with_dead_ends(), machine = Machine("laptop", ["off"], now)
+  state.add("use", "on")
+  expect state.is_searching(edit machine)
+  _ = state.pages.update("use", page => page.views = 9_000)
+  expect state.keep_asking(edit machine, 1) == ["switch-on", "use"]
+}
+
+test "a page that was passed over is found once there's a way to it, during a search or after" {
+  var state = with_dead_ends(), machine = Machine("laptop", ["off"], now)
+  state.add("spare", "", "on a")
+  state.mark_passed("spare")
+  _ = state.pages.update("spare", page => page.record(1, :failed))
+  for _ in 0..each(1..=3) { _ = state.is_searching(edit machine) }
+
+  if each(false, true) {
+    _ = state.pages.update("spare", page => page.dismiss_failure())
+    expect state.keep_asking(edit machine, 1) == ["spare", "end-a"]
+  } else {
+    state.add("end-a", "on a")
+    expect state.keep_asking(edit machine, 1) == ["switch-on", "end-a"]
+  }
+}
+
+test "a writer who edits between every two requests can't hold a search back" {
+  var state = with_dead_ends(), machine = Machine("laptop", ["off"], now)
+  state.add("use", "on")
+  for n in 0..4 {
+    state.add("end-a", "on off a", creates: "thing-{n}", views: 30)
+    _ = state.is_searching(edit machine)
+  }
+
+  expect machine.chain.map(step => step.page) == ["switch-on", "use"]
 }

@@ -3,6 +3,7 @@ import server/store
 import ./chains { Step, can_follow, holds_after }
 import ./facts { Fact }
 import ./pages { Verdict }
+import ./sweeps { Sweep }
 
 pub type Name = Text where 1 <= it.size <= 200
 pub type Description = List<Fact> where it.size <= 200
@@ -23,6 +24,7 @@ pub type Machine {
   pub readonly first_failure: Text? = none,
   // The revision of each page that has failed or been skipped here since then.
   pub readonly set_aside: Map<Text, Int> = Map(),
+  pub sweep: Sweep = Sweep {},  // This is blank while it has a chain.
 }
   claim can_follow(@facts, @chain)
   claim every method { @next_step >= old @next_step }

@@ -4,6 +4,7 @@ import random
 import server/saved_state
 import ./machines { Machine, Outcome }
 import ./pages { Revision, Status }
+import ./planner { sweep_effort }
 import ./reports { report_on }
 import ./state { State }
 import ./worlds { ModelPage, World, facts_in }
@@ -103,9 +104,15 @@ fn Game.check_no_needless_steps(self, tester: Tester) {
   }
 }
 
-fn Game.ask(self, edit tester: Tester) {
-  @state.find_work(edit tester.machine, now)
+// With little effort, a search may take several turns, and the manual may change between them.
+fn Game.ask(self, edit tester: Tester, has_little_effort: Bool) {
+  @state.find_work(edit tester.machine, now, if has_little_effort { 1 } else { sweep_effort })
   @check_chain(tester)
+  if tester.machine.sweep.is_unfinished {
+    expect has_little_effort and tester.machine.chain.is_empty()
+    return
+  }
+
   has_work = @revisions.size.any_below(page => @is_worth_giving(tester, page))
   expect tester.machine.chain.any(step => step.is_goal) == has_work
   @check_no_needless_steps(tester)
@@ -251,7 +258,7 @@ test "the queue agrees with a plain model" (seed: u32) {
       }
       12 => if rng.below(2) == 0 { game.delete_page(rng.below(world.pages.size)) }
       13 => game.dismiss_failure(rng.below(world.pages.size))
-      _ if tester.machine.chain.is_empty() => game.ask(edit tester)
+      _ if tester.machine.chain.is_empty() => game.ask(edit tester, has_little_effort: at == 0)
       3 | 4 => game.report(edit tester, :failed)
       5 => game.report(edit tester, :skipped)
       else => game.report(edit tester, :passed)

@@ -3,12 +3,17 @@
 import ./chains { Step }
 import ./machines { Machine }
 import ./manuals { Entry, Manual, max_chain }
+import ./sweeps { Sweep, digest_of, digest_of_ways }
 
 // A chain is only longer than this if its first goal takes more setting up.
 const usual_chain = 5
 
 // Other writes wait for a plan, so its searches share a fixed effort.
-pub const plan_effort = 20_000_000
+const plan_effort = 20_000_000
+
+// The part of it that may go on pages which turn out to be out of reach. What's left is enough for
+// any one page's search to have its full share, so the pages ahead make no difference to that.
+pub const sweep_effort = plan_effort / 2
 
 // Whether the step is a true copy of a page that hasn't failed, and that this machine hasn't set
 // aside.
@@ -21,17 +26,68 @@ pub spec fn is_fit(manual: Manual, machine: Machine, step: Step) -> Bool {
   }
 }
 
-// Returns an empty chain if the machine can't get to any page. A page that's taken by another
-// volunteer is only a goal if nothing else can be, so sitting on a chain keeps nobody from working.
-pub fn new_chain(manual: Manual, machine: Machine, is_taken: fn(Entry) -> Bool, max_effort: Int = plan_effort) -> List<Step> {
-  claim every step in result { is_fit(manual, machine, step) }
+// If the chain is empty, the sweep is for the machine to keep until its next request.
+pub data Plan { chain: List<Step>, sweep: Sweep }
 
-  var effort = max_effort
-  untaken = manual.positions(entry => entry.page.awaits_test() and not is_taken(entry))
-  chain = chain_to(manual, machine, untaken, usual_chain, edit effort)
-  if not chain.is_empty() { return chain }
-  taken = manual.positions(entry => entry.page.awaits_test() and is_taken(entry))
-  chain_to(manual, machine, taken, usual_chain, edit effort)
+pub fn new_chain(
+  manual: Manual,
+  machine: Machine,
+  is_taken: fn(Entry) -> Bool,
+  max_effort: Int = sweep_effort,
+) -> Plan {
+  claim every step in result.chain { is_fit(manual, machine, step) }
+  claim result.chain.is_empty() or not result.sweep.is_unfinished
+
+  // A page that's taken by another volunteer is only a goal if nothing else can be, so sitting on a
+  // chain keeps nobody from working.
+  queues = [
+    manual.positions(entry => entry.page.awaits_test() and not is_taken(entry)),
+    manual.positions(entry => entry.page.awaits_test() and is_taken(entry)),
+  ]
+
+  var effort = plan_effort, sweep = copy machine.sweep
+  goals = find_goals(manual, machine, queues, edit sweep, edit effort, max_effort)
+  if goals.is_empty() { return Plan { chain: [], sweep } }
+  Plan { chain: chain_to(manual, machine, goals, usual_chain, edit effort), sweep: Sweep {} }
+}
+
+// Returns the first page that the machine can get to, and the rest of that page's queue. It returns
+// nothing if there's no such page, or if `max_effort` is spent first, and the sweep says which.
+fn find_goals(
+  manual: Manual,
+  machine: Machine,
+  queues: [List<Int>],
+  edit sweep: Sweep,
+  edit effort: Int,
+  max_effort: Int,
+) -> List<Int> {
+  graph = manual.graph
+  is_usable = manual.entries.map(entry => may_use(machine, entry))
+  reach = graph.reach(graph.numbers_of(machine.facts.keys()), is_usable)
+  ways = digest_of_ways(manual, at => reach.may_lead_to(at, max_chain))
+  sweep.resume(ways)
+
+  pause_at = effort - max_effort
+  loop {
+    for queue in queues {
+      for at, goal in queue {
+        if not reach.may_lead_to(goal, max_chain) { continue }
+        needs = digest_of(manual.entries[goal].page.effects.needs)
+        if sweep.ruled_out.has(needs) { continue }
+        if effort <= pause_at {
+          sweep.is_unfinished = true
+          return []
+        }
+
+        if graph.route(reach, goal, max_chain, edit effort) is :found(_) { return queue[at..] }
+        sweep.ruled_out.add(needs)
+      }
+    }
+
+    sweep.is_unfinished = false
+    if sweep.ways == ways { return [] }
+    sweep = Sweep { ways }
+  }
 }
 
 // Finds another way to the goals among `unfinished`, from where the machine is now. It takes on no

@@ -15,7 +15,7 @@ fn page(
 }
 
 fn planned(take listed: List<(Text, Page)>, held: List<Fact> = []) -> Text {
-  new_chain(Manual(listed, now), Machine("laptop", held, now), _ => false)
+  new_chain(Manual(listed, now), Machine("laptop", held, now), _ => false).chain
     .map(step => step.page)
     .join(" ")
 }

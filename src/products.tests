@@ -104,7 +104,7 @@ test "every page within reach of a chain is handed out, by a shortest route" {
   var pages = listed(world, edit rng)
   machine = Machine("laptop", facts_in(world.start), now)
   loop {
-    chain = planner.new_chain(Manual(pages, now), machine, _ => false)
+    chain = planner.new_chain(Manual(pages, now), machine, _ => false).chain
     first = chain.find_where(step => step.is_goal) else break
     expect distance(world, number(chain[first].page)) == first + 1
     expect chain.size <= max(first + 1, 5)
@@ -185,7 +185,7 @@ test "whoever keeps asking gets the goal that they would without the pages that 
     state.machines.put(("bo", "1"), other)
   }
 
-  expected = state.first_goal(1, planner.plan_effort) else panic("there's work")
+  expected = state.first_goal(1, planner.sweep_effort) else panic("there's work")
   size = 1 + rng.below(4)
   state.add_crowd(size, edit rng)
   expect state.first_goal(asks: size + 1, max_effort: 1 << rng.below(20)) == expected

@@ -23,7 +23,11 @@ pub spec fn names_only_failures(manual: Manual, prospect: Prospect) -> Bool {
 
 // `machines` has each machine's facts, from `Graph.numbers_of`. The result is by position in the
 // manual.
-pub fn survey(manual: Manual, take machines: Set<List<Int>>, max_effort: Int = stage_effort) -> Map<Int, Prospect> {
+pub fn survey(
+  manual: Manual,
+  take machines: Set<List<Int>>,
+  max_effort: Int = stage_effort,
+) -> Map<Int, Prospect> {
   claim every _, prospect in result { names_only_failures(manual, prospect) }
 
   graph = manual.graph
@@ -96,8 +100,13 @@ fn try_each(
 
     reach = graph.reach(start, is_usable)
     effort -= reach.work + pending.size
+
+    // Half of the effort is held back in equal parts, so that the first pages can't use it all.
+    reserved = max(effort, 0) / 2 / pending.size
+    effort -= reserved * pending.size
     pending.retain(goal => {
-      route = graph.route(reach, goal, max_chain, edit effort)
+      effort += reserved
+      route = graph.route(reach, goal, max_chain, edit effort, reserved)
       if route is not :impossible { attempts[goal] = Attempt { route, start: at } }
       route is not :found(_)
     })

@@ -98,6 +98,17 @@ pub fn Tester.new(name: Str, has: Str = "linux") -> Tester {
 }
 
 pub fn Tester.ask(self) -> Text { chain_in(@client.post("{@path}/work", "")) }
+
+// Asks for as long as the server says that it's still searching.
+pub fn Tester.keep_asking(self) -> Text {
+  for _ in 0..100 {
+    reply = @client.post("{@path}/work", "")
+    if reply.json_at("is_searching") == "false" { return chain_in(reply) }
+  }
+
+  panic("the search never ended")
+}
+
 pub fn Tester.machine(self) -> Reply { @client.get(@path) }
 
 pub fn Tester.describe(self, has: Str) {

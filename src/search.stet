@@ -131,8 +131,16 @@ const least_share = 2_000
 const greatest_share = 250_000
 
 // Looks for a route of at most `max_size` pages, on a share of the effort that's left for a whole
-// job. It still gets a little once that's gone, so that a few hard pages can't hide the easy ones.
-pub fn Graph.route(self, reach: Reach, goal: Int, max_size: Int, edit effort: Int) -> Route {
+// job. It still gets a little once that's gone, or what was `reserved` for it, so that hard pages
+// can't hide the easy ones.
+pub fn Graph.route(
+  self,
+  reach: Reach,
+  goal: Int,
+  max_size: Int,
+  edit effort: Int,
+  reserved: Int = 0,
+) -> Route {
   require max_size <= out_of_reach
 
   claim if result is :found(route) {
@@ -141,7 +149,7 @@ pub fn Graph.route(self, reach: Reach, goal: Int, max_size: Int, edit effort: In
 
   // Some goals are settled for less than it would cost to focus on them, and others only with a
   // focus. There's no telling which, so the two take turns, with more effort each time.
-  share = (effort / 8).clamp(least_share, greatest_share)
+  share = max(effort / 8, reserved).clamp(least_share, greatest_share)
   var limit = least_share, focus: Focus? = none
   loop {
     outcome = spend(edit effort, limit, it => @search(reach, goal, max_size, focus, edit it))

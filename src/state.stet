@@ -108,7 +108,12 @@ spec fn State.copies_page(self, step: Step) -> Bool {
 }
 
 // Gives the machine a chain, unless it already has one, which its owner may be partway through.
-pub fn State.find_work(self, edit machine: Machine, now: Moment, max_effort: Int = planner.plan_effort) {
+pub fn State.find_work(
+  self,
+  edit machine: Machine,
+  now: Moment,
+  max_effort: Int = planner.sweep_effort,
+) {
   claim machine.facts == (old machine).facts
     and machine.first_failure == (old machine).first_failure
   claim machine.next_step == (old machine).next_step and machine.active_at == now
@@ -119,13 +124,14 @@ pub fn State.find_work(self, edit machine: Machine, now: Moment, max_effort: Int
   }
 
   if not machine.chain.is_empty() { return machine.mark_active(now) }
-  chain = planner.new_chain(
+  plan = planner.new_chain(
     @manual(now),
     machine,
     entry => @is_taken(entry.slug, entry.page.revision, now),
     max_effort,
   )
-  machine.assign(chain, now)
+  machine.assign(plan.chain, now)
+  machine.sweep = plan.sweep
 }
 
 fn State.is_taken(self, slug: Str, revision: Int, now: Moment) -> Bool {

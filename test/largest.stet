@@ -11,6 +11,7 @@ data Login is Json { name: Text, password: Text }
 data Session is Json { token: Text }
 data Step is Json { step: Int, page: Text }
 data Machine is Json { id: Text, chain: List<Step> }
+data Work is Json { is_searching: Bool, chain: List<Step> }
 data Failure is Json { page: Text, blocks: List<Text> }
 data Report is Json { failed: List<Failure> }
 
@@ -54,14 +55,34 @@ fn publish(writer: web.Client, number: Int) {
     .put("needs", long_facts(if number == 0 { "base" } else { "made-{below}" }))
     .put("creates", long_facts("made-{number}"))
     .put("destroys", long_facts("gone-{number}"))
-  _ = writer.request("/pages/p{number}", web.Request { method: "PUT", body: :json(draft.finish()) })
+  put(writer, "/pages/p{number}", draft.finish())
+}
+
+fn put(client: web.Client, path: Url, body: Str) {
+  _ = client.request(path, web.Request { method: "PUT", body: :json(body) })
+}
+
+// Rewrites some pages, so that all that a bare machine can test is behind 100 that are too hard to
+// search.
+fn crowd_the_queue(writer: web.Client) {
+  parts = long_facts("part", 131)
+  for at, part in parts {
+    draft = json.object().put("title", "t").put("text", "t").put("creates", [part])
+    put(writer, "/pages/p{1_000 + at}", draft.finish())
+  }
+
+  for at in 0..100 {
+    draft = json.object().put("title", "t").put("text", "t").put("needs", parts[at..at + 32])
+    put(writer, "/pages/p{2_000 + at}", draft.finish())
+    put(writer, "/pages/p{2_000 + at}/views", `{"views":9}`)
+  }
 }
 
 fn main() {
   var server = start()
   (writer, ann) = (sign_in("/login", "boss"), sign_in("/join", "ann"))
   _ = tasks.map_index(8, first => for number in first..page_count by 8 { publish(writer, number) })
-  _ = writer.request("/pages/p23/views", web.Request { method: "PUT", body: :json(`{"views":9}`) })
+  put(writer, "/pages/p23/views", `{"views":9}`)
 
   form = json.object().put("name", "laptop").put("facts", long_facts("base", 200))
   id = ann.post_json<Machine>("/machines", form.finish()).id
@@ -77,6 +98,18 @@ fn main() {
   server = start()
   [root] = writer.get_json<Report>("/report").failed else panic("one page should have failed")
   if root.page != "p0" or root.blocks.size != page_count - 1 { panic("the rest should be blocked") }
+
+  // A search for work takes several requests, and a restart doesn't set it back.
+  crowd_the_queue(writer)
+  put(ann, "/machines/{id}", `{"name":"laptop","facts":[]}`)
+  for is_last in [false, false, true] {
+    _ = exec.stop(server, :kill, 0s)
+    server = start()
+    work = ann.post_json<Work>("/machines/{id}/work", `{}`)
+    if work.is_searching == is_last or work.chain.is_empty() == is_last {
+      panic("the search should end with a chain on the third request")
+    }
+  }
 
   // On Windows, :term is a kill.
   stopped = exec.stop(server, :term, 10s)

@@ -161,12 +161,17 @@ fn delete_machine(caller: SignedIn<Text>, request: Request, id: Str) -> Response
   })
 }
 
+data WorkReply is Json { is_searching: Bool, machine: format.Flat<MachineReply> }
+
 fn ask_for_work(caller: SignedIn<Text>, request: Request, id: Str) -> Response {
   database.write(request, caller, (state, tx) => {
     var machine = access.own_machine(state, tx.user_id, id)
     state.find_work(edit machine, tx.now)
     state.machines.put((tx.user_id, id), machine)
-    http.json_of(200, machine_reply(state, id, machine))
+    http.json_of(200, WorkReply {
+      is_searching: machine.sweep.is_unfinished,
+      machine: format.Flat { value: machine_reply(state, id, machine) },
+    })
   })
 }
 

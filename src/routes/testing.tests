@@ -1,5 +1,5 @@
 import tasks
-import server/scenarios { wait }
+import server/scenarios { TestClient, wait }
 import /src/scenes {
   Tester, chain_in, log_in, new_machine, publish, publish_backup_manual, publish_server_manual,
   sign_up, status_of, with_server,
@@ -48,6 +48,42 @@ test "a page is handed out even if the server has to be stopped, started and upg
     expect ann.ask().ends_with("audit")
     for _ in 0..12 { _ = ann.report("passed") }
     expect status_of(writer, "audit") == "passed"
+  })
+}
+
+// Adds 13 plugins to the server's manual, and has Ann pass everything but `audit`. Returns the
+// needs of a guide that takes 25 pages.
+fn prepare_for_guides(writer: TestClient, ann: Tester) -> Text {
+  plugins = List.filled_by(13, i => "plugin-{i + 1}")
+  for plugin in plugins {
+    _ = publish(writer, plugin, needs: "running", creates: plugin)
+  }
+
+  _ = writer.delete("/pages/audit")
+  while ann.ask() != "" {
+    while chain_in(ann.report("passed")) != "" {}
+    ann.describe("fresh")
+  }
+
+  needs = "running sso tls ftp search data"
+  _ = (publish(writer, "audit", needs), writer.put("/pages/audit/views", `{"views":900}`))
+  "{needs} {plugins.join(" ")}"
+}
+
+test "the page behind a hundred guides is handed out, and then the search for work ends" {
+  with_server(() => {
+    (writer, ann) = (publish_server_manual(), Tester("ann", "fresh"))
+    needs = prepare_for_guides(writer, ann)
+    for n in 0..100 {
+      _ = publish(writer, "guide-{n}", needs)
+      _ = writer.put("/pages/guide-{n}/views", `{"views":1000}`)
+    }
+
+    chain = ann.keep_asking()
+    expect chain.words().count() == 12 and chain.ends_with("audit")
+    for _ in 0..12 { _ = ann.report("passed") }
+    ann.describe("fresh")
+    expect ann.keep_asking() == ""
   })
 }
 
