@@ -1,3 +1,4 @@
+import json
 import tasks
 import server/scenarios { TestClient, wait }
 import /src/scenes {
@@ -289,6 +290,26 @@ test "a goal that one detour uses to set up isn't lost by the next" {
 
     _ = writer.delete("/pages/launch")
     expect chain_in(ann.report("passed")) == "compile"
+  })
+}
+
+test "a detour changes the order of its goals, rather than drop one" {
+  with_server(() => {
+    (writer, ann, bo) = (log_in("boss"), Tester("ann", "linux app"), Tester("bo"))
+    _ = publish(writer, "install", needs: "linux", creates: "app")
+    _ = publish(writer, "load-data", needs: "app", creates: "data")
+    _ = publish(writer, "uninstall", needs: "app", destroys: "app data")
+    _ = publish(writer, "tls", needs: "app")
+    for (slug, views) in [("load-data", 90_000), ("uninstall", 3_000), ("tls", 500)] {
+      _ = writer.put("/pages/{slug}/views", json.object().put("views", views).finish())
+    }
+
+    expect ann.ask() == "load-data uninstall install tls"
+    _ = (bo.ask(), bo.report("failed"))
+    detour = ann.report("passed")
+    expect chain_in(detour) == "tls uninstall"
+    expect detour.json_at("chain.0.is_goal") == "true"
+      and detour.json_at("chain.1.is_goal") == "true"
   })
 }
 
