@@ -136,13 +136,8 @@ fn Game.report(edit self, edit tester: Tester, outcome: Outcome) {
     :skipped => {}
   }
 
-  // The first goal that can still be reached is never given up.
   @check_chain(tester)
   goals = chain[1..].filter(later => later.is_goal).map(later => later.page)
-  if goals.first_where(goal => @is_worth_giving(tester, number(goal))) is some(goal) {
-    expect tester.machine.chain.any(later => later.page == goal)
-  }
-
   is_on_course = outcome is :passed and chain[1..].all(later => {
     @is_working(number(later.page)) and later.revision == @revisions[number(later.page)].size
   })
@@ -154,23 +149,15 @@ fn Game.report(edit self, edit tester: Tester, outcome: Outcome) {
   }
 }
 
-// The new chain gets to each of the old goals that it can after the ones before, and does no more.
 fn Game.check_detour(self, tester: Tester, goals: [Text]) {
   chain = tester.machine.chain
-  var held = tester.held, done = 0
-  for goal in goals {
-    if not @awaits_test(number(goal)) or chain[..done].any(step => step.page == goal) { continue }
-    if not @can_reach(held, number(goal), 24 - done, page => @is_usable(tester, page)) { continue }
-    last = chain.find_where(step => step.page == goal) else panic("a goal was given up")
-    expect not @can_reach(held, number(goal), last - done, page => @is_usable(tester, page))
-    for step in chain[done..=last] {
-      held = @world.pages[number(step.page)].run(held) else panic("a need isn't met")
-    }
+  @world.check_detour(
+    tester.held,
+    goals.map(goal => number(goal)).filter(goal => @awaits_test(goal)),
+    chain.map(step => number(step.page)),
+    List.filled_by(@revisions.size, page => @is_usable(tester, page)),
+  )
 
-    done = last + 1
-  }
-
-  expect done == chain.size
   expect chain.all(step => not step.is_goal or goals.has(step.page))
 
   // A goal that now sets up for another is still a goal, or the next detour could drop it.

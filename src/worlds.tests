@@ -61,3 +61,70 @@ pub fn World.shortest(self, held: Int, goal: Int, is_usable: [Bool]) -> Int? {
 
   none
 }
+
+// A run of pages, and the facts that it leaves.
+data Way { pages: List<Int>, held: Int }
+
+// Every shortest route to `goal`, if that takes no more than `room` pages.
+fn World.ways(self, held: Int, goal: Int, room: Int, is_usable: [Bool]) -> List<Way> {
+  size = @shortest(held, goal, is_usable) else return []
+  if size > room { return [] }
+  var found = List<Way>()
+  for at, page in @pages {
+    after = page.run(held) else continue
+    if at == goal { return [Way { pages: [at], held: after }] }
+    if not is_usable[at] { continue }
+    for way in @ways(after, goal, size - 1, is_usable) {
+      found.push(Way { pages: [Int(at)] + way.pages, held: way.held })
+    }
+  }
+
+  found
+}
+
+// How many goals a chain keeps by taking them in this order, whichever shortest ways it takes.
+fn World.sure_to_keep(self, held: Int, order: [Int], room: Int, is_usable: [Bool]) -> Int {
+  goal = order.first() else return 0
+  counts = @ways(held, goal, room, is_usable).map(way => {
+    rest = order.filter(other => not way.pages.has(other))
+    order.size - rest.size + @sure_to_keep(way.held, rest, room - way.pages.size, is_usable)
+  })
+
+  counts.min() else @sure_to_keep(held, order[1..], room, is_usable)
+}
+
+// Whether the chain takes a shortest way to each goal that it can after the ones before, and does
+// no more.
+fn World.is_in_order(
+  self,
+  held: Int,
+  order: [Int],
+  chain: [Int],
+  room: Int,
+  is_usable: [Bool],
+) -> Bool {
+  goal = order.first() else return chain.is_empty()
+  ways = @ways(held, goal, room, is_usable)
+  if ways.is_empty() {
+    return @is_in_order(held, order[1..], chain, room, is_usable)
+  }
+
+  way = ways.first_where(it => it.pages == chain.first_items(it.pages.size)) else return false
+  rest = order.filter(other => not way.pages.has(other))
+  @is_in_order(way.held, rest, chain[way.pages.size..], room - way.pages.size, is_usable)
+}
+
+fn orders_of(goals: [Int]) -> List<List<Int>> {
+  if goals.is_empty() { return [[]] }
+  goals.flat_map(first => {
+    orders_of(goals.filter(goal => goal != first)).map(rest => [first] + rest)
+  })
+}
+
+pub fn World.check_detour(self, held: Int, goals: [Int], chain: [Int], is_usable: [Bool]) {
+  (orders, kept) = (orders_of(goals), goals.count(goal => chain.has(goal)))
+  expect orders.any(order => @is_in_order(held, order, chain, 24, is_usable))
+  for order in orders { expect kept >= @sure_to_keep(held, order, 24, is_usable) }
+  expect @is_in_order(held, goals, chain, 24, is_usable)
+    or kept > @sure_to_keep(held, goals, 24, is_usable)
+}

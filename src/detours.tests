@@ -1,0 +1,40 @@
+// Compares detours with a model that tries every order of their goals, and every shortest way to
+// each.
+import random
+import ./chains { Step }
+import ./machines { Machine }
+import ./manuals { Manual }
+import ./pages { Page, Revision }
+import ./planner
+import ./worlds { ModelPage, World, facts_in }
+
+const now = Moment.epoch()
+
+// Returns the pages of the detour to these goals.
+fn detour(world: World, goals: [Int], is_usable: [Bool]) -> List<Int> {
+  listed = List.filled_by(world.pages.size, at => {
+    var page = Page(1, Revision { title: "T", text: "T", effects: world.pages[at].effects() }, now)
+    if not is_usable[at] { page.record(1, :failed) }
+    ("{at}", page)
+  })
+
+  unfinished = goals.map(at => {
+    Step { page: "{at}", revision: 1, effects: world.pages[at].effects(), is_goal: true }
+  })
+
+  planner.reroute(Manual(listed, now), Machine("laptop", facts_in(world.start), now), unfinished)
+    .map(step => step.page.to_int() else panic("a slug here is a number"))
+}
+
+test "a detour keeps as many goals as any order would, in their old order if it can" (seed: u32) {
+  var rng = random.new(seed)
+  for _ in 0..10 {
+    var world = World(edit rng)
+    world.start |= World(edit rng).start
+    is_usable = world.pages.map(_ => rng.below(6) > 0)
+    var goals = List.filled_by(world.pages.size, at => Int(at))
+    rng.shuffle(edit goals)
+    goals.truncate(5)
+    world.check_detour(world.start, goals, detour(world, goals, is_usable), is_usable)
+  }
+}
