@@ -1,9 +1,7 @@
 # Notes
 
 ## Open questions about the spec
-- **What if a detour can't keep every goal?** The way to one goal may destroy what another needs, or
-  leave no room for it. The earlier goal is kept, and the other stays in the queue for a later chain,
-  even if another way to the first would have kept both.
+None.
 
 ## Rules that must always hold
 1. I'm never handed a page that my machine isn't ready for: its needs are met by the starting
@@ -33,8 +31,9 @@
 - Asking for work again returns the same chain. It changes only when a result arrives, so the page
   that someone is partway through is never swapped. A step whose page has since been edited, deleted or
   found broken is marked `is_stale`, and can be skipped.
-- Rerouting keeps the goals that can still be reached and adds none. A goal stays one even if it now
-  sets up for another. The steps get new numbers, and a result for any step but the next gets 409.
+- A detour keeps its goals in their old order unless another order keeps more of them, and then takes
+  one that keeps the most. It tries one shortest way to each goal, and adds no goals. One that's dropped
+  stays in the queue, and one that now sets up for another stays a goal. The steps get new numbers, and a result for any step but the next gets 409.
 - Only a machine's first failure can be blamed on its page, since a page that stops halfway can leave
   anything behind. Later ones are `inconclusive` until it's described again, even if only to rename it.
 - A page's *setup* on a machine is each passed step that last created one of its needs there, and the

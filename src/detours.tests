@@ -38,3 +38,24 @@ test "a detour keeps as many goals as any order would, in their old order if it 
     world.check_detour(world.start, goals, detour(world, goals, is_usable), is_usable)
   }
 }
+
+fn page(needs: Int, creates: Int = 0, destroys: Int = 0) -> ModelPage {
+  ModelPage { needs, creates, destroys }
+}
+
+fn detour_to(goals: [Int], start: Int, take pages: List<ModelPage>) -> List<Int> {
+  is_usable = pages.map(_ => true)
+  detour(World { start, pages }, goals, is_usable)
+}
+
+test "a goal that would leave no room for two others is the one that's dropped" {
+  var pages = List.filled_by(24, at => page(needs: 1 << at, creates: 2 << at))
+  pages.extend([page(0), page(0)])
+  expect detour_to([23, 24], 1, pages) == List.filled_by(24, at => Int(at))
+  expect detour_to([23, 24, 25], 1, pages) == [24, 25]
+}
+
+test "the old order stands if leaving out a goal keeps as many as another order would" {
+  pages: List<ModelPage> = [page(1, destroys: 3), page(2), page(1, destroys: 1)]
+  expect detour_to([0, 1, 2], 3, pages) == [1, 2]
+}

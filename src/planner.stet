@@ -1,8 +1,10 @@
 // Strings routes together into a chain for one machine. A chain from here is only a proposal, which
 // `Machine.assign` checks.
 import ./chains { Step }
+import ./facts { Fact }
 import ./machines { Machine }
 import ./manuals { Entry, Manual, max_chain }
+import ./search { Reach }
 import ./sweeps { Sweep, digest_of, digest_of_ways }
 
 // A chain is only longer than this if its first goal takes more setting up.
@@ -48,7 +50,7 @@ pub fn new_chain(
   var effort = plan_effort, sweep = copy machine.sweep
   goals = find_goals(manual, machine, queues, edit sweep, edit effort, max_effort)
   if goals.is_empty() { return Plan { chain: [], sweep } }
-  Plan { chain: chain_to(manual, machine, goals, usual_chain, edit effort), sweep: Sweep {} }
+  Plan { chain: chain_to(manual, machine, goals, edit effort), sweep: Sweep {} }
 }
 
 // Returns the first page that the machine can get to, and the rest of that page's queue. It returns
@@ -61,9 +63,7 @@ fn find_goals(
   edit effort: Int,
   max_effort: Int,
 ) -> List<Int> {
-  graph = manual.graph
-  is_usable = manual.entries.map(entry => may_use(machine, entry))
-  reach = graph.reach(graph.numbers_of(machine.facts.keys()), is_usable)
+  reach = reach_from(manual, machine, machine.facts)
   ways = digest_of_ways(manual, at => reach.may_lead_to(at, max_chain))
   sweep.resume(ways)
 
@@ -79,7 +79,10 @@ fn find_goals(
           return []
         }
 
-        if graph.route(reach, goal, max_chain, edit effort) is :found(_) { return queue[at..] }
+        if manual.graph.route(reach, goal, max_chain, edit effort) is :found(_) {
+          return queue[at..]
+        }
+
         sweep.ruled_out.add(needs)
       }
     }
@@ -99,9 +102,14 @@ pub fn reroute(manual: Manual, machine: Machine, unfinished: [Step]) -> List<Ste
     manual.positions(entry => entry.slug == step.page and entry.page.awaits_test())
   })
 
-  // A goal that now sets up for another stays a goal, so that the next detour keeps it too.
   var effort = plan_effort
-  var chain = chain_to(manual, machine, goals, max_chain, edit effort)
+  var chain = detour(manual, machine, machine.facts, goals, max_chain, :same, edit effort)
+  if count_kept(manual, goals, chain) < goals.size {
+    other = detour(manual, machine, machine.facts, goals, max_chain, :free, edit effort)
+    if count_kept(manual, goals, other) > count_kept(manual, goals, chain) { chain = other }
+  }
+
+  // A goal that now sets up for another stays a goal, so that the next detour keeps it too.
   for goal in goals {
     at = chain.find_where(step => step.page == manual.entries[goal].slug) else continue
     chain[at].is_goal = true
@@ -110,53 +118,97 @@ pub fn reroute(manual: Manual, machine: Machine, unfinished: [Step]) -> List<Ste
   chain
 }
 
+type Order = same | free
+
+// Returns the chain from `held` that keeps the most goals. Of those that keep as many, it's the one
+// that takes the earlier goals first. A chain has at most five goals, so every order can be tried.
+fn detour(
+  manual: Manual,
+  machine: Machine,
+  held: Set<Fact>,
+  goals: [Int],
+  room: Int,
+  order: Order,
+  edit effort: Int,
+) -> List<Step> {
+  require room <= max_chain
+
+  claim every step in result { is_fit(manual, machine, step) }
+
+  if goals.is_empty() { return [] }
+  reach = reach_from(manual, machine, held)
+  candidates = goals.filter(goal => reach.may_lead_to(goal, room))
+  var best = List<Step>(), open = copy candidates
+  for goal in candidates {
+    invariant every step in best { is_fit(manual, machine, step) }
+
+    if count_kept(manual, goals, best) >= open.size { break }
+    outcome = manual.graph.shortest_route(reach, goal, room, edit effort)
+
+    // A goal that's out of reach here is out of reach after any other, too.
+    if outcome is :impossible or order is :same { open.retain(other => other != goal) }
+    :found(route) = outcome else continue
+
+    var after = copy held
+    first = follow(manual, route, edit after)
+    rest = open.filter(other => not route.has(other))
+    chain = first + detour(manual, machine, after, rest, room - route.size, order, edit effort)
+    if count_kept(manual, goals, chain) > count_kept(manual, goals, best) { best = chain }
+  }
+
+  best
+}
+
+fn count_kept(manual: Manual, goals: [Int], chain: [Step]) -> Int {
+  goals.count(goal => chain.any(step => step.page == manual.entries[goal].slug))
+}
+
 fn may_use(machine: Machine, entry: Entry) -> Bool {
   not entry.page.is_broken() and machine.set_aside.get(entry.slug) != entry.page.revision
 }
 
+fn reach_from(manual: Manual, machine: Machine, held: Set<Fact>) -> Reach {
+  claim every at: Int {
+    if result.allows(at) {
+      manual.entries.get(at) is some(entry) and may_use(machine, entry)
+    }
+  }
+
+  is_usable = manual.entries.map(entry => may_use(machine, entry))
+  manual.graph.reach(manual.graph.numbers_of(held.keys()), is_usable)
+}
+
+// Returns the route's steps, and changes `held` as they would.
+fn follow(manual: Manual, route: [Int], edit held: Set<Fact>) -> List<Step> {
+  for at in route { manual.entries[at].page.effects.apply(edit held) }
+  route.map(at => {
+    Entry { slug, page } = manual.entries[at]
+    Step { page: slug, revision: page.revision, effects: page.effects, is_goal: at == route.last() }
+  })
+}
+
 // Adds a route to each goal in turn, leaving out any that can't be reached or would take the chain
-// past `room` pages. The first route may be as long as any chain.
-fn chain_to(
-  manual: Manual,
-  machine: Machine,
-  goals: [Int],
-  room: Int,
-  edit effort: Int,
-) -> List<Step> {
+// past its usual length. The first route may be as long as any chain.
+fn chain_to(manual: Manual, machine: Machine, goals: [Int], edit effort: Int) -> List<Step> {
   claim every step in result { is_fit(manual, machine, step) }
 
-  graph = manual.graph
-  is_usable = manual.entries.map(entry => may_use(machine, entry))
   var held = copy machine.facts, chain = List<Step>()
-  var reach = graph.reach(graph.numbers_of(held.keys()), is_usable)
-
+  var reach = reach_from(manual, machine, held)
   for goal in goals {
     invariant every step in chain { is_fit(manual, machine, step) }
-    invariant every page: Int {
-      if reach.allows(page) { is_usable.get(page) == true }
+    invariant every at: Int {
+      if reach.allows(at) {
+        manual.entries.get(at) is some(entry) and may_use(machine, entry)
+      }
     }
 
-    if chain.size >= room { break }
+    if chain.size >= usual_chain { break }
     if chain.any(step => step.page == manual.entries[goal].slug) { continue }
 
-    max_size = if chain.is_empty() { max_chain } else { room - chain.size }
-    :found(route) = graph.shortest_route(reach, goal, max_size, edit effort) else continue
-
-    for at in route {
-      invariant every step in chain { is_fit(manual, machine, step) }
-
-      Entry { slug, page } = manual.entries[at]
-      chain.push(Step {
-        page: slug,
-        revision: page.revision,
-        effects: page.effects,
-        is_goal: at == goal,
-      })
-
-      page.effects.apply(edit held)
-    }
-
-    reach = graph.reach(graph.numbers_of(held.keys()), is_usable)
+    max_size = if chain.is_empty() { max_chain } else { usual_chain - chain.size }
+    :found(route) = manual.graph.shortest_route(reach, goal, max_size, edit effort) else continue
+    chain += follow(manual, route, edit held)
+    reach = reach_from(manual, machine, held)
   }
 
   chain
