@@ -38,8 +38,10 @@ None.
   anything behind. Later ones are `inconclusive` until it's described again, even if only to rename it.
 - A page's *setup* on a machine is each passed step that last created one of its needs there, and the
   setup of those steps in turn, since the machine was described. A failure is `inconclusive` if any of
-  those is stale when it arrives, and the machine is treated as after any failure. A verdict never
-  changes afterward.
+  those is stale when it arrives, and the machine is treated as after any failure. That goes for an
+  earlier revision of the page itself, too. A verdict never changes afterward.
+- A machine that was last described before setups were tracked is taken to have passed all that its
+  owner has passed on machines with the same description, until it's described again.
 - A page that has passed stays `passed` after an `inconclusive` result, and isn't queued again.
 - A pass doesn't cancel a failure, which stands until the page is edited, or the failure is dismissed
   or withdrawn. Passes don't expire, so when every page has passed, there's no work.

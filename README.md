@@ -39,7 +39,7 @@ Then, in another shell:
 | Member | `POST /machines`, `PUT /machines/:id` | Describe a machine by `name` and `facts`. PUT also drops its chain |
 | Member | `GET /machines`, `GET` or `DELETE /machines/:id` | Show or remove their own machines |
 | Member | `POST /machines/:id/work` | Returns the machine with a `chain`, which is empty if nothing was found for it. **Ask again while `is_searching` is true** |
-| Member | `POST /machines/:id/results` | Takes the next `step`'s `outcome` and an optional `note`, and returns the `verdict` and the machine. **Its chain may have changed** |
+| Member | `POST /machines/:id/results` | Takes the next `step`'s `outcome` and an optional `note`, and returns the `verdict`, `doubted_setup` and the machine. **Its chain may have changed** |
 | Writer | `PUT /pages/:slug` | Publishes or edits a page: `title`, `text`, `needs`, `creates`, `destroys` |
 | Writer | `PUT /pages/:slug/views` | Sets its popularity, as `views` |
 | Writer | `DELETE /pages/:slug` | Takes it out of the queue |
@@ -61,6 +61,8 @@ tangled, or if it takes nearly 24 pages that could come in many orders.
 
 An outcome is `passed`, `failed`, or `skipped` if you didn't start the page. After a failure, clean up
 the machine and describe it again when you can. Until then its further failures are `inconclusive`.
+So is a failure whose setup is in doubt: a page that met one of its needs, directly or through others,
+has since been edited or deleted, or stands failed. The result names those pages in `doubted_setup`.
 
 A page's status is `untested`, `passed`, `failed`, `inconclusive`, or `outdated` if it has been edited
 since it passed. The report has these lists:

@@ -11,6 +11,8 @@ pub type Description = List<Fact> where it.size <= 200
 // For this long after a volunteer was last heard from, they're expected to finish their chain.
 pub const active_for = 24h
 
+pub data Pass { page: Text, revision: Int }
+
 pub type Machine {
   pub readonly name: Name,
   pub readonly described: Description,  // What its owner last said it had.
@@ -24,10 +26,14 @@ pub type Machine {
   pub readonly first_failure: Text? = none,
   // The revision of each page that has failed or been skipped here since then.
   pub readonly set_aside: Map<Text, Int> = Map(),
+  // The steps that have passed here since then, in order. This is none if it was last described
+  // under a release that didn't list them.
+  pub readonly passes: List<Pass>? = none,
   pub sweep: Sweep = Sweep {},  // This is blank while it has a chain.
 }
   claim can_follow(@facts, @chain)
   claim every method { @next_step >= old @next_step }
+  claim every method except [describe, finish_step] { @passes == old @passes }
   claim every method except [describe] {
     if (old @first_failure) is not none { @first_failure is not none }
   }
@@ -35,12 +41,15 @@ pub type Machine {
 pub Machine is store.Row
 
 pub fn Machine.new(take name: Name, described: Description, now: Moment) -> Machine {
-  Machine { name, described, facts: Set.of(described), active_at: now }
+  claim result.passes is some(passes) and passes.is_empty()
+
+  Machine { name, described, facts: Set.of(described), active_at: now, passes: some([]) }
 }
 
 // Starts afresh from its owner's word, as after they've reset or repaired it.
 pub fn Machine.describe(edit self, take name: Name, described: Description, now: Moment) {
   claim @facts == Set.of(described) and @chain.is_empty() and @first_failure is none
+  claim @passes is some(passes) and passes.is_empty()
   claim @next_step >= old @next_step + (old @chain).size
 
   self = Machine { ..Machine(name, described, now), next_step: @next_step + @chain.size }
@@ -68,8 +77,8 @@ pub type Outcome = passed | failed | skipped
 
 pub data NotTheNextStep {}
 
-// Takes in the outcome of the chain's first step, and returns what it shows about that page. The
-// rest of the chain is kept only after a pass, since it counted on one.
+// Takes in the outcome of the chain's first step, and returns what it shows about that page if its
+// setup can be trusted. The rest of the chain is kept only after a pass, since it counted on one.
 pub fn Machine.finish_step(edit self, number: Int, outcome: Outcome, now: Moment) -> Verdict? {
   claim fails == ((old @chain).is_empty() or number != old @next_step)
   claim if fails { identical(self, old self) } else { @next_step > number }
@@ -96,6 +105,12 @@ pub fn Machine.finish_step(edit self, number: Int, outcome: Outcome, now: Moment
 
   claim if succeeds and outcome is :failed { @first_failure is not none }
 
+  // A pass is added to the end of the list, and nothing else is.
+  claim if succeeds and (old @passes) is some(earlier) {
+    Step { page, revision, .. } = (old @chain)[0]
+    @passes == if outcome is :passed { earlier + [Pass { page, revision }] } else { earlier }
+  }
+
   // The machine's facts follow the outcome.
   claim if succeeds {
     every fact: Fact {
@@ -113,6 +128,10 @@ pub fn Machine.finish_step(edit self, number: Int, outcome: Outcome, now: Moment
   step = @chain.remove(0)
   if outcome is :passed {
     step.effects.apply(edit @facts)
+    if edit @passes is some(passes) {
+      passes.push(Pass { page: step.page, revision: step.revision })
+    }
+
     return :passed
   }
 

@@ -42,3 +42,6 @@ test "a step that's out of turn, repeated or from an abandoned chain is refused"
   machine.assign([step("d")], now)
   expect machine.finish_step(each(1, 2, 3), :passed, now) fails NotTheNextStep {}
 }
+
+// Returns the machine as a release that didn't list its passes would have saved it.
+pub fn without_passes(machine: Machine) -> Machine { Machine { ..machine, passes: none } }

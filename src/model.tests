@@ -11,7 +11,7 @@ import ./worlds { ModelPage, World, facts_in }
 
 const now = Moment.epoch()
 
-data Attempt { page: Int, revision: Int, outcome: Outcome, was_first_failure: Bool }
+data Attempt { page: Int, revision: Int, outcome: Outcome, was_blamed: Bool }
 
 // `attempts` goes back to when the machine was last described.
 data Tester { machine: Machine, described: Int, held: Int, attempts: List<Attempt> = [] }
@@ -40,7 +40,7 @@ fn Game.delete_page(edit self, page: Int) {
 }
 
 fn Game.dismiss_failure(edit self, page: Int) {
-  @attempts.retain(attempt => attempt.page != page or not attempt.was_first_failure)
+  @attempts.retain(attempt => attempt.page != page or not attempt.was_blamed)
   _ = @state.pages.update("{page}", it => it.dismiss_failure())
 }
 
@@ -51,7 +51,7 @@ fn Game.is_current(self, attempt: Attempt, page: Int) -> Bool {
 fn Game.status(self, page: Int) -> Status? {
   if @deleted.has(page) { return none }
   current = @attempts.filter(attempt => @is_current(attempt, page))
-  if current.any(attempt => attempt.was_first_failure) { return :failed }
+  if current.any(attempt => attempt.was_blamed) { return :failed }
   if current.any(attempt => attempt.outcome is :passed) { return :passed }
   if current.any(attempt => attempt.outcome is :failed) { return :inconclusive }
   has_passed = @attempts.any(attempt => attempt.page == page and attempt.outcome is :passed)
@@ -118,18 +118,44 @@ fn Game.ask(self, edit tester: Tester, has_little_effort: Bool) {
   @check_no_needless_steps(tester)
 }
 
+// The setup of a page that's tried after these attempts.
+fn Game.setup(self, earlier: [Attempt], content: ModelPage) -> List<Attempt> {
+  var setup = List<Attempt>()
+  for need in facts_in(content.needs) {
+    at = earlier.find_last_where(tried => {
+      tried.outcome is :passed and facts_in(@content(tried).creates).has(need)
+    }) else continue
+
+    for step in [earlier[at]] + @setup(earlier[..at], @content(earlier[at])) {
+      setup.push_unique(step)
+    }
+  }
+
+  setup
+}
+
+fn Game.content(self, attempt: Attempt) -> ModelPage {
+  @revisions[attempt.page][attempt.revision - 1]
+}
+
 fn Game.report(edit self, edit tester: Tester, outcome: Outcome) {
   chain = copy tester.machine.chain
   (page, revision) = (number(chain[0].page), chain[0].revision)
-  step = tester.machine.next_step
-  _ = @state.take_outcome(edit @tx, edit tester.machine, step, outcome, "")
+  followed = @revisions[page][revision - 1]
+  setup = if outcome is :failed { @setup(tester.attempts, followed) } else { [] }
+  stale = setup.filter(step => not @is_working(step.page) or not @is_current(step, step.page))
+  was_blamed = outcome is :failed
+    and stale.is_empty()
+    and tester.attempts.all(tried => tried.outcome is not :failed)
 
-  was_first_failure =
-    outcome is :failed and tester.attempts.all(tried => tried.outcome is not :failed)
-  attempt = Attempt { page, revision, outcome, was_first_failure }
+  step = tester.machine.next_step
+  judgment = @state.take_outcome(edit @tx, edit tester.machine, step, outcome, "")
+  expect (judgment.verdict == :failed) == was_blamed
+  expect judgment.doubted_setup == Set.of(stale.map(it => "{it.page}")).keys().sorted()
+
+  attempt = Attempt { page, revision, outcome, was_blamed }
   tester.attempts.push(attempt)
   @attempts.push(attempt)
-  followed = @revisions[page][revision - 1]
   match outcome {
     :passed => tester.held = followed.run(tester.held) else panic("a need wasn't met")
     :failed => tester.held &= ~(followed.creates | followed.destroys)

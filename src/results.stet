@@ -8,8 +8,9 @@ pub data TestResult {
   revision: Int,
   verdict: Verdict,
   note: Note,
-  tester: Text,            // A member's id.
-  described: Description,  // The machine, before any page had changed it.
-  earlier_failure: Text?,  // A page that had already failed on it.
+  tester: Text,                    // A member's id.
+  described: Description,          // The machine, before any page had changed it.
+  earlier_failure: Text?,          // A page that had already failed on it.
+  doubted_setup: List<Text> = [],  // If it failed, the stale pages among those that set it up.
   at: Moment,
 }

@@ -178,12 +178,13 @@ fn results_finish_steps(before: State, after: State, tester: Str) -> Bool {
 
 fn is_outcome_of_step(slug: Str, found: TestResult, was: Machine, now: Machine) -> Bool {
   step = was.chain.first() else return false
+  is_clean = was.first_failure is none and found.doubted_setup.is_empty()
   (step.page, step.revision) == (slug, found.revision)
     and now.next_step > was.next_step
     and match found.verdict {
       :passed => true
-      :failed => was.first_failure is none and now.first_failure is not none
-      :inconclusive => was.first_failure is not none
+      :failed => is_clean and now.first_failure is not none
+      :inconclusive => not is_clean and now.first_failure is not none
     }
 }
 

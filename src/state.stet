@@ -1,12 +1,12 @@
 // The stored data, and the changes that the routes make to it.
-part rules
+part rules, setups
 
 import server/saved_state { Tx }
 import server/store
 import ./access { Role }
 import ./chains { Step }
 import ./facts { Effects, Fact }
-import ./machines { Machine, Outcome, active_for }
+import ./machines { Machine, Outcome, Pass, active_for }
 import ./manuals { Manual }
 import ./pages { Page, Revision, Verdict }
 import ./planner
@@ -139,8 +139,11 @@ fn State.is_taken(self, slug: Str, revision: Int, now: Moment) -> Bool {
   holders.after((slug, revision, now - active_for)).limit(1).count() > 0
 }
 
+// A step that's skipped has no verdict.
+pub data Judgment { verdict: Verdict?, doubted_setup: List<Text> = [] }
+
 // Takes in the outcome of the machine's next step, and reroutes the rest of its chain if that's
-// no longer good. A step that's skipped has no verdict.
+// no longer good.
 pub fn State.take_outcome(
   edit self,
   edit tx: Tx,
@@ -148,7 +151,7 @@ pub fn State.take_outcome(
   number: Int,
   outcome: Outcome,
   take note: Note,
-) -> Verdict? {
+) -> Judgment {
   // The next step's outcome is always taken, and no other's is.
   claim fails == ((old machine).chain.is_empty() or number != (old machine).next_step)
   claim if fails {
@@ -157,13 +160,23 @@ pub fn State.take_outcome(
     machine.next_step > number and machine.active_at == tx.now
   }
 
-  // Only a machine's first failure is blamed on its page.
+  // Only a machine's first failure is blamed on its page, and only if its setup isn't in doubt.
   claim if succeeds {
-    result == match outcome {
+    is_blamed = (old machine).first_failure is none and result.doubted_setup.is_empty()
+    result.verdict == match outcome {
       :passed => some(Verdict.passed)
-      :failed =>
-        some(if (old machine).first_failure is none { Verdict.failed } else { :inconclusive })
+      :failed => some(if is_blamed { Verdict.failed } else { :inconclusive })
       :skipped => none
+    }
+  }
+
+  // A failure names just the pages of its setup that were stale when it arrived.
+  claim if succeeds and outcome is not :failed { result.doubted_setup.is_empty() }
+  claim if succeeds and outcome is :failed and (old machine).passes is some(passes) {
+    every slug: Text {
+      result.doubted_setup.has(slug) == any need in (old machine).chain[0].effects.needs {
+        (old self).is_doubted_for(passes, need, slug)
+      }
     }
   }
 
@@ -174,8 +187,8 @@ pub fn State.take_outcome(
 
   // The verdict goes to the page and the revision that were tried, and to no other.
   claim if succeeds {
-    match result {
-      some(found) => @records(old self, (old machine).chain[0], found)
+    match result.verdict {
+      some(found) => @records(old self, (old machine).chain[0], found, result.doubted_setup)
       none => identical(self, old self)
     }
   }
@@ -208,25 +221,38 @@ pub fn State.take_outcome(
   }
 
   before = copy machine
-  verdict = machine.finish_step(number, outcome, tx.now)
-  if verdict is some(found) { @save_result(edit tx, before, found, note) }
+  var verdict = machine.finish_step(number, outcome, tx.now), doubted_setup = List<Text>()
+  if outcome is :failed {
+    doubted_setup = @doubted_setup(@passes_on(before, tx.user_id), before.chain[0].effects.needs)
+    if not doubted_setup.is_empty() { verdict = :inconclusive }
+  }
+
+  if verdict is some(found) { @save_result(edit tx, before, found, doubted_setup, note) }
 
   unfinished = before.chain[1..]
-  is_off_course = outcome is not :passed or unfinished.any(step => @is_stale(step))
+  is_off_course =
+    outcome is not :passed or unfinished.any(step => @is_stale(step.page, step.revision))
   if is_off_course and not unfinished.is_empty() {
     machine.assign(planner.reroute(@manual(tx.now), machine, unfinished), tx.now)
   }
 
-  verdict
+  Judgment { verdict, doubted_setup }
 }
 
 // Whether this is `was` with one more result, which gives this verdict on the step.
-spec fn State.records(self, was: State, step: Step, verdict: Verdict) -> Bool {
+spec fn State.records(
+  self,
+  was: State,
+  step: Step,
+  verdict: Verdict,
+  doubted_setup: [Text],
+) -> Bool {
   is_saved = any id: Text {
     was.results.row((step.page, id)) is none
       and @results.differs_only_at(was.results, (step.page, id))
       and @results.row((step.page, id)) is some(found)
       and (found.revision, found.verdict) == (step.revision, verdict)
+      and found.doubted_setup == doubted_setup
   }
 
   is_shown = match (was.pages.row(step.page), @pages.row(step.page)) {
@@ -246,14 +272,20 @@ spec fn State.records(self, was: State, step: Step, verdict: Verdict) -> Bool {
   is_saved and is_shown and @pages.differs_only_at(was.pages, step.page)
 }
 
-// Whether the step's page has been edited, deleted or found broken since it was handed out.
-pub fn State.is_stale(self, step: Step) -> Bool {
-  page = @pages.get(step.page) else return true
-  page.revision != step.revision or page.is_broken()
+// Whether the page has been edited, deleted or found broken since this revision was handed out.
+pub fn State.is_stale(self, slug: Str, revision: Int) -> Bool {
+  @pages.read(slug, page => page.revision != revision or page.is_broken()) else true
 }
 
 // `machine` is as it was when the step began.
-fn State.save_result(edit self, edit tx: Tx, machine: Machine, verdict: Verdict, take note: Note) {
+fn State.save_result(
+  edit self,
+  edit tx: Tx,
+  machine: Machine,
+  verdict: Verdict,
+  doubted_setup: [Text],
+  take note: Note,
+) {
   step = machine.chain[0]
 
   // If the page has been deleted, only the result is left to save.
@@ -265,6 +297,7 @@ fn State.save_result(edit self, edit tx: Tx, machine: Machine, verdict: Verdict,
     tester: tx.user_id,
     described: machine.described,
     earlier_failure: machine.first_failure,
+    doubted_setup,
     at: tx.now,
   })
 }

@@ -243,6 +243,16 @@ test "a result is a failure only if it's the machine's first, and the machine re
   expect broken == result_rule
 }
 
+test "a result isn't a failure if it doubts its setup" {
+  verdict = each(Verdict.failed, Verdict.inconclusive)
+  found = TestResult { ..a_pass, verdict, doubted_setup: ["other"] }
+  broken = refusal(handed_out(), :volunteer, state => {
+    finish_with(edit state, :failed, [("install", found)])
+  })
+
+  expect broken == if verdict is :failed { some(result_rule) } else { none }
+}
+
 fn add_results(edit state: State, count: Int, at: Moment) {
   for i in 0..count {
     state.results.put(("install", "{at} {i}"), TestResult { ..a_pass, at })
@@ -309,4 +319,33 @@ test "a step declares what its revision does" {
   var before = State {}
   before.publish("install", Revision { ..content, effects: Effects { needs: ["linux"] } }, now)
   expect refusal(before, :volunteer, state => hand_out(edit state, [install])) == broken
+}
+
+test "a machine from before setups were tracked is judged by its owner's passes" {
+  var state = State {}, tx = saved_state.fake_tx("ann", now)
+  install_app = Revision { ..content, effects: Effects { creates: ["app"] } }
+  state.publish("install", install_app, now)
+  state.publish("use", Revision { ..content, effects: Effects { needs: ["app"] } }, now)
+
+  // She passes `install` on one machine, and may go on to use one that came with the app.
+  var machine = machines.without_passes(Machine("laptop", [], now))
+  state.find_work(edit machine, now)
+  _ = state.take_outcome(edit tx, edit machine, 1, :passed, "")
+  (is_other, is_edited) = (each(false, true), each(false, true))
+  if is_other {
+    machine = machines.without_passes(Machine("desktop", ["app"], now))
+    state.find_work(edit machine, now)
+  }
+
+  if is_edited {
+    state.publish("install", Revision { ..install_app, text: "Walk it." }, now)
+  }
+
+  judgment = state.take_outcome(edit tx, edit machine, machine.next_step, :failed, "")
+  expect judgment
+    == if is_edited and not is_other {
+      Judgment { verdict: :inconclusive, doubted_setup: ["install"] }
+    } else {
+      Judgment { verdict: :failed }
+    }
 }

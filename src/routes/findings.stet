@@ -29,6 +29,7 @@ data ResultReply is Json {
   tester: Text?,  // This is left out once they've left.
   described: List<Text>,
   earlier_failure: Text?,
+  doubted_setup: List<Text>,
   at: Moment,
 }
 
@@ -45,6 +46,7 @@ fn list_results(_: Writer, request: Request, slug: Slug, wanted: Wanted) -> List
       tester: members.get(found.tester)?.name,
       described: found.described,
       earlier_failure: found.earlier_failure,
+      doubted_setup: found.doubted_setup,
       at: found.at,
     }))
   })

@@ -71,7 +71,7 @@ fn machine_reply(state: State, id: Str, machine: Machine) -> MachineReply {
       title,
       link,
       is_goal,
-      is_stale: state.is_stale(step),
+      is_stale: state.is_stale(page, revision),
     })
   }
 
@@ -176,12 +176,17 @@ fn ask_for_work(caller: SignedIn<Text>, request: Request, id: Str) -> Response {
 }
 
 data ResultForm is Json { step: Int, outcome: Outcome, note: Note = "" }
-data ResultReply is Json { verdict: Verdict?, machine: format.Flat<MachineReply> }
+
+data ResultReply is Json {
+  verdict: Verdict?,
+  doubted_setup: List<Text>,
+  machine: format.Flat<MachineReply>,
+}
 
 fn send_result(caller: SignedIn<Text>, request: Request, id: Str, form: ResultForm) -> Response {
   database.write(request, caller, (state, tx) => {
     var machine = access.own_machine(state, tx.user_id, id)
-    verdict = state.take_outcome(
+    judgment = state.take_outcome(
       edit tx,
       edit machine,
       form.step,
@@ -193,7 +198,8 @@ fn send_result(caller: SignedIn<Text>, request: Request, id: Str, form: ResultFo
 
     state.machines.put((tx.user_id, id), machine)
     http.json_of(200, ResultReply {
-      verdict,
+      verdict: judgment.verdict,
+      doubted_setup: judgment.doubted_setup,
       machine: format.Flat { value: machine_reply(state, id, machine) },
     })
   })

@@ -1,6 +1,6 @@
 import json
 import tasks
-import server/scenarios { TestClient, wait }
+import server/scenarios { TestClient, kill, start, wait }
 import /src/scenes {
   Tester, chain_in, log_in, new_machine, publish, publish_backup_manual, publish_server_manual,
   sign_up, status_of, with_server,
@@ -277,6 +277,72 @@ test "a detour isn't blamed for the mess that a failure left, and is tried again
   })
 }
 
+// Ann has passed `firewall`, `install` and `load-data`, and `backup` is next. Bo is about to try
+// the page that's named, and has passed nothing.
+fn set_up_backup(bo_tries: Str = "install") -> (TestClient, Tester, Tester) {
+  (writer, ann, bo) = (log_in("boss"), Tester("ann"), Tester("bo"))
+  _ = publish(writer, "firewall")
+  _ = publish(writer, "install", creates: "app")
+  _ = publish(writer, "load-data", needs: "app", creates: "data")
+  _ = publish(writer, "backup", needs: "data")
+  _ = writer.put("/pages/firewall/views", `{"views":900}`)
+  expect ann.ask() == "firewall install load-data backup"
+  _ = writer.put("/pages/{bo_tries}/views", `{"views":9000}`)
+  expect bo.ask().starts_with(bo_tries)
+  for _ in 0..2 { expect ann.report("passed").json_at("doubted_setup") == "[]" }
+  expect chain_in(ann.report("passed")) == "backup"
+  (writer, ann, bo)
+}
+
+fn judgment_in(reply: scenarios.Reply, at: Str = "") -> Text {
+  "{reply.text_at("{at}verdict")} {reply.json_at("{at}doubted_setup")}"
+}
+
+test "a page isn't blamed if a page that set it up has since failed, or been edited or deleted" {
+  with_server(() => {
+    (writer, ann, bo) = set_up_backup()
+    mishap = each("failed", "edited", "deleted")
+    _ = match mishap {
+      "failed" => bo.report("failed")
+      "edited" => publish(writer, "install", creates: "app", text: "Better.")
+      else => writer.delete("/pages/install")
+    }
+
+    if each(false, true) {
+      kill()
+      start([])
+    }
+
+    reply = ann.report("failed")
+    expect judgment_in(reply) == `inconclusive ["install"]`
+    expect reply.text_at("first_failure") == "backup"
+      and status_of(writer, "backup") == "inconclusive"
+    expect writer.get("/report").json_at("failed")
+      == if mishap == "failed" { `[{"page":"install","blocks":[]}]` } else { "[]" }
+
+    // The verdict stays, even once the doubt is gone.
+    _ = writer.delete("/pages/install/failure")
+    expect judgment_in(writer.get("/pages/backup/results"), "items.0.")
+      == `inconclusive ["install"]`
+  })
+}
+
+test "a page is blamed if the doubt has been dismissed, or isn't about its setup" {
+  with_server(() => {
+    reason = each("dismissed", "described", "unrelated")
+    (writer, ann, bo) = set_up_backup(if reason == "unrelated" { "firewall" } else { "install" })
+    expect judgment_in(bo.report("failed")) == "failed []"
+    if reason == "dismissed" { _ = writer.delete("/pages/install/failure") }
+    if reason == "described" {
+      ann.describe("data")
+      expect ann.ask() == "backup"
+    }
+
+    expect judgment_in(ann.report("failed")) == "failed []"
+    expect status_of(writer, "backup") == "failed"
+  })
+}
+
 test "a goal that one detour uses to set up isn't lost by the next" {
   with_server(() => {
     (writer, ann) = (log_in("boss"), Tester("ann"))
@@ -345,7 +411,11 @@ test "a page is queued again after an edit or a dismissed failure, and not after
 
     _ = publish(writer, "backup", needs: "installed data", creates: "backup", text: "Better.")
     expect status_of(writer, "backup") == "outdated" and ann.ask() == "backup"
-    _ = ann.report("failed")
+
+    // Her data was restored from a backup that the old revision made, so she has to start afresh.
+    expect judgment_in(ann.report("failed")) == `inconclusive ["backup"]`
+    ann.describe("installed data")
+    _ = (ann.ask(), ann.report("failed"))
     bo = Tester("bo")
     expect bo.ask() == ""
     expect writer.delete("/pages/backup/failure").status() == 204
