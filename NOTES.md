@@ -1,7 +1,11 @@
 # Notes
 
 ## Open questions about the spec
-None.
+- **What does a withdrawal do about history that wasn't recorded?** Before there were withdrawals,
+  dismissals and deletions left no trace. If a page had already failed again by then, its earlier
+  failures of that revision are taken to stand, so a writer may have to dismiss them once more. If it
+  had been published again and passed, a pass from before its deletion can leave it `outdated`, and not
+  `untested`. Either seemed better than dropping someone else's result.
 
 ## Rules that must always hold
 1. I'm never handed a page that my machine isn't ready for: its needs are met by the starting
@@ -48,6 +52,7 @@ None.
 - A withdrawal covers every result so far from one sender, and none that they send later. Each page
   then has the status that it would have without them, and a dismissed failure stays dismissed.
   Machines, chains and other people's verdicts don't change. Removing a member withdraws nothing.
+  Withdrawn results still count toward the daily limit.
 - A revision that failed or was skipped on a machine isn't offered to it until it's described again.
 - Publishing exactly what a page already says isn't an edit, and nor is setting its views.
 - A deleted page's revisions and results are kept. If it's published again, it starts as `untested`.

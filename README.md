@@ -43,9 +43,10 @@ Then, in another shell:
 | Writer | `PUT /pages/:slug` | Publishes or edits a page: `title`, `text`, `needs`, `creates`, `destroys` |
 | Writer | `PUT /pages/:slug/views` | Sets its popularity, as `views` |
 | Writer | `DELETE /pages/:slug` | Takes it out of the queue |
-| Writer | `GET /pages/:slug/results` | Lists its results and notes, newest first |
+| Writer | `GET /pages/:slug/results` | Lists its results and notes, newest first, each with its `id` and `is_withdrawn` |
 | Writer | `DELETE /pages/:slug/failure` | Dismisses a failure that wasn't the page's fault |
 | Writer | `GET /report` | Sorts every page into one of the lists below |
+| Admin | `POST /withdrawals` | Takes a `page` and the `id` of one of its results, as `result`. Withdraws every result so far from that one's sender, and returns how many are newly `withdrawn` |
 | Admin | `PUT /members/:name/role` | Sets `role` to `volunteer`, `writer` or `admin` |
 | Admin | `DELETE /members/:name` | Removes a member |
 

@@ -23,6 +23,10 @@ pub fn confirm_writer(tx: Tx) {
 // main.stet makes admins the staff.
 pub type Admin = http.Staff<Text>
 
+pub fn confirm_admin(tx: Tx) {
+  if tx.role < Role.admin.rank { fail error.forbidden() }
+}
+
 // Someone else's machine gets 404, as if it didn't exist.
 pub fn own_machine(state: State, member: Str, id: Str) -> Machine {
   claim fails == (state.machines.row((member, id)) is none)

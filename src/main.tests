@@ -21,7 +21,13 @@ fn set_up_customer(name: Str) -> Customer {
     people: [owner],
     leavers: [(spare, spare.new_request("POST", "/logout", ""))],
     staff: [admin],
-    staff_only: ["PUT DELETE /pages/*", "GET /pages/:slug/results", "GET /report", "/members/*"],
+    staff_only: [
+      "PUT DELETE /pages/*",
+      "GET /pages/:slug/results",
+      "GET /report",
+      "/members/*",
+      "POST /withdrawals",
+    ],
   }
 }
 

@@ -11,18 +11,24 @@ import ./worlds { ModelPage, World, facts_in }
 
 const now = Moment.epoch()
 
-data Attempt { page: Int, revision: Int, outcome: Outcome, was_blamed: Bool }
+data Attempt { sender: Text, page: Int, revision: Int, outcome: Outcome, was_blamed: Bool }
 
 // `attempts` goes back to when the machine was last described.
-data Tester { machine: Machine, described: Int, held: Int, attempts: List<Attempt> = [] }
+data Tester {
+  name: Text,
+  machine: Machine,
+  described: Int,
+  held: Int,
+  attempts: List<Attempt> = [],
+}
 
 data Game {
   state: State = State {},
-  tx: saved_state.Tx,  // One serves the whole game, since each fake gives the same ids.
-  world: World,        // Each page's latest revision.
+  world: World,  // Each page's latest revision.
   revisions: List<List<ModelPage>>,
   deleted: Set<Int> = Set(),
   attempts: List<Attempt> = [],  // Those that still count for a page's status.
+  sent: List<Text> = [],         // The sender of each result that hasn't been withdrawn.
 }
 
 fn Game.edit_page(edit self, page: Int, content: ModelPage) {
@@ -42,6 +48,12 @@ fn Game.delete_page(edit self, page: Int) {
 fn Game.dismiss_failure(edit self, page: Int) {
   @attempts.retain(attempt => attempt.page != page or not attempt.was_blamed)
   _ = @state.pages.update("{page}", it => it.dismiss_failure())
+}
+
+fn Game.withdraw(edit self, sender: Str) {
+  expect @state.withdraw(sender) == @sent.count(name => name == sender)
+  @sent.retain(name => name != sender)
+  @attempts.retain(attempt => attempt.sender != sender)
 }
 
 fn Game.is_current(self, attempt: Attempt, page: Int) -> Bool {
@@ -149,11 +161,15 @@ fn Game.report(edit self, edit tester: Tester, outcome: Outcome) {
     and tester.attempts.all(tried => tried.outcome is not :failed)
 
   step = tester.machine.next_step
-  judgment = @state.take_outcome(edit @tx, edit tester.machine, step, outcome, "")
+
+  // A fake's ids go by its time.
+  var tx = saved_state.fake_tx(tester.name, now + 1s * @state.results.size())
+  judgment = @state.take_outcome(edit tx, edit tester.machine, step, outcome, "")
   expect (judgment.verdict == :failed) == was_blamed
   expect judgment.doubted_setup == Set.of(stale.map(it => "{it.page}")).keys().sorted()
 
-  attempt = Attempt { page, revision, outcome, was_blamed }
+  if outcome is not :skipped { @sent.push(tester.name) }
+  attempt = Attempt { sender: tester.name, page, revision, outcome, was_blamed }
   tester.attempts.push(attempt)
   @attempts.push(attempt)
   match outcome {
@@ -240,25 +256,22 @@ fn Game.check_report(self, testers: [Tester]) {
 test "the queue agrees with a plain model" (seed: u32) {
   var rng = random.new(seed)
   world = World(edit rng)
-  var game = Game {
-    tx: saved_state.fake_tx("ann", now),
-    world,
-    revisions: world.pages.map(_ => List<ModelPage>()),
-  }
+  var game = Game { world, revisions: world.pages.map(_ => List<ModelPage>()) }
 
   for page, content in world.pages { game.edit_page(page, content) }
-  var testers = List.filled(3, Tester {
+  var testers = List.filled_by(3, at => Tester {
+    name: "member {at}",
     machine: Machine("laptop", facts_in(world.start), now),
     described: world.start,
     held: world.start,
   })
 
-  for at, tester in testers { game.state.machines.put(("ann", "{at}"), tester.machine) }
+  for at, tester in testers { game.state.machines.put((tester.name, "1"), tester.machine) }
 
-  for turn in 1..=100 {
+  for turn in 1..=110 {
     at = rng.below(3)
     edit tester = testers[at]
-    match rng.below(14) {
+    match rng.below(15) {
       0 | 1 => {
         page = rng.below(world.pages.size)
         game.edit_page(page, World(edit rng).pages[0])
@@ -271,13 +284,14 @@ test "the queue agrees with a plain model" (seed: u32) {
       }
       12 => if rng.below(2) == 0 { game.delete_page(rng.below(world.pages.size)) }
       13 => game.dismiss_failure(rng.below(world.pages.size))
+      14 => game.withdraw(tester.name)
       _ if tester.machine.chain.is_empty() => game.ask(edit tester, has_little_effort: at == 0)
       3 | 4 => game.report(edit tester, :failed)
       5 => game.report(edit tester, :skipped)
       else => game.report(edit tester, :passed)
     }
 
-    game.state.machines.put(("ann", "{at}"), tester.machine)
+    game.state.machines.put((tester.name, "1"), tester.machine)
     for page in 0..world.pages.size {
       expect game.state.pages.get("{page}")?.status() == game.status(page)
     }

@@ -28,6 +28,10 @@ pub type Page {
   pub readonly last_pass: Int? = none,  // The newest revision that has passed.
   has_failed: Bool = false,             // These two are about the current revision.
   is_in_doubt: Bool = false,
+  // The ids of the results that first set `last_pass` and `has_failed`. An earlier pass was for a
+  // page that has been deleted, and an earlier failure has been dismissed.
+  passed_since: Text = "",
+  failed_since: Text = "",
 }
   claim if @last_pass is some(passed) { passed <= @revision }
 
@@ -62,7 +66,7 @@ pub fn Page.is_broken(self) -> Bool { @status() is :failed }
 pub fn Page.awaits_test(self) -> Bool { @status() is not :passed | :failed }
 
 // Takes in a result for `revision`, which may have been edited since it was handed out.
-pub fn Page.record(edit self, revision: Int, verdict: Verdict) {
+pub fn Page.record(edit self, revision: Int, verdict: Verdict, id: Str = "") {
   require revision <= @revision
 
   claim (@status() is :failed)
@@ -75,18 +79,56 @@ pub fn Page.record(edit self, revision: Int, verdict: Verdict) {
 
   is_current = revision == @revision
   match verdict {
-    :passed => @last_pass = max(revision, @last_pass else revision)
-    :failed => if is_current { @has_failed = true }
+    :passed => {
+      if @last_pass is none { @passed_since = id }
+      @last_pass = max(revision, @last_pass else revision)
+    }
+    :failed => if is_current and not @has_failed {
+      @failed_since = id
+      @has_failed = true
+    }
     :inconclusive => if is_current { @is_in_doubt = true }
   }
+}
+
+// The part of a result that bears on its page's status.
+pub data Finding { id: Text, revision: Int, verdict: Verdict }
+
+// Whether one of the page's results is among those that its status comes from.
+pub fn Page.rests_on(self, finding: Finding) -> Bool {
+  Finding { id, revision, verdict } = finding
+  match verdict {
+    :passed => @last_pass is some(newest) and revision <= newest and id >= @passed_since
+    :failed => @has_failed and revision == @revision and id >= @failed_since
+    :inconclusive => @is_in_doubt and revision == @revision
+  }
+}
+
+// Gives the page the status that it would have if these had been its only results.
+pub fn Page.recount(edit self, left: [Finding]) {
+  counted = left.filter(it => @rests_on(it))
+  @last_pass = counted.filter(it => it.verdict is :passed).map(it => it.revision).max()
+  @has_failed = counted.any(it => it.verdict is :failed)
+  @is_in_doubt = counted.any(it => it.verdict is :inconclusive)
 }
 
 // Puts the page back in use as it is, for when the fault was the tester's.
 pub fn Page.dismiss_failure(edit self) { @has_failed = false }
 
 pub fn Page.differs_only_in_results(self, other: Page) -> Bool {
-  Page { revision, title, effects, edited_at, views, last_pass: _, has_failed: _, is_in_doubt: _ } =
-    other
+  Page {
+    revision,
+    title,
+    effects,
+    edited_at,
+    views,
+    last_pass: _,
+    has_failed: _,
+    is_in_doubt: _,
+    passed_since: _,
+    failed_since: _,
+  } = other
+
   (@revision, @edited_at, @views) == (revision, edited_at, views)
     and @title == title
     and @effects == effects

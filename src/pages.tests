@@ -22,6 +22,20 @@ test "a failure stands until the page is edited, whatever else comes in" {
   expect page.awaits_test()
 }
 
+test "a recount brings back no failure that was dismissed, and no pass of a deleted page" {
+  var page = Page(2, content, now)
+  page.record(2, :failed, "2")
+  page.dismiss_failure()
+  page.record(2, :failed, "3")
+  page.record(2, :passed, "4")
+  page.recount([
+    Finding { id: "1", revision: 1, verdict: :passed },
+    Finding { id: "2", revision: 2, verdict: :failed },
+  ])
+
+  expect page.status() == :untested
+}
+
 test "an edit fades over a month, and one that's dated in the future counts as today's" {
   page = Page(1, content, now + 24h * 100)
   expect [0, 100, 101, 129, 130, 90_000].map(day => page.priority(now + 24h * day))

@@ -12,7 +12,7 @@ pub State is saved_state.Stored {
   // This runs after every change, whichever route made it. If a rule is broken, nothing is saved.
   fn rules(before: State, after: State, edit tx: Tx) {
     // A new table won't compile until it's listed here.
-    State { pages, revisions, machines, results } = after
+    State { pages, revisions, machines, results, withdrawals } = after
 
     is_writer = tx.role >= Role.writer.rank
     only_writers = is_writer or pages.all_changes(before.pages, (_, was, now) => {
@@ -61,6 +61,14 @@ pub State is saved_state.Stored {
     are_kept = results.all_old_rows(before.results, _ => false)
     kept_are_kept = tx.keeps_rule("a result never changes", are_kept)
     proved require kept_are_kept
+
+    only_admins = withdrawals.all_changes(before.withdrawals, (_, was, now) => {
+      tx.role >= Role.admin.rank and now is some(last) and last >= (was else "")
+    })
+
+    kept_only_admins =
+      tx.keeps_rule("only an admin withdraws results, and that's final", only_admins)
+    proved require kept_only_admins
 
     few_results = results.all_new_values(
       before.results,
@@ -145,15 +153,22 @@ fn edits_outdate_passes(before: State, after: State) -> Bool {
 
 // This tests `last_pass`, since a pass also has to be earned while a failure or an edit hides it.
 fn standings_follow_results(before: State, after: State) -> Bool {
+  is_withdrawal = not after.withdrawals.all_changes(before.withdrawals, (_, _, _) => false)
   after.pages.all_changes(before.pages, (slug, was, now) => {
     page = now else return true
     is_pass_earned = page.last_pass == was?.last_pass
+      or (is_withdrawal and loses_pass(was?.last_pass, page.last_pass))
       or (page.last_pass is some(passed) and adds_result(before, after, slug, passed, :passed))
     is_failure_earned = not page.is_broken()
       or was?.is_broken() == true
       or adds_result(before, after, slug, page.revision, :failed)
     is_pass_earned and is_failure_earned
   })
+}
+
+fn loses_pass(was: Int?, now: Int?) -> Bool {
+  left = now else return true
+  was is some(newest) and left < newest
 }
 
 // `not all_changes(… not …)` asks whether any changed row matches, without reading the others.

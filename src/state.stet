@@ -1,5 +1,5 @@
 // The stored data, and the changes that the routes make to it.
-part rules, setups
+part rules, setups, withdrawals
 
 import server/saved_state { Tx }
 import server/store
@@ -8,7 +8,7 @@ import ./chains { Step }
 import ./facts { Effects, Fact }
 import ./machines { Machine, Outcome, Pass, active_for }
 import ./manuals { Manual }
-import ./pages { Page, Revision, Verdict }
+import ./pages { Finding, Page, Revision, Verdict }
 import ./planner
 import ./results { Note, TestResult }
 import ./search { Graph }
@@ -38,6 +38,8 @@ pub type State {
   pub machines: store.Table<(Text, Text), Machine, store.InMemory, MachineIndexes> = store.Table(),
   // By slug and id.
   pub results: store.Table<(Text, Text), TestResult, store.InMemory, ResultIndexes> = store.Table(),
+  // By tester, the id of the last of their results to be withdrawn. The earlier ones all are too.
+  pub withdrawals: store.Table<Text, Text> = store.Table(),
 }
 
 pub State is store.Tables
@@ -286,11 +288,11 @@ fn State.save_result(
   doubted_setup: [Text],
   take note: Note,
 ) {
-  step = machine.chain[0]
+  (step, id) = (machine.chain[0], tx.new_id())
 
   // If the page has been deleted, only the result is left to save.
-  _ = @pages.update(step.page, page => page.record(step.revision, verdict))
-  @results.insert((step.page, tx.new_id()), TestResult {
+  _ = @pages.update(step.page, page => page.record(step.revision, verdict, id))
+  @results.insert((step.page, id), TestResult {
     revision: step.revision,
     verdict,
     note,

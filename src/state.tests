@@ -270,6 +270,32 @@ test "results never change, and a member sends at most 2,000 a day" {
     == "You have sent too many results today."
 }
 
+test "only an admin withdraws results, and that's final" {
+  var before = handed_out()
+  report(edit before, each(Outcome.passed, Outcome.failed))
+  role = each(Role.all)
+  expect is_allowed_after(before, role, state => _ = state.withdraw("ann")) == (role is :admin)
+
+  rule = "only an admin withdraws results, and that's final"
+  expect refusal(before, :writer, state => state.withdrawals.put("ann", "z")) == rule
+  _ = before.withdraw("ann")
+  expect refusal(before, :admin, state => state.withdrawals.put("ann", "")) == rule
+  expect refusal(before, :admin, state => state.withdrawals.remove("ann")) == rule
+}
+
+test "a page loses its pass only in a withdrawal, and gains nothing by one" {
+  var before = handed_out()
+  rule = "a page passes or fails only by a new result"
+  expect refusal(before, :admin, state => {
+    state.withdrawals.put("bo", "z")
+    mark(edit state, :passed)
+  }) == rule
+
+  report(edit before, :passed)
+  expect refusal(before, :admin, state => _ = state.pages.update("install", it => it.recount([])))
+    == rule
+}
+
 const install = Step { page: "install", revision: 1, effects: Effects {}, is_goal: true }
 
 fn hand_out(edit state: State, take steps: List<Step>) {

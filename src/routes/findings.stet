@@ -1,9 +1,9 @@
-// The routes by which writers learn how their pages did.
+// The routes by which writers learn how their pages did, and wrong results are taken back.
 import error
 import json { Json }
 import server/http { Request, Response }
 import server/verbs { Verbs }
-import /src/access { Writer }
+import /src/access { Admin, Writer }
 import /src/pages { Slug, Verdict }
 import /src/reports { Report, report_on }
 import /src/state { database }
@@ -12,6 +12,9 @@ import ./paging { Listing, Wanted, listing }
 pub fn add_routes(edit router: http.Router<Text>) {
   router.read("GET /pages/:slug/results", list_results)
   router.write("DELETE /pages/:slug/failure", dismiss_failure)
+
+  // This reads all the results of each page that it changes.
+  router.with(http.Options { cpu: 1s }, group => group.write("POST /withdrawals", withdraw))
 
   // On a large and tangled manual, this can take a few seconds.
   router.with(http.Options { slow: :finish }, group => group.read("GET /report", show_report))
@@ -23,6 +26,7 @@ fn show_report(_: Writer, request: Request) -> Report {
 }
 
 data ResultReply is Json {
+  id: Text,
   revision: Int,
   verdict: Verdict,
   note: Text,
@@ -31,6 +35,7 @@ data ResultReply is Json {
   earlier_failure: Text?,
   doubted_setup: List<Text>,
   at: Moment,
+  is_withdrawn: Bool,
 }
 
 // The newest come first.
@@ -39,7 +44,8 @@ fn list_results(_: Writer, request: Request, slug: Slug, wanted: Wanted) -> List
   database.read(request, state => {
     if state.revisions.count_under(slug) == 0 { fail error.not_found() }
     rows = state.results.all().under(slug).reversed()
-    listing(rows.page(wanted.from, wanted.limit, (_, found) => ResultReply {
+    listing(rows.page(wanted.from, wanted.limit, ((_, id), found) => ResultReply {
+      id,
       revision: found.revision,
       verdict: found.verdict,
       note: found.note,
@@ -48,6 +54,7 @@ fn list_results(_: Writer, request: Request, slug: Slug, wanted: Wanted) -> List
       earlier_failure: found.earlier_failure,
       doubted_setup: found.doubted_setup,
       at: found.at,
+      is_withdrawn: state.is_withdrawn(found.tester, id),
     }))
   })
 }
@@ -57,5 +64,17 @@ fn dismiss_failure(writer: Writer, request: Request, slug: Slug) -> Response {
     access.confirm_writer(tx)
     if not state.pages.update(slug, page => page.dismiss_failure()) { fail error.not_found() }
     http.empty(204)
+  })
+}
+
+// The sender is named by one of their results, since they may have left.
+data WithdrawalForm is Json { page: Text, result: Text }
+data WithdrawalReply is Json { withdrawn: Int }
+
+fn withdraw(admin: Admin, request: Request, form: WithdrawalForm) -> Response {
+  database.write(request, admin, (state, tx) => {
+    access.confirm_admin(tx)
+    tester = error.found(state.results.read((form.page, form.result), found => found.tester))
+    http.json_of(200, WithdrawalReply { withdrawn: state.withdraw(tester) })
   })
 }

@@ -1,6 +1,8 @@
-import server/scenarios { wait }
+import json
+import tasks
+import server/scenarios { Reply, TestClient, kill, start, wait }
 import /src/scenes {
-  Tester, log_in, publish, publish_backup_manual, publish_server_manual, with_server,
+  Tester, log_in, publish, publish_backup_manual, publish_server_manual, with_server, status_of,
 }
 
 with scenarios
@@ -64,5 +66,91 @@ test "the report and the queue both go 24 pages deep, and no further" {
     _ = ann.report("failed")
     expect writer.get("/report").json_at("blocked")
       == `[{"page":"lesson-24","status":"untested","behind":["lesson-1"]}]`
+  })
+}
+
+// Withdraws by one of the page's results, counting from the newest.
+fn withdraw_by(admin: TestClient, slug: Str, at: Int = 0) -> Reply {
+  id = admin.get("/pages/{slug}/results").text_at("items.{at}.id")
+  admin.post("/withdrawals", json.object().put("page", slug).put("result", id).finish())
+}
+
+test "an admin withdraws every result of a member who has left, and nobody else's" {
+  with_server(() => {
+    (admin, bo, eve) = (log_in("boss"), Tester("bo"), Tester("eve"))
+    for slug in ["a", "b", "c"] { _ = publish(admin, slug) }
+    expect bo.ask() == "a b c" and eve.ask() == "a b c"
+    _ = (bo.report("passed"), eve.report("failed"), eve.describe("linux"), eve.ask())
+    _ = (eve.report("failed"), eve.report("passed"))
+    expect eve.client.delete("/me").status() == 204
+    _ = bo.report("failed")
+    expect status_of(admin, "a") == "failed"
+
+    (slug, at) = each(("a", 0), ("b", 1), ("c", 0))
+    machine = bo.machine().body
+    expect withdraw_by(admin, slug, at).body == `{"withdrawn":3}`
+    for _ in 0..2 {
+      expect ["a", "b", "c"].map(it => status_of(admin, it)) == ["passed", "failed", "untested"]
+      expect withdraw_by(admin, slug, at).body == `{"withdrawn":0}`
+      results = admin.get("/pages/b/results")
+      expect [0, 1].map(it => results.json_at("items.{it}.is_withdrawn")) == ["false", "true"]
+      kill()
+      start([])
+    }
+
+    expect bo.machine().body == machine
+  })
+}
+
+test "only an admin withdraws, and only by a result that the page has" {
+  with_server(() => {
+    (admin, ann) = (publish_backup_manual(), Tester("ann"))
+    _ = (ann.ask(), ann.report("passed"), admin.put("/members/ann/role", `{"role":"writer"}`))
+    expect withdraw_by(ann.client, "install").status() == 403
+
+    id = admin.get("/pages/install/results").text_at("items.0.id")
+    for (page, result) in [
+      ("load", id[..]),
+      ("No such page", id),
+      ("install", "x".repeat(20_000)),
+    ] {
+      form = json.object().put("page", page).put("result", result)
+      expect admin.post("/withdrawals", form.finish()).status() == 404
+    }
+
+    expect status_of(admin, "install") == "passed"
+    _ = admin.delete("/pages/install")
+    expect withdraw_by(admin, "install").int_at("withdrawn") == 1
+  })
+}
+
+test "a withdrawal uncovers an outdated pass, and not a dismissed failure" {
+  with_server(() => {
+    (admin, ann, bo, eve) = (log_in("boss"), Tester("ann"), Tester("bo"), Tester("eve"))
+    _ = (publish(admin, "first"), ann.ask(), ann.report("passed"))
+    _ = (publish(admin, "first", text: "Better."), eve.ask(), eve.report("passed"))
+    _ = (publish(admin, "second"), bo.ask(), bo.report("failed"))
+    _ = (admin.delete("/pages/second/failure"), eve.ask(), eve.report("failed"))
+    expect withdraw_by(admin, "second").int_at("withdrawn") == 2
+    expect status_of(admin, "first") == "outdated" and status_of(admin, "second") == "untested"
+  })
+}
+
+test "a result that's sent during a withdrawal is withdrawn or counts, and a later one counts" {
+  with_server(() => {
+    (admin, eve) = (log_in("boss"), Tester("eve"))
+    for slug in ["a", "b", "c"] { _ = publish(admin, slug) }
+    _ = (eve.ask(), eve.report("passed"))
+    replies = simulate(only: [], () => tasks.map_index(2, at => {
+      if at == 0 { withdraw_by(admin, "a") } else { eve.report("passed") }
+    }))
+
+    is_withdrawn = admin.get("/pages/b/results").json_at("items.0.is_withdrawn") == "true"
+    expect replies[0].int_at("withdrawn") == if is_withdrawn { 2 } else { 1 }
+    expect status_of(admin, "b") == if is_withdrawn { "untested" } else { "passed" }
+
+    _ = eve.report("passed")
+    expect status_of(admin, "c") == "passed"
+    expect withdraw_by(admin, "a").int_at("withdrawn") == if is_withdrawn { 1 } else { 2 }
   })
 }
