@@ -106,6 +106,20 @@ pub fn Page.rests_on(self, finding: Finding) -> Bool {
 
 // Gives the page the status that it would have if these had been its only results.
 pub fn Page.recount(edit self, left: [Finding]) {
+  claim @differs_only_in_results(old self)
+  claim @is_broken() == any it in left { it.verdict is :failed and (old self).rests_on(it) }
+  claim every it in left {
+    if it.verdict is :passed and (old self).rests_on(it) {
+      @last_pass is some(newest) and newest >= it.revision
+    }
+  }
+
+  claim if @last_pass is some(newest) {
+    any it in left {
+      it.verdict is :passed and (old self).rests_on(it) and it.revision == newest
+    }
+  }
+
   counted = left.filter(it => @rests_on(it))
   @last_pass = counted.filter(it => it.verdict is :passed).map(it => it.revision).max()
   @has_failed = counted.any(it => it.verdict is :failed)

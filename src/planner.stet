@@ -152,6 +152,8 @@ fn detour(
     var after = copy held
     first = follow(manual, route, edit after)
     rest = open.filter(other => not route.has(other))
+
+    // allow(may-not-terminate): `rest` has at least one goal fewer.
     chain = first + detour(manual, machine, after, rest, room - route.size, order, edit effort)
     if count_kept(manual, goals, chain) > count_kept(manual, goals, best) { best = chain }
   }

@@ -3,13 +3,17 @@ part of state
 
 // Whether the page is a stale step among those that gave a machine the fact. They're the last of
 // these passes to create it, and in turn those that gave it that one's needs.
-spec fn State.is_doubted_for(self, passes: [Pass], fact: Text, slug: Text) -> Bool {
+spec fn State.is_doubted_for(self, passes: [Pass], fact: Fact, slug: Text) -> Bool {
   last = passes.last() else return false
   earlier = passes[..passes.size - 1]
   content = @revisions.row((last.page, last.revision)) else return false
   if not content.effects.creates.has(fact) { return @is_doubted_for(earlier, fact, slug) }
   (last.page == slug and @is_stale(last.page, last.revision))
     or any need in content.effects.needs { @is_doubted_for(earlier, need, slug) }
+}
+
+spec fn State.is_doubted_for_any(self, passes: [Pass], facts: Set<Fact>, slug: Text) -> Bool {
+  any fact: Fact { facts.has(fact) and @is_doubted_for(passes, fact, slug) }
 }
 
 // The stale pages in the setup of a step that has these needs, and that comes after these passes.
@@ -19,21 +23,47 @@ fn State.doubted_setup(self, passes: [Pass], needs: [Fact]) -> List<Text> {
   }
 
   var wanted = Set<Fact>.of(needs), doubted = Set<Text>()
-  for at, Pass { page, revision } in reverse passes {
+  for at, _ in reverse passes {
     invariant every slug: Text {
       (any need in needs { @is_doubted_for(passes, need, slug) })
-        == (doubted.has(slug) or any fact in wanted { @is_doubted_for(passes[..at], fact, slug) })
+        == (doubted.has(slug) or @is_doubted_for_any(passes[..at], wanted, slug))
     }
 
-    effects = @revisions.read((page, revision), content => content.effects)
-      else panic("revisions are kept for good")
-    if not effects.creates.any(fact => wanted.has(fact)) { continue }
-    for fact in effects.creates { wanted.swap_remove(fact) }
-    wanted.extend(effects.needs)
-    if @is_stale(page, revision) { doubted.add(page) }
+    if @trace_back(passes[..at + 1], edit wanted) is some(page) { doubted.add(page) }
   }
 
   doubted.keys().sorted()
+}
+
+// If the last of the passes created any wanted facts, trades them for its needs, and returns its
+// page if that's stale.
+fn State.trace_back(self, passes: [Pass], edit wanted: Set<Fact>) -> Text? {
+  require not passes.is_empty()
+
+  claim every slug: Text {
+    @is_doubted_for_any(passes, old wanted, slug)
+      == (result == slug or @is_doubted_for_any(passes[..passes.size - 1], wanted, slug))
+  }
+
+  Pass { page, revision } = passes[passes.size - 1]
+  effects = @revisions.read((page, revision), content => content.effects)
+    else panic("revisions are kept for good")
+  if not effects.creates.any(fact => wanted.has(fact)) { return none }
+  spec earlier = passes[..passes.size - 1]
+  prove every fact: Fact {
+    every slug: Text {
+      @is_doubted_for(passes, fact, slug)
+        == if effects.creates.has(fact) {
+          (page == slug and @is_stale(page, revision))
+            or any need in effects.needs { @is_doubted_for(earlier, need, slug) }
+        } else {
+          @is_doubted_for(earlier, fact, slug)
+        }
+    }
+  }
+
+  Effects { destroys: effects.creates, creates: effects.needs }.apply(edit wanted)
+  if @is_stale(page, revision) { page } else { none }
 }
 
 // A result doesn't name its machine. So for a machine that has no list of its own, this takes every

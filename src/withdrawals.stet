@@ -6,24 +6,106 @@ pub fn State.is_withdrawn(self, tester: Str, id: Str) -> Bool {
   @withdrawals.read(tester, last => id <= last) else false
 }
 
+// Whether this is one of the page's results, and hasn't been withdrawn.
+spec fn State.is_left(self, slug: Text, finding: Finding) -> Bool {
+  @results.row((slug, finding.id)) is some(found)
+    and (found.revision, found.verdict) == (finding.revision, finding.verdict)
+    and not @is_withdrawn(found.tester, finding.id)
+}
+
+// Whether the page has just the failure and the last pass that it gets from the results that it
+// rested on and that are left.
+spec fn State.is_recounted(self, slug: Text, was: Page, page: Page) -> Bool {
+  has_failure = any it: Finding {
+    @is_left(slug, it) and was.rests_on(it) and it.verdict is :failed
+  }
+
+  keeps_passes = every it: Finding {
+    if @is_left(slug, it) and was.rests_on(it) and it.verdict is :passed {
+      page.last_pass is some(newest) and newest >= it.revision
+    }
+  }
+
+  is_pass_earned = if page.last_pass is some(newest) {
+    any it: Finding {
+      @is_left(slug, it) and was.rests_on(it) and it.verdict is :passed and it.revision == newest
+    }
+  }
+
+  page.is_broken() == has_failure and keeps_passes and is_pass_earned
+}
+
+spec fn State.has_standing_result(self, slug: Text, tester: Str) -> Bool {
+  any id: Text {
+    @results.row((slug, id))?.tester == tester and not @is_withdrawn(tester, id)
+  }
+}
+
 // Returns how many results are newly withdrawn.
 pub fn State.withdraw(edit self, tester: Str) -> Int {
-  keys = @results.all_by(it => it.tester).under(tester).keys()
-  fresh = keys.filter(((_, id)) => not @is_withdrawn(tester, id))
-  last = fresh.map(((_, id)) => copy id).max() else return 0
+  // It withdraws all of this tester's results, and nobody else's. No machine or result changes.
+  claim every slug: Text { not @has_standing_result(slug, tester) }
+  claim @withdrawals.differs_only_at(old @withdrawals, tester)
+  claim identical(self, State { ..old self, pages: @pages, withdrawals: @withdrawals })
+
+  // Each page that loses a result is recounted, and the others are left alone.
+  claim every slug: Text {
+    if (old self).has_standing_result(slug, tester) and (old @pages).row(slug) is some(was) {
+      @pages.row(slug) is some(page) and @is_recounted(slug, was, page)
+    } else {
+      @pages.row(slug) == (old @pages).row(slug)
+    }
+  }
+
+  standing = @standing_results(tester)
+  last = standing.map(((_, id)) => copy id).max() else return 0
+  slugs = Set.of(standing.map(((slug, _)) => copy slug))
+  prove every key in standing { key.1 <= last and slugs.has(key.0) }
+  prove every slug: Text { slugs.has(slug) == @has_standing_result(slug, tester) }
   @withdrawals.put(tester, last)
-  for slug in Set.of(fresh.map(((slug, _)) => copy slug)) {
+  @recount(slugs)
+  standing.size
+}
+
+// The keys of the tester's results that haven't been withdrawn.
+fn State.standing_results(self, tester: Str) -> List<(Text, Text)> {
+  claim every key: (Text, Text) {
+    result.has(key) == (@results.row(key)?.tester == tester and not @is_withdrawn(tester, key.1))
+  }
+
+  keys = @results.all_by(it => it.tester).under(tester).keys()
+  keys.filter(((_, id)) => not @is_withdrawn(tester, id))
+}
+
+fn State.recount(edit self, slugs: Set<Text>) {
+  claim identical(self, State { ..old self, pages: @pages })
+  claim every slug: Text {
+    if slugs.has(slug) and (old @pages).row(slug) is some(was) {
+      @pages.row(slug) is some(page)
+        and page.differs_only_in_results(was)
+        and (old self).is_recounted(slug, was, page)
+    } else {
+      @pages.row(slug) == (old @pages).row(slug)
+    }
+  }
+
+  for slug in slugs {
     left = @findings_left(slug)
     _ = @pages.update(slug, page => page.recount(left))
   }
-
-  fresh.size
 }
 
 // What the page's results show, apart from those that are withdrawn.
 fn State.findings_left(self, slug: Str) -> List<Finding> {
+  claim every it: Finding { result.has(it) == @is_left(slug, it) }
+
   var left = List<Finding>()
   for row in @results.all().under(slug) {
+    invariant every it in left { @is_left(slug, it) }
+    invariant every it: Finding {
+      if @is_left(slug, it) { left.has(it) or _rest.rows_left().has((slug, it.id)) }
+    }
+
     ((_, id), found) = (row.key(), row.value())
     if not @is_withdrawn(found.tester, id) {
       left.push(Finding { id, revision: found.revision, verdict: found.verdict })
