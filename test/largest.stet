@@ -13,6 +13,8 @@ data Step is Json { step: Int, page: Text }
 data Machine is Json { id: Text, chain: List<Step> }
 data Work is Json { is_searching: Bool, chain: List<Step> }
 data Failure is Json { page: Text, blocks: List<Text> }
+data Saved is Json { id: Text }
+data Results is Json { items: List<Saved> }
 data Report is Json { failed: List<Failure> }
 
 const page_count = 5_000
@@ -98,6 +100,15 @@ fn main() {
   server = start()
   [root] = writer.get_json<Report>("/report").failed else panic("one page should have failed")
   if root.page != "p0" or root.blocks.size != page_count - 1 { panic("the rest should be blocked") }
+
+  [saved] = writer.get_json<Results>("/pages/p0/results").items else panic("it has one result")
+  withdrawal = json.object().put("page", "p0").put("result", saved.id)
+  _ = writer.request("/withdrawals", web.Request {
+    method: "POST",
+    body: :json(withdrawal.finish()),
+  })
+
+  if not writer.get_json<Report>("/report").failed.is_empty() { panic("it was withdrawn") }
 
   // A search for work takes several requests, and a restart doesn't set it back.
   crowd_the_queue(writer)
