@@ -70,6 +70,17 @@ test "popular guides that are out of reach don't hide the page behind them" {
   expect chain.size == 12 and chain.last() == "audit"
 }
 
+test "nor do they hide it by creating a fact that it needs" {
+  var state = with_plugins(), machine = Machine("laptop", ["fresh"], now)
+  fact = each("running", "stopped", "data", "backup")
+  for n in 0..4_000 {
+    state.add("guide-{n}", guide_needs(), "{fact} own-{n}", views: 1_000)
+  }
+
+  chain = state.keep_asking(edit machine)
+  expect chain.size == 12 and chain.last() == "audit"
+}
+
 // The machine has `off`, and no run of pages gives it both `on` and `off`. So it can't get to the
 // three dead ends, but it takes a search to tell. Their views are 10, 20 and 30.
 fn with_dead_ends() -> State {
