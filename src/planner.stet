@@ -48,42 +48,56 @@ pub fn new_chain(
   ]
 
   var effort = plan_effort, sweep = copy machine.sweep
-  goals = find_goals(manual, machine, queues, edit sweep, edit effort, max_effort)
-  if goals.is_empty() { return Plan { chain: [], sweep } }
-  Plan { chain: chain_to(manual, machine, goals, edit effort), sweep: Sweep {} }
+  chain = sweep_queues(manual, machine, queues, edit sweep, edit effort, max_effort)
+  Plan { sweep: if chain.is_empty() { sweep } else { Sweep {} }, chain }
 }
 
-// Returns the first page that the machine can get to, and the rest of that page's queue. It returns
-// nothing if there's no such page, or if `max_effort` is spent first, and the sweep says which.
-fn find_goals(
+// Returns a chain that begins with the first page that the machine can get to. It's empty if
+// there's no such page, or if `max_effort` is spent first, and the sweep says which.
+fn sweep_queues(
   manual: Manual,
   machine: Machine,
   queues: [List<Int>],
   edit sweep: Sweep,
   edit effort: Int,
   max_effort: Int,
-) -> List<Int> {
-  reach = reach_from(manual, machine, machine.facts)
-  ways = digest_of_ways(manual, at => reach.may_lead_to(at, max_chain))
+) -> List<Step> {
+  claim every step in result { is_fit(manual, machine, step) }
+
+  whole = reach_from(manual, machine, machine.facts)
+  ways = digest_of_ways(manual, at => whole.may_lead_to(at, max_chain))
   sweep.resume(ways)
 
   pause_at = effort - max_effort
   loop {
+    var reach = copy whole
     for queue in queues {
+      invariant every page: Int {
+        if reach.allows(page) { whole.allows(page) }
+      }
+
       for at, goal in queue {
+        invariant every page: Int {
+          if reach.allows(page) { whole.allows(page) }
+        }
+
         if not reach.may_lead_to(goal, max_chain) { continue }
         needs = digest_of(manual.entries[goal].page.effects.needs)
-        if sweep.ruled_out.has(needs) { continue }
-        if effort <= pause_at {
-          sweep.is_unfinished = true
-          return []
+        if not sweep.ruled_out.has(needs) {
+          if effort <= pause_at {
+            sweep.is_unfinished = true
+            return []
+          }
+
+          if manual.graph.shortest_route(reach, goal, max_chain, edit effort) is :found(route) {
+            return fill_out(manual, machine, route, queue[at + 1..], edit effort)
+          }
+
+          sweep.ruled_out.add(needs)
         }
 
-        if manual.graph.route(reach, goal, max_chain, edit effort) is :found(_) {
-          return queue[at..]
-        }
-
-        sweep.ruled_out.add(needs)
+        // Otherwise later searches would spend their own effort on it, as a way to what it creates.
+        reach.exclude(goal)
       }
     }
 
@@ -189,12 +203,23 @@ fn follow(manual: Manual, route: [Int], edit held: Set<Fact>) -> List<Step> {
   })
 }
 
-// Adds a route to each goal in turn, leaving out any that can't be reached or would take the chain
-// past its usual length. The first route may be as long as any chain.
-fn chain_to(manual: Manual, machine: Machine, goals: [Int], edit effort: Int) -> List<Step> {
+// Follows `first` with a route to each goal in turn, leaving out any that can't be reached or would
+// take the chain past its usual length.
+fn fill_out(
+  manual: Manual,
+  machine: Machine,
+  first: [Int],
+  goals: [Int],
+  edit effort: Int,
+) -> List<Step> {
+  proved require every at in first {
+    manual.entries.get(at) is some(entry) and may_use(machine, entry)
+  }
+
   claim every step in result { is_fit(manual, machine, step) }
 
-  var held = copy machine.facts, chain = List<Step>()
+  var held = copy machine.facts
+  var chain = follow(manual, first, edit held)
   var reach = reach_from(manual, machine, held)
   for goal in goals {
     invariant every step in chain { is_fit(manual, machine, step) }
@@ -207,8 +232,8 @@ fn chain_to(manual: Manual, machine: Machine, goals: [Int], edit effort: Int) ->
     if chain.size >= usual_chain { break }
     if chain.any(step => step.page == manual.entries[goal].slug) { continue }
 
-    max_size = if chain.is_empty() { max_chain } else { usual_chain - chain.size }
-    :found(route) = manual.graph.shortest_route(reach, goal, max_size, edit effort) else continue
+    room = usual_chain - chain.size
+    :found(route) = manual.graph.shortest_route(reach, goal, room, edit effort) else continue
     chain += follow(manual, route, edit held)
     reach = reach_from(manual, machine, held)
   }

@@ -76,6 +76,15 @@ pub spec fn Reach.allows(self, page: Int) -> Bool {
   0 <= page < @to_page.size and @to_page[page] < out_of_reach
 }
 
+// Keeps routes from going through the page. The other bounds still hold.
+pub fn Reach.exclude(edit self, page: Int) {
+  claim every other: Int {
+    if @allows(other) { (old self).allows(other) }
+  }
+
+  @to_page[page] = out_of_reach
+}
+
 pub fn Graph.reach(self, start: [Int], is_usable: [Bool]) -> Reach {
   claim every page: Int {
     if result.allows(page) { is_usable.get(page) == true }
