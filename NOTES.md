@@ -37,7 +37,8 @@
   found broken is marked `is_stale`, and can be skipped.
 - A detour keeps its goals in their old order unless another order keeps more of them, and then takes
   one that keeps the most. It tries one shortest way to each goal, and adds no goals. One that's dropped
-  stays in the queue, and one that now sets up for another stays a goal. The steps get new numbers, and a result for any step but the next gets 409.
+  stays in the queue, and one that now sets up for another stays a goal. The steps get new numbers,
+  and a result for any step but the next gets 409.
 - Only a machine's first failure can be blamed on its page, since a page that stops halfway can leave
   anything behind. Later ones are `inconclusive` until it's described again, even if only to rename it.
 - A page's *setup* on a machine is each passed step that last created one of its needs there, and the

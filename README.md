@@ -57,8 +57,9 @@ and results take `?limit=` and `?from=`, which is the last reply's `next`. A wri
 A request for work takes about a second at most. If the queue begins with many pages that the machine
 can't get to, the chain is empty and `is_searching` is true, and asking again gets further. Each page
 has a search of its own, with the same limited effort wherever it is in the queue. **A page whose own
-search gives up is passed over,** even if there's a way to it. That can happen if the declarations are
-tangled, or if it takes nearly 24 pages that could come in many orders.
+search gives up is passed over,** even if there's a way to it, and isn't used to set up for the
+pages behind it. That can happen if the declarations are tangled, or if it takes nearly 24 pages that
+could come in many orders.
 
 An outcome is `passed`, `failed`, or `skipped` if you didn't start the page. After a failure, clean up
 the machine and describe it again when you can. Until then its further failures are `inconclusive`.
@@ -85,9 +86,10 @@ since it passed. The report has these lists:
 - A page's words and declarations change only by a new revision, which starts as `outdated` if the
   page had passed, and otherwise as `untested`.
 - A page gains a pass or a failure only along with a result that says so, for that page and revision.
-  Only a writer clears a failure.
+  Only a writer clears a failure. Only an admin withdraws results, and that's final.
 - A result is for the next step on one of its sender's machines, and uses that step up. It's `failed`
-  only if nothing had failed on that machine. A machine never gives a step's number to another step.
+  only if nothing had failed on that machine and its `doubted_setup` is empty. A machine never gives a
+  step's number to another step.
 - Only writers edit pages, only its owner changes a machine, and revisions and results never change.
 
 **Proved of the functions that the routes call.** That a route passes them what was sent, and sends
@@ -100,8 +102,14 @@ what they return, is only tested.
 - The next step's outcome is always taken, up to the daily limit, and no other step's is. A pass or a
   failure is saved as one result, for the page and revision that were tried, and changes no other page.
   It makes that page `passed` or `failed` only if that revision is still the latest.
-- A step's verdict is `failed` just when it failed and nothing had failed on that machine since it was
-  described. An earlier page's pass is trusted, even if that page has since failed elsewhere.
+- A step's verdict is `failed` just when it failed, nothing had failed on that machine since it was
+  described, and no step of its setup is stale. `doubted_setup` has just the pages of those steps. That
+  it's sorted and has no repeats is only tested, and so is all of this for a machine that was last
+  described before setups were tracked (see NOTES.md).
+- A withdrawal covers all of one sender's results and nobody else's, and changes no machine or result.
+  Each page that loses a result keeps just the failure and the last pass that the remaining ones give
+  it, and the other pages don't change. Leaving out results from before a dismissal or a deletion is
+  only tested. So are `inconclusive`, the number `withdrawn`, and that later results count.
 - A machine's facts change as the step declared after a pass, lose all that it creates or destroys
   after a failure, and stay the same after a skip.
 - Asking again leaves a chain alone, and so does a pass if the rest of the chain isn't stale.
@@ -121,13 +129,19 @@ rule out a panic, which would fail that request and save nothing.
 
 **Only tested**
 - That work and ways around broken pages are found when they exist, that they're as short as they can
-  be, that a detour keeps its goals, and that a page which is stuck behind a failure is reported as
-  `blocked`, with failures that explain it. These are compared with a brute-force model on small random
-  manuals. New chains and the report are also compared on manuals of 149 pages that are shaped like a
-  real product's. The searches have a limited effort, so a tangled manual, or one of thousands of
-  pages, can hide a route (see NOTES.md).
+  be, that a detour keeps the most goals, and that a page which is stuck behind a failure is reported
+  as `blocked`, with failures that explain it. These are compared with a brute-force model on small
+  random manuals. New chains and the report are also compared on manuals of 149 pages that are shaped
+  like a real product's. The searches have a limited effort, so they can miss a route.
+- That pages which are out of reach hide no others from someone who keeps asking, even if the manual
+  changes meanwhile, and that the search for work ends.
+- That after a withdrawal, each page has the status that its history would give it without those
+  results. This is compared with the model too.
 - The order of the queue, who may read what, and that no reply to another volunteer gives away an idle
   machine.
 - Simultaneous requests, and crashes and disk faults while a result is saved.
 - The largest manual, of 5,000 pages, through the built server. By hand, with the worst such manuals
-  that we could make, a plan took up to 0.4 s and the report 2.6 s.
+  that we could make, a request for work took up to 0.3 s, a detour 0.3 s and the report 4.4 s. With
+  4,900 hard pages at the head of the queue, it took 123 requests to get past them. A withdrawal reads
+  all the results of the pages that it changes. That took 0.5 s for a million, and a change gets about
+  a second, so at twice that it may be refused.
