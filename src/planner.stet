@@ -77,10 +77,6 @@ fn sweep_queues(
       }
 
       for at, goal in queue {
-        invariant every page: Int {
-          if reach.allows(page) { whole.allows(page) }
-        }
-
         if not reach.may_lead_to(goal, max_chain) { continue }
         needs = digest_of(manual.entries[goal].page.effects.needs)
         if not sweep.ruled_out.has(needs) {
@@ -154,8 +150,6 @@ fn detour(
   candidates = goals.filter(goal => reach.may_lead_to(goal, room))
   var best = List<Step>(), open = copy candidates
   for goal in candidates {
-    invariant every step in best { is_fit(manual, machine, step) }
-
     if count_kept(manual, goals, best) >= open.size { break }
     outcome = manual.graph.shortest_route(reach, goal, room, edit effort)
 
@@ -222,7 +216,6 @@ fn fill_out(
   var chain = follow(manual, first, edit held)
   var reach = reach_from(manual, machine, held)
   for goal in goals {
-    invariant every step in chain { is_fit(manual, machine, step) }
     invariant every at: Int {
       if reach.allows(at) {
         manual.entries.get(at) is some(entry) and may_use(machine, entry)

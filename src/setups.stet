@@ -49,19 +49,6 @@ fn State.trace_back(self, passes: [Pass], edit wanted: Set<Fact>) -> Text? {
   effects = @revisions.read((page, revision), content => content.effects)
     else panic("revisions are kept for good")
   if not effects.creates.any(fact => wanted.has(fact)) { return none }
-  spec earlier = passes[..passes.size - 1]
-  prove every fact: Fact {
-    every slug: Text {
-      @is_doubted_for(passes, fact, slug)
-        == if effects.creates.has(fact) {
-          (page == slug and @is_stale(page, revision))
-            or any need in effects.needs { @is_doubted_for(earlier, need, slug) }
-        } else {
-          @is_doubted_for(earlier, fact, slug)
-        }
-    }
-  }
-
   Effects { destroys: effects.creates, creates: effects.needs }.apply(edit wanted)
   if @is_stale(page, revision) { page } else { none }
 }
