@@ -1,25 +1,43 @@
 # Notes
 
 ## Open questions about the spec
-- **What does a withdrawal do about history that wasn't recorded?** Before there were withdrawals,
-  dismissals and deletions left no trace. If a page had already failed again by then, its earlier
-  failures of that revision are taken to stand, so a writer may have to dismiss them once more. If it
-  had been published again and passed, a pass from before its deletion can leave it `outdated`, and not
-  `untested`. Either seemed better than dropping someone else's result.
+- **Does an `inconclusive` result from a machine with no platform count on every platform?** It's taken
+  to be one of that machine's "other results", so it counts on none. Only the verdict `failed` counts on
+  them all.
+- **What does a `failed` line's `platforms` have in one platform's report?** The same as in the plain
+  report: every listed platform where the page has failed, and not just the one that was asked for.
 
 ## Rules that must always hold
 1. I'm never handed a page that my machine isn't ready for: its needs are met by the starting
    machine and the pages before it.
 2. My page is never blamed for an earlier page's failure, or when a page that set it up is in doubt.
 3. Once I edit a page, its earlier passes count as outdated, even one that's reported after the edit.
-4. I'm not sent through a page that's known to be broken, and if there's a way around it, I get that.
+4. I'm not sent through a page that's known to be broken for my machine, and if there's a way around
+   it, I get that.
 5. A page that's only stuck behind a failure is reported as that, and not as failed.
 6. A result counts once, for the page that I was shown, and isn't lost once it's acknowledged.
 7. Only writers change pages, and only I can see or use my machines.
 8. A withdrawn result counts for nothing in any page's status, and every other result counts as before.
 9. If I keep asking, pages that my machine can't get to never hide one that it can.
+10. A page is `passed` on a platform only if its current revision passed there, by a result that isn't
+    withdrawn.
+11. If my page lists platforms, a failure on one never keeps it from another, or puts a setup there in
+    doubt.
+12. I'm never handed a page that isn't for my machine's platform.
 
 ## Other rules
+- A page with no list of platforms is for every machine, and has one status, from all its results. A page
+  with a list is only for machines on those, and each machine goes by the status on its own platform. A
+  platform meets no need.
+- A page's status on a platform comes from that platform's results, even those from before it was
+  listed, and from the failures of machines with no platform. Its own status is `failed` if any of those
+  is, `passed` if all are, and otherwise the first of `inconclusive`, `outdated` and `untested` that any
+  has. Its `last_passed_revision` is the newest that has passed on any machine.
+- A page's list outlasts edits, and goes when the page is deleted. Changing it loses no result, and
+  brings back nothing that was dismissed, withdrawn or from before a deletion.
+- A dismissal for a platform covers just the failures that came from it, whether or not it's listed.
+  An empty or misspelled name there gets 400, and dismisses nothing.
+- Describing a machine without a `platform` leaves it with none.
 - A chain has up to 5 pages, or up to 24 if its first goal takes that many or it has been rerouted. It
   takes a shortest way to each goal in turn. A page that takes more than 24 from every machine is never
   handed out, and is `unreachable` even if a failed page is on its way.
@@ -28,13 +46,15 @@
 - Pages that have passed are used to set up for others, and may appear twice in a chain.
 - A page destroys before it creates, so a fact that's in both lists is there afterward.
 - A page that's in someone's chain is another's goal only if there's nothing else for them, or if the
-  first volunteer hasn't asked for work or sent a result for that machine in 24 hours.
+  first volunteer hasn't asked for work or sent a result for that machine in 24 hours. A page with a
+  list is held back only from others on the same platform.
 - A search for work that takes several requests goes through the queue in order, and outlasts a
   restart. If the pages that the machine could set up with change meanwhile, it goes on to the end, and
   then looks again at those that it passed over. Describing the machine starts it afresh.
 - Asking for work again returns the same chain. It changes only when a result arrives, so the page
   that someone is partway through is never swapped. A step whose page has since been edited, deleted or
-  found broken is marked `is_stale`, and can be skipped.
+  found broken, or is no longer for that machine, is marked `is_stale`, and can be skipped. A result for
+  it is still saved, with the machine's platform.
 - A detour keeps its goals in their old order unless another order keeps more of them, and then takes
   one that keeps the most. It tries one shortest way to each goal, and adds no goals. One that's dropped
   stays in the queue, and one that now sets up for another stays a goal. The steps get new numbers,
@@ -46,7 +66,7 @@
   those is stale when it arrives, and the machine is treated as after any failure. That goes for an
   earlier revision of the page itself, too. A verdict never changes afterward.
 - A machine that was last described before setups were tracked is taken to have passed all that its
-  owner has passed on machines with the same description, until it's described again.
+  owner has passed on machines with the same facts and no platform, until it's described again.
 - A page that has passed stays `passed` after an `inconclusive` result, and isn't queued again.
 - A pass doesn't cancel a failure, which stands until the page is edited, or the failure is dismissed
   or withdrawn. Passes don't expire, so when every page has passed, there's no work.
@@ -54,11 +74,19 @@
   then has the status that it would have without them, and a dismissed failure stays dismissed.
   Machines, chains and other people's verdicts don't change. Removing a member withdraws nothing.
   Withdrawn results still count toward the daily limit.
+- Before there were withdrawals, dismissals and deletions left no trace. If a page had already failed
+  again by then, a withdrawal or a change of list takes its earlier failures of that revision to stand,
+  so a writer may have to dismiss them once more. If it had been published again and passed, a pass
+  from before its deletion can leave it `outdated`, and not `untested`.
 - A revision that failed or was skipped on a machine isn't offered to it until it's described again.
-- Publishing exactly what a page already says isn't an edit, and nor is setting its views.
+- Publishing exactly what a page already says isn't an edit, and nor is setting its views or its list.
 - A deleted page's revisions and results are kept. If it's published again, it starts as `untested`.
 - The report counts each machine as it was described, and as it is now if it was used in the last 24
-  hours. A bare machine always counts, and so does an abandoned one.
+  hours. A bare machine always counts, on each listed platform and on none, and so does an abandoned one.
+- A platform's report has only the pages for it, with their statuses there, and the machines on it. The
+  plain report goes by each page's own status. There a page is `waiting` or `blocked` by the machines for
+  which it still awaits a test, and `missing` leaves out what any machine has or any page creates, on
+  whatever platform.
 - `behind` names one set of failed pages that would be enough to mend, so it may leave out a failed
   alternative.
 - Anyone may sign up and volunteer, and read every revision, even of a deleted page. An admin appoints
@@ -71,4 +99,5 @@
 - A member who leaves takes their machines with them. Their results stay, without their name.
 - The limits are 5,000 pages, 100,000 bytes of text and 32 facts in each of a page's lists, 200 facts
   in a machine's description, 200 bytes in a title or a machine's name, and 4,000 bytes in a note. Each
-  member may have 50 machines and 16 requests at once, and send 2,000 results a day.
+  member may have 50 machines and 16 requests at once, and send 2,000 results a day. Pages may list 8
+  platforms between them.
