@@ -11,6 +11,10 @@ pub fn is_name(text: Str) -> Bool {
 pub type Fact = Text
   where is_name(it), "must be 1 to 64 of a-z 0-9 - _ . : and start with a-z or 0-9"
 
+// What a machine runs on, such as "mac". It's spelled like a fact, but meets no need.
+pub type Platform = Text
+  where is_name(it), "must be 1 to 64 of a-z 0-9 - _ . : and start with a-z or 0-9"
+
 pub type Declared = List<Fact> where it.size <= 32
 
 // A page destroys before it creates, so a fact that's in both lists is replaced.

@@ -1,7 +1,7 @@
 // A volunteer's machine, and what's known to be true of it.
 import server/store
 import ./chains { Step, can_follow, holds_after }
-import ./facts { Fact }
+import ./facts { Fact, Platform }
 import ./pages { Verdict }
 import ./sweeps { Sweep }
 
@@ -15,6 +15,7 @@ pub data Pass { page: Text, revision: Int }
 
 pub type Machine {
   pub readonly name: Name,
+  pub readonly platform: Platform? = none,
   pub readonly described: Description,  // What its owner last said it had.
   pub readonly facts: Set<Fact>,        // What it has now.
   pub readonly active_at: Moment,
@@ -34,25 +35,37 @@ pub type Machine {
   claim can_follow(@facts, @chain)
   claim every method { @next_step >= old @next_step }
   claim every method except [describe, finish_step] { @passes == old @passes }
+  claim every method except [describe] { @platform == old @platform }
   claim every method except [describe] {
     if (old @first_failure) is not none { @first_failure is not none }
   }
 
 pub Machine is store.Row
 
-pub fn Machine.new(take name: Name, described: Description, now: Moment) -> Machine {
+pub fn Machine.new(
+  take name: Name,
+  described: Description,
+  now: Moment,
+  take platform: Platform? = none,
+) -> Machine {
   claim result.passes is some(passes) and passes.is_empty()
 
-  Machine { name, described, facts: Set.of(described), active_at: now, passes: some([]) }
+  Machine { name, platform, described, facts: Set.of(described), active_at: now, passes: some([]) }
 }
 
 // Starts afresh from its owner's word, as after they've reset or repaired it.
-pub fn Machine.describe(edit self, take name: Name, described: Description, now: Moment) {
+pub fn Machine.describe(
+  edit self,
+  take name: Name,
+  described: Description,
+  now: Moment,
+  take platform: Platform? = none,
+) {
   claim @facts == Set.of(described) and @chain.is_empty() and @first_failure is none
   claim @passes is some(passes) and passes.is_empty()
   claim @next_step >= old @next_step + (old @chain).size
 
-  self = Machine { ..Machine(name, described, now), next_step: @next_step + @chain.size }
+  self = Machine { ..Machine(name, described, now, platform), next_step: @next_step + @chain.size }
 }
 
 // Replaces what's left of the chain.

@@ -1,4 +1,5 @@
 // The record of one attempt at a page, for its writers to read.
+import ./facts { Platform }
 import ./machines { Description }
 import ./pages { Verdict }
 
@@ -10,6 +11,7 @@ pub data TestResult {
   note: Note,
   tester: Text,                    // A member's id.
   described: Description,          // The machine, before any page had changed it.
+  platform: Platform? = none,      // The machine's, at the time.
   earlier_failure: Text?,          // A page that had already failed on it.
   doubted_setup: List<Text> = [],  // If it failed, the stale pages among those that set it up.
   at: Moment,

@@ -195,6 +195,7 @@ fn is_outcome_of_step(slug: Str, found: TestResult, was: Machine, now: Machine) 
   step = was.chain.first() else return false
   is_clean = was.first_failure is none and found.doubted_setup.is_empty()
   (step.page, step.revision) == (slug, found.revision)
+    and found.platform == was.platform
     and now.next_step > was.next_step
     and match found.verdict {
       :passed => true

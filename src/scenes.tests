@@ -36,10 +36,15 @@ pub fn publish(
   writer.put("/pages/{slug}", draft.finish())
 }
 
+fn machine_form(name: Str, has: Str, platform: Str?) -> Text {
+  form = json.object().put("name", name).put("facts", names(has))
+  if platform is some(named) { form.put("platform", named).finish() } else { form.finish() }
+}
+
 // Returns the machine's path.
-pub fn new_machine(volunteer: TestClient, has: Str) -> Text {
-  form = json.object().put("name", "{volunteer.name}'s laptop").put("facts", names(has))
-  "/machines/{volunteer.post("/machines", form.finish()).text_at("id")}"
+pub fn new_machine(volunteer: TestClient, has: Str, platform: Str? = none) -> Text {
+  form = machine_form("{volunteer.name}'s laptop", has, platform)
+  "/machines/{volunteer.post("/machines", form).text_at("id")}"
 }
 
 // Publishes a manual in which restoring needs everything else, and returns its writer.
@@ -92,9 +97,9 @@ pub fn chain_in(reply: Reply) -> Text {
 
 pub data Tester { client: TestClient, path: Text }
 
-pub fn Tester.new(name: Str, has: Str = "linux") -> Tester {
+pub fn Tester.new(name: Str, has: Str = "linux", platform: Str? = none) -> Tester {
   client = sign_up(name)
-  Tester { path: new_machine(client, has), client }
+  Tester { path: new_machine(client, has, platform), client }
 }
 
 pub fn Tester.ask(self) -> Text { chain_in(@client.post("{@path}/work", "")) }
@@ -111,9 +116,8 @@ pub fn Tester.keep_asking(self) -> Text {
 
 pub fn Tester.machine(self) -> Reply { @client.get(@path) }
 
-pub fn Tester.describe(self, has: Str) {
-  form = json.object().put("name", "laptop").put("facts", names(has))
-  expect @client.put(@path, form.finish()).status() == 200
+pub fn Tester.describe(self, has: Str, platform: Str? = none) {
+  expect @client.put(@path, machine_form("laptop", has, platform)).status() == 200
 }
 
 pub fn Tester.send(self, step: Int, outcome: Str, note: Str = "") -> Reply {

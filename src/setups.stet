@@ -62,7 +62,9 @@ fn State.passes_on(self, machine: Machine, owner: Str) -> List<Pass> {
   var sent = List<(Text, Pass)>()
   for row in @results.all_by(it => it.tester).under(owner) {
     ((page, id), found) = (row.key(), row.value())
-    if found.verdict is :passed and found.described == machine.described {
+    if found.verdict is :passed
+        and found.described == machine.described
+        and found.platform == machine.platform {
       sent.push((id, Pass { page, revision: found.revision }))
     }
   }

@@ -298,6 +298,7 @@ fn State.save_result(
     note,
     tester: tx.user_id,
     described: machine.described,
+    platform: machine.platform,
     earlier_failure: machine.first_failure,
     doubted_setup,
     at: tx.now,

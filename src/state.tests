@@ -225,6 +225,7 @@ test "a result is for its tester's next step, and uses it up" {
     [("backup", a_pass)],
     [("install", TestResult { ..a_pass, revision: 2 })],
     [("install", TestResult { ..a_pass, tester: "bo" })],
+    [("install", TestResult { ..a_pass, platform: "mac" })],
   )
   expect refusal(before, :admin, state => finish_with(edit state, :passed, saved)) == result_rule
 }
@@ -374,4 +375,10 @@ test "a machine from before setups were tracked is judged by its owner's passes"
     } else {
       Judgment { verdict: :failed }
     }
+}
+
+test "a machine from before setups were tracked isn't credited with a pass on a platform" {
+  var state = one_page()
+  state.results.put(("install", "0"), TestResult { ..a_pass, platform: "mac" })
+  expect state.passes_on(machines.without_passes(Machine("laptop", [], now)), "ann").is_empty()
 }

@@ -32,6 +32,7 @@ data ResultReply is Json {
   note: Text,
   tester: Text?,  // This is left out once they've left.
   described: List<Text>,
+  platform: Text?,
   earlier_failure: Text?,
   doubted_setup: List<Text>,
   at: Moment,
@@ -51,6 +52,7 @@ fn list_results(_: Writer, request: Request, slug: Slug, wanted: Wanted) -> List
       note: found.note,
       tester: members.get(found.tester)?.name,
       described: found.described,
+      platform: found.platform,
       earlier_failure: found.earlier_failure,
       doubted_setup: found.doubted_setup,
       at: found.at,

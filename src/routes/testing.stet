@@ -6,7 +6,7 @@ import server/http { Created, Reply, Request, Response, SignedIn }
 import server/verbs { Verbs }
 import /src/access
 import /src/chains { Step }
-import /src/facts { tidy }
+import /src/facts { Platform, tidy }
 import /src/machines { Description, Machine, Name, NotTheNextStep, Outcome }
 import /src/pages { Verdict }
 import /src/results { Note }
@@ -39,6 +39,7 @@ data StepReply is Json {
 data MachineReply is Json {
   id: Text,
   name: Text,
+  platform: Text?,
   facts: List<Text>,
   first_failure: Text?,
   chain: List<StepReply>,
@@ -78,6 +79,7 @@ fn machine_reply(state: State, id: Str, machine: Machine) -> MachineReply {
   MachineReply {
     id,
     name: machine.name,
+    platform: machine.platform,
     facts: machine.facts.keys().sorted(),
     first_failure: machine.first_failure,
     chain,
@@ -129,11 +131,11 @@ pub fn others_machines_are_hidden(
   proof_only(identical(before, after))
 }
 
-data MachineForm is Json { name: Name, facts: Description }
+data MachineForm is Json { name: Name, facts: Description, platform: Platform? }
 
 fn add_machine(caller: SignedIn<Text>, request: Request, form: MachineForm) -> Response {
   database.write(request, caller, (state, tx) => {
-    (id, machine) = (tx.new_id(), Machine(form.name, tidy(form.facts), tx.now))
+    (id, machine) = (tx.new_id(), Machine(form.name, tidy(form.facts), tx.now, form.platform))
     state.machines.insert((tx.user_id, id), machine)
     Created(machine_reply(state, id, machine)).respond()
   })
@@ -147,7 +149,7 @@ fn describe_machine(
 ) -> Response {
   database.write(request, caller, (state, tx) => {
     var machine = access.own_machine(state, tx.user_id, id)
-    machine.describe(form.name, tidy(form.facts), tx.now)
+    machine.describe(form.name, tidy(form.facts), tx.now, form.platform)
     state.machines.put((tx.user_id, id), machine)
     http.json_of(200, machine_reply(state, id, machine))
   })
