@@ -1,6 +1,6 @@
 // A how-to page, as it stands now.
 import server/store
-import ./facts { Effects, is_name }
+import ./facts { Effects, Platform, is_name }
 
 pub type Slug = Text where is_name(it)
 pub type Title = Text where 1 <= it.size <= 200
@@ -18,6 +18,39 @@ pub type Verdict = passed | failed | inconclusive
 // `outdated` means that only an earlier revision has passed.
 pub type Status = untested | outdated | inconclusive | passed | failed
 
+// The part of a result that bears on its page's status.
+pub data Finding { id: Text, revision: Int, verdict: Verdict, platform: Platform? = none }
+
+// What some of a page's results show, apart from its failures. These are the newest revisions to
+// have passed, and to have had an inconclusive result.
+pub data Standing { last_pass: Int? = none, last_doubt: Int? = none }
+
+fn Standing.of(findings: [Finding]) -> Standing {
+  Standing {
+    last_pass: findings.filter(it => it.verdict is :passed).map(it => it.revision).max(),
+    last_doubt: findings.filter(it => it.verdict is :inconclusive).map(it => it.revision).max(),
+  }
+}
+
+fn Standing.record(edit self, revision: Int, verdict: Verdict) {
+  match verdict {
+    :passed => @last_pass = max(revision, @last_pass else revision)
+    :inconclusive => @last_doubt = max(revision, @last_doubt else revision)
+    :failed => {}
+  }
+}
+
+fn Standing.is_up_to(self, revision: Int) -> Bool {
+  (@last_pass else revision) <= revision and (@last_doubt else revision) <= revision
+}
+
+// The status of a page that's at this revision, and hasn't failed.
+fn Standing.status(self, revision: Int) -> Status {
+  if @last_pass == revision { return :passed }
+  if @last_doubt == revision { return :inconclusive }
+  if @last_pass is none { :untested } else { :outdated }
+}
+
 // The text is left in the Revision, since this row is read for every plan.
 pub type Page {
   pub readonly revision: Int,
@@ -25,17 +58,52 @@ pub type Page {
   pub readonly effects: Effects,
   pub readonly edited_at: Moment,
   pub views: Views = 0,
-  pub readonly last_pass: Int? = none,  // The newest revision that has passed.
-  has_failed: Bool = false,             // These two are about the current revision.
+  pub readonly pooled: Standing = Standing {},  // From every machine's results.
+  // The id of the result that first set `pooled.last_pass`. An earlier pass was for a page that has
+  // been deleted.
+  passed_since: Text = "",
+  // Each platform that the current revision's failures came from, with the id of the first of them.
+  // An earlier one from there has been dismissed.
+  pub readonly failures: Map<Platform?, Text> = Map(),
+}
+  claim @pooled.is_up_to(@revision)
+
+pub Page is store.Row {
+  version = 2
+
+  fn upgrade(take old: PageV1) -> Page {
+    Page {
+      revision: old.revision,
+      title: old.title,
+      effects: old.effects,
+      edited_at: old.edited_at,
+      views: old.views,
+      pooled: Standing {
+        last_pass: old.last_pass,
+        last_doubt: if old.is_in_doubt { old.revision } else { none },
+      },
+      passed_since: old.passed_since,
+      failures: if old.has_failed { Map.of_pairs([(none, old.failed_since)]) } else { Map() },
+    }
+  }
+}
+
+// A page as it was saved before machines had platforms.
+type PageV1 {
+  revision: Int,
+  title: Title,
+  effects: Effects,
+  edited_at: Moment,
+  views: Views = 0,
+  last_pass: Int? = none,
+  has_failed: Bool = false,
   is_in_doubt: Bool = false,
-  // The ids of the results that first set `last_pass` and `has_failed`. An earlier pass was for a
-  // page that has been deleted, and an earlier failure has been dismissed.
   passed_since: Text = "",
   failed_since: Text = "",
 }
   claim if @last_pass is some(passed) { passed <= @revision }
 
-pub Page is store.Row
+pub PageV1 is store.Row
 
 pub fn Page.new(revision: Int, content: Revision, now: Moment) -> Page {
   claim result.status() is :untested
@@ -45,28 +113,30 @@ pub fn Page.new(revision: Int, content: Revision, now: Moment) -> Page {
 
 pub fn Page.revise(edit self, content: Revision, now: Moment) {
   claim @revision > old @revision
-  claim @status() == if (old @last_pass) is none { :untested } else { :outdated }
+  claim @status() == if (old @pooled).last_pass is none { :untested } else { :outdated }
 
   @revision += 1
-  @has_failed = false
-  @is_in_doubt = false
+  @failures.clear()
   @title = content.title
   @effects = content.effects
   @edited_at = now
 }
 
 pub fn Page.status(self) -> Status {
-  if @has_failed { return :failed }
-  if @last_pass == @revision { return :passed }
-  if @is_in_doubt { return :inconclusive }
-  if @last_pass is none { :untested } else { :outdated }
+  if @failures.is_empty() { @pooled.status(@revision) } else { :failed }
 }
 
 pub fn Page.is_broken(self) -> Bool { @status() is :failed }
 pub fn Page.awaits_test(self) -> Bool { @status() is not :passed | :failed }
 
 // Takes in a result for `revision`, which may have been edited since it was handed out.
-pub fn Page.record(edit self, revision: Int, verdict: Verdict, id: Str = "") {
+pub fn Page.record(
+  edit self,
+  revision: Int,
+  verdict: Verdict,
+  id: Str = "",
+  platform: Platform? = none,
+) {
   require revision <= @revision
 
   claim (@status() is :failed)
@@ -74,33 +144,24 @@ pub fn Page.record(edit self, revision: Int, verdict: Verdict, id: Str = "") {
   claim (@status() is :passed)
     == (@status() is not :failed
       and ((old self).status() is :passed or (verdict is :passed and revision == @revision)))
-  claim if verdict is :passed { @last_pass is not none }
+  claim if verdict is :passed { @pooled.last_pass is not none }
   claim @revision == old @revision
 
-  is_current = revision == @revision
-  match verdict {
-    :passed => {
-      if @last_pass is none { @passed_since = id }
-      @last_pass = max(revision, @last_pass else revision)
-    }
-    :failed => if is_current and not @has_failed {
-      @failed_since = id
-      @has_failed = true
-    }
-    :inconclusive => if is_current { @is_in_doubt = true }
+  if verdict is :passed and @pooled.last_pass is none { @passed_since = id }
+  if verdict is :failed and revision == @revision and not @failures.has(platform) {
+    @failures[platform] = id
   }
-}
 
-// The part of a result that bears on its page's status.
-pub data Finding { id: Text, revision: Int, verdict: Verdict }
+  @pooled.record(revision, verdict)
+}
 
 // Whether one of the page's results is among those that its status comes from.
 pub fn Page.rests_on(self, finding: Finding) -> Bool {
-  Finding { id, revision, verdict } = finding
+  Finding { id, revision, verdict, platform } = finding
   match verdict {
-    :passed => @last_pass is some(newest) and revision <= newest and id >= @passed_since
-    :failed => @has_failed and revision == @revision and id >= @failed_since
-    :inconclusive => @is_in_doubt and revision == @revision
+    :passed => @pooled.last_pass is some(newest) and revision <= newest and id >= @passed_since
+    :failed => revision == @revision and @failures.get(platform) is some(since) and id >= since
+    :inconclusive => revision == @revision and @pooled.last_doubt == revision
   }
 }
 
@@ -110,38 +171,31 @@ pub fn Page.recount(edit self, left: [Finding]) {
   claim @is_broken() == any it in left { it.verdict is :failed and (old self).rests_on(it) }
   claim every it in left {
     if it.verdict is :passed and (old self).rests_on(it) {
-      @last_pass is some(newest) and newest >= it.revision
+      @pooled.last_pass is some(newest) and newest >= it.revision
     }
   }
 
-  claim if @last_pass is some(newest) {
+  claim if @pooled.last_pass is some(newest) {
     any it in left {
       it.verdict is :passed and (old self).rests_on(it) and it.revision == newest
     }
   }
 
   counted = left.filter(it => @rests_on(it))
-  @last_pass = counted.filter(it => it.verdict is :passed).map(it => it.revision).max()
-  @has_failed = counted.any(it => it.verdict is :failed)
-  @is_in_doubt = counted.any(it => it.verdict is :inconclusive)
+  @pooled = Standing.of(counted)
+  failed_on = Set.of(counted.filter(it => it.verdict is :failed).map(it => it.platform))
+  @failures.retain((platform, _) => failed_on.has(platform))
 }
 
-// Puts the page back in use as it is, for when the fault was the tester's.
-pub fn Page.dismiss_failure(edit self) { @has_failed = false }
+// Puts the page back in use as it is, for when the fault was the tester's. If a platform is given,
+// the failures that came from anywhere else still stand.
+pub fn Page.dismiss_failure(edit self, only_from: Platform? = none) {
+  if only_from is none { @failures.clear() } else { @failures.swap_remove(only_from) }
+}
 
 pub fn Page.differs_only_in_results(self, other: Page) -> Bool {
-  Page {
-    revision,
-    title,
-    effects,
-    edited_at,
-    views,
-    last_pass: _,
-    has_failed: _,
-    is_in_doubt: _,
-    passed_since: _,
-    failed_since: _,
-  } = other
+  Page { revision, title, effects, edited_at, views, pooled: _, passed_since: _, failures: _ } =
+    other
 
   (@revision, @edited_at, @views) == (revision, edited_at, views)
     and @title == title

@@ -36,6 +36,49 @@ test "a recount brings back no failure that was dismissed, and no pass of a dele
   expect page.status() == :untested
 }
 
+test "a recount doesn't bring back one platform's dismissed failure along with another's" {
+  var page = Page(1, content, now)
+  page.record(1, :failed, "1", "linux")
+  page.record(1, :failed, "2", "mac")
+  page.dismiss_failure("mac")
+  page.recount([Finding { id: "2", revision: 1, verdict: :failed, platform: "mac" }])
+  expect page.status() == :untested
+}
+
+const saved = PageV1 { revision: 2, title: "Install", effects: Effects {}, edited_at: now }
+
+test "a page that was saved before there were platforms keeps its status" {
+  (row, status) = each(
+    (saved, Status.untested),
+    (PageV1 { ..saved, last_pass: 1 }, Status.outdated),
+    (PageV1 { ..saved, last_pass: 1, is_in_doubt: true }, Status.inconclusive),
+    (PageV1 { ..saved, last_pass: 2, is_in_doubt: true }, Status.passed),
+    (PageV1 { ..saved, last_pass: 2, has_failed: true }, Status.failed),
+  )
+
+  expect Page.upgrade(row).status() == status
+}
+
+test "an old page knows what was dismissed or deleted, and takes unrecorded history to stand" {
+  since = each("", "3")
+  var page = Page.upgrade(PageV1 {
+    ..saved,
+    last_pass: 2,
+    has_failed: true,
+    passed_since: since,
+    failed_since: since,
+  })
+
+  page.recount([
+    Finding { id: "1", revision: 1, verdict: :passed },
+    Finding { id: "2", revision: 2, verdict: :failed },
+  ])
+
+  expect page.status() == if since == "" { :failed } else { :untested }
+  page.dismiss_failure()
+  expect page.status() == if since == "" { :outdated } else { :untested }
+}
+
 test "an edit fades over a month, and one that's dated in the future counts as today's" {
   page = Page(1, content, now + 24h * 100)
   expect [0, 100, 101, 129, 130, 90_000].map(day => page.priority(now + 24h * day))

@@ -1,6 +1,6 @@
 // Scenes in which machines have platforms, and pages list them.
 import server/scenarios
-import ./scenes { Tester, log_in, publish, with_server }
+import ./scenes { Tester, log_in, publish, status_of, with_server }
 
 with scenarios
 
@@ -26,5 +26,21 @@ test "a machine's platform is spelled like a fact" {
     form = `{"name":"laptop","facts":[],"platform":"?"}`.replace("?", each("Mac", ""))
     expect ann.client.post("/machines", form).status() == 400
     expect ann.client.put(ann.path, form).status() == 400
+  })
+}
+
+test "a dismissal for a platform covers just the failures that came from it" {
+  with_server(() => {
+    writer = log_in("boss")
+    _ = publish(writer, "faq")
+    (ann, bo) = (Tester("ann", "", "linux"), Tester("bo", "", "mac"))
+    _ = (ann.ask(), bo.ask(), ann.report("failed"), bo.report("failed"))
+    for (name, code) in [("", 400), ("Mac", 400), ("bsd", 204), ("linux", 204)] {
+      expect writer.delete("/pages/faq/failure?platform={name}").status() == code
+      expect status_of(writer, "faq") == "failed"
+    }
+
+    expect writer.delete("/pages/faq/failure?platform=mac").status() == 204
+    expect status_of(writer, "faq") == "untested"
   })
 }

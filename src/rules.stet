@@ -28,11 +28,14 @@ pub State is saved_state.Stored {
 
     is_fair = pages.all_changes(before.pages, (slug, was, now) => {
       page = now else return true
-      if not page.is_broken() or was?.is_broken() == true { return true }
-      before.machines.all().under(tx.user_id).values().any(machine => {
-        machine.first_failure is none
-          and machine.chain.first() is some(step)
-          and (step.page, step.revision) == (slug, page.revision)
+      page.failures.all((platform, _) => {
+        has_failure(was, platform)
+          or before.machines.all().under(tx.user_id).values().any(machine => {
+            machine.first_failure is none
+              and machine.platform == platform
+              and machine.chain.first() is some(step)
+              and (step.page, step.revision) == (slug, page.revision)
+          })
       })
     })
 
@@ -47,7 +50,8 @@ pub State is saved_state.Stored {
     proved require kept_has_evidence
 
     failures_stand = is_writer or pages.all_changes(before.pages, (_, was, now) => {
-      was?.is_broken() != true or now?.is_broken() == true
+      old_page = was else return true
+      old_page.failures.all((platform, _) => has_failure(now, platform))
     })
 
     kept_failures_stand = tx.keeps_rule("only a writer clears a failure", failures_stand)
@@ -146,8 +150,8 @@ fn edits_outdate_passes(before: State, after: State) -> Bool {
     not before.revisions.has(key)
       and after.revisions.read(key, it => it.title == page.title and it.effects == page.effects)
         == true
-      and page.last_pass == was?.last_pass
-      and page.status() == if page.last_pass is none { :untested } else { :outdated }
+      and page.pooled.last_pass == was?.pooled.last_pass
+      and page.status() == if page.pooled.last_pass is none { :untested } else { :outdated }
   })
 }
 
@@ -156,15 +160,21 @@ fn standings_follow_results(before: State, after: State) -> Bool {
   is_withdrawal = not after.withdrawals.all_changes(before.withdrawals, (_, _, _) => false)
   after.pages.all_changes(before.pages, (slug, was, now) => {
     page = now else return true
-    is_pass_earned = page.last_pass == was?.last_pass
-      or (is_withdrawal and loses_pass(was?.last_pass, page.last_pass))
-      or (page.last_pass is some(passed) and adds_result(before, after, slug, passed, :passed))
-    is_failure_earned = not page.is_broken()
-      or was?.is_broken() == true
-      or adds_result(before, after, slug, page.revision, :failed)
+    is_pass_earned = page.pooled.last_pass == was?.pooled.last_pass
+      or (is_withdrawal and loses_pass(was?.pooled.last_pass, page.pooled.last_pass))
+      or (page.pooled.last_pass is some(passed)
+        and adds_result(before, after, slug, it => (it.revision, it.verdict) == (passed, :passed)))
+    is_failure_earned = page.failures.all((platform, _) => {
+      has_failure(was, platform) or adds_result(before, after, slug, it => {
+        (it.revision, it.verdict) == (page.revision, :failed) and it.platform == platform
+      })
+    })
+
     is_pass_earned and is_failure_earned
   })
 }
+
+fn has_failure(page: Page?, platform: Platform?) -> Bool { page?.failures.has(platform) == true }
 
 fn loses_pass(was: Int?, now: Int?) -> Bool {
   left = now else return true
@@ -172,9 +182,9 @@ fn loses_pass(was: Int?, now: Int?) -> Bool {
 }
 
 // `not all_changes(… not …)` asks whether any changed row matches, without reading the others.
-fn adds_result(before: State, after: State, slug: Str, revision: Int, verdict: Verdict) -> Bool {
+fn adds_result(before: State, after: State, slug: Str, test: fn(TestResult) -> Bool) -> Bool {
   not after.results.all_changes(before.results, ((page, _), _, now) => {
-    not (page == slug and now?.revision == revision and now?.verdict == verdict)
+    not (page == slug and now is some(found) and test(found))
   })
 }
 

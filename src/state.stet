@@ -5,7 +5,7 @@ import server/saved_state { Tx }
 import server/store
 import ./access { Role }
 import ./chains { Step }
-import ./facts { Effects, Fact }
+import ./facts { Effects, Fact, Platform }
 import ./machines { Machine, Outcome, Pass, active_for }
 import ./manuals { Manual }
 import ./pages { Finding, Page, Revision, Verdict }
@@ -58,7 +58,7 @@ pub fn State.publish(edit self, slug: Str, content: Revision, now: Moment) {
     some(was) if (old @revisions).row((slug, was.revision)) == content => identical(self, old self)
     some(was) => @pages.row(slug) is some(current)
       and current.revision > was.revision
-      and current.status() == if was.last_pass is none { :untested } else { :outdated }
+      and current.status() == if was.pooled.last_pass is none { :untested } else { :outdated }
   }
 
   var page = @pages.get(slug) else {
@@ -265,7 +265,7 @@ spec fn State.records(
       page.revision == old_page.revision
         and (page.status() is :failed) == has_failed
         and (page.status() is :passed) == (has_passed and not has_failed)
-        and (verdict is not :passed or page.last_pass is not none)
+        and (verdict is not :passed or page.pooled.last_pass is not none)
     }
     (none, none) => true
     else => false
@@ -291,7 +291,7 @@ fn State.save_result(
   (step, id) = (machine.chain[0], tx.new_id())
 
   // If the page has been deleted, only the result is left to save.
-  _ = @pages.update(step.page, page => page.record(step.revision, verdict, id))
+  _ = @pages.update(step.page, page => page.record(step.revision, verdict, id, machine.platform))
   @results.insert((step.page, id), TestResult {
     revision: step.revision,
     verdict,

@@ -138,8 +138,8 @@ fn report(edit state: State, outcome: Outcome) {
   state.machines.put(("ann", "1"), machine)
 }
 
-fn mark(edit state: State, verdict: Verdict) {
-  _ = state.pages.update("install", page => page.record(1, verdict))
+fn mark(edit state: State, verdict: Verdict, platform: Platform? = none) {
+  _ = state.pages.update("install", page => page.record(1, verdict, platform: platform))
 }
 
 test "a tester may report any outcome" {
@@ -193,6 +193,29 @@ test "only a writer clears a failure" {
   })
 
   expect broken == if role is :volunteer { some("only a writer clears a failure") } else { none }
+}
+
+test "a failure counts only for the platform that it came from, and a volunteer can't clear it" {
+  var before = handed_out()
+  expect refusal(before, :volunteer, state => {
+    report(edit state, :failed)
+    mark(edit state, :failed, "mac")
+  }) == "a page is blamed only by its tester, on a machine where nothing had failed"
+
+  // She has the page on a Mac too, but that's not where she failed it.
+  var mac = Machine("desktop", [], now, "mac")
+  before.find_work(edit mac, now)
+  before.machines.put(("ann", "2"), mac)
+  expect refusal(before, :volunteer, state => {
+    report(edit state, :failed)
+    mark(edit state, :failed, "mac")
+  }) == "a page passes or fails only by a new result"
+
+  mark(edit before, :failed, "linux")
+  mark(edit before, :failed, "mac")
+  expect refusal(before, :volunteer, state => {
+    _ = state.pages.update("install", page => page.dismiss_failure("mac"))
+  }) == "only a writer clears a failure"
 }
 
 const a_pass = TestResult {

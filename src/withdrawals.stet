@@ -10,6 +10,7 @@ pub fn State.is_withdrawn(self, tester: Str, id: Str) -> Bool {
 spec fn State.is_left(self, slug: Text, finding: Finding) -> Bool {
   @results.row((slug, finding.id)) is some(found)
     and (found.revision, found.verdict) == (finding.revision, finding.verdict)
+    and found.platform == finding.platform
     and not @is_withdrawn(found.tester, finding.id)
 }
 
@@ -22,11 +23,11 @@ spec fn State.is_recounted(self, slug: Text, was: Page, page: Page) -> Bool {
 
   keeps_passes = every it: Finding {
     if @is_left(slug, it) and was.rests_on(it) and it.verdict is :passed {
-      page.last_pass is some(newest) and newest >= it.revision
+      page.pooled.last_pass is some(newest) and newest >= it.revision
     }
   }
 
-  is_pass_earned = if page.last_pass is some(newest) {
+  is_pass_earned = if page.pooled.last_pass is some(newest) {
     any it: Finding {
       @is_left(slug, it) and was.rests_on(it) and it.verdict is :passed and it.revision == newest
     }
@@ -108,7 +109,12 @@ fn State.findings_left(self, slug: Str) -> List<Finding> {
 
     ((_, id), found) = (row.key(), row.value())
     if not @is_withdrawn(found.tester, id) {
-      left.push(Finding { id, revision: found.revision, verdict: found.verdict })
+      left.push(Finding {
+        id,
+        revision: found.revision,
+        verdict: found.verdict,
+        platform: found.platform,
+      })
     }
   }
 

@@ -47,7 +47,7 @@ fn page_reply(slug: Str, page: Page) -> PageReply {
     edited_at: page.edited_at,
     views: page.views,
     status: page.status(),
-    last_passed_revision: page.last_pass,
+    last_passed_revision: page.pooled.last_pass,
   }
 }
 

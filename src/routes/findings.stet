@@ -4,6 +4,7 @@ import json { Json }
 import server/http { Request, Response }
 import server/verbs { Verbs }
 import /src/access { Admin, Writer }
+import /src/facts { Platform }
 import /src/pages { Slug, Verdict }
 import /src/reports { Report, report_on }
 import /src/state { database }
@@ -61,10 +62,17 @@ fn list_results(_: Writer, request: Request, slug: Slug, wanted: Wanted) -> List
   })
 }
 
-fn dismiss_failure(writer: Writer, request: Request, slug: Slug) -> Response {
+// An empty name is refused, since taking it for none would dismiss every platform's failures.
+data Dismissal { platform: Platform? }
+Dismissal is http.Query { null_is_none = false }
+
+fn dismiss_failure(writer: Writer, request: Request, slug: Slug, dismissal: Dismissal) -> Response {
   database.write(request, writer.caller, (state, tx) => {
     access.confirm_writer(tx)
-    if not state.pages.update(slug, page => page.dismiss_failure()) { fail error.not_found() }
+    if not state.pages.update(slug, page => page.dismiss_failure(dismissal.platform)) {
+      fail error.not_found()
+    }
+
     http.empty(204)
   })
 }
