@@ -42,8 +42,8 @@ pub fn Effects.spoil(self, edit held: Set<Fact>) {
   held.retain(fact => not @touches(fact))
 }
 
-// Sorts the facts and drops repeats, so that two lists that mean the same are equal.
-pub fn tidy(listed: [Fact]) -> List<Fact> {
+// Sorts the names and drops repeats, so that two lists that mean the same are equal.
+pub fn tidy<T: Ordered + Copy>(listed: [T]) -> List<T> {
   var sorted = listed.sorted()
   sorted.dedup()
   sorted

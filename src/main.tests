@@ -35,6 +35,7 @@ test "each route keeps volunteers apart" {
   set_time_limit(5m)
   access_test.run(with_server, set_up_customer, [
     :shared("GET /pages"),
+    :shared("GET /platforms"),
     :shared("GET /pages/:slug"),
     :shared("GET /pages/:slug/revisions/*"),
   ])

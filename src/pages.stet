@@ -59,6 +59,9 @@ pub type Page {
   pub readonly edited_at: Moment,
   pub views: Views = 0,
   pub readonly pooled: Standing = Standing {},  // From every machine's results.
+  // The platforms that it lists, each with what its own machines' results show. Volunteers can name
+  // any number of others, so those are only counted once they're listed.
+  pub readonly platforms: Map<Platform, Standing> = Map(),
   // The id of the result that first set `pooled.last_pass`. An earlier pass was for a page that has
   // been deleted.
   passed_since: Text = "",
@@ -67,6 +70,7 @@ pub type Page {
   pub readonly failures: Map<Platform?, Text> = Map(),
 }
   claim @pooled.is_up_to(@revision)
+  claim every _, standing in @platforms { standing.is_up_to(@revision) }
 
 pub Page is store.Row {
   version = 2
@@ -113,7 +117,7 @@ pub fn Page.new(revision: Int, content: Revision, now: Moment) -> Page {
 
 pub fn Page.revise(edit self, content: Revision, now: Moment) {
   claim @revision > old @revision
-  claim @status() == if (old @pooled).last_pass is none { :untested } else { :outdated }
+  claim @is_as_edited() and @pooled == old @pooled and @platforms == old @platforms
 
   @revision += 1
   @failures.clear()
@@ -122,8 +126,38 @@ pub fn Page.revise(edit self, content: Revision, now: Moment) {
   @edited_at = now
 }
 
+// The status that a machine on this platform goes by, or none if the page isn't for it.
+pub fn Page.status_on(self, platform: Platform?) -> Status? {
+  if @platforms.is_empty() {
+    return if @failures.is_empty() { @pooled.status(@revision) } else { :failed }
+  }
+
+  standing = try @platforms.get(try platform)
+  if @failures.has(platform) or @failures.has(none) { :failed } else { standing.status(@revision) }
+}
+
+// Whether any machine goes by this status.
+fn Page.is_anywhere(self, status: Status) -> Bool {
+  @status_on(none) == status or @platforms.any((name, _) => @status_on(name) == status)
+}
+
+// The page's own status, which sums up those on its platforms.
 pub fn Page.status(self) -> Status {
-  if @failures.is_empty() { @pooled.status(@revision) } else { :failed }
+  claim (result is :failed) == any platform: Platform? { @status_on(platform) == :failed }
+  claim (result is :passed)
+    == every platform: Platform? { @status_on(platform) is none | some(:passed) }
+
+  if @is_anywhere(:failed) { return :failed }
+  if @is_anywhere(:inconclusive) { return :inconclusive }
+  if @is_anywhere(:outdated) { return :outdated }
+  if @is_anywhere(:untested) { :untested } else { :passed }
+}
+
+// Whether it's as an edit leaves it: `outdated` wherever it had passed, and otherwise `untested`.
+pub fn Page.is_as_edited(self) -> Bool {
+  @failures.is_empty()
+    and @pooled.status(@revision) is :outdated | :untested
+    and @platforms.all((_, standing) => standing.status(@revision) is :outdated | :untested)
 }
 
 pub fn Page.is_broken(self) -> Bool { @status() is :failed }
@@ -139,11 +173,7 @@ pub fn Page.record(
 ) {
   require revision <= @revision
 
-  claim (@status() is :failed)
-    == ((old self).status() is :failed or (verdict is :failed and revision == @revision))
-  claim (@status() is :passed)
-    == (@status() is not :failed
-      and ((old self).status() is :passed or (verdict is :passed and revision == @revision)))
+  claim @shows(old self, revision, verdict, platform)
   claim if verdict is :passed { @pooled.last_pass is not none }
   claim @revision == old @revision
 
@@ -153,6 +183,33 @@ pub fn Page.record(
   }
 
   @pooled.record(revision, verdict)
+  if platform is some(name) and edit @platforms.get(name) is some(standing) {
+    standing.record(revision, verdict)
+  }
+}
+
+// Whether each machine goes by the status that `was` gave it, and by this result if it counts
+// there.
+pub spec fn Page.shows(
+  self,
+  was: Page,
+  revision: Int,
+  verdict: Verdict,
+  source: Platform?,
+) -> Bool {
+  every platform: Platform? {
+    counts =
+      was.platforms.is_empty() or source == platform or (source is none and verdict is :failed)
+    is_current = revision == was.revision
+    match (was.status_on(platform), @status_on(platform)) {
+      (some(before), some(after)) if counts => {
+        has_failed = before is :failed or (is_current and verdict is :failed)
+        has_passed = before is :passed or (is_current and verdict is :passed)
+        (after is :failed) == has_failed and (after is :passed) == (has_passed and not has_failed)
+      }
+      (before, after) => before == after
+    }
+  }
 }
 
 // Whether one of the page's results is among those that its status comes from.
@@ -168,7 +225,12 @@ pub fn Page.rests_on(self, finding: Finding) -> Bool {
 // Gives the page the status that it would have if these had been its only results.
 pub fn Page.recount(edit self, left: [Finding]) {
   claim @differs_only_in_results(old self)
-  claim @is_broken() == any it in left { it.verdict is :failed and (old self).rests_on(it) }
+  claim every platform: Platform? {
+    @failures.has(platform) == any it in left {
+      it.verdict is :failed and it.platform == platform and (old self).rests_on(it)
+    }
+  }
+
   claim every it in left {
     if it.verdict is :passed and (old self).rests_on(it) {
       @pooled.last_pass is some(newest) and newest >= it.revision
@@ -183,8 +245,21 @@ pub fn Page.recount(edit self, left: [Finding]) {
 
   counted = left.filter(it => @rests_on(it))
   @pooled = Standing.of(counted)
+  @platforms = standings_on(@platforms.keys(), counted)
   failed_on = Set.of(counted.filter(it => it.verdict is :failed).map(it => it.platform))
   @failures.retain((platform, _) => failed_on.has(platform))
+}
+
+// Replaces its list. `left` is its results that haven't been withdrawn.
+pub fn Page.list_platforms(edit self, names: [Platform], left: [Finding]) {
+  claim every name: Platform { @platforms.has(name) == names.has(name) }
+  claim identical(self, Page { ..old self, platforms: @platforms })
+
+  @platforms = standings_on(names, left.filter(it => @rests_on(it)))
+}
+
+fn standings_on(names: [Platform], counted: [Finding]) -> Map<Platform, Standing> {
+  Map.of(names, name => (name, Standing.of(counted.filter(it => it.platform == name))))
 }
 
 // Puts the page back in use as it is, for when the fault was the tester's. If a platform is given,
@@ -194,12 +269,23 @@ pub fn Page.dismiss_failure(edit self, only_from: Platform? = none) {
 }
 
 pub fn Page.differs_only_in_results(self, other: Page) -> Bool {
-  Page { revision, title, effects, edited_at, views, pooled: _, passed_since: _, failures: _ } =
-    other
+  Page {
+    revision,
+    title,
+    effects,
+    edited_at,
+    views,
+    pooled: _,
+    platforms,
+    passed_since: _,
+    failures: _,
+  } = other
 
   (@revision, @edited_at, @views) == (revision, edited_at, views)
     and @title == title
     and @effects == effects
+    and @platforms.all((name, _) => platforms.has(name))
+    and platforms.all((name, _) => @platforms.has(name))
 }
 
 // How much the page deserves a test. Each doubling of its views is worth 3 points, and an edit is

@@ -47,7 +47,7 @@ test "a recount doesn't bring back one platform's dismissed failure along with a
 
 const saved = PageV1 { revision: 2, title: "Install", effects: Effects {}, edited_at: now }
 
-test "a page that was saved before there were platforms keeps its status" {
+test "a page that was saved before there were platforms keeps its status until it has a list" {
   (row, status) = each(
     (saved, Status.untested),
     (PageV1 { ..saved, last_pass: 1 }, Status.outdated),
@@ -56,7 +56,15 @@ test "a page that was saved before there were platforms keeps its status" {
     (PageV1 { ..saved, last_pass: 2, has_failed: true }, Status.failed),
   )
 
-  expect Page.upgrade(row).status() == status
+  var page = Page.upgrade(row)
+  expect page.status() == status
+
+  // Its results came from no platform, so only a failure counts on those that it's given.
+  page.list_platforms(["linux", "mac"], [Finding { id: "1", revision: 2, verdict: :passed }])
+  page.dismiss_failure("mac")
+  expect page.status_on(each("linux", "mac")) == if status is :failed { :failed } else { :untested }
+  page.dismiss_failure()
+  expect page.status() == :untested
 }
 
 test "an old page knows what was dismissed or deleted, and takes unrecorded history to stand" {

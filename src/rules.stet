@@ -129,6 +129,18 @@ pub State is saved_state.Stored {
       within_limit,
       message: "There are too many pages.",
     )
+
+    few_platforms = pages.all_changes(before.pages, (_, was, now) => {
+      page = now else return true
+      page.platforms.all((name, _) => was?.platforms.has(name) == true)
+        or after.platforms().size <= max_platforms
+    })
+
+    tx.guard_rule(
+      "pages list at most 8 platforms between them",
+      few_platforms,
+      message: "There are too many platforms.",
+    )
   }
 }
 
@@ -151,7 +163,7 @@ fn edits_outdate_passes(before: State, after: State) -> Bool {
       and after.revisions.read(key, it => it.title == page.title and it.effects == page.effects)
         == true
       and page.pooled.last_pass == was?.pooled.last_pass
-      and page.status() == if page.pooled.last_pass is none { :untested } else { :outdated }
+      and page.is_as_edited()
   })
 }
 
@@ -160,25 +172,41 @@ fn standings_follow_results(before: State, after: State) -> Bool {
   is_withdrawal = not after.withdrawals.all_changes(before.withdrawals, (_, _, _) => false)
   after.pages.all_changes(before.pages, (slug, was, now) => {
     page = now else return true
-    is_pass_earned = page.pooled.last_pass == was?.pooled.last_pass
-      or (is_withdrawal and loses_pass(was?.pooled.last_pass, page.pooled.last_pass))
-      or (page.pooled.last_pass is some(passed)
-        and adds_result(before, after, slug, it => (it.revision, it.verdict) == (passed, :passed)))
+    is_pass_earned = is_earned(
+      was?.pooled.last_pass,
+      page.pooled.last_pass,
+      is_withdrawal,
+      passed => {
+        adds_result(before, after, slug, it => (it.revision, it.verdict) == (passed, :passed))
+      },
+    )
+
+    // A platform that's newly listed has its passes from earlier results.
+    are_passes_earned = page.platforms.all((name, standing) => {
+      old_standing = was?.platforms.get(name) else return true
+      is_earned(old_standing.last_pass, standing.last_pass, is_withdrawal, passed => {
+        adds_result(before, after, slug, it => {
+          (it.revision, it.verdict) == (passed, :passed) and it.platform == name
+        })
+      })
+    })
+
     is_failure_earned = page.failures.all((platform, _) => {
       has_failure(was, platform) or adds_result(before, after, slug, it => {
         (it.revision, it.verdict) == (page.revision, :failed) and it.platform == platform
       })
     })
 
-    is_pass_earned and is_failure_earned
+    is_pass_earned and are_passes_earned and is_failure_earned
   })
 }
 
 fn has_failure(page: Page?, platform: Platform?) -> Bool { page?.failures.has(platform) == true }
 
-fn loses_pass(was: Int?, now: Int?) -> Bool {
-  left = now else return true
-  was is some(newest) and left < newest
+// Whether a last pass is as it was, was lowered by a withdrawal, or comes with its result.
+fn is_earned(was: Int?, now: Int?, is_withdrawal: Bool, has_result: fn(Int) -> Bool) -> Bool {
+  passed = now else return was is none or is_withdrawal
+  was == passed or (is_withdrawal and was is some(newest) and passed < newest) or has_result(passed)
 }
 
 // `not all_changes(… not …)` asks whether any changed row matches, without reading the others.

@@ -135,3 +135,9 @@ pub fn Tester.report(self, outcome: Str, note: Str = "") -> Reply {
 pub fn status_of(member: TestClient, slug: Str) -> Text {
   member.get("/pages/{slug}").text_at("status")
 }
+
+// Withdraws by one of the page's results, counting from the newest.
+pub fn withdraw_by(admin: TestClient, slug: Str, at: Int = 0) -> Reply {
+  id = admin.get("/pages/{slug}/results").text_at("items.{at}.id")
+  admin.post("/withdrawals", json.object().put("page", slug).put("result", id).finish())
+}

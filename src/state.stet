@@ -1,5 +1,5 @@
 // The stored data, and the changes that the routes make to it.
-part rules, setups, withdrawals
+part platforms, rules, setups, withdrawals
 
 import server/saved_state { Tx }
 import server/store
@@ -12,6 +12,14 @@ import ./pages { Finding, Page, Revision, Verdict }
 import ./planner
 import ./results { Note, TestResult }
 import ./search { Graph }
+
+pub data PageIndexes { platform: store.Index<Text> }
+
+pub PageIndexes is store.Indexes<Text, Page> {
+  fn add_keys(edit self, _slug: Text, page: Page) {
+    for name, _ in page.platforms { @platform.add(name) }
+  }
+}
 
 // Machines by each page and revision in their chains, and then by when they were last active.
 pub data MachineIndexes { pending: store.Index<(Text, Int, Moment)> }
@@ -31,7 +39,8 @@ pub ResultIndexes is store.Indexes<(Text, Text), TestResult> {
 }
 
 pub type State {
-  pub pages: store.Table<Text, Page> = store.Table(),  // by slug
+  // By slug.
+  pub pages: store.Table<Text, Page, store.InMemory, PageIndexes> = store.Table(),
   // By slug and number, from 1. They outlast a deleted page, so that no number is used twice.
   pub revisions: store.Table<(Text, Int), Revision> = store.Table(),
   // By owner and id.
@@ -58,7 +67,9 @@ pub fn State.publish(edit self, slug: Str, content: Revision, now: Moment) {
     some(was) if (old @revisions).row((slug, was.revision)) == content => identical(self, old self)
     some(was) => @pages.row(slug) is some(current)
       and current.revision > was.revision
-      and current.status() == if was.pooled.last_pass is none { :untested } else { :outdated }
+      and current.is_as_edited()
+      and current.pooled == was.pooled
+      and current.platforms == was.platforms
   }
 
   var page = @pages.get(slug) else {
@@ -190,7 +201,13 @@ pub fn State.take_outcome(
   // The verdict goes to the page and the revision that were tried, and to no other.
   claim if succeeds {
     match result.verdict {
-      some(found) => @records(old self, (old machine).chain[0], found, result.doubted_setup)
+      some(found) => @records(
+        old self,
+        (old machine).chain[0],
+        (old machine).platform,
+        found,
+        result.doubted_setup,
+      )
       none => identical(self, old self)
     }
   }
@@ -246,6 +263,7 @@ spec fn State.records(
   self,
   was: State,
   step: Step,
+  platform: Platform?,
   verdict: Verdict,
   doubted_setup: [Text],
 ) -> Bool {
@@ -254,19 +272,14 @@ spec fn State.records(
       and @results.differs_only_at(was.results, (step.page, id))
       and @results.row((step.page, id)) is some(found)
       and (found.revision, found.verdict) == (step.revision, verdict)
+      and found.platform == platform
       and found.doubted_setup == doubted_setup
   }
 
   is_shown = match (was.pages.row(step.page), @pages.row(step.page)) {
-    (some(old_page), some(page)) => {
-      is_current = step.revision == page.revision
-      has_failed = old_page.status() is :failed or (is_current and verdict is :failed)
-      has_passed = old_page.status() is :passed or (is_current and verdict is :passed)
-      page.revision == old_page.revision
-        and (page.status() is :failed) == has_failed
-        and (page.status() is :passed) == (has_passed and not has_failed)
-        and (verdict is not :passed or page.pooled.last_pass is not none)
-    }
+    (some(old_page), some(page)) => page.revision == old_page.revision
+      and page.shows(old_page, step.revision, verdict, platform)
+      and (verdict is not :passed or page.pooled.last_pass is not none)
     (none, none) => true
     else => false
   }

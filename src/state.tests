@@ -35,6 +35,8 @@ test "only a writer edits a page" {
     == (role is not :volunteer)
   expect is_allowed(role, state => _ = state.pages.update("install", page => page.views = 9))
     == (role is not :volunteer)
+  expect is_allowed(role, state => state.list_platforms("install", ["mac"]))
+    == (role is not :volunteer)
   expect is_allowed(role, state => state.pages.remove("install")) == (role is not :volunteer)
 }
 
@@ -182,6 +184,18 @@ test "a pass of an earlier revision or another page doesn't count for this one" 
   })
 
   expect broken == "a page passes or fails only by a new result"
+}
+
+test "a pass on one platform doesn't count for another" {
+  var before = one_page(), machine = Machine("laptop", [], now, "linux")
+  before.list_platforms("install", ["linux", "mac"])
+  before.find_work(edit machine, now)
+  before.machines.put(("ann", "1"), machine)
+  expect is_allowed_after(before, :volunteer, state => report(edit state, :passed))
+  expect refusal(before, :volunteer, state => {
+    report(edit state, :passed)
+    mark(edit state, :passed, "mac")
+  }) == "a page passes or fails only by a new result"
 }
 
 test "only a writer clears a failure" {

@@ -14,11 +14,13 @@ spec fn State.is_left(self, slug: Text, finding: Finding) -> Bool {
     and not @is_withdrawn(found.tester, finding.id)
 }
 
-// Whether the page has just the failure and the last pass that it gets from the results that it
+// Whether the page has just the failures and the last pass that it gets from the results that it
 // rested on and that are left.
 spec fn State.is_recounted(self, slug: Text, was: Page, page: Page) -> Bool {
-  has_failure = any it: Finding {
-    @is_left(slug, it) and was.rests_on(it) and it.verdict is :failed
+  keeps_failures = every platform: Platform? {
+    page.failures.has(platform) == any it: Finding {
+      @is_left(slug, it) and was.rests_on(it) and it.verdict is :failed and it.platform == platform
+    }
   }
 
   keeps_passes = every it: Finding {
@@ -33,7 +35,7 @@ spec fn State.is_recounted(self, slug: Text, was: Page, page: Page) -> Bool {
     }
   }
 
-  page.is_broken() == has_failure and keeps_passes and is_pass_earned
+  keeps_failures and keeps_passes and is_pass_earned
 }
 
 spec fn State.has_standing_result(self, slug: Text, tester: Str) -> Bool {

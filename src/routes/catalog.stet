@@ -4,17 +4,24 @@ import json { Json }
 import server/http { Request, Response, SignedIn }
 import server/verbs { Verbs }
 import /src/access { Writer }
-import /src/facts { Declared, Effects, tidy }
+import /src/facts { Declared, Effects, Platform, tidy }
 import /src/pages { Instructions, Page, Revision, Slug, Status, Title, Views }
-import /src/state { database, State }
+import /src/state { database, max_platforms, State }
 import ./paging { Listing, Wanted, listing }
 
 pub fn add_routes(edit router: http.Router<Text>) {
   router.read("GET /pages", list_pages)
   router.read("GET /pages/:slug", show_page)
   router.read("GET /pages/:slug/revisions/:number", show_revision)
+  router.read("GET /platforms", list_platforms)
   router.write("PUT /pages/:slug/views", set_views)
   router.write("DELETE /pages/:slug", delete_page)
+
+  // This reads all of the page's results.
+  router.with(
+    http.Options { cpu: 1s },
+    group => group.write("PUT /pages/:slug/platforms", set_platforms),
+  )
 
   // This has room for the longest text, even if JSON escapes every byte of it.
   router.with(
@@ -33,6 +40,7 @@ data PageReply is Json {
   edited_at: Moment,
   views: Int,
   status: Status,
+  platforms: Map<Text, Status>,
   last_passed_revision: Int?,
 }
 
@@ -47,6 +55,10 @@ fn page_reply(slug: Str, page: Page) -> PageReply {
     edited_at: page.edited_at,
     views: page.views,
     status: page.status(),
+    platforms: Map.of(
+      page.platforms.keys(),
+      name => (Text(name), page.status_on(name) else panic("it's listed")),
+    ),
     last_passed_revision: page.pooled.last_pass,
   }
 }
@@ -109,6 +121,28 @@ fn set_views(writer: Writer, request: Request, slug: Slug, popularity: Popularit
 
     http.json_of(200, find_page(state, slug))
   })
+}
+
+data PlatformsForm is Json { platforms: List<Platform> }
+
+// This isn't an edit either.
+fn set_platforms(writer: Writer, request: Request, slug: Slug, form: PlatformsForm) -> Response {
+  names = tidy(form.platforms)
+  database.write(request, writer.caller, (state, tx) => {
+    access.confirm_writer(tx)
+    if not state.pages.has(slug) { fail error.not_found() }
+
+    // The rules would refuse this too, but only after the results were counted for every name.
+    if names.size > max_platforms { fail error.conflict("There are too many platforms.") }
+    state.list_platforms(slug, names)
+    http.json_of(200, find_page(state, slug))
+  })
+}
+
+data PlatformsReply is Json { items: List<Platform> }
+
+fn list_platforms(_: SignedIn<Text>, request: Request) -> PlatformsReply {
+  database.read(request, state => PlatformsReply { items: state.platforms() })
 }
 
 fn delete_page(writer: Writer, request: Request, slug: Slug) -> Response {

@@ -1,8 +1,9 @@
 import json
 import tasks
-import server/scenarios { Reply, TestClient, kill, start, wait }
+import server/scenarios { kill, start, wait }
 import /src/scenes {
   Tester, log_in, publish, publish_backup_manual, publish_server_manual, with_server, status_of,
+  withdraw_by,
 }
 
 with scenarios
@@ -67,12 +68,6 @@ test "the report and the queue both go 24 pages deep, and no further" {
     expect writer.get("/report").json_at("blocked")
       == `[{"page":"lesson-24","status":"untested","behind":["lesson-1"]}]`
   })
-}
-
-// Withdraws by one of the page's results, counting from the newest.
-fn withdraw_by(admin: TestClient, slug: Str, at: Int = 0) -> Reply {
-  id = admin.get("/pages/{slug}/results").text_at("items.{at}.id")
-  admin.post("/withdrawals", json.object().put("page", slug).put("result", id).finish())
 }
 
 test "an admin withdraws every result of a member who has left, and nobody else's" {

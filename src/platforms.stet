@@ -1,0 +1,21 @@
+// The platforms that pages list.
+part of state
+
+pub const max_platforms = 8
+
+// Every platform that some page lists, sorted. This reads one page for each.
+pub fn State.platforms(self) -> List<Platform> {
+  var found = List<Platform>()
+  loop {
+    last = found.last() else ""
+    [page] = @pages.all_by(it => it.platform).after(last).limit(1).values() else return found
+    next = page.platforms.keys().filter(name => name > last).min()
+    found.push(next else panic("a page is indexed by the platforms that it lists"))
+  }
+}
+
+// Replaces the page's list, and counts its results so far on each of those platforms.
+pub fn State.list_platforms(edit self, slug: Str, names: [Platform]) {
+  left = @findings_left(slug)
+  _ = @pages.update(slug, page => page.list_platforms(names, left))
+}

@@ -1,0 +1,196 @@
+// Scenes in which machines have platforms, and pages list them.
+import json
+import tasks
+import server/scenarios { Reply, TestClient, kill, start }
+import /src/scenes {
+  Tester, log_in, names, new_machine, publish, sign_up, status_of, withdraw_by, with_server,
+}
+
+with scenarios
+
+fn list(writer: TestClient, slug: Str, platforms: Str) -> Reply {
+  writer.put("/pages/{slug}/platforms", json.object().put("platforms", names(platforms)).finish())
+}
+
+// The page's own status, and then those on its platforms.
+fn statuses(page: Reply) -> Text { "{page.text_at("status")} {page.json_at("platforms")}" }
+
+fn statuses_of(member: TestClient, slug: Str) -> Text { statuses(member.get("/pages/{slug}")) }
+
+// Returns the manual's writer, and Ann and Bo, whose machines are bare.
+fn two_platforms() -> (TestClient, Tester, Tester) {
+  writer = log_in("boss")
+  _ = (publish(writer, "install", creates: "app"), list(writer, "install", "linux mac"))
+  _ = (publish(writer, "backup", needs: "app"), list(writer, "backup", "linux mac"))
+  _ = publish(writer, "faq")
+  (writer, Tester("ann", "", "linux"), Tester("bo", "", "mac"))
+}
+
+test "a machine shows its platform, and a result shows the one that it had at the time" {
+  with_server(() => {
+    (writer, ann) = (log_in("boss"), Tester("ann", "", "mac"))
+    _ = (publish(writer, "faq"), publish(writer, "on-a-mac", needs: "mac"))
+    expect ann.machine().text_at("platform") == "mac"
+    expect ann.ask() == "faq"  // A platform meets no need.
+    expect ann.report("passed").text_at("platform") == "mac"
+
+    _ = (publish(writer, "faq", text: "New."), ann.describe(""), ann.ask())
+    expect not ann.report("passed").body.contains("platform")
+    results = writer.get("/pages/faq/results")
+    expect not results.json_at("items.0").contains("platform")
+    expect results.text_at("items.1.platform") == "mac"
+  })
+}
+
+test "a machine's platform is spelled like a fact" {
+  with_server(() => {
+    ann = Tester("ann")
+    form = `{"name":"laptop","facts":[],"platform":"?"}`.replace("?", each("Mac", ""))
+    expect ann.client.post("/machines", form).status() == 400
+    expect ann.client.put(ann.path, form).status() == 400
+  })
+}
+
+test "a dismissal for a platform covers just the failures that came from it" {
+  with_server(() => {
+    writer = log_in("boss")
+    _ = publish(writer, "faq")
+    (ann, bo) = (Tester("ann", "", "linux"), Tester("bo", "", "mac"))
+    _ = (ann.ask(), bo.ask(), ann.report("failed"), bo.report("failed"))
+    for (name, code) in [("", 400), ("Mac", 400), ("bsd", 204), ("linux", 204)] {
+      expect writer.delete("/pages/faq/failure?platform={name}").status() == code
+      expect status_of(writer, "faq") == "failed"
+    }
+
+    expect writer.delete("/pages/faq/failure?platform=mac").status() == 204
+    expect status_of(writer, "faq") == "untested"
+  })
+}
+
+test "a change of list loses no result, and brings back no dismissed failure" {
+  with_server(() => {
+    (writer, ann, bo) = (log_in("boss"), Tester("ann", "", "linux"), Tester("bo", "", "mac"))
+    _ = (publish(writer, "faq"), ann.ask(), bo.ask(), ann.report("passed"), bo.report("failed"))
+    expect statuses_of(writer, "faq") == `failed {}`
+
+    listed = list(writer, "faq", "windows mac linux mac")
+    expect statuses(listed) == `failed {"linux":"passed","mac":"failed","windows":"untested"}`
+    expect listed.int_at("revision") == 1
+    expect statuses(list(writer, "faq", "linux")) == `passed {"linux":"passed"}`
+    expect statuses(list(writer, "faq", "")) == `failed {}`
+
+    _ = writer.delete("/pages/faq/failure?platform=linux")
+    expect status_of(writer, "faq") == "failed"
+    _ = writer.delete("/pages/faq/failure?platform=mac")
+    expect status_of(writer, "faq") == "passed"
+
+    expected = `untested {"linux":"passed","mac":"untested","windows":"untested"}`
+    expect statuses(list(writer, "faq", "linux mac windows")) == expected
+    kill()
+    start([])
+    expect statuses_of(writer, "faq") == expected
+    expect writer.get("/platforms").json_at("items") == `["linux","mac","windows"]`
+  })
+}
+
+test "a failure from no platform counts on every one, and its other results on none" {
+  with_server(() => {
+    (writer, ann) = (log_in("boss"), Tester("ann"))
+    for slug in ["a", "b", "c"] { _ = publish(writer, slug) }
+    _ = (ann.ask(), ann.report("passed"), ann.report("failed"), ann.report("failed"))
+    expect ["a", "b", "c"].map(it => status_of(writer, it)) == ["passed", "failed", "inconclusive"]
+
+    untested = `untested {"linux":"untested","mac":"untested"}`
+    failed = `failed {"linux":"failed","mac":"failed"}`
+    expect ["a", "b", "c"].map(it => statuses(list(writer, it, "linux mac")))
+      == [untested, failed, untested]
+    _ = writer.delete("/pages/b/failure?platform=mac")
+    expect statuses_of(writer, "b") == failed
+    _ = writer.delete("/pages/b/failure")
+    expect statuses_of(writer, "b") == untested
+  })
+}
+
+test "a withdrawal recounts each platform, and a later list doesn't bring it back" {
+  with_server(() => {
+    (admin, ann, on_mac) = (log_in("boss"), Tester("ann", "", "linux"), Tester("eve", "", "mac"))
+    on_linux = Tester { client: on_mac.client, path: new_machine(on_mac.client, "", "linux") }
+    _ = (publish(admin, "faq"), list(admin, "faq", "linux mac"))
+    expect [ann, on_mac, on_linux].all(it => it.ask() == "faq")
+    _ = (ann.report("passed"), on_mac.report("passed"), on_linux.report("failed"))
+    expect statuses_of(admin, "faq") == `failed {"linux":"failed","mac":"passed"}`
+    results = admin.get("/pages/faq/results")
+    expect [0, 1, 2].map(it => results.text_at("items.{it}.platform")) == ["linux", "mac", "linux"]
+
+    expected = `untested {"linux":"passed","mac":"untested"}`
+    expect withdraw_by(admin, "faq").int_at("withdrawn") == 2
+    expect statuses_of(admin, "faq") == expected
+    _ = list(admin, "faq", "")
+    expect statuses(list(admin, "faq", "linux mac")) == expected
+  })
+}
+
+test "a list outlasts an edit, and goes with its results when the page is deleted" {
+  with_server(() => {
+    (writer, ann) = (log_in("boss"), Tester("ann", "", "linux"))
+    _ = (publish(writer, "faq"), list(writer, "faq", "linux mac"), ann.ask(), ann.report("passed"))
+    expect statuses(publish(writer, "faq", text: "New."))
+      == `outdated {"linux":"outdated","mac":"untested"}`
+
+    _ = writer.delete("/pages/faq")
+    expect writer.get("/platforms").json_at("items") == "[]"
+    expect statuses(publish(writer, "faq")) == `untested {}`
+    ann.describe("", "mac")
+    _ = (ann.ask(), ann.report("passed"))
+    expect statuses(list(writer, "faq", "linux mac"))
+      == `untested {"linux":"untested","mac":"passed"}`
+  })
+}
+
+test "pages may list eight platforms between them, and only a writer lists them" {
+  with_server(() => {
+    (writer, ann, _) = two_platforms()
+    for too_many in ["a b c d e f g", "a b c d e f g h i"] {
+      refused = list(writer, "faq", too_many)
+      expect refused.status() == 409 and refused.contains("There are too many platforms.")
+    }
+
+    expect ann.client.get("/platforms").body == `{"items":["linux","mac"]}`
+    expect statuses_of(writer, "faq") == `untested {}`
+    expect list(writer, "faq", "a b c d e f").status() == 200
+
+    // The names that a list replaces make room for its new ones.
+    expect list(writer, "faq", "mac mac-2 m z z y x w linux").status() == 200
+    expect writer.get("/platforms").json_at("items")
+      == `["linux","m","mac","mac-2","w","x","y","z"]`
+
+    expect list(writer, "faq", "Mac").status() == 400
+    expect writer.put("/pages/faq/platforms", `{}`).status() == 400
+    expect list(ann.client, "faq", "mac").status() == 403
+    expect list(writer, "unknown", "mac").status() == 404
+  })
+}
+
+test "of two lists that are sent at once for the last free name, only one is saved" {
+  with_server(() => {
+    (writer, slugs) = (log_in("boss"), ["a", "b"])
+    for slug in slugs { _ = publish(writer, slug) }
+    codes = simulate(only: [], () => tasks.map_index(2, at => {
+      list(writer, slugs[at], "1 2 3 4 5 6 7 {slugs[at]}").status()
+    }))
+
+    expect codes.sorted() == [200, 409] and writer.get("/platforms").int_at("items.size") == 8
+  })
+}
+
+test "a pass that's sent while its platform is being listed counts there" {
+  with_server(() => {
+    (writer, bo) = (log_in("boss"), Tester("bo", "", "mac"))
+    _ = (publish(writer, "faq"), bo.ask())
+    _ = simulate(only: [], () => tasks.map_index(2, at => {
+      if at == 0 { bo.send(1, "passed") } else { list(writer, "faq", "mac") }
+    }))
+
+    expect statuses_of(writer, "faq") == `passed {"mac":"passed"}`
+  })
+}
