@@ -14,6 +14,9 @@ fn set_up_customer(name: Str) -> Customer {
   (owner, spare, admin) = (sign_up(name), log_in(name), log_in("boss"))
   _ = publish(admin, "install", needs: "linux", creates: "installed")
   _ = publish(admin, "use", needs: "installed")
+
+  // The test may have listed any platform since the last customer was set up.
+  for slug in ["install", "use"] { _ = admin.put("/pages/{slug}/platforms", `{"platforms":[]}`) }
   tester = Tester { client: owner, path: new_machine(owner, "linux") }
   _ = tester.ask()
   _ = tester.report("passed", "{name} was here")

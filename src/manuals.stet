@@ -1,27 +1,33 @@
-// All the pages, in the order that they deserve a test, and ready to be searched.
-import ./pages { Page }
+// The pages in a scope, in the order that they deserve a test, and ready to be searched.
+import ./pages { Page, Scope, Status }
 import ./search { Graph }
 
 // The longest chain that anyone is given.
 pub const max_chain = 24
 
-pub data Entry { slug: Text, page: Page }
+pub data Entry { slug: Text, page: Page, status: Status }
 
 // A page has the same position in both fields.
 pub type Manual { pub readonly entries: List<Entry>, pub readonly graph: Graph }
 
-pub fn Manual.new(take listed: List<(Text, Page)>, now: Moment) -> Manual {
-  // It has just the pages that were listed.
+pub fn Manual.new(take listed: List<(Text, Page)>, now: Moment, scope: Scope = :overall) -> Manual {
+  // It has just the listed pages that are in the scope, with their statuses there.
   claim every entry in result.entries {
-    any item in old listed { item.0 == entry.slug and item.1 == entry.page }
+    entry.page.status_in(scope) == entry.status
+      and any item in old listed { item.0 == entry.slug and item.1 == entry.page }
   }
 
   claim every item in old listed {
-    any entry in result.entries { item.0 == entry.slug and item.1 == entry.page }
+    item.1.status_in(scope) is none
+      or any entry in result.entries { item.0 == entry.slug and item.1 == entry.page }
   }
 
   var entries = List<Entry>(), graph = Graph()
-  for (slug, page) in take listed { entries.push(Entry { slug, page }) }
+  for (slug, page) in take listed {
+    status = page.status_in(scope) else continue
+    entries.push(Entry { slug, page, status })
+  }
+
   entries.sort_by(entry => (-entry.page.priority(now), -entry.page.views, entry.slug[..]))
   for entry in entries { graph.add(entry.page.effects) }
   Manual { entries, graph }

@@ -18,6 +18,11 @@ pub type Verdict = passed | failed | inconclusive
 // `outdated` means that only an earlier revision has passed.
 pub type Status = untested | outdated | inconclusive | passed | failed
 
+pub fn Status.awaits_test(self) -> Bool { self is not :passed | :failed }
+
+// Which status of each page is meant: its own, or the one that machines on a platform go by.
+pub type Scope = overall | on(Platform?)
+
 // The part of a result that bears on its page's status.
 pub data Finding { id: Text, revision: Int, verdict: Verdict, platform: Platform? = none }
 
@@ -160,8 +165,17 @@ pub fn Page.is_as_edited(self) -> Bool {
     and @platforms.all((_, standing) => standing.status(@revision) is :outdated | :untested)
 }
 
-pub fn Page.is_broken(self) -> Bool { @status() is :failed }
-pub fn Page.awaits_test(self) -> Bool { @status() is not :passed | :failed }
+pub fn Page.status_in(self, scope: Scope) -> Status? {
+  match scope {
+    :overall => @status()
+    :on(platform) => @status_on(platform)
+  }
+}
+
+// Whether it's for machines on this platform, and hasn't failed there.
+pub fn Page.works_on(self, platform: Platform?) -> Bool {
+  @status_on(platform) is not none | some(:failed)
+}
 
 // Takes in a result for `revision`, which may have been edited since it was handed out.
 pub fn Page.record(

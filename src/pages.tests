@@ -4,9 +4,9 @@ const content = Revision { title: "Install", text: "Run it.", effects: Effects {
 test "an edit outdates a pass, and so does one that was made before the pass came in" {
   var page = Page(1, content, now)
   page.record(1, :passed)
-  expect page.status() == :passed and not page.awaits_test()
+  expect page.status() == :passed and not page.status().awaits_test()
   page.revise(content, now)
-  expect page.status() == :outdated and page.awaits_test()
+  expect page.status() == :outdated and page.status().awaits_test()
   page.record(1, each(Verdict.all))
   expect page.status() == :outdated
 }
@@ -14,12 +14,12 @@ test "an edit outdates a pass, and so does one that was made before the pass cam
 test "a failure stands until the page is edited, whatever else comes in" {
   var page = Page(1, content, now)
   page.record(1, :inconclusive)
-  expect page.status() == :inconclusive and page.awaits_test()
+  expect page.status() == :inconclusive and page.status().awaits_test()
   page.record(1, :failed)
   page.record(1, each(Verdict.all))
-  expect page.is_broken()
+  expect page.status() == :failed
   page.revise(content, now)
-  expect page.awaits_test()
+  expect page.status().awaits_test()
 }
 
 test "a recount brings back no failure that was dismissed, and no pass of a deleted page" {

@@ -1,5 +1,5 @@
 // Strings routes together into a chain for one machine. A chain from here is only a proposal, which
-// `Machine.assign` checks.
+// `Machine.assign` checks. The manual is the one for that machine's platform.
 import ./chains { Step }
 import ./facts { Fact }
 import ./machines { Machine }
@@ -23,7 +23,7 @@ pub spec fn is_fit(manual: Manual, machine: Machine, step: Step) -> Bool {
   any entry in manual.entries {
     (entry.slug, entry.page.revision) == (step.page, step.revision)
       and entry.page.effects == step.effects
-      and entry.page.status() is not :failed
+      and entry.status is not :failed
       and machine.set_aside.get(step.page) != step.revision
   }
 }
@@ -43,8 +43,8 @@ pub fn new_chain(
   // A page that's taken by another volunteer is only a goal if nothing else can be, so sitting on a
   // chain keeps nobody from working.
   queues = [
-    manual.positions(entry => entry.page.awaits_test() and not is_taken(entry)),
-    manual.positions(entry => entry.page.awaits_test() and is_taken(entry)),
+    manual.positions(entry => entry.status.awaits_test() and not is_taken(entry)),
+    manual.positions(entry => entry.status.awaits_test() and is_taken(entry)),
   ]
 
   var effort = plan_effort, sweep = copy machine.sweep
@@ -109,7 +109,7 @@ pub fn reroute(manual: Manual, machine: Machine, unfinished: [Step]) -> List<Ste
   claim every step in result { is_fit(manual, machine, step) }
 
   goals = unfinished.filter(step => step.is_goal).flat_map(step => {
-    manual.positions(entry => entry.slug == step.page and entry.page.awaits_test())
+    manual.positions(entry => entry.slug == step.page and entry.status.awaits_test())
   })
 
   var effort = plan_effort
@@ -174,7 +174,7 @@ fn count_kept(manual: Manual, goals: [Int], chain: [Step]) -> Int {
 }
 
 fn may_use(machine: Machine, entry: Entry) -> Bool {
-  not entry.page.is_broken() and machine.set_aside.get(entry.slug) != entry.page.revision
+  entry.status is not :failed and machine.set_aside.get(entry.slug) != entry.page.revision
 }
 
 fn reach_from(manual: Manual, machine: Machine, held: Set<Fact>) -> Reach {
@@ -192,7 +192,7 @@ fn reach_from(manual: Manual, machine: Machine, held: Set<Fact>) -> Reach {
 fn follow(manual: Manual, route: [Int], edit held: Set<Fact>) -> List<Step> {
   for at in route { manual.entries[at].page.effects.apply(edit held) }
   route.map(at => {
-    Entry { slug, page } = manual.entries[at]
+    Entry { slug, page, .. } = manual.entries[at]
     Step { page: slug, revision: page.revision, effects: page.effects, is_goal: at == route.last() }
   })
 }

@@ -111,7 +111,9 @@ test "every page within reach of a chain is handed out, by a shortest route" {
     for step in chain { pages[number(step.page)].1.record(1, :passed) }
   }
 
-  for at, (_, page) in pages { expect page.awaits_test() == (distance(world, at) is none) }
+  for at, (_, page) in pages {
+    expect page.status().awaits_test() == (distance(world, at) is none)
+  }
 }
 
 test "after a failure, every page is found to be reachable, blocked or unreachable, as it is" {
@@ -201,7 +203,7 @@ test "pages that are out of reach don't make the report give up on the others" {
   }
 
   state.add_crowd(50, edit rng)
-  manual = state.manual(now)
+  manual = state.manual(:overall, now)
   starts = Set.of([manual.graph.numbers_of(facts_in(fresh))])
   for at, prospect in reachability.survey(manual, starts, max_effort: 2_000_000) {
     goal = manual.entries[at].slug.to_int() else continue

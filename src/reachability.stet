@@ -16,7 +16,7 @@ const stage_effort = 200_000_000
 pub spec fn names_only_failures(manual: Manual, prospect: Prospect) -> Bool {
   if prospect is :blocked(behind) {
     every slug in behind {
-      any entry in manual.entries { entry.slug == slug and entry.page.status() is :failed }
+      any entry in manual.entries { entry.slug == slug and entry.status is :failed }
     }
   }
 }
@@ -32,8 +32,8 @@ pub fn survey(
 
   graph = manual.graph
   starts = in_search_order(machines)
-  is_working = manual.entries.map(entry => not entry.page.is_broken())
-  goals = manual.positions(entry => entry.page.awaits_test())
+  is_working = manual.entries.map(entry => entry.status is not :failed)
+  goals = manual.positions(entry => entry.status.awaits_test())
 
   var prospects = Map<Int, Prospect>(), cut_off = List<Int>()
   for goal, attempt in try_each(graph, starts, goals, is_working, max_effort) {

@@ -54,14 +54,13 @@ pub fn report_on(state: State, now: Moment) -> Report {
     if status_in(state, slug) is some(status) { result.lists(slug, status) }
   }
 
-  manual = state.manual(now)
+  manual = state.manual(:overall, now)
   prospects = reachability.survey(manual, state.starting_points(manual.graph, now))
   var report = Report {}, blocks = Map<Text, List<Text>>()
-  for at, Entry { slug: page, page: current } in manual.entries {
+  for at, Entry { slug: page, status, .. } in manual.entries {
     invariant every line in report.blocked { is_stuck(state, line) }
-    invariant every entry in manual.entries[..at] { report.lists(entry.slug, entry.page.status()) }
+    invariant every entry in manual.entries[..at] { report.lists(entry.slug, entry.status) }
 
-    status = current.status()
     match status {
       :passed => report.passed.push(page)
       :failed => report.failed.push(FailedLine { page, blocks: [] })

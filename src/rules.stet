@@ -248,13 +248,16 @@ fn chains_avoid_failures(before: State, after: State) -> Bool {
     machine = now else return true
     if was is some(old_machine)
         and old_machine.next_step == machine.next_step
+        and old_machine.platform == machine.platform
         and old_machine.chain == machine.chain {
       return true
     }
 
     machine.chain.all(step => {
-      after.pages.read(step.page, page => page.revision == step.revision and not page.is_broken())
-        == true
+      after.pages.read(
+        step.page,
+        page => page.revision == step.revision and page.works_on(machine.platform),
+      ) == true
     })
   })
 }

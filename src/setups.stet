@@ -3,33 +3,47 @@ part of state
 
 // Whether the page is a stale step among those that gave a machine the fact. They're the last of
 // these passes to create it, and in turn those that gave it that one's needs.
-spec fn State.is_doubted_for(self, passes: [Pass], fact: Fact, slug: Text) -> Bool {
+spec fn State.is_doubted_for(
+  self,
+  passes: [Pass],
+  platform: Platform?,
+  fact: Fact,
+  slug: Text,
+) -> Bool {
   last = passes.last() else return false
   earlier = passes[..passes.size - 1]
   content = @revisions.row((last.page, last.revision)) else return false
-  if not content.effects.creates.has(fact) { return @is_doubted_for(earlier, fact, slug) }
-  (last.page == slug and @is_stale(last.page, last.revision))
-    or any need in content.effects.needs { @is_doubted_for(earlier, need, slug) }
+  if not content.effects.creates.has(fact) { return @is_doubted_for(earlier, platform, fact, slug) }
+  (last.page == slug and @is_stale(last.page, last.revision, platform))
+    or any need in content.effects.needs { @is_doubted_for(earlier, platform, need, slug) }
 }
 
-spec fn State.is_doubted_for_any(self, passes: [Pass], facts: Set<Fact>, slug: Text) -> Bool {
-  any fact: Fact { facts.has(fact) and @is_doubted_for(passes, fact, slug) }
+spec fn State.is_doubted_for_any(
+  self,
+  passes: [Pass],
+  platform: Platform?,
+  facts: Set<Fact>,
+  slug: Text,
+) -> Bool {
+  any fact: Fact {
+    facts.has(fact) and @is_doubted_for(passes, platform, fact, slug)
+  }
 }
 
 // The stale pages in the setup of a step that has these needs, and that comes after these passes.
-fn State.doubted_setup(self, passes: [Pass], needs: [Fact]) -> List<Text> {
+fn State.doubted_setup(self, passes: [Pass], platform: Platform?, needs: [Fact]) -> List<Text> {
   claim every slug: Text {
-    result.has(slug) == any need in needs { @is_doubted_for(passes, need, slug) }
+    result.has(slug) == any need in needs { @is_doubted_for(passes, platform, need, slug) }
   }
 
   var wanted = Set<Fact>.of(needs), doubted = Set<Text>()
   for at, _ in reverse passes {
     invariant every slug: Text {
-      (any need in needs { @is_doubted_for(passes, need, slug) })
-        == (doubted.has(slug) or @is_doubted_for_any(passes[..at], wanted, slug))
+      (any need in needs { @is_doubted_for(passes, platform, need, slug) })
+        == (doubted.has(slug) or @is_doubted_for_any(passes[..at], platform, wanted, slug))
     }
 
-    if @trace_back(passes[..at + 1], edit wanted) is some(page) { doubted.add(page) }
+    if @trace_back(passes[..at + 1], platform, edit wanted) is some(page) { doubted.add(page) }
   }
 
   doubted.keys().sorted()
@@ -37,12 +51,12 @@ fn State.doubted_setup(self, passes: [Pass], needs: [Fact]) -> List<Text> {
 
 // If the last of the passes created any wanted facts, trades them for its needs, and returns its
 // page if that's stale.
-fn State.trace_back(self, passes: [Pass], edit wanted: Set<Fact>) -> Text? {
+fn State.trace_back(self, passes: [Pass], platform: Platform?, edit wanted: Set<Fact>) -> Text? {
   require not passes.is_empty()
 
   claim every slug: Text {
-    @is_doubted_for_any(passes, old wanted, slug)
-      == (result == slug or @is_doubted_for_any(passes[..passes.size - 1], wanted, slug))
+    @is_doubted_for_any(passes, platform, old wanted, slug)
+      == (result == slug or @is_doubted_for_any(passes[..passes.size - 1], platform, wanted, slug))
   }
 
   Pass { page, revision } = passes[passes.size - 1]
@@ -50,7 +64,7 @@ fn State.trace_back(self, passes: [Pass], edit wanted: Set<Fact>) -> Text? {
     else panic("revisions are kept for good")
   if not effects.creates.any(fact => wanted.has(fact)) { return none }
   Effects { destroys: effects.creates, creates: effects.needs }.apply(edit wanted)
-  if @is_stale(page, revision) { page } else { none }
+  if @is_stale(page, revision, platform) { page } else { none }
 }
 
 // A result doesn't name its machine. So for a machine that has no list of its own, this takes every

@@ -7,8 +7,8 @@ import ./access { Role }
 import ./chains { Step }
 import ./facts { Effects, Fact, Platform }
 import ./machines { Machine, Outcome, Pass, active_for }
-import ./manuals { Manual }
-import ./pages { Finding, Page, Revision, Verdict }
+import ./manuals { Entry, Manual }
+import ./pages { Finding, Page, Revision, Scope, Verdict }
 import ./planner
 import ./results { Note, TestResult }
 import ./search { Graph }
@@ -21,12 +21,20 @@ pub PageIndexes is store.Indexes<Text, Page> {
   }
 }
 
-// Machines by each page and revision in their chains, and then by when they were last active.
-pub data MachineIndexes { pending: store.Index<(Text, Int, Moment)> }
+pub data MachineIndexes {
+  // By each page and revision in their chains, and then by when they were last active.
+  pending: store.Index<(Text, Int, Moment)>,
+  pending_on: store.Index<(Text, Text, Int, Moment)>,  // The same, under their platform.
+}
 
 pub MachineIndexes is store.Indexes<(Text, Text), Machine> {
   fn add_keys(edit self, _key: (Text, Text), machine: Machine) {
-    for step in machine.chain { @pending.add((step.page, step.revision, machine.active_at)) }
+    for Step { page, revision, .. } in machine.chain {
+      @pending.add((page, revision, machine.active_at))
+      if machine.platform is some(name) {
+        @pending_on.add((name, page, revision, machine.active_at))
+      }
+    }
   }
 }
 
@@ -85,15 +93,18 @@ pub fn State.publish(edit self, slug: Str, content: Revision, now: Moment) {
   @pages.put(slug, page)
 }
 
-pub fn State.manual(self, now: Moment) -> Manual {
-  claim every entry in result.entries { @pages.row(entry.slug) == entry.page }
+pub fn State.manual(self, scope: Scope, now: Moment) -> Manual {
+  claim every entry in result.entries {
+    @pages.row(entry.slug) == entry.page and entry.page.status_in(scope) == entry.status
+  }
+
   claim every slug: Text {
-    if @pages.row(slug) is not none {
+    if @pages.row(slug) is some(page) and page.status_in(scope) is not none {
       any entry in result.entries { entry.slug == slug }
     }
   }
 
-  Manual(@pages.all().to_list(), now)
+  Manual(@pages.all().to_list(), now, scope)
 }
 
 // The facts that a chain could start from. Each machine counts as it was described, since its owner
@@ -109,11 +120,13 @@ pub fn State.starting_points(self, graph: Graph, now: Moment) -> Set<List<Int>> 
   points
 }
 
-// Whether the step is for its page's latest revision, and that hasn't failed.
-pub spec fn State.is_current(self, step: Step) -> Bool {
+// Whether the step is for its page's latest revision, and that's for machines on this platform and
+// hasn't failed there.
+pub spec fn State.is_current(self, step: Step, platform: Platform?) -> Bool {
   @pages.row(step.page) is some(page)
     and page.revision == step.revision
-    and page.status() is not :failed
+    and (page.platforms.is_empty() or (platform is some(name) and page.platforms.has(name)))
+    and page.status_on(platform) != :failed
 }
 
 spec fn State.copies_page(self, step: Step) -> Bool {
@@ -129,27 +142,35 @@ pub fn State.find_work(
 ) {
   claim machine.facts == (old machine).facts
     and machine.first_failure == (old machine).first_failure
+  claim machine.platform == (old machine).platform
   claim machine.next_step == (old machine).next_step and machine.active_at == now
   claim if (old machine).chain.is_empty() {
-    every step in machine.chain { @is_current(step) and @copies_page(step) }
+    every step in machine.chain { @is_current(step, machine.platform) and @copies_page(step) }
   } else {
     machine.chain == (old machine).chain
   }
 
   if not machine.chain.is_empty() { return machine.mark_active(now) }
   plan = planner.new_chain(
-    @manual(now),
+    @manual(:on(machine.platform), now),
     machine,
-    entry => @is_taken(entry.slug, entry.page.revision, now),
+    entry => @is_taken(entry, machine.platform, now),
     max_effort,
   )
   machine.assign(plan.chain, now)
   machine.sweep = plan.sweep
 }
 
-fn State.is_taken(self, slug: Str, revision: Int, now: Moment) -> Bool {
+// A page that lists platforms is taken only by a machine on the same one.
+fn State.is_taken(self, entry: Entry, platform: Platform?, now: Moment) -> Bool {
+  (slug, revision, since) = (entry.slug, entry.page.revision, now - active_for)
+  if platform is some(name) and entry.page.platforms.has(name) {
+    holders = @machines.all_by(it => it.pending_on).under((name, slug, revision))
+    return holders.after((name, slug, revision, since)).limit(1).count() > 0
+  }
+
   holders = @machines.all_by(it => it.pending).under((slug, revision))
-  holders.after((slug, revision, now - active_for)).limit(1).count() > 0
+  holders.after((slug, revision, since)).limit(1).count() > 0
 }
 
 // A step that's skipped has no verdict.
@@ -188,7 +209,7 @@ pub fn State.take_outcome(
   claim if succeeds and outcome is :failed and (old machine).passes is some(passes) {
     every slug: Text {
       result.doubted_setup.has(slug) == any need in (old machine).chain[0].effects.needs {
-        (old self).is_doubted_for(passes, need, slug)
+        (old self).is_doubted_for(passes, machine.platform, need, slug)
       }
     }
   }
@@ -225,34 +246,39 @@ pub fn State.take_outcome(
     }
   }
 
-  // No page that's left in the chain has been edited, deleted or found broken.
+  // No page that's left in the chain has been edited, deleted or found broken, or isn't for the
+  // machine.
   claim if succeeds {
     every step in machine.chain {
-      @is_current(step) and (@copies_page(step) or (old machine).chain.has(step))
+      @is_current(step, machine.platform) and (@copies_page(step) or (old machine).chain.has(step))
     }
   }
 
   // After a pass, a chain that's still good goes on as it was.
   claim if succeeds
       and outcome is :passed
-      and every step in (old machine).chain[1..] { @is_current(step) } {
+      and every step in (old machine).chain[1..] { @is_current(step, machine.platform) } {
     machine.chain == (old machine).chain[1..] and machine.next_step == number + 1
   }
 
   before = copy machine
   var verdict = machine.finish_step(number, outcome, tx.now), doubted_setup = List<Text>()
   if outcome is :failed {
-    doubted_setup = @doubted_setup(@passes_on(before, tx.user_id), before.chain[0].effects.needs)
+    doubted_setup =
+      @doubted_setup(@passes_on(before, tx.user_id), before.platform, before.chain[0].effects.needs)
     if not doubted_setup.is_empty() { verdict = :inconclusive }
   }
 
   if verdict is some(found) { @save_result(edit tx, before, found, doubted_setup, note) }
 
   unfinished = before.chain[1..]
-  is_off_course =
-    outcome is not :passed or unfinished.any(step => @is_stale(step.page, step.revision))
+  is_off_course = outcome is not :passed
+    or unfinished.any(step => @is_stale(step.page, step.revision, before.platform))
   if is_off_course and not unfinished.is_empty() {
-    machine.assign(planner.reroute(@manual(tx.now), machine, unfinished), tx.now)
+    machine.assign(
+      planner.reroute(@manual(:on(machine.platform), tx.now), machine, unfinished),
+      tx.now,
+    )
   }
 
   Judgment { verdict, doubted_setup }
@@ -287,9 +313,10 @@ spec fn State.records(
   is_saved and is_shown and @pages.differs_only_at(was.pages, step.page)
 }
 
-// Whether the page has been edited, deleted or found broken since this revision was handed out.
-pub fn State.is_stale(self, slug: Str, revision: Int) -> Bool {
-  @pages.read(slug, page => page.revision != revision or page.is_broken()) else true
+// Whether the page has been edited, deleted or found broken since this revision was handed out, or
+// is no longer for this platform.
+pub fn State.is_stale(self, slug: Str, revision: Int, platform: Platform?) -> Bool {
+  @pages.read(slug, page => page.revision != revision or not page.works_on(platform)) else true
 }
 
 // `machine` is as it was when the step began.

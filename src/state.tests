@@ -342,13 +342,14 @@ fn hand_out(edit state: State, take steps: List<Step>) {
   state.machines.put(("ann", "1"), machine)
 }
 
-type Mishap = broken | edited | deleted
+type Mishap = broken | edited | deleted | listed_elsewhere
 
 fn befall(edit state: State, mishap: Mishap) {
   match mishap {
     :broken => mark(edit state, :failed)
     :edited => state.publish("install", Revision { ..content, text: "Walk it." }, now)
     :deleted => state.pages.remove("install")
+    :listed_elsewhere => state.list_platforms("install", ["mac"])
   }
 }
 

@@ -1,9 +1,10 @@
 // Scenes in which machines have platforms, and pages list them.
 import json
 import tasks
-import server/scenarios { Reply, TestClient, kill, start }
+import server/scenarios { Reply, TestClient, kill, start, wait }
 import /src/scenes {
-  Tester, log_in, names, new_machine, publish, sign_up, status_of, withdraw_by, with_server,
+  Tester, chain_in, log_in, names, new_machine, publish, sign_up, status_of, withdraw_by,
+  with_server,
 }
 
 with scenarios
@@ -192,5 +193,102 @@ test "a pass that's sent while its platform is being listed counts there" {
     }))
 
     expect statuses_of(writer, "faq") == `passed {"mac":"passed"}`
+  })
+}
+
+test "a page that has passed on one platform is still handed out on another" {
+  with_server(() => {
+    (writer, ann, bo) = two_platforms()
+    expect ann.ask() == "install backup faq"
+    for _ in 0..3 { _ = ann.report("passed") }
+    expect statuses_of(writer, "backup") == `untested {"linux":"passed","mac":"untested"}`
+    expect statuses_of(writer, "faq") == `passed {}`
+    expect ann.ask() == "" and bo.ask() == "install backup"
+
+    for _ in 0..2 { _ = bo.report("passed") }
+    expect writer.get("/report").json_at("passed") == `["backup","faq","install"]`
+    expect statuses(publish(writer, "backup", needs: "app", text: "New."))
+      == `outdated {"linux":"outdated","mac":"outdated"}`
+  })
+}
+
+test "a machine on another platform, or on none, gets only the pages with no list" {
+  with_server(() => {
+    (writer, _, _) = two_platforms()
+    _ = publish(writer, "use", needs: "app")  // `install` can't be used to set up for this.
+    expect Tester("cy", "", each<Str?>("windows", none)).ask() == "faq"
+  })
+}
+
+test "a failure on one platform makes no step stale on another, and no setup doubted" {
+  with_server(() => {
+    (writer, ann, bo) = two_platforms()
+    expect bo.ask() == "install backup faq" and ann.ask() == "install backup"
+    expect chain_in(bo.report("failed")) == "faq"
+    expect [0, 1].map(it => ann.machine().json_at("chain.{it}.is_stale")) == ["false", "false"]
+    expect chain_in(ann.report("passed")) == "backup"
+
+    failure = ann.report("failed")
+    expect failure.text_at("verdict") == "failed" and failure.json_at("doubted_setup") == "[]"
+    expect statuses_of(writer, "backup") == `failed {"linux":"failed","mac":"untested"}`
+  })
+}
+
+test "a page with no list that fails on one platform puts a setup on another in doubt" {
+  with_server(() => {
+    (writer, ann, bo) = two_platforms()
+    _ = (
+      list(writer, "install", ""),
+      bo.ask(),
+      ann.ask(),
+      ann.report("passed"),
+      bo.report("failed"),
+    )
+    failure = ann.report("failed")
+    expect failure.text_at("verdict") == "inconclusive"
+    expect failure.json_at("doubted_setup") == `["install"]`
+    expect statuses_of(writer, "backup") == `inconclusive {"linux":"inconclusive","mac":"untested"}`
+  })
+}
+
+test "a step is stale once its page is no longer for the machine, and so is a setup" {
+  with_server(() => {
+    (writer, _, bo) = two_platforms()
+    _ = (bo.ask(), list(writer, "install", "linux"))
+    expect [0, 1].map(it => bo.machine().json_at("chain.{it}.is_stale")) == ["true", "false"]
+
+    _ = (
+      list(writer, "install", "linux mac"),
+      bo.report("passed"),
+      list(writer, "install", "linux"),
+    )
+    failure = bo.report("failed")
+    expect failure.text_at("verdict") == "inconclusive"
+    expect failure.json_at("doubted_setup") == `["install"]`
+  })
+}
+
+test "a page with a list is held back from others on the same platform, for a day" {
+  with_server(() => {
+    (writer, ann, bo) = two_platforms()
+    _ = (bo.ask(), publish(writer, "tips"))
+    if each(false, true) {
+      expect Tester("cy", "", "mac").ask() == "tips"
+      expect ann.ask() == "install backup"
+    } else {
+      wait(25h)
+      expect Tester("cy", "", "mac").ask() == "install backup faq tips"
+    }
+  })
+}
+
+test "a detour goes by the pages for the machine's platform, and their statuses there" {
+  with_server(() => {
+    (writer, ann, bo) = two_platforms()
+    _ = (publish(writer, "with-apt", creates: "app"), list(writer, "with-apt", "linux"))
+    _ = (publish(writer, "with-brew", creates: "app"), list(writer, "with-brew", "mac"))
+    _ = (ann.ask(), ann.report("passed"), ann.report("passed"))
+    expect bo.ask().starts_with("install backup")
+    expect chain_in(bo.report("failed")).starts_with("with-brew backup")
   })
 }

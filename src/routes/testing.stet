@@ -50,12 +50,13 @@ spec fn shows_step(shown: StepReply, state: State, machine: Machine, at: Int) ->
     and shown.step == machine.next_step + at
     and (shown.page, shown.revision) == (step.page, step.revision)
     and shown.link == "/pages/{step.page}/revisions/{step.revision}"
-    and shown.is_stale == not state.is_current(step)
+    and shown.is_stale == not state.is_current(step, machine.platform)
 }
 
 fn machine_reply(state: State, id: Str, machine: Machine) -> MachineReply {
   // Each step is shown with the number, the page and the revision that its result will count for,
-  // and is marked if its page has since been edited, deleted or found broken.
+  // and is marked if its page has since been edited, deleted or found broken, or is no longer for
+  // the machine.
   claim result.chain.size == machine.chain.size
   claim every at, shown in result.chain { shows_step(shown, state, machine, at) }
 
@@ -72,7 +73,7 @@ fn machine_reply(state: State, id: Str, machine: Machine) -> MachineReply {
       title,
       link,
       is_goal,
-      is_stale: state.is_stale(page, revision),
+      is_stale: state.is_stale(page, revision, machine.platform),
     })
   }
 
