@@ -211,7 +211,7 @@ fn Game.check_detour(self, tester: Tester, goals: [Text]) {
 
 // Each page is in the one list that the model says, and a blocked page's failures explain it.
 fn Game.check_report(self, testers: [Tester]) {
-  report = report_on(@state, now)
+  report = report_on(@state, :overall, now)
   var starts: List<Int> = [0]
   for tester in testers { starts.extend([tester.described, tester.held]) }
 

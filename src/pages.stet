@@ -172,6 +172,11 @@ pub fn Page.status_in(self, scope: Scope) -> Status? {
   }
 }
 
+// The listed platforms where it has failed, sorted.
+pub fn Page.failed_platforms(self) -> List<Platform> {
+  @platforms.keys().filter(name => @status_on(name) == :failed).sorted()
+}
+
 // Whether it's for machines on this platform, and hasn't failed there.
 pub fn Page.works_on(self, platform: Platform?) -> Bool {
   @status_on(platform) is not none | some(:failed)

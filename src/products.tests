@@ -125,7 +125,7 @@ test "after a failure, every page is found to be reachable, blocked or unreachab
 
   manual = Manual(pages, now)
   starts = Set.of([manual.graph.numbers_of(facts_in(world.start))])
-  prospects = reachability.survey(manual, starts)
+  prospects = reachability.survey(manual, Map.of_pairs([(none, starts)]))
   expect prospects.size == pages.size - 1
   for at, prospect in prospects {
     goal = number(manual.entries[at].slug)
@@ -205,7 +205,11 @@ test "pages that are out of reach don't make the report give up on the others" {
   state.add_crowd(50, edit rng)
   manual = state.manual(:overall, now)
   starts = Set.of([manual.graph.numbers_of(facts_in(fresh))])
-  for at, prospect in reachability.survey(manual, starts, max_effort: 2_000_000) {
+  for at, prospect in reachability.survey(
+    manual,
+    Map.of_pairs([(none, starts)]),
+    max_effort: 2_000_000,
+  ) {
     goal = manual.entries[at].slug.to_int() else continue
     expect (prospect is :reachable) == (distance(world, goal) is not none)
   }

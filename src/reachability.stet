@@ -1,6 +1,8 @@
 // Works out, for each page that awaits a test, whether any known machine can get to it, and if not,
 // whether that's only because of other pages' failures.
+import ./facts { Platform }
 import ./manuals { Manual, max_chain }
+import ./pages { Status }
 import ./search { Graph, Route }
 
 pub type Prospect =
@@ -13,30 +15,37 @@ pub type Prospect =
 // Each of the three stages has this much effort, which takes about a second to spend.
 const stage_effort = 200_000_000
 
-pub spec fn names_only_failures(manual: Manual, prospect: Prospect) -> Bool {
+// The facts of each platform's machines, from `Graph.numbers_of`.
+pub type Machines = Map<Platform?, Set<List<Int>>>
+
+// Whether each page that it's behind has failed on one of these machines' platforms.
+pub spec fn names_only_failures(manual: Manual, machines: Machines, prospect: Prospect) -> Bool {
   if prospect is :blocked(behind) {
     every slug in behind {
-      any entry in manual.entries { entry.slug == slug and entry.status is :failed }
+      any entry in manual.entries {
+        entry.slug == slug
+          and any platform, _ in machines { entry.page.status_on(platform) == :failed }
+      }
     }
   }
 }
 
-// `machines` has each machine's facts, from `Graph.numbers_of`. The result is by position in the
-// manual.
+// The result is by position in the manual.
 pub fn survey(
   manual: Manual,
-  take machines: Set<List<Int>>,
+  machines: Machines,
   max_effort: Int = stage_effort,
 ) -> Map<Int, Prospect> {
-  claim every _, prospect in result { names_only_failures(manual, prospect) }
+  claim every _, prospect in result { names_only_failures(manual, machines, prospect) }
 
   graph = manual.graph
-  starts = in_search_order(machines)
-  is_working = manual.entries.map(entry => entry.status is not :failed)
+  fleets = machines
+    .map((platform, starts) => Fleet(manual, platform, copy starts))
+    .sorted_by(fleet => -fleet.starts[0].size)
   goals = manual.positions(entry => entry.status.awaits_test())
 
   var prospects = Map<Int, Prospect>(), cut_off = List<Int>()
-  for goal, attempt in try_each(graph, starts, goals, is_working, max_effort) {
+  for goal, attempt in try_fleets(graph, fleets, goals, is_mended: _ => false, max_effort) {
     match attempt.route {
       :found(_) => prospects[goal] = :reachable
       :gave_up => prospects[goal] = :undecided
@@ -44,12 +53,12 @@ pub fn survey(
     }
   }
 
-  held_anywhere = pool(starts)
+  held_anywhere = pool(fleets.flat_map(fleet => fleet.starts))
   var effort = max_effort
-  for goal, attempt in try_each(graph, starts, cut_off, is_working.map(_ => true), max_effort) {
+  for goal, attempt in try_fleets(graph, fleets, cut_off, is_mended: _ => true, max_effort) {
     prospects[goal] = match attempt.route {
       :found(route) => {
-        failures = needed_failures(graph, starts[attempt.start], route, is_working, edit effort)
+        failures = needed_failures(graph, fleets[attempt.fleet], attempt.start, route, edit effort)
         :blocked(failures.map(at => manual.entries[at].slug).sorted())
       }
       :gave_up => :undecided
@@ -58,6 +67,25 @@ pub fn survey(
   }
 
   prospects
+}
+
+// One platform's machines, and the status that they go by for each page of the manual.
+data Fleet { starts: List<List<Int>>, statuses: List<Status?> }
+
+fn Fleet.new(manual: Manual, platform: Platform?, take starts: Set<List<Int>>) -> Fleet {
+  Fleet {
+    starts: in_search_order(starts),
+    statuses: manual.entries.map(entry => entry.page.status_on(platform)),
+  }
+}
+
+// Which pages these machines could use, if some of those that have failed were mended.
+fn Fleet.usable_pages(self, is_mended: fn(Int) -> Bool) -> List<Bool> {
+  List.filled_by(@statuses.size, at => match @statuses[at] {
+    none => false
+    some(:failed) => is_mended(at)
+    some(_) => true
+  })
 }
 
 // The best equipped come first, since they settle the most pages. A bare machine is always among
@@ -73,8 +101,41 @@ fn pool(starts: [List<Int>]) -> Set<Int> {
   pooled
 }
 
-// If a route was found, `start` says which machine it's for.
-data Attempt { route: Route, start: Int = 0 }
+// If a route was found, `fleet` and `start` say which machine it's for.
+data Attempt { route: Route, fleet: Int = 0, start: Int = 0 }
+
+// Looks for a route to each goal from any machine for which it awaits a test.
+fn try_fleets(
+  graph: Graph,
+  fleets: [Fleet],
+  goals: [Int],
+  is_mended: fn(Int) -> Bool,
+  max_effort: Int,
+) -> Map<Int, Attempt> {
+  var attempts = Map.of(goals, goal => (goal, Attempt { route: :impossible }))
+
+  // Half of the effort is held back in equal parts, so that one platform can't use it all.
+  reserved = max_effort / 2 / fleets.size
+  var effort = max_effort - reserved * fleets.size
+  for at, fleet in fleets {
+    wanted = goals.filter(goal => {
+      fleet.statuses[goal]?.awaits_test() == true and attempts[goal].route is not :found(_)
+    })
+
+    effort = max(effort, 0) + reserved
+    for goal, attempt in try_each(
+      graph,
+      fleet.starts,
+      wanted,
+      fleet.usable_pages(is_mended),
+      edit effort,
+    ) {
+      if attempt.route is not :impossible { attempts[goal] = Attempt { ..attempt, fleet: at } }
+    }
+  }
+
+  attempts
+}
 
 // Looks for a route to each goal from any one of the starts.
 fn try_each(
@@ -82,10 +143,9 @@ fn try_each(
   starts: [List<Int>],
   goals: [Int],
   is_usable: [Bool],
-  max_effort: Int = stage_effort,
+  edit effort: Int,
 ) -> Map<Int, Attempt> {
   var attempts = Map.of(goals, goal => (goal, Attempt { route: :impossible }))
-  var effort = max_effort
 
   // What can't be reached with all the machines' facts together needn't be tried on each.
   pooled = graph.reach(pool(starts).keys(), is_usable)
@@ -118,24 +178,22 @@ fn try_each(
 // Returns the failed pages on the route, without any that there's a way around.
 fn needed_failures(
   graph: Graph,
-  start: [Int],
+  fleet: Fleet,
+  start: Int,
   route: [Int],
-  is_working: [Bool],
   edit effort: Int,
 ) -> List<Int> {
-  claim every at in result { is_working.get(at) == false }
+  claim every at in result { fleet.statuses.get(at) is some(some(:failed)) }
 
   goal = route[route.size - 1]
-  suspects = Set.of(route.filter(at => not is_working[at])).keys()
+  suspects = Set.of(route.filter(at => fleet.statuses[at] == :failed)).keys()
   var needed = copy suspects
   for suspect in suspects {
     // It's already known that there's no way around them all.
     if needed.size <= 1 or effort < 0 { break }
 
     others = needed.filter(at => at != suspect)
-    var is_usable = copy is_working
-    for at in others { is_usable[at] = true }
-    reach = graph.reach(start, is_usable)
+    reach = graph.reach(fleet.starts[start], fleet.usable_pages(at => others.has(at)))
     effort -= reach.work
     if graph.route(reach, goal, max_chain, edit effort) is :found(_) { needed = others }
   }

@@ -14,7 +14,10 @@ fn page(slug: Str, take effects: Effects, has_failed: Bool = false) -> (Text, Pa
 fn prospects(take listed: List<(Text, Page)>, machines: [List<Text>]) -> Map<Text, Prospect> {
   manual = Manual(listed, now)
   starts = Set.of(machines.map(held => manual.graph.numbers_of(held)))
-  Map.of_pairs(survey(manual, starts).map((at, prospect) => (manual.entries[at].slug, prospect)))
+  Map.of_pairs(
+    survey(manual, Map.of_pairs([(none, starts)]))
+      .map((at, prospect) => (manual.entries[at].slug, prospect))
+  )
 }
 
 test "two machines' facts aren't pooled, and a need that nothing meets is named" {
@@ -49,8 +52,9 @@ test "a search that gave up on one machine isn't settled by another that has no 
 test "a page isn't called unreachable if the effort runs out before its machine is tried" {
   manual = Manual([page("on-a-mac", Effects { needs: ["mac"] })], now)
   starts: List<List<Int>> = [[], manual.graph.numbers_of(["mac"])]
-  expect try_each(manual.graph, starts, [0], [true]).get(0)?.route == :found([0])
-  expect try_each(manual.graph, starts, [0], [true], max_effort: 0).get(0)?.route == :gave_up
+  var plenty = stage_effort, spent = 0
+  expect try_each(manual.graph, starts, [0], [true], edit plenty).get(0)?.route == :found([0])
+  expect try_each(manual.graph, starts, [0], [true], edit spent).get(0)?.route == :gave_up
 }
 
 fn World.can_reach(self, starts: [Int], goal: Int, is_usable: [Bool]) -> Bool {
@@ -96,4 +100,26 @@ test "every prospect agrees with the model" (seed: u32) {
 
 fn mended(is_working: [Bool], slugs: [Text]) -> List<Bool> {
   List.filled_by(is_working.size, at => is_working[at] or slugs.has("{at}"))
+}
+
+fn page_for(platform: Platform, slug: Str, take effects: Effects) -> (Text, Page) {
+  var listed = page(slug, effects)
+  listed.1.list_platforms([platform], [])
+  listed
+}
+
+test "one platform's hard pages don't make the report give up on another's" {
+  (crowded, quiet) = each<(Platform, Platform)>(("linux", "mac"), ("mac", "linux"))
+  parts: List<Fact> = List.filled_by(32, i => "part-{i}")
+  var listed = parts.map(part => page(part, Effects { creates: [part] }))
+  for i in 0..100 {
+    listed.push(page_for(crowded, "hard-{i}", Effects { needs: parts }))
+  }
+
+  listed.push(page_for(quiet, "easy", Effects { needs: ["part-7"] }))
+
+  manual = Manual(listed, now)
+  machines: Machines = Map.of_pairs([("linux", Set()), ("mac", Set())])
+  [easy] = manual.positions(entry => entry.slug == "easy") else panic("it was listed")
+  expect survey(manual, machines, max_effort: 100_000).get(easy) == :reachable
 }

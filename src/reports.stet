@@ -1,16 +1,17 @@
 // The writers' report, which tells the pages that failed from those that are stuck behind them.
 import json { Json }
+import ./facts { Platform }
 import ./manuals { Entry }
-import ./pages { Status }
+import ./pages { Scope, Status }
 import ./reachability
 import ./state { State }
 
-pub data FailedLine { page: Text, blocks: List<Text> }
+pub data FailedLine { page: Text, blocks: List<Text>, platforms: List<Platform> }
 pub data WaitingLine { page: Text, status: Status }
 pub data BlockedLine { page: Text, status: Status, behind: List<Text> }
 pub data UnreachableLine { page: Text, status: Status, missing: List<Text> }
 
-// Every page is in just one of these lists, and each list is in the queue's order.
+// Every page in the scope is in just one of these lists, and each list is in the queue's order.
 pub data Report {
   failed: List<FailedLine> = [],
   blocked: List<BlockedLine> = [],
@@ -22,12 +23,15 @@ pub data Report {
 
 pub Report is Json
 
-spec fn status_in(state: State, slug: Text) -> Status? { state.pages.row(slug)?.status() }
+spec fn status_in(state: State, scope: Scope, slug: Text) -> Status? {
+  page = try state.pages.row(slug)
+  page.status_in(scope)
+}
 
-spec fn is_stuck(state: State, line: BlockedLine) -> Bool {
-  status_in(state, line.page) == line.status
+spec fn is_stuck(state: State, scope: Scope, line: BlockedLine) -> Bool {
+  status_in(state, scope, line.page) == line.status
     and line.status is not :failed | :passed
-    and every failure in line.behind { status_in(state, failure) == :failed }
+    and every failure in line.behind { status_in(state, scope, failure) == :failed }
 }
 
 spec fn Report.lists(self, slug: Text, status: Status) -> Bool {
@@ -41,29 +45,30 @@ spec fn Report.lists(self, slug: Text, status: Status) -> Bool {
   }
 }
 
-pub fn report_on(state: State, now: Moment) -> Report {
+pub fn report_on(state: State, scope: Scope, now: Moment) -> Report {
   // A page is reported as failed or passed only if it has.
-  claim every line in result.failed { status_in(state, line.page) == :failed }
-  claim every slug in result.passed { status_in(state, slug) == :passed }
+  claim every line in result.failed { status_in(state, scope, line.page) == :failed }
+  claim every slug in result.passed { status_in(state, scope, slug) == :passed }
 
   // A blocked page hasn't failed, and those that it's behind have.
-  claim every line in result.blocked { is_stuck(state, line) }
+  claim every line in result.blocked { is_stuck(state, scope, line) }
 
   // No page is left out.
   claim every slug: Text {
-    if status_in(state, slug) is some(status) { result.lists(slug, status) }
+    if status_in(state, scope, slug) is some(status) { result.lists(slug, status) }
   }
 
-  manual = state.manual(:overall, now)
-  prospects = reachability.survey(manual, state.starting_points(manual.graph, now))
+  manual = state.manual(scope, now)
+  prospects = reachability.survey(manual, state.starting_points(scope, manual.graph, now))
   var report = Report {}, blocks = Map<Text, List<Text>>()
-  for at, Entry { slug: page, status, .. } in manual.entries {
-    invariant every line in report.blocked { is_stuck(state, line) }
+  for at, Entry { slug: page, page: current, status } in manual.entries {
+    invariant every line in report.blocked { is_stuck(state, scope, line) }
     invariant every entry in manual.entries[..at] { report.lists(entry.slug, entry.status) }
 
     match status {
       :passed => report.passed.push(page)
-      :failed => report.failed.push(FailedLine { page, blocks: [] })
+      :failed =>
+        report.failed.push(FailedLine { page, blocks: [], platforms: current.failed_platforms() })
       :untested | :outdated | :inconclusive => match prospects.get(at)
           else panic("it was surveyed") {
         :reachable => report.waiting.push(WaitingLine { page, status })

@@ -16,7 +16,7 @@ test "a page that's too hard to search is undecided, even if it's behind a failu
     _ = state.pages.update("part-0", page => page.record(1, :failed))
   }
 
-  report = report_on(state, now)
+  report = report_on(state, :overall, now)
   expect report.undecided == [WaitingLine { page: "hard", status: :untested }]
   expect report.blocked.is_empty() and report.unreachable.is_empty()
 }

@@ -10,6 +10,7 @@ import ./machines { Machine, Outcome, Pass, active_for }
 import ./manuals { Entry, Manual }
 import ./pages { Finding, Page, Revision, Scope, Verdict }
 import ./planner
+import ./reachability { Machines }
 import ./results { Note, TestResult }
 import ./search { Graph }
 
@@ -109,12 +110,25 @@ pub fn State.manual(self, scope: Scope, now: Moment) -> Manual {
 
 // The facts that a chain could start from. Each machine counts as it was described, since its owner
 // can set it up that way again, and also as it is now if they're still at work on it.
-pub fn State.starting_points(self, graph: Graph, now: Moment) -> Set<List<Int>> {
-  var points = Set<List<Int>>()
+pub fn State.starting_points(self, scope: Scope, graph: Graph, now: Moment) -> Machines {
+  claim if scope is :on(wanted) {
+    every platform, _ in result { platform == wanted }
+  }
+
+  platforms: List<Platform?> = match scope {
+    :overall => [none] + @platforms().map(name => some(name))
+    :on(platform) => [platform]
+  }
+
+  var points = Map.of(platforms, platform => (platform, Set<List<Int>>()))
   for row in @machines.all() {
     machine = row.value()
-    points.put(graph.numbers_of(machine.described))
-    if machine.active_at > now - active_for { points.put(graph.numbers_of(machine.facts.keys())) }
+
+    // A platform that no page lists is as good as none.
+    platform = if points.has(machine.platform) { machine.platform } else { none }
+    edit starts = points.get(platform) else continue
+    starts.put(graph.numbers_of(machine.described))
+    if machine.active_at > now - active_for { starts.put(graph.numbers_of(machine.facts.keys())) }
   }
 
   points

@@ -5,7 +5,7 @@ import server/http { Request, Response }
 import server/verbs { Verbs }
 import /src/access { Admin, Writer }
 import /src/facts { Platform }
-import /src/pages { Slug, Verdict }
+import /src/pages { Scope, Slug, Verdict }
 import /src/reports { Report, report_on }
 import /src/state { database }
 import ./paging { Listing, Wanted, listing }
@@ -21,9 +21,19 @@ pub fn add_routes(edit router: http.Router<Text>) {
   router.with(http.Options { slow: :finish }, group => group.read("GET /report", show_report))
 }
 
-fn show_report(_: Writer, request: Request) -> Report {
+data ReportQuery { platform: Text? }
+ReportQuery is http.Query { null_is_none = false }
+
+fn show_report(_: Writer, request: Request, query: ReportQuery) -> Report {
   now = Clock.now()
-  database.read(request, state => report_on(state, now))
+  database.read(request, state => {
+    scope: Scope = match query.platform {
+      none => :overall
+      some(name) => :on(error.found(state.platforms().first_where(listed => listed == name)))
+    }
+
+    report_on(state, scope, now)
+  })
 }
 
 data ResultReply is Json {

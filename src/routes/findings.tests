@@ -16,7 +16,8 @@ test "the report tells a failure from the pages that are stuck behind it" {
 
     report = writer.get("/report")
     expect report.json_at("passed") == `["install"]`
-    expect report.json_at("failed") == `[{"page":"load","blocks":["restore","backup"]}]`
+    expect report.json_at("failed")
+      == `[{"page":"load","blocks":["restore","backup"],"platforms":[]}]`
     expect report.json_at("blocked.1") == `{"page":"backup","status":"untested","behind":["load"]}`
     expect report.json_at("waiting") == `[{"page":"about","status":"untested"}]`
     expect report.json_at("unreachable")
@@ -44,7 +45,8 @@ test "a page that's far behind a failed upgrade is blocked, and not undecided" {
     (writer, ann) = (publish_server_manual(), Tester("ann", "installed v1 stopped backup"))
     _ = writer.put("/pages/upgrade/views", `{"views":90000}`)
     _ = (ann.ask(), ann.report("failed"), ann.describe("fresh"))
-    expect writer.get("/report").json_at("failed") == `[{"page":"upgrade","blocks":["audit"]}]`
+    expect writer.get("/report").json_at("failed")
+      == `[{"page":"upgrade","blocks":["audit"],"platforms":[]}]`
   })
 }
 

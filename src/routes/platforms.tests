@@ -169,6 +169,7 @@ test "pages may list eight platforms between them, and only a writer lists them"
     expect writer.put("/pages/faq/platforms", `{}`).status() == 400
     expect list(ann.client, "faq", "mac").status() == 403
     expect list(writer, "unknown", "mac").status() == 404
+    for name in ["bsd", "Mac", ""] { expect writer.get("/report?platform={name}").status() == 404 }
   })
 }
 
@@ -290,5 +291,48 @@ test "a detour goes by the pages for the machine's platform, and their statuses 
     _ = (ann.ask(), ann.report("passed"), ann.report("passed"))
     expect bo.ask().starts_with("install backup")
     expect chain_in(bo.report("failed")).starts_with("with-brew backup")
+  })
+}
+
+test "a page that's behind a failure on one platform is waiting until the others have tested it" {
+  with_server(() => {
+    (writer, ann, bo) = two_platforms()
+    _ = (bo.ask(), ann.ask(), bo.report("failed"), bo.report("passed"), ann.report("passed"))
+    plain = writer.get("/report")
+    expect plain.json_at("failed") == `[{"page":"install","blocks":[],"platforms":["mac"]}]`
+    expect plain.json_at("waiting") == `[{"page":"backup","status":"untested"}]`
+
+    blocked = `[{"page":"backup","status":"untested","behind":["install"]}]`
+    expect writer.get("/report?platform=mac").json_at("blocked") == blocked
+    expect writer.get("/report?platform=linux").json_at("passed") == `["faq","install"]`
+
+    _ = ann.report("passed")
+    expect writer.get("/report").json_at("blocked") == blocked
+    expect writer.get("/report").json_at("failed.0.blocks") == `["backup"]`
+  })
+}
+
+test "a platform's report has only its own pages and machines" {
+  with_server(() => {
+    (writer, ann, bo) = two_platforms()
+    _ = (bo.ask(), bo.report("passed"), list(writer, "install", "linux"), bo.report("failed"))
+    _ = (bo.describe("", "mac"), ann.describe("app", "linux"), Tester("cy", "app"))
+
+    report = writer.get("/report?platform=mac")
+    expect not report.body.contains("install")
+    expect report.json_at("unreachable")
+      == `[{"page":"backup","status":"inconclusive","missing":["app"]}]`
+    expect report.json_at("waiting") == `[{"page":"faq","status":"untested"}]`
+  })
+}
+
+test "the plain report counts a machine on a platform that no page lists, for pages with no list" {
+  with_server(() => {
+    (writer, _, _) = two_platforms()
+    _ = (publish(writer, "tips", needs: "gpu"), publish(writer, "tuning", needs: "gpu"))
+    _ = (list(writer, "tuning", "mac"), Tester("cy", "gpu", "windows"))
+    report = writer.get("/report")
+    expect report.json_at("waiting").contains("tips")
+    expect report.json_at("unreachable") == `[{"page":"tuning","status":"untested","missing":[]}]`
   })
 }

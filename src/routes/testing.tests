@@ -318,7 +318,7 @@ test "a page isn't blamed if a page that set it up has since failed, or been edi
     expect reply.text_at("first_failure") == "backup"
       and status_of(writer, "backup") == "inconclusive"
     expect writer.get("/report").json_at("failed")
-      == if mishap == "failed" { `[{"page":"install","blocks":[]}]` } else { "[]" }
+      == if mishap == "failed" { `[{"page":"install","blocks":[],"platforms":[]}]` } else { "[]" }
 
     // The verdict stays, even once the doubt is gone.
     _ = writer.delete("/pages/install/failure")
