@@ -16,8 +16,12 @@ fn set_up_customer(name: Str) -> Customer {
   _ = publish(admin, "use", needs: "installed")
 
   // The test may have listed any platform since the last customer was set up.
-  for slug in ["install", "use"] { _ = admin.put("/pages/{slug}/platforms", `{"platforms":[]}`) }
-  tester = Tester { client: owner, path: new_machine(owner, "linux") }
+  for slug in ["install", "use"] {
+    _ = admin.put("/pages/{slug}/platforms", `{"platforms":["x86"]}`)
+  }
+
+  _ = admin.get("/report?platform=x86")
+  tester = Tester { client: owner, path: new_machine(owner, "linux", "x86") }
   _ = tester.ask()
   _ = tester.report("passed", "{name} was here")
   Customer {

@@ -2,6 +2,7 @@
 // NOTES.md.
 import random
 import server/saved_state
+import ./facts { Platform }
 import ./machines { Machine, Outcome }
 import ./pages { Revision, Status }
 import ./planner { sweep_effort }
@@ -11,12 +12,20 @@ import ./worlds { ModelPage, World, facts_in }
 
 const now = Moment.epoch()
 
-data Attempt { sender: Text, page: Int, revision: Int, outcome: Outcome, was_blamed: Bool }
+data Attempt {
+  sender: Text,
+  platform: Platform?,
+  page: Int,
+  revision: Int,
+  outcome: Outcome,
+  was_blamed: Bool,
+}
 
 // `attempts` goes back to when the machine was last described.
 data Tester {
   name: Text,
   machine: Machine,
+  platform: Platform? = none,
   described: Int,
   held: Int,
   attempts: List<Attempt> = [],
@@ -26,6 +35,7 @@ data Game {
   state: State = State {},
   world: World,  // Each page's latest revision.
   revisions: List<List<ModelPage>>,
+  lists: List<List<Platform>>,  // Each page's platforms, sorted.
   deleted: Set<Int> = Set(),
   attempts: List<Attempt> = [],  // Those that still count for a page's status.
   sent: List<Text> = [],         // The sender of each result that hasn't been withdrawn.
@@ -42,12 +52,24 @@ fn Game.edit_page(edit self, page: Int, content: ModelPage) {
 
 fn Game.delete_page(edit self, page: Int) {
   @deleted.add(page)
+  @lists[page].clear()
   @state.pages.remove("{page}")
 }
 
-fn Game.dismiss_failure(edit self, page: Int) {
-  @attempts.retain(attempt => attempt.page != page or not attempt.was_blamed)
-  _ = @state.pages.update("{page}", it => it.dismiss_failure())
+fn Game.list_platforms(edit self, page: Int, names: [Platform]) {
+  if @deleted.has(page) { return }
+  @lists[page] = names.sorted()
+  @state.list_platforms("{page}", names)
+}
+
+fn Game.dismiss_failure(edit self, page: Int, only_from: Platform?) {
+  @attempts.retain(attempt => {
+    attempt.page != page
+      or not attempt.was_blamed
+      or (only_from is not none and attempt.platform != only_from)
+  })
+
+  _ = @state.pages.update("{page}", it => it.dismiss_failure(only_from))
 }
 
 fn Game.withdraw(edit self, sender: Str) {
@@ -60,22 +82,48 @@ fn Game.is_current(self, attempt: Attempt, page: Int) -> Bool {
   attempt.page == page and attempt.revision == @revisions[page].size
 }
 
-fn Game.status(self, page: Int) -> Status? {
+fn Game.status_on(self, page: Int, platform: Platform?) -> Status? {
   if @deleted.has(page) { return none }
-  current = @attempts.filter(attempt => @is_current(attempt, page))
+  var counted = @attempts.filter(attempt => attempt.page == page)
+  if not @lists[page].is_empty() {
+    if not @lists[page].has(try platform) { return none }
+    counted.retain(it => it.platform == platform or (it.platform is none and it.was_blamed))
+  }
+
+  current = counted.filter(attempt => @is_current(attempt, page))
   if current.any(attempt => attempt.was_blamed) { return :failed }
   if current.any(attempt => attempt.outcome is :passed) { return :passed }
   if current.any(attempt => attempt.outcome is :failed) { return :inconclusive }
-  has_passed = @attempts.any(attempt => attempt.page == page and attempt.outcome is :passed)
-  if has_passed { :outdated } else { :untested }
+  if counted.any(attempt => attempt.outcome is :passed) { :outdated } else { :untested }
 }
 
-fn Game.is_working(self, page: Int) -> Bool { @status(page) is not none | some(:failed) }
-fn Game.awaits_test(self, page: Int) -> Bool { @is_working(page) and @status(page) != :passed }
+fn Game.status(self, page: Int) -> Status? {
+  if @lists[page].is_empty() { return @status_on(page, none) }
+  statuses = @lists[page].filter_map(name => @status_on(page, name))
+  if statuses.all(status => status is :passed) { return :passed }
+  [Status.failed, :inconclusive, :outdated, :untested].first_where(status => statuses.has(status))
+}
+
+fn Game.is_working(self, page: Int, platform: Platform?) -> Bool {
+  @status_on(page, platform) is not none | some(:failed)
+}
+
+fn Game.awaits_test(self, page: Int, platform: Platform?) -> Bool {
+  @is_working(page, platform) and @status_on(page, platform) != :passed
+}
 
 fn Game.is_usable(self, tester: Tester, page: Int) -> Bool {
-  @is_working(page)
+  @is_working(page, tester.platform)
     and not tester.attempts.any(tried => @is_current(tried, page) and tried.outcome is not :passed)
+}
+
+fn Game.is_held_back(self, tester: Tester, page: Int) -> Bool {
+  @state.machines.all().values().any(other => {
+    (@lists[page].is_empty() or other.platform == tester.platform)
+      and other.chain.any(
+        step => number(step.page) == page and step.revision == @revisions[page].size
+      )
+  })
 }
 
 fn Game.can_reach(self, held: Int, goal: Int, room: Int, may_use: fn(Int) -> Bool) -> Bool {
@@ -84,7 +132,8 @@ fn Game.can_reach(self, held: Int, goal: Int, room: Int, may_use: fn(Int) -> Boo
 }
 
 fn Game.is_worth_giving(self, tester: Tester, page: Int) -> Bool {
-  @awaits_test(page) and @can_reach(tester.held, page, 24, other => @is_usable(tester, other))
+  @awaits_test(page, tester.platform)
+    and @can_reach(tester.held, page, 24, other => @is_usable(tester, other))
 }
 
 fn number(slug: Str) -> Int { slug.to_int() else panic("a slug here is a number") }
@@ -128,6 +177,16 @@ fn Game.ask(self, edit tester: Tester, has_little_effort: Bool) {
   has_work = @revisions.size.any_below(page => @is_worth_giving(tester, page))
   expect tester.machine.chain.any(step => step.is_goal) == has_work
   @check_no_needless_steps(tester)
+
+  // A search that took several turns may have passed over a page that has since come within reach.
+  has_free_work = not has_little_effort and @revisions.size.any_below(page => {
+    @is_worth_giving(tester, page) and not @is_held_back(tester, page)
+  })
+
+  for step in tester.machine.chain.filter(it => it.is_goal) {
+    expect @awaits_test(number(step.page), tester.platform)
+    if has_free_work { expect not @is_held_back(tester, number(step.page)) }
+  }
 }
 
 // The setup of a page that's tried after these attempts.
@@ -155,7 +214,9 @@ fn Game.report(edit self, edit tester: Tester, outcome: Outcome) {
   (page, revision) = (number(chain[0].page), chain[0].revision)
   followed = @revisions[page][revision - 1]
   setup = if outcome is :failed { @setup(tester.attempts, followed) } else { [] }
-  stale = setup.filter(step => not @is_working(step.page) or not @is_current(step, step.page))
+  stale = setup.filter(
+    step => not @is_working(step.page, tester.platform) or not @is_current(step, step.page)
+  )
   was_blamed = outcome is :failed
     and stale.is_empty()
     and tester.attempts.all(tried => tried.outcome is not :failed)
@@ -169,7 +230,15 @@ fn Game.report(edit self, edit tester: Tester, outcome: Outcome) {
   expect judgment.doubted_setup == Set.of(stale.map(it => "{it.page}")).keys().sorted()
 
   if outcome is not :skipped { @sent.push(tester.name) }
-  attempt = Attempt { sender: tester.name, page, revision, outcome, was_blamed }
+  attempt = Attempt {
+    sender: tester.name,
+    platform: tester.platform,
+    page,
+    revision,
+    outcome,
+    was_blamed,
+  }
+
   tester.attempts.push(attempt)
   @attempts.push(attempt)
   match outcome {
@@ -181,7 +250,8 @@ fn Game.report(edit self, edit tester: Tester, outcome: Outcome) {
   @check_chain(tester)
   goals = chain[1..].filter(later => later.is_goal).map(later => later.page)
   is_on_course = outcome is :passed and chain[1..].all(later => {
-    @is_working(number(later.page)) and later.revision == @revisions[number(later.page)].size
+    @is_working(number(later.page), tester.platform)
+      and later.revision == @revisions[number(later.page)].size
   })
 
   if is_on_course {
@@ -195,7 +265,7 @@ fn Game.check_detour(self, tester: Tester, goals: [Text]) {
   chain = tester.machine.chain
   @world.check_detour(
     tester.held,
-    goals.map(goal => number(goal)).filter(goal => @awaits_test(goal)),
+    goals.map(goal => number(goal)).filter(goal => @awaits_test(goal, tester.platform)),
     chain.map(step => number(step.page)),
     List.filled_by(@revisions.size, page => @is_usable(tester, page)),
   )
@@ -203,31 +273,56 @@ fn Game.check_detour(self, tester: Tester, goals: [Text]) {
   expect chain.all(step => not step.is_goal or goals.has(step.page))
 
   // A goal that now sets up for another is still a goal, or the next detour could drop it.
-  for goal in goals.filter(slug => @awaits_test(number(slug))) {
+  for goal in goals.filter(slug => @awaits_test(number(slug), tester.platform)) {
     expect chain.count(step => step.page == goal and step.is_goal)
       == min(chain.count(step => step.page == goal), 1)
   }
 }
 
-// Each page is in the one list that the model says, and a blocked page's failures explain it.
-fn Game.check_report(self, testers: [Tester]) {
-  report = report_on(@state, :overall, now)
-  var starts: List<Int> = [0]
-  for tester in testers { starts.extend([tester.described, tester.held]) }
+fn Game.listed(self) -> List<Platform> { Set.of(@lists.flat_map(names => names)).keys().sorted() }
+
+// Whether one of the machines, each a platform and its facts, could get to the page for a test that
+// it awaits, if some failed pages were mended.
+fn Game.could_test(
+  self,
+  starts: [(Platform?, Int)],
+  page: Int,
+  is_mended: fn(Int) -> Bool,
+) -> Bool {
+  starts.any(((platform, held)) => {
+    @awaits_test(page, platform) and @can_reach(held, page, 24, other => {
+      @is_working(other, platform) or (@status_on(other, platform) == :failed and is_mended(other))
+    })
+  })
+}
+
+// Each page is in the one list that the model says, and a blocked page's failures explain it. If no
+// platform is `wanted`, this is about the plain report.
+fn Game.check_report(self, testers: [Tester], wanted: Platform?) {
+  report = report_on(@state, if wanted is none { :overall } else { :on(wanted) }, now)
+  var starts: List<(Platform?, Int)> = [(none, 0)]
+  for name in @listed() { starts.push((name, 0)) }
+  for it in testers {
+    starts.extend([(it.platform, it.described), (it.platform, it.held)])
+  }
+
+  starts.retain(((platform, _)) => wanted is none or platform == wanted)
 
   for page in 0..@revisions.size {
     slug = "{page}"
-    is_reached = starts.any(held => @can_reach(held, page, 24, other => @is_working(other)))
-    could_be = starts.any(held => @can_reach(held, page, 24, other => not @deleted.has(other)))
+    status = if wanted is none { @status(page) } else { @status_on(page, wanted) }
+    awaits_test = status is some(:untested | :outdated | :inconclusive)
+    is_reached = @could_test(starts, page, _ => false)
+    could_be = @could_test(starts, page, _ => true)
     counts = [
-      (report.failed.count(line => line.page == slug), @status(page) == :failed),
-      (report.passed.count(passed => passed == slug), @status(page) == :passed),
-      (report.waiting.count(line => line.page == slug), @awaits_test(page) and is_reached),
+      (report.failed.count(line => line.page == slug), status == :failed),
+      (report.passed.count(passed => passed == slug), status == :passed),
+      (report.waiting.count(line => line.page == slug), awaits_test and is_reached),
       (
         report.blocked.count(line => line.page == slug),
-        @awaits_test(page) and not is_reached and could_be,
+        awaits_test and not is_reached and could_be,
       ),
-      (report.unreachable.count(line => line.page == slug), @awaits_test(page) and not could_be),
+      (report.unreachable.count(line => line.page == slug), awaits_test and not could_be),
     ]
 
     for (count, belongs) in counts {
@@ -237,31 +332,36 @@ fn Game.check_report(self, testers: [Tester]) {
 
   expect report.undecided.is_empty()
   for line in report.blocked {
-    expect starts.any(held => {
-      @can_reach(
-        held,
-        number(line.page),
-        24,
-        page => @is_working(page) or line.behind.has("{page}"),
-      )
-    })
+    expect @could_test(starts, number(line.page), page => line.behind.has("{page}"))
   }
 
   for line in report.failed {
     stuck = report.blocked.filter(blocked => blocked.behind.has(line.page))
     expect line.blocks == stuck.map(blocked => blocked.page)
+    page = number(line.page)
+    expect line.platforms == @lists[page].filter(name => @status_on(page, name) == :failed)
   }
 }
 
-test "the queue agrees with a plain model" (seed: u32) {
+// Each of these platforms is as likely as none.
+fn draw(edit rng: random.Rng, platforms: [Platform]) -> Platform? {
+  platforms.get(rng.below(platforms.size + 1))
+}
+
+fn play(seed: u32, platforms: [Platform]) {
   var rng = random.new(seed)
   world = World(edit rng)
-  var game = Game { world, revisions: world.pages.map(_ => List<ModelPage>()) }
+  var game = Game {
+    world,
+    revisions: world.pages.map(_ => List<ModelPage>()),
+    lists: world.pages.map(_ => List<Platform>()),
+  }
 
   for page, content in world.pages { game.edit_page(page, content) }
   var testers = List.filled_by(3, at => Tester {
     name: "member {at}",
-    machine: Machine("laptop", facts_in(world.start), now),
+    machine: Machine("laptop", facts_in(world.start), now, platforms.get(at)),
+    platform: platforms.get(at),
     described: world.start,
     held: world.start,
   })
@@ -269,6 +369,10 @@ test "the queue agrees with a plain model" (seed: u32) {
   for at, tester in testers { game.state.machines.put((tester.name, "1"), tester.machine) }
 
   for turn in 1..=110 {
+    if rng.below(3) == 0 {
+      game.list_platforms(rng.below(world.pages.size), platforms.filter(_ => rng.below(3) > 0))
+    }
+
     at = rng.below(3)
     edit tester = testers[at]
     match rng.below(15) {
@@ -279,11 +383,12 @@ test "the queue agrees with a plain model" (seed: u32) {
       2 => {
         tester.described = World(edit rng).start
         tester.held = tester.described
-        tester.machine.describe("laptop", facts_in(tester.held), now)
+        tester.platform = draw(edit rng, platforms)
+        tester.machine.describe("laptop", facts_in(tester.held), now, tester.platform)
         tester.attempts.clear()
       }
       12 => if rng.below(2) == 0 { game.delete_page(rng.below(world.pages.size)) }
-      13 => game.dismiss_failure(rng.below(world.pages.size))
+      13 => game.dismiss_failure(rng.below(world.pages.size), draw(edit rng, platforms))
       14 => game.withdraw(tester.name)
       _ if tester.machine.chain.is_empty() => game.ask(edit tester, has_little_effort: at == 0)
       3 | 4 => game.report(edit tester, :failed)
@@ -292,10 +397,19 @@ test "the queue agrees with a plain model" (seed: u32) {
     }
 
     game.state.machines.put((tester.name, "1"), tester.machine)
+    expect game.state.platforms() == game.listed()
     for page in 0..world.pages.size {
-      expect game.state.pages.get("{page}")?.status() == game.status(page)
+      saved = game.state.pages.get("{page}")
+      expect saved?.status() == game.status(page)
+      for name in platforms { expect saved?.status_on(name) == game.status_on(page, name) }
     }
 
-    if turn % 10 == 0 { game.check_report(testers) }
+    if turn % 10 == 0 {
+      game.check_report(testers, none)
+      for name in game.listed() { game.check_report(testers, name) }
+    }
   }
 }
+
+test "the queue agrees with a plain model" (seed: u32) { play(seed, []) }
+test "it agrees when there are platforms, too" (seed: u32) { play(seed, ["mac", "linux"]) }
