@@ -15,7 +15,8 @@ data Work is Json { is_searching: Bool, chain: List<Step> }
 data Failure is Json { page: Text, blocks: List<Text> }
 data Saved is Json { id: Text }
 data Results is Json { items: List<Saved> }
-data Report is Json { failed: List<Failure> }
+data Line is Json { page: Text }
+data Report is Json { failed: List<Failure>, waiting: List<Line> }
 
 const page_count = 5_000
 const password = "a long password"
@@ -80,6 +81,49 @@ fn crowd_the_queue(writer: web.Client) {
   }
 }
 
+// Lists eight platforms for every page. The root then fails on one, which blocks nothing elsewhere.
+fn fail_on_one_platform(writer: web.Client, tester: web.Client) {
+  platforms = long_facts("platform", 8)
+  list = json.object().put("platforms", platforms).finish()
+  _ = tasks.map_index(
+    8,
+    first => for number in first..page_count by 8 {
+      put(writer, "/pages/p{number}/platforms", list)
+    },
+  )
+
+  ids = platforms.map(platform => {
+    form = json.object()
+      .put("name", "laptop")
+      .put("facts", long_facts("base", 200))
+      .put("platform", platform)
+    tester.post_json<Machine>("/machines", form.finish()).id
+  })
+
+  _ = tester.post_json<Work>("/machines/{ids[0]}/work", `{}`)
+  _ = tester.post_json<Machine>("/machines/{ids[0]}/results", `{"step":1,"outcome":"failed"}`)
+  if tester.post_json<Work>("/machines/{ids[1]}/work", `{}`).chain.size != 24 {
+    panic("another platform should get the whole chain")
+  }
+
+  if writer.get_json<Report>("/report").waiting.size != page_count - 1 {
+    panic("the rest should be waiting")
+  }
+
+  [root] =
+    writer.get_json<Report>("/report?platform={platforms[0]}").failed else panic("it failed there")
+  if root.blocks.size != page_count - 1 { panic("the rest should be blocked there") }
+
+  _ = tasks.map_index(
+    8,
+    first => for number in first..page_count by 8 {
+      put(writer, "/pages/p{number}/platforms", `{"platforms":[]}`)
+    },
+  )
+
+  _ = writer.request("/pages/p0/failure?platform={platforms[0]}", web.Request { method: "DELETE" })
+}
+
 fn main() {
   var server = start()
   (writer, ann) = (sign_in("/login", "boss"), sign_in("/join", "ann"))
@@ -109,6 +153,8 @@ fn main() {
   })
 
   if not writer.get_json<Report>("/report").failed.is_empty() { panic("it was withdrawn") }
+
+  fail_on_one_platform(writer, ann)
 
   // A search for work takes several requests, and a restart doesn't set it back.
   crowd_the_queue(writer)
