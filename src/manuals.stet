@@ -14,12 +14,12 @@ pub fn Manual.new(take listed: List<(Text, Page)>, now: Moment, scope: Scope = :
   // It has just the listed pages that are in the scope, with their statuses there.
   claim every entry in result.entries {
     entry.page.status_in(scope) == entry.status
-      and any item in old listed { item.0 == entry.slug and item.1 == entry.page }
+      and any item in old listed { item.0 == entry.slug and identical(item.1, entry.page) }
   }
 
   claim every item in old listed {
     item.1.status_in(scope) is none
-      or any entry in result.entries { item.0 == entry.slug and item.1 == entry.page }
+      or any entry in result.entries { item.0 == entry.slug and identical(item.1, entry.page) }
   }
 
   var entries = List<Entry>(), graph = Graph()

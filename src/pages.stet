@@ -31,10 +31,42 @@ pub data Finding { id: Text, revision: Int, verdict: Verdict, platform: Platform
 pub data Standing { last_pass: Int? = none, last_doubt: Int? = none }
 
 fn Standing.of(findings: [Finding]) -> Standing {
+  claim every it in findings {
+    if it.verdict is :passed { result.last_pass is some(newest) and newest >= it.revision }
+  }
+
+  claim if result.last_pass is some(newest) {
+    any it in findings { it.verdict is :passed and it.revision == newest }
+  }
+
+  claim if result.last_doubt is some(newest) {
+    any it in findings { it.verdict is :inconclusive and it.revision == newest }
+  }
+
   Standing {
     last_pass: findings.filter(it => it.verdict is :passed).map(it => it.revision).max(),
     last_doubt: findings.filter(it => it.verdict is :inconclusive).map(it => it.revision).max(),
   }
+}
+
+fn Standing.on(name: Platform, findings: [Finding]) -> Standing {
+  claim every it in findings {
+    if it.verdict is :passed and it.platform == name {
+      result.last_pass is some(newest) and newest >= it.revision
+    }
+  }
+
+  claim if result.last_pass is some(newest) {
+    any it in findings {
+      it.verdict is :passed and it.platform == name and it.revision == newest
+    }
+  }
+
+  claim if result.last_doubt is some(newest) {
+    any it in findings { it.verdict is :inconclusive and it.revision == newest }
+  }
+
+  Standing.of(findings.filter(it => it.platform == name))
 }
 
 fn Standing.record(edit self, revision: Int, verdict: Verdict) {
@@ -53,6 +85,10 @@ fn Standing.is_up_to(self, revision: Int) -> Bool {
 fn Standing.status(self, revision: Int) -> Status {
   if @last_pass == revision { return :passed }
   if @last_doubt == revision { return :inconclusive }
+  if @last_pass is none { :untested } else { :outdated }
+}
+
+fn Standing.status_after_edit(self) -> Status {
   if @last_pass is none { :untested } else { :outdated }
 }
 
@@ -161,8 +197,9 @@ pub fn Page.status(self) -> Status {
 // Whether it's as an edit leaves it: `outdated` wherever it had passed, and otherwise `untested`.
 pub fn Page.is_as_edited(self) -> Bool {
   @failures.is_empty()
-    and @pooled.status(@revision) is :outdated | :untested
-    and @platforms.all((_, standing) => standing.status(@revision) is :outdated | :untested)
+    and @pooled.status(@revision) == @pooled.status_after_edit()
+    and (not @platforms.is_empty() or @status() == @pooled.status_after_edit())
+    and @platforms.all((name, standing) => @status_on(name) == standing.status_after_edit())
 }
 
 pub fn Page.status_in(self, scope: Scope) -> Status? {
@@ -241,7 +278,24 @@ pub fn Page.rests_on(self, finding: Finding) -> Bool {
   }
 }
 
-// Gives the page the status that it would have if these had been its only results.
+// Whether its last pass on this listed platform is the newest of those from there that count.
+pub spec fn Page.has_passes_of(self, name: Platform, counts: fn(Finding) -> Bool) -> Bool {
+  standing = @platforms.get(name) else return false
+  keeps_passes = every it: Finding {
+    if counts(it) and it.verdict is :passed and it.platform == name {
+      standing.last_pass is some(newest) and newest >= it.revision
+    }
+  }
+
+  keeps_passes
+    and if standing.last_pass is some(newest) {
+      any it: Finding {
+        counts(it) and it.verdict is :passed and it.platform == name and it.revision == newest
+      }
+    }
+}
+
+// Gives the page the statuses that it would have if these had been its only results.
 pub fn Page.recount(edit self, left: [Finding]) {
   claim @differs_only_in_results(old self)
   claim every platform: Platform? {
@@ -262,9 +316,13 @@ pub fn Page.recount(edit self, left: [Finding]) {
     }
   }
 
+  claim every name, _ in @platforms {
+    @has_passes_of(name, it => left.has(it) and (old self).rests_on(it))
+  }
+
   counted = left.filter(it => @rests_on(it))
   @pooled = Standing.of(counted)
-  @platforms = standings_on(@platforms.keys(), counted)
+  @platforms = Map.of(@platforms.keys(), name => (name, Standing.on(name, counted)))
   failed_on = Set.of(counted.filter(it => it.verdict is :failed).map(it => it.platform))
   @failures.retain((platform, _) => failed_on.has(platform))
 }
@@ -273,12 +331,16 @@ pub fn Page.recount(edit self, left: [Finding]) {
 pub fn Page.list_platforms(edit self, names: [Platform], left: [Finding]) {
   claim every name: Platform { @platforms.has(name) == names.has(name) }
   claim identical(self, Page { ..old self, platforms: @platforms })
+  claim every name in names {
+    if (old @platforms).has(name) {
+      @platforms.get(name) == (old @platforms).get(name)
+    } else {
+      @has_passes_of(name, it => left.has(it) and (old self).rests_on(it))
+    }
+  }
 
-  @platforms = standings_on(names, left.filter(it => @rests_on(it)))
-}
-
-fn standings_on(names: [Platform], counted: [Finding]) -> Map<Platform, Standing> {
-  Map.of(names, name => (name, Standing.of(counted.filter(it => it.platform == name))))
+  counted = left.filter(it => @rests_on(it))
+  @platforms = Map.of(names, name => (name, @platforms.get(name) else Standing.on(name, counted)))
 }
 
 // Puts the page back in use as it is, for when the fault was the tester's. If a platform is given,

@@ -74,6 +74,17 @@ pub State is saved_state.Stored {
       tx.keeps_rule("only an admin withdraws results, and that's final", only_admins)
     proved require kept_only_admins
 
+    // New ids sort after all earlier ones, which a proof doesn't know.
+    are_standing = results.all_changes(before.results, ((_, id), _, now) => {
+      found = now else return true
+      not after.is_withdrawn(found.tester, id)
+    })
+
+    tx.guard_rule("a new result isn't withdrawn already", are_standing)
+    if not tx.skips_proof {
+      proved require if before.is_backed() and are_standing { after.is_backed() }
+    }
+
     few_results = results.all_new_values(
       before.results,
       found => found.tester,
@@ -172,22 +183,16 @@ fn standings_follow_results(before: State, after: State) -> Bool {
   is_withdrawal = not after.withdrawals.all_changes(before.withdrawals, (_, _, _) => false)
   after.pages.all_changes(before.pages, (slug, was, now) => {
     page = now else return true
-    is_pass_earned = is_earned(
-      was?.pooled.last_pass,
-      page.pooled.last_pass,
-      is_withdrawal,
-      passed => {
-        adds_result(before, after, slug, it => (it.revision, it.verdict) == (passed, :passed))
-      },
-    )
+    (old_pass, last_pass) = (was?.pooled.last_pass, page.pooled.last_pass)
+    is_pass_earned = last_pass == old_pass
+      or (is_withdrawal and loses_pass(old_pass, last_pass))
+      or adds_result(before, after, slug, it => it.verdict is :passed and it.revision == last_pass)
 
-    // A platform that's newly listed has its passes from earlier results.
-    are_passes_earned = page.platforms.all((name, standing) => {
+    // A withdrawal or a new listing counts a platform's earlier results. `is_backed` covers those.
+    are_passes_earned = is_withdrawal or page.platforms.all((name, standing) => {
       old_standing = was?.platforms.get(name) else return true
-      is_earned(old_standing.last_pass, standing.last_pass, is_withdrawal, passed => {
-        adds_result(before, after, slug, it => {
-          (it.revision, it.verdict) == (passed, :passed) and it.platform == name
-        })
+      standing.last_pass == old_standing.last_pass or adds_result(before, after, slug, it => {
+        it.verdict is :passed and it.revision == standing.last_pass and it.platform == name
       })
     })
 
@@ -203,10 +208,9 @@ fn standings_follow_results(before: State, after: State) -> Bool {
 
 fn has_failure(page: Page?, platform: Platform?) -> Bool { page?.failures.has(platform) == true }
 
-// Whether a last pass is as it was, was lowered by a withdrawal, or comes with its result.
-fn is_earned(was: Int?, now: Int?, is_withdrawal: Bool, has_result: fn(Int) -> Bool) -> Bool {
-  passed = now else return was is none or is_withdrawal
-  was == passed or (is_withdrawal and was is some(newest) and passed < newest) or has_result(passed)
+fn loses_pass(was: Int?, now: Int?) -> Bool {
+  left = now else return true
+  was is some(newest) and left < newest
 }
 
 // `not all_changes(… not …)` asks whether any changed row matches, without reading the others.
@@ -296,3 +300,42 @@ spec fn State.declares(self, slug: Text, revision: Int, effects: Effects) -> Boo
 }
 
 pub proof fn new_state_is_consistent() { claim State {}.is_consistent() }
+
+// Every page's last pass on each of its platforms is a result from there that isn't withdrawn.
+spec fn State.is_backed(self) -> Bool {
+  every slug: Text {
+    if @pages.row(slug) is some(page) {
+      every name, standing in page.platforms {
+        if standing.last_pass is some(revision) { @has_pass(slug, revision, name) }
+      }
+    }
+  }
+}
+
+spec fn State.has_pass(self, slug: Text, revision: Int, name: Platform) -> Bool {
+  any id: Text {
+    @results.row((slug, id)) is some(found)
+      and (found.revision, found.verdict) == (revision, :passed)
+      and found.platform == name
+      and not @is_withdrawn(found.tester, id)
+  }
+}
+
+// That's true of a new store, and of one from before pages had lists.
+pub proof fn state_without_lists_is_backed(state: State) {
+  require every slug: Text {
+    if state.pages.row(slug) is some(page) { page.platforms.is_empty() }
+  }
+
+  claim state.is_backed()
+}
+
+pub proof fn passed_only_where_it_passed(state: State, slug: Text, name: Platform) {
+  require state.is_backed()
+
+  claim if state.pages.row(slug) is some(page)
+      and not page.platforms.is_empty()
+      and page.status_on(name) == :passed {
+    state.has_pass(slug, page.revision, name)
+  }
+}

@@ -96,7 +96,8 @@ pub fn State.publish(edit self, slug: Str, content: Revision, now: Moment) {
 
 pub fn State.manual(self, scope: Scope, now: Moment) -> Manual {
   claim every entry in result.entries {
-    @pages.row(entry.slug) == entry.page and entry.page.status_in(scope) == entry.status
+    identical(@pages.row(entry.slug), some(entry.page))
+      and entry.page.status_in(scope) == entry.status
   }
 
   claim every slug: Text {
@@ -244,6 +245,17 @@ pub fn State.take_outcome(
         result.doubted_setup,
       )
       none => identical(self, old self)
+    }
+  }
+
+  // If a page lists platforms, a result on one never keeps it from another, or puts a setup there
+  // in doubt.
+  claim every slug: Text, other: Platform? {
+    if (old @pages).row(slug) is some(page)
+        and not page.platforms.is_empty()
+        and machine.platform is not none
+        and machine.platform != other {
+      @is_stale(slug, page.revision, other) == (old self).is_stale(slug, page.revision, other)
     }
   }
 

@@ -321,6 +321,13 @@ test "only an admin withdraws results, and that's final" {
   expect refusal(before, :admin, state => state.withdrawals.remove("ann")) == rule
 }
 
+test "a new result isn't withdrawn already" {
+  var before = handed_out()
+  before.withdrawals.put("ann", "z")
+  expect refusal(before, :volunteer, state => report(edit state, :passed))
+    == "a new result isn't withdrawn already"
+}
+
 test "a page loses its pass only in a withdrawal, and gains nothing by one" {
   var before = handed_out()
   rule = "a page passes or fails only by a new result"

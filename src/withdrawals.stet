@@ -14,7 +14,7 @@ spec fn State.is_left(self, slug: Text, finding: Finding) -> Bool {
     and not @is_withdrawn(found.tester, finding.id)
 }
 
-// Whether the page has just the failures and the last pass that it gets from the results that it
+// Whether the page has just the failures and the last passes that it gets from the results that it
 // rested on and that are left.
 spec fn State.is_recounted(self, slug: Text, was: Page, page: Page) -> Bool {
   keeps_failures = every platform: Platform? {
@@ -35,7 +35,9 @@ spec fn State.is_recounted(self, slug: Text, was: Page, page: Page) -> Bool {
     }
   }
 
-  keeps_failures and keeps_passes and is_pass_earned
+  keeps_failures and keeps_passes and is_pass_earned and every name, _ in page.platforms {
+    page.has_passes_of(name, it => @is_left(slug, it) and was.rests_on(it))
+  }
 }
 
 spec fn State.has_standing_result(self, slug: Text, tester: Str) -> Bool {
@@ -56,9 +58,11 @@ pub fn State.withdraw(edit self, tester: Str) -> Int {
     if (old self).has_standing_result(slug, tester) and (old @pages).row(slug) is some(was) {
       @pages.row(slug) is some(page) and @is_recounted(slug, was, page)
     } else {
-      @pages.row(slug) == (old @pages).row(slug)
+      identical(@pages.row(slug), (old @pages).row(slug))
     }
   }
+
+  claim if (old self).is_backed() { @is_backed() }
 
   standing = @standing_results(tester)
   last = standing.map(((_, id)) => copy id).max() else return 0
@@ -88,13 +92,16 @@ fn State.recount(edit self, slugs: Set<Text>) {
         and page.differs_only_in_results(was)
         and (old self).is_recounted(slug, was, page)
     } else {
-      @pages.row(slug) == (old @pages).row(slug)
+      identical(@pages.row(slug), (old @pages).row(slug))
     }
   }
 
   for slug in slugs {
     left = @findings_left(slug)
     _ = @pages.update(slug, page => page.recount(left))
+    prove if (old @pages).row(slug) is some(was) {
+      @pages.row(slug) is some(page) and (old self).is_recounted(slug, was, page)
+    }
   }
 }
 
