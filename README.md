@@ -3,7 +3,8 @@
 An HTTP service that queues how-to pages for testing. Writers say what each page **needs**,
 **creates** and **destroys**. Volunteers describe a machine and ask for work, and get a short chain of
 pages in which each leaves the machine ready for the next. When a page fails, the chain is rerouted,
-and the writers' report tells the failed pages from those that are only stuck behind them.
+and the writers' report tells the failed pages from those that are only stuck behind them. A page may
+list **platforms**, and is then tested on each of them.
 
 ## Run it
 
@@ -34,24 +35,26 @@ Then, in another shell:
 | Anyone | `POST /join`, `POST /login` | Take `name` and `password`, and return a bearer `token` |
 | Anyone | `GET /healthz` | Says that the server is ready |
 | Member | `POST /logout`, `DELETE /me` | End the session, or the account, which may need `password` |
-| Member | `GET /pages`, `GET /pages/:slug` | Show what pages declare, and their `status` |
+| Member | `GET /pages`, `GET /pages/:slug` | Show what pages declare, and their `status`. `platforms` has the status on each one that a page lists |
+| Member | `GET /platforms` | Has the platforms that pages list, sorted, as `items` |
 | Member | `GET /pages/:slug/revisions/:number` | Shows a revision's text |
-| Member | `POST /machines`, `PUT /machines/:id` | Describe a machine by `name` and `facts`. PUT also drops its chain |
+| Member | `POST /machines`, `PUT /machines/:id` | Describe a machine by `name`, `facts` and an optional `platform`. PUT also drops its chain |
 | Member | `GET /machines`, `GET` or `DELETE /machines/:id` | Show or remove their own machines |
 | Member | `POST /machines/:id/work` | Returns the machine with a `chain`, which is empty if nothing was found for it. **Ask again while `is_searching` is true** |
 | Member | `POST /machines/:id/results` | Takes the next `step`'s `outcome` and an optional `note`, and returns the `verdict`, `doubted_setup` and the machine. **Its chain may have changed** |
 | Writer | `PUT /pages/:slug` | Publishes or edits a page: `title`, `text`, `needs`, `creates`, `destroys` |
 | Writer | `PUT /pages/:slug/views` | Sets its popularity, as `views` |
+| Writer | `PUT /pages/:slug/platforms` | Sets its list, as `platforms`. Pages may list eight between them, and a ninth gets 409 |
 | Writer | `DELETE /pages/:slug` | Takes it out of the queue |
-| Writer | `GET /pages/:slug/results` | Lists its results and notes, newest first, each with its `id` and `is_withdrawn` |
-| Writer | `DELETE /pages/:slug/failure` | Dismisses a failure that wasn't the page's fault |
-| Writer | `GET /report` | Sorts every page into one of the lists below |
+| Writer | `GET /pages/:slug/results` | Lists its results and notes, newest first, each with its `id`, `is_withdrawn` and any `platform` |
+| Writer | `DELETE /pages/:slug/failure` | Dismisses a failure that wasn't the page's fault. With `?platform=`, only those that came from there |
+| Writer | `GET /report` | Sorts every page into one of the lists below. With `?platform=`, it has only that one's pages, statuses and machines |
 | Admin | `POST /withdrawals` | Takes a `page` and the `id` of one of its results, as `result`. Withdraws every result so far from that one's sender, and returns how many are newly `withdrawn` |
 | Admin | `PUT /members/:name/role` | Sets `role` to `volunteer`, `writer` or `admin` |
 | Admin | `DELETE /members/:name` | Removes a member |
 
-Slugs and facts are 1 to 64 of `a-z 0-9 - _ . :`, and start with a letter or digit. The lists of pages
-and results take `?limit=` and `?from=`, which is the last reply's `next`. A write may have an
+Slugs, facts and platforms are 1 to 64 of `a-z 0-9 - _ . :`, and start with a letter or digit. The lists
+of pages and results take `?limit=` and `?from=`, which is the last reply's `next`. A write may have an
 `Idempotency-Key` header.
 
 A request for work takes about a second at most. If the queue begins with many pages that the machine
@@ -64,33 +67,45 @@ could come in many orders.
 An outcome is `passed`, `failed`, or `skipped` if you didn't start the page. After a failure, clean up
 the machine and describe it again when you can. Until then its further failures are `inconclusive`.
 So is a failure whose setup is in doubt: a page that met one of its needs, directly or through others,
-has since been edited or deleted, or stands failed. The result names those pages in `doubted_setup`.
+has since been edited or deleted, stands failed for that machine, or is no longer for its platform. The
+result names those pages in `doubted_setup`.
 
 A page's status is `untested`, `passed`, `failed`, `inconclusive`, or `outdated` if it has been edited
-since it passed. The report has these lists:
-- `failed`, each with the pages that it `blocks`, and `passed`.
-- `waiting`: some volunteer's machine can get to it.
+since it passed. A page that lists platforms is only for machines on those, and has a status on each,
+from that platform's results and from the failures of machines with no platform. Its own `status` is
+`failed` if it is on any of them, and `passed` if it is on all. The report has these lists:
+- `failed`, each with the pages that it `blocks` and the listed `platforms` where it has failed, and
+  `passed`.
+- `waiting`: a machine for which it still awaits a test can get to it.
 - `blocked`: none can, but one could if the failed pages that it's `behind` worked.
 - `unreachable`: none could even then, in a chain of up to 24 pages. `missing` has its needs that no
   machine has and no page creates.
 - `undecided`: the declarations are so tangled that the search gave up. The report is one request, so
-  if hundreds of pages are that hard, each of the others gets a smaller share of its effort.
+  if hundreds of pages are that hard, each of the others gets a smaller share of its effort. The
+  platforms share that effort too, so a platform's own report may settle a page that the plain one can't.
 
 ## What's proved, checked and tested
 **Proved for every route,** including any that's added later, and also checked on every write
 (src/rules.stet):
 - A step has the needs, creates and destroys of the revision that it names. This proof starts from an
   empty store, and shows that each change keeps it true.
-- When a chain is made or moves on, every page in it is at its latest revision and hasn't failed. A
-  chain that's waiting for its volunteer can still go stale.
-- A page's words and declarations change only by a new revision, which starts as `outdated` if the
+- When a chain is made or moves on, every page in it is at its latest revision, is for the machine's
+  platform and hasn't failed there. A chain that's waiting for its volunteer can still go stale.
+- A page's words and declarations change only by a new revision, which starts as `outdated` wherever the
   page had passed, and otherwise as `untested`.
-- A page gains a pass or a failure only along with a result that says so, for that page and revision.
-  Only a writer clears a failure. Only an admin withdraws results, and that's final.
-- A result is for the next step on one of its sender's machines, and uses that step up. It's `failed`
-  only if nothing had failed on that machine and its `doubted_setup` is empty. A machine never gives a
-  step's number to another step.
-- Only writers edit pages, only its owner changes a machine, and revisions and results never change.
+- A page gains a pass or a failure only along with a result that says so, for that page, revision and
+  platform, or when a platform's earlier results are counted for a new list or a withdrawal. Only a
+  writer clears a failure. Only an admin withdraws results, and that's final.
+- A result is for the next step on one of its sender's machines, has that machine's platform, and uses
+  that step up. It's `failed` only if nothing had failed on that machine and its `doubted_setup` is
+  empty. A machine never gives a step's number to another step.
+- Only writers edit pages or their lists, only its owner changes a machine, and revisions and results
+  never change.
+
+**Proved for every route,** but not checked as it runs: a page is `passed` on a platform that it lists
+only if its current revision passed there, by a result that isn't withdrawn. This starts from a store
+with no lists, as any older one is. It relies on a check on every write, that no result is saved as
+already withdrawn.
 
 **Proved of the functions that the routes call.** That a route passes them what was sent, and sends
 what they return, is only tested.
@@ -102,22 +117,31 @@ what they return, is only tested.
 - The next step's outcome is always taken, up to the daily limit, and no other step's is. A pass or a
   failure is saved as one result, for the page and revision that were tried, and changes no other page.
   It makes that page `passed` or `failed` only if that revision is still the latest.
+- If a page lists platforms, a result on one doesn't change its status on another, so it makes no step
+  or setup stale there. That the page is then still handed out there is only tested. The page's own
+  status is `failed` just when it is on some platform, and `passed` just when it is on all. The choice
+  among the other three is only tested.
+- A change of list changes nothing else about the page, and leaves the platforms that stay as they
+  were. That a newly listed one gets the right status is only tested, beyond the rule above on passes.
+  So is which failures a dismissal clears.
 - A step's verdict is `failed` just when it failed, nothing had failed on that machine since it was
   described, and no step of its setup is stale. `doubted_setup` has just the pages of those steps. That
   it's sorted and has no repeats is only tested, and so is all of this for a machine that was last
   described before setups were tracked (see NOTES.md).
 - A withdrawal covers all of one sender's results and nobody else's, and changes no machine or result.
-  Each page that loses a result keeps just the failure and the last pass that the remaining ones give
-  it, and the other pages don't change. Leaving out results from before a dismissal or a deletion is
-  only tested. So are `inconclusive`, the number `withdrawn`, and that later results count.
+  Each page that loses a result keeps just the failures and the last passes that the remaining ones give
+  it, on each platform, and the other pages don't change. Leaving out results from before a dismissal or
+  a deletion is only tested. So are `inconclusive`, the number `withdrawn`, and that later results count.
 - A machine's facts change as the step declared after a pass, lose all that it creates or destroys
   after a failure, and stay the same after a skip.
 - Asking again leaves a chain alone, and so does a pass if the rest of the chain isn't stale.
 - A reply shows each step with the number, page, revision and link that its result will count for,
-  and marks it as stale just when its page has been edited, deleted or found broken.
+  and marks it as stale just when its page has been edited or deleted, has failed for that machine, or
+  is no longer for its platform.
 - The report lists a page as `failed` or `passed` just when it is, and leaves no page out. A `blocked`
-  page is neither, and every page that it's `behind` has failed. Choosing among `waiting`, `blocked`,
-  `unreachable` and `undecided` is only tested, and so is what a failed page `blocks`.
+  page is neither, and every page that it's `behind` has failed. The same goes for a platform's report,
+  of its pages and their statuses there. Choosing among `waiting`, `blocked`, `unreachable` and
+  `undecided` is only tested, and so are a failed page's `blocks` and `platforms`.
 - `GET /machines` has only the caller's machines. Someone else's makes no difference to
   `GET /machines/:id`, even to a refusal. NOTES.md says what others can learn in other ways.
 - More views or a later edit never lowers a page's priority.
@@ -125,7 +149,7 @@ what they return, is only tested.
 The proofs take the store's word for how its tables work. They cover calls that return, so they don't
 rule out a panic, which would fail that request and save nothing.
 
-**Only checked, on every write:** the limits on pages, machines and results a day.
+**Only checked, on every write:** the limits on pages, platforms, machines and results a day.
 
 **Only tested**
 - That work and ways around broken pages are found when they exist, that they're as short as they can
@@ -135,8 +159,9 @@ rule out a panic, which would fail that request and save nothing.
   like a real product's. The searches have a limited effort, so they can miss a route.
 - That pages which are out of reach hide no others from someone who keeps asking, even if the manual
   changes meanwhile, and that the search for work ends.
-- That after a withdrawal, each page has the status that its history would give it without those
-  results. This is compared with the model too.
+- That after a withdrawal, a dismissal or a change of list, each page has the statuses that its history
+  would give it, and which pages are held back from whom. These are compared with the model too.
+- That a page which was saved before there were platforms keeps its status.
 - The order of the queue, who may read what, and that no reply to another volunteer gives away an idle
   machine.
 - Simultaneous requests, and crashes and disk faults while a result is saved.
@@ -144,4 +169,5 @@ rule out a panic, which would fail that request and save nothing.
   that we could make, a request for work took up to 0.3 s, a detour 0.3 s and the report 4.4 s. With
   4,900 hard pages at the head of the queue, it took 123 requests to get past them. A withdrawal reads
   all the results of the pages that it changes. That took 0.5 s for a million, and a change gets about
-  a second, so at twice that it may be refused.
+  a second, so at twice that it may be refused. A change of list reads all of its page's results too, and
+  takes about as long. Listing eight platforms on every page made the plain report up to 0.4 s slower.
