@@ -1,11 +1,10 @@
 # Notes
 
 ## Open questions about the spec
-- **Does an `inconclusive` result from a machine with no platform count on every platform?** It's taken
-  to be one of that machine's "other results", so it counts on none. Only the verdict `failed` counts on
-  them all.
-- **What does a `failed` line's `platforms` have in one platform's report?** The same as in the plain
-  report: every listed platform where the page has failed, and not just the one that was asked for.
+- **What if a correction removes a fact that the chain still needs?** Carrying on with that chain would
+  break rule 1. So the correction is taken, and the chain gets a detour with new step numbers, as after a
+  skip. That may drop the page that its owner is partway through. The other way would be to refuse the
+  correction, which would leave them with a page that their machine isn't really ready for.
 
 ## Rules that must always hold
 1. I'm never handed a page that my machine isn't ready for: its needs are met by the starting
@@ -24,6 +23,9 @@
 11. If my page lists platforms, a failure on one never keeps it from another, or puts a setup there in
     doubt.
 12. I'm never handed a page that isn't for my machine's platform.
+13. A correction changes only the facts that I name.
+14. A correction changes no saved result, and no page's status.
+15. A correction that's refused changes nothing.
 
 ## Other rules
 - A page with no list of platforms is for every machine, and has one status, from all its results. A page
@@ -33,11 +35,19 @@
   listed, and from the failures of machines with no platform. Its own status is `failed` if any of those
   is, `passed` if all are, and otherwise the first of `inconclusive`, `outdated` and `untested` that any
   has. Its `last_passed_revision` is the newest that has passed on any machine.
+- An `inconclusive` result from a machine with no platform counts on no listed platform.
+- A `failed` line names the same platforms in every report: each listed one where the page has failed.
 - A page's list outlasts edits, and goes when the page is deleted. Changing it loses no result, and
   brings back nothing that was dismissed, withdrawn or from before a deletion.
 - A dismissal for a platform covers just the failures that came from it, whether or not it's listed.
   An empty or misspelled name there gets 400, and dismisses nothing.
 - Describing a machine without a `platform` leaves it with none.
+- A correction isn't a new description. The machine keeps its platform, its first failure, its setups and
+  the revisions that failed or were skipped on it. Nor does it count as using the machine, for either of
+  the 24 hours below.
+- A correction's facts go into or out of both what the machine has and its description. So adding one
+  that a page created puts it in the description, and adding one that a page destroyed brings it back.
+  Repeats count toward a list's 200, as they do in a description, and a null gets 400.
 - A chain has up to 5 pages, or up to 24 if its first goal takes that many or it has been rerouted. It
   takes a shortest way to each goal in turn. A page that takes more than 24 from every machine is never
   handed out, and is `unreachable` even if a failed page is on its way.
@@ -50,23 +60,26 @@
   list is held back only from others on the same platform.
 - A search for work that takes several requests goes through the queue in order, and outlasts a
   restart. If the pages that the machine could set up with change meanwhile, it goes on to the end, and
-  then looks again at those that it passed over. Describing the machine starts it afresh.
-- Asking for work again returns the same chain. It changes only when a result arrives, so the page
-  that someone is partway through is never swapped. A step whose page has since been edited, deleted or
-  found broken, or is no longer for that machine, is marked `is_stale`, and can be skipped. A result for
-  it is still saved, with the machine's platform.
+  then looks again at those that it passed over. Describing the machine starts it afresh, and so
+  does a correction that changes what it has.
+- Asking for work again returns the same chain. It changes only when a result arrives, or a correction
+  leaves one of its needs unmet, so nobody else can swap the page that someone is partway through. A step
+  whose page has since been edited, deleted or found broken, or is no longer for that machine, is marked
+  `is_stale`, and can be skipped. A result for it is still saved, with the machine's platform.
 - A detour keeps its goals in their old order unless another order keeps more of them, and then takes
   one that keeps the most. It tries one shortest way to each goal, and adds no goals. One that's dropped
   stays in the queue, and one that now sets up for another stays a goal. The steps get new numbers,
   and a result for any step but the next gets 409.
 - Only a machine's first failure can be blamed on its page, since a page that stops halfway can leave
-  anything behind. Later ones are `inconclusive` until it's described again, even if only to rename it.
+  anything behind. Later ones are `inconclusive` until it's described again, even with the same facts.
 - A page's *setup* on a machine is each passed step that last created one of its needs there, and the
   setup of those steps in turn, since the machine was described. A failure is `inconclusive` if any of
   those is stale when it arrives, and the machine is treated as after any failure. That goes for an
-  earlier revision of the page itself, too. A verdict never changes afterward.
+  earlier revision of the page itself, too. A verdict never changes afterward. A step stays in a setup
+  even if a correction has since removed the fact that it created, and another has added it back.
 - A machine that was last described before setups were tracked is taken to have passed all that its
-  owner has passed on machines with the same facts and no platform, until it's described again.
+  owner has passed on machines with the same facts and no platform, until it's described again. If a
+  correction changes its description, it keeps those passes, and from then on gains only its own.
 - A page that has passed stays `passed` after an `inconclusive` result, and isn't queued again.
 - A pass doesn't cancel a failure, which stands until the page is edited, or the failure is dismissed
   or withdrawn. Passes don't expire, so when every page has passed, there's no work.
@@ -81,8 +94,9 @@
 - A revision that failed or was skipped on a machine isn't offered to it until it's described again.
 - Publishing exactly what a page already says isn't an edit, and nor is setting its views or its list.
 - A deleted page's revisions and results are kept. If it's published again, it starts as `untested`.
-- The report counts each machine as it was described, and as it is now if it was used in the last 24
-  hours. A bare machine always counts, on each listed platform and on none, and so does an abandoned one.
+- The report counts each machine as it was described, with any corrections, and as it is now if it was
+  used in the last 24 hours. A bare machine always counts, on each listed platform and on none, and so
+  does an abandoned one.
 - A platform's report has only the pages for it, with their statuses there, and the machines on it. The
   plain report goes by each page's own status. There a page is `waiting` or `blocked` by the machines for
   which it still awaits a test, and `missing` leaves out what any machine has or any page creates, on
