@@ -312,6 +312,16 @@ test "a page that's behind a failure on one platform is waiting until the others
   })
 }
 
+test "a failed line names the same platforms in every report" {
+  with_server(() => {
+    (writer, ann, bo) = two_platforms()
+    _ = (ann.ask(), bo.ask(), ann.report("failed"), bo.report("failed"))
+    for path in ["/report", "/report?platform=linux", "/report?platform=mac"] {
+      expect writer.get(path).json_at("failed.0.platforms") == `["linux","mac"]`
+    }
+  })
+}
+
 test "a platform's report has only its own pages and machines" {
   with_server(() => {
     (writer, ann, bo) = two_platforms()
