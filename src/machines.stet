@@ -1,4 +1,5 @@
 // A volunteer's machine, and what's known to be true of it.
+import json { Json }
 import server/store
 import ./chains { Step, can_follow, holds_after }
 import ./facts { Fact, Platform }
@@ -66,6 +67,14 @@ pub fn Machine.describe(
   claim @next_step >= old @next_step + (old @chain).size
 
   self = Machine { ..Machine(name, described, now, platform), next_step: @next_step + @chain.size }
+}
+
+// What an owner may put right without describing the machine again.
+pub data Correction { name: Name? = none }
+pub Correction is Json { null_is_none = false }
+
+pub fn Machine.correct(edit self, correction: Correction) {
+  if correction.name is some(name) { @name = name }
 }
 
 // Replaces what's left of the chain.

@@ -120,6 +120,8 @@ pub fn Tester.describe(self, has: Str, platform: Str? = none) {
   expect @client.put(@path, machine_form("laptop", has, platform)).status() == 200
 }
 
+pub fn Tester.correct(self, body: Str) -> Reply { @client.post("{@path}/corrections", body) }
+
 pub fn Tester.send(self, step: Int, outcome: Str, note: Str = "") -> Reply {
   form = json.object().put("step", step).put("outcome", outcome).put("note", note)
   @client.post("{@path}/results", form.finish())

@@ -7,7 +7,7 @@ import server/verbs { Verbs }
 import /src/access
 import /src/chains { Step }
 import /src/facts { Platform, tidy }
-import /src/machines { Description, Machine, Name, NotTheNextStep, Outcome }
+import /src/machines { Correction, Description, Machine, Name, NotTheNextStep, Outcome }
 import /src/pages { Verdict }
 import /src/results { Note }
 import /src/state { database, State }
@@ -17,6 +17,7 @@ pub fn add_routes(edit router: http.Router<Text>) {
   router.read("GET /machines/:id", show_machine)
   router.write("POST /machines", add_machine)
   router.write("PUT /machines/:id", describe_machine)
+  router.write("POST /machines/:id/corrections", correct_machine)
   router.write("DELETE /machines/:id", delete_machine)
 
   // Planning reads every page.
@@ -151,6 +152,20 @@ fn describe_machine(
   database.write(request, caller, (state, tx) => {
     var machine = access.own_machine(state, tx.user_id, id)
     machine.describe(form.name, tidy(form.facts), tx.now, form.platform)
+    state.machines.put((tx.user_id, id), machine)
+    http.json_of(200, machine_reply(state, id, machine))
+  })
+}
+
+fn correct_machine(
+  caller: SignedIn<Text>,
+  request: Request,
+  id: Str,
+  correction: Correction,
+) -> Response {
+  database.write(request, caller, (state, tx) => {
+    var machine = access.own_machine(state, tx.user_id, id)
+    machine.correct(correction)
     state.machines.put((tx.user_id, id), machine)
     http.json_of(200, machine_reply(state, id, machine))
   })
