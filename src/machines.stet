@@ -2,7 +2,7 @@
 import json { Json }
 import server/store
 import ./chains { Step, can_follow, holds_after }
-import ./facts { Fact, Platform }
+import ./facts { Fact, Platform, tidy }
 import ./pages { Verdict }
 import ./sweeps { Sweep }
 
@@ -70,11 +70,26 @@ pub fn Machine.describe(
 }
 
 // What an owner may put right without describing the machine again.
-pub data Correction { name: Name? = none }
+pub data Correction { name: Name? = none, add: Description = [], remove: Description = [] }
+  where not add.any(fact => remove.has(fact)), "can't both add and remove a fact"
+
 pub Correction is Json { null_is_none = false }
 
+pub data TooManyFacts {}
+
+// The chain is kept unless the machine is no longer ready for it.
 pub fn Machine.correct(edit self, correction: Correction) {
-  if correction.name is some(name) { @name = name }
+  Correction { name, add, remove } = correction
+  described = tidy(@described.filter(fact => not remove.has(fact)) + add)
+  @described = Description.of(described) else fail TooManyFacts {}
+  if name is some(given) { @name = given }
+
+  for fact in remove { @facts.swap_remove(fact) }
+  for fact in add { @facts.add(fact) }
+  if not can_follow(@facts, @chain) {
+    @next_step += @chain.size
+    @chain.clear()
+  }
 }
 
 // Replaces what's left of the chain.

@@ -1,5 +1,6 @@
 // Scenes in which a volunteer corrects a machine without describing it again.
-import server/scenarios { Reply, TestClient, anonymous, wait }
+import json
+import server/scenarios { Reply, TestClient, anonymous, kill, start, wait }
 import /src/scenes { Tester, chain_in, log_in, publish, sign_up, status_of, with_server }
 
 with scenarios
@@ -23,6 +24,8 @@ fn steps_in(reply: Reply) -> Text {
     .join(" ")
 }
 
+fn new_facts(count: Size) -> List<Text> { List.filled_by(count, i => "fact-{i}") }
+
 test "a machine is renamed partway through its chain" {
   with_server(() => {
     (_, ann) = set_up()
@@ -37,12 +40,96 @@ test "a machine is renamed partway through its chain" {
   })
 }
 
+test "a correction keeps what pages have created, and only later results show it" {
+  with_server(() => {
+    (writer, ann) = set_up()
+    _ = (ann.ask(), ann.report("passed"))
+    reply = ann.correct(`{"add":["docker"],"remove":["vpn"]}`)
+    expect reply.text_at("name") == "laptop" and steps_in(reply) == "2:backup"
+    expect reply.json_at("facts") == `["app","docker","linux"]`
+
+    kill()
+    start([])
+    expect ann.machine().body == reply.body
+    expect ann.send(2, "passed").status() == 200 and ann.ask() == "compose"
+    expect writer.get("/pages/install/results").json_at("items.0.described") == `["linux","vpn"]`
+    expect writer.get("/pages/backup/results").json_at("items.0.described") == `["docker","linux"]`
+  })
+}
+
+test "the report goes by the corrected description" {
+  with_server(() => {
+    (writer, ann) = set_up()
+    before = writer.get("/report")
+    expect before.json_at("unreachable")
+      == `[{"page":"compose","status":"untested","missing":["docker"]}]`
+
+    wait(each(0h, 25h))  // After a day, only its description counts.
+    _ = ann.correct(`{"add":["docker","docker"]}`)
+    expect writer.get("/report").json_at("waiting").contains("compose")
+    _ = ann.correct(`{"remove":["docker"]}`)
+    expect writer.get("/report").body == before.body
+  })
+}
+
+test "a fact that a page created can be removed, and the page stays passed" {
+  with_server(() => {
+    (writer, ann) = set_up()
+    _ = (ann.ask(), ann.report("passed"), ann.report("passed"))
+    expect ann.correct(`{"add":["docker"],"remove":["app"]}`).json_at("facts")
+      == `["docker","linux","vpn"]`
+    expect ["install", "backup"].map(slug => status_of(writer, slug)) == ["passed", "passed"]
+    expect ann.ask() == "install compose"
+  })
+}
+
+test "a correction brings back what a page destroyed only if it names it" {
+  with_server(() => {
+    (writer, ann) = (log_in("boss"), Tester("ann", "linux v1 vpn"))
+    _ = publish(writer, "upgrade", creates: "v2", destroys: "v1 vpn")
+    _ = (ann.ask(), ann.report("passed"))
+    expect ann.correct(`{"add":["vpn","v2"]}`).json_at("facts") == `["linux","v2","vpn"]`
+
+    _ = (publish(writer, "faq"), ann.ask(), ann.report("passed"))
+    expect writer.get("/pages/faq/results").json_at("items.0.described")
+      == `["linux","v1","v2","vpn"]`
+  })
+}
+
+test "nobody is left with a step that their corrected machine isn't ready for" {
+  with_server(() => {
+    (_, ann) = set_up()
+    _ = ann.ask()
+    expect steps_in(ann.correct(`{"remove":["app"]}`)) == "1:install 2:backup"
+    expect steps_in(ann.correct(`{"remove":["linux"]}`)) == ""
+    expect ann.send(1, "passed").status() == 409
+
+    _ = (ann.correct(`{"add":["linux"]}`), ann.ask())
+    expect steps_in(ann.machine()) == "3:install 4:backup"
+  })
+}
+
+test "a correction may leave 200 facts in the description, and no more" {
+  with_server(() => {
+    (_, ann) = set_up()
+    _ = (ann.ask(), ann.report("passed"))  // What a page creates doesn't count.
+    full = ann.correct(json.object().put("add", new_facts(198)).finish())
+    expect full.status() == 200
+
+    expect ann.correct(`{"name":"desk","add":["docker"]}`).status() == 409
+    expect ann.correct(`{"add":["docker"],"remove":["app"]}`).status() == 409
+    expect ann.machine().body == full.body
+    expect ann.correct(`{"add":["docker"],"remove":["vpn"]}`).status() == 200
+    expect ann.correct(`{"add":["docker","linux"]}`).status() == 200
+  })
+}
+
 test "a correction that says nothing new leaves the machine as it was" {
   with_server(() => {
     (_, ann) = set_up()
     _ = ann.ask()
     before = ann.machine().body
-    for body in [`{}`] {
+    for body in [`{}`, `{"add":["linux"]}`, `{"remove":["docker"]}`] {
       reply = ann.correct(body)
       expect reply.status() == 200 and reply.body == before and ann.machine().body == before
     }
@@ -88,6 +175,12 @@ test "a correction that's malformed, or isn't the owner's, changes nothing" {
       `{"name":""}`,
       `{"name":null}`,
       `{"name":"?"}`.replace("?", "n".repeat(201)),
+      `{"name":"desk","add":["Docker"]}`,
+      `{"remove":["Docker"]}`,
+      `{"add":null}`,
+      `{"add":["vpn"],"remove":["vpn"]}`,
+      json.object().put("add", new_facts(201)).finish(),
+      json.object().put("remove", new_facts(201)).finish(),
       `{"platform":"mac"}`,
       `{"name":"desk","facts":[]}`,
     ]

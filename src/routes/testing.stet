@@ -7,7 +7,9 @@ import server/verbs { Verbs }
 import /src/access
 import /src/chains { Step }
 import /src/facts { Platform, tidy }
-import /src/machines { Correction, Description, Machine, Name, NotTheNextStep, Outcome }
+import /src/machines {
+  Correction, Description, Machine, Name, NotTheNextStep, Outcome, TooManyFacts,
+}
 import /src/pages { Verdict }
 import /src/results { Note }
 import /src/state { database, State }
@@ -165,7 +167,10 @@ fn correct_machine(
 ) -> Response {
   database.write(request, caller, (state, tx) => {
     var machine = access.own_machine(state, tx.user_id, id)
-    machine.correct(correction)
+    machine.correct(correction) catch TooManyFacts(_) {
+      fail error.conflict("a description has at most 200 facts", code: "too_many_facts")
+    }
+
     state.machines.put((tx.user_id, id), machine)
     http.json_of(200, machine_reply(state, id, machine))
   })
