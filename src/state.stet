@@ -6,7 +6,7 @@ import server/store
 import ./access { Role }
 import ./chains { Step }
 import ./facts { Effects, Fact, Platform }
-import ./machines { Machine, Outcome, Pass, active_for }
+import ./machines { Correction, Machine, Outcome, Pass, active_for }
 import ./manuals { Entry, Manual }
 import ./pages { Finding, Page, Revision, Scope, Verdict }
 import ./planner
@@ -186,6 +186,16 @@ fn State.is_taken(self, entry: Entry, platform: Platform?, now: Moment) -> Bool 
 
   holders = @machines.all_by(it => it.pending).under((slug, revision))
   holders.after((slug, revision, since)).limit(1).count() > 0
+}
+
+// Takes in a correction, and reroutes the machine's chain if it's no longer ready for that.
+pub fn State.take_correction(self, edit machine: Machine, correction: Correction, now: Moment) {
+  unfinished = copy machine.chain
+  machine.correct(correction)
+  if machine.chain.is_empty() and not unfinished.is_empty() {
+    detour = planner.reroute(@manual(:on(machine.platform), now), machine, unfinished)
+    machine.assign(detour, machine.active_at)
+  }
 }
 
 // A step that's skipped has no verdict.

@@ -1,5 +1,6 @@
 // Scenes in which a volunteer corrects a machine without describing it again.
 import json
+import tasks
 import server/scenarios { Reply, TestClient, anonymous, kill, start, wait }
 import /src/scenes { Tester, chain_in, log_in, publish, sign_up, status_of, with_server }
 
@@ -109,6 +110,47 @@ test "nobody is left with a step that their corrected machine isn't ready for" {
   })
 }
 
+test "a chain is rerouted if a correction removes a fact that it needs" {
+  with_server(() => {
+    (_, ann) = set_up()
+    _ = (ann.correct(`{"add":["docker"]}`), ann.ask(), ann.report("passed"))
+    expect steps_in(ann.machine()) == "2:backup 3:compose"
+    expect steps_in(ann.correct(`{"remove":["app"]}`)) == "4:install 5:backup 6:compose"
+    expect steps_in(ann.correct(`{"remove":["docker"]}`)) == "7:install 8:backup"
+    for step in 2..7 { expect ann.send(step, "passed").status() == 409 }
+    expect steps_in(ann.send(7, "passed")) == "8:backup"
+  })
+}
+
+test "a stale step is kept by a correction, and left out of its detour" {
+  with_server(() => {
+    (writer, ann) = set_up()
+    _ = writer.put("/pages/install/views", `{"views":900}`)  // This makes it a goal.
+    _ = (ann.correct(`{"add":["docker"]}`), ann.ask(), writer.delete("/pages/backup"))
+    kept = ann.correct(`{"name":"desk","remove":["vpn"]}`)
+    expect steps_in(kept) == "1:install 2:backup 3:compose"
+    expect kept.json_at("chain.1.is_stale") == "true"
+    expect steps_in(ann.correct(`{"remove":["docker"]}`)) == "4:install"
+  })
+}
+
+test "corrections and a result that are sent at once are all kept" {
+  with_server(() => {
+    (_, ann) = set_up()
+    _ = ann.ask()
+    statuses = simulate(only: [], () => tasks.map_index(3, at => match at {
+      0 => ann.correct(`{"add":["docker"]}`).status()
+      1 => ann.correct(`{"name":"desk","remove":["vpn"]}`).status()
+      else => ann.send(1, "passed").status()
+    }))
+
+    machine = ann.machine()
+    expect statuses == [200, 200, 200] and steps_in(machine) == "2:backup"
+    expect machine.text_at("name") == "desk"
+    expect machine.json_at("facts") == `["app","docker","linux"]`
+  })
+}
+
 test "a correction may leave 200 facts in the description, and no more" {
   with_server(() => {
     (_, ann) = set_up()
@@ -159,9 +201,10 @@ test "a machine's first failure outlasts a correction" {
 test "a correction doesn't hold a chain's pages for another day" {
   with_server(() => {
     (writer, ann) = set_up()
-    _ = (ann.ask(), publish(writer, "faq"))
+    _ = (ann.correct(`{"add":["docker"]}`), ann.ask(), publish(writer, "faq"))
     wait(25h)
-    expect ann.correct(`{"name":"desk"}`).status() == 200
+    expect chain_in(ann.correct(each(`{"name":"desk"}`, `{"remove":["docker"]}`)))
+      .contains("backup")
     expect Tester("bo").ask().contains("backup")
   })
 }

@@ -19,13 +19,13 @@ pub fn add_routes(edit router: http.Router<Text>) {
   router.read("GET /machines/:id", show_machine)
   router.write("POST /machines", add_machine)
   router.write("PUT /machines/:id", describe_machine)
-  router.write("POST /machines/:id/corrections", correct_machine)
   router.write("DELETE /machines/:id", delete_machine)
 
   // Planning reads every page.
   router.with(http.Options { cpu: 1s }, group => {
     group.write("POST /machines/:id/work", ask_for_work)
     group.write("POST /machines/:id/results", send_result)
+    group.write("POST /machines/:id/corrections", correct_machine)
   })
 }
 
@@ -167,7 +167,7 @@ fn correct_machine(
 ) -> Response {
   database.write(request, caller, (state, tx) => {
     var machine = access.own_machine(state, tx.user_id, id)
-    machine.correct(correction) catch TooManyFacts(_) {
+    state.take_correction(edit machine, correction, tx.now) catch TooManyFacts(_) {
       fail error.conflict("a description has at most 200 facts", code: "too_many_facts")
     }
 
