@@ -1,7 +1,7 @@
 // Queues that begin with a crowd of pages which the machine can't get to, and which each use up a
 // search's effort. These call the State, since a scene's CPU limit is less than a real request's.
 import ./facts { Effects, Fact, tidy }
-import ./machines { Machine }
+import ./machines { Correction, Machine }
 import ./pages { Revision }
 import ./planner { sweep_effort }
 import ./scenes { server_manual }
@@ -138,6 +138,27 @@ test "a writer who edits between every two requests can't hold a search back" {
   state.add("use", "on")
   for n in 0..4 {
     state.add("end-a", "on off a", creates: "thing-{n}", views: 30)
+    _ = state.is_searching(edit machine)
+  }
+
+  expect machine.chain.map(step => step.page) == ["switch-on", "use"]
+}
+
+test "a page that was passed over is found once a correction gives the machine its needs" {
+  var state = with_dead_ends(), machine = Machine("laptop", ["off"], now)
+  for _ in 0..each(1..=3) { _ = state.is_searching(edit machine) }
+
+  // This doesn't change which pages the machine could set up with.
+  state.take_correction(edit machine, Correction { add: ["on", "a"] }, now)
+  expect state.keep_asking(edit machine, 1).first() == "end-a"
+}
+
+test "a correction that changes no fact doesn't set a search back" {
+  var state = with_dead_ends(), machine = Machine("laptop", ["off"], now)
+  state.add("use", "on")
+  correction = Correction { name: "desk", add: ["off"], remove: ["on"] }
+  for _ in 0..4 {
+    state.take_correction(edit machine, correction, now)
     _ = state.is_searching(edit machine)
   }
 

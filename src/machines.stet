@@ -84,6 +84,11 @@ pub fn Machine.correct(edit self, correction: Correction) {
   @described = Description.of(described) else fail TooManyFacts {}
   if name is some(given) { @name = given }
 
+  // What a search for work has ruled out holds only for the facts that it started from.
+  if remove.any(fact => @facts.has(fact)) or add.any(fact => not @facts.has(fact)) {
+    @sweep = Sweep {}
+  }
+
   for fact in remove { @facts.swap_remove(fact) }
   for fact in add { @facts.add(fact) }
   if not can_follow(@facts, @chain) {
