@@ -149,7 +149,7 @@ test "a page that was passed over is found once a correction gives the machine i
   for _ in 0..each(1..=3) { _ = state.is_searching(edit machine) }
 
   // This doesn't change which pages the machine could set up with.
-  state.take_correction(edit machine, Correction { add: ["on", "a"] }, now)
+  state.take_correction("ann", edit machine, Correction { add: ["on", "a"] }, now)
   expect state.keep_asking(edit machine, 1).first() == "end-a"
 }
 
@@ -158,7 +158,7 @@ test "a correction that changes no fact doesn't set a search back" {
   state.add("use", "on")
   correction = Correction { name: "desk", add: ["off"], remove: ["on"] }
   for _ in 0..4 {
-    state.take_correction(edit machine, correction, now)
+    state.take_correction("ann", edit machine, correction, now)
     _ = state.is_searching(edit machine)
   }
 

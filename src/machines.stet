@@ -29,13 +29,13 @@ pub type Machine {
   // The revision of each page that has failed or been skipped here since then.
   pub readonly set_aside: Map<Text, Int> = Map(),
   // The steps that have passed here since then, in order. This is none if it was last described
-  // under a release that didn't list them.
+  // under a release that didn't list them, and its description hasn't been corrected.
   pub readonly passes: List<Pass>? = none,
   pub sweep: Sweep = Sweep {},  // This is blank while it has a chain.
 }
   claim can_follow(@facts, @chain)
   claim every method { @next_step >= old @next_step }
-  claim every method except [describe, finish_step] { @passes == old @passes }
+  claim every method except [describe, finish_step, list_passes] { @passes == old @passes }
   claim every method except [describe] { @platform == old @platform }
   claim every method except [describe] {
     if (old @first_failure) is not none { @first_failure is not none }
@@ -95,6 +95,15 @@ pub fn Machine.correct(edit self, correction: Correction) {
     @next_step += @chain.size
     @chain.clear()
   }
+}
+
+// Gives a machine that has no list of passes the ones that it's taken to have.
+pub fn Machine.list_passes(edit self, take passes: List<Pass>) {
+  require @passes is none
+
+  claim identical(self, Machine { ..old self, passes: some(old passes) })
+
+  @passes = passes
 }
 
 // Replaces what's left of the chain.

@@ -189,11 +189,23 @@ fn State.is_taken(self, entry: Entry, platform: Platform?, now: Moment) -> Bool 
 }
 
 // Takes in a correction, and reroutes the machine's chain if it's no longer ready for that.
-pub fn State.take_correction(self, edit machine: Machine, correction: Correction, now: Moment) {
-  unfinished = copy machine.chain
+pub fn State.take_correction(
+  self,
+  owner: Str,
+  edit machine: Machine,
+  correction: Correction,
+  now: Moment,
+) {
+  before = copy machine
   machine.correct(correction)
-  if machine.chain.is_empty() and not unfinished.is_empty() {
-    detour = planner.reroute(@manual(:on(machine.platform), now), machine, unfinished)
+
+  // With no list, its passes are found by its description, so a new one would lose its setups.
+  if machine.passes is none and machine.described != before.described {
+    machine.list_passes(@passes_on(before, owner))
+  }
+
+  if machine.chain.is_empty() and not before.chain.is_empty() {
+    detour = planner.reroute(@manual(:on(machine.platform), now), machine, before.chain)
     machine.assign(detour, machine.active_at)
   }
 }

@@ -409,6 +409,10 @@ test "a machine from before setups were tracked is judged by its owner's passes"
     state.find_work(edit machine, now)
   }
 
+  // A correction neither loses her pass nor credits the other machine with it.
+  correction = each(Correction {}, Correction { add: ["docker"] })
+  state.take_correction("ann", edit machine, correction, now)
+
   if is_edited {
     state.publish("install", Revision { ..install_app, text: "Walk it." }, now)
   }

@@ -198,6 +198,18 @@ test "a machine's first failure outlasts a correction" {
   })
 }
 
+test "a page's setup outlasts a correction" {
+  with_server(() => {
+    (writer, ann) = set_up()
+    _ = (ann.ask(), ann.report("passed"))
+    expect ann.correct(each(`{"add":["docker"]}`, `{"add":["app"]}`)).status() == 200
+    _ = publish(writer, "install", needs: "linux", creates: "app", text: "Better.")
+    failure = ann.report("failed")
+    expect failure.text_at("verdict") == "inconclusive"
+    expect failure.json_at("doubted_setup") == `["install"]`
+  })
+}
+
 test "a correction doesn't hold a chain's pages for another day" {
   with_server(() => {
     (writer, ann) = set_up()

@@ -167,7 +167,7 @@ fn correct_machine(
 ) -> Response {
   database.write(request, caller, (state, tx) => {
     var machine = access.own_machine(state, tx.user_id, id)
-    state.take_correction(edit machine, correction, tx.now) catch TooManyFacts(_) {
+    state.take_correction(tx.user_id, edit machine, correction, tx.now) catch TooManyFacts(_) {
       fail error.conflict("a description has at most 200 facts", code: "too_many_facts")
     }
 
