@@ -1,9 +1,10 @@
-// Plays random edits, requests and results against both the State and a plain model of the rules in
-// NOTES.md.
+// Plays random edits, requests, corrections and results against both the State and a plain model of
+// the rules in NOTES.md.
 import random
 import server/saved_state
+import ./chains { Step }
 import ./facts { Platform }
-import ./machines { Machine, Outcome }
+import ./machines { Correction, Machine, Outcome }
 import ./pages { Revision, Status }
 import ./planner { sweep_effort }
 import ./reports { report_on }
@@ -261,6 +262,34 @@ fn Game.report(edit self, edit tester: Tester, outcome: Outcome) {
   }
 }
 
+fn Game.correct(self, edit tester: Tester, added: Int, removed: Int) {
+  before = copy tester.machine
+  correction = Correction { add: facts_in(added), remove: facts_in(removed) }
+  @state.take_correction(tester.name, edit tester.machine, correction, now)
+  tester.described = (tester.described | added) & ~removed
+  tester.held = (tester.held | added) & ~removed
+  expect tester.machine.described == facts_in(tester.described)
+  expect tester.machine.facts.keys().sorted() == facts_in(tester.held)
+
+  if @is_ready_for(tester.held, before.chain) {
+    expect tester.machine.chain == before.chain and tester.machine.next_step == before.next_step
+  } else {
+    expect tester.machine.next_step >= before.next_step + before.chain.size
+    @check_chain(tester)
+    @check_detour(tester, before.chain.filter(step => step.is_goal).map(step => step.page))
+  }
+}
+
+// This goes by the revisions that were handed out, even if they're stale.
+fn Game.is_ready_for(self, start: Int, chain: [Step]) -> Bool {
+  var held = start
+  for step in chain {
+    held = @revisions[number(step.page)][step.revision - 1].run(held) else return false
+  }
+
+  true
+}
+
 fn Game.check_detour(self, tester: Tester, goals: [Text]) {
   chain = tester.machine.chain
   @world.check_detour(
@@ -368,14 +397,14 @@ fn play(seed: u32, platforms: [Platform]) {
 
   for at, tester in testers { game.state.machines.put((tester.name, "1"), tester.machine) }
 
-  for turn in 1..=110 {
+  for turn in 1..=125 {
     if rng.below(3) == 0 {
       game.list_platforms(rng.below(world.pages.size), platforms.filter(_ => rng.below(3) > 0))
     }
 
     at = rng.below(3)
     edit tester = testers[at]
-    match rng.below(15) {
+    match rng.below(17) {
       0 | 1 => {
         page = rng.below(world.pages.size)
         game.edit_page(page, World(edit rng).pages[0])
@@ -390,6 +419,10 @@ fn play(seed: u32, platforms: [Platform]) {
       12 => if rng.below(2) == 0 { game.delete_page(rng.below(world.pages.size)) }
       13 => game.dismiss_failure(rng.below(world.pages.size), draw(edit rng, platforms))
       14 => game.withdraw(tester.name)
+      15 | 16 => {
+        (added, removed) = (World(edit rng).start, World(edit rng).start)
+        game.correct(edit tester, added & ~removed, removed)
+      }
       _ if tester.machine.chain.is_empty() => game.ask(edit tester, has_little_effort: at == 0)
       3 | 4 => game.report(edit tester, :failed)
       5 => game.report(edit tester, :skipped)
