@@ -124,11 +124,32 @@ fn fail_on_one_platform(writer: web.Client, tester: web.Client) {
   _ = writer.request("/pages/p0/failure?platform={platforms[0]}", web.Request { method: "DELETE" })
 }
 
+// Sends the largest correction. It trades the facts that the root needs for those that it creates,
+// so the machine's chain is rerouted to start one page further on.
+fn trade_all_facts(tester: web.Client) {
+  base = long_facts("base", 200)
+  form = json.object().put("name", "laptop").put("facts", base)
+  id = tester.post_json<Machine>("/machines", form.finish()).id
+  _ = tester.post_json<Work>("/machines/{id}/work", `{}`)
+
+  correction = json.object()
+    .put("name", "n".repeat(200))
+    .put("add", long_facts("made-0", 200))
+    .put("remove", base)
+  chain = tester.post_json<Machine>("/machines/{id}/corrections", correction.finish()).chain
+  if chain.map(step => step.page) != List.filled_by(23, i => "p{i + 1}") {
+    panic("the detour is wrong")
+  }
+
+  _ = tester.request("/machines/{id}", web.Request { method: "DELETE" })
+}
+
 fn main() {
   var server = start()
   (writer, ann) = (sign_in("/login", "boss"), sign_in("/join", "ann"))
   _ = tasks.map_index(8, first => for number in first..page_count by 8 { publish(writer, number) })
   put(writer, "/pages/p23/views", `{"views":9}`)
+  trade_all_facts(ann)
 
   form = json.object().put("name", "laptop").put("facts", long_facts("base", 200))
   id = ann.post_json<Machine>("/machines", form.finish()).id
