@@ -77,8 +77,39 @@ pub Correction is Json { null_is_none = false }
 
 pub data TooManyFacts {}
 
-// The chain is kept unless the machine is no longer ready for it.
+// Whether this is `was` with just the name and the facts that the correction gives. Its chain is
+// kept, with the same numbers, unless it's no longer ready for that.
+pub spec fn Machine.is_corrected(self, was: Machine, correction: Correction) -> Bool {
+  has_facts = every fact: Fact {
+    if correction.add.has(fact) {
+      @facts.has(fact) and @described.has(fact)
+    } else if correction.remove.has(fact) {
+      not @facts.has(fact) and not @described.has(fact)
+    } else {
+      @facts.has(fact) == was.facts.has(fact) and @described.has(fact) == was.described.has(fact)
+    }
+  }
+
+  has_chain = if can_follow(@facts, was.chain) {
+    @chain == was.chain and @next_step == was.next_step
+  } else {
+    @next_step >= was.next_step + was.chain.size
+  }
+
+  has_facts
+    and has_chain
+    and @name == (correction.name else was.name)
+    and (@platform, @first_failure, @active_at) == (was.platform, was.first_failure, was.active_at)
+    and @set_aside == was.set_aside
+    and (was.passes is none or @passes == was.passes)
+}
+
+// The chain is dropped if the machine is no longer ready for it.
 pub fn Machine.correct(edit self, correction: Correction) {
+  claim if fails { identical(self, old self) } else { @is_corrected(old self, correction) }
+  claim if (old @described).size + correction.add.size <= 200 { succeeds }
+  claim can_follow(@facts, old @chain) or @chain.is_empty()
+
   Correction { name, add, remove } = correction
   described = tidy(@described.filter(fact => not remove.has(fact)) + add)
   @described = Description.of(described) else fail TooManyFacts {}
@@ -89,8 +120,8 @@ pub fn Machine.correct(edit self, correction: Correction) {
     @sweep = Sweep {}
   }
 
-  for fact in remove { @facts.swap_remove(fact) }
-  for fact in add { @facts.add(fact) }
+  @facts.retain(fact => not remove.has(fact))
+  @facts.extend(add)
   if not can_follow(@facts, @chain) {
     @next_step += @chain.size
     @chain.clear()

@@ -4,7 +4,7 @@ part platforms, rules, setups, withdrawals
 import server/saved_state { Tx }
 import server/store
 import ./access { Role }
-import ./chains { Step }
+import ./chains { Step, can_follow }
 import ./facts { Effects, Fact, Platform }
 import ./machines { Correction, Machine, Outcome, Pass, active_for }
 import ./manuals { Entry, Manual }
@@ -196,6 +196,19 @@ pub fn State.take_correction(
   correction: Correction,
   now: Moment,
 ) {
+  claim if fails {
+    identical(machine, old machine)
+  } else {
+    machine.is_corrected(old machine, correction)
+  }
+
+  claim if (old machine).described.size + correction.add.size <= 200 { succeeds }
+
+  // A detour has only current pages.
+  claim if not can_follow(machine.facts, (old machine).chain) {
+    every step in machine.chain { @is_current(step, machine.platform) and @copies_page(step) }
+  }
+
   before = copy machine
   machine.correct(correction)
 

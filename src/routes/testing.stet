@@ -166,14 +166,44 @@ fn correct_machine(
   correction: Correction,
 ) -> Response {
   database.write(request, caller, (state, tx) => {
-    var machine = access.own_machine(state, tx.user_id, id)
-    state.take_correction(tx.user_id, edit machine, correction, tx.now) catch TooManyFacts(_) {
-      fail error.conflict("a description has at most 200 facts", code: "too_many_facts")
-    }
-
-    state.machines.put((tx.user_id, id), machine)
+    machine = save_correction(edit state, tx.user_id, id, correction, tx.now)
     http.json_of(200, machine_reply(state, id, machine))
   })
+}
+
+fn save_correction(
+  edit state: State,
+  member: Str,
+  id: Str,
+  correction: Correction,
+  now: Moment,
+) -> Machine {
+  // A correction that's refused changes nothing.
+  claim if fails { identical(state, old state) }
+
+  // It changes no result, no page and no other machine.
+  claim identical(state, State { ..old state, machines: state.machines })
+  claim state.machines.differs_only_at((old state).machines, (member, id))
+
+  // It changes only what it names.
+  claim if succeeds {
+    identical(state.machines.row((member, id)), some(result))
+      and (old state).machines.row((member, id)) is some(was)
+      and result.is_corrected(was, correction)
+  }
+
+  claim if (old state).machines.row((member, id)) is some(was)
+      and was.described.size + correction.add.size <= 200 {
+    succeeds
+  }
+
+  var machine = access.own_machine(state, member, id)
+  state.take_correction(member, edit machine, correction, now) catch TooManyFacts(_) {
+    fail error.conflict("a description has at most 200 facts", code: "too_many_facts")
+  }
+
+  state.machines.put((member, id), machine)
+  machine
 }
 
 fn delete_machine(caller: SignedIn<Text>, request: Request, id: Str) -> Response {
