@@ -39,6 +39,7 @@ Then, in another shell:
 | Member | `GET /platforms` | Has the platforms that pages list, sorted, as `items` |
 | Member | `GET /pages/:slug/revisions/:number` | Shows a revision's text |
 | Member | `POST /machines`, `PUT /machines/:id` | Describe a machine by `name`, `facts` and an optional `platform`. PUT also drops its chain |
+| Member | `POST /machines/:id/corrections` | Takes any of `name`, `add` and `remove`, and returns the machine. **Its chain changes if it needed a fact that was removed** |
 | Member | `GET /machines`, `GET` or `DELETE /machines/:id` | Show or remove their own machines |
 | Member | `POST /machines/:id/work` | Returns the machine with a `chain`, which is empty if nothing was found for it. **Ask again while `is_searching` is true** |
 | Member | `POST /machines/:id/results` | Takes the next `step`'s `outcome` and an optional `note`, and returns the `verdict`, `doubted_setup` and the machine. **Its chain may have changed** |
@@ -63,6 +64,11 @@ has a search of its own, with the same limited effort wherever it is in the queu
 search gives up is passed over,** even if there's a way to it, and isn't used to set up for the
 pages behind it. That can happen if the declarations are tangled, or if it takes nearly 24 pages that
 could come in many orders.
+
+A correction renames a machine, or adds and removes facts, without starting over. `add` and `remove` have
+up to 200 facts each, with none in both, and apply to what the machine has now and to its description.
+One that would leave more than 200 facts in the description gets 409. The chain goes on under the same
+step numbers, unless the machine is no longer ready for it. Then it's rerouted, with new numbers.
 
 An outcome is `passed`, `failed`, or `skipped` if you didn't start the page. After a failure, clean up
 the machine and describe it again when you can. Until then its further failures are `inconclusive`.
@@ -110,8 +116,8 @@ already withdrawn.
 **Proved of the functions that the routes call.** That a route passes them what was sent, and sends
 what they return, is only tested.
 - Every page in a machine's chain has its needs met by the machine's facts and the pages before it,
-  and that stays true as results arrive. For a new chain, this holds because it's checked on every
-  call. That the planner finds chains which pass the check is only tested.
+  and that stays true as results arrive. For a new chain, and after a correction, this holds because
+  it's checked on every call. That the planner finds chains which pass the check is only tested.
 - Publishing saves just what it's given. It's an edit if the title, the words or any declaration
   differs, and otherwise it changes nothing.
 - The next step's outcome is always taken, up to the daily limit, and no other step's is. A pass or a
@@ -134,6 +140,13 @@ what they return, is only tested.
   a deletion is only tested. So are `inconclusive`, the number `withdrawn`, and that later results count.
 - A machine's facts change as the step declared after a pass, lose all that it creates or destroys
   after a failure, and stay the same after a skip.
+- A correction adds and removes just the facts that it names, both in what the machine has and in its
+  description, and changes the name only if it gives one. The machine keeps its platform, its first
+  failure, its list of passes and the pages that it set aside. It keeps its chain and step numbers if
+  it's still ready for them. No result, page or other machine changes, and nothing does if the correction
+  is refused. It's taken if the description and `add` have at most 200 facts between them. Just which
+  others get 409, and which get 400, is only tested. So is that a machine which was last described before
+  setups were tracked keeps its setups.
 - Asking again leaves a chain alone, and so does a pass if the rest of the chain isn't stale.
 - A reply shows each step with the number, page, revision and link that its result will count for,
   and marks it as stale just when its page has been edited or deleted, has failed for that machine, or
@@ -158,7 +171,8 @@ rule out a panic, which would fail that request and save nothing.
   random manuals. New chains and the report are also compared on manuals of 149 pages that are shaped
   like a real product's. The searches have a limited effort, so they can miss a route.
 - That pages which are out of reach hide no others from someone who keeps asking, even if the manual
-  changes meanwhile, and that the search for work ends.
+  changes meanwhile, and that the search for work ends. So is finding a page that was passed over, once
+  a correction has given the machine its needs.
 - That after a withdrawal, a dismissal or a change of list, each page has the statuses that its history
   would give it, and which pages are held back from whom. These are compared with the model too.
 - That a page which was saved before there were platforms keeps its status.
@@ -171,3 +185,4 @@ rule out a panic, which would fail that request and save nothing.
   all the results of the pages that it changes. That took 0.5 s for a million, and a change gets about
   a second, so at twice that it may be refused. A change of list reads all of its page's results too, and
   takes about as long. Listing eight platforms on every page made the plain report up to 0.4 s slower.
+  The largest correction took 0.1 s with its detour, on 5,000 pages that weren't tangled.

@@ -10,7 +10,7 @@ pub data TestResult {
   verdict: Verdict,
   note: Note,
   tester: Text,                    // A member's id.
-  described: Description,          // The machine, before any page had changed it.
+  described: Description,          // The machine's description, at the time.
   platform: Platform? = none,      // The machine's, at the time.
   earlier_failure: Text?,          // A page that had already failed on it.
   doubted_setup: List<Text> = [],  // If it failed, the stale pages among those that set it up.
