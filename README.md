@@ -91,30 +91,31 @@ from that platform's results and from the failures of machines with no platform.
   platforms share that effort too, so a platform's own report may settle a page that the plain one can't.
 
 ## What's proved, checked and tested
-**Proved for every route,** including any that's added later, and also checked on every write
-(src/rules.stet):
-- A step has the needs, creates and destroys of the revision that it names. This proof starts from an
-  empty store, and shows that each change keeps it true.
-- When a chain is made or moves on, every page in it is at its latest revision, is for the machine's
-  platform and hasn't failed there. A chain that's waiting for its volunteer can still go stale.
+A step is *stale* if its page has since been edited or deleted, stands failed for that machine, or is no
+longer for its platform. A step's *setup* is the passed steps that met its needs, directly or through
+others.
+
+**Proved for every route,** including any that's added later (src/rules.stet). All but the last are also
+checked on every write.
+- A step has the needs, creates and destroys of the revision that it names, in any store that began empty.
+- When a chain is made or moves on, none of its steps is stale. One can still go stale while it waits
+  for its volunteer.
 - A page's words and declarations change only by a new revision, which starts as `outdated` wherever the
   page had passed, and otherwise as `untested`.
-- A page gains a pass or a failure only along with a result that says so, for that page, revision and
-  platform, or when a platform's earlier results are counted for a new list or a withdrawal. Only a
-  writer clears a failure. Only an admin withdraws results, and that's final.
+- A page gains a pass or a failure only from a new result for that page, revision and platform. The
+  exception is that a withdrawal or a change of list counts a platform's earlier results afresh.
 - A result is for the next step on one of its sender's machines, has that machine's platform, and uses
-  that step up. It's `failed` only if nothing had failed on that machine and its `doubted_setup` is
-  empty. A machine never gives a step's number to another step.
-- Only writers edit pages or their lists, only its owner changes a machine, and revisions and results
-  never change.
+  that step up. It's `failed` only if nothing had failed on that machine since it was described, and its
+  `doubted_setup` is empty. A machine never gives a step's number to another step.
+- Only a writer edits a page or its list, or clears a failure. Only an admin withdraws results, and that's
+  final. Only its owner changes a machine. Revisions and results never change.
+- A page is `passed` on a platform that it lists only if its current revision passed there, by a result
+  that isn't withdrawn. This holds for older data too. It relies on a check on every write, that no result
+  is saved as already withdrawn.
 
-**Proved for every route,** but not checked as it runs: a page is `passed` on a platform that it lists
-only if its current revision passed there, by a result that isn't withdrawn. This starts from a store
-with no lists, as any older one is. It relies on a check on every write, that no result is saved as
-already withdrawn.
-
-**Proved of the functions that the routes call.** That a route passes them what was sent, and sends
-what they return, is only tested.
+**Proved of the functions that work out the answers.** That a route gives them what was sent, and saves
+and sends what they return, is only tested. For a machine that was last described before setups were
+tracked (see NOTES.md), finding its setups and keeping them through a correction are only tested too.
 - Every page in a machine's chain has its needs met by the machine's facts and the pages before it,
   and that stays true as results arrive. For a new chain, and after a correction, this holds because
   it's checked on every call. That the planner finds chains which pass the check is only tested.
@@ -123,34 +124,30 @@ what they return, is only tested.
 - The next step's outcome is always taken, up to the daily limit, and no other step's is. A pass or a
   failure is saved as one result, for the page and revision that were tried, and changes no other page.
   It makes that page `passed` or `failed` only if that revision is still the latest.
-- If a page lists platforms, a result on one doesn't change its status on another, so it makes no step
-  or setup stale there. That the page is then still handed out there is only tested. The page's own
-  status is `failed` just when it is on some platform, and `passed` just when it is on all. The choice
-  among the other three is only tested.
-- A change of list changes nothing else about the page, and leaves the platforms that stay as they
-  were. That a newly listed one gets the right status is only tested, beyond the rule above on passes.
-  So is which failures a dismissal clears.
 - A step's verdict is `failed` just when it failed, nothing had failed on that machine since it was
-  described, and no step of its setup is stale. `doubted_setup` has just the pages of those steps. That
-  it's sorted and has no repeats is only tested, and so is all of this for a machine that was last
-  described before setups were tracked (see NOTES.md).
-- A withdrawal covers all of one sender's results and nobody else's, and changes no machine or result.
-  Each page that loses a result keeps just the failures and the last passes that the remaining ones give
-  it, on each platform, and the other pages don't change. Leaving out results from before a dismissal or
-  a deletion is only tested. So are `inconclusive`, the number `withdrawn`, and that later results count.
+  described, and no step of its setup is stale. `doubted_setup` has just the pages of the stale ones.
 - A machine's facts change as the step declared after a pass, lose all that it creates or destroys
   after a failure, and stay the same after a skip.
+- If a page lists platforms, a result on one doesn't change its status on another, so it makes no step
+  or setup stale there. That the page is then still handed out there is only tested.
+- A page's own status is `failed` just when it is on some platform, and `passed` just when it is on all.
+  The choice among the other three is only tested.
+- A change of list changes nothing else about the page, and leaves the platforms that stay as they were.
+  That a newly listed one gets the right status is only tested.
+- A withdrawal covers all of one sender's results and nobody else's. It changes no machine or result, and
+  no page but those that lose a result. On those, every pass and failure that's left comes from a result
+  that isn't withdrawn. **That they keep the passes and failures that other people gave them is only
+  tested.**
 - A correction adds and removes just the facts that it names, both in what the machine has and in its
-  description, and changes the name only if it gives one. The machine keeps its platform, its first
-  failure, its list of passes and the pages that it set aside. It keeps its chain and step numbers if
-  it's still ready for them. No result, page or other machine changes, and nothing does if the correction
-  is refused. It's taken if the description and `add` have at most 200 facts between them. Just which
-  others get 409, and which get 400, is only tested. So is that a machine which was last described before
-  setups were tracked keeps its setups.
+  description, and changes the name only if it gives one. The machine keeps its platform and its record of
+  what has passed, failed or been skipped there. It keeps its chain and step numbers if it's still ready
+  for them.
+- A correction changes no result, page or other machine, and one that's refused changes nothing. It's
+  taken if the lengths of the description and `add` come to 200 or less. Just which others get 409, and
+  which get 400, is only tested.
 - Asking again leaves a chain alone, and so does a pass if the rest of the chain isn't stale.
 - A reply shows each step with the number, page, revision and link that its result will count for,
-  and marks it as stale just when its page has been edited or deleted, has failed for that machine, or
-  is no longer for its platform.
+  and marks it as stale just when it is.
 - The report lists a page as `failed` or `passed` just when it is, and leaves no page out. A `blocked`
   page is neither, and every page that it's `behind` has failed. The same goes for a platform's report,
   of its pages and their statuses there. Choosing among `waiting`, `blocked`, `unreachable` and
@@ -160,7 +157,7 @@ what they return, is only tested.
 - More views or a later edit never lowers a page's priority.
 
 The proofs take the store's word for how its tables work. They cover calls that return, so they don't
-rule out a panic, which would fail that request and save nothing.
+rule out a panic or a request that runs out of time, either of which fails and saves nothing.
 
 **Only checked, on every write:** the limits on pages, platforms, machines and results a day.
 
@@ -175,9 +172,11 @@ rule out a panic, which would fail that request and save nothing.
   a correction has given the machine its needs.
 - That after a withdrawal, a dismissal or a change of list, each page has the statuses that its history
   would give it, and which pages are held back from whom. These are compared with the model too.
+- The number that a withdrawal returns, that its sender's later results count, and that `doubted_setup`
+  is sorted and has no repeats.
 - That a page which was saved before there were platforms keeps its status.
-- The order of the queue, who may read what, and that no reply to another volunteer gives away an idle
-  machine.
+- The order of the queue, who may read what, who may appoint or remove members, and that no reply to
+  another volunteer gives away an idle machine.
 - Simultaneous requests, and crashes and disk faults while a result is saved.
 - The largest manual, of 5,000 pages, through the built server. By hand, with the worst such manuals
   that we could make, a request for work took up to 0.3 s, a detour 0.3 s and the report 4.4 s. With
