@@ -134,6 +134,87 @@ test "a stale step is kept by a correction, and left out of its detour" {
   })
 }
 
+test "a correction leaves the step that its owner is partway through" {
+  with_server(() => {
+    (writer, ann) = (log_in("boss"), Tester("ann", "db docker"))
+    _ = publish(writer, "wipe", needs: "db", creates: "clean", destroys: "db")
+    _ = publish(writer, "compose", needs: "clean docker")
+    _ = publish(writer, "dump", needs: "db")
+    _ = (writer.put("/pages/compose/views", `{"views":99}`), ann.ask())
+    expect steps_in(ann.machine()) == "1:wipe 2:compose"
+
+    expect steps_in(ann.correct(`{"remove":["docker"]}`)) == "1:wipe"
+    expect ann.send(1, "passed").json_at("facts") == `["clean"]`
+    expect ann.ask() == "" and status_of(writer, "dump") == "untested"
+  })
+}
+
+// Ann's machine has `docker`, and her chain is all three pages.
+fn set_up_with_docker() -> (TestClient, Tester) {
+  (writer, ann) = set_up()
+  _ = (ann.describe("linux docker"), ann.ask())
+  expect steps_in(ann.machine()) == "1:install 2:backup 3:compose"
+  (writer, ann)
+}
+
+test "the steps before the first that loses a need keep their numbers, and its own is used up" {
+  with_server(() => {
+    (_, ann) = set_up_with_docker()
+    expect steps_in(ann.correct(`{"remove":["docker"]}`)) == "1:install 2:backup"
+    for step in 1..=2 { expect ann.send(step, "passed").status() == 200 }
+
+    _ = (ann.correct(`{"add":["docker"]}`), ann.ask())
+    expect steps_in(ann.machine()) == "4:compose"
+  })
+}
+
+test "they're kept even if they're stale" {
+  with_server(() => {
+    (writer, ann) = set_up_with_docker()
+    _ = publish(writer, "install", needs: "linux", creates: "app", text: "Better.")
+    reply = ann.correct(`{"remove":["docker"]}`)
+    expect steps_in(reply) == "1:install 2:backup"
+    expect reply.int_at("chain.0.revision") == 1 and reply.json_at("chain.0.is_stale") == "true"
+  })
+}
+
+test "the goals after them get a detour, with numbers that no step has had" {
+  with_server(() => {
+    (writer, ann) = set_up_with_docker()
+    _ = publish(writer, "get-docker", needs: "linux", creates: "docker")
+    reply = ann.correct(`{"remove":["docker"]}`)
+    expect steps_in(reply) == "1:install 2:backup 4:get-docker 5:compose"
+
+    kill()
+    start([])
+    expect ann.machine().body == reply.body
+    expect [1, 2, 3, 4, 5].map(step => ann.send(step, "passed").status())
+      == [200, 200, 409, 200, 200]
+  })
+}
+
+test "the steps that are kept and their detour come to 24 at most" {
+  with_server(() => {
+    (writer, ann) = set_up_with_docker()
+    parts = each(21, 22)
+    for n in 1..=parts {
+      needs = if n == 1 { "" } else { "part-{n - 1}" }
+      _ = publish(writer, "make-{n}", needs, if n == parts { "docker" } else { "part-{n}" })
+    }
+
+    expect ann.correct(`{"remove":["docker"]}`).int_at("chain.size")
+      == if parts == 21 { 24 } else { 2 }
+  })
+}
+
+test "the whole chain goes if the next step loses a need" {
+  with_server(() => {
+    (_, ann) = set_up_with_docker()
+    expect steps_in(ann.correct(`{"remove":["linux"]}`)) == ""
+    expect ann.send(1, "passed").status() == 409
+  })
+}
+
 test "corrections and a result that are sent at once are all kept" {
   with_server(() => {
     (_, ann) = set_up()
