@@ -40,6 +40,12 @@ pub type Machine {
   claim every method except [describe] {
     if (old @first_failure) is not none { @first_failure is not none }
   }
+  // Its owner may be partway through the next step, so that stays while its needs are met.
+  claim every method except [describe, finish_step, assign] {
+    if (old @chain).first() is some(next) and every need in next.effects.needs { @facts.has(need) } {
+      @chain.first() == next and @next_step == old @next_step
+    }
+  }
 
 pub Machine is store.Row
 

@@ -139,13 +139,14 @@ fn Game.is_worth_giving(self, tester: Tester, page: Int) -> Bool {
 
 fn number(slug: Str) -> Int { slug.to_int() else panic("a slug here is a number") }
 
-fn Game.check_chain(self, tester: Tester) {
+// Only the steps that a correction `kept` may be stale.
+fn Game.check_chain(self, tester: Tester, kept: Int = 0) {
   var held = tester.held
   expect tester.machine.facts.keys().sorted() == facts_in(held) and tester.machine.chain.size <= 24
-  for step in tester.machine.chain {
+  for at, step in tester.machine.chain {
     page = number(step.page)
-    expect step.revision == @revisions[page].size and @is_usable(tester, page)
-    held = @world.pages[page].run(held) else panic("a need isn't met")
+    expect at < kept or (step.revision == @revisions[page].size and @is_usable(tester, page))
+    held = @revisions[page][step.revision - 1].run(held) else panic("a need isn't met")
   }
 }
 
@@ -258,7 +259,7 @@ fn Game.report(edit self, edit tester: Tester, outcome: Outcome) {
   if is_on_course {
     expect tester.machine.chain == chain[1..]
   } else {
-    @check_detour(tester, goals)
+    @check_detour(tester, goals, tester.held)
   }
 }
 
@@ -271,32 +272,29 @@ fn Game.correct(self, edit tester: Tester, added: Int, removed: Int) {
   expect tester.machine.described == facts_in(tester.described)
   expect tester.machine.facts.keys().sorted() == facts_in(tester.held)
 
-  if @is_ready_for(tester.held, before.chain) {
-    expect tester.machine.chain == before.chain and tester.machine.next_step == before.next_step
-  } else {
-    expect tester.machine.next_step >= before.next_step + before.chain.size
-    @check_chain(tester)
-    @check_detour(tester, before.chain.filter(step => step.is_goal).map(step => step.page))
-  }
-}
-
-// This goes by the revisions that were handed out, even if they're stale.
-fn Game.is_ready_for(self, start: Int, chain: [Step]) -> Bool {
-  var held = start
-  for step in chain {
-    held = @revisions[number(step.page)][step.revision - 1].run(held) else return false
+  // The steps that it's still ready for go by the revisions that were handed out, even if stale.
+  var held = tester.held, kept = 0
+  for step in before.chain {
+    held = @revisions[number(step.page)][step.revision - 1].run(held) else break
+    kept += 1
   }
 
-  true
+  expect tester.machine.chain.first_items(kept) == before.chain[..kept]
+  if kept > 0 { expect tester.machine.next_step == before.next_step }
+  @check_chain(tester, kept)
+  goals = before.chain[kept..].filter(step => step.is_goal).map(step => step.page)
+  @check_detour(tester, goals, held, kept)
 }
 
-fn Game.check_detour(self, tester: Tester, goals: [Text]) {
-  chain = tester.machine.chain
+// The detour follows the steps that were `kept`, which leave the machine with `held`.
+fn Game.check_detour(self, tester: Tester, goals: [Text], held: Int, kept: Int = 0) {
+  chain = tester.machine.chain[kept..]
   @world.check_detour(
-    tester.held,
+    held,
     goals.map(goal => number(goal)).filter(goal => @awaits_test(goal, tester.platform)),
     chain.map(step => number(step.page)),
     List.filled_by(@revisions.size, page => @is_usable(tester, page)),
+    room: 24 - kept,
   )
 
   expect chain.all(step => not step.is_goal or goals.has(step.page))

@@ -192,6 +192,14 @@ fn save_correction(
       and result.is_corrected(was, correction)
   }
 
+  // It never takes away or renumbers the next step while the machine is still ready for that.
+  claim if succeeds
+      and (old state).machines.row((member, id)) is some(was)
+      and was.chain.first() is some(next)
+      and every need in next.effects.needs { result.facts.has(need) } {
+    result.chain.first() == next and result.next_step == was.next_step
+  }
+
   claim if (old state).machines.row((member, id)) is some(was)
       and was.described.size + correction.add.size <= 200 {
     succeeds
