@@ -1,10 +1,7 @@
 # Notes
 
 ## Open questions about the spec
-- **What if a correction removes a fact that the chain still needs?** Carrying on with that chain would
-  break rule 1. So the correction is taken, and the chain gets a detour with new step numbers, as after a
-  skip. That may drop the page that its owner is partway through. The other way would be to refuse the
-  correction, which would leave them with a page that their machine isn't really ready for.
+None.
 
 ## Rules that must always hold
 1. I'm never handed a page that my machine isn't ready for: its needs are met by the starting
@@ -26,6 +23,7 @@
 13. A correction changes only the facts that I name.
 14. A correction changes no saved result, and no page's status.
 15. A correction that's refused changes nothing.
+16. A correction never takes away or renumbers my next step while my machine is still ready for it.
 
 ## Other rules
 - A page with no list of platforms is for every machine, and has one status, from all its results. A page
@@ -48,6 +46,9 @@
 - A correction's facts go into or out of both what the machine has and its description. So adding one
   that a page created puts it in the description, and adding one that a page destroyed brings it back.
   Repeats count toward a list's 200, as they do in a description, and a null gets 400.
+- A correction keeps the steps before the first one that it leaves with an unmet need, under the same
+  numbers, even if they're stale or no goal needs them now. The goals from that step on get a detour from
+  where the kept steps end, within the chain's 24. So a chain's numbers may have gaps.
 - A chain has up to 5 pages, or up to 24 if its first goal takes that many or it has been rerouted. It
   takes a shortest way to each goal in turn. A page that takes more than 24 from every machine is never
   handed out, and is `unreachable` even if a failed page is on its way.
@@ -68,8 +69,8 @@
   `is_stale`, and can be skipped. A result for it is still saved, with the machine's platform.
 - A detour keeps its goals in their old order unless another order keeps more of them, and then takes
   one that keeps the most. It tries one shortest way to each goal, and adds no goals. One that's dropped
-  stays in the queue, and one that now sets up for another stays a goal. The steps get new numbers,
-  and a result for any step but the next gets 409.
+  stays in the queue, and one that now sets up for another stays a goal. Its steps get numbers that
+  no step has had, and a result for any step but the next gets 409.
 - Only a machine's first failure can be blamed on its page, since a page that stops halfway can leave
   anything behind. Later ones are `inconclusive` until it's described again, even with the same facts.
 - A page's *setup* on a machine is each passed step that last created one of its needs there, and the

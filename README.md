@@ -68,7 +68,7 @@ could come in many orders.
 A correction renames a machine, or adds and removes facts, without starting over. `add` and `remove` have
 up to 200 facts each, with none in both, and apply to what the machine has now and to its description.
 One that would leave more than 200 facts in the description gets 409. The chain goes on under the same
-step numbers, unless the machine is no longer ready for it. Then it's rerouted, with new numbers.
+step numbers, as far as the machine is still ready for it. The rest is rerouted from there, with new numbers.
 
 An outcome is `passed`, `failed`, or `skipped` if you didn't start the page. After a failure, clean up
 the machine and describe it again when you can. Until then its further failures are `inconclusive`.
@@ -98,8 +98,8 @@ others.
 **Proved for every route,** including any that's added later (src/rules.stet). All but the last are also
 checked on every write.
 - A step has the needs, creates and destroys of the revision that it names, in any store that began empty.
-- When a chain is made or moves on, none of its steps is stale. One can still go stale while it waits
-  for its volunteer.
+- When a chain is made or moves on, none of its steps is stale, and nor is one that's added to it. One can
+  still go stale while it waits for its volunteer.
 - A page's words and declarations change only by a new revision, which starts as `outdated` wherever the
   page had passed, and otherwise as `untested`.
 - A page gains a pass or a failure only from a new result for that page, revision and platform. The
@@ -140,8 +140,8 @@ tracked (see NOTES.md), finding its setups and keeping them through a correction
   tested.**
 - A correction adds and removes just the facts that it names, both in what the machine has and in its
   description, and changes the name only if it gives one. The machine keeps its platform and its record of
-  what has passed, failed or been skipped there. It keeps its chain and step numbers if it's still ready
-  for them.
+  what has passed, failed or been skipped there. It keeps as much of its chain as it's still ready for,
+  under the same numbers. So it keeps its next step if that one's needs are still met.
 - A correction changes no result, page or other machine, and one that's refused changes nothing. It's
   taken if the lengths of the description and `add` come to 200 or less. Just which others get 409, and
   which get 400, is only tested.

@@ -3,7 +3,17 @@ import ./facts { Effects, Fact }
 
 // A page as it was when it was handed out. One that isn't a goal is there to set up for a later
 // one.
-pub data Step { page: Text, revision: Int, effects: Effects, is_goal: Bool }
+pub data Step {
+  page: Text,
+  revision: Int,
+  effects: Effects,
+  is_goal: Bool,
+  number: Int = 0,  // It's given one as it joins a machine's chain.
+}
+
+pub fn numbered(steps: [Step], first: Int) -> List<Step> {
+  List.filled_by(steps.size, at => Step { ..steps[at], number: first + at })
+}
 
 // Whether a machine that starts with `start` has the fact once these steps have passed. The last
 // step that creates or destroys it decides.

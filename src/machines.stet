@@ -1,7 +1,7 @@
 // A volunteer's machine, and what's known to be true of it.
 import json { Json }
 import server/store
-import ./chains { Step, can_follow, holds_after }
+import ./chains { Step, can_follow, holds_after, numbered }
 import ./facts { Fact, Platform, tidy }
 import ./pages { Verdict }
 import ./sweeps { Sweep }
@@ -21,9 +21,9 @@ pub type Machine {
   pub readonly facts: Set<Fact>,        // What it has now.
   pub readonly active_at: Moment,
   pub readonly chain: List<Step> = [],  // The steps that are still to do.
-  // The number of the chain's first step. No two steps get the same one, so a result that's late or
-  // repeated can't be taken for another page's.
-  pub readonly next_step: Int = 1,
+  // The numbers from here up have never been given to a step. No two steps get the same one, so a
+  // result that's late or repeated can't be taken for another page's.
+  pub readonly fresh_number: Int = 1,
   // The first page to have failed here since the machine was described.
   pub readonly first_failure: Text? = none,
   // The revision of each page that has failed or been skipped here since then.
@@ -34,7 +34,15 @@ pub type Machine {
   pub sweep: Sweep = Sweep {},  // This is blank while it has a chain.
 }
   claim can_follow(@facts, @chain)
-  claim every method { @next_step >= old @next_step }
+  claim every step in @chain { step.number < @fresh_number }
+  // allow(slow-guard): a chain has at most 24 steps.
+  claim every at, step in @chain {
+    every earlier in @chain[..at] { earlier.number < step.number }
+  }
+  claim every method { @fresh_number >= old @fresh_number }
+  claim every method {
+    every step in @chain { (old @chain).has(step) or step.number >= old @fresh_number }
+  }
   claim every method except [describe, finish_step, list_passes] { @passes == old @passes }
   claim every method except [describe] { @platform == old @platform }
   claim every method except [describe] {
@@ -42,12 +50,50 @@ pub type Machine {
   }
   // Its owner may be partway through the next step, so that stays while its needs are met.
   claim every method except [describe, finish_step, assign] {
-    if (old @chain).first() is some(next) and every need in next.effects.needs { @facts.has(need) } {
-      @chain.first() == next and @next_step == old @next_step
+    if (old @chain).first() is some(next)
+        and every need in next.effects.needs { @facts.has(need) } {
+      @chain.first() == next
     }
   }
 
-pub Machine is store.Row
+pub Machine is store.Row {
+  version = 2
+
+  fn upgrade(take old: MachineV1) -> Machine {
+    Machine {
+      name: old.name,
+      platform: old.platform,
+      described: old.described,
+      facts: old.facts,
+      active_at: old.active_at,
+      chain: numbered(old.chain, old.next_step),
+      fresh_number: old.next_step + old.chain.size,
+      first_failure: old.first_failure,
+      set_aside: old.set_aside,
+      passes: old.passes,
+      sweep: old.sweep,
+    }
+  }
+}
+
+// A machine as it was saved when its steps had no numbers of their own, and were counted from
+// `next_step`. That went up by one for each step, so it can't have come near its bound.
+type MachineV1 {
+  name: Name,
+  platform: Platform? = none,
+  described: Description,
+  facts: Set<Fact>,
+  active_at: Moment,
+  chain: List<Step> = [],
+  next_step: Int = 1,
+  first_failure: Text? = none,
+  set_aside: Map<Text, Int> = Map(),
+  passes: List<Pass>? = none,
+  sweep: Sweep = Sweep {},
+} where next_step <= 1 << 62
+  claim can_follow(@facts, @chain)
+
+pub MachineV1 is store.Row
 
 pub fn Machine.new(
   take name: Name,
@@ -60,6 +106,9 @@ pub fn Machine.new(
   Machine { name, platform, described, facts: Set.of(described), active_at: now, passes: some([]) }
 }
 
+// The number of the step that a result is expected for next.
+pub fn Machine.next_step(self) -> Int { @chain.first()?.number else @fresh_number }
+
 // Starts afresh from its owner's word, as after they've reset or repaired it.
 pub fn Machine.describe(
   edit self,
@@ -70,9 +119,8 @@ pub fn Machine.describe(
 ) {
   claim @facts == Set.of(described) and @chain.is_empty() and @first_failure is none
   claim @passes is some(passes) and passes.is_empty()
-  claim @next_step >= old @next_step + (old @chain).size
 
-  self = Machine { ..Machine(name, described, now, platform), next_step: @next_step + @chain.size }
+  self = Machine { ..Machine(name, described, now, platform), fresh_number: @fresh_number }
 }
 
 // What an owner may put right without describing the machine again.
@@ -83,8 +131,8 @@ pub Correction is Json { null_is_none = false }
 
 pub data TooManyFacts {}
 
-// Whether this is `was` with just the name and the facts that the correction gives. Its chain is
-// kept, with the same numbers, unless it's no longer ready for that.
+// Whether this is `was` with just the name and the facts that the correction gives. It keeps as
+// much of its chain as it's still ready for, and any other step has a new number.
 pub spec fn Machine.is_corrected(self, was: Machine, correction: Correction) -> Bool {
   has_facts = every fact: Fact {
     if correction.add.has(fact) {
@@ -96,13 +144,20 @@ pub spec fn Machine.is_corrected(self, was: Machine, correction: Correction) -> 
     }
   }
 
+  keeps_steps = every size in 0..=was.chain.size {
+    if can_follow(@facts, was.chain[..size]) { @chain.first_items(size) == was.chain[..size] }
+  }
+
   has_chain = if can_follow(@facts, was.chain) {
-    @chain == was.chain and @next_step == was.next_step
+    @chain == was.chain and @fresh_number == was.fresh_number
   } else {
-    @next_step >= was.next_step + was.chain.size
+    @fresh_number >= was.fresh_number and every at, step in @chain {
+      step.number >= was.fresh_number or @chain[..at + 1] == was.chain.first_items(at + 1)
+    }
   }
 
   has_facts
+    and keeps_steps
     and has_chain
     and @name == (correction.name else was.name)
     and (@platform, @first_failure, @active_at) == (was.platform, was.first_failure, was.active_at)
@@ -110,11 +165,11 @@ pub spec fn Machine.is_corrected(self, was: Machine, correction: Correction) -> 
     and (was.passes is none or @passes == was.passes)
 }
 
-// The chain is dropped if the machine is no longer ready for it.
+// The chain is cut short at the first step that the machine is no longer ready for.
 pub fn Machine.correct(edit self, correction: Correction) {
   claim if fails { identical(self, old self) } else { @is_corrected(old self, correction) }
   claim if (old @described).size + correction.add.size <= 200 { succeeds }
-  claim can_follow(@facts, old @chain) or @chain.is_empty()
+  claim @chain == (old @chain).first_items(@chain.size)
 
   Correction { name, add, remove } = correction
   described = tidy(@described.filter(fact => not remove.has(fact)) + add)
@@ -128,10 +183,7 @@ pub fn Machine.correct(edit self, correction: Correction) {
 
   @facts.retain(fact => not remove.has(fact))
   @facts.extend(add)
-  if not can_follow(@facts, @chain) {
-    @next_step += @chain.size
-    @chain.clear()
-  }
+  while not can_follow(@facts, @chain) { _ = @chain.pop() }
 }
 
 // Gives a machine that has no list of passes the ones that it's taken to have.
@@ -143,14 +195,21 @@ pub fn Machine.list_passes(edit self, take passes: List<Pass>) {
   @passes = passes
 }
 
-// Replaces what's left of the chain.
-pub fn Machine.assign(edit self, take steps: List<Step>, now: Moment) {
-  claim @chain == old steps and @facts == old @facts
-  claim @next_step >= old @next_step + (old @chain).size
+// Adds steps to the end of the chain.
+pub fn Machine.extend(edit self, steps: [Step]) {
+  claim @chain == old @chain + numbered(steps, old @fresh_number) and @facts == old @facts
 
-  if not can_follow(@facts, steps) { panic("the planner made a chain that can't be followed") }
-  @next_step += @chain.size
-  @chain = steps
+  @chain += numbered(steps, @fresh_number)
+  @fresh_number += steps.size
+  if not can_follow(@facts, @chain) { panic("the planner made a chain that can't be followed") }
+}
+
+// Replaces what's left of the chain.
+pub fn Machine.assign(edit self, steps: [Step], now: Moment) {
+  claim @chain == numbered(steps, old @fresh_number) and @facts == old @facts
+
+  @chain.clear()
+  @extend(steps)
   @active_at = now
 }
 
@@ -168,16 +227,10 @@ pub data NotTheNextStep {}
 // Takes in the outcome of the chain's first step, and returns what it shows about that page if its
 // setup can be trusted. The rest of the chain is kept only after a pass, since it counted on one.
 pub fn Machine.finish_step(edit self, number: Int, outcome: Outcome, now: Moment) -> Verdict? {
-  claim fails == ((old @chain).is_empty() or number != old @next_step)
-  claim if fails { identical(self, old self) } else { @next_step > number }
-
-  // A step that's kept keeps its number, and the number of one that's dropped isn't used again.
+  claim fails == ((old @chain).is_empty() or number != (old self).next_step())
+  claim if fails { identical(self, old self) } else { @next_step() > number }
   claim if succeeds {
-    if outcome is :passed {
-      @chain == (old @chain)[1..] and @next_step == number + 1
-    } else {
-      @chain.is_empty() and @next_step >= number + (old @chain).size
-    }
+    @chain == if outcome is :passed { (old @chain)[1..] } else { [] }
   }
 
   // A page is blamed only for its own failure, when its needs were met and nothing had failed
@@ -210,9 +263,8 @@ pub fn Machine.finish_step(edit self, number: Int, outcome: Outcome, now: Moment
     }
   }
 
-  if @chain.is_empty() or number != @next_step { fail NotTheNextStep {} }
+  if @chain.is_empty() or number != @next_step() { fail NotTheNextStep {} }
   @active_at = now
-  @next_step += 1
   step = @chain.remove(0)
   if outcome is :passed {
     step.effects.apply(edit @facts)
@@ -223,7 +275,6 @@ pub fn Machine.finish_step(edit self, number: Int, outcome: Outcome, now: Moment
     return :passed
   }
 
-  @next_step += @chain.size
   @chain.clear()
   @set_aside[step.page] = step.revision
   if outcome is :skipped { return none }

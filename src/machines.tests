@@ -22,7 +22,7 @@ test "the machine's facts follow each outcome" {
 
 fn Machine.fail_at(edit self, page: Str) -> Verdict? {
   @assign([step(page)], now)
-  @finish_step(@next_step, :failed, now)
+  @finish_step(@next_step(), :failed, now)
 }
 
 test "only the first failure since the machine was described is blamed on its page" {
@@ -45,3 +45,18 @@ test "a step that's out of turn, repeated or from an abandoned chain is refused"
 
 // Returns the machine as a release that didn't list its passes would have saved it.
 pub fn without_passes(machine: Machine) -> Machine { Machine { ..machine, passes: none } }
+
+test "a machine that was saved before steps had numbers keeps them" {
+  saved = MachineV1 {
+    name: "laptop",
+    described: [],
+    facts: Set(),
+    active_at: now,
+    chain: [step("a"), step("b")],
+    next_step: 7,
+  }
+
+  var machine = Machine.upgrade(saved)
+  machine.extend([step("c")])
+  expect machine.chain.map(it => (it.number, it.page)) == [(7, "a"), (8, "b"), (9, "c")]
+}

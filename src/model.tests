@@ -2,7 +2,6 @@
 // the rules in NOTES.md.
 import random
 import server/saved_state
-import ./chains { Step }
 import ./facts { Platform }
 import ./machines { Correction, Machine, Outcome }
 import ./pages { Revision, Status }
@@ -30,6 +29,7 @@ data Tester {
   described: Int,
   held: Int,
   attempts: List<Attempt> = [],
+  last_number: Int = 0,  // The highest that any of its steps has had.
 }
 
 data Game {
@@ -223,7 +223,7 @@ fn Game.report(edit self, edit tester: Tester, outcome: Outcome) {
     and stale.is_empty()
     and tester.attempts.all(tried => tried.outcome is not :failed)
 
-  step = tester.machine.next_step
+  step = tester.machine.next_step()
 
   // A fake's ids go by its time.
   var tx = saved_state.fake_tx(tester.name, now + 1s * @state.results.size())
@@ -280,7 +280,7 @@ fn Game.correct(self, edit tester: Tester, added: Int, removed: Int) {
   }
 
   expect tester.machine.chain.first_items(kept) == before.chain[..kept]
-  if kept > 0 { expect tester.machine.next_step == before.next_step }
+  expect tester.machine.chain[kept..].all(step => step.number > tester.last_number)
   @check_chain(tester, kept)
   goals = before.chain[kept..].filter(step => step.is_goal).map(step => step.page)
   @check_detour(tester, goals, held, kept)
@@ -427,6 +427,7 @@ fn play(seed: u32, platforms: [Platform]) {
       else => game.report(edit tester, :passed)
     }
 
+    for step in tester.machine.chain { tester.last_number = max(tester.last_number, step.number) }
     game.state.machines.put((tester.name, "1"), tester.machine)
     expect game.state.platforms() == game.listed()
     for page in 0..world.pages.size {

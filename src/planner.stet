@@ -1,5 +1,5 @@
 // Strings routes together into a chain for one machine. A chain from here is only a proposal, which
-// `Machine.assign` checks. The manual is the one for that machine's platform.
+// `Machine.extend` checks. The manual is the one for that machine's platform.
 import ./chains { Step }
 import ./facts { Fact }
 import ./machines { Machine }
@@ -103,19 +103,26 @@ fn sweep_queues(
   }
 }
 
-// Finds another way to the goals among `unfinished`, from where the machine is now. It takes on no
-// new ones, so that a chain comes to an end, but it has more room for a detour.
-pub fn reroute(manual: Manual, machine: Machine, unfinished: [Step]) -> List<Step> {
+// Finds another way to the goals among `unfinished`, from where the `kept` steps leave the machine.
+// It takes on no new ones, so that a chain comes to an end, but it has more room for a detour.
+pub fn reroute(
+  manual: Manual,
+  machine: Machine,
+  unfinished: [Step],
+  kept: [Step] = [],
+) -> List<Step> {
   claim every step in result { is_fit(manual, machine, step) }
 
   goals = unfinished.filter(step => step.is_goal).flat_map(step => {
     manual.positions(entry => entry.slug == step.page and entry.status.awaits_test())
   })
 
-  var effort = plan_effort
-  var chain = detour(manual, machine, machine.facts, goals, max_chain, :same, edit effort)
+  room = max_chain - kept.size
+  var held = copy machine.facts, effort = plan_effort
+  for step in kept { step.effects.apply(edit held) }
+  var chain = detour(manual, machine, held, goals, room, :same, edit effort)
   if count_kept(manual, goals, chain) < goals.size {
-    other = detour(manual, machine, machine.facts, goals, max_chain, :free, edit effort)
+    other = detour(manual, machine, held, goals, room, :free, edit effort)
     if count_kept(manual, goals, other) > count_kept(manual, goals, chain) { chain = other }
   }
 

@@ -238,7 +238,7 @@ fn is_outcome_of_step(slug: Str, found: TestResult, was: Machine, now: Machine) 
   is_clean = was.first_failure is none and found.doubted_setup.is_empty()
   (step.page, step.revision) == (slug, found.revision)
     and found.platform == was.platform
-    and now.next_step > was.next_step
+    and now.next_step() > step.number
     and match found.verdict {
       :passed => true
       :failed => is_clean and now.first_failure is not none
@@ -246,30 +246,30 @@ fn is_outcome_of_step(slug: Str, found: TestResult, was: Machine, now: Machine) 
     }
 }
 
-// A chain may be left as it was, since its owner may be partway through a page.
+// Until a chain moves on, it may keep the steps that it had, since its owner may be partway through
+// a page.
 fn chains_avoid_failures(before: State, after: State) -> Bool {
   after.machines.all_changes(before.machines, (_, was, now) => {
     machine = now else return true
-    if was is some(old_machine)
-        and old_machine.next_step == machine.next_step
-        and old_machine.platform == machine.platform
-        and old_machine.chain == machine.chain {
-      return true
-    }
-
     machine.chain.all(step => {
-      after.pages.read(
-        step.page,
-        page => page.revision == step.revision and page.works_on(machine.platform),
-      ) == true
+      is_kept = was is some(old_machine)
+        and old_machine.next_step() == machine.next_step()
+        and old_machine.platform == machine.platform
+        and old_machine.chain.has(step)
+
+      is_kept
+        or after.pages.read(
+          step.page,
+          page => page.revision == step.revision and page.works_on(machine.platform),
+        ) == true
     })
   })
 }
 
-// Either the chain goes on with the numbers that it had, or all of those are used up.
+// Each step is either as it was, or has a number that none has had.
 fn keeps_step_numbers(was: Machine, now: Machine) -> Bool {
-  done = i128(now.next_step) - i128(was.next_step)
-  done >= was.chain.size or (done >= 0 and now.chain == was.chain[Int(done)..])
+  now.fresh_number >= was.fresh_number
+    and now.chain.all(step => was.chain.has(step) or step.number >= was.fresh_number)
 }
 
 fn steps_match_revisions(before: State, after: State) -> Bool {

@@ -4,7 +4,7 @@ part platforms, rules, setups, withdrawals
 import server/saved_state { Tx }
 import server/store
 import ./access { Role }
-import ./chains { Step, can_follow }
+import ./chains { Step }
 import ./facts { Effects, Fact, Platform }
 import ./machines { Correction, Machine, Outcome, Pass, active_for }
 import ./manuals { Entry, Manual }
@@ -158,7 +158,7 @@ pub fn State.find_work(
   claim machine.facts == (old machine).facts
     and machine.first_failure == (old machine).first_failure
   claim machine.platform == (old machine).platform
-  claim machine.next_step == (old machine).next_step and machine.active_at == now
+  claim machine.next_step() == (old machine).next_step() and machine.active_at == now
   claim if (old machine).chain.is_empty() {
     every step in machine.chain { @is_current(step, machine.platform) and @copies_page(step) }
   } else {
@@ -188,7 +188,8 @@ fn State.is_taken(self, entry: Entry, platform: Platform?, now: Moment) -> Bool 
   holders.after((slug, revision, since)).limit(1).count() > 0
 }
 
-// Takes in a correction, and reroutes the machine's chain if it's no longer ready for that.
+// Takes in a correction, and reroutes the part of the machine's chain that it's no longer ready
+// for.
 pub fn State.take_correction(
   self,
   owner: Str,
@@ -205,8 +206,8 @@ pub fn State.take_correction(
   claim if (old machine).described.size + correction.add.size <= 200 { succeeds }
 
   // A detour has only current pages.
-  claim if not can_follow(machine.facts, (old machine).chain) {
-    every step in machine.chain { @is_current(step, machine.platform) and @copies_page(step) }
+  claim every step in machine.chain {
+    (old machine).chain.has(step) or (@is_current(step, machine.platform) and @copies_page(step))
   }
 
   before = copy machine
@@ -217,9 +218,10 @@ pub fn State.take_correction(
     machine.list_passes(@passes_on(before, owner))
   }
 
-  if machine.chain.is_empty() and not before.chain.is_empty() {
-    detour = planner.reroute(@manual(:on(machine.platform), now), machine, before.chain)
-    machine.assign(detour, machine.active_at)
+  dropped = before.chain[machine.chain.size..]
+  if not dropped.is_empty() {
+    detour = planner.reroute(@manual(:on(machine.platform), now), machine, dropped, machine.chain)
+    machine.extend(detour)
   }
 }
 
@@ -237,11 +239,11 @@ pub fn State.take_outcome(
   take note: Note,
 ) -> Judgment {
   // The next step's outcome is always taken, and no other's is.
-  claim fails == ((old machine).chain.is_empty() or number != (old machine).next_step)
+  claim fails == ((old machine).chain.is_empty() or number != (old machine).next_step())
   claim if fails {
     identical(self, old self) and identical(machine, old machine)
   } else {
-    machine.next_step > number and machine.active_at == tx.now
+    machine.next_step() > number and machine.active_at == tx.now
   }
 
   // Only a machine's first failure is blamed on its page, and only if its setup isn't in doubt.
@@ -319,7 +321,7 @@ pub fn State.take_outcome(
   claim if succeeds
       and outcome is :passed
       and every step in (old machine).chain[1..] { @is_current(step, machine.platform) } {
-    machine.chain == (old machine).chain[1..] and machine.next_step == number + 1
+    machine.chain == (old machine).chain[1..]
   }
 
   before = copy machine

@@ -136,7 +136,7 @@ fn handed_out(owner: Str = "ann", has_failed: Bool = false) -> State {
 fn report(edit state: State, outcome: Outcome) {
   var tx = saved_state.fake_tx("ann", now)
   var machine = state.machines.get(("ann", "1")) else panic("Ann has no machine")
-  _ = state.take_outcome(edit tx, edit machine, machine.next_step, outcome, "")
+  _ = state.take_outcome(edit tx, edit machine, machine.next_step(), outcome, "")
   state.machines.put(("ann", "1"), machine)
 }
 
@@ -246,7 +246,7 @@ const result_rule = "a result is for its tester's next step, and uses it up"
 
 // Moves Ann's machine past its step, and saves these results for it.
 fn finish_with(edit state: State, outcome: Outcome, saved: [(Text, TestResult)]) {
-  _ = state.machines.update(("ann", "1"), it => _ = it.finish_step(it.next_step, outcome, now))
+  _ = state.machines.update(("ann", "1"), it => _ = it.finish_step(it.next_step(), outcome, now))
   for at, (slug, found) in saved { state.results.put((slug, "{at}"), found) }
 }
 
@@ -375,6 +375,16 @@ test "a chain changes only to current, working pages" {
   })
 }
 
+test "a step that's added behind a stale one has to be current" {
+  var before = handed_out()
+  before.publish("other", content, now)
+  befall(edit before, each(Mishap.all))
+  added = each(install, Step { ..install, page: "other" })
+  expect refusal(before, :volunteer, state => {
+    _ = state.machines.update(("ann", "1"), machine => machine.extend([added]))
+  }) == if added == install { some("a chain changes only to current, working pages") } else { none }
+}
+
 test "a step's number is never used for another" {
   var before = handed_out()
   if each(false, true) { report(edit before, :passed) }
@@ -417,7 +427,7 @@ test "a machine from before setups were tracked is judged by its owner's passes"
     state.publish("install", Revision { ..install_app, text: "Walk it." }, now)
   }
 
-  judgment = state.take_outcome(edit tx, edit machine, machine.next_step, :failed, "")
+  judgment = state.take_outcome(edit tx, edit machine, machine.next_step(), :failed, "")
   expect judgment
     == if is_edited and not is_other {
       Judgment { verdict: :inconclusive, doubted_setup: ["install"] }

@@ -121,7 +121,14 @@ fn orders_of(goals: [Int]) -> List<List<Int>> {
   })
 }
 
-pub fn World.check_detour(self, held: Int, goals: [Int], chain: [Int], is_usable: [Bool], room: Int = 24) {
+pub fn World.check_detour(
+  self,
+  held: Int,
+  goals: [Int],
+  chain: [Int],
+  is_usable: [Bool],
+  room: Int = 24,
+) {
   (orders, kept) = (orders_of(goals), goals.count(goal => chain.has(goal)))
   expect orders.any(order => @is_in_order(held, order, chain, room, is_usable))
   for order in orders { expect kept >= @sure_to_keep(held, order, room, is_usable) }

@@ -116,9 +116,9 @@ test "a chain is rerouted if a correction removes a fact that it needs" {
     _ = (ann.correct(`{"add":["docker"]}`), ann.ask(), ann.report("passed"))
     expect steps_in(ann.machine()) == "2:backup 3:compose"
     expect steps_in(ann.correct(`{"remove":["app"]}`)) == "4:install 5:backup 6:compose"
-    expect steps_in(ann.correct(`{"remove":["docker"]}`)) == "7:install 8:backup"
-    for step in 2..7 { expect ann.send(step, "passed").status() == 409 }
-    expect steps_in(ann.send(7, "passed")) == "8:backup"
+    expect steps_in(ann.correct(`{"remove":["docker"]}`)) == "4:install 5:backup"
+    for step in [2, 3, 5, 6] { expect ann.send(step, "passed").status() == 409 }
+    expect steps_in(ann.send(4, "passed")) == "5:backup"
   })
 }
 
@@ -130,7 +130,10 @@ test "a stale step is kept by a correction, and left out of its detour" {
     kept = ann.correct(`{"name":"desk","remove":["vpn"]}`)
     expect steps_in(kept) == "1:install 2:backup 3:compose"
     expect kept.json_at("chain.1.is_stale") == "true"
-    expect steps_in(ann.correct(`{"remove":["docker"]}`)) == "4:install"
+
+    // It's now `install` that loses a need, and there's another way to meet it.
+    _ = publish(writer, "get-linux", creates: "linux")
+    expect steps_in(ann.correct(`{"remove":["linux"]}`)) == "4:get-linux 5:install 6:compose"
   })
 }
 

@@ -50,7 +50,7 @@ data MachineReply is Json {
 
 spec fn shows_step(shown: StepReply, state: State, machine: Machine, at: Int) -> Bool {
   machine.chain.get(at) is some(step)
-    and shown.step == machine.next_step + at
+    and shown.step == step.number
     and (shown.page, shown.revision) == (step.page, step.revision)
     and shown.link == "/pages/{step.page}/revisions/{step.revision}"
     and shown.is_stale == not state.is_current(step, machine.platform)
@@ -64,13 +64,13 @@ fn machine_reply(state: State, id: Str, machine: Machine) -> MachineReply {
   claim every at, shown in result.chain { shows_step(shown, state, machine, at) }
 
   var chain = List<StepReply>()
-  for at, step in machine.chain {
+  for step in machine.chain {
     Step { page, revision, is_goal, .. } = step
     title = state.revisions.read((page, revision), content => content.title)
       else panic("revisions are kept for good")
     link = "/pages/{page}/revisions/{revision}"
     chain.push(StepReply {
-      step: machine.next_step + at,
+      step: step.number,
       page,
       revision,
       title,
@@ -197,7 +197,7 @@ fn save_correction(
       and (old state).machines.row((member, id)) is some(was)
       and was.chain.first() is some(next)
       and every need in next.effects.needs { result.facts.has(need) } {
-    result.chain.first() == next and result.next_step == was.next_step
+    result.chain.first() == next
   }
 
   claim if (old state).machines.row((member, id)) is some(was)
