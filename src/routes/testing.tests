@@ -343,6 +343,53 @@ test "a page is blamed if the doubt has been dismissed, or isn't about its setup
   })
 }
 
+// Ann has `db` from the start, and no page says yet that it destroys that.
+fn set_up_cleanup() -> (TestClient, Tester) {
+  (writer, ann) = (log_in("boss"), Tester("ann", "linux db"))
+  _ = (publish(writer, "cleanup", needs: "linux"), publish(writer, "dump", needs: "db"))
+  _ = writer.put("/pages/cleanup/views", `{"views":999}`)
+  (writer, ann)
+}
+
+test "a page isn't blamed if an earlier one is now known to destroy one of its needs" {
+  with_server(() => {
+    (writer, ann) = set_up_cleanup()
+    expect ann.ask() == "cleanup dump"
+    is_edited_first = each(true, false)
+    if not is_edited_first { _ = ann.report("passed") }
+    _ = publish(writer, "cleanup", needs: "linux", destroys: "db")
+    if is_edited_first { _ = ann.report("passed") }
+    if each(false, true) { _ = writer.delete("/pages/cleanup") }
+
+    reply = ann.send(2, "failed")
+    expect judgment_in(reply) == `inconclusive ["cleanup"]`
+    expect reply.json_at("facts") == `["db","linux"]`
+    expect status_of(writer, "dump") == "inconclusive"
+  })
+}
+
+test "it's blamed if the edit leaves that need met" {
+  with_server(() => {
+    (writer, ann) = set_up_cleanup()
+    _ = (ann.ask(), ann.report("passed"))
+    (creates, destroys) = each(("", ""), ("db", "db"), ("", "linux"))
+    _ = publish(writer, "cleanup", "linux", creates, destroys, text: "Better.")
+    expect judgment_in(ann.report("failed")) == "failed []"
+  })
+}
+
+test "it's blamed if a later page made that need again" {
+  with_server(() => {
+    (writer, ann) = set_up_cleanup()
+    _ = publish(writer, "seed", needs: "linux", creates: "db")
+    _ = writer.put("/pages/seed/views", `{"views":99}`)
+    expect ann.ask() == "cleanup seed dump"
+    _ = (ann.report("passed"), ann.report("passed"))
+    _ = publish(writer, "cleanup", needs: "linux", destroys: "db")
+    expect judgment_in(ann.report("failed")) == "failed []"
+  })
+}
+
 test "a goal that one detour uses to set up isn't lost by the next" {
   with_server(() => {
     (writer, ann) = (log_in("boss"), Tester("ann"))
