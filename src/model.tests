@@ -207,6 +207,20 @@ fn Game.setup(self, earlier: [Attempt], content: ModelPage) -> List<Attempt> {
   setup
 }
 
+// Those of these attempts that are now known to have left one of the page's needs destroyed.
+fn Game.destroyers(self, earlier: [Attempt], content: ModelPage) -> List<Attempt> {
+  var found = List<Attempt>()
+  passes = earlier.filter(tried => tried.outcome is :passed)
+  for at, pass in passes {
+    latest = @world.pages[pass.page]
+    var lost = content.needs & latest.destroys & ~latest.creates
+    for later in passes[at + 1..] { lost &= ~@content(later).creates }
+    if lost != 0 and not @is_current(pass, pass.page) { found.push(pass) }
+  }
+
+  found
+}
+
 fn Game.content(self, attempt: Attempt) -> ModelPage {
   @revisions[attempt.page][attempt.revision - 1]
 }
@@ -215,12 +229,11 @@ fn Game.report(edit self, edit tester: Tester, outcome: Outcome) {
   chain = copy tester.machine.chain
   (page, revision) = (number(chain[0].page), chain[0].revision)
   followed = @revisions[page][revision - 1]
-  setup = if outcome is :failed { @setup(tester.attempts, followed) } else { [] }
-  stale = setup.filter(
-    step => not @is_working(step.page, tester.platform) or not @is_current(step, step.page)
-  )
+  stale = @setup(tester.attempts, followed)
+    .filter(step => not @is_working(step.page, tester.platform) or not @is_current(step, step.page))
+  doubted = if outcome is :failed { stale + @destroyers(tester.attempts, followed) } else { [] }
   was_blamed = outcome is :failed
-    and stale.is_empty()
+    and doubted.is_empty()
     and tester.attempts.all(tried => tried.outcome is not :failed)
 
   step = tester.machine.next_step()
@@ -229,7 +242,7 @@ fn Game.report(edit self, edit tester: Tester, outcome: Outcome) {
   var tx = saved_state.fake_tx(tester.name, now + 1s * @state.results.size())
   judgment = @state.take_outcome(edit tx, edit tester.machine, step, outcome, "")
   expect (judgment.verdict == :failed) == was_blamed
-  expect judgment.doubted_setup == Set.of(stale.map(it => "{it.page}")).keys().sorted()
+  expect judgment.doubted_setup == Set.of(doubted.map(it => "{it.page}")).keys().sorted()
 
   if outcome is not :skipped { @sent.push(tester.name) }
   attempt = Attempt {

@@ -30,6 +30,24 @@ spec fn State.is_doubted_for_any(
   }
 }
 
+// Whether the page is now known to have left the fact destroyed. One of these passes is for an
+// earlier revision of it, and none after that one created the fact.
+spec fn State.has_destroyed(self, passes: [Pass], fact: Fact, slug: Text) -> Bool {
+  latest = @revisions.count_under(slug)
+  content = @revisions.row((slug, latest)) else return false
+  content.effects.destroys.has(fact)
+    and not content.effects.creates.has(fact)
+    and any at, pass in passes {
+      pass.page == slug and pass.revision < latest and not @any_creates(passes[at + 1..], fact)
+    }
+}
+
+spec fn State.any_creates(self, passes: [Pass], fact: Fact) -> Bool {
+  any pass in passes {
+    @revisions.row((pass.page, pass.revision)) is some(content) and content.effects.creates.has(fact)
+  }
+}
+
 // The stale pages in the setup of a step that has these needs, and that comes after these passes.
 fn State.doubted_setup(self, passes: [Pass], platform: Platform?, needs: [Fact]) -> List<Text> {
   claim every slug: Text {

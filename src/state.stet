@@ -256,12 +256,14 @@ pub fn State.take_outcome(
     }
   }
 
-  // A failure names just the pages of its setup that were stale when it arrived.
+  // A failure names just the pages of its setup that were stale when it arrived, and those that were
+  // known by then to have left one of its needs destroyed.
   claim if succeeds and outcome is not :failed { result.doubted_setup.is_empty() }
   claim if succeeds and outcome is :failed and (old machine).passes is some(passes) {
     every slug: Text {
       result.doubted_setup.has(slug) == any need in (old machine).chain[0].effects.needs {
         (old self).is_doubted_for(passes, machine.platform, need, slug)
+          or (old self).has_destroyed(passes, need, slug)
       }
     }
   }
