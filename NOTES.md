@@ -24,6 +24,7 @@ None.
 14. A correction changes no saved result, and no page's status.
 15. A correction that's refused changes nothing.
 16. A correction never takes away or renumbers my next step while my machine is still ready for it.
+17. My page isn't blamed when an earlier page is now known to have left one of its needs destroyed.
 
 ## Other rules
 - A page with no list of platforms is for every machine, and has one status, from all its results. A page
@@ -78,6 +79,11 @@ None.
   those is stale when it arrives, and the machine is treated as after any failure. That goes for an
   earlier revision of the page itself, too. A verdict never changes afterward. A step stays in a setup
   even if a correction has since removed the fact that it created, and another has added it back.
+- A failure is also `inconclusive` if the machine has passed an earlier revision of a page since it was
+  described, that page's latest revision destroys one of the step's own needs without creating it, and no
+  later pass there created that need. That holds if the page has since been deleted, or a correction has
+  added the fact. No other edit or failure outside the setup excuses a page, and the machine's facts
+  still follow the revision that was run.
 - A machine that was last described before setups were tracked is taken to have passed all that its
   owner has passed on machines with the same facts and no platform, until it's described again. If a
   correction changes its description, it keeps those passes, and from then on gains only its own.

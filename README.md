@@ -73,8 +73,9 @@ step numbers, as far as the machine is still ready for it. The rest is rerouted 
 An outcome is `passed`, `failed`, or `skipped` if you didn't start the page. After a failure, clean up
 the machine and describe it again when you can. Until then its further failures are `inconclusive`.
 So is a failure whose setup is in doubt: a page that met one of its needs, directly or through others,
-has since been edited or deleted, stands failed for that machine, or is no longer for its platform. The
-result names those pages in `doubted_setup`.
+has since been edited or deleted, stands failed for that machine, or is no longer for its platform. So is
+one whose need is destroyed by a page that the machine passed before it was edited, unless a later step
+created that need again. The result names all those pages in `doubted_setup`.
 
 A page's status is `untested`, `passed`, `failed`, `inconclusive`, or `outdated` if it has been edited
 since it passed. A page that lists platforms is only for machines on those, and has a status on each,
@@ -125,7 +126,9 @@ tracked (see NOTES.md), finding its setups and keeping them through a correction
   failure is saved as one result, for the page and revision that were tried, and changes no other page.
   It makes that page `passed` or `failed` only if that revision is still the latest.
 - A step's verdict is `failed` just when it failed, nothing had failed on that machine since it was
-  described, and no step of its setup is stale. `doubted_setup` has just the pages of the stale ones.
+  described, and `doubted_setup` is empty. That has just the pages of the stale steps in its setup, and
+  those that the machine passed at an earlier revision, whose latest leaves one of its needs destroyed,
+  where no later pass created that need.
 - A machine's facts change as the step declared after a pass, lose all that it creates or destroys
   after a failure, and stay the same after a skip.
 - If a page lists platforms, a result on one doesn't change its status on another, so it makes no step

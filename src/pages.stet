@@ -12,7 +12,7 @@ pub type Views = Int where 0 <= it <= 1_000_000_000_000
 pub data Revision { title: Title, text: Instructions, effects: Effects }
 
 // What one attempt at a page showed. A failure is inconclusive if an earlier page had already
-// failed on that machine, and may have left it in a mess, or if a page that set it up is in doubt.
+// failed on that machine, and may have left it in a mess, or if one may have let it down.
 pub type Verdict = passed | failed | inconclusive
 
 // `outdated` means that only an earlier revision has passed.

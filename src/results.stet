@@ -13,6 +13,6 @@ pub data TestResult {
   described: Description,          // The machine's description, at the time.
   platform: Platform? = none,      // The machine's, at the time.
   earlier_failure: Text?,          // A page that had already failed on it.
-  doubted_setup: List<Text> = [],  // If it failed, the stale pages among those that set it up.
+  doubted_setup: List<Text> = [],  // If it failed, the earlier pages that may have let it down.
   at: Moment,
 }

@@ -1,4 +1,4 @@
-// Works out whether a page that failed may have been let down by the pages that set it up.
+// Works out whether a page that failed may have been let down by the pages that ran before it.
 part of state
 
 // Whether the page is a stale step among those that gave a machine the fact. They're the last of
@@ -44,12 +44,59 @@ spec fn State.has_destroyed(self, passes: [Pass], fact: Fact, slug: Text) -> Boo
 
 spec fn State.any_creates(self, passes: [Pass], fact: Fact) -> Bool {
   any pass in passes {
-    @revisions.row((pass.page, pass.revision)) is some(content) and content.effects.creates.has(fact)
+    @revisions.row((pass.page, pass.revision)) is some(content)
+      and content.effects.creates.has(fact)
   }
 }
 
-// The stale pages in the setup of a step that has these needs, and that comes after these passes.
+// The pages that keep a step from being blamed, if it has these needs and comes after these passes.
 fn State.doubted_setup(self, passes: [Pass], platform: Platform?, needs: [Fact]) -> List<Text> {
+  claim every slug: Text {
+    result.has(slug) == any need in needs {
+      @is_doubted_for(passes, platform, need, slug) or @has_destroyed(passes, need, slug)
+    }
+  }
+
+  var doubted = @stale_setup(passes, platform, needs)
+  doubted.add_all(@destroyers(passes, needs))
+  doubted.keys().sorted()
+}
+
+fn State.destroyers(self, passes: [Pass], needs: [Fact]) -> Set<Text> {
+  claim every slug: Text {
+    result.has(slug) == any need in needs { @has_destroyed(passes, need, slug) }
+  }
+
+  var exposed = Set<Fact>.of(needs), found = Set<Text>()  // No later pass created what's exposed.
+  for at, Pass { page, revision } in reverse passes {
+    invariant every fact: Fact {
+      exposed.has(fact) == (needs.has(fact) and not @any_creates(passes[at..], fact))
+    }
+
+    invariant every slug: Text {
+      found.has(slug) == any need in needs { @has_destroyed(passes[at..], need, slug) }
+    }
+
+    // A deleted page still has its latest revision.
+    latest = @revisions.count_under(page)
+    if revision < latest {
+      Effects { creates, destroys, .. } = @effects_of(page, latest)
+      if destroys.any(fact => exposed.has(fact) and not creates.has(fact)) { found.add(page) }
+    }
+
+    created = @effects_of(page, revision).creates
+    exposed.retain(fact => not created.has(fact))
+  }
+
+  found
+}
+
+fn State.effects_of(self, slug: Str, revision: Int) -> Effects {
+  @revisions.read((slug, revision), content => content.effects)
+    else panic("revisions are kept for good")
+}
+
+fn State.stale_setup(self, passes: [Pass], platform: Platform?, needs: [Fact]) -> Set<Text> {
   claim every slug: Text {
     result.has(slug) == any need in needs { @is_doubted_for(passes, platform, need, slug) }
   }
@@ -64,7 +111,7 @@ fn State.doubted_setup(self, passes: [Pass], platform: Platform?, needs: [Fact])
     if @trace_back(passes[..at + 1], platform, edit wanted) is some(page) { doubted.add(page) }
   }
 
-  doubted.keys().sorted()
+  doubted
 }
 
 // If the last of the passes created any wanted facts, trades them for its needs, and returns its
@@ -78,8 +125,7 @@ fn State.trace_back(self, passes: [Pass], platform: Platform?, edit wanted: Set<
   }
 
   Pass { page, revision } = passes[passes.size - 1]
-  effects = @revisions.read((page, revision), content => content.effects)
-    else panic("revisions are kept for good")
+  effects = @effects_of(page, revision)
   if not effects.creates.any(fact => wanted.has(fact)) { return none }
   Effects { destroys: effects.creates, creates: effects.needs }.apply(edit wanted)
   if @is_stale(page, revision, platform) { page } else { none }

@@ -256,8 +256,8 @@ pub fn State.take_outcome(
     }
   }
 
-  // A failure names just the pages of its setup that were stale when it arrived, and those that were
-  // known by then to have left one of its needs destroyed.
+  // A failure names just the pages of its setup that were stale when it arrived, and those that
+  // were known by then to have left one of its needs destroyed.
   claim if succeeds and outcome is not :failed { result.doubted_setup.is_empty() }
   claim if succeeds and outcome is :failed and (old machine).passes is some(passes) {
     every slug: Text {
