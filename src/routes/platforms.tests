@@ -68,6 +68,33 @@ test "a dismissal for a platform covers just the failures that came from it" {
   })
 }
 
+// Returns the writer of `install`, which has failed on both of its platforms.
+fn fail_on_both() -> TestClient {
+  writer = log_in("boss")
+  _ = (publish(writer, "install"), list(writer, "install", "linux mac"))
+  (ann, bo) = (Tester("ann", "", "linux"), Tester("bo", "", "mac"))
+  _ = (ann.ask(), bo.ask(), ann.report("failed"), bo.report("failed"))
+  writer
+}
+
+test "a dismissal with a misspelled key or a body is refused" {
+  with_server(() => {
+    writer = fail_on_both()
+    for (query, body, code, linux, mac) in [
+      ("?platforms=mac", "", 400, "failed", "failed"),
+      ("?platform=mac&x=1", "", 400, "failed", "failed"),
+      ("", `{"platform":"mac"}`, 400, "failed", "failed"),
+      ("?platform=mca", "", 204, "failed", "failed"),
+      ("?platform=mac", "", 204, "failed", "untested"),
+      ("", "", 204, "untested", "untested"),
+    ] {
+      expect writer.call("DELETE", "/pages/install/failure{query}", body).status() == code
+      page = writer.get("/pages/install")
+      expect page.text_at("platforms.linux") == linux and page.text_at("platforms.mac") == mac
+    }
+  })
+}
+
 test "a change of list loses no result, and brings back no dismissed failure" {
   with_server(() => {
     (writer, ann, bo) = (log_in("boss"), Tester("ann", "", "linux"), Tester("bo", "", "mac"))
