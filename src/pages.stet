@@ -346,6 +346,11 @@ pub fn Page.list_platforms(edit self, names: [Platform], left: [Finding]) {
 // Puts the page back in use as it is, for when the fault was the tester's. If a platform is given,
 // the failures that came from anywhere else still stand.
 pub fn Page.dismiss_failure(edit self, only_from: Platform? = none) {
+  claim every platform: Platform? {
+    @failures.has(platform)
+      == ((old @failures).has(platform) and only_from is not none and platform != only_from)
+  }
+
   if only_from is none { @failures.clear() } else { @failures.swap_remove(only_from) }
 }
 

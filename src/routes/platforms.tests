@@ -95,6 +95,43 @@ test "a dismissal with a misspelled key or a body is refused" {
   })
 }
 
+// A part of a query, and the platform that it names if it's a proper one.
+table Field | text: Str        | platform: Str? {
+  mac       | "platform=mac"   | "mac"
+  escaped   | "%70latform=mac" | "mac"
+  linux     | "platform=linux" | "linux"
+  unlisted  | "platform=bsd"   | "bsd"
+  empty     | "platform="      | none
+  key_only  | "platform"       | none
+  name_only | "mac"            | none
+  no_key    | "=mac"           | none
+  capital   | "Platform=mac"   | none
+  as_list   | "platform[]=mac" | none
+  not_text  | "%ff=mac"        | none
+  other     | "x="             | none
+}
+
+type Query = List<Field> where it.size <= 3
+
+test "a dismissal clears just what it asks for, or is refused and clears nothing" (
+  query: Query,
+  body: Text?,
+) {
+  with_server(() => {
+    writer = fail_on_both()
+    path = "/pages/install/failure?{query.map(field => field.text).join("&")}"
+    code = writer.call("DELETE", path, body else "", :text).status()
+
+    is_clear = (body else "") == "" and query.size <= 1 and query.all(it => it.platform is not none)
+    expect code == if is_clear { 204 } else { 400 }
+    for name in ["linux", "mac"] {
+      is_dismissed = is_clear and query.all(field => field.platform == name)
+      expect writer.get("/pages/install").text_at("platforms.{name}")
+        == if is_dismissed { "untested" } else { "failed" }
+    }
+  })
+}
+
 test "a change of list loses no result, and brings back no dismissed failure" {
   with_server(() => {
     (writer, ann, bo) = (log_in("boss"), Tester("ann", "", "linux"), Tester("bo", "", "mac"))
