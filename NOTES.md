@@ -25,6 +25,7 @@ None.
 15. A correction that's refused changes nothing.
 16. A correction never takes away or renumbers my next step while my machine is still ready for it.
 17. My page isn't blamed when an earlier page is now known to have left one of its needs destroyed.
+18. A dismissal clears only the failures that I asked it to, and one that's refused clears none.
 
 ## Other rules
 - A page with no list of platforms is for every machine, and has one status, from all its results. A page
@@ -39,7 +40,8 @@ None.
 - A page's list outlasts edits, and goes when the page is deleted. Changing it loses no result, and
   brings back nothing that was dismissed, withdrawn or from before a deletion.
 - A dismissal for a platform covers just the failures that came from it, whether or not it's listed.
-  An empty or misspelled name there gets 400, and dismisses nothing.
+  A well-formed name with no failure to dismiss, such as `mca`, gets 204. An empty, malformed or second
+  name gets 400.
 - Describing a machine without a `platform` leaves it with none.
 - A correction isn't a new description. The machine keeps its platform, its first failure, its setups and
   the revisions that failed or were skipped on it. Nor does it count as using the machine, for either of

@@ -48,7 +48,7 @@ Then, in another shell:
 | Writer | `PUT /pages/:slug/platforms` | Sets its list, as `platforms`. Pages may list eight between them, and a ninth gets 409 |
 | Writer | `DELETE /pages/:slug` | Takes it out of the queue |
 | Writer | `GET /pages/:slug/results` | Lists its results and notes, newest first, each with its `id`, `is_withdrawn` and any `platform` |
-| Writer | `DELETE /pages/:slug/failure` | Dismisses a failure that wasn't the page's fault. With `?platform=`, only those that came from there |
+| Writer | `DELETE /pages/:slug/failure` | Dismisses a failure that wasn't the page's fault. With `?platform=`, only those that came from there. Any other query key, or a body, gets 400 |
 | Writer | `GET /report` | Sorts every page into one of the lists below. With `?platform=`, it has only that one's pages, statuses and machines |
 | Admin | `POST /withdrawals` | Takes a `page` and the `id` of one of its results, as `result`. Withdraws every result so far from that one's sender, and returns how many are newly `withdrawn` |
 | Admin | `PUT /members/:name/role` | Sets `role` to `volunteer`, `writer` or `admin` |

@@ -76,7 +76,17 @@ fn list_results(_: Writer, request: Request, slug: Slug, wanted: Wanted) -> List
 data Dismissal { platform: Platform? }
 Dismissal is http.Query { null_is_none = false }
 
+fn query_keys(request: Request) -> List<Str> {
+  query = request.target().cut('?').1 else return []
+  query.split('&').filter(field => not field.is_empty()).map(field => field.cut('=').0)
+}
+
 fn dismiss_failure(writer: Writer, request: Request, slug: Slug, dismissal: Dismissal) -> Response {
+  // The library would ignore these, and a platform that's named in them would be taken for none.
+  if request.has_body() or query_keys(request).any(key => key.percent_decode() != "platform") {
+    fail error.bad_request("a dismissal takes no body, and no query key but `platform`")
+  }
+
   database.write(request, writer.caller, (state, tx) => {
     access.confirm_writer(tx)
     if not state.pages.update(slug, page => page.dismiss_failure(dismissal.platform)) {
