@@ -1,9 +1,11 @@
-// Queues that begin with a crowd of pages which the machine can't get to, and which each use up a
-// search's effort. These call the State, since a scene's CPU limit is less than a real request's.
+// Manuals with a crowd of pages that could use up a search's effort. These call the State, since a
+// scene's CPU limit is less than a real request's.
+import server/saved_state
 import ./facts { Effects, Fact, tidy }
 import ./machines { Correction, Machine }
 import ./pages { Revision }
 import ./planner { sweep_effort }
+import ./reports { BlockedLine, report_on }
 import ./scenes { server_manual }
 import ./state { State }
 
@@ -163,4 +165,86 @@ test "a correction that changes no fact doesn't set a search back" {
   }
 
   expect machine.chain.map(step => step.page) == ["switch-on", "use"]
+}
+
+fn with_basics() -> State {
+  var state = State {}
+  state.add("install", "linux", "app stopped", "running")
+  state.add("start", "stopped", "running", "stopped")
+  state.add("stop", "running", "stopped", "running")
+  state
+}
+
+// `guide` takes seven pages. It needs none of the plugins, which each start or stop the server.
+fn with_guide(count: Int) -> State {
+  var state = with_basics()
+  state.add("tls", "stopped", "tls")
+  state.add("ldap", "running", "ldap")
+  state.add("get-sso", "linux", "sso.zip")
+  state.add("sso", "running ldap sso.zip", "sso")
+  state.add("guide", "running tls sso", views: 1_000_000)
+  for n in 0..count {
+    state.add("download{n}", "linux", "zip{n}")
+    if n % 2 == 0 {
+      state.add("plugin{n}", "app zip{n}", "plugin{n} running", "stopped")
+    } else {
+      state.add("plugin{n}", "running zip{n}", "plugin{n} stopped", "running")
+    }
+  }
+
+  state
+}
+
+fn State.chain_of_ann(edit self, then_fails: Bool = false) -> List<Text> {
+  var machine = @machines.get(("ann", "1")) else Machine("laptop", ["linux"], now)
+  var tx = saved_state.fake_tx("ann", now)
+  @find_work(edit machine, now)
+  if then_fails { _ = @take_outcome(edit tx, edit machine, 1, :failed, "") }
+  @machines.put(("ann", "1"), machine)
+  machine.chain.map(step => step.page)
+}
+
+test "a guide is handed out and waiting, however many plugins there are" {
+  count = each(400, 2_490)
+  var state = with_guide(count)
+  chain = state.chain_of_ann()
+  expect chain.size == 7 and chain.last() == "guide"
+  expect report_on(state, :overall, now).waiting.size == 8 + 2 * count
+}
+
+test "a detour keeps it" {
+  var state = with_guide(each(400, 2_490))
+  state.add("quick", "linux", "running tls sso")
+  chain = state.chain_of_ann()
+  expect chain == ["quick", "guide", "download0", "download1", "download10"]
+  detour = state.chain_of_ann(then_fails: true)
+  expect detour.size == 10 and detour[6..] == chain[1..]
+}
+
+test "it's blocked if one of its own pages has failed" {
+  var state = with_guide(each(400, 2_490))
+  _ = state.pages.update("get-sso", page => page.views = 100_000_000)
+  _ = state.chain_of_ann(then_fails: true)
+  report = report_on(state, :overall, now)
+  expect report.blocked[0] == BlockedLine { page: "guide", status: :untested, behind: ["get-sso"] }
+  expect report.failed.map(line => (line.page, line.blocks)) == [("get-sso", ["guide", "sso"])]
+}
+
+test "a guide that needs six of the plugins isn't lost among the others" {
+  count = each(60, 2_490)
+  var state = with_basics()
+  for n in 0..count {
+    own = if n % 2 == 1 { "zip{n} plugin{n - 1}" } else { "zip{n}" }
+    state.add("download{n}", "linux", "zip{n}")
+    match n % 3 {
+      0 => state.add("plugin{n}", "{own} stopped", "plugin{n}")
+      1 => state.add("plugin{n}", "{own} app", "plugin{n} running", "stopped")
+      else => state.add("plugin{n}", "{own} running", "plugin{n} stopped", "running")
+    }
+  }
+
+  state.add("guide", "running plugin5 plugin23 plugin47", views: 1_000_000)
+  chain = state.chain_of_ann()
+  expect chain.size == 15 and chain.last() == "guide"
+  expect report_on(state, :overall, now).waiting.size == 4 + 2 * count
 }
