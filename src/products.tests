@@ -26,6 +26,7 @@ const backed_up = 1 << 9
 
 const feature_count = 40
 const guide_count = 100
+const product_size = basics.size + feature_count + guide_count
 
 fn feature(number: Int) -> Int { 1 << (10 + number) }
 
@@ -72,10 +73,11 @@ fn product(edit rng: random.Rng) -> World {
 
 // The size of the shortest route, if it fits in a chain. The model would take too long with every
 // feature, so it's given just those that lead to the goal. Another could only help by starting the
-// product, and the basics do that as well.
+// product, and the basics do that as well. Pages that were added after the guides are all tried.
 fn distance(world: World, goal: Int, broken: Int? = none) -> Int? {
   var wanted = world.pages[goal].needs
-  var is_usable = List.filled_by(world.pages.size, at => at < basics.size or at == goal)
+  var is_usable =
+    List.filled_by(world.pages.size, at => at < basics.size or at == goal or at >= product_size)
   for number in reverse 0..feature_count {
     if (wanted & feature(number)) == 0 { continue }
     is_usable[basics.size + number] = true
@@ -212,5 +214,88 @@ test "pages that are out of reach don't make the report give up on the others" {
   ) {
     goal = manual.entries[at].slug.to_int() else continue
     expect (prospect is :reachable) == (distance(world, goal) is not none)
+  }
+}
+
+// What all of a manual's plugins have in common.
+data Style { download_needs: Int, uses_up_download: Bool, per_download: Int }
+
+const downloaded = 1 << (10 + feature_count)
+
+fn Style.download(self) -> ModelPage {
+  ModelPage { needs: @download_needs, creates: downloaded, destroys: 0 }
+}
+
+fn Style.plugin(self, starts: Bool) -> ModelPage {
+  used_up = if @uses_up_download { downloaded } else { 0 }
+  if starts {
+    ModelPage { needs: installed | downloaded, creates: running, destroys: stopped | used_up }
+  } else {
+    ModelPage { needs: running | downloaded, creates: stopped, destroys: running | used_up }
+  }
+}
+
+// The page's effects, with the name of its own download.
+fn with_download(page: ModelPage, zip: Fact) -> Effects {
+  Effects { needs, creates, destroys } = page.effects()
+  stand_in = facts_in(downloaded)[0]
+  [own_needs, own_creates, own_destroys] = [needs, creates, destroys].map(listed => {
+    listed.map(fact => if fact == stand_in { copy zip } else { copy fact })
+  }) else panic("there are three")
+
+  Effects { needs: own_needs, creates: own_creates, destroys: own_destroys }
+}
+
+// Each plugin starts or stops the product, and some need the one before.
+fn State.add_plugins(edit self, count: Int, style: Style, edit rng: random.Rng) {
+  for n in 0..count {
+    zip: Fact = "zip-{n / style.per_download}"
+    var plugin = with_download(style.plugin(starts: n % 2 == 0), zip)
+    plugin.creates.push("plugin-{n}")
+    if n >= 2 and rng.below(3) == 0 { plugin.needs.push("plugin-{n - 1}") }
+    @add_page("plugin-{n}", plugin, rng.below(100_000), has_passed: true)
+    @add_page(zip, with_download(style.download(), zip), rng.below(100_000), has_passed: true)
+  }
+}
+
+test "plugins change no guide's route or prospect, except as a way around a failure" {
+  set_time_limit(2m)
+  var rng = random.new(each(0..12)), state = State {}
+  var world = product(edit rng)
+  for at, page in world.pages {
+    state.add_page("{at}", page.effects(), rng.below(100_000), has_passed: at < product_size - 20)
+  }
+
+  style = Style {
+    download_needs: one_of(edit rng, [0, installed, running]),
+    uses_up_download: rng.below(3) == 0,
+    per_download: one_of(edit rng, [1, 1, 4]),
+  }
+
+  // One plugin is as good as another, so the model has just the one that could replace `stop`.
+  state.add_plugins(one_of(edit rng, [12, 300, 2_400]), style, edit rng)
+  world.pages.extend([style.download(), style.plugin(starts: false)])
+  broken = one_of(edit rng, [1, 1, 4, 5])
+  _ = state.pages.update("{broken}", page => page.record(1, :failed))
+
+  manual = state.manual(:overall, now)
+  machine = Machine("laptop", facts_in(fresh), now)
+  starts = Set.of([manual.graph.numbers_of(machine.described)])
+  for at, prospect in reachability.survey(manual, Map.of_pairs([(none, starts)])) {
+    slug = manual.entries[at].slug
+    size = distance(world, number(slug), broken)
+    expect prospect
+      == if size is not none {
+        :reachable
+      } else if distance(world, number(slug)) is not none {
+        :blocked(["{broken}"])
+      } else {
+        :unreachable([])
+      }
+
+    if size is not none {
+      chain = planner.new_chain(manual, machine, entry => entry.slug != slug).chain
+      expect chain.find_where(step => step.page == slug).map(last => last + 1) == size
+    }
   }
 }
