@@ -62,8 +62,12 @@ A request for work takes about a second at most. If the queue begins with many p
 can't get to, the chain is empty and `is_searching` is true, and asking again gets further. Each page
 has a search of its own, with the same limited effort wherever it is in the queue. **A page whose own
 search gives up is passed over,** even if there's a way to it, and isn't used to set up for the
-pages behind it. That can happen if the declarations are tangled, or if it takes nearly 24 pages that
-could come in many orders.
+pages behind it. That can happen if its own route is tangled, or takes nearly 24 pages that could come
+in many orders. A search begins with the page's needs, the easiest page that creates each, and that
+page's needs in turn. Pages that need anything else, such as plugins that happen to start the server, are
+brought in only if there's no route without them, or to shorten one. So their number makes no difference.
+The limit that's left is a page that can't do without one of those, where the first few that are tried
+don't work, as when each one's download undoes something that the page needs.
 
 A correction renames a machine, or adds and removes facts, without starting over. `add` and `remove` have
 up to 200 facts each, with none in both, and apply to what the machine has now and to its description.
@@ -169,7 +173,7 @@ rule out a panic or a request that runs out of time, either of which fails and s
   be, that a detour keeps the most goals, and that a page which is stuck behind a failure is reported
   as `blocked`, with failures that explain it. These are compared with a brute-force model on small
   random manuals. New chains and the report are also compared on manuals of 149 pages that are shaped
-  like a real product's. The searches have a limited effort, so they can miss a route.
+  like a real product's, with up to 2,400 plugins added. The searches have a limited effort, so they can miss a route.
 - That pages which are out of reach hide no others from someone who keeps asking, even if the manual
   changes meanwhile, and that the search for work ends. So is finding a page that was passed over, once
   a correction has given the machine its needs.

@@ -1,34 +1,95 @@
 // Narrows the manual to what matters for one goal, for when a search of all of it is going nowhere.
 // Working back from a goal has two ways to waste its effort. It tries each of the many pages that
 // happen to create a common fact, and it pursues needs that can't hold together, such as a server
-// that's both running and stopped. A Focus rules out both, and still leaves a shortest route.
+// that's both running and stopped. A Focus rules out both.
 part of search
 
 import bitset { BitSet }
+
+// What a focus does with a page that needs more than the facts that it's about. A plugin that
+// starts the server is such a page, since it needs its own download, and there may be thousands.
+type Outsiders =
+  | left_out  // Every route that's found works, but some may be missed.
+  | excused   // Its other needs are ignored. No route is missed, but one that's found may not work.
+  | followed  // Its other needs join the facts. That's exact, but may take in the whole manual.
 
 type Focus {
   facts: Set<Int>,  // Those that a route could need. Each has the same position in the lists below.
   creators: List<List<Int>>,  // The pages that are worth trying for it.
   companions: List<BitSet>,  // The positions of the facts that may hold at the same time as it.
+  is_partial: Bool,  // Whether any outsider was left out.
 }
 
-// Returns none if that would take more than `effort`.
-fn Graph.focus(self, reach: Reach, goal: Int, max_size: Int, edit effort: Int) -> Focus? {
-  var facts = Set.of(@nodes[goal].needs), pages = Set<Int>(), done = 0
+// A focus on the goal's own facts. They're these, the needs of the easiest page that creates each,
+// and theirs in turn. Returns none if that would take more than `effort`.
+fn Graph.own_focus(
+  self,
+  reach: Reach,
+  goal: Int,
+  max_size: Int,
+  take facts: Set<Int>,
+  edit effort: Int,
+) -> Focus? {
+  var done = 0
   while done < facts.size {
-    all_creators = @creators[facts.key_at(done)]
-    effort -= all_creators.size
-    candidates = all_creators.filter(page => page != goal and reach.may_lead_to(page, max_size - 1))
+    candidates = @candidates(reach, goal, max_size, facts.key_at(done), edit effort)
+    if effort < 0 { return none }
+    if candidates.min_by(page => (reach.to_page[page], @nodes[page].needs.size)) is some(easiest) {
+      effort -= @nodes[easiest].needs.size
+      facts.extend(@nodes[easiest].needs)
+    }
+
+    done += 1
+  }
+
+  @focus(reach, goal, max_size, facts, :left_out, edit effort)
+}
+
+// The pages that could create the fact on a route to the goal.
+fn Graph.candidates(
+  self,
+  reach: Reach,
+  goal: Int,
+  max_size: Int,
+  fact: Int,
+  edit effort: Int,
+) -> List<Int> {
+  effort -= @creators[fact].size
+  @creators[fact].filter(page => page != goal and reach.may_lead_to(page, max_size - 1))
+}
+
+// `facts` has at least the goal's needs. Returns none if this would take more than `effort`.
+fn Graph.focus(
+  self,
+  reach: Reach,
+  goal: Int,
+  max_size: Int,
+  take facts: Set<Int>,
+  outsiders: Outsiders,
+  edit effort: Int,
+) -> Focus? {
+  given = bits_of(facts.keys())
+  var pages = Set<Int>(), done = 0, is_partial = false
+  while done < facts.size {
+    var candidates = @candidates(reach, goal, max_size, facts.key_at(done), edit effort)
+    if outsiders is :left_out {
+      count = candidates.size
+      candidates.retain(page => @nodes[page].needs.all(fact => given.has(fact)))
+      if candidates.size < count { is_partial = true }
+    }
+
+    // The nearest come first, so that no page is replaced by one that's too far for the search.
+    ranked = candidates.map(page => (@remoteness(reach, page), page)).sorted()
 
     // A page that's passed over is looked at again if another fact that it creates is needed.
     var kept = List<Int>()
-    for page in candidates.sorted_by(page => @nodes[page].needs.size) {
+    for (_, page) in ranked {
       node = @nodes[page]
       effort -= (1 + kept.size) * node.fact_count()
       if effort < 0 { return none }
-      if kept.any(other => @nodes[other].can_replace(node, facts)) { continue }
+      if kept.any(other => @nodes[other].can_replace(node, facts, outsiders)) { continue }
       kept.push(page)
-      if pages.add(page) { facts.extend(node.needs) }
+      if pages.add(page) and outsiders is :followed { facts.extend(node.needs) }
     }
 
     done += 1
@@ -42,15 +103,22 @@ fn Graph.focus(self, reach: Reach, goal: Int, max_size: Int, edit effort: Int) -
 
   start = positions_in(facts, facts.keys().filter(fact => reach.to_fact[fact] == 0))
   companions = try find_companions(nodes, start, facts.size, edit effort)
-  Focus { facts, creators, companions }
+  Focus { facts, creators, companions, is_partial }
+}
+
+fn Graph.remoteness(self, reach: Reach, page: Int) -> (Int, Int, Int) {
+  (reach.to_page[page], reach.estimate(@nodes[page].needs), @nodes[page].needs.size)
 }
 
 fn Node.fact_count(self) -> Int { @needs.size + @creates.size + @destroys.size }
 
 // Whether a route that uses `other`, and needs only these facts, would work with this page instead.
-fn Node.can_replace(self, other: Node, facts: Set<Int>) -> Bool {
-  @needs.all(fact => other.needs.has(fact))
-    and @destroys.all(fact => other.destroys.has(fact))
+// If outsiders are followed, any fact may yet become one of them.
+fn Node.can_replace(self, other: Node, facts: Set<Int>, outsiders: Outsiders) -> Bool {
+  @needs.all(fact => other.needs.has(fact) or not facts.has(fact))
+    and @destroys.all(
+      fact => other.destroys.has(fact) or (outsiders is not :followed and not facts.has(fact))
+    )
     and other.creates.all(fact => @creates.has(fact) or not facts.has(fact))
 }
 
@@ -127,4 +195,59 @@ fn Focus.may_hold(self, wanted: [Int]) -> Bool {
   positions = wanted.map(fact => @position(fact))
   together = bits_of(positions)
   positions.all(at => @companions[at].has_all(together))
+}
+
+// Looks further, when no route was found among the goal's own facts. Widening copes with a crowd of
+// pages that are alike, and following every outsider copes with a few that all differ.
+fn Graph.route_with_outsiders(
+  self,
+  reach: Reach,
+  goal: Int,
+  max_size: Int,
+  own: Set<Int>,
+  share: Int,
+  edit effort: Int,
+) -> Route {
+  require max_size <= out_of_reach
+
+  claim if result is :found(route) {
+    every page in route { reach.allows(page) }
+  }
+
+  outcome = spend(edit effort, 2 * share, it => @widen(reach, goal, max_size, copy own, edit it))
+  if outcome is not :gave_up { return outcome }
+
+  needs = Set.of(@nodes[goal].needs)
+  whole =
+    spend(edit effort, share / 2, it => @focus(reach, goal, max_size, needs, :followed, edit it))
+  spend(edit effort, share, it => @search(reach, goal, max_size, whole, edit it))
+}
+
+// Takes in only the outsiders on a route that would work if they were excused, until it finds one
+// that does work. If there's no route even so, the rest can't help, however many they are.
+fn Graph.widen(
+  self,
+  reach: Reach,
+  goal: Int,
+  max_size: Int,
+  take facts: Set<Int>,
+  edit effort: Int,
+) -> Route {
+  require max_size <= out_of_reach
+
+  claim if result is :found(route) {
+    every page in route { reach.allows(page) }
+  }
+
+  loop {
+    loose = @focus(reach, goal, max_size, facts, :excused, edit effort) else return :gave_up
+    sketch = @search(reach, goal, max_size, loose, edit effort)
+    :found(pages) = sketch else return sketch
+
+    for page in pages { facts.extend(@nodes[page].needs) }
+    own = @own_focus(reach, goal, max_size, facts, edit effort) else return :gave_up
+    outcome = @search(reach, goal, max_size, own, edit effort)
+    if outcome is not :impossible { return outcome }
+    facts = own.facts
+  }
 }

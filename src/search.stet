@@ -71,6 +71,9 @@ pub type Reach {
 // If this is false, no route to the page is short enough.
 pub fn Reach.may_lead_to(self, page: Int, max_size: Int) -> Bool { @to_page[page] < max_size }
 
+// Roughly how many pages it takes to have all these facts. It's 0 just when the machine has them.
+fn Reach.estimate(self, wanted: [Int]) -> Int { wanted.sum(fact => @to_fact[fact]) }
+
 // Whether a route may go through the page at all.
 pub spec fn Reach.allows(self, page: Int) -> Bool {
   0 <= page < @to_page.size and @to_page[page] < out_of_reach
@@ -158,19 +161,29 @@ pub fn Graph.route(
 
   // Some goals are settled for less than it would cost to focus on them, and others only with a
   // focus. There's no telling which, so the two take turns, with more effort each time.
-  share = max(effort / 8, reserved).clamp(least_share, greatest_share)
+  (share, before) = (share_of(effort, reserved), effort)
   var limit = least_share, focus: Focus? = none
   loop {
     outcome = spend(edit effort, limit, it => @search(reach, goal, max_size, focus, edit it))
+    if outcome is not :found(_) and focus is some(own) and own.is_partial {
+      left = share_of(effort, reserved - (before - effort))
+      return @route_with_outsiders(reach, goal, max_size, own.facts, left, edit effort)
+    }
+
     if outcome is not :gave_up or limit >= share { return outcome }
 
     limit = min(limit * 8, share)
     if focus is none {
-      focus = spend(edit effort, limit / 2, it => @focus(reach, goal, max_size, edit it))
+      needs = Set.of(@nodes[goal].needs)
+      focus = spend(edit effort, limit / 2, it => @own_focus(reach, goal, max_size, needs, edit it))
     }
 
     if focus is not none { limit = share }
   }
+}
+
+fn share_of(effort: Int, reserved: Int) -> Int {
+  max(effort / 8, reserved).clamp(least_share, greatest_share)
 }
 
 // The search makes for a route quickly, and may pass a shorter one by. This goes on looking until
@@ -244,13 +257,14 @@ fn Graph.search(
       effort -= wanted.size + @nodes[page].needs.size
       if effort < 0 { return :gave_up }
 
-      needs = @nodes[page].needs_before(wanted) else continue
+      var needs = @nodes[page].needs_before(wanted) else continue
+      if focus is some(narrowed) { needs.retain(fact => narrowed.facts.has(fact)) }
       if needs.any(fact => reach.to_fact[fact] + size >= max_size) { continue }
       if shortest.get(needs) is some(known) and known <= size + 1 { continue }
       shortest[needs] = size + 1
       if focus is some(narrowed) and not narrowed.may_hold(needs) { continue }
 
-      left = needs.sum(fact => reach.to_fact[fact])
+      left = reach.estimate(needs)
       tails.push(Tail { page, needs, size: size + 1, rest: at })
       if left == 0 { return :found(pages_of_last(tails)) }
       open.push((size + left, left, tails.size - 1), (a, b) => a < b)

@@ -53,7 +53,7 @@ test "a route that works is found whenever one is short enough" (seed: u32) {
 }
 
 // `route` seldom needs a focus in so small a world, so this asks for one.
-test "a focus loses no route, even when there's no room to spare" (seed: u32) {
+test "a focus loses no route, even when there's no room to spare" (seed: u32, is_widened: Bool) {
   var rng = random.new(seed)
   for _ in 0..30 {
     world = World(edit rng)
@@ -66,9 +66,22 @@ test "a focus loses no route, even when there's no room to spare" (seed: u32) {
       size = world.shortest(world.start, goal, is_usable)
       max_size = size else 24
       var effort = 1_000_000
-      focus = graph.focus(reach, goal, max_size, edit effort) else panic("a small world is easy")
-      match graph.search(reach, goal, max_size, focus, edit effort) {
-        :found(route) => expect route.size == size
+      needs = Set.of(graph.nodes[goal].needs)
+      outcome = if is_widened {
+        graph.widen(reach, goal, max_size, needs, edit effort)
+      } else {
+        focus = graph.focus(reach, goal, max_size, needs, :followed, edit effort)
+        graph.search(reach, goal, max_size, focus else panic("a small world is easy"), edit effort)
+      }
+
+      match outcome {
+        :found(route) => {
+          expect route.size == size
+          var held = world.start
+          for page in route {
+            held = world.pages[page].run(held) else panic("a need isn't met")
+          }
+        }
         :impossible => expect size is none
         :gave_up => panic("a small world is easy")
       }
