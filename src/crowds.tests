@@ -5,6 +5,7 @@ import ./facts { Effects, Fact, tidy }
 import ./machines { Correction, Machine }
 import ./pages { Revision }
 import ./planner { sweep_effort }
+import ./reachability
 import ./reports { BlockedLine, report_on }
 import ./scenes { server_manual }
 import ./state { State }
@@ -195,19 +196,19 @@ fn with_guide(count: Int) -> State {
   state
 }
 
-fn State.chain_of_ann(edit self, then_fails: Bool = false) -> List<Text> {
-  var machine = @machines.get(("ann", "1")) else Machine("laptop", ["linux"], now)
-  var tx = saved_state.fake_tx("ann", now)
+fn State.chain_of(edit self, owner: Str, then_fails: Bool = false) -> List<Text> {
+  var machine = @machines.get((owner, "1")) else Machine("laptop", ["linux"], now)
+  var tx = saved_state.fake_tx(owner, now)
   @find_work(edit machine, now)
   if then_fails { _ = @take_outcome(edit tx, edit machine, 1, :failed, "") }
-  @machines.put(("ann", "1"), machine)
+  @machines.put((owner, "1"), machine)
   machine.chain.map(step => step.page)
 }
 
 test "a guide is handed out and waiting, however many plugins there are" {
   count = each(400, 2_490)
   var state = with_guide(count)
-  chain = state.chain_of_ann()
+  chain = state.chain_of("ann")
   expect chain.size == 7 and chain.last() == "guide"
   expect report_on(state, :overall, now).waiting.size == 8 + 2 * count
 }
@@ -215,16 +216,16 @@ test "a guide is handed out and waiting, however many plugins there are" {
 test "a detour keeps it" {
   var state = with_guide(each(400, 2_490))
   state.add("quick", "linux", "running tls sso")
-  chain = state.chain_of_ann()
+  chain = state.chain_of("ann")
   expect chain == ["quick", "guide", "download0", "download1", "download10"]
-  detour = state.chain_of_ann(then_fails: true)
+  detour = state.chain_of("ann", then_fails: true)
   expect detour.size == 10 and detour[6..] == chain[1..]
 }
 
 test "it's blocked if one of its own pages has failed" {
   var state = with_guide(each(400, 2_490))
   _ = state.pages.update("get-sso", page => page.views = 100_000_000)
-  _ = state.chain_of_ann(then_fails: true)
+  _ = state.chain_of("ann", then_fails: true)
   report = report_on(state, :overall, now)
   expect report.blocked[0] == BlockedLine { page: "guide", status: :untested, behind: ["get-sso"] }
   expect report.failed.map(line => (line.page, line.blocks)) == [("get-sso", ["guide", "sso"])]
@@ -244,7 +245,55 @@ test "a guide that needs six of the plugins isn't lost among the others" {
   }
 
   state.add("guide", "running plugin5 plugin23 plugin47", views: 1_000_000)
-  chain = state.chain_of_ann()
+  chain = state.chain_of("ann")
   expect chain.size == 15 and chain.last() == "guide"
   expect report_on(state, :overall, now).waiting.size == 4 + 2 * count
+}
+
+// Ann has failed `win-install`. Each other machine has `linux` and its own pair of tools, and can
+// get to none of the guides, though it takes a search to tell.
+fn with_hard_guides(guides: Int, machines: Int) -> State {
+  var state = State {}
+  state.add("install", "linux", "app", views: 99)
+  state.add("win-install", "windows", "win-app", views: 99)
+  state.add("win-hello", "windows")
+  state.add("win-backup", "win-app")
+  parts = List.filled_by(25, n => "part{n}")
+  for part in parts { state.add(part, "app", part) }
+  for n in 0..guides { state.add("guide{n}", parts.join(" ")) }
+  for n in 0..50 { state.add("tool{n}", "tool{n}") }
+
+  state.machines.put(("ann", "1"), Machine("laptop", ["windows"], now))
+  _ = state.chain_of("ann", then_fails: true)
+  for n in 0..machines {
+    tools = "tool{n % 50} tool{(n + 1 + n / 50) % 50}"
+    state.machines.put(("bo{n}", "1"), Machine("laptop", facts_of("linux {tools}"), now))
+  }
+
+  state
+}
+
+test "hard guides on many machines don't cost easy pages their place in the report" {
+  set_time_limit(5m)
+  var state = with_hard_guides(guides: 30, machines: 900)
+  _ = state.chain_of("bo0", then_fails: true)
+  report = report_on(state, :overall, now)
+  expect report.waiting.any(line => line.page == "win-hello")
+  expect report.blocked.any(line => line.page == "win-backup" and line.behind == ["win-install"])
+  expect report.failed.any(line => line.page == "win-install" and line.blocks == ["win-backup"])
+}
+
+// The guides use up whatever effort there is, so these have less than a report.
+test "nor do they with fewer guides or machines, or if nothing has failed on Linux" {
+  (guides, machines) = each((10, 100), (30, 30), (1, 900), (30, 900))
+  var state = with_hard_guides(guides, machines)
+  if each(false, true) { _ = state.chain_of("bo0", then_fails: true) }
+
+  manual = state.manual(:overall, now)
+  starts = state.starting_points(:overall, manual.graph, now)
+  prospects = reachability.survey(manual, starts, max_effort: 4_000_000)
+  expect manual
+      .positions(entry => entry.slug.starts_with("win-"))
+      .filter_map(at => prospects.get(at))
+    == [:blocked(["win-install"]), :reachable]
 }
