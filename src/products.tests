@@ -2,7 +2,7 @@
 // product is installed in one of several ways, stopped, started and upgraded. Its features need
 // each other and a certain state, and each guide needs a few features.
 import random
-import ./facts { Effects, Fact }
+import ./facts { Declared, Effects, Fact, Platform }
 import ./machines { Machine }
 import ./manuals { Manual }
 import ./pages { Page, Revision }
@@ -89,6 +89,11 @@ fn distance(world: World, goal: Int, broken: Int? = none) -> Int? {
   if size <= 24 { size } else { none }
 }
 
+fn true_prospect(world: World, goal: Int, broken: Int) -> reachability.Prospect {
+  if distance(world, goal, broken) is not none { return :reachable }
+  if distance(world, goal) is none { :unreachable([]) } else { :blocked(["{broken}"]) }
+}
+
 fn listed(world: World, edit rng: random.Rng) -> List<(Text, Page)> {
   List.filled_by(world.pages.size, at => {
     var page = Page(1, Revision { title: "T", text: "T", effects: world.pages[at].effects() }, now)
@@ -131,14 +136,7 @@ test "after a failure, every page is found to be reachable, blocked or unreachab
   expect prospects.size == pages.size - 1
   for at, prospect in prospects {
     goal = number(manual.entries[at].slug)
-    expect prospect
-      == if distance(world, goal, broken) is not none {
-        :reachable
-      } else if distance(world, goal) is not none {
-        :blocked(["{broken}"])
-      } else {
-        :unreachable([])
-      }
+    expect prospect == true_prospect(world, goal, broken)
   }
 }
 
@@ -150,10 +148,10 @@ fn State.add_page(edit self, slug: Str, take effects: Effects, views: Int, has_p
 }
 
 // Adds pages that each need more parts than fit in a chain, which a search can't tell.
-fn State.add_crowd(edit self, size: Int, edit rng: random.Rng) {
+fn State.add_crowd(edit self, size: Int, edit rng: random.Rng, part_needs: Declared = []) {
   var parts: List<Fact> = List.filled_by(40, i => "part-{i}")
   for part in parts {
-    @add_page(part, Effects { creates: [part] }, 0, has_passed: true)
+    @add_page(part, Effects { needs: part_needs, creates: [part] }, 0, has_passed: true)
   }
 
   for n in 0..size {
@@ -214,6 +212,43 @@ test "pages that are out of reach don't make the report give up on the others" {
   ) {
     goal = manual.entries[at].slug.to_int() else continue
     expect (prospect is :reachable) == (distance(world, goal) is not none)
+  }
+}
+
+test "nor do they on many machines, wherever the one that matters comes among them" {
+  set_time_limit(5m)
+  var rng = random.new(each(0..12)), state = State {}
+  world = product(edit rng)
+  for at, page in world.pages {
+    state.add_page("{at}", page.effects(), rng.below(50_000), has_passed: at < product_size - 10)
+  }
+
+  // The crowd is hard either as it is, or only when the report asks what a failure blocks.
+  state.add_crowd(1 + rng.below(48), edit rng, part_needs: ["base"])
+  state.add_page("base", Effects { needs: ["linux"], creates: ["base"] }, 0, has_passed: true)
+  if rng.below(2) == 0 {
+    _ = state.pages.update("base", page => page.record(1, :failed))
+  }
+
+  broken = 2 + rng.below(basics.size + 3)
+  _ = state.pages.update("{broken}", page => page.record(1, :failed))
+  for n in 0..100 {
+    state.add_page("tool-{n}", Effects { needs: ["tool-{n}"] }, 0, has_passed: true)
+  }
+
+  manual = state.manual(:overall, now)
+  platforms = one_of(edit rng, [1, 1, 3, 8])
+  var machines = reachability.Machines()
+  for n in 0..=one_of(edit rng, [30, 200, 900]) {
+    var facts = List.filled_by(rng.below(4), _ => "tool-{rng.below(100)}")
+    facts.push(if n == 0 { facts_in(fresh)[0] } else { "linux" })
+    platform: Platform = "p{rng.below(platforms)}"
+    machines.get_or_insert(platform, Set()).put(manual.graph.numbers_of(facts))
+  }
+
+  for at, prospect in reachability.survey(manual, machines, max_effort: 20_000_000) {
+    goal = manual.entries[at].slug.to_int() else continue
+    expect prospect == true_prospect(world, goal, broken)
   }
 }
 
@@ -284,14 +319,7 @@ test "plugins change no guide's route or prospect, except as a way around a fail
   for at, prospect in reachability.survey(manual, Map.of_pairs([(none, starts)])) {
     slug = manual.entries[at].slug
     size = distance(world, number(slug), broken)
-    expect prospect
-      == if size is not none {
-        :reachable
-      } else if distance(world, number(slug)) is not none {
-        :blocked(["{broken}"])
-      } else {
-        :unreachable([])
-      }
+    expect prospect == true_prospect(world, number(slug), broken)
 
     if size is not none {
       chain = planner.new_chain(manual, machine, entry => entry.slug != slug).chain
