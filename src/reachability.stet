@@ -104,6 +104,9 @@ fn pool(starts: [List<Int>]) -> Set<Int> {
 // If a route was found, `fleet` and `start` say which machine it's for.
 data Attempt { route: Route, fleet: Int = 0, start: Int = 0 }
 
+// A goal's way through one fleet's machines. `purse` is the effort that's held back for it.
+data Trial { goal: Int, next_start: Int = 0, purse: Int = 0 }
+
 // Looks for a route to each goal from any machine for which it awaits a test.
 fn try_fleets(
   graph: Graph,
@@ -113,66 +116,83 @@ fn try_fleets(
   max_effort: Int,
 ) -> Map<Int, Attempt> {
   var attempts = Map.of(goals, goal => (goal, Attempt { route: :impossible }))
+  usable = fleets.map(fleet => fleet.usable_pages(is_mended))
+  var trials = List.filled_by(fleets.size, at => {
+    // What can't be reached with all the machines' facts together needn't be tried on each.
+    pooled = graph.reach(pool(fleets[at].starts).keys(), usable[at])
+    goals
+      .filter(
+        goal => fleets[at].statuses[goal]?.awaits_test() == true
+          and pooled.may_lead_to(goal, max_chain)
+      )
+      .map(goal => Trial { goal })
+  })
 
-  // Half of the effort is held back in equal parts, so that one platform can't use it all.
-  reserved = max_effort / 2 / fleets.size
-  var effort = max_effort - reserved * fleets.size
-  for at, fleet in fleets {
-    wanted = goals.filter(goal => {
-      fleet.statuses[goal]?.awaits_test() == true and attempts[goal].route is not :found(_)
-    })
-
-    effort = max(effort, 0) + reserved
-    for goal, attempt in try_each(
-      graph,
-      fleet.starts,
-      wanted,
-      fleet.usable_pages(is_mended),
-      edit effort,
-    ) {
-      if attempt.route is not :impossible { attempts[goal] = Attempt { ..attempt, fleet: at } }
+  // In each round, half of the effort that's left is held back in equal parts, and a trial that has
+  // spent its part waits for the next. So hard pages can't use up what the easy ones need.
+  var effort = max_effort
+  while effort > 0 and trials.any(pending => not pending.is_empty()) {
+    count = trials.sum(pending => Int(pending.size))
+    purse = effort.ceil_div(2 * count)
+    effort -= purse * count
+    for at, fleet in fleets {
+      funded = trials[at].map(trial => Trial { ..trial, purse })
+      trials[at] = try_each(graph, at, fleet.starts, usable[at], funded, edit attempts, edit effort)
     }
+  }
+
+  for Trial { goal, .. } in trials.flat_map(pending => pending) {
+    if attempts[goal].route is :impossible { attempts[goal] = Attempt { route: :gave_up } }
   }
 
   attempts
 }
 
-// Looks for a route to each goal from any one of the starts.
+// Takes each trial on through the fleet's machines, and returns those whose purses run out first.
+// `spare` is the effort that's not in any purse.
 fn try_each(
   graph: Graph,
+  fleet: Int,
   starts: [List<Int>],
-  goals: [Int],
   is_usable: [Bool],
-  edit effort: Int,
-) -> Map<Int, Attempt> {
-  var attempts = Map.of(goals, goal => (goal, Attempt { route: :impossible }))
-
-  // What can't be reached with all the machines' facts together needn't be tried on each.
-  pooled = graph.reach(pool(starts).keys(), is_usable)
-  var pending = goals.filter(goal => pooled.may_lead_to(goal, max_chain))
-
-  for at, start in starts {
-    if pending.is_empty() { break }
-    if effort < 0 {
-      for goal in pending { attempts[goal] = Attempt { route: :gave_up } }
-      break
+  trials: [Trial],
+  edit attempts: Map<Int, Attempt>,
+  edit spare: Int,
+) -> List<Trial> {
+  var joining = Map<Int, List<Trial>>(), due = List<Trial>(), unfinished = List<Trial>()
+  for trial in trials {
+    if attempts[trial.goal].route is :found(_) {
+      spare += trial.purse
+    } else {
+      joining.get_or_insert(trial.next_start, []).push(trial)
     }
-
-    reach = graph.reach(start, is_usable)
-    effort -= reach.work + pending.size
-
-    // Half of the effort is held back in equal parts, so that the first pages can't use it all.
-    reserved = max(effort, 0) / 2 / pending.size
-    effort -= reserved * pending.size
-    pending.retain(goal => {
-      effort += reserved
-      route = graph.route(reach, goal, max_chain, edit effort, reserved)
-      if route is not :impossible { attempts[goal] = Attempt { route, start: at } }
-      route is not :found(_)
-    })
   }
 
-  attempts
+  for at, start in starts {
+    due += joining.swap_remove(at) else []
+    if due.is_empty() { continue }
+
+    // Every trial has a use for the reach, so they only pay for it once there's nothing to spare.
+    reach = graph.reach(start, is_usable)
+    cost = reach.work + due.size
+    toll = if spare > 0 { 0 } else { cost.ceil_div(due.size) }
+    spare -= cost
+
+    for Trial { goal, purse, .. } in replace(edit due, []) {
+      spare += purse
+      before = spare
+      route = graph.route(reach, goal, max_chain, edit spare, reserved: purse)
+      if route is not :impossible { attempts[goal] = Attempt { route, fleet, start: at } }
+      if route is :found(_) or at + 1 == starts.size { continue }
+
+      left = max(purse - toll - (before - spare), 0)
+      spare -= left
+      trial = Trial { goal, next_start: at + 1, purse: left }
+      if left > 0 { due.push(trial) } else { unfinished.push(trial) }
+    }
+  }
+
+  unfinished
 }
 
 // Returns the failed pages on the route, without any that there's a way around.

@@ -51,10 +51,9 @@ test "a search that gave up on one machine isn't settled by another that has no 
 
 test "a page isn't called unreachable if the effort runs out before its machine is tried" {
   manual = Manual([page("on-a-mac", Effects { needs: ["mac"] })], now)
-  starts: List<List<Int>> = [[], manual.graph.numbers_of(["mac"])]
-  var plenty = stage_effort, spent = 0
-  expect try_each(manual.graph, starts, [0], [true], edit plenty).get(0)?.route == :found([0])
-  expect try_each(manual.graph, starts, [0], [true], edit spent).get(0)?.route == :gave_up
+  machines: Machines = Map.of_pairs([(none, Set.of([manual.graph.numbers_of(["mac"])]))])
+  expect survey(manual, machines).get(0) == :reachable
+  expect survey(manual, machines, max_effort: 0).get(0) == :undecided
 }
 
 fn World.can_reach(self, starts: [Int], goal: Int, is_usable: [Bool]) -> Bool {
