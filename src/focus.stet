@@ -14,10 +14,12 @@ type Outsiders =
   | followed  // Its other needs join the facts. That's exact, but may take in the whole manual.
 
 type Focus {
-  facts: Set<Int>,  // Those that a route could need. Each has the same position in the lists below.
-  creators: List<List<Int>>,  // The pages that are worth trying for it.
-  companions: List<BitSet>,  // The positions of the facts that may hold at the same time as it.
-  is_partial: Bool,  // Whether any outsider was left out.
+  facts: Set<Int>,  // Those that a route could need. The other fields number them by position here.
+  nodes: Map<Int, Node>,  // The goal and the pages that are worth trying, with only those facts.
+  creators: List<List<Int>>,
+  to_fact: List<Int>,
+  companions: List<BitSet>,  // For each fact, those that may hold at the same time.
+  is_partial: Bool,          // Whether any outsider was left out.
 }
 
 // A focus on the goal's own facts. They're these, the needs of the easiest page that creates each,
@@ -103,11 +105,15 @@ fn Graph.focus(
 
   start = positions_in(facts, facts.keys().filter(fact => reach.to_fact[fact] == 0))
   companions = try find_companions(nodes, start, facts.size, edit effort)
-  Focus { facts, creators, companions, is_partial }
+  var by_page = Map.of_pairs([(goal, @nodes[goal].renumbered(facts))])
+  for at, node in take nodes { by_page[pages.key_at(at)] = node }
+  to_fact = facts.map(fact => reach.to_fact[fact])
+  Focus { facts, nodes: by_page, creators, to_fact, companions, is_partial }
 }
 
 fn Graph.remoteness(self, reach: Reach, page: Int) -> (Int, Int, Int) {
-  (reach.to_page[page], reach.estimate(@nodes[page].needs), @nodes[page].needs.size)
+  needs = @nodes[page].needs
+  (reach.to_page[page], needs.sum(fact => reach.to_fact[fact]), needs.size)
 }
 
 fn Node.fact_count(self) -> Int { @needs.size + @creates.size + @destroys.size }
@@ -186,15 +192,10 @@ fn find_companions(
   }
 }
 
-fn Focus.position(self, fact: Int) -> Int {
-  @facts.position(fact) else panic("a focus has every need of its pages")
-}
-
-// If this is false, no run of the pages leaves all these facts true.
-fn Focus.may_hold(self, wanted: [Int]) -> Bool {
-  positions = wanted.map(fact => @position(fact))
-  together = bits_of(positions)
-  positions.all(at => @companions[at].has_all(together))
+// If this is false, no run of the pages leaves all the wanted facts true. It only tests the pairs
+// that have one which was just `added`, since a search has tested the others.
+fn Focus.may_hold(self, wanted: [Int], added: [Int]) -> Bool {
+  added.all(fact => wanted.all(other => @companions[fact].has(other)))
 }
 
 // Looks further, when no route was found among the goal's own facts. Widening copes with a crowd of

@@ -71,9 +71,6 @@ pub type Reach {
 // If this is false, no route to the page is short enough.
 pub fn Reach.may_lead_to(self, page: Int, max_size: Int) -> Bool { @to_page[page] < max_size }
 
-// Roughly how many pages it takes to have all these facts. It's 0 just when the machine has them.
-fn Reach.estimate(self, wanted: [Int]) -> Int { wanted.sum(fact => @to_fact[fact]) }
-
 // Whether a route may go through the page at all.
 pub spec fn Reach.allows(self, page: Int) -> Bool {
   0 <= page < @to_page.size and @to_page[page] < out_of_reach
@@ -220,8 +217,10 @@ inline fn spend<T>(edit effort: Int, limit: Int, work: fn(edit Int) -> T) -> T {
   outcome
 }
 
-fn Graph.creators_of(self, fact: Int, focus: Focus?) -> [Int] {
-  if focus is some(narrowed) { narrowed.creators[narrowed.position(fact)] } else { @creators[fact] }
+// A focus has its own numbers for facts.
+fn Graph.node_of(self, page: Int, focus: Focus?) -> read Node {
+  narrowed = focus else return @nodes[page]
+  narrowed.nodes.get(page) else panic("a focus has its goal and its creators")
 }
 
 // `effort` goes down by about one for each fact that's handled, and this gives up if it runs out.
@@ -242,29 +241,37 @@ fn Graph.search(
   if not reach.may_lead_to(goal, max_size) { return :impossible }
   if reach.to_page[goal] == 0 { return :found([goal]) }
 
-  var tails: List<Tail> = [Tail { page: goal, needs: @nodes[goal].needs, size: 1, rest: none }]
+  creators = if focus is some(narrowed) { narrowed.creators[..] } else { @creators[..] }
+  to_fact = if focus is some(narrowed) { narrowed.to_fact[..] } else { reach.to_fact[..] }
+  goal_needs = @node_of(goal, focus).needs
+  if focus is some(narrowed) and not narrowed.may_hold(goal_needs, goal_needs) {
+    return :impossible
+  }
+
+  var tails: List<Tail> = [Tail { page: goal, needs: goal_needs, size: 1, rest: none }]
   var shortest = Map<List<Int>, Int>()  // The size of the shortest tail that has these needs.
   var open = Heap.of([(0, 0, 0)], (a, b) => a < b)  // A route's likely size, what's left, its tail.
+  var needs = List<Int>()  // Most are turned down, so this is reused.
   while open.pop((a, b) => a < b) is some((_, _, at)) {
     invariant every tail in tails { tail.size >= 1 and reach.allows(tail.page) }
 
     Tail { needs: wanted, size, .. } = copy tails[at]
-    effort -= wanted.sum(fact => Int(@creators_of(fact, focus).size))
+    effort -= wanted.sum(fact => Int(creators[fact].size))
     if effort < 0 { return :gave_up }
 
-    for page in as_set(wanted.flat_map(fact => @creators_of(fact, focus))) {
+    for page in as_set(wanted.flat_map(fact => creators[fact])) {
       if page == goal or reach.to_page[page] + size >= max_size { continue }
-      effort -= wanted.size + @nodes[page].needs.size
+      node = @node_of(page, focus)
+      effort -= wanted.size + node.needs.size
       if effort < 0 { return :gave_up }
 
-      var needs = @nodes[page].needs_before(wanted) else continue
-      if focus is some(narrowed) { needs.retain(fact => narrowed.facts.has(fact)) }
-      if needs.any(fact => reach.to_fact[fact] + size >= max_size) { continue }
+      if not node.find_needs_before(wanted, edit needs) { continue }
+      if needs.any(fact => to_fact[fact] + size >= max_size) { continue }
+      if focus is some(narrowed) and not narrowed.may_hold(needs, node.needs) { continue }
       if shortest.get(needs) is some(known) and known <= size + 1 { continue }
       shortest[needs] = size + 1
-      if focus is some(narrowed) and not narrowed.may_hold(needs) { continue }
 
-      left = reach.estimate(needs)
+      left = needs.sum(fact => to_fact[fact])
       tails.push(Tail { page, needs, size: size + 1, rest: at })
       if left == 0 { return :found(pages_of_last(tails)) }
       open.push((size + left, left, tails.size - 1), (a, b) => a < b)
@@ -274,12 +281,25 @@ fn Graph.search(
   :impossible
 }
 
-// Returns what has to be true before this page for `wanted` to be true after it, or none if the
-// page leaves one of those destroyed.
-fn Node.needs_before(self, wanted: [Int]) -> List<Int>? {
-  kept = wanted.filter(fact => not @creates.has(fact))
-  if kept.any(fact => @destroys.has(fact)) { return none }
-  as_set(kept + @needs)
+// Sets `before` to what has to be true before this page for `wanted` to be true after it. Returns
+// false if the page leaves one of those destroyed.
+fn Node.find_needs_before(self, wanted: [Int], edit before: List<Int>) -> Bool {
+  // A search spends most of its time here, so this merges the two sorted lists in one pass.
+  before.clear()
+  var next = 0
+  for fact in wanted {
+    if @creates.has(fact) { continue }
+    if @destroys.has(fact) { return false }
+    while next < @needs.size and @needs[next] <= fact {
+      if @needs[next] < fact { before.push(@needs[next]) }
+      next += 1
+    }
+
+    before.push(fact)
+  }
+
+  before.extend(@needs[next..])
+  true
 }
 
 fn pages_of_last(tails: [Tail]) -> List<Int> {
