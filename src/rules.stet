@@ -312,6 +312,14 @@ spec fn State.is_backed(self) -> Bool {
   }
 }
 
+spec fn State.adds_standing_results(self, was: State) -> Bool {
+  every key: (Text, Text) {
+    if was.results.row(key) is none and @results.row(key) is some(found) {
+      not @is_withdrawn(found.tester, key.1)
+    }
+  }
+}
+
 spec fn State.has_pass(self, slug: Text, revision: Int, name: Platform) -> Bool {
   any id: Text {
     @results.row((slug, id)) is some(found)

@@ -319,6 +319,10 @@ pub fn State.take_outcome(
     }
   }
 
+  // The proofs of the stored rules need these.
+  claim if (old self).is_consistent() { @is_consistent() }
+  claim if (old self).is_backed() and @adds_standing_results(old self) { @is_backed() }
+
   // After a pass, a chain that's still good goes on as it was.
   claim if succeeds
       and outcome is :passed
@@ -393,6 +397,8 @@ fn State.save_result(
   doubted_setup: [Text],
   take note: Note,
 ) {
+  claim if (old self).is_backed() and @adds_standing_results(old self) { @is_backed() }
+
   (step, id) = (machine.chain[0], tx.new_id())
 
   // If the page has been deleted, only the result is left to save.
