@@ -41,7 +41,7 @@ None.
   brings back nothing that was dismissed, withdrawn or from before a deletion.
 - A dismissal for a platform covers just the failures that came from it, whether or not it's listed.
   A well-formed name with no failure to dismiss, such as `mca`, gets 204. An empty, malformed or second
-  name gets 400.
+  name gets 400. A body of over 64 KiB gets 413, and a chunked one counts as a body even if it's empty.
 - Describing a machine without a `platform` leaves it with none.
 - A correction isn't a new description. The machine keeps its platform, its first failure, its setups and
   the revisions that failed or were skipped on it. Nor does it count as using the machine, for either of

@@ -91,7 +91,9 @@ from that platform's results and from the failures of machines with no platform.
 - `blocked`: none can, but one could if the failed pages that it's `behind` worked.
 - `unreachable`: none could even then, in a chain of up to 24 pages. `missing` has its needs that no
   machine has and no page creates.
-- `undecided`: the declarations are so tangled that the search gave up. The report is one request, so
+- `undecided`: the search gave up, since the page's own route is tangled or too long. Effort is held back
+  for each page, so a few dozen such pages don't cost easy ones their answers, even on 900 machines. But
+  a page that's hard on many machines may not be tried on all of them. And the report is one request, so
   if hundreds of pages are that hard, each of the others gets a smaller share of its effort. The
   platforms share that effort too, so a platform's own report may settle a page that the plain one can't.
 
@@ -132,7 +134,7 @@ tracked (see NOTES.md), finding its setups and keeping them through a correction
 - A step's verdict is `failed` just when it failed, nothing had failed on that machine since it was
   described, and `doubted_setup` is empty. That has just the pages of the stale steps in its setup, and
   those that the machine passed at an earlier revision, whose latest leaves one of its needs destroyed,
-  where no later pass created that need.
+  where no later pass created that need. That the count of a page's revisions is its latest is only tested.
 - A machine's facts change as the step declared after a pass, lose all that it creates or destroys
   after a failure, and stay the same after a skip.
 - If a page lists platforms, a result on one doesn't change its status on another, so it makes no step
@@ -152,6 +154,8 @@ tracked (see NOTES.md), finding its setups and keeping them through a correction
 - A correction changes no result, page or other machine, and one that's refused changes nothing. It's
   taken if the lengths of the description and `add` come to 200 or less. Just which others get 409, and
   which get 400, is only tested.
+- A dismissal clears just the failures that came from the platform that it names, or all of them if it
+  names none. Which requests are refused, and that those clear nothing, is only tested.
 - Asking again leaves a chain alone, and so does a pass if the rest of the chain isn't stale.
 - A reply shows each step with the number, page, revision and link that its result will count for,
   and marks it as stale just when it is.
@@ -181,12 +185,15 @@ rule out a panic or a request that runs out of time, either of which fails and s
   would give it, and which pages are held back from whom. These are compared with the model too.
 - The number that a withdrawal returns, that its sender's later results count, and that `doubted_setup`
   is sorted and has no repeats.
-- That a page which was saved before there were platforms keeps its status.
+- That up to 48 hard pages, on up to 900 machines and eight platforms, change no other page's place in the
+  report.
+- That a page which was saved before there were platforms keeps its status, and that a chain which was
+  saved before its steps had numbers of their own keeps those that it showed.
 - The order of the queue, who may read what, who may appoint or remove members, and that no reply to
   another volunteer gives away an idle machine.
 - Simultaneous requests, and crashes and disk faults while a result is saved.
 - The largest manual, of 5,000 pages, through the built server. By hand, with the worst such manuals
-  that we could make, a request for work took up to 0.3 s, a detour 0.3 s and the report 4.4 s. With
+  that we could make, a request for work took up to 0.3 s, a detour 0.3 s and the report 4.8 s. With
   4,900 hard pages at the head of the queue, it took 123 requests to get past them. A withdrawal reads
   all the results of the pages that it changes. That took 0.5 s for a million, and a change gets about
   a second, so at twice that it may be refused. A change of list reads all of its page's results too, and
