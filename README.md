@@ -134,7 +134,7 @@ tracked (see NOTES.md), finding its setups and keeping them through a correction
 - A step's verdict is `failed` just when it failed, nothing had failed on that machine since it was
   described, and `doubted_setup` is empty. That has just the pages of the stale steps in its setup, and
   those that the machine passed at an earlier revision, whose latest leaves one of its needs destroyed,
-  where no later pass created that need. That the count of a page's revisions is its latest is only tested.
+  where no later pass created that need. Finding that latest revision is only tested.
 - A machine's facts change as the step declared after a pass, lose all that it creates or destroys
   after a failure, and stay the same after a skip.
 - If a page lists platforms, a result on one doesn't change its status on another, so it makes no step
@@ -177,7 +177,8 @@ rule out a panic or a request that runs out of time, either of which fails and s
   be, that a detour keeps the most goals, and that a page which is stuck behind a failure is reported
   as `blocked`, with failures that explain it. These are compared with a brute-force model on small
   random manuals. New chains and the report are also compared on manuals of 149 pages that are shaped
-  like a real product's, with up to 2,400 plugins added. The searches have a limited effort, so they can miss a route.
+  like a real product's, with up to 2,400 plugins added. The searches have a limited effort, so they can
+  miss a route.
 - That pages which are out of reach hide no others from someone who keeps asking, even if the manual
   changes meanwhile, and that the search for work ends. So is finding a page that was passed over, once
   a correction has given the machine its needs.
