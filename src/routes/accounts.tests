@@ -1,6 +1,6 @@
 import json
-import server/scenarios { anonymous, as_user }
-import /src/scenes { publish, sign_up, with_server }
+import server/scenarios { anonymous, as_user, kill, start }
+import /src/scenes { new_machine, publish, sign_up, with_server }
 
 with scenarios
 
@@ -38,5 +38,35 @@ test "an admin can appoint and remove a member, whatever name they joined with" 
     expect publish(ann, "install").status() == 201
     expect admin.delete(path).status() == 204
     expect ann.get("/pages").status() == 401
+  })
+}
+
+test "logging out ends one session and leaves the other, even after a restart" {
+  with_server(() => {
+    (first, second) = (sign_up("ann"), scenes.log_in("ann"))
+    path = new_machine(first, "linux")
+    expect first.post("/logout", "").status() == 204
+    expect first.get(path).status() == 401 and second.get(path).status() == 200
+
+    kill()
+    start([])
+    expect first.get(path).status() == 401 and second.get(path).status() == 200
+  })
+}
+
+test "nobody can demote or remove an admin, who can only leave" {
+  with_server(() => {
+    (admin, wes) = (scenes.log_in("boss"), sign_up("wes"))
+    expect admin.put("/members/wes/role", `{"role":"admin"}`).status() == 204
+    for caller in [admin, wes] {
+      demotion = caller.put("/members/wes/role", `{"role":"writer"}`)
+      for refusal in [demotion, caller.delete("/members/wes")] {
+        expect refusal.status() == 403 and refusal.contains("outranked")
+      }
+    }
+
+    expect wes.get("/report").status() == 200
+    expect wes.delete("/me").status() == 204
+    expect wes.get("/report").status() == 401
   })
 }

@@ -1,3 +1,4 @@
+import json
 import server/scenarios { anonymous, kill, start }
 import /src/scenes { Tester, log_in, publish, sign_up, with_server }
 
@@ -29,6 +30,23 @@ test "a misspelled fact or slug is refused" {
     writer = log_in("boss")
     expect publish(writer, "install", needs: "Linux").status() == 400
     expect publish(writer, "Install").status() == 404
+  })
+}
+
+test "an edit is refused if its title, its text or its needs are too long" {
+  with_server(() => {
+    writer = log_in("boss")
+    _ = publish(writer, "install")
+    [too_long, longest] = [101, 100].map(count => {
+      json.object().put("title", "é".repeat(count)).put("text", "Run it.").finish()
+    }) else panic("there are two")
+
+    expect writer.put("/pages/install", too_long).status() == 400
+    expect publish(writer, "install", text: "x".repeat(100_001)).status() == 400
+    needs = List.filled_by(33, n => "need-{n}").join(" ")
+    expect publish(writer, "install", needs).status() == 400
+    expect writer.get("/pages/install").int_at("revision") == 1
+    expect writer.put("/pages/install", longest).status() == 200
   })
 }
 

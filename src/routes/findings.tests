@@ -151,3 +151,21 @@ test "a result that's sent during a withdrawal is withdrawn or counts, and a lat
     expect withdraw_by(admin, "a").int_at("withdrawn") == if is_withdrawn { 1 } else { 2 }
   })
 }
+
+test "a page's results are listed in batches of 1 to 200, newest first" {
+  with_server(() => {
+    (writer, testers) = (log_in("boss"), [Tester("ann"), Tester("bo"), Tester("cy")])
+    _ = publish(writer, "faq")
+    for tester in testers { expect tester.ask() == "faq" }
+    for tester in testers { _ = tester.report("passed") }
+
+    first = writer.get("/pages/faq/results?limit=2")
+    expect first.int_at("items.size") == 2
+    expect [0, 1].map(at => first.text_at("items.{at}.tester")) == ["cy", "bo"]
+    rest = writer.get("/pages/faq/results?limit=2&from={first.text_at("next")}")
+    expect rest.int_at("items.size") == 1 and rest.text_at("items.0.tester") == "ann"
+    expect not rest.body.contains(`"next"`)
+    expect [200, 0, 201].map(limit => writer.get("/pages/faq/results?limit={limit}").status())
+      == [200, 400, 400]
+  })
+}

@@ -168,6 +168,30 @@ test "of two results that are sent at once for a step, only one counts" {
   })
 }
 
+test "a result that's repeated with its idempotency key gets the same reply, and counts once" {
+  with_server(() => {
+    (writer, ann) = (log_in("boss"), Tester("ann"))
+    _ = publish(writer, "install", needs: "linux", creates: "app")
+    _ = (publish(writer, "backup", needs: "app"), ann.ask())
+    with_key = Tester { ..ann, client: ann.client.with_header("idempotency-key", "first-pass") }
+    (first, second) = (with_key.send(1, "passed"), with_key.send(1, "passed"))
+    expect first.status() == 200 and second.status() == 200 and second.body == first.body
+    expect ann.send(1, "passed").status() == 409
+    expect writer.get("/pages/install/results").int_at("items.size") == 1
+    expect chain_in(ann.machine()) == "backup" and ann.machine().int_at("chain.0.step") == 2
+  })
+}
+
+test "a note may have 4,000 bytes, and a result with a longer one doesn't count" {
+  with_server(() => {
+    (writer, ann) = (log_in("boss"), Tester("ann"))
+    _ = (publish(writer, "install"), ann.ask())
+    expect ann.send(1, "failed", "n".repeat(4_001)).status() == 400
+    expect status_of(writer, "install") == "untested"
+    expect ann.send(1, "failed", "n".repeat(4_000)).text_at("verdict") == "failed"
+  })
+}
+
 test "a pass that's sent during an edit is outdated, whichever is saved first" {
   with_server(() => {
     (writer, ann) = (log_in("boss"), Tester("ann"))
@@ -365,6 +389,20 @@ test "a page isn't blamed if an earlier one is now known to destroy one of its n
     expect judgment_in(reply) == `inconclusive ["cleanup"]`
     expect reply.json_at("facts") == `["db","linux"]`
     expect status_of(writer, "dump") == "inconclusive"
+  })
+}
+
+test "adding back a destroyed need doesn't clear the doubt, and a new description does" {
+  with_server(() => {
+    (writer, ann) = set_up_cleanup()
+    _ = (ann.ask(), ann.report("passed"))
+    _ = publish(writer, "cleanup", needs: "linux", destroys: "db")
+    expect ann.correct(`{"add":["db"]}`).status() == 200
+    expect judgment_in(ann.send(2, "failed")) == `inconclusive ["cleanup"]`
+
+    ann.describe("db")
+    expect ann.ask() == "dump" and ann.machine().int_at("chain.0.step") == 3
+    expect judgment_in(ann.send(3, "failed")) == "failed []"
   })
 }
 
