@@ -36,6 +36,10 @@ pub fn publish(
   writer.put("/pages/{slug}", draft.finish())
 }
 
+pub fn set_views(writer: TestClient, slug: Str, views: Int) -> Reply {
+  writer.put("/pages/{slug}/views", json.object().put("views", views).finish())
+}
+
 fn machine_form(name: Str, has: Str, platform: Str?) -> Text {
   form = json.object().put("name", name).put("facts", names(has))
   if platform is some(named) { form.put("platform", named).finish() } else { form.finish() }
@@ -54,7 +58,7 @@ pub fn publish_backup_manual() -> TestClient {
   _ = publish(writer, "load", needs: "installed", creates: "data")
   _ = publish(writer, "backup", needs: "installed data", creates: "backup")
   _ = publish(writer, "restore", needs: "installed backup", creates: "data", destroys: "data")
-  _ = writer.put("/pages/restore/views", `{"views":900}`)
+  _ = set_views(writer, "restore", 900)
   writer
 }
 
@@ -86,7 +90,7 @@ pub fn publish_server_manual() -> TestClient {
     _ = publish(writer, slug, needs, creates, destroys)
   }
 
-  _ = writer.put("/pages/audit/views", `{"views":900}`)
+  _ = set_views(writer, "audit", 900)
   writer
 }
 

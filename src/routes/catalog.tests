@@ -54,7 +54,7 @@ test "old revisions stay readable, and neither a repeat nor a view count is an e
   with_server(() => {
     (writer, ann) = (log_in("boss"), sign_up("ann"))
     for text in ["one", "two", "two"] { _ = publish(writer, "install", text: text) }
-    expect writer.put("/pages/install/views", `{"views":70}`).int_at("views") == 70
+    expect scenes.set_views(writer, "install", 70).int_at("views") == 70
     expect ann.get("/pages/install").int_at("revision") == 2
     expect ann.get("/pages/install/revisions/1").text_at("text") == "one"
     expect ann.get("/pages/install/revisions/3").status() == 404

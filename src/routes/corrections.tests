@@ -2,7 +2,7 @@
 import json
 import tasks
 import server/scenarios { Reply, TestClient, anonymous, kill, start, wait }
-import /src/scenes { Tester, chain_in, log_in, publish, sign_up, status_of, with_server }
+import /src/scenes { Tester, chain_in, log_in, publish, set_views, sign_up, status_of, with_server }
 
 with scenarios
 
@@ -125,7 +125,7 @@ test "a chain is rerouted if a correction removes a fact that it needs" {
 test "a stale step is kept by a correction, and left out of its detour" {
   with_server(() => {
     (writer, ann) = set_up()
-    _ = writer.put("/pages/install/views", `{"views":900}`)  // This makes it a goal.
+    _ = set_views(writer, "install", 900)  // This makes it a goal.
     _ = (ann.correct(`{"add":["docker"]}`), ann.ask(), writer.delete("/pages/backup"))
     kept = ann.correct(`{"name":"desk","remove":["vpn"]}`)
     expect steps_in(kept) == "1:install 2:backup 3:compose"
@@ -143,7 +143,7 @@ test "a correction leaves the step that its owner is partway through" {
     _ = publish(writer, "wipe", needs: "db", creates: "clean", destroys: "db")
     _ = publish(writer, "compose", needs: "clean docker")
     _ = publish(writer, "dump", needs: "db")
-    _ = (writer.put("/pages/compose/views", `{"views":99}`), ann.ask())
+    _ = (set_views(writer, "compose", 99), ann.ask())
     expect steps_in(ann.machine()) == "1:wipe 2:compose"
 
     expect steps_in(ann.correct(`{"remove":["docker"]}`)) == "1:wipe"

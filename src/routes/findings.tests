@@ -2,8 +2,8 @@ import json
 import tasks
 import server/scenarios { kill, start, wait }
 import /src/scenes {
-  Tester, log_in, publish, publish_backup_manual, publish_server_manual, with_server, status_of,
-  withdraw_by,
+  Tester, log_in, publish, publish_backup_manual, publish_server_manual, set_views, with_server,
+  status_of, withdraw_by,
 }
 
 with scenarios
@@ -43,7 +43,7 @@ test "a machine that's already past a failure counts only while it's in use" {
 test "a page that's far behind a failed upgrade is blocked, and not undecided" {
   with_server(() => {
     (writer, ann) = (publish_server_manual(), Tester("ann", "installed v1 stopped backup"))
-    _ = writer.put("/pages/upgrade/views", `{"views":90000}`)
+    _ = set_views(writer, "upgrade", 90_000)
     _ = (ann.ask(), ann.report("failed"), ann.describe("fresh"))
     expect writer.get("/report").json_at("failed")
       == `[{"page":"upgrade","blocks":["audit"],"platforms":[]}]`

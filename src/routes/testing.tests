@@ -1,9 +1,8 @@
-import json
 import tasks
 import server/scenarios { TestClient, kill, start, wait }
 import /src/scenes {
   Tester, chain_in, log_in, new_machine, publish, publish_backup_manual, publish_server_manual,
-  sign_up, status_of, with_server,
+  set_views, sign_up, status_of, with_server,
 }
 
 with scenarios
@@ -67,7 +66,7 @@ fn prepare_for_guides(writer: TestClient, ann: Tester) -> Text {
   }
 
   needs = "running sso tls ftp search data"
-  _ = (publish(writer, "audit", needs), writer.put("/pages/audit/views", `{"views":900}`))
+  _ = (publish(writer, "audit", needs), set_views(writer, "audit", 900))
   "{needs} {plugins.join(" ")}"
 }
 
@@ -77,7 +76,7 @@ test "the page behind a hundred guides is handed out, and then the search for wo
     needs = prepare_for_guides(writer, ann)
     for n in 0..100 {
       _ = publish(writer, "guide-{n}", needs)
-      _ = writer.put("/pages/guide-{n}/views", `{"views":1000}`)
+      _ = set_views(writer, "guide-{n}", 1_000)
     }
 
     chain = ann.keep_asking()
@@ -309,9 +308,9 @@ fn set_up_backup(bo_tries: Str = "install") -> (TestClient, Tester, Tester) {
   _ = publish(writer, "install", creates: "app")
   _ = publish(writer, "load-data", needs: "app", creates: "data")
   _ = publish(writer, "backup", needs: "data")
-  _ = writer.put("/pages/firewall/views", `{"views":900}`)
+  _ = set_views(writer, "firewall", 900)
   expect ann.ask() == "firewall install load-data backup"
-  _ = writer.put("/pages/{bo_tries}/views", `{"views":9000}`)
+  _ = set_views(writer, bo_tries, 9_000)
   expect bo.ask().starts_with(bo_tries)
   for _ in 0..2 { expect ann.report("passed").json_at("doubted_setup") == "[]" }
   expect chain_in(ann.report("passed")) == "backup"
@@ -371,7 +370,7 @@ test "a page is blamed if the doubt has been dismissed, or isn't about its setup
 fn set_up_cleanup() -> (TestClient, Tester) {
   (writer, ann) = (log_in("boss"), Tester("ann", "linux db"))
   _ = (publish(writer, "cleanup", needs: "linux"), publish(writer, "dump", needs: "db"))
-  _ = writer.put("/pages/cleanup/views", `{"views":999}`)
+  _ = set_views(writer, "cleanup", 999)
   (writer, ann)
 }
 
@@ -420,7 +419,7 @@ test "it's blamed if a later page made that need again" {
   with_server(() => {
     (writer, ann) = set_up_cleanup()
     _ = publish(writer, "seed", needs: "linux", creates: "db")
-    _ = writer.put("/pages/seed/views", `{"views":99}`)
+    _ = set_views(writer, "seed", 99)
     expect ann.ask() == "cleanup seed dump"
     _ = (ann.report("passed"), ann.report("passed"))
     _ = publish(writer, "cleanup", needs: "linux", destroys: "db")
@@ -435,7 +434,7 @@ test "a goal that one detour uses to set up isn't lost by the next" {
     _ = publish(writer, "get-tools", creates: "tools")
     _ = publish(writer, "compile", needs: "tools", creates: "app")
     _ = publish(writer, "launch", needs: "app")
-    _ = writer.put("/pages/launch/views", `{"views":900}`)
+    _ = set_views(writer, "launch", 900)
     expect ann.ask() == "download launch get-tools compile"
     expect chain_in(ann.report("skipped")) == "get-tools compile launch"
 
@@ -452,7 +451,7 @@ test "a detour changes the order of its goals, rather than drop one" {
     _ = publish(writer, "uninstall", needs: "app", destroys: "app data")
     _ = publish(writer, "tls", needs: "app")
     for (slug, views) in [("load-data", 90_000), ("uninstall", 3_000), ("tls", 500)] {
-      _ = writer.put("/pages/{slug}/views", json.object().put("views", views).finish())
+      _ = set_views(writer, slug, views)
     }
 
     expect ann.ask() == "load-data uninstall install tls"
@@ -514,7 +513,7 @@ test "a detour may take 24 pages, and no more" {
     parts = each(23, 24)
     _ = publish(writer, "download", creates: "part-{parts}")
     _ = publish(writer, "launch", needs: "part-{parts}")
-    _ = writer.put("/pages/launch/views", `{"views":900}`)
+    _ = set_views(writer, "launch", 900)
     expect ann.ask() == "download launch"
 
     for n in 1..=parts { _ = publish(writer, "make-{n}", "part-{n - 1}", "part-{n}") }
