@@ -37,7 +37,7 @@ fn State.mark_passed(edit self, slug: Str) {
 }
 
 // The server's manual with 13 plugins. Everything but `audit` has passed.
-fn with_plugins() -> State {
+fn with_audit_untested() -> State {
   var state = State {}
   for (slug, needs, creates, destroys) in server_manual {
     state.add(slug, needs, creates, destroys)
@@ -56,7 +56,7 @@ fn guide_needs() -> Text {
   "running sso tls ftp search data {List.filled_by(13, i => "plugin-{i + 1}").join(" ")}"
 }
 
-// With the least effort, each request looks at one page that's out of reach.
+// Asks until the search for work ends, and returns the chain's pages.
 fn State.keep_asking(self, edit machine: Machine, max_effort: Int = sweep_effort) -> List<Text> {
   for _ in 0..20 {
     @find_work(edit machine, now, max_effort)
@@ -67,14 +67,14 @@ fn State.keep_asking(self, edit machine: Machine, max_effort: Int = sweep_effort
 }
 
 test "popular guides that are out of reach don't hide the page behind them" {
-  var state = with_plugins(), machine = Machine("laptop", ["fresh"], now)
+  var state = with_audit_untested(), machine = Machine("laptop", ["fresh"], now)
   for n in 0..each(30, 100, 1_000) { state.add("guide-{n}", guide_needs(), views: 1_000) }
   chain = state.keep_asking(edit machine)
   expect chain.size == 12 and chain.last() == "audit"
 }
 
-test "nor do they hide it by creating a fact that it needs" {
-  var state = with_plugins(), machine = Machine("laptop", ["fresh"], now)
+test "guides that are out of reach don't hide a page by creating a fact that it needs" {
+  var state = with_audit_untested(), machine = Machine("laptop", ["fresh"], now)
   fact = each("running", "stopped", "data", "backup")
   for n in 0..4_000 {
     state.add("guide-{n}", guide_needs(), "{fact} own-{n}", views: 1_000)
@@ -97,15 +97,16 @@ fn with_dead_ends() -> State {
   state
 }
 
-fn State.is_searching(self, edit machine: Machine) -> Bool {
-  @find_work(edit machine, now, max_effort: 1)
-  machine.sweep.is_unfinished
-}
+// With so little effort, a request looks at one page that's out of reach.
+fn State.ask_briefly(self, edit machine: Machine) { @find_work(edit machine, now, max_effort: 1) }
 
 test "a search goes on for just as long as there are pages left to look at" {
   var state = with_dead_ends(), machine = Machine("laptop", ["off"], now)
   state.add("mac-only", "mac")
-  expect List.filled_by(4, _ => state.is_searching(edit machine)) == [true, true, false, false]
+  for is_unfinished in [true, true, false, false] {
+    state.ask_briefly(edit machine)
+    expect machine.sweep.is_unfinished == is_unfinished
+  }
 
   // What was ruled out for one description isn't for the next.
   machine.describe("laptop", ["on", "off", "a"], now)
@@ -115,7 +116,8 @@ test "a search goes on for just as long as there are pages left to look at" {
 test "a page that jumps the queue partway through a search is still found" {
   var state = with_dead_ends(), machine = Machine("laptop", ["off"], now)
   state.add("use", "on")
-  expect state.is_searching(edit machine)
+  state.ask_briefly(edit machine)
+  expect machine.sweep.is_unfinished
   _ = state.pages.update("use", page => page.views = 9_000)
   expect state.keep_asking(edit machine, 1) == ["switch-on", "use"]
 }
@@ -125,7 +127,7 @@ test "a page that was passed over is found once there's a way to it, during a se
   state.add("spare", "", "on a")
   state.mark_passed("spare")
   _ = state.pages.update("spare", page => page.record(1, :failed))
-  for _ in 0..each(1..=3) { _ = state.is_searching(edit machine) }
+  for _ in 0..each(1..=3) { state.ask_briefly(edit machine) }
 
   if each(false, true) {
     _ = state.pages.update("spare", page => page.dismiss_failure())
@@ -141,7 +143,7 @@ test "a writer who edits between every two requests can't hold a search back" {
   state.add("use", "on")
   for n in 0..4 {
     state.add("end-a", "on off a", creates: "thing-{n}", views: 30)
-    _ = state.is_searching(edit machine)
+    state.ask_briefly(edit machine)
   }
 
   expect machine.chain.map(step => step.page) == ["switch-on", "use"]
@@ -149,7 +151,7 @@ test "a writer who edits between every two requests can't hold a search back" {
 
 test "a page that was passed over is found once a correction gives the machine its needs" {
   var state = with_dead_ends(), machine = Machine("laptop", ["off"], now)
-  for _ in 0..each(1..=3) { _ = state.is_searching(edit machine) }
+  for _ in 0..each(1..=3) { state.ask_briefly(edit machine) }
 
   // This doesn't change which pages the machine could set up with.
   state.take_correction("ann", edit machine, Correction { add: ["on", "a"] }, now)
@@ -162,7 +164,7 @@ test "a correction that changes no fact doesn't set a search back" {
   correction = Correction { name: "desk", add: ["off"], remove: ["on"] }
   for _ in 0..4 {
     state.take_correction("ann", edit machine, correction, now)
-    _ = state.is_searching(edit machine)
+    state.ask_briefly(edit machine)
   }
 
   expect machine.chain.map(step => step.page) == ["switch-on", "use"]
@@ -177,7 +179,7 @@ fn with_basics() -> State {
 }
 
 // `guide` takes seven pages. It needs none of the plugins, which each start or stop the server.
-fn with_guide(count: Int) -> State {
+fn with_plugins(count: Int) -> State {
   var state = with_basics()
   state.add("tls", "stopped", "tls")
   state.add("ldap", "running", "ldap")
@@ -196,36 +198,45 @@ fn with_guide(count: Int) -> State {
   state
 }
 
-fn State.chain_of(edit self, owner: Str, then_fails: Bool = false) -> List<Text> {
+// Asks for work on the owner's machine, which has `linux` if it's new, and returns its pages.
+fn State.ask(edit self, owner: Str) -> List<Text> {
   var machine = @machines.get((owner, "1")) else Machine("laptop", ["linux"], now)
-  var tx = saved_state.fake_tx(owner, now)
   @find_work(edit machine, now)
-  if then_fails { _ = @take_outcome(edit tx, edit machine, 1, :failed, "") }
+  @machines.put((owner, "1"), machine)
+  machine.chain.map(step => step.page)
+}
+
+// Asks for work, fails the first step, and returns the detour's pages.
+fn State.fail_first_step(edit self, owner: Str) -> List<Text> {
+  _ = @ask(owner)
+  var machine = @machines.get((owner, "1")) else panic("asking saved it")
+  var tx = saved_state.fake_tx(owner, now)
+  _ = @take_outcome(edit tx, edit machine, 1, :failed, "")
   @machines.put((owner, "1"), machine)
   machine.chain.map(step => step.page)
 }
 
 test "a guide is handed out and waiting, however many plugins there are" {
   count = each(400, 2_490)
-  var state = with_guide(count)
-  chain = state.chain_of("ann")
+  var state = with_plugins(count)
+  chain = state.ask("ann")
   expect chain.size == 7 and chain.last() == "guide"
   expect report_on(state, :overall, now).waiting.size == 8 + 2 * count
 }
 
-test "a detour keeps it" {
-  var state = with_guide(each(400, 2_490))
+test "a detour keeps a guide, however many plugins there are" {
+  var state = with_plugins(each(400, 2_490))
   state.add("quick", "linux", "running tls sso")
-  chain = state.chain_of("ann")
+  chain = state.ask("ann")
   expect chain == ["quick", "guide", "download0", "download1", "download10"]
-  detour = state.chain_of("ann", then_fails: true)
+  detour = state.fail_first_step("ann")
   expect detour.size == 10 and detour[6..] == chain[1..]
 }
 
-test "it's blocked if one of its own pages has failed" {
-  var state = with_guide(each(400, 2_490))
+test "a guide among many plugins is blocked if one of its own pages has failed" {
+  var state = with_plugins(each(400, 2_490))
   _ = state.pages.update("get-sso", page => page.views = 100_000_000)
-  _ = state.chain_of("ann", then_fails: true)
+  _ = state.fail_first_step("ann")
   report = report_on(state, :overall, now)
   expect report.blocked[0] == BlockedLine { page: "guide", status: :untested, behind: ["get-sso"] }
   expect report.failed.map(line => (line.page, line.blocks)) == [("get-sso", ["guide", "sso"])]
@@ -245,7 +256,7 @@ test "a guide that needs six of the plugins isn't lost among the others" {
   }
 
   state.add("guide", "running plugin5 plugin23 plugin47", views: 1_000_000)
-  chain = state.chain_of("ann")
+  chain = state.ask("ann")
   expect chain.size == 15 and chain.last() == "guide"
   expect report_on(state, :overall, now).waiting.size == 4 + 2 * count
 }
@@ -264,7 +275,7 @@ fn with_hard_guides(guides: Int, machines: Int) -> State {
   for n in 0..50 { state.add("tool{n}", "tool{n}") }
 
   state.machines.put(("ann", "1"), Machine("laptop", ["windows"], now))
-  _ = state.chain_of("ann", then_fails: true)
+  _ = state.fail_first_step("ann")
   for n in 0..machines {
     tools = "tool{n % 50} tool{(n + 1 + n / 50) % 50}"
     state.machines.put(("bo{n}", "1"), Machine("laptop", facts_of("linux {tools}"), now))
@@ -276,7 +287,7 @@ fn with_hard_guides(guides: Int, machines: Int) -> State {
 test "hard guides on many machines don't cost easy pages their place in the report" {
   set_time_limit(5m)
   var state = with_hard_guides(guides: 30, machines: 900)
-  _ = state.chain_of("bo0", then_fails: true)
+  _ = state.fail_first_step("bo0")
   report = report_on(state, :overall, now)
   expect report.waiting.any(line => line.page == "win-hello")
   expect report.blocked.any(line => line.page == "win-backup" and line.behind == ["win-install"])
@@ -284,10 +295,10 @@ test "hard guides on many machines don't cost easy pages their place in the repo
 }
 
 // The guides use up whatever effort there is, so these have less than a report.
-test "nor do they with fewer guides or machines, or if nothing has failed on Linux" {
+test "easy pages keep their prospects beside few or many hard guides, on few or many machines" {
   (guides, machines) = each((10, 100), (30, 30), (1, 900), (30, 900))
   var state = with_hard_guides(guides, machines)
-  if each(false, true) { _ = state.chain_of("bo0", then_fails: true) }
+  if each(false, true) { _ = state.fail_first_step("bo0") }
 
   manual = state.manual(:overall, now)
   starts = state.starting_points(:overall, manual.graph, now)

@@ -48,14 +48,14 @@ fn detour_to(goals: [Int], start: Int, take pages: List<ModelPage>) -> List<Int>
   detour(World { start, pages }, goals, is_usable)
 }
 
-test "a goal that would leave no room for two others is the one that's dropped" {
+test "a detour drops the goal that would leave no room for two others" {
   var pages = List.filled_by(24, at => page(needs: 1 << at, creates: 2 << at))
   pages.extend([page(0), page(0)])
   expect detour_to([23, 24], 1, pages) == List.filled_by(24, at => Int(at))
   expect detour_to([23, 24, 25], 1, pages) == [24, 25]
 }
 
-test "the old order stands if leaving out a goal keeps as many as another order would" {
+test "a detour keeps the old order if leaving out a goal keeps as many as another order would" {
   pages: List<ModelPage> = [page(1, destroys: 3), page(2), page(1, destroys: 1)]
   expect detour_to([0, 1, 2], 3, pages) == [1, 2]
 }

@@ -457,4 +457,7 @@ fn play(seed: u32, platforms: [Platform]) {
 }
 
 test "the queue agrees with a plain model" (seed: u32) { play(seed, []) }
-test "it agrees when there are platforms, too" (seed: u32) { play(seed, ["mac", "linux"]) }
+
+test "the queue agrees with a plain model when there are platforms" (seed: u32) {
+  play(seed, ["mac", "linux"])
+}

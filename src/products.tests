@@ -215,7 +215,7 @@ test "pages that are out of reach don't make the report give up on the others" {
   }
 }
 
-test "nor do they on many machines, wherever the one that matters comes among them" {
+test "hard pages on many machines change no other prospect, whichever machine settles it" {
   set_time_limit(5m)
   var rng = random.new(each(0..12)), state = State {}
   world = product(edit rng)

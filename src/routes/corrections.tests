@@ -160,7 +160,7 @@ fn set_up_with_docker() -> (TestClient, Tester) {
   (writer, ann)
 }
 
-test "the steps before the first that loses a need keep their numbers, and its own is used up" {
+test "a correction keeps the numbers of the steps before a lost need, and uses up the others" {
   with_server(() => {
     (_, ann) = set_up_with_docker()
     expect steps_in(ann.correct(`{"remove":["docker"]}`)) == "1:install 2:backup"
@@ -171,7 +171,7 @@ test "the steps before the first that loses a need keep their numbers, and its o
   })
 }
 
-test "they're kept even if they're stale" {
+test "a correction keeps the steps before a lost need even if they're stale" {
   with_server(() => {
     (writer, ann) = set_up_with_docker()
     _ = publish(writer, "install", needs: "linux", creates: "app", text: "Better.")
@@ -181,7 +181,7 @@ test "they're kept even if they're stale" {
   })
 }
 
-test "the goals after them get a detour, with numbers that no step has had" {
+test "the goals that a correction cuts off get a detour, with numbers that no step has had" {
   with_server(() => {
     (writer, ann) = set_up_with_docker()
     _ = publish(writer, "get-docker", needs: "linux", creates: "docker")
@@ -196,7 +196,7 @@ test "the goals after them get a detour, with numbers that no step has had" {
   })
 }
 
-test "the steps that are kept and their detour come to 24 at most" {
+test "the steps that a correction keeps and its detour come to 24 at most" {
   with_server(() => {
     (writer, ann) = set_up_with_docker()
     parts = each(21, 22)
@@ -210,7 +210,7 @@ test "the steps that are kept and their detour come to 24 at most" {
   })
 }
 
-test "the whole chain goes if the next step loses a need" {
+test "the whole chain goes if a correction removes a need of the next step" {
   with_server(() => {
     (_, ann) = set_up_with_docker()
     expect steps_in(ann.correct(`{"remove":["linux"]}`)) == ""

@@ -350,7 +350,7 @@ test "a page isn't blamed if a page that set it up has since failed, or been edi
   })
 }
 
-test "a page is blamed if the doubt has been dismissed, or isn't about its setup" {
+test "a page is blamed if an earlier page's failure was dismissed, or isn't in its setup" {
   with_server(() => {
     reason = each("dismissed", "described", "unrelated")
     (writer, ann, bo) = set_up_backup(if reason == "unrelated" { "firewall" } else { "install" })
@@ -405,7 +405,7 @@ test "adding back a destroyed need doesn't clear the doubt, and a new descriptio
   })
 }
 
-test "it's blamed if the edit leaves that need met" {
+test "a page is blamed if an edit of an earlier one leaves its needs met" {
   with_server(() => {
     (writer, ann) = set_up_cleanup()
     _ = (ann.ask(), ann.report("passed"))
@@ -415,7 +415,7 @@ test "it's blamed if the edit leaves that need met" {
   })
 }
 
-test "it's blamed if a later page made that need again" {
+test "a page is blamed if its need was destroyed by one page and created again by a later one" {
   with_server(() => {
     (writer, ann) = set_up_cleanup()
     _ = publish(writer, "seed", needs: "linux", creates: "db")
