@@ -3,27 +3,19 @@
 import random
 import ./chains { Step }
 import ./machines { Machine }
-import ./manuals { Manual }
-import ./pages { Page, Revision }
 import ./planner
-import ./worlds { ModelPage, World, facts_in }
-
-const now = Moment.epoch()
+import ./samples { manual_of, now, state_of }
+import ./worlds { ModelPage, World, facts_in, position_of }
 
 // Returns the pages of the detour to these goals.
 fn detour(world: World, goals: [Int], is_usable: [Bool]) -> List<Int> {
-  listed = List.filled_by(world.pages.size, at => {
-    var page = Page(1, Revision { title: "T", text: "T", effects: world.pages[at].effects() }, now)
-    if not is_usable[at] { page.record(1, :failed) }
-    ("{at}", page)
-  })
-
+  manual = manual_of(state_of(world, at => is_usable[at]))
   unfinished = goals.map(at => {
     Step { page: "{at}", revision: 1, effects: world.pages[at].effects(), is_goal: true }
   })
 
-  planner.reroute(Manual(listed, now), Machine("laptop", facts_in(world.start), now), unfinished)
-    .map(step => step.page.to_int() else panic("a slug here is a number"))
+  planner.reroute(manual, Machine("laptop", facts_in(world.start), now), unfinished)
+    .map(step => position_of(step.page))
 }
 
 test "a detour keeps as many goals as any order would, in their old order if it can" (seed: u32) {
@@ -39,23 +31,23 @@ test "a detour keeps as many goals as any order would, in their old order if it 
   }
 }
 
-fn page(needs: Int, creates: Int = 0, destroys: Int = 0) -> ModelPage {
-  ModelPage { needs, creates, destroys }
-}
-
 fn detour_to(goals: [Int], start: Int, take pages: List<ModelPage>) -> List<Int> {
   is_usable = pages.map(_ => true)
   detour(World { start, pages }, goals, is_usable)
 }
 
 test "a detour drops the goal that would leave no room for two others" {
-  var pages = List.filled_by(24, at => page(needs: 1 << at, creates: 2 << at))
-  pages.extend([page(0), page(0)])
+  var pages = List.filled_by(24, at => ModelPage { needs: 1 << at, creates: 2 << at })
+  pages.extend([ModelPage {}, ModelPage {}])
   expect detour_to([23, 24], 1, pages) == List.filled_by(24, at => Int(at))
   expect detour_to([23, 24, 25], 1, pages) == [24, 25]
 }
 
 test "a detour keeps the old order if leaving out a goal keeps as many as another order would" {
-  pages: List<ModelPage> = [page(1, destroys: 3), page(2), page(1, destroys: 1)]
+  pages: List<ModelPage> = [
+    ModelPage { needs: 1, destroys: 3 },
+    ModelPage { needs: 2 },
+    ModelPage { needs: 1, destroys: 1 },
+  ]
   expect detour_to([0, 1, 2], 3, pages) == [1, 2]
 }

@@ -8,7 +8,7 @@ import ./pages { Revision, Status }
 import ./planner { sweep_effort }
 import ./reports { report_on }
 import ./state { State }
-import ./worlds { ModelPage, World, facts_in }
+import ./worlds { ModelPage, World, facts_in, position_of }
 
 const now = Moment.epoch()
 
@@ -122,7 +122,7 @@ fn Game.is_held_back(self, tester: Tester, page: Int) -> Bool {
   @state.machines.all().values().any(other => {
     (@lists[page].is_empty() or other.platform == tester.platform)
       and other.chain.any(
-        step => number(step.page) == page and step.revision == @revisions[page].size
+        step => position_of(step.page) == page and step.revision == @revisions[page].size
       )
   })
 }
@@ -137,14 +137,12 @@ fn Game.is_worth_giving(self, tester: Tester, page: Int) -> Bool {
     and @can_reach(tester.held, page, 24, other => @is_usable(tester, other))
 }
 
-fn number(slug: Str) -> Int { slug.to_int() else panic("a slug here is a number") }
-
 // Only the steps that a correction `kept` may be stale.
 fn Game.check_chain(self, tester: Tester, kept: Int = 0) {
   var held = tester.held
   expect tester.machine.facts.keys().sorted() == facts_in(held) and tester.machine.chain.size <= 24
   for at, step in tester.machine.chain {
-    page = number(step.page)
+    page = position_of(step.page)
     expect at < kept or (step.revision == @revisions[page].size and @is_usable(tester, page))
     held = @revisions[page][step.revision - 1].run(held) else panic("a need isn't met")
   }
@@ -154,7 +152,7 @@ fn Game.check_chain(self, tester: Tester, kept: Int = 0) {
 fn Game.check_no_needless_steps(self, tester: Tester) {
   var held = tester.held, start = tester.held, set_up = 0
   for step in tester.machine.chain {
-    page = number(step.page)
+    page = position_of(step.page)
     held = @world.pages[page].run(held) else panic("a need isn't met")
     if not step.is_goal {
       set_up += 1
@@ -186,8 +184,8 @@ fn Game.ask(self, edit tester: Tester, has_little_effort: Bool) {
   })
 
   for step in tester.machine.chain.filter(it => it.is_goal) {
-    expect @awaits_test(number(step.page), tester.platform)
-    if has_free_work { expect not @is_held_back(tester, number(step.page)) }
+    expect @awaits_test(position_of(step.page), tester.platform)
+    if has_free_work { expect not @is_held_back(tester, position_of(step.page)) }
   }
 }
 
@@ -227,7 +225,7 @@ fn Game.content(self, attempt: Attempt) -> ModelPage {
 
 fn Game.report(edit self, edit tester: Tester, outcome: Outcome) {
   chain = copy tester.machine.chain
-  (page, revision) = (number(chain[0].page), chain[0].revision)
+  (page, revision) = (position_of(chain[0].page), chain[0].revision)
   followed = @revisions[page][revision - 1]
   stale = @setup(tester.attempts, followed)
     .filter(step => not @is_working(step.page, tester.platform) or not @is_current(step, step.page))
@@ -265,8 +263,8 @@ fn Game.report(edit self, edit tester: Tester, outcome: Outcome) {
   @check_chain(tester)
   goals = chain[1..].filter(later => later.is_goal).map(later => later.page)
   is_on_course = outcome is :passed and chain[1..].all(later => {
-    @is_working(number(later.page), tester.platform)
-      and later.revision == @revisions[number(later.page)].size
+    @is_working(position_of(later.page), tester.platform)
+      and later.revision == @revisions[position_of(later.page)].size
   })
 
   if is_on_course {
@@ -288,7 +286,7 @@ fn Game.correct(self, edit tester: Tester, added: Int, removed: Int) {
   // The steps that it's still ready for go by the revisions that were handed out, even if stale.
   var held = tester.held, kept = 0
   for step in before.chain {
-    held = @revisions[number(step.page)][step.revision - 1].run(held) else break
+    held = @revisions[position_of(step.page)][step.revision - 1].run(held) else break
     kept += 1
   }
 
@@ -304,8 +302,8 @@ fn Game.check_detour(self, tester: Tester, goals: [Text], held: Int, kept: Int =
   chain = tester.machine.chain[kept..]
   @world.check_detour(
     held,
-    goals.map(goal => number(goal)).filter(goal => @awaits_test(goal, tester.platform)),
-    chain.map(step => number(step.page)),
+    goals.map(goal => position_of(goal)).filter(goal => @awaits_test(goal, tester.platform)),
+    chain.map(step => position_of(step.page)),
     List.filled_by(@revisions.size, page => @is_usable(tester, page)),
     room: 24 - kept,
   )
@@ -313,7 +311,7 @@ fn Game.check_detour(self, tester: Tester, goals: [Text], held: Int, kept: Int =
   expect chain.all(step => not step.is_goal or goals.has(step.page))
 
   // A goal that now sets up for another is still a goal, or the next detour could drop it.
-  for goal in goals.filter(slug => @awaits_test(number(slug), tester.platform)) {
+  for goal in goals.filter(slug => @awaits_test(position_of(slug), tester.platform)) {
     expect chain.count(step => step.page == goal and step.is_goal)
       == min(chain.count(step => step.page == goal), 1)
   }
@@ -372,13 +370,13 @@ fn Game.check_report(self, testers: [Tester], wanted: Platform?) {
 
   expect report.undecided.is_empty()
   for line in report.blocked {
-    expect @could_test(starts, number(line.page), page => line.behind.has("{page}"))
+    expect @could_test(starts, position_of(line.page), page => line.behind.has("{page}"))
   }
 
   for line in report.failed {
     stuck = report.blocked.filter(blocked => blocked.behind.has(line.page))
     expect line.blocks == stuck.map(blocked => blocked.page)
-    page = number(line.page)
+    page = position_of(line.page)
     expect line.platforms == @lists[page].filter(name => @status_on(page, name) == :failed)
   }
 }

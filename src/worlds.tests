@@ -3,7 +3,7 @@
 import random
 import ./facts { Effects, Fact }
 
-pub data ModelPage { needs: Int, creates: Int, destroys: Int }
+pub data ModelPage { needs: Int = 0, creates: Int = 0, destroys: Int = 0 }
 pub data World { start: Int, pages: List<ModelPage> }
 
 const fact_count = 7
@@ -32,6 +32,9 @@ pub fn facts_in(bits: Int) -> List<Fact> {
 
   found
 }
+
+// A test gives each of a world's pages its position for a slug.
+pub fn position_of(slug: Str) -> Int { slug.to_int() else panic("a slug here is a number") }
 
 pub fn ModelPage.effects(self) -> Effects {
   Effects { needs: facts_in(@needs), creates: facts_in(@creates), destroys: facts_in(@destroys) }
