@@ -1,51 +1,24 @@
 // Manuals with a crowd of pages that could use up a search's effort. These call the State, since a
 // scene's CPU limit is less than a real request's.
 import server/saved_state
-import ./facts { Effects, Fact, tidy }
 import ./machines { Correction, Machine }
-import ./pages { Revision }
 import ./planner { sweep_effort }
 import ./reachability
 import ./reports { BlockedLine, report_on }
+import ./samples { add_page, add_parts, facts_of, manual_of, mark, now, set_views }
 import ./scenes { server_manual }
 import ./state { State }
-
-const now = Moment.epoch()
-
-fn facts_of(words: Str) -> List<Fact> { tidy(words.words().map(word => Fact(word))) }
-
-fn State.add(
-  edit self,
-  slug: Str,
-  needs: Str,
-  creates: Str = "",
-  destroys: Str = "",
-  views: Int = 0,
-) {
-  effects = Effects {
-    needs: facts_of(needs),
-    creates: facts_of(creates),
-    destroys: facts_of(destroys),
-  }
-
-  @publish(slug, Revision { title: "Title", text: "Text", effects }, now)
-  _ = @pages.update(slug, page => page.views = views)
-}
-
-fn State.mark_passed(edit self, slug: Str) {
-  _ = @pages.update(slug, page => page.record(page.revision, :passed))
-}
 
 // The server's manual with 13 plugins. Everything but `audit` has passed.
 fn with_audit_untested() -> State {
   var state = State {}
   for (slug, needs, creates, destroys) in server_manual {
-    state.add(slug, needs, creates, destroys)
+    add_page(edit state, slug, needs, creates, destroys)
   }
 
-  for n in 1..=13 { state.add("plugin-{n}", "running", "plugin-{n}") }
+  for n in 1..=13 { add_page(edit state, "plugin-{n}", "running", "plugin-{n}") }
   for slug in state.pages.all().keys() {
-    if slug != "audit" { state.mark_passed(slug) }
+    if slug != "audit" { mark(edit state, slug, :passed) }
   }
 
   state
@@ -68,7 +41,10 @@ fn State.keep_asking(self, edit machine: Machine, max_effort: Int = sweep_effort
 
 test "popular guides that are out of reach don't hide the page behind them" {
   var state = with_audit_untested(), machine = Machine("laptop", ["fresh"], now)
-  for n in 0..each(30, 100, 1_000) { state.add("guide-{n}", guide_needs(), views: 1_000) }
+  for n in 0..each(30, 100, 1_000) {
+    add_page(edit state, "guide-{n}", guide_needs(), views: 1_000)
+  }
+
   chain = state.keep_asking(edit machine)
   expect chain.size == 12 and chain.last() == "audit"
 }
@@ -77,7 +53,7 @@ test "guides that are out of reach don't hide a page by creating a fact that it 
   var state = with_audit_untested(), machine = Machine("laptop", ["fresh"], now)
   fact = each("running", "stopped", "data", "backup")
   for n in 0..4_000 {
-    state.add("guide-{n}", guide_needs(), "{fact} own-{n}", views: 1_000)
+    add_page(edit state, "guide-{n}", guide_needs(), "{fact} own-{n}", views: 1_000)
   }
 
   chain = state.keep_asking(edit machine)
@@ -88,10 +64,10 @@ test "guides that are out of reach don't hide a page by creating a fact that it 
 // three dead ends, but it takes a search to tell. Their views are 10, 20 and 30.
 fn with_dead_ends() -> State {
   var state = State {}
-  state.add("switch-on", "off", "on a b c", "off")
-  state.mark_passed("switch-on")
+  add_page(edit state, "switch-on", "off", "on a b c", "off")
+  mark(edit state, "switch-on", :passed)
   for at, part in ["a", "b", "c"] {
-    state.add("end-{part}", "on off {part}", views: 30 - at * 10)
+    add_page(edit state, "end-{part}", "on off {part}", views: 30 - at * 10)
   }
 
   state
@@ -102,7 +78,7 @@ fn State.ask_briefly(self, edit machine: Machine) { @find_work(edit machine, now
 
 test "a search goes on for just as long as there are pages left to look at" {
   var state = with_dead_ends(), machine = Machine("laptop", ["off"], now)
-  state.add("mac-only", "mac")
+  add_page(edit state, "mac-only", "mac")
   for is_unfinished in [true, true, false, false] {
     state.ask_briefly(edit machine)
     expect machine.sweep.is_unfinished == is_unfinished
@@ -115,34 +91,34 @@ test "a search goes on for just as long as there are pages left to look at" {
 
 test "a page that jumps the queue partway through a search is still found" {
   var state = with_dead_ends(), machine = Machine("laptop", ["off"], now)
-  state.add("use", "on")
+  add_page(edit state, "use", "on")
   state.ask_briefly(edit machine)
   expect machine.sweep.is_unfinished
-  _ = state.pages.update("use", page => page.views = 9_000)
+  set_views(edit state, "use", 9_000)
   expect state.keep_asking(edit machine, 1) == ["switch-on", "use"]
 }
 
 test "a page that was passed over is found once there's a way to it, during a search or after" {
   var state = with_dead_ends(), machine = Machine("laptop", ["off"], now)
-  state.add("spare", "", "on a")
-  state.mark_passed("spare")
-  _ = state.pages.update("spare", page => page.record(1, :failed))
+  add_page(edit state, "spare", "", "on a")
+  mark(edit state, "spare", :passed)
+  mark(edit state, "spare", :failed)
   for _ in 0..each(1..=3) { state.ask_briefly(edit machine) }
 
   if each(false, true) {
     _ = state.pages.update("spare", page => page.dismiss_failure())
     expect state.keep_asking(edit machine, 1) == ["spare", "end-a"]
   } else {
-    state.add("end-a", "on a")
+    add_page(edit state, "end-a", "on a")
     expect state.keep_asking(edit machine, 1) == ["switch-on", "end-a"]
   }
 }
 
 test "a writer who edits between every two requests can't hold a search back" {
   var state = with_dead_ends(), machine = Machine("laptop", ["off"], now)
-  state.add("use", "on")
+  add_page(edit state, "use", "on")
   for n in 0..4 {
-    state.add("end-a", "on off a", creates: "thing-{n}", views: 30)
+    add_page(edit state, "end-a", "on off a", creates: "thing-{n}", views: 30)
     state.ask_briefly(edit machine)
   }
 
@@ -160,7 +136,7 @@ test "a page that was passed over is found once a correction gives the machine i
 
 test "a correction that changes no fact doesn't set a search back" {
   var state = with_dead_ends(), machine = Machine("laptop", ["off"], now)
-  state.add("use", "on")
+  add_page(edit state, "use", "on")
   correction = Correction { name: "desk", add: ["off"], remove: ["on"] }
   for _ in 0..4 {
     state.take_correction("ann", edit machine, correction, now)
@@ -172,26 +148,26 @@ test "a correction that changes no fact doesn't set a search back" {
 
 fn with_basics() -> State {
   var state = State {}
-  state.add("install", "linux", "app stopped", "running")
-  state.add("start", "stopped", "running", "stopped")
-  state.add("stop", "running", "stopped", "running")
+  add_page(edit state, "install", "linux", "app stopped", "running")
+  add_page(edit state, "start", "stopped", "running", "stopped")
+  add_page(edit state, "stop", "running", "stopped", "running")
   state
 }
 
 // `guide` takes seven pages. It needs none of the plugins, which each start or stop the server.
 fn with_plugins(count: Int) -> State {
   var state = with_basics()
-  state.add("tls", "stopped", "tls")
-  state.add("ldap", "running", "ldap")
-  state.add("get-sso", "linux", "sso.zip")
-  state.add("sso", "running ldap sso.zip", "sso")
-  state.add("guide", "running tls sso", views: 1_000_000)
+  add_page(edit state, "tls", "stopped", "tls")
+  add_page(edit state, "ldap", "running", "ldap")
+  add_page(edit state, "get-sso", "linux", "sso.zip")
+  add_page(edit state, "sso", "running ldap sso.zip", "sso")
+  add_page(edit state, "guide", "running tls sso", views: 1_000_000)
   for n in 0..count {
-    state.add("download{n}", "linux", "zip{n}")
+    add_page(edit state, "download{n}", "linux", "zip{n}")
     if n % 2 == 0 {
-      state.add("plugin{n}", "app zip{n}", "plugin{n} running", "stopped")
+      add_page(edit state, "plugin{n}", "app zip{n}", "plugin{n} running", "stopped")
     } else {
-      state.add("plugin{n}", "running zip{n}", "plugin{n} stopped", "running")
+      add_page(edit state, "plugin{n}", "running zip{n}", "plugin{n} stopped", "running")
     }
   }
 
@@ -226,7 +202,7 @@ test "a guide is handed out and waiting, however many plugins there are" {
 
 test "a detour keeps a guide, however many plugins there are" {
   var state = with_plugins(each(400, 2_490))
-  state.add("quick", "linux", "running tls sso")
+  add_page(edit state, "quick", "linux", "running tls sso")
   chain = state.ask("ann")
   expect chain == ["quick", "guide", "download0", "download1", "download10"]
   detour = state.fail_first_step("ann")
@@ -235,7 +211,7 @@ test "a detour keeps a guide, however many plugins there are" {
 
 test "a guide among many plugins is blocked if one of its own pages has failed" {
   var state = with_plugins(each(400, 2_490))
-  _ = state.pages.update("get-sso", page => page.views = 100_000_000)
+  set_views(edit state, "get-sso", 100_000_000)
   _ = state.fail_first_step("ann")
   report = report_on(state, :overall, now)
   expect report.blocked[0] == BlockedLine { page: "guide", status: :untested, behind: ["get-sso"] }
@@ -247,15 +223,15 @@ test "a guide that needs six of the plugins isn't lost among the others" {
   var state = with_basics()
   for n in 0..count {
     own = if n % 2 == 1 { "zip{n} plugin{n - 1}" } else { "zip{n}" }
-    state.add("download{n}", "linux", "zip{n}")
+    add_page(edit state, "download{n}", "linux", "zip{n}")
     match n % 3 {
-      0 => state.add("plugin{n}", "{own} stopped", "plugin{n}")
-      1 => state.add("plugin{n}", "{own} app", "plugin{n} running", "stopped")
-      else => state.add("plugin{n}", "{own} running", "plugin{n} stopped", "running")
+      0 => add_page(edit state, "plugin{n}", "{own} stopped", "plugin{n}")
+      1 => add_page(edit state, "plugin{n}", "{own} app", "plugin{n} running", "stopped")
+      else => add_page(edit state, "plugin{n}", "{own} running", "plugin{n} stopped", "running")
     }
   }
 
-  state.add("guide", "running plugin5 plugin23 plugin47", views: 1_000_000)
+  add_page(edit state, "guide", "running plugin5 plugin23 plugin47", views: 1_000_000)
   chain = state.ask("ann")
   expect chain.size == 15 and chain.last() == "guide"
   expect report_on(state, :overall, now).waiting.size == 4 + 2 * count
@@ -265,14 +241,13 @@ test "a guide that needs six of the plugins isn't lost among the others" {
 // get to none of the guides, though it takes a search to tell.
 fn with_hard_guides(guides: Int, machines: Int) -> State {
   var state = State {}
-  state.add("install", "linux", "app", views: 99)
-  state.add("win-install", "windows", "win-app", views: 99)
-  state.add("win-hello", "windows")
-  state.add("win-backup", "win-app")
-  parts = List.filled_by(25, n => "part{n}")
-  for part in parts { state.add(part, "app", part) }
-  for n in 0..guides { state.add("guide{n}", parts.join(" ")) }
-  for n in 0..50 { state.add("tool{n}", "tool{n}") }
+  add_page(edit state, "install", "linux", "app", views: 99)
+  add_page(edit state, "win-install", "windows", "win-app", views: 99)
+  add_page(edit state, "win-hello", "windows")
+  add_page(edit state, "win-backup", "win-app")
+  parts = add_parts(edit state, 25, needs: "app")
+  for n in 0..guides { add_page(edit state, "guide{n}", parts.join(" ")) }
+  for n in 0..50 { add_page(edit state, "tool{n}", "tool{n}") }
 
   state.machines.put(("ann", "1"), Machine("laptop", ["windows"], now))
   _ = state.fail_first_step("ann")
@@ -300,7 +275,7 @@ test "easy pages keep their prospects beside few or many hard guides, on few or 
   var state = with_hard_guides(guides, machines)
   if each(false, true) { _ = state.fail_first_step("bo0") }
 
-  manual = state.manual(:overall, now)
+  manual = manual_of(state)
   starts = state.starting_points(:overall, manual.graph, now)
   prospects = reachability.survey(manual, starts, max_effort: 4_000_000)
   expect manual

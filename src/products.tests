@@ -2,16 +2,13 @@
 // product is installed in one of several ways, stopped, started and upgraded. Its features need
 // each other and a certain state, and each guide needs a few features.
 import random
-import ./facts { Declared, Effects, Fact, Platform }
+import ./facts { Effects, Fact, Platform }
 import ./machines { Machine }
-import ./manuals { Manual }
-import ./pages { Page, Revision }
 import ./planner
 import ./reachability
+import ./samples { add_page, add_page_with, add_parts, manual_of, mark, now, set_views, state_of }
 import ./state { State }
-import ./worlds { ModelPage, World, facts_in }
-
-const now = Moment.epoch()
+import ./worlds { ModelPage, World, facts_in, position_of }
 
 const fresh = 1 << 0
 const installed = 1 << 1
@@ -94,70 +91,61 @@ fn true_prospect(world: World, goal: Int, broken: Int) -> reachability.Prospect 
   if distance(world, goal) is none { :unreachable([]) } else { :blocked(["{broken}"]) }
 }
 
-fn listed(world: World, edit rng: random.Rng) -> List<(Text, Page)> {
-  List.filled_by(world.pages.size, at => {
-    var page = Page(1, Revision { title: "T", text: "T", effects: world.pages[at].effects() }, now)
-    page.views = rng.below(100_000)
-    ("{at}", page)
-  })
+// The world's pages, each with fewer than `max_views`.
+fn with_drawn_views(world: World, max_views: Int, edit rng: random.Rng) -> State {
+  var state = state_of(world, _ => true)
+  for at in 0..world.pages.size { set_views(edit state, "{at}", rng.below(max_views)) }
+  state
 }
 
-fn number(slug: Str) -> Int { slug.to_int() else panic("a slug here is a number") }
+fn pass_all_but_last(edit state: State, count: Int) {
+  for at in 0..product_size - count { mark(edit state, "{at}", :passed) }
+}
 
 // A search isn't promised to succeed on every manual, so these tests draw the same ones each time.
 test "every page within reach of a chain is handed out, by a shortest route" {
   var rng = random.new(each(0..10))
   world = product(edit rng)
-  var pages = listed(world, edit rng)
+  var state = with_drawn_views(world, 100_000, edit rng)
   machine = Machine("laptop", facts_in(world.start), now)
   loop {
-    chain = planner.new_chain(Manual(pages, now), machine, _ => false).chain
+    chain = planner.new_chain(manual_of(state), machine, _ => false).chain
     first = chain.find_where(step => step.is_goal) else break
-    expect distance(world, number(chain[first].page)) == first + 1
+    expect distance(world, position_of(chain[first].page)) == first + 1
     expect chain.size <= max(first + 1, 5)
-    for step in chain { pages[number(step.page)].1.record(1, :passed) }
+    for step in chain { mark(edit state, step.page, :passed) }
   }
 
-  for at, (_, page) in pages {
-    expect page.status().awaits_test() == (distance(world, at) is none)
+  for at in 0..world.pages.size {
+    expect state.pages.get("{at}")?.status().awaits_test() == (distance(world, at) is none)
   }
 }
 
 test "after a failure, every page is found to be reachable, blocked or unreachable, as it is" {
   var rng = random.new(each(0..10))
   world = product(edit rng)
-  var pages = listed(world, edit rng)
+  var state = with_drawn_views(world, 100_000, edit rng)
   broken = 2 + rng.below(basics.size + 3)
-  pages[broken].1.record(1, :failed)
+  mark(edit state, "{broken}", :failed)
 
-  manual = Manual(pages, now)
+  manual = manual_of(state)
   starts = Set.of([manual.graph.numbers_of(facts_in(world.start))])
   prospects = reachability.survey(manual, Map.of_pairs([(none, starts)]))
-  expect prospects.size == pages.size - 1
+  expect prospects.size == world.pages.size - 1
   for at, prospect in prospects {
-    goal = number(manual.entries[at].slug)
+    goal = position_of(manual.entries[at].slug)
     expect prospect == true_prospect(world, goal, broken)
   }
 }
 
-fn State.add_page(edit self, slug: Str, take effects: Effects, views: Int, has_passed: Bool) {
-  var page = Page(1, Revision { title: "T", text: "T", effects }, now)
-  page.views = views
-  if has_passed { page.record(1, :passed) }
-  @pages.put(slug, page)
-}
-
 // Adds pages that each need more parts than fit in a chain, which a search can't tell.
-fn State.add_crowd(edit self, size: Int, edit rng: random.Rng, part_needs: Declared = []) {
-  var parts: List<Fact> = List.filled_by(40, i => "part-{i}")
-  for part in parts {
-    @add_page(part, Effects { needs: part_needs, creates: [part] }, 0, has_passed: true)
-  }
-
+fn add_crowd(edit state: State, size: Int, edit rng: random.Rng, part_needs: Str = "") {
+  var parts = add_parts(edit state, 40, part_needs)
+  for part in parts { mark(edit state, part, :passed) }
   for n in 0..size {
     rng.shuffle(edit parts)
     effects = Effects { needs: copy parts[..24 + rng.below(9)] }
-    @add_page("hard-{n}", effects, 50_000 + rng.below(1_000_000), has_passed: false)
+    add_page_with(edit state, "hard-{n}", effects, views: 50_000 + rng.below(1_000_000))
   }
 }
 
@@ -171,13 +159,13 @@ fn State.first_goal(self, asks: Int, max_effort: Int) -> (Text, Int)? {
 
 test "whoever keeps asking gets the goal that they would without the pages that are out of reach" {
   set_time_limit(2m)
-  var rng = random.new(each(0..12)), state = State {}
+  var rng = random.new(each(0..12))
   world = product(edit rng)
+  var state = with_drawn_views(world, 100_000, edit rng)
 
   // The nearer pages have passed, so that what's left takes some finding.
-  for at, page in world.pages {
-    has_passed = distance(world, at) is some(size) and size <= 11
-    state.add_page("{at}", page.effects(), rng.below(100_000), has_passed)
+  for at in 0..world.pages.size {
+    if distance(world, at) is some(size) and size <= 11 { mark(edit state, "{at}", :passed) }
   }
 
   // Some of the pages may be in someone else's chain.
@@ -189,21 +177,18 @@ test "whoever keeps asking gets the goal that they would without the pages that 
 
   expected = state.first_goal(1, planner.sweep_effort) else panic("there's work")
   size = 1 + rng.below(4)
-  state.add_crowd(size, edit rng)
+  add_crowd(edit state, size, edit rng)
   expect state.first_goal(asks: size + 1, max_effort: 1 << rng.below(20)) == expected
 }
 
 test "pages that are out of reach don't make the report give up on the others" {
   set_time_limit(2m)
-  var rng = random.new(each(0..3)), state = State {}
+  var rng = random.new(each(0..3))
   world = product(edit rng)
-  for at, page in world.pages {
-    has_passed = at < world.pages.size - 10
-    state.add_page("{at}", page.effects(), rng.below(50_000), has_passed)
-  }
-
-  state.add_crowd(50, edit rng)
-  manual = state.manual(:overall, now)
+  var state = with_drawn_views(world, 50_000, edit rng)
+  pass_all_but_last(edit state, 10)
+  add_crowd(edit state, 50, edit rng)
+  manual = manual_of(state)
   starts = Set.of([manual.graph.numbers_of(facts_in(fresh))])
   for at, prospect in reachability.survey(
     manual,
@@ -217,26 +202,25 @@ test "pages that are out of reach don't make the report give up on the others" {
 
 test "hard pages on many machines change no other prospect, whichever machine settles it" {
   set_time_limit(5m)
-  var rng = random.new(each(0..12)), state = State {}
+  var rng = random.new(each(0..12))
   world = product(edit rng)
-  for at, page in world.pages {
-    state.add_page("{at}", page.effects(), rng.below(50_000), has_passed: at < product_size - 10)
-  }
+  var state = with_drawn_views(world, 50_000, edit rng)
+  pass_all_but_last(edit state, 10)
 
   // The crowd is hard either as it is, or only when the report asks what a failure blocks.
-  state.add_crowd(1 + rng.below(48), edit rng, part_needs: ["base"])
-  state.add_page("base", Effects { needs: ["linux"], creates: ["base"] }, 0, has_passed: true)
-  if rng.below(2) == 0 {
-    _ = state.pages.update("base", page => page.record(1, :failed))
-  }
+  add_crowd(edit state, 1 + rng.below(48), edit rng, part_needs: "base")
+  add_page(edit state, "base", needs: "linux", creates: "base")
+  mark(edit state, "base", :passed)
+  if rng.below(2) == 0 { mark(edit state, "base", :failed) }
 
   broken = 2 + rng.below(basics.size + 3)
-  _ = state.pages.update("{broken}", page => page.record(1, :failed))
+  mark(edit state, "{broken}", :failed)
   for n in 0..100 {
-    state.add_page("tool-{n}", Effects { needs: ["tool-{n}"] }, 0, has_passed: true)
+    add_page(edit state, "tool-{n}", needs: "tool-{n}")
+    mark(edit state, "tool-{n}", :passed)
   }
 
-  manual = state.manual(:overall, now)
+  manual = manual_of(state)
   platforms = one_of(edit rng, [1, 1, 3, 8])
   var machines = reachability.Machines()
   for n in 0..=one_of(edit rng, [30, 200, 900]) {
@@ -282,24 +266,25 @@ fn with_download(page: ModelPage, zip: Fact) -> Effects {
 }
 
 // Each plugin starts or stops the product, and some need the one before.
-fn State.add_plugins(edit self, count: Int, style: Style, edit rng: random.Rng) {
+fn add_plugins(edit state: State, count: Int, style: Style, edit rng: random.Rng) {
   for n in 0..count {
     zip: Fact = "zip-{n / style.per_download}"
     var plugin = with_download(style.plugin(starts: n % 2 == 0), zip)
     plugin.creates.push("plugin-{n}")
     if n >= 2 and rng.below(3) == 0 { plugin.needs.push("plugin-{n - 1}") }
-    @add_page("plugin-{n}", plugin, rng.below(100_000), has_passed: true)
-    @add_page(zip, with_download(style.download(), zip), rng.below(100_000), has_passed: true)
+    add_page_with(edit state, "plugin-{n}", plugin, views: rng.below(100_000))
+    add_page_with(edit state, zip, with_download(style.download(), zip), views: rng.below(100_000))
+    mark(edit state, "plugin-{n}", :passed)
+    mark(edit state, zip, :passed)
   }
 }
 
 test "plugins change no guide's route or prospect, except as a way around a failure" {
   set_time_limit(2m)
-  var rng = random.new(each(0..12)), state = State {}
+  var rng = random.new(each(0..12))
   var world = product(edit rng)
-  for at, page in world.pages {
-    state.add_page("{at}", page.effects(), rng.below(100_000), has_passed: at < product_size - 20)
-  }
+  var state = with_drawn_views(world, 100_000, edit rng)
+  pass_all_but_last(edit state, 20)
 
   style = Style {
     download_needs: one_of(edit rng, [0, installed, running]),
@@ -308,18 +293,18 @@ test "plugins change no guide's route or prospect, except as a way around a fail
   }
 
   // One plugin is as good as another, so the model has just the one that could replace `stop`.
-  state.add_plugins(one_of(edit rng, [12, 300, 2_400]), style, edit rng)
+  add_plugins(edit state, one_of(edit rng, [12, 300, 2_400]), style, edit rng)
   world.pages.extend([style.download(), style.plugin(starts: false)])
   broken = one_of(edit rng, [1, 1, 4, 5])
-  _ = state.pages.update("{broken}", page => page.record(1, :failed))
+  mark(edit state, "{broken}", :failed)
 
-  manual = state.manual(:overall, now)
+  manual = manual_of(state)
   machine = Machine("laptop", facts_in(fresh), now)
   starts = Set.of([manual.graph.numbers_of(machine.described)])
   for at, prospect in reachability.survey(manual, Map.of_pairs([(none, starts)])) {
     slug = manual.entries[at].slug
-    size = distance(world, number(slug), broken)
-    expect prospect == true_prospect(world, number(slug), broken)
+    size = distance(world, position_of(slug), broken)
+    expect prospect == true_prospect(world, position_of(slug), broken)
 
     if size is not none {
       chain = planner.new_chain(manual, machine, entry => entry.slug != slug).chain
