@@ -2,39 +2,49 @@
 // had if nothing were ever destroyed, and it gives up once it has spent its effort.
 part of search
 
+// What's wanted: a route to `goal` of at most `max_size` pages, from the machine that has `reach`.
+data Problem { graph: read Graph, reach: read Reach, goal: Int, max_size: Int }
+  where max_size <= out_of_reach
+
+// The pages that one search may try. Each view has its own numbers for facts, so a search gets all
+// its facts from its view, and none from the graph. Pages have the same positions in every view.
+trait View {
+  node(self, page: Int) -> read Node
+  creators_of(self, fact: Int) -> [Int]
+
+  // A lower bound on how many pages the machine has to go through to have the fact.
+  distance_to(self, fact: Int) -> Int
+
+  // If this is false, no run of pages leaves all the wanted facts true. It need only test the pairs
+  // that have one which was just `added`, since the search has tested the others.
+  may_hold(self, wanted: [Int], added: [Int]) -> Bool
+}
+
+// The whole manual, with the graph's own numbers. Unlike a Focus, it costs nothing to make.
+data Whole { graph: read Graph, reach: read Reach }
+
+Whole is View {
+  fn node(self, page: Int) -> read Node { @graph.nodes[page] }
+  fn creators_of(self, fact: Int) -> [Int] { @graph.creators[fact] }
+  fn distance_to(self, fact: Int) -> Int { @reach.to_fact[fact] }
+  fn may_hold(self, _wanted: [Int], _added: [Int]) -> Bool { true }
+}
+
+fn Problem.whole(self) -> Whole { Whole { graph: @graph, reach: @reach } }
+
 // The end of a route: its first page, what has to be true before that, and where it goes on.
 data Tail { page: Int, needs: List<Int>, size: Int, rest: Int? }
 
-// A focus has its own numbers for facts.
-fn Graph.node_of(self, page: Int, focus: Focus?) -> read Node {
-  narrowed = focus else return @nodes[page]
-  narrowed.nodes.get(page) else panic("a focus has its goal and its creators")
-}
-
 // `effort` goes down by about one for each fact that's handled, and this gives up if it runs out.
-fn Graph.search(
-  self,
-  reach: Reach,
-  goal: Int,
-  max_size: Int,
-  focus: Focus?,
-  edit effort: Int,
-) -> Route {
-  require max_size <= out_of_reach
+fn Problem.search(self, view: any View, edit effort: Int) -> Route {
+  claim result.is_allowed_by(@reach)
 
-  claim if result is :found(route) {
-    every page in route { reach.allows(page) }
-  }
-
+  Problem { reach, goal, max_size, .. } = self
   if not reach.may_lead_to(goal, max_size) { return :impossible }
   if reach.to_page[goal] == 0 { return :found([goal]) }
 
-  creators = if focus is some(narrowed) { narrowed.creators[..] } else { @creators[..] }
-  to_fact = if focus is some(narrowed) { narrowed.to_fact[..] } else { reach.to_fact[..] }
-  goal_needs = @node_of(goal, focus).needs
-  if focus is some(narrowed) and not narrowed.may_hold(goal_needs, goal_needs) {
-    return :impossible
-  }
+  goal_needs = view.node(goal).needs
+  if not view.may_hold(goal_needs, goal_needs) { return :impossible }
 
   var tails: List<Tail> = [Tail { page: goal, needs: goal_needs, size: 1, rest: none }]
   var shortest = Map<List<Int>, Int>()  // The size of the shortest tail that has these needs.
@@ -44,22 +54,22 @@ fn Graph.search(
     invariant every tail in tails { tail.size >= 1 and reach.allows(tail.page) }
 
     Tail { needs: wanted, size, .. } = copy tails[at]
-    effort -= wanted.sum(fact => Int(creators[fact].size))
+    effort -= wanted.sum(fact => Int(view.creators_of(fact).size))
     if effort < 0 { return :gave_up }
 
-    for page in as_set(wanted.flat_map(fact => creators[fact])) {
+    for page in as_set(wanted.flat_map(fact => view.creators_of(fact))) {
       if page == goal or reach.to_page[page] + size >= max_size { continue }
-      node = @node_of(page, focus)
+      node = view.node(page)
       effort -= wanted.size + node.needs.size
       if effort < 0 { return :gave_up }
 
       if not node.find_needs_before(wanted, edit needs) { continue }
-      if needs.any(fact => to_fact[fact] + size >= max_size) { continue }
-      if focus is some(narrowed) and not narrowed.may_hold(needs, node.needs) { continue }
+      if needs.any(fact => view.distance_to(fact) + size >= max_size) { continue }
+      if not view.may_hold(needs, node.needs) { continue }
       if shortest.get(needs) is some(known) and known <= size + 1 { continue }
       shortest[needs] = size + 1
 
-      left = needs.sum(fact => to_fact[fact])
+      left = needs.sum(fact => view.distance_to(fact))
       tails.push(Tail { page, needs, size: size + 1, rest: at })
       if left == 0 { return :found(pages_of_last(tails)) }
       open.push((size + left, left, tails.size - 1), (a, b) => a < b)

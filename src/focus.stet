@@ -22,74 +22,66 @@ type Focus {
   is_partial: Bool,          // Whether any outsider was left out.
 }
 
+Focus is View {
+  fn node(self, page: Int) -> read Node {
+    @nodes.get(page) else panic("a focus has its goal and its creators")
+  }
+
+  fn creators_of(self, fact: Int) -> [Int] { @creators[fact] }
+  fn distance_to(self, fact: Int) -> Int { @to_fact[fact] }
+
+  fn may_hold(self, wanted: [Int], added: [Int]) -> Bool {
+    added.all(fact => wanted.all(other => @companions[fact].has(other)))
+  }
+}
+
 // A focus on the goal's own facts. They're these, the needs of the easiest page that creates each,
 // and theirs in turn. Returns none if that would take more than `effort`.
-fn Graph.own_focus(
-  self,
-  reach: Reach,
-  goal: Int,
-  max_size: Int,
-  take facts: Set<Int>,
-  edit effort: Int,
-) -> Focus? {
+fn Problem.own_focus(self, take facts: Set<Int>, edit effort: Int) -> Focus? {
   var done = 0
   while done < facts.size {
-    candidates = @candidates(reach, goal, max_size, facts.key_at(done), edit effort)
+    candidates = @candidates(facts.key_at(done), edit effort)
     if effort < 0 { return none }
-    if candidates.min_by(page => (reach.to_page[page], @nodes[page].needs.size)) is some(easiest) {
-      effort -= @nodes[easiest].needs.size
-      facts.extend(@nodes[easiest].needs)
+    if candidates.min_by(page => (@reach.to_page[page], @graph.nodes[page].needs.size))
+        is some(easiest) {
+      effort -= @graph.nodes[easiest].needs.size
+      facts.extend(@graph.nodes[easiest].needs)
     }
 
     done += 1
   }
 
-  @focus(reach, goal, max_size, facts, :left_out, edit effort)
+  @focus(facts, :left_out, edit effort)
 }
 
 // The pages that could create the fact on a route to the goal.
-fn Graph.candidates(
-  self,
-  reach: Reach,
-  goal: Int,
-  max_size: Int,
-  fact: Int,
-  edit effort: Int,
-) -> List<Int> {
-  effort -= @creators[fact].size
-  @creators[fact].filter(page => page != goal and reach.may_lead_to(page, max_size - 1))
+fn Problem.candidates(self, fact: Int, edit effort: Int) -> List<Int> {
+  effort -= @graph.creators[fact].size
+  @graph.creators[fact].filter(page => page != @goal and @reach.may_lead_to(page, @max_size - 1))
 }
 
 // `facts` has at least the goal's needs. Returns none if this would take more than `effort`.
-fn Graph.focus(
-  self,
-  reach: Reach,
-  goal: Int,
-  max_size: Int,
-  take facts: Set<Int>,
-  outsiders: Outsiders,
-  edit effort: Int,
-) -> Focus? {
+fn Problem.focus(self, take facts: Set<Int>, outsiders: Outsiders, edit effort: Int) -> Focus? {
   given = bits_of(facts.keys())
   var pages = Set<Int>(), done = 0, is_partial = false
   while done < facts.size {
-    var candidates = @candidates(reach, goal, max_size, facts.key_at(done), edit effort)
+    var candidates = @candidates(facts.key_at(done), edit effort)
     if outsiders is :left_out {
       count = candidates.size
-      candidates.retain(page => @nodes[page].needs.all(fact => given.has(fact)))
+      candidates.retain(page => @graph.nodes[page].needs.all(fact => given.has(fact)))
       if candidates.size < count { is_partial = true }
     }
 
     // The nearest come first, so that no page is replaced by one that's too far for the search.
-    ranked = candidates.map(page => (@remoteness(reach, page), page)).sorted()
+    ranked = candidates.map(page => (@remoteness(page), page)).sorted()
 
     // A page that's passed over is looked at again if another fact that it creates is needed.
     var kept = List<Int>()
     for (_, page) in ranked {
-      node = @nodes[page]
+      node = @graph.nodes[page]
       effort -= (1 + kept.size) * node.fact_count()
       if effort < 0 { return none }
-      if kept.any(other => @nodes[other].can_replace(node, facts, outsiders)) { continue }
+      if kept.any(other => @graph.nodes[other].can_replace(node, facts, outsiders)) { continue }
       kept.push(page)
       if pages.add(page) and outsiders is :followed { facts.extend(node.needs) }
     }
@@ -97,23 +89,23 @@ fn Graph.focus(
     done += 1
   }
 
-  nodes = pages.map(page => @nodes[page].renumbered(facts))
+  nodes = pages.map(page => @graph.nodes[page].renumbered(facts))
   var creators = List.filled(facts.size, List<Int>())
   for at, node in nodes {
     for fact in node.creates { creators[fact].push(pages.key_at(at)) }
   }
 
-  start = positions_in(facts, facts.keys().filter(fact => reach.to_fact[fact] == 0))
+  start = positions_in(facts, facts.keys().filter(fact => @reach.to_fact[fact] == 0))
   companions = try find_companions(nodes, start, facts.size, edit effort)
-  var by_page = Map.of_pairs([(goal, @nodes[goal].renumbered(facts))])
+  var by_page = Map.of_pairs([(@goal, @graph.nodes[@goal].renumbered(facts))])
   for at, node in take nodes { by_page[pages.key_at(at)] = node }
-  to_fact = facts.map(fact => reach.to_fact[fact])
+  to_fact = facts.map(fact => @reach.to_fact[fact])
   Focus { facts, nodes: by_page, creators, to_fact, companions, is_partial }
 }
 
-fn Graph.remoteness(self, reach: Reach, page: Int) -> (Int, Int, Int) {
-  needs = @nodes[page].needs
-  (reach.to_page[page], needs.sum(fact => reach.to_fact[fact]), needs.size)
+fn Problem.remoteness(self, page: Int) -> (Int, Int, Int) {
+  needs = @graph.nodes[page].needs
+  (@reach.to_page[page], needs.sum(fact => @reach.to_fact[fact]), needs.size)
 }
 
 fn Node.fact_count(self) -> Int { @needs.size + @creates.size + @destroys.size }
@@ -192,62 +184,35 @@ fn find_companions(
   }
 }
 
-// If this is false, no run of the pages leaves all the wanted facts true. It only tests the pairs
-// that have one which was just `added`, since a search has tested the others.
-fn Focus.may_hold(self, wanted: [Int], added: [Int]) -> Bool {
-  added.all(fact => wanted.all(other => @companions[fact].has(other)))
-}
-
 // Looks further, when no route was found among the goal's own facts. Widening copes with a crowd of
 // pages that are alike, and following every outsider copes with a few that all differ.
-fn Graph.route_with_outsiders(
-  self,
-  reach: Reach,
-  goal: Int,
-  max_size: Int,
-  own: Set<Int>,
-  share: Int,
-  edit effort: Int,
-) -> Route {
-  require max_size <= out_of_reach
+fn Problem.route_with_outsiders(self, own: Set<Int>, share: Int, edit effort: Int) -> Route {
+  claim result.is_allowed_by(@reach)
 
-  claim if result is :found(route) {
-    every page in route { reach.allows(page) }
-  }
-
-  outcome = spend(edit effort, 2 * share, it => @widen(reach, goal, max_size, copy own, edit it))
+  outcome = spend(edit effort, 2 * share, it => @widen(copy own, edit it))
   if outcome is not :gave_up { return outcome }
 
-  needs = Set.of(@nodes[goal].needs)
-  whole =
-    spend(edit effort, share / 2, it => @focus(reach, goal, max_size, needs, :followed, edit it))
-  spend(edit effort, share, it => @search(reach, goal, max_size, whole, edit it))
+  needs = Set.of(@graph.nodes[@goal].needs)
+  whole = spend(edit effort, share / 2, it => @focus(needs, :followed, edit it))
+  match whole {
+    some(focus) => spend(edit effort, share, it => @search(focus, edit it))
+    none => spend(edit effort, share, it => @search(@whole(), edit it))
+  }
 }
 
 // Takes in only the outsiders on a route that would work if they were excused, until it finds one
 // that does work. If there's no route even so, the rest can't help, however many they are.
-fn Graph.widen(
-  self,
-  reach: Reach,
-  goal: Int,
-  max_size: Int,
-  take facts: Set<Int>,
-  edit effort: Int,
-) -> Route {
-  require max_size <= out_of_reach
-
-  claim if result is :found(route) {
-    every page in route { reach.allows(page) }
-  }
+fn Problem.widen(self, take facts: Set<Int>, edit effort: Int) -> Route {
+  claim result.is_allowed_by(@reach)
 
   loop {
-    loose = @focus(reach, goal, max_size, facts, :excused, edit effort) else return :gave_up
-    sketch = @search(reach, goal, max_size, loose, edit effort)
+    loose = @focus(facts, :excused, edit effort) else return :gave_up
+    sketch = @search(loose, edit effort)
     :found(pages) = sketch else return sketch
 
-    for page in pages { facts.extend(@nodes[page].needs) }
-    own = @own_focus(reach, goal, max_size, facts, edit effort) else return :gave_up
-    outcome = @search(reach, goal, max_size, own, edit effort)
+    for page in pages { facts.extend(@graph.nodes[page].needs) }
+    own = @own_focus(facts, edit effort) else return :gave_up
+    outcome = @search(own, edit effort)
     if outcome is not :impossible { return outcome }
     facts = own.facts
   }

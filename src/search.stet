@@ -10,6 +10,12 @@ import ./facts { Effects }
 // A route that's found ends with its goal. `impossible` means that none is short enough.
 pub type Route = found(List<Int>) | impossible | gave_up
 
+pub spec fn Route.is_allowed_by(self, reach: Reach) -> Bool {
+  if self is :found(route) {
+    every page in route { reach.allows(page) }
+  }
+}
+
 const least_share = 2_000
 const greatest_share = 250_000
 
@@ -26,19 +32,22 @@ pub fn Graph.route(
 ) -> Route {
   require max_size <= out_of_reach
 
-  claim if result is :found(route) {
-    every page in route { reach.allows(page) }
-  }
+  claim result.is_allowed_by(reach)
 
   // Some goals are settled for less than it would cost to focus on them, and others only with a
   // focus. There's no telling which, so the two take turns, with more effort each time.
+  problem = Problem { graph: self, reach, goal, max_size }
   (share, before) = (share_of(effort, reserved), effort)
   var limit = least_share, focus: Focus? = none
   loop {
-    outcome = spend(edit effort, limit, it => @search(reach, goal, max_size, focus, edit it))
+    outcome = spend(edit effort, limit, it => match focus {
+      some(own) => problem.search(own, edit it)
+      none => problem.search(problem.whole(), edit it)
+    })
+
     if outcome is not :found(_) and focus is some(own) and own.is_partial {
       left = share_of(effort, reserved - (before - effort))
-      return @route_with_outsiders(reach, goal, max_size, own.facts, left, edit effort)
+      return problem.route_with_outsiders(own.facts, left, edit effort)
     }
 
     if outcome is not :gave_up or limit >= share { return outcome }
@@ -46,7 +55,7 @@ pub fn Graph.route(
     limit = min(limit * 8, share)
     if focus is none {
       needs = Set.of(@nodes[goal].needs)
-      focus = spend(edit effort, limit / 2, it => @own_focus(reach, goal, max_size, needs, edit it))
+      focus = spend(edit effort, limit / 2, it => problem.own_focus(needs, edit it))
     }
 
     if focus is not none { limit = share }
@@ -68,9 +77,7 @@ pub fn Graph.shortest_route(
 ) -> Route {
   require max_size <= out_of_reach
 
-  claim if result is :found(route) {
-    every page in route { reach.allows(page) }
-  }
+  claim result.is_allowed_by(reach)
 
   var best = @route(reach, goal, max_size, edit effort), room = max_size
   while best is :found(route) {

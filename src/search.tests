@@ -5,7 +5,8 @@ fn route_to_last(manual: [Effects], held: [Text], effort: Int = 100_000) -> Rout
   var graph = Graph(), left = effort
   for effects in manual { graph.add(effects) }
   reach = graph.reach(graph.numbers_of(held), manual.map(_ => true))
-  graph.search(reach, manual.size - 1, 24, none, edit left)
+  problem = Problem { graph, reach, goal: manual.size - 1, max_size: 24 }
+  problem.search(problem.whole(), edit left)
 }
 
 const restoring: List<Effects> = [
@@ -64,14 +65,14 @@ test "a focus loses no route, even when there's no room to spare" (seed: u32, is
 
     for goal in 0..world.pages.size {
       size = world.shortest(world.start, goal, is_usable)
-      max_size = size else 24
+      problem = Problem { graph, reach, goal, max_size: size else 24 }
       var effort = 1_000_000
       needs = Set.of(graph.nodes[goal].needs)
       outcome = if is_widened {
-        graph.widen(reach, goal, max_size, needs, edit effort)
+        problem.widen(needs, edit effort)
       } else {
-        focus = graph.focus(reach, goal, max_size, needs, :followed, edit effort)
-        graph.search(reach, goal, max_size, focus else panic("a small world is easy"), edit effort)
+        focus = problem.focus(needs, :followed, edit effort)
+        problem.search(focus else panic("a small world is easy"), edit effort)
       }
 
       match outcome {
