@@ -3,7 +3,7 @@
 //
 // Pages destroy facts as well as creating them, so this is a planning problem, and it can take
 // exponential time. backward.stet has the search itself, and focus.stet narrows it for a hard goal.
-part backward, focus, graph
+part backward, focus, graph, narrowing
 
 import ./facts { Effects }
 
@@ -54,8 +54,7 @@ pub fn Graph.route(
 
     limit = min(limit * 8, share)
     if focus is none {
-      needs = Set.of(@nodes[goal].needs)
-      focus = spend(edit effort, limit / 2, it => problem.own_focus(needs, edit it))
+      focus = spend(edit effort, limit / 2, it => problem.own_focus(problem.goal_needs(), edit it))
     }
 
     if focus is not none { limit = share }
@@ -64,6 +63,39 @@ pub fn Graph.route(
 
 fn share_of(effort: Int, reserved: Int) -> Int {
   max(effort / 8, reserved).clamp(least_share, greatest_share)
+}
+
+// Looks further, when no route was found among the goal's own facts. Widening copes with a crowd of
+// pages that are alike, and following every outsider copes with a few that all differ.
+fn Problem.route_with_outsiders(self, own: Set<Int>, share: Int, edit effort: Int) -> Route {
+  claim result.is_allowed_by(@reach)
+
+  outcome = spend(edit effort, 2 * share, it => @widen(copy own, edit it))
+  if outcome is not :gave_up { return outcome }
+
+  whole = spend(edit effort, share / 2, it => @full_focus(edit it))
+  match whole {
+    some(focus) => spend(edit effort, share, it => @search(focus, edit it))
+    none => spend(edit effort, share, it => @search(@whole(), edit it))
+  }
+}
+
+// Takes in only the outsiders on a route that would work if they were excused, until it finds one
+// that does work. If there's no route even so, the rest can't help, however many they are.
+fn Problem.widen(self, take facts: Set<Int>, edit effort: Int) -> Route {
+  claim result.is_allowed_by(@reach)
+
+  loop {
+    loose = @loose_focus(facts, edit effort) else return :gave_up
+    sketch = @search(loose, edit effort)
+    :found(pages) = sketch else return sketch
+
+    for page in pages { facts.extend(@graph.nodes[page].needs) }
+    own = @own_focus(facts, edit effort) else return :gave_up
+    outcome = @search(own, edit effort)
+    if outcome is not :impossible { return outcome }
+    facts = own.facts
+  }
 }
 
 // The search makes for a route quickly, and may pass a shorter one by. This goes on looking until

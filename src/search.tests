@@ -67,11 +67,10 @@ test "a focus loses no route, even when there's no room to spare" (seed: u32, is
       size = world.shortest(world.start, goal, is_usable)
       problem = Problem { graph, reach, goal, max_size: size else 24 }
       var effort = 1_000_000
-      needs = Set.of(graph.nodes[goal].needs)
       outcome = if is_widened {
-        problem.widen(needs, edit effort)
+        problem.widen(problem.goal_needs(), edit effort)
       } else {
-        focus = problem.focus(needs, :followed, edit effort)
+        focus = problem.full_focus(edit effort)
         problem.search(focus else panic("a small world is easy"), edit effort)
       }
 
