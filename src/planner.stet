@@ -1,5 +1,6 @@
 // Strings routes together into a chain for one machine. A chain from here is only a proposal, which
 // `Machine.extend` checks. The manual is the one for that machine's platform.
+import ./budgets { Budget }
 import ./chains { Step }
 import ./facts { Fact }
 import ./machines { Machine }
@@ -47,8 +48,8 @@ pub fn new_chain(
     manual.positions(entry => entry.status.awaits_test() and is_taken(entry)),
   ]
 
-  var effort = plan_effort, sweep = copy machine.sweep
-  chain = sweep_queues(manual, machine, queues, edit sweep, edit effort, max_effort)
+  var budget = Budget(plan_effort), sweep = copy machine.sweep
+  chain = sweep_queues(manual, machine, queues, edit sweep, edit budget, max_effort)
   Plan { sweep: if chain.is_empty() { sweep } else { Sweep {} }, chain }
 }
 
@@ -59,7 +60,7 @@ fn sweep_queues(
   machine: Machine,
   queues: [List<Int>],
   edit sweep: Sweep,
-  edit effort: Int,
+  edit budget: Budget,
   max_effort: Int,
 ) -> List<Step> {
   claim every step in result { is_fit(manual, machine, step) }
@@ -68,7 +69,7 @@ fn sweep_queues(
   ways = digest_of_ways(manual, at => whole.may_lead_to(at, max_chain))
   sweep.resume(ways)
 
-  pause_at = effort - max_effort
+  pause_at = budget.spare - max_effort
   loop {
     var reach = copy whole
     for queue in queues {
@@ -80,13 +81,13 @@ fn sweep_queues(
         if not reach.may_lead_to(goal, max_chain) { continue }
         needs = digest_of(manual.entries[goal].page.effects.needs)
         if not sweep.ruled_out.has(needs) {
-          if effort <= pause_at {
+          if budget.spare <= pause_at {
             sweep.is_unfinished = true
             return []
           }
 
-          if manual.graph.shortest_route(reach, goal, max_chain, edit effort) is :found(route) {
-            return fill_out(manual, machine, route, queue[at + 1..], edit effort)
+          if manual.graph.shortest_route(reach, goal, max_chain, edit budget) is :found(route) {
+            return fill_out(manual, machine, route, queue[at + 1..], edit budget)
           }
 
           sweep.ruled_out.add(needs)
@@ -118,11 +119,11 @@ pub fn reroute(
   })
 
   room = max_chain - kept.size
-  var held = copy machine.facts, effort = plan_effort
+  var held = copy machine.facts, budget = Budget(plan_effort)
   for step in kept { step.effects.apply(edit held) }
-  var chain = detour(manual, machine, held, goals, room, :same, edit effort)
+  var chain = detour(manual, machine, held, goals, room, :same, edit budget)
   if count_kept(manual, goals, chain) < goals.size {
-    other = detour(manual, machine, held, goals, room, :free, edit effort)
+    other = detour(manual, machine, held, goals, room, :free, edit budget)
     if count_kept(manual, goals, other) > count_kept(manual, goals, chain) { chain = other }
   }
 
@@ -146,7 +147,7 @@ fn detour(
   goals: [Int],
   room: Int,
   order: Order,
-  edit effort: Int,
+  edit budget: Budget,
 ) -> List<Step> {
   require room <= max_chain
 
@@ -158,7 +159,7 @@ fn detour(
   var best = List<Step>(), open = copy candidates
   for goal in candidates {
     if count_kept(manual, goals, best) >= open.size { break }
-    outcome = manual.graph.shortest_route(reach, goal, room, edit effort)
+    outcome = manual.graph.shortest_route(reach, goal, room, edit budget)
 
     // A goal that's out of reach here is out of reach after any other, too.
     if outcome is :impossible or order is :same { open.retain(other => other != goal) }
@@ -169,7 +170,7 @@ fn detour(
     rest = open.filter(other => not route.has(other))
 
     // allow(may-not-terminate): `rest` has at least one goal fewer.
-    chain = first + detour(manual, machine, after, rest, room - route.size, order, edit effort)
+    chain = first + detour(manual, machine, after, rest, room - route.size, order, edit budget)
     if count_kept(manual, goals, chain) > count_kept(manual, goals, best) { best = chain }
   }
 
@@ -211,7 +212,7 @@ fn fill_out(
   machine: Machine,
   first: [Int],
   goals: [Int],
-  edit effort: Int,
+  edit budget: Budget,
 ) -> List<Step> {
   proved require every at in first {
     manual.entries.get(at) is some(entry) and may_use(machine, entry)
@@ -233,7 +234,7 @@ fn fill_out(
     if chain.any(step => step.page == manual.entries[goal].slug) { continue }
 
     room = usual_chain - chain.size
-    :found(route) = manual.graph.shortest_route(reach, goal, room, edit effort) else continue
+    :found(route) = manual.graph.shortest_route(reach, goal, room, edit budget) else continue
     chain += follow(manual, route, edit held)
     reach = reach_from(manual, machine, held)
   }

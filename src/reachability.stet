@@ -1,5 +1,6 @@
 // Works out, for each page that awaits a test, whether any known machine can get to it, and if not,
 // whether that's only because of other pages' failures.
+import ./budgets { Budget, Purse }
 import ./facts { Platform }
 import ./manuals { Manual, max_chain }
 import ./pages { Status }
@@ -54,11 +55,11 @@ pub fn survey(
   }
 
   held_anywhere = pool(fleets.flat_map(fleet => fleet.starts))
-  var effort = max_effort
+  var budget = Budget(max_effort)
   for goal, attempt in try_fleets(graph, fleets, cut_off, is_mended: _ => true, max_effort) {
     prospects[goal] = match attempt.route {
       :found(route) => {
-        failures = needed_failures(graph, fleets[attempt.fleet], attempt.start, route, edit effort)
+        failures = needed_failures(graph, fleets[attempt.fleet], attempt.start, route, edit budget)
         :blocked(failures.map(at => manual.entries[at].slug).sorted())
       }
       :gave_up => :undecided
@@ -105,7 +106,7 @@ fn pool(starts: [List<Int>]) -> Set<Int> {
 data Attempt { route: Route, fleet: Int = 0, start: Int = 0 }
 
 // A goal's way through one fleet's machines. `purse` is the effort that's held back for it.
-data Trial { goal: Int, next_start: Int = 0, purse: Int = 0 }
+data Trial { goal: Int, next_start: Int = 0, purse: Purse = Purse.empty() }
 
 // Looks for a route to each goal from any machine for which it awaits a test.
 fn try_fleets(
@@ -130,14 +131,12 @@ fn try_fleets(
 
   // In each round, half of the effort that's left is held back in equal parts, and a trial that has
   // spent its part waits for the next. So hard pages can't use up what the easy ones need.
-  var effort = max_effort
-  while effort > 0 and trials.any(pending => not pending.is_empty()) {
-    count = trials.sum(pending => Int(pending.size))
-    purse = effort.ceil_div(2 * count)
-    effort -= purse * count
+  var budget = Budget(max_effort)
+  while budget.spare > 0 and trials.any(pending => not pending.is_empty()) {
+    purse = budget.hold_back(trials.sum(pending => Int(pending.size)))
     for at, fleet in fleets {
       funded = trials[at].map(trial => Trial { ..trial, purse })
-      trials[at] = try_each(graph, at, fleet.starts, usable[at], funded, edit attempts, edit effort)
+      trials[at] = try_each(graph, at, fleet.starts, usable[at], funded, edit attempts, edit budget)
     }
   }
 
@@ -149,7 +148,6 @@ fn try_fleets(
 }
 
 // Takes each trial on through the fleet's machines, and returns those whose purses run out first.
-// `spare` is the effort that's not in any purse.
 fn try_each(
   graph: Graph,
   fleet: Int,
@@ -157,12 +155,12 @@ fn try_each(
   is_usable: [Bool],
   trials: [Trial],
   edit attempts: Map<Int, Attempt>,
-  edit spare: Int,
+  edit budget: Budget,
 ) -> List<Trial> {
   var joining = Map<Int, List<Trial>>(), due = List<Trial>(), unfinished = List<Trial>()
   for trial in trials {
     if attempts[trial.goal].route is :found(_) {
-      spare += trial.purse
+      budget.close(trial.purse)
     } else {
       joining.get_or_insert(trial.next_start, []).push(trial)
     }
@@ -172,23 +170,21 @@ fn try_each(
     due += joining.swap_remove(at) else []
     if due.is_empty() { continue }
 
-    // Every trial has a use for the reach, so they only pay for it once there's nothing to spare.
     reach = graph.reach(start, is_usable)
-    cost = reach.work + due.size
-    toll = if spare > 0 { 0 } else { cost.ceil_div(due.size) }
-    spare -= cost
-
-    for Trial { goal, purse, .. } in replace(edit due, []) {
-      spare += purse
-      before = spare
-      route = graph.route(reach, goal, max_chain, edit spare, reserved: purse)
-      if route is not :impossible { attempts[goal] = Attempt { route, fleet, start: at } }
-      if route is :found(_) or at + 1 == starts.size { continue }
-
-      left = max(purse - toll - (before - spare), 0)
-      spare -= left
-      trial = Trial { goal, next_start: at + 1, purse: left }
-      if left > 0 { due.push(trial) } else { unfinished.push(trial) }
+    owed = budget.charge_jointly(reach.work + due.size, due.size)
+    var turn = replace(edit due, [])
+    for edit trial in turn {
+      route = graph.route(reach, trial.goal, max_chain, edit budget, edit trial.purse)
+      if route is not :impossible { attempts[trial.goal] = Attempt { route, fleet, start: at } }
+      budget.refund(edit trial.purse, owed)
+      trial.next_start = at + 1
+      if route is :found(_) or trial.next_start == starts.size {
+        budget.close(trial.purse)
+      } else if trial.purse.is_empty() {
+        unfinished.push(trial)
+      } else {
+        due.push(trial)
+      }
     }
   }
 
@@ -201,21 +197,21 @@ fn needed_failures(
   fleet: Fleet,
   start: Int,
   route: [Int],
-  edit effort: Int,
+  edit budget: Budget,
 ) -> List<Int> {
   claim every at in result { fleet.statuses.get(at) is some(some(:failed)) }
 
   goal = route[route.size - 1]
   suspects = Set.of(route.filter(at => fleet.statuses[at] == :failed)).keys()
-  var needed = copy suspects
+  var needed = copy suspects, purse = Purse.empty()
   for suspect in suspects {
     // It's already known that there's no way around them all.
-    if needed.size <= 1 or effort < 0 { break }
+    if needed.size <= 1 or budget.spare < 0 { break }
 
     others = needed.filter(at => at != suspect)
     reach = graph.reach(fleet.starts[start], fleet.usable_pages(at => others.has(at)))
-    effort -= reach.work
-    if graph.route(reach, goal, max_chain, edit effort) is :found(_) { needed = others }
+    budget.charge(reach.work)
+    if graph.route(reach, goal, max_chain, edit budget, edit purse) is :found(_) { needed = others }
   }
 
   needed

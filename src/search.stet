@@ -7,6 +7,7 @@
 // focus, which narrowing.stet chooses and focus.stet builds.
 part backward, focus, graph, narrowing
 
+import ./budgets { Budget, Purse, least_share }
 import ./facts { Effects }
 
 // A route that's found ends with its goal. `impossible` means that none is short enough.
@@ -16,15 +17,6 @@ pub spec fn Route.is_allowed_by(self, reach: Reach) -> Bool {
   if self is :found(route) {
     every page in route { reach.allows(page) }
   }
-}
-
-const least_share = 2_000
-const greatest_share = 250_000
-
-// A share is an eighth of the job's effort that's left, so that a hard goal leaves some for the
-// next. A goal still gets a little once that's gone, or what was `reserved` for it.
-fn share_of(effort: Int, reserved: Int) -> Int {
-  max(effort / 8, reserved).clamp(least_share, greatest_share)
 }
 
 // Each turn on the whole manual starts over, with this many times the effort of the last. So little
@@ -52,31 +44,34 @@ pub fn Graph.route(
   reach: Reach,
   goal: Int,
   max_size: Int,
-  edit effort: Int,
-  reserved: Int = 0,
+  edit budget: Budget,
+  edit purse: Purse,
 ) -> Route {
   require max_size <= out_of_reach
 
   claim result.is_allowed_by(reach)
 
   problem = Problem { graph: self, reach, goal, max_size }
-  (share, before) = (share_of(effort, reserved), effort)
-  own = match problem.search_until_focused(share, edit effort) {
+  share = budget.share(purse)
+  own = match problem.search_until_focused(share, edit budget, edit purse) {
     :ended(outcome) => return outcome
     :focused(focus) => focus
   }
 
-  among_own = spend(edit effort, share, it => problem.search(own, edit it))
+  among_own = budget.spend(edit purse, share, it => problem.search(own, edit it))
   if among_own is :found(_) or not own.is_partial { return among_own }
 
   // Widening copes with a crowd of outsiders that are alike, and the last search with a few that
   // all differ. Their share is of what the first two have left.
-  later_share = share_of(effort, reserved - (before - effort))
-  widened =
-    spend(edit effort, widening_shares * later_share, it => problem.widen(copy own.facts, edit it))
+  later_share = budget.share(purse)
+  widened = budget.spend(
+    edit purse,
+    widening_shares * later_share,
+    it => problem.widen(copy own.facts, edit it),
+  )
   if widened is not :gave_up { return widened }
 
-  problem.search_with_every_outsider(later_share, edit effort)
+  problem.search_with_every_outsider(later_share, edit budget, edit purse)
 }
 
 type Opening = ended(Route) | focused(Focus)
@@ -84,16 +79,21 @@ type Opening = ended(Route) | focused(Focus)
 // Some goals are settled for less than it would cost to focus on them, and others only with a
 // focus. There's no telling which, so searching the whole manual and building a focus take turns.
 // If a turn with the full share gives up, and there's still no focus, that ends it.
-fn Problem.search_until_focused(self, share: Int, edit effort: Int) -> Opening {
+fn Problem.search_until_focused(
+  self,
+  share: Int,
+  edit budget: Budget,
+  edit purse: Purse,
+) -> Opening {
   claim if result is :ended(outcome) { outcome.is_allowed_by(@reach) }
 
   var limit = least_share
   loop {
-    outcome = spend(edit effort, limit, it => @search(@whole(), edit it))
+    outcome = budget.spend(edit purse, limit, it => @search(@whole(), edit it))
     if outcome is not :gave_up or limit >= share { return :ended(outcome) }
 
     limit = min(limit * turn_growth, share)
-    own = spend(edit effort, focus_limit(limit), it => @own_focus(@goal_needs(), edit it))
+    own = budget.spend(edit purse, focus_limit(limit), it => @own_focus(@goal_needs(), edit it))
     if take own is some(focus) { return :focused(focus) }
   }
 }
@@ -118,12 +118,17 @@ fn Problem.widen(self, take facts: Set<Int>, edit effort: Int) -> Route {
 }
 
 // If the focus costs too much to build, the whole manual gets another turn.
-fn Problem.search_with_every_outsider(self, share: Int, edit effort: Int) -> Route {
+fn Problem.search_with_every_outsider(
+  self,
+  share: Int,
+  edit budget: Budget,
+  edit purse: Purse,
+) -> Route {
   claim result.is_allowed_by(@reach)
 
-  match spend(edit effort, focus_limit(share), it => @full_focus(edit it)) {
-    some(full) => spend(edit effort, share, it => @search(full, edit it))
-    none => spend(edit effort, share, it => @search(@whole(), edit it))
+  match budget.spend(edit purse, focus_limit(share), it => @full_focus(edit it)) {
+    some(full) => budget.spend(edit purse, share, it => @search(full, edit it))
+    none => budget.spend(edit purse, share, it => @search(@whole(), edit it))
   }
 }
 
@@ -134,27 +139,20 @@ pub fn Graph.shortest_route(
   reach: Reach,
   goal: Int,
   max_size: Int,
-  edit effort: Int,
+  edit budget: Budget,
 ) -> Route {
   require max_size <= out_of_reach
 
   claim result.is_allowed_by(reach)
 
-  var best = @route(reach, goal, max_size, edit effort), room = max_size
+  var purse = Purse.empty()
+  var best = @route(reach, goal, max_size, edit budget, edit purse), room = max_size
   while best is :found(route) {
     room = min(room, route.size) - 1
-    shorter = @route(reach, goal, room, edit effort)
+    shorter = @route(reach, goal, room, edit budget, edit purse)
     if shorter is not :found(_) { break }
     best = shorter
   }
 
   best
-}
-
-// Lets `work` have up to `limit` of the effort.
-inline fn spend<T>(edit effort: Int, limit: Int, work: fn(edit Int) -> T) -> T {
-  var unspent = limit
-  outcome = work(edit unspent)
-  effort -= limit - max(unspent, 0)
-  outcome
 }

@@ -1,4 +1,6 @@
 import random
+import ./samples { add_hard_pages, manual_of }
+import ./state { State }
 import ./worlds { World, facts_in }
 
 fn route_to_last(manual: [Effects], held: [Text], effort: Int = 100_000) -> Route {
@@ -27,6 +29,18 @@ test "running out of effort isn't mistaken for there being no route" {
   expect route_to_last(restoring, ["linux"], effort: 3) == :gave_up
 }
 
+test "a goal that's too hard to search takes at least one share, and under seven" {
+  var state = State {}
+  add_hard_pages(edit state, 1)
+  graph = manual_of(state).graph
+  effort = each(0, 16_008, 128_008, 1_024_008, 20_000_000)
+  var budget = Budget(effort), purse = Purse.empty()
+  share = budget.share(purse)
+  reach = graph.reach([], graph.nodes.map(_ => true))
+  expect graph.route(reach, 0, 24, edit budget, edit purse) == :gave_up
+  expect share <= effort - budget.spare < 7 * share
+}
+
 test "a route that works is found whenever one is short enough" (seed: u32) {
   var rng = random.new(seed)
   for _ in 0..30 {
@@ -37,8 +51,8 @@ test "a route that works is found whenever one is short enough" (seed: u32) {
     reach = graph.reach(graph.numbers_of(facts_in(world.start)), is_usable)
 
     for goal in 0..world.pages.size {
-      var effort = 1_000_000, held = world.start
-      match graph.route(reach, goal, max_size, edit effort) {
+      var budget = Budget(1_000_000), purse = Purse.empty(), held = world.start
+      match graph.route(reach, goal, max_size, edit budget, edit purse) {
         :found(route) => {
           expect route.size <= max_size and route.last() == goal
           for page in route {
