@@ -43,8 +43,8 @@ pub inline fn Budget.spend<T>(
 
 pub fn Budget.charge(edit self, cost: Int) { @spare -= cost }
 
-// Charges for work that several goals have a use for, and returns what each should refund. That's
-// nothing while there's effort to spare.
+// Charges for work that several goals have a use for, and returns what to `collect` from each.
+// That's nothing while there's effort to spare.
 pub fn Budget.charge_jointly(edit self, cost: Int, goal_count: Int) -> Int {
   owed = if @spare > 0 { 0 } else { cost.ceil_div(goal_count) }
   @charge(cost)
@@ -58,9 +58,9 @@ pub fn Budget.hold_back(edit self, goal_count: Int) -> Purse {
   Purse { held }
 }
 
-// Makes up to `amount` of the purse spare again.
-pub fn Budget.refund(edit self, edit purse: Purse, amount: Int) {
-  moved = min(amount, purse.held)
+// Takes what a goal owes from its purse, as far as that goes.
+pub fn Budget.collect(edit self, edit purse: Purse, owed: Int) {
+  moved = min(owed, purse.held)
   purse.held -= moved
   @spare += moved
 }

@@ -4,7 +4,7 @@ import ./budgets { Budget, Purse }
 import ./facts { Platform }
 import ./manuals { Manual, max_chain }
 import ./pages { Status }
-import ./search { Graph, Route }
+import ./search { Graph }
 
 pub type Prospect =
   | reachable
@@ -13,7 +13,9 @@ pub type Prospect =
   | unreachable(missing: List<Text>)
   | undecided  // The search gave up.
 
-// Each of the three stages has this much effort, which takes about a second to spend.
+// A survey has three stages. It finds the pages that can be reached, then those that could be if
+// the failed pages worked, and then which failures each of those is behind. Each stage has this
+// much effort. Only hard pages use it all, and a stage then takes several seconds (see README.md).
 const stage_effort = 200_000_000
 
 // The facts of each platform's machines, from `Graph.numbers_of`.
@@ -46,8 +48,8 @@ pub fn survey(
   goals = manual.positions(entry => entry.status.awaits_test())
 
   var prospects = Map<Int, Prospect>(), cut_off = List<Int>()
-  for goal, attempt in try_fleets(graph, fleets, goals, is_mended: _ => false, max_effort) {
-    match attempt.route {
+  for goal, answer in search_fleets(graph, fleets, goals, is_mended: _ => false, max_effort) {
+    match answer {
       :found(_) => prospects[goal] = :reachable
       :gave_up => prospects[goal] = :undecided
       :impossible => cut_off.push(goal)
@@ -56,10 +58,10 @@ pub fn survey(
 
   held_anywhere = pool(fleets.flat_map(fleet => fleet.starts))
   var budget = Budget(max_effort)
-  for goal, attempt in try_fleets(graph, fleets, cut_off, is_mended: _ => true, max_effort) {
-    prospects[goal] = match attempt.route {
-      :found(route) => {
-        failures = needed_failures(graph, fleets[attempt.fleet], attempt.start, route, edit budget)
+  for goal, answer in search_fleets(graph, fleets, cut_off, is_mended: _ => true, max_effort) {
+    prospects[goal] = match answer {
+      :found(Way { fleet, start, route }) => {
+        failures = needed_failures(graph, fleets[fleet], start, route, edit budget)
         :blocked(failures.map(at => manual.entries[at].slug).sorted())
       }
       :gave_up => :undecided
@@ -102,93 +104,107 @@ fn pool(starts: [List<Int>]) -> Set<Int> {
   pooled
 }
 
-// If a route was found, `fleet` and `start` say which machine it's for.
-data Attempt { route: Route, fleet: Int = 0, start: Int = 0 }
+// A route, and the positions of the fleet and the start that it's from.
+data Way { fleet: Int, start: Int, route: List<Int> }
 
-// A goal's way through one fleet's machines. `purse` is the effort that's held back for it.
-data Trial { goal: Int, next_start: Int = 0, purse: Purse = Purse.empty() }
+// What the machines that have been tried show about a goal. It's `impossible` if it is on them all.
+type Answer = found(Way) | impossible | gave_up
+
+// A goal that has still to be tried on one fleet's machines, from `next_start` on.
+data OpenGoal { goal: Int, next_start: Int = 0, purse: Purse = Purse.empty() }
 
 // Looks for a route to each goal from any machine for which it awaits a test.
-fn try_fleets(
+fn search_fleets(
   graph: Graph,
   fleets: [Fleet],
   goals: [Int],
   is_mended: fn(Int) -> Bool,
   max_effort: Int,
-) -> Map<Int, Attempt> {
-  var attempts = Map.of(goals, goal => (goal, Attempt { route: :impossible }))
-  usable = fleets.map(fleet => fleet.usable_pages(is_mended))
-  var trials = List.filled_by(fleets.size, at => {
-    // What can't be reached with all the machines' facts together needn't be tried on each.
-    pooled = graph.reach(pool(fleets[at].starts).keys(), usable[at])
-    goals
-      .filter(
-        goal => fleets[at].statuses[goal]?.awaits_test() == true
-          and pooled.may_lead_to(goal, max_chain)
-      )
-      .map(goal => Trial { goal })
-  })
+) -> Map<Int, Answer> {
+  var answers = Map.of(goals, goal => (goal, Answer.impossible)), budget = Budget(max_effort)
+  var searches = List.filled_by(fleets.size, at => FleetSearch(graph, fleets, at, goals, is_mended))
 
-  // In each round, half of the effort that's left is held back in equal parts, and a trial that has
-  // spent its part waits for the next. So hard pages can't use up what the easy ones need.
-  var budget = Budget(max_effort)
-  while budget.spare > 0 and trials.any(pending => not pending.is_empty()) {
-    purse = budget.hold_back(trials.sum(pending => Int(pending.size)))
-    for at, fleet in fleets {
-      funded = trials[at].map(trial => Trial { ..trial, purse })
-      trials[at] = try_each(graph, at, fleet.starts, usable[at], funded, edit attempts, edit budget)
-    }
+  // In each round, every open goal gets an equal purse, and one that has spent it waits for the
+  // next. So hard pages can't use up what the easy ones need.
+  while budget.spare > 0 and searches.any(it => not it.open.is_empty()) {
+    purse = budget.hold_back(searches.sum(it => Int(it.open.size)))
+    for edit fleet in searches { fleet.run_round(graph, purse, edit budget, edit answers) }
   }
 
-  for Trial { goal, .. } in trials.flat_map(pending => pending) {
-    if attempts[goal].route is :impossible { attempts[goal] = Attempt { route: :gave_up } }
+  // A goal that's still open may yet have a route, on a machine that it wasn't tried on.
+  for OpenGoal { goal, .. } in searches.flat_map(it => it.open) {
+    if answers[goal] is :impossible { answers[goal] = :gave_up }
   }
 
-  attempts
+  answers
 }
 
-// Takes each trial on through the fleet's machines, and returns those whose purses run out first.
-fn try_each(
+// How far one stage has got with one fleet.
+data FleetSearch { fleet: Int, starts: [List<Int>], is_usable: List<Bool>, open: List<OpenGoal> }
+
+fn FleetSearch.new(
   graph: Graph,
+  fleets: [Fleet],
   fleet: Int,
-  starts: [List<Int>],
-  is_usable: [Bool],
-  trials: [Trial],
-  edit attempts: Map<Int, Attempt>,
+  goals: [Int],
+  is_mended: fn(Int) -> Bool,
+) -> FleetSearch {
+  Fleet { starts, statuses } = fleets[fleet]
+  is_usable = fleets[fleet].usable_pages(is_mended)
+
+  // What can't be reached with all the machines' facts together needn't be tried on each.
+  pooled = graph.reach(pool(starts).keys(), is_usable)
+  open = goals
+    .filter(goal => statuses[goal]?.awaits_test() == true and pooled.may_lead_to(goal, max_chain))
+    .map(goal => OpenGoal { goal })
+  FleetSearch { fleet, starts, is_usable, open }
+}
+
+// Gives each open goal this purse, and takes it on through the machines. Only those whose purses
+// run out first stay open. It goes machine by machine, so that the goals can share each one's
+// reach.
+fn FleetSearch.run_round(
+  edit self,
+  graph: Graph,
+  purse: Purse,
   edit budget: Budget,
-) -> List<Trial> {
-  var joining = Map<Int, List<Trial>>(), due = List<Trial>(), unfinished = List<Trial>()
-  for trial in trials {
-    if attempts[trial.goal].route is :found(_) {
-      budget.close(trial.purse)
+  edit answers: Map<Int, Answer>,
+) {
+  var joining = Map<Int, List<OpenGoal>>()  // By the start where each left off.
+  for open in replace(edit @open, []) {
+    if answers[open.goal] is :found(_) {
+      budget.close(purse)  // Another fleet has settled it.
     } else {
-      joining.get_or_insert(trial.next_start, []).push(trial)
+      joining.get_or_insert(open.next_start, []).push(OpenGoal { ..open, purse })
     }
   }
 
-  for at, start in starts {
-    due += joining.swap_remove(at) else []
+  var going_on = List<OpenGoal>()
+  for at, start in @starts {
+    var due = replace(edit going_on, []) + (joining.swap_remove(at) else [])
     if due.is_empty() { continue }
 
-    reach = graph.reach(start, is_usable)
+    reach = graph.reach(start, @is_usable)
     owed = budget.charge_jointly(reach.work + due.size, due.size)
-    var turn = replace(edit due, [])
-    for edit trial in turn {
-      route = graph.route(reach, trial.goal, max_chain, edit budget, edit trial.purse)
-      if route is not :impossible { attempts[trial.goal] = Attempt { route, fleet, start: at } }
-      budget.refund(edit trial.purse, owed)
-      trial.next_start = at + 1
-      if route is :found(_) or trial.next_start == starts.size {
-        budget.close(trial.purse)
-      } else if trial.purse.is_empty() {
-        unfinished.push(trial)
+    for edit open in due {
+      outcome = graph.route(reach, open.goal, max_chain, edit budget, edit open.purse)
+      match outcome {
+        :found(route) => answers[open.goal] = :found(Way { fleet: @fleet, start: at, route })
+        :gave_up => answers[open.goal] = :gave_up
+        :impossible => {}
+      }
+
+      budget.collect(edit open.purse, owed)
+      open.next_start = at + 1
+      if outcome is :found(_) or open.next_start == @starts.size {
+        budget.close(open.purse)
+      } else if open.purse.is_empty() {
+        @open.push(open)
       } else {
-        due.push(trial)
+        going_on.push(open)
       }
     }
   }
-
-  unfinished
 }
 
 // Returns the failed pages on the route, without any that there's a way around.
