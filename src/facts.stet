@@ -42,6 +42,17 @@ pub fn Effects.spoil(self, edit held: Set<Fact>) {
   held.retain(fact => not @touches(fact))
 }
 
+// Works back through a page that has run. What it created is accounted for, and what it needed has
+// to have come from earlier, even if it created that again.
+pub fn Effects.trade_for_needs(self, edit wanted: Set<Fact>) {
+  claim every fact: Fact {
+    wanted.has(fact) == (@needs.has(fact) or ((old wanted).has(fact) and not @creates.has(fact)))
+  }
+
+  for fact in @creates { wanted.swap_remove(fact) }
+  for fact in @needs { wanted.add(fact) }
+}
+
 // Sorts the names and drops repeats, so that two lists that mean the same are equal.
 pub fn tidy<T: Ordered + Copy>(listed: [T]) -> List<T> {
   var sorted = listed.sorted()

@@ -3,7 +3,6 @@ import json { Json }
 import server/store
 import ./chains { Step, can_follow, holds_after, numbered }
 import ./facts { Fact, Platform, tidy }
-import ./pages { Verdict }
 import ./sweeps { Sweep }
 
 pub type Name = Text where 1 <= it.size <= 200
@@ -224,27 +223,22 @@ pub type Outcome = passed | failed | skipped
 
 pub data NotTheNextStep {}
 
-// Takes in the outcome of the chain's first step, and returns what it shows about that page if its
-// setup can be trusted. The rest of the chain is kept only after a pass, since it counted on one.
-pub fn Machine.finish_step(edit self, number: Int, outcome: Outcome, now: Moment) -> Verdict? {
+// Takes in the outcome of the chain's first step. The rest of the chain is kept only after a pass,
+// since it counted on one. What the outcome shows about the page is for `State.judge` to say.
+pub fn Machine.finish_step(edit self, number: Int, outcome: Outcome, now: Moment) {
   claim fails == ((old @chain).is_empty() or number != (old self).next_step())
   claim if fails { identical(self, old self) } else { @next_step() > number }
   claim if succeeds {
     @chain == if outcome is :passed { (old @chain)[1..] } else { [] }
   }
 
-  // A page is blamed only for its own failure, when its needs were met and nothing had failed
-  // before.
-  claim if succeeds {
-    (result is some(:failed)) == (outcome is :failed and (old @first_failure) is none)
-      and (result is some(:passed)) == (outcome is :passed)
-  }
-
   claim if succeeds {
     every need in (old @chain)[0].effects.needs { (old @facts).has(need) }
   }
 
-  claim if succeeds and outcome is :failed { @first_failure is not none }
+  claim if succeeds {
+    (@first_failure is none) == ((old @first_failure) is none and outcome is not :failed)
+  }
 
   // A pass is added to the end of the list, and nothing else is.
   claim if succeeds and (old @passes) is some(earlier) {
@@ -272,15 +266,13 @@ pub fn Machine.finish_step(edit self, number: Int, outcome: Outcome, now: Moment
       passes.push(Pass { page: step.page, revision: step.revision })
     }
 
-    return :passed
+    return
   }
 
   @chain.clear()
   @set_aside[step.page] = step.revision
-  if outcome is :skipped { return none }
+  if outcome is :skipped { return }
 
   step.effects.spoil(edit @facts)
-  if @first_failure is not none { return :inconclusive }
-  @first_failure = step.page
-  :failed
+  if @first_failure is none { @first_failure = step.page }
 }

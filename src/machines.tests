@@ -16,28 +16,16 @@ test "the machine's facts follow each outcome" {
   var machine = Machine("laptop", ["config", "linux", "v1"], now)
   upgrade = Effects { needs: ["linux", "v1"], creates: ["config", "v2"], destroys: ["v1"] }
   machine.assign([step("upgrade", upgrade), step("use", Effects { needs: ["v2"] })], now)
-  _ = machine.finish_step(1, outcome, now)
+  machine.finish_step(1, outcome, now)
   expect machine.facts.keys().sorted().join(" ") == facts_after and machine.chain.size == steps_left
-}
-
-fn Machine.fail_at(edit self, page: Str) -> Verdict? {
-  @assign([step(page)], now)
-  @finish_step(@next_step(), :failed, now)
-}
-
-test "only the first failure since the machine was described is blamed on its page" {
-  var machine = Machine("laptop", [], now)
-  expect machine.fail_at("a") == :failed
-  expect machine.fail_at("b") == :inconclusive
-  machine.describe("laptop", [], now)
-  expect machine.fail_at("b") == :failed
 }
 
 test "a step that's out of turn, repeated or from an abandoned chain is refused" {
   var machine = Machine("laptop", [], now)
   machine.assign([step("a"), step("b"), step("c")], now)
   expect machine.finish_step(2, :passed, now) fails NotTheNextStep {}
-  expect machine.finish_step(1, :passed, now) == :passed
+  machine.finish_step(1, :passed, now)
+  expect machine.next_step() == 2
   machine.describe("laptop", [], now)
   machine.assign([step("d")], now)
   expect machine.finish_step(each(1, 2, 3), :passed, now) fails NotTheNextStep {}

@@ -1,5 +1,5 @@
 // The stored data, and the changes that the routes make to it.
-part platforms, rules, setups, withdrawals
+part blame, platforms, rules, withdrawals
 
 import server/saved_state { Tx }
 import server/store
@@ -225,9 +225,6 @@ pub fn State.take_correction(
   }
 }
 
-// A step that's skipped has no verdict.
-pub data Judgment { verdict: Verdict?, doubted_setup: List<Text> = [] }
-
 // Takes in the outcome of the machine's next step, and reroutes the rest of its chain if that's
 // no longer good.
 pub fn State.take_outcome(
@@ -246,28 +243,7 @@ pub fn State.take_outcome(
     machine.next_step() > number and machine.active_at == tx.now
   }
 
-  // Only a machine's first failure is blamed on its page, and only if its setup isn't in doubt.
-  claim if succeeds {
-    is_blamed = (old machine).first_failure is none and result.doubted_setup.is_empty()
-    result.verdict == match outcome {
-      :passed => some(Verdict.passed)
-      :failed => some(if is_blamed { Verdict.failed } else { :inconclusive })
-      :skipped => none
-    }
-  }
-
-  // A failure names just the pages of its setup that were stale when it arrived, and those that
-  // were known by then to have left one of its needs destroyed.
-  claim if succeeds and outcome is not :failed { result.doubted_setup.is_empty() }
-  claim if succeeds and outcome is :failed and (old machine).passes is some(passes) {
-    every slug: Text {
-      result.doubted_setup.has(slug) == any need in (old machine).chain[0].effects.needs {
-        (old self).is_doubted_for(passes, machine.platform, need, slug)
-          or (old self).has_destroyed(passes, need, slug)
-      }
-    }
-  }
-
+  claim if succeeds { (old self).is_fair(result, old machine, outcome) }
   claim if succeeds {
     (machine.first_failure is none)
       == ((old machine).first_failure is none and outcome is not :failed)
@@ -331,14 +307,11 @@ pub fn State.take_outcome(
   }
 
   before = copy machine
-  var verdict = machine.finish_step(number, outcome, tx.now), doubted_setup = List<Text>()
-  if outcome is :failed {
-    doubted_setup =
-      @doubted_setup(@passes_on(before, tx.user_id), before.platform, before.chain[0].effects.needs)
-    if not doubted_setup.is_empty() { verdict = :inconclusive }
+  machine.finish_step(number, outcome, tx.now)
+  judgment = @judge(before, tx.user_id, outcome)
+  if judgment.verdict is some(found) {
+    @save_result(edit tx, before, found, judgment.doubted_setup, note)
   }
-
-  if verdict is some(found) { @save_result(edit tx, before, found, doubted_setup, note) }
 
   unfinished = before.chain[1..]
   is_off_course = outcome is not :passed
@@ -350,7 +323,7 @@ pub fn State.take_outcome(
     )
   }
 
-  Judgment { verdict, doubted_setup }
+  judgment
 }
 
 // Whether this is `was` with one more result, which gives this verdict on the step.

@@ -124,7 +124,7 @@ fn handed_out(owner: Str = "ann", has_failed: Bool = false) -> State {
   var state = one_page(), machine = Machine("laptop", [], now)
   if has_failed {
     machine.assign([Step { page: "other", revision: 1, effects: Effects {}, is_goal: true }], now)
-    _ = machine.finish_step(1, :failed, now)
+    machine.finish_step(1, :failed, now)
   }
 
   state.find_work(edit machine, now)
@@ -246,7 +246,7 @@ const result_rule = "a result is for its tester's next step, and uses it up"
 
 // Moves Ann's machine past its step, and saves these results for it.
 fn finish_with(edit state: State, outcome: Outcome, saved: [(Text, TestResult)]) {
-  _ = state.machines.update(("ann", "1"), it => _ = it.finish_step(it.next_step(), outcome, now))
+  _ = state.machines.update(("ann", "1"), it => it.finish_step(it.next_step(), outcome, now))
   for at, (slug, found) in saved { state.results.put((slug, "{at}"), found) }
 }
 
@@ -401,6 +401,20 @@ test "a step declares what its revision does" {
   var before = State {}
   before.publish("install", Revision { ..content, effects: Effects { needs: ["linux"] } }, now)
   expect refusal(before, :volunteer, state => hand_out(edit state, [install])) == broken
+}
+
+fn fail_at(edit machine: Machine, page: Str) -> Verdict? {
+  var state = State {}, tx = saved_state.fake_tx("ann", now)
+  machine.assign([Step { ..install, page }], now)
+  state.take_outcome(edit tx, edit machine, machine.next_step(), :failed, "").verdict
+}
+
+test "only the first failure since the machine was described is blamed on its page" {
+  var machine = Machine("laptop", [], now)
+  expect fail_at(edit machine, "a") == :failed
+  expect fail_at(edit machine, "b") == :inconclusive
+  machine.describe("laptop", [], now)
+  expect fail_at(edit machine, "b") == :failed
 }
 
 test "a machine from before setups were tracked is judged by its owner's passes" {
