@@ -1,5 +1,5 @@
 // The stored data, and the changes that the routes make to it.
-part blame, platforms, rules, withdrawals
+part blame, outcomes, platforms, rules, withdrawals
 
 import server/saved_state { Tx }
 import server/store
@@ -225,168 +225,10 @@ pub fn State.take_correction(
   }
 }
 
-// Takes in the outcome of the machine's next step, and reroutes the rest of its chain if that's
-// no longer good.
-pub fn State.take_outcome(
-  edit self,
-  edit tx: Tx,
-  edit machine: Machine,
-  number: Int,
-  outcome: Outcome,
-  take note: Note,
-) -> Judgment {
-  // The next step's outcome is always taken, and no other's is.
-  claim fails == ((old machine).chain.is_empty() or number != (old machine).next_step())
-  claim if fails {
-    identical(self, old self) and identical(machine, old machine)
-  } else {
-    machine.next_step() > number and machine.active_at == tx.now
-  }
-
-  claim if succeeds { (old self).is_fair(result, old machine, outcome) }
-  claim if succeeds {
-    (machine.first_failure is none)
-      == ((old machine).first_failure is none and outcome is not :failed)
-  }
-
-  // The verdict goes to the page and the revision that were tried, and to no other.
-  claim if succeeds {
-    match result.verdict {
-      some(found) => @records(
-        old self,
-        (old machine).chain[0],
-        (old machine).platform,
-        found,
-        result.doubted_setup,
-      )
-      none => identical(self, old self)
-    }
-  }
-
-  // If a page lists platforms, a result on one never keeps it from another, or puts a setup there
-  // in doubt.
-  claim every slug: Text, other: Platform? {
-    if (old @pages).row(slug) is some(page)
-        and not page.platforms.is_empty()
-        and machine.platform is not none
-        and machine.platform != other {
-      @is_stale(slug, page.revision, other) == (old self).is_stale(slug, page.revision, other)
-    }
-  }
-
-  // The machine's facts follow the outcome, however it's rerouted.
-  claim if succeeds {
-    every fact: Fact {
-      Effects { creates, destroys, .. } = (old machine).chain[0].effects
-      had = (old machine).facts.has(fact)
-      machine.facts.has(fact) == match outcome {
-        :passed => creates.has(fact) or (had and not destroys.has(fact))
-        :failed => had and not creates.has(fact) and not destroys.has(fact)
-        :skipped => had
-      }
-    }
-  }
-
-  // No page that's left in the chain has been edited, deleted or found broken, or isn't for the
-  // machine.
-  claim if succeeds {
-    every step in machine.chain {
-      @is_current(step, machine.platform) and (@copies_page(step) or (old machine).chain.has(step))
-    }
-  }
-
-  // The proofs of the stored rules need these.
-  claim if (old self).is_consistent() { @is_consistent() }
-  claim if (old self).is_backed() and @adds_standing_results(old self) { @is_backed() }
-
-  // After a pass, a chain that's still good goes on as it was.
-  claim if succeeds
-      and outcome is :passed
-      and every step in (old machine).chain[1..] { @is_current(step, machine.platform) } {
-    machine.chain == (old machine).chain[1..]
-  }
-
-  before = copy machine
-  machine.finish_step(number, outcome, tx.now)
-  judgment = @judge(before, tx.user_id, outcome)
-  if judgment.verdict is some(found) {
-    @save_result(edit tx, before, found, judgment.doubted_setup, note)
-  }
-
-  unfinished = before.chain[1..]
-  is_off_course = outcome is not :passed
-    or unfinished.any(step => @is_stale(step.page, step.revision, before.platform))
-  if is_off_course and not unfinished.is_empty() {
-    machine.assign(
-      planner.reroute(@manual(:on(machine.platform), tx.now), machine, unfinished),
-      tx.now,
-    )
-  }
-
-  judgment
-}
-
-// Whether this is `was` with one more result, which gives this verdict on the step.
-spec fn State.records(
-  self,
-  was: State,
-  step: Step,
-  platform: Platform?,
-  verdict: Verdict,
-  doubted_setup: [Text],
-) -> Bool {
-  is_saved = any id: Text {
-    was.results.row((step.page, id)) is none
-      and @results.differs_only_at(was.results, (step.page, id))
-      and @results.row((step.page, id)) is some(found)
-      and (found.revision, found.verdict) == (step.revision, verdict)
-      and found.platform == platform
-      and found.doubted_setup == doubted_setup
-  }
-
-  is_shown = match (was.pages.row(step.page), @pages.row(step.page)) {
-    (some(old_page), some(page)) => page.revision == old_page.revision
-      and page.shows(old_page, step.revision, verdict, platform)
-      and (verdict is not :passed or page.pooled.last_pass is not none)
-    (none, none) => true
-    else => false
-  }
-
-  is_saved and is_shown and @pages.differs_only_at(was.pages, step.page)
-}
-
 // Whether the page has been edited, deleted or found broken since this revision was handed out, or
 // is no longer for this platform.
 pub fn State.is_stale(self, slug: Str, revision: Int, platform: Platform?) -> Bool {
   @pages.read(slug, page => page.revision != revision or not page.works_on(platform)) else true
-}
-
-// `machine` is as it was when the step began.
-fn State.save_result(
-  edit self,
-  edit tx: Tx,
-  machine: Machine,
-  verdict: Verdict,
-  doubted_setup: [Text],
-  take note: Note,
-) {
-  claim if (old self).is_backed() and @adds_standing_results(old self) { @is_backed() }
-
-  (step, id) = (machine.chain[0], tx.new_id())
-
-  // If the page has been deleted, only the result is left to save.
-  _ = @pages.update(step.page, page => page.record(step.revision, verdict, id, machine.platform))
-  @results.insert((step.page, id), TestResult {
-    revision: step.revision,
-    verdict,
-    note,
-    tester: tx.user_id,
-    described: machine.described,
-    platform: machine.platform,
-    earlier_failure: machine.first_failure,
-    doubted_setup,
-    at: tx.now,
-  })
 }
 
 // Deletes a removed member's machines. The library calls it as that member.
