@@ -32,6 +32,11 @@ pub fn own_machine(state: State, member: Str, id: Str) -> Machine {
   claim fails == (state.machines.row((member, id)) is none)
   claim if succeeds { identical(state.machines.row((member, id)), some(result)) }
 
+  // The stored rules find it this way.
+  claim if succeeds {
+    state.machines.all().under(member).values().any(it => identical(it, result))
+  }
+
   error.found(state.machines.get((member, id)))
 }
 

@@ -1,8 +1,6 @@
 // The platforms that pages list.
 part of state
 
-pub const max_platforms = 8
-
 // Every platform that some page lists, sorted. This reads one page for each.
 pub fn State.platforms(self) -> List<Platform> {
   var found = List<Platform>()

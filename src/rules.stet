@@ -1,10 +1,6 @@
 // The rules that every change to the stored data follows. Each is checked on every write, and one
-// with a `proved require` is also proved for every route.
+// with a `proved require` is also proved for every route. limits.stet has the limits.
 part of state
-
-const max_pages = 5_000
-const max_machines_each = 50
-const max_daily_results_each = 2_000
 
 pub State is saved_state.Stored {
   keeps_members = true
@@ -12,147 +8,96 @@ pub State is saved_state.Stored {
   // This runs after every change, whichever route made it. If a rule is broken, nothing is saved.
   fn rules(before: State, after: State, edit tx: Tx) {
     // A new table won't compile until it's listed here.
-    State { pages, revisions, machines, results, withdrawals } = after
+    State { pages: _, revisions: _, machines: _, results: _, withdrawals: _ } = after
+    (member, role) = (tx.user_id, tx.role)
 
-    is_writer = tx.role >= Role.writer.rank
-    only_writers = is_writer or pages.all_changes(before.pages, (_, was, now) => {
-      (was, now) is (some(old_page), some(page)) and page.differs_only_in_results(old_page)
-    })
+    // Pages. A `proved require` has to be in this function, to be proved of each route.
+    var holds =
+      tx.keeps_rule("only a writer edits a page", only_writers_edit_pages(before, after, role))
+    proved require holds
 
-    kept_only_writers = tx.keeps_rule("only a writer edits a page", only_writers)
-    proved require kept_only_writers
+    holds = tx.keeps_rule("an edit outdates a page's passes", edits_outdate_passes(before, after))
+    proved require holds
 
-    outdates_passes = edits_outdate_passes(before, after)
-    kept_outdates_passes = tx.keeps_rule("an edit outdates a page's passes", outdates_passes)
-    proved require kept_outdates_passes
-
-    is_fair = pages.all_changes(before.pages, (slug, was, now) => {
-      page = now else return true
-      page.failures.all((platform, _) => {
-        has_failure(was, platform)
-          or before.machines.all().under(tx.user_id).values().any(machine => {
-            machine.first_failure is none
-              and machine.platform == platform
-              and machine.chain.first() is some(step)
-              and (step.page, step.revision) == (slug, page.revision)
-          })
-      })
-    })
-
-    kept_is_fair = tx.keeps_rule(
+    holds = tx.keeps_rule(
       "a page is blamed only by its tester, on a machine where nothing had failed",
-      is_fair,
+      only_clean_machines_blame(before, after, member),
     )
-    proved require kept_is_fair
+    proved require holds
 
-    has_evidence = standings_follow_results(before, after)
-    kept_has_evidence = tx.keeps_rule("a page passes or fails only by a new result", has_evidence)
-    proved require kept_has_evidence
+    holds = tx.keeps_rule(
+      "a page passes or fails only by a new result",
+      statuses_follow_results(before, after),
+    )
+    proved require holds
 
-    failures_stand = is_writer or pages.all_changes(before.pages, (_, was, now) => {
-      old_page = was else return true
-      old_page.failures.all((platform, _) => has_failure(now, platform))
-    })
+    holds = tx.keeps_rule(
+      "only a writer clears a failure",
+      only_writers_clear_failures(before, after, role),
+    )
+    proved require holds
 
-    kept_failures_stand = tx.keeps_rule("only a writer clears a failure", failures_stand)
-    proved require kept_failures_stand
+    // Revisions, results and withdrawals.
+    holds = tx.keeps_rule("a revision never changes", revisions_never_change(before, after))
+    proved require holds
 
-    were_tried = results_finish_steps(before, after, tx.user_id)
-    kept_were_tried =
-      tx.keeps_rule("a result is for its tester's next step, and uses it up", were_tried)
-    proved require kept_were_tried
+    holds = tx.keeps_rule(
+      "a result is for its tester's next step, and uses it up",
+      results_finish_steps(before, after, member),
+    )
+    proved require holds
 
-    are_kept = results.all_old_rows(before.results, _ => false)
-    kept_are_kept = tx.keeps_rule("a result never changes", are_kept)
-    proved require kept_are_kept
+    holds = tx.keeps_rule("a result never changes", results_never_change(before, after))
+    proved require holds
 
-    only_admins = withdrawals.all_changes(before.withdrawals, (_, was, now) => {
-      tx.role >= Role.admin.rank and now is some(last) and last >= (was else "")
-    })
+    holds = tx.keeps_rule(
+      "only an admin withdraws results, and that's final",
+      only_admins_withdraw(before, after, role),
+    )
+    proved require holds
 
-    kept_only_admins =
-      tx.keeps_rule("only an admin withdraws results, and that's final", only_admins)
-    proved require kept_only_admins
-
-    // New ids sort after all earlier ones, which a proof doesn't know.
-    are_standing = results.all_changes(before.results, ((_, id), _, now) => {
-      found = now else return true
-      not after.is_withdrawn(found.tester, id)
-    })
-
-    tx.guard_rule("a new result isn't withdrawn already", are_standing)
+    // New ids sort after all earlier ones, which a proof doesn't know. So this is only checked.
+    are_results_live = new_results_are_live(before, after)
+    tx.guard_rule("a new result isn't withdrawn already", are_results_live)
     if not tx.skips_proof {
-      proved require if before.is_backed() and are_standing { after.is_backed() }
+      proved require if before.is_backed() and are_results_live { after.is_backed() }
     }
 
-    few_results = results.all_new_values(
-      before.results,
-      found => found.tester,
-      tester => {
-        recent = results.all_by(it => it.tester).under(tester).after((tester, tx.now - 24h))
-        recent.count() <= max_daily_results_each
-      },
+    // Machines and their chains.
+    holds = tx.keeps_rule(
+      "only its owner changes a machine",
+      only_owners_change_machines(before, after, member),
     )
-    tx.guard_rule(
-      "a member sends at most 2,000 results a day",
-      few_results,
-      message: "You have sent too many results today.",
+    proved require holds
+
+    holds = tx.keeps_rule(
+      "a chain changes only to current, working pages",
+      chains_avoid_failures(before, after),
     )
+    proved require holds
 
-    are_fixed = revisions.all_old_rows(before.revisions, _ => false)
-    kept_are_fixed = tx.keeps_rule("a revision never changes", are_fixed)
-    proved require kept_are_fixed
-
-    only_own = machines.all_changes(before.machines, ((owner, _), _, _) => owner == tx.user_id)
-    kept_only_own = tx.keeps_rule("only its owner changes a machine", only_own)
-    proved require kept_only_own
-
-    are_working = chains_avoid_failures(before, after)
-    kept_are_working = tx.keeps_rule("a chain changes only to current, working pages", are_working)
-    proved require kept_are_working
-
-    are_numbered = machines.all_changes(before.machines, (_, was, now) => {
-      (old_machine, machine) = (was else return true, now else return true)
-      keeps_step_numbers(old_machine, machine)
-    })
-
-    kept_are_numbered = tx.keeps_rule("a step's number is never used for another", are_numbered)
-    proved require kept_are_numbered
+    holds = tx.keeps_rule(
+      "a step's number is never used for another",
+      step_numbers_stay_unique(before, after),
+    )
+    proved require holds
 
     // A step is copied from its page's row, so this proof needs that row to match its revision.
-    are_true_copies = steps_match_revisions(before, after)
-    tx.guard_rule("a step declares what its revision does", are_true_copies)
+    do_steps_match = steps_match_revisions(before, after)
+    tx.guard_rule("a step declares what its revision does", do_steps_match)
     if not tx.skips_proof {
       proved require if before.is_consistent() { after.is_consistent() }
-      proved require if before.is_consistent() { are_true_copies }
+      proved require if before.is_consistent() { do_steps_match }
     }
 
-    few_machines = machines.count_under(tx.user_id) <= max_machines_each
-    tx.guard_rule(
-      "a member has at most 50 machines",
-      few_machines,
-      message: "You have too many machines.",
-    )
-
-    within_limit = pages.size() <= max_pages
-    tx.guard_rule(
-      "there are at most 5,000 pages",
-      within_limit,
-      message: "There are too many pages.",
-    )
-
-    few_platforms = pages.all_changes(before.pages, (_, was, now) => {
-      page = now else return true
-      page.platforms.all((name, _) => was?.platforms.has(name) == true)
-        or after.platforms().size <= max_platforms
-    })
-
-    tx.guard_rule(
-      "pages list at most 8 platforms between them",
-      few_platforms,
-      message: "There are too many platforms.",
-    )
+    check_limits(before, after, edit tx)
   }
+}
+
+fn only_writers_edit_pages(before: State, after: State, role: Int) -> Bool {
+  role >= Role.writer.rank or after.pages.all_changes(before.pages, (_, was, now) => {
+    (was, now) is (some(old_page), some(page)) and page.differs_only_in_results(old_page)
+  })
 }
 
 // A page's words and declarations change only by a new revision, which nobody has passed or failed.
@@ -178,31 +123,54 @@ fn edits_outdate_passes(before: State, after: State) -> Bool {
   })
 }
 
+// A page gains a failure only if it's the next step on one of the tester's machines, which is on
+// that platform and has had no failure.
+fn only_clean_machines_blame(before: State, after: State, tester: Str) -> Bool {
+  after.pages.all_changes(before.pages, (slug, was, now) => {
+    page = now else return true
+    page.failures.all((platform, _) => {
+      has_failure(was, platform) or before.machines.all().under(tester).values().any(machine => {
+        machine.first_failure is none
+          and machine.platform == platform
+          and machine.chain.first() is some(step)
+          and (step.page, step.revision) == (slug, page.revision)
+      })
+    })
+  })
+}
+
 // This tests `last_pass`, since a pass also has to be earned while a failure or an edit hides it.
-fn standings_follow_results(before: State, after: State) -> Bool {
+fn statuses_follow_results(before: State, after: State) -> Bool {
   is_withdrawal = not after.withdrawals.all_changes(before.withdrawals, (_, _, _) => false)
   after.pages.all_changes(before.pages, (slug, was, now) => {
     page = now else return true
     (old_pass, last_pass) = (was?.pooled.last_pass, page.pooled.last_pass)
-    is_pass_earned = last_pass == old_pass
+    pooled_pass_has_result = last_pass == old_pass
       or (is_withdrawal and loses_pass(old_pass, last_pass))
       or adds_result(before, after, slug, it => it.verdict is :passed and it.revision == last_pass)
 
     // A withdrawal or a new listing counts a platform's earlier results. `is_backed` covers those.
-    are_passes_earned = is_withdrawal or page.platforms.all((name, standing) => {
+    platform_passes_have_results = is_withdrawal or page.platforms.all((name, standing) => {
       old_standing = was?.platforms.get(name) else return true
       standing.last_pass == old_standing.last_pass or adds_result(before, after, slug, it => {
         it.verdict is :passed and it.revision == standing.last_pass and it.platform == name
       })
     })
 
-    is_failure_earned = page.failures.all((platform, _) => {
+    failures_have_results = page.failures.all((platform, _) => {
       has_failure(was, platform) or adds_result(before, after, slug, it => {
         (it.revision, it.verdict) == (page.revision, :failed) and it.platform == platform
       })
     })
 
-    is_pass_earned and are_passes_earned and is_failure_earned
+    pooled_pass_has_result and platform_passes_have_results and failures_have_results
+  })
+}
+
+fn only_writers_clear_failures(before: State, after: State, role: Int) -> Bool {
+  role >= Role.writer.rank or after.pages.all_changes(before.pages, (_, was, now) => {
+    old_page = was else return true
+    old_page.failures.all((platform, _) => has_failure(now, platform))
   })
 }
 
@@ -218,6 +186,10 @@ fn adds_result(before: State, after: State, slug: Str, test: fn(TestResult) -> B
   not after.results.all_changes(before.results, ((page, _), _, now) => {
     not (page == slug and now is some(found) and test(found))
   })
+}
+
+fn revisions_never_change(before: State, after: State) -> Bool {
+  after.revisions.all_old_rows(before.revisions, _ => false)
 }
 
 // A change saves at most one result, and moves one of the tester's machines past that step.
@@ -246,6 +218,28 @@ fn is_outcome_of_step(slug: Str, found: TestResult, was: Machine, now: Machine) 
     }
 }
 
+fn results_never_change(before: State, after: State) -> Bool {
+  after.results.all_old_rows(before.results, _ => false)
+}
+
+// A withdrawal is never removed, or moved back to an earlier result.
+fn only_admins_withdraw(before: State, after: State, role: Int) -> Bool {
+  after.withdrawals.all_changes(before.withdrawals, (_, was, now) => {
+    role >= Role.admin.rank and now is some(last) and last >= (was else "")
+  })
+}
+
+fn new_results_are_live(before: State, after: State) -> Bool {
+  after.results.all_changes(before.results, ((_, id), _, now) => {
+    found = now else return true
+    not after.is_withdrawn(found.tester, id)
+  })
+}
+
+fn only_owners_change_machines(before: State, after: State, member: Str) -> Bool {
+  after.machines.all_changes(before.machines, ((owner, _), _, _) => owner == member)
+}
+
 // Until a chain moves on, it may keep the steps that it had, since its owner may be partway through
 // a page.
 fn chains_avoid_failures(before: State, after: State) -> Bool {
@@ -267,9 +261,13 @@ fn chains_avoid_failures(before: State, after: State) -> Bool {
 }
 
 // Each step is either as it was, or has a number that none has had.
-fn keeps_step_numbers(was: Machine, now: Machine) -> Bool {
-  now.fresh_number >= was.fresh_number
-    and now.chain.all(step => was.chain.has(step) or step.number >= was.fresh_number)
+fn step_numbers_stay_unique(before: State, after: State) -> Bool {
+  after.machines.all_changes(before.machines, (_, was, now) => {
+    (old_machine, machine) = (was else return true, now else return true)
+    first_unused = old_machine.fresh_number
+    machine.fresh_number >= first_unused
+      and machine.chain.all(step => old_machine.chain.has(step) or step.number >= first_unused)
+  })
 }
 
 fn steps_match_revisions(before: State, after: State) -> Bool {

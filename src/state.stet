@@ -1,5 +1,5 @@
 // The stored data, and the changes that the routes make to it.
-part blame, outcomes, platforms, rules, withdrawals
+part blame, limits, outcomes, platforms, rules, withdrawals
 
 import server/saved_state { Tx }
 import server/store
