@@ -42,7 +42,7 @@ pub type Machine {
   claim every method {
     every step in @chain { (old @chain).has(step) or step.number >= old @fresh_number }
   }
-  claim every method except [describe, finish_step, list_passes] { @passes == old @passes }
+  claim every method except [describe, finish_step, set_passes] { @passes == old @passes }
   claim every method except [describe] { @platform == old @platform }
   claim every method except [describe] {
     if (old @first_failure) is not none { @first_failure is not none }
@@ -186,7 +186,7 @@ pub fn Machine.correct(edit self, correction: Correction) {
 }
 
 // Gives a machine that has no list of passes the ones that it's taken to have.
-pub fn Machine.list_passes(edit self, take passes: List<Pass>) {
+pub fn Machine.set_passes(edit self, take passes: List<Pass>) {
   require @passes is none
 
   claim identical(self, Machine { ..old self, passes: some(old passes) })

@@ -57,10 +57,10 @@ fn Game.delete_page(edit self, page: Int) {
   @state.pages.remove("{page}")
 }
 
-fn Game.list_platforms(edit self, page: Int, names: [Platform]) {
+fn Game.set_platforms(edit self, page: Int, names: [Platform]) {
   if @deleted.has(page) { return }
   @lists[page] = names.sorted()
-  @state.list_platforms("{page}", names)
+  @state.set_platforms("{page}", names)
 }
 
 fn Game.dismiss_failure(edit self, page: Int, only_from: Platform?) {
@@ -408,7 +408,7 @@ fn play(seed: u32, platforms: [Platform]) {
 
   for turn in 1..=125 {
     if rng.below(3) == 0 {
-      game.list_platforms(rng.below(world.pages.size), platforms.filter(_ => rng.below(3) > 0))
+      game.set_platforms(rng.below(world.pages.size), platforms.filter(_ => rng.below(3) > 0))
     }
 
     at = rng.below(3)

@@ -23,7 +23,7 @@ pub fn State.take_outcome(
   claim if succeeds { @records(old self, old machine, result) }
   claim @spares_other_platforms(old self, machine.platform)
   claim if (old self).is_consistent() { @is_consistent() }
-  claim if (old self).is_backed() and @adds_standing_results(old self) { @is_backed() }
+  claim if (old self).is_backed() and @adds_live_results(old self) { @is_backed() }
 
   // The machine, and the rest of its chain.
   claim if succeeds { machine.next_step() > number and machine.active_at == tx.now }
@@ -46,7 +46,7 @@ fn State.save_result(
   judgment: Judgment,
   take note: Note,
 ) {
-  claim if (old self).is_backed() and @adds_standing_results(old self) { @is_backed() }
+  claim if (old self).is_backed() and @adds_live_results(old self) { @is_backed() }
 
   verdict = judgment.verdict else return
   (step, id) = (machine.chain[0], tx.new_id())

@@ -219,12 +219,13 @@ pub fn Page.works_on(self, platform: Platform?) -> Bool {
   @status_on(platform) is not none | some(:failed)
 }
 
-// Takes in a result for `revision`, which may have been edited since it was handed out.
+// Takes in the result with this id, for `revision`, which may have been edited since it was handed
+// out.
 pub fn Page.record(
   edit self,
   revision: Int,
   verdict: Verdict,
-  id: Str = "",
+  id: Str,
   platform: Platform? = none,
 ) {
   require revision <= @revision
@@ -296,50 +297,50 @@ pub spec fn Page.has_passes_of(self, name: Platform, counts: fn(Finding) -> Bool
 }
 
 // Gives the page the statuses that it would have if these had been its only results.
-pub fn Page.recount(edit self, left: [Finding]) {
+pub fn Page.recount(edit self, live: [Finding]) {
   claim @differs_only_in_results(old self)
   claim every platform: Platform? {
-    @failures.has(platform) == any it in left {
+    @failures.has(platform) == any it in live {
       it.verdict is :failed and it.platform == platform and (old self).rests_on(it)
     }
   }
 
-  claim every it in left {
+  claim every it in live {
     if it.verdict is :passed and (old self).rests_on(it) {
       @pooled.last_pass is some(newest) and newest >= it.revision
     }
   }
 
   claim if @pooled.last_pass is some(newest) {
-    any it in left {
+    any it in live {
       it.verdict is :passed and (old self).rests_on(it) and it.revision == newest
     }
   }
 
   claim every name, _ in @platforms {
-    @has_passes_of(name, it => left.has(it) and (old self).rests_on(it))
+    @has_passes_of(name, it => live.has(it) and (old self).rests_on(it))
   }
 
-  counted = left.filter(it => @rests_on(it))
+  counted = live.filter(it => @rests_on(it))
   @pooled = Standing.of(counted)
   @platforms = Map.of(@platforms.keys(), name => (name, Standing.on(name, counted)))
   failed_on = Set.of(counted.filter(it => it.verdict is :failed).map(it => it.platform))
   @failures.retain((platform, _) => failed_on.has(platform))
 }
 
-// Replaces its list. `left` is its results that haven't been withdrawn.
-pub fn Page.list_platforms(edit self, names: [Platform], left: [Finding]) {
+// Replaces its list. `live` is its results that haven't been withdrawn.
+pub fn Page.set_platforms(edit self, names: [Platform], live: [Finding]) {
   claim every name: Platform { @platforms.has(name) == names.has(name) }
   claim identical(self, Page { ..old self, platforms: @platforms })
   claim every name in names {
     if (old @platforms).has(name) {
       @platforms.get(name) == (old @platforms).get(name)
     } else {
-      @has_passes_of(name, it => left.has(it) and (old self).rests_on(it))
+      @has_passes_of(name, it => live.has(it) and (old self).rests_on(it))
     }
   }
 
-  counted = left.filter(it => @rests_on(it))
+  counted = live.filter(it => @rests_on(it))
   @platforms = Map.of(names, name => (name, @platforms.get(name) else Standing.on(name, counted)))
 }
 

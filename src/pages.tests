@@ -3,20 +3,20 @@ const content = Revision { title: "Install", text: "Run it.", effects: Effects {
 
 test "an edit outdates a pass, and so does one that was made before the pass came in" {
   var page = Page(1, content, now)
-  page.record(1, :passed)
+  page.record(1, :passed, "1")
   expect page.status() == :passed and not page.status().awaits_test()
   page.revise(content, now)
   expect page.status() == :outdated and page.status().awaits_test()
-  page.record(1, each(Verdict.all))
+  page.record(1, each(Verdict.all), "2")
   expect page.status() == :outdated
 }
 
 test "a failure stands until the page is edited, whatever else comes in" {
   var page = Page(1, content, now)
-  page.record(1, :inconclusive)
+  page.record(1, :inconclusive, "1")
   expect page.status() == :inconclusive and page.status().awaits_test()
-  page.record(1, :failed)
-  page.record(1, each(Verdict.all))
+  page.record(1, :failed, "2")
+  page.record(1, each(Verdict.all), "3")
   expect page.status() == :failed
   page.revise(content, now)
   expect page.status().awaits_test()
@@ -60,7 +60,7 @@ test "a page that was saved before there were platforms keeps its status until i
   expect page.status() == status
 
   // Its results came from no platform, so only a failure counts on those that it's given.
-  page.list_platforms(["linux", "mac"], [Finding { id: "1", revision: 2, verdict: :passed }])
+  page.set_platforms(["linux", "mac"], [Finding { id: "1", revision: 2, verdict: :passed }])
   page.dismiss_failure("mac")
   expect page.status_on(each("linux", "mac")) == if status is :failed { :failed } else { :untested }
   page.dismiss_failure()

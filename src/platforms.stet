@@ -13,7 +13,7 @@ pub fn State.platforms(self) -> List<Platform> {
 }
 
 // Replaces the page's list, and counts its results so far on each of those platforms.
-pub fn State.list_platforms(edit self, slug: Str, names: [Platform]) {
-  left = @findings_left(slug)
-  _ = @pages.update(slug, page => page.list_platforms(names, left))
+pub fn State.set_platforms(edit self, slug: Str, names: [Platform]) {
+  live = @live_findings(slug)
+  _ = @pages.update(slug, page => page.set_platforms(names, live))
 }

@@ -95,9 +95,9 @@ test "one platform's hard pages don't make the report give up on another's" {
   (crowded, quiet) = each<(Platform, Platform)>(("linux", "mac"), ("mac", "linux"))
   var state = State {}
   add_hard_pages(edit state, 100)
-  for n in 0..100 { state.list_platforms("hard-{n}", [crowded]) }
+  for n in 0..100 { state.set_platforms("hard-{n}", [crowded]) }
   add_page(edit state, "easy", needs: "part-7")
-  state.list_platforms("easy", [quiet])
+  state.set_platforms("easy", [quiet])
 
   manual = manual_of(state)
   machines: Machines = Map.of_pairs([("linux", Set()), ("mac", Set())])

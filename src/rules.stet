@@ -177,8 +177,8 @@ fn only_writers_clear_failures(before: State, after: State, role: Int) -> Bool {
 fn has_failure(page: Page?, platform: Platform?) -> Bool { page?.failures.has(platform) == true }
 
 fn loses_pass(was: Int?, now: Int?) -> Bool {
-  left = now else return true
-  was is some(newest) and left < newest
+  remaining = now else return true
+  was is some(newest) and remaining < newest
 }
 
 // `not all_changes(… not …)` asks whether any changed row matches, without reading the others.
@@ -310,7 +310,7 @@ spec fn State.is_backed(self) -> Bool {
   }
 }
 
-spec fn State.adds_standing_results(self, was: State) -> Bool {
+spec fn State.adds_live_results(self, was: State) -> Bool {
   every key: (Text, Text) {
     if was.results.row(key) is none and @results.row(key) is some(found) {
       not @is_withdrawn(found.tester, key.1)

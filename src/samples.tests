@@ -46,7 +46,7 @@ pub fn set_views(edit state: State, slug: Str, views: Int) {
 
 // Gives the page's latest revision a verdict, with no machine or result behind it.
 pub fn mark(edit state: State, slug: Str, verdict: Verdict) {
-  expect state.pages.update(slug, page => page.record(page.revision, verdict))
+  expect state.pages.update(slug, page => page.record(page.revision, verdict, id: "0"))
 }
 
 pub fn manual_of(state: State) -> Manual { state.manual(:overall, now) }

@@ -215,7 +215,7 @@ pub fn State.take_correction(
 
   // With no list, its passes are found by its description, so a new one would lose its setups.
   if machine.passes is none and machine.described != before.described {
-    machine.list_passes(@passes_on(before, owner))
+    machine.set_passes(@passes_on(before, owner))
   }
 
   dropped = before.chain[machine.chain.size..]

@@ -35,7 +35,7 @@ test "only a writer edits a page" {
     == (role is not :volunteer)
   expect is_allowed(role, state => _ = state.pages.update("install", page => page.views = 9))
     == (role is not :volunteer)
-  expect is_allowed(role, state => state.list_platforms("install", ["mac"]))
+  expect is_allowed(role, state => state.set_platforms("install", ["mac"]))
     == (role is not :volunteer)
   expect is_allowed(role, state => state.pages.remove("install")) == (role is not :volunteer)
 }
@@ -57,7 +57,7 @@ type BadEdit =
 
 test "an edit outdates a page's passes" {
   var before = one_page()
-  _ = before.pages.update("install", page => page.record(1, :passed))
+  mark(edit before, :passed)
   edited = Revision { ..content, effects: Effects { needs: ["linux"] } }
   expect is_allowed_after(before, :writer, state => state.publish("install", edited, now))
 
@@ -71,7 +71,7 @@ test "an edit outdates a page's passes" {
     }
     :carried_pass => {
       state.publish("install", edited, now)
-      _ = state.pages.update("install", page => page.record(2, :passed))
+      _ = state.pages.update("install", page => page.record(2, :passed, "0"))
     }
     :forgotten_pass => {
       state.pages.remove("install")
@@ -141,7 +141,7 @@ fn report(edit state: State, outcome: Outcome) {
 }
 
 fn mark(edit state: State, verdict: Verdict, platform: Platform? = none) {
-  _ = state.pages.update("install", page => page.record(1, verdict, platform: platform))
+  _ = state.pages.update("install", page => page.record(1, verdict, "0", platform))
 }
 
 test "a tester may report any outcome" {
@@ -180,7 +180,7 @@ test "a pass of an earlier revision or another page doesn't count for this one" 
   before.publish(slug, Revision { ..content, text: "Walk it." }, now)
   broken = refusal(before, :volunteer, state => {
     report(edit state, :passed)
-    _ = state.pages.update(slug, page => page.record(revision, :passed))
+    _ = state.pages.update(slug, page => page.record(revision, :passed, "0"))
   })
 
   expect broken == "a page passes or fails only by a new result"
@@ -188,7 +188,7 @@ test "a pass of an earlier revision or another page doesn't count for this one" 
 
 test "a pass on one platform doesn't count for another" {
   var before = one_page(), machine = Machine("laptop", [], now, "linux")
-  before.list_platforms("install", ["linux", "mac"])
+  before.set_platforms("install", ["linux", "mac"])
   before.find_work(edit machine, now)
   before.machines.put(("ann", "1"), machine)
   expect is_allowed_after(before, :volunteer, state => report(edit state, :passed))
@@ -356,7 +356,7 @@ fn befall(edit state: State, mishap: Mishap) {
     :broken => mark(edit state, :failed)
     :edited => state.publish("install", Revision { ..content, text: "Walk it." }, now)
     :deleted => state.pages.remove("install")
-    :listed_elsewhere => state.list_platforms("install", ["mac"])
+    :listed_elsewhere => state.set_platforms("install", ["mac"])
   }
 }
 

@@ -134,7 +134,7 @@ fn set_platforms(writer: Writer, request: Request, slug: Slug, form: PlatformsFo
 
     // The rules would refuse this too, but only after the results were counted for every name.
     if names.size > max_platforms { fail error.conflict("There are too many platforms.") }
-    state.list_platforms(slug, names)
+    state.set_platforms(slug, names)
     http.json_of(200, find_page(state, slug))
   })
 }
