@@ -54,10 +54,11 @@ fn Problem.search(self, view: any View, edit effort: Int) -> Route {
     invariant every tail in tails { tail.size >= 1 and reach.allows(tail.page) }
 
     Tail { needs: wanted, size, .. } = copy tails[at]
-    effort -= wanted.sum(fact => Int(view.creators_of(fact).size))
+    count = wanted.sum(fact => Int(view.creators_of(fact).size))
+    effort -= count
     if effort < 0 { return :gave_up }
 
-    for page in as_set(wanted.flat_map(fact => view.creators_of(fact))) {
+    for page in creators_of_any(view, wanted, count) {
       if page == goal or reach.to_page[page] + size >= max_size { continue }
       node = view.node(page)
       effort -= wanted.size + node.needs.size
@@ -79,10 +80,18 @@ fn Problem.search(self, view: any View, edit effort: Int) -> Route {
   :impossible
 }
 
+// `count` is how many there are, with repeats.
+fn creators_of_any(view: any View, facts: [Int], count: Int) -> List<Int> {
+  var pages = List<Int>()
+  pages.reserve(count)
+  for fact in facts { pages.extend(view.creators_of(fact)) }
+  as_set(pages)
+}
+
 // Sets `before` to what has to be true before this page for `wanted` to be true after it. Returns
 // false if the page leaves one of those destroyed.
-fn Node.find_needs_before(self, wanted: [Int], edit before: List<Int>) -> Bool {
-  // A search spends most of its time here, so this merges the two sorted lists in one pass.
+inline fn Node.find_needs_before(self, wanted: [Int], edit before: List<Int>) -> Bool {
+  // A search spends most of its time here, so it's inline, and merges the sorted lists in one pass.
   before.clear()
   var next = 0
   for fact in wanted {

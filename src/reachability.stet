@@ -181,7 +181,8 @@ fn FleetSearch.run_round(
 
   var going_on = List<OpenGoal>()
   for at, start in @starts {
-    var due = replace(edit going_on, []) + (joining.swap_remove(at) else [])
+    var due = replace(edit going_on, [])
+    due += joining.swap_remove(at) else []
     if due.is_empty() { continue }
 
     reach = graph.reach(start, @is_usable)
