@@ -68,7 +68,7 @@ None.
   toward a list's 200, as they do in a description, and a null gets 400.
 
 ### Blame
-- A verdict never changes. A failure that's `inconclusive` leaves the machine as any other failure does.
+- A failure that's `inconclusive` leaves the machine as any other failure does.
 - Only the passes since a machine was last described can put a page in doubt, and describing it with the
   same facts will do to start afresh. A pass of an earlier revision of the page itself counts too.
 - A correction or a deletion clears no doubt. A step stays in a setup even if its fact was removed and added
@@ -96,8 +96,7 @@ None.
 - The plain report goes by each page's own status, and its `missing` counts the machines and pages of
   every platform. A `failed` line names the same platforms in every report.
 - `behind` names one set of failed pages that would be enough to mend, so it may leave out a failed
-  alternative. A page that takes more than 24 from every machine is `unreachable`, even if a failed page
-  is on its way.
+  alternative.
 
 ### Members and limits
 - Any member may read every revision, even of a deleted page, and any writer may edit any page.

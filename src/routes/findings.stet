@@ -17,7 +17,7 @@ pub fn add_routes(edit router: http.Router<Text>) {
   // This reads all the results of each page that it changes.
   router.with(http.Options { cpu: 1s }, group => group.write("POST /withdrawals", withdraw))
 
-  // On a large and tangled manual, this can take a few seconds.
+  // With many hard pages, this can take several seconds.
   router.with(http.Options { slow: :finish }, group => group.read("GET /report", show_report))
 }
 
