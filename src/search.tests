@@ -32,7 +32,7 @@ test "running out of effort isn't mistaken for there being no route" {
 test "a goal that's too hard to search takes at least one share, and under seven" {
   var state = State {}
   add_hard_pages(edit state, 1)
-  graph = manual_of(state).graph
+  graph = manual_of(state).graph  // The hard page comes first, by its slug.
   effort = each(0, 16_008, 128_008, 1_024_008, 20_000_000)
   var budget = Budget(effort), purse = Purse.empty()
   share = budget.share(purse)
